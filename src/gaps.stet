@@ -1,0 +1,132 @@
+// Fills the short gaps in a recording, and keeps filled-in points apart from traced ones.
+import ./recording { Point, Recording }
+
+// What's known of one joint in one frame.
+pub type Sample = traced(Point) | filled(Point) | lost
+
+pub fn Sample.point(self) -> Point? {
+  match self {
+    :traced(point) | :filled(point) => point
+    :lost => none
+  }
+}
+
+pub type Patched { pub readonly frame_count: Size, pub readonly tracks: List<List<Sample>> }
+  claim every track in @tracks { track.size == @frame_count }
+
+pub data FilledPoint { frame: Int, joint: Int }
+
+// Whether the joint was traced on both sides of this frame, with at most `max_gap` frames between.
+pub spec fn is_bridged(track: [Point?], frame: Int, max_gap: Int) -> Bool {
+  any before in 0..track.size {
+    any after in 0..track.size {
+      before < frame < after
+        and after - before - 1 <= max_gap
+        and track[before] is not none
+        and track[after] is not none
+    }
+  }
+}
+
+// A traced point is kept as it is. A missing one is filled if its gap is short, and else is lost.
+pub spec fn is_faithful(sample: Sample, track: [Point?], frame: Int, max_gap: Int) -> Bool {
+  0 <= frame < track.size and match sample {
+    :traced(point) => track[frame] is some(original) and identical(point, original)
+    :filled(_) => track[frame] is none and is_bridged(track, frame, max_gap)
+    :lost => track[frame] is none and not is_bridged(track, frame, max_gap)
+  }
+}
+
+fn traced_before(track: [Point?], frame: Size) -> Size? {
+  track[..frame].find_last_where(point => point is not none)
+}
+
+fn traced_after(track: [Point?], frame: Size) -> Size? {
+  frame + 1 + try track[frame + 1..].find_where(point => point is not none)
+}
+
+// Evaluates the polynomial that passes through the traced points at `anchors` (Lagrange's form).
+fn interpolate(track: [Point?], anchors: [Int], frame: Int) -> Point {
+  var point = Point.zero()
+  for anchor in anchors {
+    var weight = 1.0
+    for other in anchors {
+      if other != anchor { weight *= F64(frame - other) / F64(anchor - other) }
+    }
+
+    point += (track[anchor] else panic("an anchor was traced")) * weight
+  }
+
+  point
+}
+
+// A straight line would cut the corner of a swinging limb, so the curve also passes through the
+// next traced point on each side, unless that's beyond an overlong gap.
+fn anchors_around(track: [Point?], before: Size, after: Size, max_gap: Int) -> List<Int> {
+  var anchors: List<Int> = [before, after]
+  if traced_before(track, before) is some(earlier) and before - earlier - 1 <= max_gap {
+    anchors.push(earlier)
+  }
+
+  if traced_after(track, after) is some(later) and later - after - 1 <= max_gap {
+    anchors.push(later)
+  }
+
+  anchors
+}
+
+fn sample_at(track: [Point?], frame: Size, max_gap: Int) -> Sample {
+  require frame < track.size
+  claim is_faithful(result, track, frame, max_gap)
+
+  if track[frame] is some(point) { return :traced(point) }
+  before = traced_before(track, frame) else return :lost
+  after = traced_after(track, frame) else return :lost
+  if after - before - 1 > max_gap { return :lost }
+  :filled(interpolate(track, anchors_around(track, before, after, max_gap), frame))
+}
+
+fn fill_track(track: [Point?], max_gap: Int) -> List<Sample> {
+  claim result.size == track.size
+  claim every frame, sample in result { is_faithful(sample, track, frame, max_gap) }
+
+  List.filled_by(track.size, frame => sample_at(track, frame, max_gap))
+}
+
+pub fn fill(trace: Recording, max_gap: Int) -> Patched {
+  claim result.frame_count == trace.frame_count and result.tracks.size == trace.tracks.size
+  claim every joint, samples in result.tracks {
+    every frame, sample in samples { is_faithful(sample, trace.tracks[joint], frame, max_gap) }
+  }
+
+  tracks = trace.tracks.map(track => fill_track(track, max_gap))
+  Patched { frame_count: trace.frame_count, tracks }
+}
+
+pub fn Patched.is_filled(self, frame: Int, joint: Int) -> Bool {
+  0 <= joint < @tracks.size and 0 <= frame < @frame_count and @tracks[joint][frame] is :filled(_)
+}
+
+// Lists the points that were filled in, by frame and then by joint.
+pub fn Patched.filled_points(self) -> List<FilledPoint> {
+  claim every point: FilledPoint { result.has(point) == @is_filled(point.frame, point.joint) }
+
+  var points = List<FilledPoint>()
+  for frame in 0..@frame_count {
+    invariant every point: FilledPoint {
+      points.has(point) == (@is_filled(point.frame, point.joint) and point.frame < frame)
+    }
+
+    for joint in 0..@tracks.size {
+      invariant every point: FilledPoint {
+        points.has(point)
+          == (@is_filled(point.frame, point.joint)
+            and (point.frame < frame or point.frame == frame and point.joint < joint))
+      }
+
+      if @is_filled(frame, joint) { points.push(FilledPoint { frame, joint }) }
+    }
+  }
+
+  points
+}
