@@ -1,0 +1,50 @@
+import vectors { vec2 }
+import ./figures { arm, hide_hand, motion_of, record, waving }
+
+test "a whole cycle has no mismatch, wherever it starts and however fast it travels" {
+  speed = each(0.0, -35.0)
+  motion = motion_of(record(40, frame => waving(frame, 20.0, speed)))
+  mismatch = motion.mismatch(Cut { start: each(1, 2, 9, 19), length: 20 })
+  expect mismatch.pose < 1e-9 and mismatch.velocity < 1e-9
+}
+
+test "the same pose on the way back has a different velocity" {
+  // The hand goes out until frame 20, and comes back the same way.
+  motion = motion_of(record(40, frame => arm(Point.zero(), 0.0, 0.02 * F64((frame - 20).abs()))))
+  expect motion.pose(10) == motion.pose(30)
+
+  // The hand moves 0.8 a frame, so its velocities differ by 1.6, and it's one joint in three.
+  velocity = motion.mismatch(Cut { start: 10, length: 21 }).velocity
+  expect velocity.is_near(1.6 / 3.0.sqrt(), 0.01)
+}
+
+test "movement is the distance from the average pose" {
+  // Two joints circle the third at a radius of 50, so slowly that steadying hardly changes them.
+  motion = motion_of(record(500, frame => {
+    spoke = vec2((F64(frame) / 16.0).cos(), (F64(frame) / 16.0).sin()) * 50.0
+    [Point.zero(), spoke, -spoke]
+  }))
+
+  expect motion.movement(Cut { start: 1, length: 403 }).is_near(50.0 * (2.0 / 3.0).sqrt(), 1.0)
+}
+
+test "travel, a slow sag and one wild point are hardly movement" {
+  cut = Cut { start: 1, length: 30 }
+  sliding = record(40, frame => arm(vec2(F64(frame * frame), 9.0 * F64(frame).sin()), 0.0, 1.0))
+  expect motion_of(sliding).movement(cut) < 1e-9
+
+  sagging = record(40, frame => arm(Point.zero(), 0.01 * F64(frame), 0.01 * F64(frame)))
+  expect motion_of(sagging).movement(cut) < 0.2
+
+  glitch = record(40, frame => arm(Point.zero(), 0.0, if frame == 12 { 1.0 } else { 0.0 }))
+  expect motion_of(glitch).movement(cut) < 1.5
+}
+
+test "a cut is tracked if it and its two neighbors have every joint" {
+  motion = motion_of(hide_hand(record(30, frame => waving(frame, 9.0)), frame => 10 <= frame < 15))
+  starts =
+    List.filled_by(30, start => Cut { start, length: 7 }).filter(cut => motion.is_tracked(cut))
+  expect starts.map(cut => cut.start) == [1, 2, 16, 17, 18, 19, 20, 21, 22]
+}
+
+expect motion_of(record(3, _ => arm(Point.zero(), 0.0, 0.0))).figure_size() == 100.0
