@@ -1,0 +1,130 @@
+// Tries every cut that's allowed, and ranks them by how nearly they repeat.
+import ./motion { Cut, Motion }
+
+// With fewer frames than this, movement can't be told from drift.
+pub type Length = Int where 4 <= it, "must be at least 4 frames"
+
+// A cut has to move by more than `stillness`, which is in the trace's units.
+pub data Limits { shortest: Length, longest: Length, stillness: F64 }
+
+pub data Candidate { cut: Cut, movement: F64, score: F64 }
+
+// A difference in velocity counts for as much as the distance that it makes in this many frames.
+const velocity_frames = 4.0
+
+// The mismatch as a share of the movement, so lower is better. An absolute mismatch would favor
+// stretches that barely move. It's rounded so that equally good cuts tie, despite float noise.
+fn score_of(motion: Motion, cut: Cut, movement: F64) -> F64 {
+  mismatch = motion.mismatch(cut)
+  (mismatch.pose.hypot(velocity_frames * mismatch.velocity) / movement).round_to(6)
+}
+
+pub spec fn is_allowed(motion: Motion, limits: Limits, cut: Cut) -> Bool {
+  limits.shortest <= cut.length <= limits.longest
+    and motion.is_tracked(cut)
+    and motion.movement(cut) > limits.stillness
+}
+
+pub spec fn true_score(motion: Motion, cut: Cut) -> F64 {
+  score_of(motion, cut, motion.movement(cut))
+}
+
+// Every cut that's in the range and is tracked, shortest first and then earliest first.
+pub fn tracked_cuts(motion: Motion, limits: Limits) -> List<Cut> {
+  claim every cut: Cut {
+    result.has(cut) == (limits.shortest <= cut.length <= limits.longest and motion.is_tracked(cut))
+  }
+
+  var cuts = List<Cut>()
+  for length in limits.shortest..min(limits.longest, motion.poses.size) + 1 {
+    invariant every cut: Cut {
+      cuts.has(cut) == (limits.shortest <= cut.length < length and motion.is_tracked(cut))
+    }
+
+    for start in 0..motion.poses.size {
+      invariant every cut: Cut {
+        cuts.has(cut)
+          == (motion.is_tracked(cut)
+            and limits.shortest <= cut.length
+            and (cut.length < length or cut.length == length and cut.start < start))
+      }
+
+      if motion.is_tracked(Cut { start, length }) { cuts.push(Cut { start, length }) }
+    }
+  }
+
+  cuts
+}
+
+fn assess(motion: Motion, limits: Limits, cut: Cut) -> Candidate? {
+  movement = motion.movement(cut)
+  if movement > limits.stillness {
+    Candidate { cut, movement, score: score_of(motion, cut, movement) }
+  } else {
+    none
+  }
+}
+
+fn candidates(motion: Motion, limits: Limits) -> List<Candidate> {
+  claim every found in result {
+    is_allowed(motion, limits, found.cut) and identical(found.score, true_score(motion, found.cut))
+  }
+
+  claim every cut: Cut {
+    if is_allowed(motion, limits, cut) {
+      any found in result { found.cut == cut }
+    }
+  }
+
+  tracked_cuts(motion, limits).filter_map(cut => assess(motion, limits, cut))
+}
+
+// The first of those with the lowest score.
+fn best_of(pool: [Candidate]) -> Candidate {
+  require not pool.is_empty()
+  claim any found in pool { identical(found, result) }
+  claim every found in pool { not (found.score < result.score) }
+
+  var best = pool[0]
+  for found in pool {
+    if found.score < best.score { best = found }
+  }
+
+  best
+}
+
+// Whether two cuts share more than half of the longer one's frames. Without this, the runners-up
+// would all be the winner, moved by a frame or two.
+pub fn are_alike(one: Cut, other: Cut) -> Bool {
+  shared_frames = min(one.end(), other.end()) - max(one.start, other.start)
+  2 * shared_frames > max(one.length, other.length)
+}
+
+// Returns up to `count` cuts, best first, of which no two are alike.
+pub fn rank(motion: Motion, limits: Limits, count: Int) -> List<Candidate> {
+  require count >= 1
+  claim every found in result { is_allowed(motion, limits, found.cut) }
+  claim every cut: Cut {
+    if is_allowed(motion, limits, cut) {
+      result.size > 0 and not (true_score(motion, cut) < true_score(motion, result[0].cut))
+    }
+  }
+
+  var pool = candidates(motion, limits)
+  if pool.is_empty() { return [] }
+  winner = best_of(pool)
+
+  var ranked: List<Candidate> = [winner]
+  while ranked.size < count {
+    invariant ranked.size > 0 and ranked[0].cut == winner.cut
+    invariant every found in ranked { is_allowed(motion, limits, found.cut) }
+    invariant every found in pool { is_allowed(motion, limits, found.cut) }
+
+    latest = ranked[ranked.size - 1].cut
+    pool.retain(found => not are_alike(found.cut, latest))
+    if pool.is_empty() { break }
+    ranked.push(best_of(pool))
+  }
+
+  ranked
+}
