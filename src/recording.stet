@@ -16,7 +16,7 @@ const max_coordinate = 1e12
 // There's a track for each of the skeleton's joints, in the skeleton's order. The program counts
 // frames from 0, and adds `first_frame` whenever it shows one.
 pub data Recording { first_frame: Int, frame_count: Size, tracks: List<Track> }
-  where every track in tracks { track.size == frame_count }
+  where tracks.size > 0, every track in tracks { track.size == frame_count }
 
 data Columns { x: Size, y: Size }
 

@@ -100,9 +100,8 @@ pub fn are_alike(one: Cut, other: Cut) -> Bool {
   2 * shared_frames > max(one.length, other.length)
 }
 
-// Returns up to `count` cuts, best first, of which no two are alike.
-pub fn rank(motion: Motion, limits: Limits, count: Int) -> List<Candidate> {
-  require count >= 1
+// Returns the best cut and then up to `runners_up` more, in order. No two of them are alike.
+pub fn rank(motion: Motion, limits: Limits, runners_up: Int) -> List<Candidate> {
   claim every found in result { is_allowed(motion, limits, found.cut) }
   claim every cut: Cut {
     if is_allowed(motion, limits, cut) {
@@ -115,7 +114,7 @@ pub fn rank(motion: Motion, limits: Limits, count: Int) -> List<Candidate> {
   winner = best_of(pool)
 
   var ranked: List<Candidate> = [winner]
-  while ranked.size < count {
+  while ranked.size <= runners_up {
     invariant ranked.size > 0 and ranked[0].cut == winner.cut
     invariant every found in ranked { is_allowed(motion, limits, found.cut) }
     invariant every found in pool { is_allowed(motion, limits, found.cut) }

@@ -6,13 +6,13 @@ const usual = Limits { shortest: 8, longest: 30, stillness: 2.0 }
 test "it finds the period, and ties go to the shorter and then the earlier cut" {
   period = each(8, 13, 30)
   motion = motion_of(record(70, frame => waving(frame, F64(period), speed: 9.0)))
-  expect rank(motion, usual, 1).map(found => found.cut) == [Cut { start: 1, length: period }]
+  expect rank(motion, usual, 0).map(found => found.cut) == [Cut { start: 1, length: period }]
 }
 
 test "a period between two whole frames gives the nearer one, or else a better multiple" {
   motion = motion_of(record(70, frame => waving(frame, 12.4)))
-  expect rank(motion, Limits { ..usual, longest: 20 }, 1)[0].cut.length == 12
-  expect rank(motion, usual, 1)[0].cut.length == 25
+  expect rank(motion, Limits { ..usual, longest: 20 }, 0)[0].cut.length == 12
+  expect rank(motion, usual, 0)[0].cut.length == 25
 }
 
 test "a pose that's passed in both directions isn't mistaken for a repeat" {
@@ -22,13 +22,13 @@ test "a pose that's passed in both directions isn't mistaken for a repeat" {
     arm(Point.zero(), angle, angle)
   }))
 
-  expect rank(motion, usual, 1)[0].cut.length == 22
+  expect rank(motion, usual, 0)[0].cut.length == 22
 }
 
 test "the runners-up are in order, and aren't near copies of each other" {
   // The wave gets steadily faster.
   motion = motion_of(record(90, frame => waving(frame, 30.0 - F64(frame) / 10.0)))
-  ranked = rank(motion, usual, 5)
+  ranked = rank(motion, usual, 4)
   expect ranked.size == 5
   for place, later in ranked {
     for earlier in ranked[..place] {

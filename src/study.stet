@@ -1,0 +1,87 @@
+// Goes from a recording to its ranked cuts, and states the promises in terms of what was traced.
+import ./gaps { Patched }
+import ./motion { Cut, Motion }
+import ./recording { Point, Recording }
+import ./search { Candidate, Length, Limits }
+
+pub type Percent = F64 where 0.0 < it < F64.infinity(), "must be above 0"
+pub type Count = Int where 0 <= it, "can't be negative"
+
+pub data Request {
+  shortest: Length,
+  longest: Length,
+  max_gap: Count,
+  min_movement: Percent,  // Of the figure's size.
+  runners_up: Count,
+}
+
+pub data Study { patched: Patched, motion: Motion, figure_size: F64, ranked: List<Candidate> }
+
+pub type NoLoop = too_short | too_many_gaps | no_size | too_still
+
+// Whether this frame is one of more than `max_gap` in a row in which the joint is missing.
+spec fn is_in_overlong_gap(track: [Point?], frame: Int, max_gap: Int) -> Bool {
+  any first in 0..track.size - max_gap {
+    first <= frame <= first + max_gap and every at in first..=first + max_gap { track[at] is none }
+  }
+}
+
+pub fn Request.limits(self, figure_size: F64) -> Limits {
+  Limits { shortest: @shortest, longest: @longest, stillness: figure_size * @min_movement / 100.0 }
+}
+
+fn why_no_loop(motion: Motion, limits: Limits) -> NoLoop {
+  if motion.poses.size - 2 < limits.shortest { return :too_short }
+  if search.tracked_cuts(motion, limits).is_empty() { return :too_many_gaps }
+  if motion.figure_size() == 0.0 { :no_size } else { :too_still }
+}
+
+pub fn find_loops(trace: Recording, request: Request) -> Study {
+  claim if succeeds { result.ranked.size > 0 }
+  claim if succeeds {
+    every found in result.ranked {
+      request.shortest <= found.cut.length <= request.longest
+        and found.cut.start + found.cut.length <= trace.frame_count
+    }
+  }
+
+  claim if succeeds {
+    every found in result.ranked {
+      result.motion.movement(found.cut) > result.figure_size * request.min_movement / 100.0
+    }
+  }
+
+  claim if succeeds {
+    every found in result.ranked {
+      every track in trace.tracks {
+        every frame in found.cut.start..found.cut.start + found.cut.length {
+          not is_in_overlong_gap(track, frame, request.max_gap)
+        }
+      }
+    }
+  }
+
+  // No cut that's allowed is overlooked.
+  spec measured = Motion(gaps.fill(trace, request.max_gap))
+  claim every cut: Cut {
+    if measured.figure_size() != 0.0
+        and search.is_allowed(measured, request.limits(measured.figure_size()), cut) {
+      succeeds
+        and not (search.true_score(measured, cut)
+          < search.true_score(measured, result.ranked[0].cut))
+    }
+  }
+
+  patched = gaps.fill(trace, request.max_gap)
+  motion = Motion(patched)
+  figure_size = motion.figure_size()
+  limits = request.limits(figure_size)
+  ranked = if figure_size == 0.0 {
+    List<Candidate>()
+  } else {
+    search.rank(motion, limits, request.runners_up)
+  }
+
+  if ranked.is_empty() { fail why_no_loop(motion, limits) }
+  Study { patched, motion, figure_size, ranked }
+}

@@ -1,0 +1,70 @@
+import random
+import vectors { vec2 }
+import ./figures { arm, hide_hand, record, waving }
+import ./horse
+
+const usual = Request { shortest: 8, longest: 16, max_gap: 2, min_movement: 2.0, runners_up: 99 }
+
+fn cuts_of(trace: Recording, request: Request = usual) -> List<Cut> {
+  find_loops(trace, request).ranked.map(found => found.cut)
+}
+
+test "a perfect match in a still stretch loses to a rough one that moves" {
+  trace = record(90, frame => waving(max(frame, 50), 12.4))
+  expect cuts_of(trace).all(cut => cut.end() > 52)
+  expect cuts_of(trace)[0].start >= 50 and cuts_of(trace)[0].length == 12
+}
+
+test "jitter isn't movement, even while the figure travels" (seed: u8) {
+  var rng = random.new(seed)
+  trace = record(40, frame => {
+    arm(vec2(5.0 * F64(frame), 0.0), 0.0, 0.0)
+      .map(point => point + vec2(rng.normal(), rng.normal()))
+  })
+
+  expect find_loops(trace, usual) fails :too_still
+}
+
+test "the only cycle is used if its gap is short, and refused if it's one frame longer" {
+  trace = record(14, frame => waving(frame, 12.0))
+  expect cuts_of(hide_hand(trace, frame => frame is 5..=6))[0] == Cut { start: 1, length: 12 }
+  expect find_loops(hide_hand(trace, frame => frame is 5..=7), usual) fails :too_many_gaps
+}
+
+test "each reason for finding nothing" {
+  expect find_loops(record(9, frame => waving(frame, 8.0)), usual) fails :too_short
+  expect cuts_of(record(10, frame => waving(frame, 8.0))) == [Cut { start: 1, length: 8 }]
+  expect find_loops(
+    hide_hand(record(30, frame => waving(frame, 8.0)), _ => true),
+    usual,
+  ) fails :too_many_gaps
+  expect find_loops(
+    record(30, frame => List.filled(3, vec2(0.1 * F64(frame), 0.0))),
+    usual,
+  ) fails :no_size
+}
+
+test "the largest settings overflow nothing" {
+  most = Int.max_value()
+  trace = hide_hand(record(20, frame => waving(frame, 9.0)), frame => frame == 15)
+  request = Request { ..usual, longest: most, max_gap: most, runners_up: most }
+  expect cuts_of(trace, request)[0].length == 9
+  expect find_loops(trace, Request { ..request, shortest: most }) fails :too_short
+}
+
+test "the units and the origin make no difference" {
+  scale = each(0.001, 1e6)
+  plain = record(50, frame => waving(frame, 14.0 - F64(frame) / 20.0))
+  moved = record(50, frame => {
+    waving(frame, 14.0 - F64(frame) / 20.0).map(point => (point + vec2(7e4, -9e3)) * scale)
+  })
+
+  expect cuts_of(moved) == cuts_of(plain)
+}
+
+test "the horse's loop is one stride of its trot" {
+  (_, trace) = horse.perform(each(1, 2))
+  best = cuts_of(trace, Request { ..usual, shortest: 20, longest: 32, max_gap: 4 })[0]
+  expect 24 <= best.length <= 28
+  expect best.start >= 70 and best.end() <= 250
+}
