@@ -130,3 +130,19 @@ pub fn Patched.filled_points(self) -> List<FilledPoint> {
 
   points
 }
+
+// The gaps in a joint's track that weren't filled, each as its first frame and the one after its
+// last.
+pub fn Patched.lost_runs(self, joint: Int) -> List<(Int, Int)> {
+  var runs = List<(Int, Int)>()
+  for frame, sample in @tracks[joint] {
+    if sample is not :lost { continue }
+    if runs.last() is some((_, end)) and end == frame {
+      runs[runs.size - 1].1 += 1
+    } else {
+      runs.push((frame, frame + 1))
+    }
+  }
+
+  runs
+}

@@ -44,3 +44,5 @@ test "points beyond an overlong gap don't bend the curve" {
 test "each filled point is listed once, in order" {
   expect patch("o..o...o.o", 2).filled_points().map(point => point.frame) == [1, 2, 8]
 }
+
+expect patch(".o.o...o..", 2).lost_runs(0) == [(0, 1), (4, 7), (8, 10)]

@@ -1,10 +1,19 @@
 // These tests run the real main on a simulated machine.
-import server/scenarios { CommandResult, read_file, run_command }
-import ./recording
-import ./skeleton
+import server/scenarios { CommandResult, read_file, run_command, start_command, write_file }
+import ./figures { arm_skeleton, hide_hand, record, waving }
+
+// An arm that waves every 12 frames. Its hand is missing briefly twice, and once for too long.
+fn waving_csv() -> Text {
+  trace = record(44, frame => waving(frame, 12.0, speed: 5.0))
+  hide_hand(trace, frame => frame is 4 | 5 | 16..=21 | 40).to_csv(arm_skeleton())
+}
 
 fn with_tool(scene: fn()) {
-  scenarios.run(main, autostart: false, files: [("mine", "kept")], scene)
+  scenarios.run(main, autostart: false, files: [("mine", "kept")], () => {
+    write_file("arm", "shoulder,elbow\nelbow,hand\n")
+    write_file("wave", waving_csv())
+    scene()
+  })
 }
 
 fn contents(name: Str) -> Text { read_file(name) else panic("{name} wasn't written") }
@@ -25,5 +34,78 @@ test "the sample replaces no file" with scenarios {
     expect run_command(each("sample mine new", "sample new mine"))
       == refusal(2, "the sample won't replace a file that exists")
     expect contents("mine") == "kept" and read_file("new") is none
+  })
+}
+
+test "the report lists the cuts, each filled point and each unfilled gap" with scenarios {
+  with_tool(() => {
+    expect run_command("find wave arm") == CommandResult { stdout: wave_report }
+  })
+}
+
+const wave_report = """
+  Loop of 12 frames: 2 to 13
+
+  Rank    Frames  Length  Mismatch  Pose  Velocity  Movement  Filled
+     1   2 to 13      12      0.0%  0.0%      0.0%      9.8%       2
+     2  24 to 35      12      0.0%  0.0%      0.0%     14.5%       0
+     3  32 to 43      12      0.0%  0.0%      0.0%     10.3%       1
+
+  Filled in 3 points, by joint and frame (* is in the loop)
+    hand: 5*, 6*, 41
+
+  Gaps left unfilled, which no cut touches
+    hand: 17 to 22
+
+  """
+
+test "--pick uses a runner-up" with scenarios {
+  with_tool(() => {
+    expect run_command("find wave arm --pick 2").stdout.starts_with("Loop of 12 frames: 24 to 35\n")
+  })
+}
+
+test "a range that holds no period gets a warning" with scenarios {
+  with_tool(() => {
+    expect run_command("find wave arm --min 17 --max 18").stdout.contains("repeats poorly")
+  })
+}
+
+test "when there's no loop, it says why and exits with 1" with scenarios {
+  with_tool(() => {
+    expect run_command("find wave arm --min 43")
+      == refusal(1, "no loop: the trace is too short for 43 frames and one more on each side")
+    expect run_command("find wave arm --min 21")
+      == refusal(1, "no loop: every stretch touches a gap that can't be filled (see --max-gap)")
+    expect run_command("find wave arm --min 21 --max-gap 6").exit_code == 0
+    expect run_command("find wave arm --min-movement 50")
+      == refusal(1, "no loop: every tracked stretch has too little movement (see --min-movement)")
+  })
+}
+
+test "bad input exits with 2" with scenarios {
+  with_tool(() => {
+    expect run_command("find x arm") == refusal(2, "\"x\": no such file or folder")
+    expect run_command("find arm wave")
+      == refusal(2, "wave, line 1: expected two joints, as in hip,knee")
+    expect run_command("find mine arm") == refusal(2, "mine: expected a header and some frames")
+    expect run_command("find wave arm --runners-up 1 --pick 3")
+      == refusal(2, "--pick is 3, but the list ends at rank 2")
+  })
+}
+
+test "an option that's out of range exits with 2" with scenarios {
+  option = each("--min 3", "--min 49", "--max-gap -1", "--min-movement 0", "--pick 0")
+  with_tool(() => {
+    outcome = run_command("find wave arm {option}")
+    expect outcome.exit_code == 2 and outcome.stderr.contains(option.cut(' ').0)
+  })
+}
+
+test "a reader that goes away ends the tool with 141" with scenarios {
+  with_tool(() => {
+    process = start_command("find wave arm")
+    process.close_output()
+    expect process.wait_for_exit(1m) == 141
   })
 }

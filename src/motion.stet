@@ -9,6 +9,8 @@ pub data Cut { start: Size, length: Size }
 
 pub fn Cut.end(self) -> Int { @start + @length }
 
+pub fn Cut.has(self, frame: Int) -> Bool { @start <= frame < @end() }
+
 // The two ends of a cut are compared over this many frames on each side, to see through jitter.
 const seam_reach = 3
 

@@ -1,0 +1,108 @@
+// Puts a study into words, with the frame numbers and joint names that the animator gave.
+import printf
+import unicode
+import ./motion { Cut }
+import ./search { Candidate }
+import ./skeleton { Skeleton }
+import ./study { Study }
+
+// Above this score, the repair changes the motion enough that the animator should be told.
+const poor_score = 0.5
+
+// `chosen` is the position, among the ranked cuts, of the one that's repaired.
+pub data Report { skeleton: Skeleton, first_frame: Int, study: Study, chosen: Size }
+  where chosen < study.ranked.size
+
+pub fn Report.cut(self) -> Cut { @study.ranked[@chosen].cut }
+
+pub fn Report.frame_number(self, frame: Int) -> Int { @first_frame + frame }
+
+// Names the frames from `start` up to, but not including, `end`.
+fn Report.frames(self, start: Int, end: Int) -> Text {
+  if end == start + 1 { return "{@frame_number(start)}" }
+  "{@frame_number(start)} to {@frame_number(end - 1)}"
+}
+
+pub fn Report.headline(self) -> Text {
+  "Loop of {@cut().length} frames: {@frames(@cut().start, @cut().end())}"
+}
+
+pub fn Report.warning(self) -> Text? {
+  if @study.ranked[@chosen].score <= poor_score { return none }
+  "This stretch repeats poorly, so the repair changes the motion a lot."
+}
+
+fn percent(share: F64) -> Text { "{(100.0 * share).to_fixed(1)}%" }
+
+pub const cut_columns: List<Text> = [
+  "Rank", "Frames", "Length", "Mismatch", "Pose", "Velocity", "Movement", "Filled",
+]
+
+// The cells under `cut_columns`, for the cut at this position in the ranking.
+pub fn Report.cut_row(self, place: Size) -> List<Text> {
+  Candidate { cut, movement, score } = @study.ranked[place]
+  mismatch = @study.motion.mismatch(cut)
+  [
+    "{place + 1}",
+    @frames(cut.start, cut.end()),
+    "{cut.length}",
+    percent(score),
+    percent(mismatch.pose / @study.figure_size),
+    percent(mismatch.velocity / @study.figure_size),
+    percent(movement / @study.figure_size),
+    "{@study.patched.filled_points().count(point => cut.has(point.frame))}",
+  ]
+}
+
+// Some of one joint's frames, each written as a number or a range.
+pub data JointFrames { joint: Text, frames: List<Text> }
+
+fn Report.by_joint(self, frames_of: fn(Int) -> List<Text>) -> List<JointFrames> {
+  var listed = List<JointFrames>()
+  for joint, name in @skeleton.joints {
+    frames = frames_of(joint)
+    if not frames.is_empty() { listed.push(JointFrames { joint: name, frames }) }
+  }
+
+  listed
+}
+
+pub fn Report.filled_heading(self) -> Text {
+  count = @study.patched.filled_points().size
+  if count == 0 { return "No points were filled in" }
+  "Filled in {count.with_noun("point", "points")}, by joint and frame (* is in the loop)"
+}
+
+pub fn Report.filled(self) -> List<JointFrames> {
+  points = @study.patched.filled_points()
+  @by_joint(joint => points.filter(point => point.joint == joint).map(point => {
+    mark = if @cut().has(point.frame) { "*" } else { "" }
+    "{@frame_number(point.frame)}{mark}"
+  }))
+}
+
+pub const unfilled_heading = "Gaps left unfilled, which no cut touches"
+
+pub fn Report.unfilled(self) -> List<JointFrames> {
+  @by_joint(joint => @study.patched.lost_runs(joint).map(((start, end)) => @frames(start, end)))
+}
+
+fn joint_lines(listed: [JointFrames]) -> Text {
+  listed
+    .map(item => "  {printf.replace_control_chars(item.joint)}: {item.frames.join(", ")}\n")
+    .join("")
+}
+
+pub fn Report.text(self) -> Text {
+  var out = "{@headline()}\n"
+  if @warning() is some(warning) { out.add("{warning}\n") }
+
+  var rows: List<List<Text>> = [cut_columns]
+  for place in 0..@study.ranked.size { rows.push(@cut_row(place)) }
+  out.add("\n{unicode.format_table(rows, List.filled(cut_columns.size, unicode.Align.right))}")
+
+  out.add("\n{@filled_heading()}\n{joint_lines(@filled())}")
+  unfilled = @unfilled()
+  if not unfilled.is_empty() { out.add("\n{unfilled_heading}\n{joint_lines(unfilled)}") }
+  out
+}
