@@ -47,9 +47,9 @@ const wave_report = """
   Loop of 12 frames: 2 to 13
 
   Rank    Frames  Length  Mismatch  Pose  Velocity  Movement  Filled
-     1   2 to 13      12      0.0%  0.0%      0.0%      9.8%       2
-     2  24 to 35      12      0.0%  0.0%      0.0%     14.5%       0
-     3  32 to 43      12      0.0%  0.0%      0.0%     10.3%       1
+     1   2 to 13      12      0.0%  0.0%      0.0%     17.2%       2
+     2  24 to 35      12      0.0%  0.0%      0.0%     16.1%       0
+     3  32 to 43      12      0.0%  0.0%      0.0%     17.3%       1
 
   Filled in 3 points, by joint and frame (* is in the loop)
     hand: 5*, 6*, 41
@@ -95,7 +95,7 @@ test "bad input exits with 2" with scenarios {
 }
 
 test "an option that's out of range exits with 2" with scenarios {
-  option = each("--min 3", "--min 49", "--max-gap -1", "--min-movement 0", "--pick 0")
+  option = each("--min 2", "--min 49", "--max-gap -1", "--min-movement 0", "--pick 0")
   with_tool(() => {
     outcome = run_command("find wave arm {option}")
     expect outcome.exit_code == 2 and outcome.stderr.contains(option.cut(' ').0)

@@ -75,39 +75,33 @@ pub fn Motion.figure_size(self) -> F64 {
   if sizes.is_empty() { 0.0 } else { pose.median(sizes) }
 }
 
-// How far the joints are from their average positions, in the trace's units. The repair cancels a
-// steady drift, which would leave a slowly sagging figure frozen, so this is measured both with and
-// without that drift, and the smaller counts. Frames are averaged unsquared, so that one wild point
-// can't make a still figure seem to move.
+// How far the joints are from their average positions, in the trace's units. The repair cancels the
+// drift from the cut's start to its end, which would leave a slowly sagging figure frozen, so this
+// is measured both with and without that drift, and the smaller counts. Frames are averaged
+// unsquared, so that one wild point can't make a still figure seem to move.
 pub fn Motion.movement(self, cut: Cut) -> F64 {
   frames = @steadied[cut.start..cut.end() - 1]
   count = F64(frames.size)
-  middle = (count - 1.0) / 2.0
-  joint_count = tracked(frames, 0).size
+  at_start = tracked(@steadied, cut.start - 1)
+  at_end = tracked(@steadied, cut.end() - 1)
 
-  // Fits a straight line through each joint's positions, by least squares.
-  time_variance = (count * count - 1.0) / 12.0
-  var mean = List.filled(joint_count, Point.zero()), drift = List.filled(joint_count, Point.zero())
+  var mean = List.filled(at_start.size, Point.zero())
   for frame in 0..frames.size {
-    drift_weight = (F64(frame) - middle) / (count * time_variance)
-    for joint, point in tracked(frames, frame) {
-      mean[joint] += point * (1.0 / count)
-      drift[joint] += point * drift_weight
-    }
+    for joint, point in tracked(frames, frame) { mean[joint] += point * (1.0 / count) }
   }
 
-  var from_mean = 0.0, from_line = 0.0
+  var with_drift = 0.0, without_drift = 0.0
   for frame in 0..frames.size {
     shape = tracked(frames, frame)
-    time = F64(frame) - middle
-    from_mean += pose.distance(mean, shape)
-    from_line += pose.typical_length(
-      joint_count,
-      joint => shape[joint] - mean[joint] - drift[joint] * time,
+    drifted = (F64(frame) - (count - 1.0) / 2.0) / F64(cut.length)
+    with_drift += pose.distance(mean, shape)
+    without_drift += pose.typical_length(
+      shape.size,
+      joint => shape[joint] - mean[joint] - (at_end[joint] - at_start[joint]) * drifted,
     )
   }
 
-  min(from_mean, from_line) / count
+  min(with_drift, without_drift) / count
 }
 
 // How the motion around a cut's end differs from the motion around its start, in the trace's units.

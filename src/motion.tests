@@ -28,6 +28,12 @@ test "movement is the distance from the average pose" {
   expect motion.movement(Cut { start: 1, length: 403 }).is_near(50.0 * (2.0 / 3.0).sqrt(), 1.0)
 }
 
+test "a cycle moves about as much wherever it's cut" {
+  motion = motion_of(record(50, frame => waving(frame, 24.0)))
+  amounts = List.filled_by(24, start => motion.movement(Cut { start: start + 1, length: 24 }))
+  expect amounts.all(amount => amount.is_near(amounts[0], 0.05 * amounts[0]))
+}
+
 test "travel, a slow sag and one wild point are hardly movement" {
   cut = Cut { start: 1, length: 30 }
   sliding = record(40, frame => arm(vec2(F64(frame * frame), 9.0 * F64(frame).sin()), 0.0, 1.0))

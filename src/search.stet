@@ -1,8 +1,8 @@
 // Tries every cut that's allowed, and ranks them by how nearly they repeat.
 import ./motion { Cut, Motion }
 
-// With fewer frames than this, movement can't be told from drift.
-pub type Length = Int where 4 <= it, "must be at least 4 frames"
+// Two frames would only flicker, which can't be told from jitter.
+pub type Length = Int where 3 <= it, "must be at least 3 frames"
 
 // A cut has to move by more than `stillness`, which is in the trace's units.
 pub data Limits { shortest: Length, longest: Length, stillness: F64 }
