@@ -1,0 +1,91 @@
+// Turns a cut into a loop. The repair changes the bones' angles and the figure's center, and never
+// a joint's position by itself, so it can't stretch a bone.
+import math { tau }
+import vectors { vec2 }
+import ./motion { Cut, Motion }
+import ./pose { Pose }
+import ./recording { Point }
+import ./seam
+import ./skeleton { Bone, Skeleton }
+
+// Both loops play on the spot, and are centered on the origin.
+pub data Loop {
+  raw: List<Pose>,  // The cut as it was traced, with only its travel removed.
+  repaired: List<Pose>,
+  travel: Point,  // How far the figure went in one cycle.
+}
+
+fn span_of(bone: Bone, whole: [Point]) -> Point { whole[bone.child] - whole[bone.parent] }
+
+// The bone's angle in each frame, without the jump of a whole turn as it passes through pi.
+fn unwound_angles(bone: Bone, frames: [Pose]) -> List<F64> {
+  var angles = List<F64>()
+  for whole in frames {
+    span = span_of(bone, whole)
+    angle = span.y.atan2(span.x)
+    previous = angles.last() else angle
+    angles.push(angle + tau * ((previous - angle) / tau).round())
+  }
+
+  angles
+}
+
+// The offset from the bone's parent to its child in each frame of the repaired loop.
+fn repair_bone(bone: Bone, frames: [Pose], smoothing: Int) -> List<Point> {
+  length = pose.median(frames[1..frames.size - 1].map(whole => span_of(bone, whole).length()))
+  angles = unwound_angles(bone, frames)
+  closed = seam.smooth(seam.close(angles), smoothing)
+
+  // Whole turns, as in a cartwheel, are motion and not mismatch, so they're put back.
+  whole_turns = tau * (seam.drift(angles) / tau).round()
+  List.filled_by(closed.size, frame => {
+    angle = closed[frame] + whole_turns * seam.drift_share(frame, closed.size)
+    vec2(angle.cos(), angle.sin()) * length
+  })
+}
+
+// `spans` has each bone's offset in each frame.
+fn assemble(skeleton: Skeleton, spans: [List<Point>], frame: Int, center: Point) -> Pose {
+  var joints: Pose = [Point.zero()]
+  for at, bone in skeleton.bones { joints.push(joints[bone.parent] + spans[at][frame]) }
+  pose.shifted(pose.centered(joints), center)
+}
+
+pub fn make_loop(skeleton: Skeleton, motion: Motion, cut: Cut, smoothing: Int) -> Loop {
+  claim result.raw.size == cut.length and result.repaired.size == cut.length
+
+  // These include the frame before the cut and the frame after it, as the seam module expects.
+  frames = List.filled_by(cut.length + 2, at => copy motion.pose(cut.start - 1 + at))
+  centers = frames.map(whole => pose.center(whole))
+  origin = pose.center(centers[1..cut.length + 1])
+  across = centers.map(center => center.x - origin.x)
+  down = centers.map(center => center.y - origin.y)
+
+  // Travel is the drift of the center. Only that is removed, so the figure keeps its bounce.
+  travel = vec2(seam.drift(across), seam.drift(down))
+  raw = List.filled_by(cut.length, frame => {
+    pose.shifted(frames[frame + 1], -origin - travel * seam.drift_share(frame, cut.length))
+  })
+
+  xs = seam.smooth(seam.close(across), smoothing)
+  ys = seam.smooth(seam.close(down), smoothing)
+  spans = skeleton.bones.map(bone => repair_bone(bone, frames, smoothing))
+  repaired = List.filled_by(cut.length, frame => {
+    assemble(skeleton, spans, frame, vec2(xs[frame], ys[frame]))
+  })
+
+  Loop { raw, repaired, travel }
+}
+
+// How far the joints land from where their last step would have carried them, on entering each
+// frame. The first is the jolt at the seam.
+pub fn jolts(cycle: [Pose]) -> List<F64> {
+  List.filled_by(cycle.size, frame => {
+    earlier = cycle[(frame - 2).floor_mod(cycle.size)]
+    previous = cycle[(frame - 1).floor_mod(cycle.size)]
+    pose.typical_length(
+      previous.size,
+      joint => cycle[frame][joint] - previous[joint] * 2.0 + earlier[joint],
+    )
+  })
+}

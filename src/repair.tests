@@ -1,0 +1,95 @@
+import random
+import ./figures { arm, arm_skeleton, motion_of, record, waving }
+import ./horse
+import ./recording { Recording }
+import ./study { Request }
+
+fn arm_loop(trace: Recording, length: Size, smoothing: Int = 0) -> Loop {
+  make_loop(arm_skeleton(), motion_of(trace), Cut { start: 1, length }, smoothing)
+}
+
+fn are_same(one: [Pose], other: [Pose]) -> Bool {
+  List.filled_by(one.size, at => pose.distance(one[at], other[at])).all(apart => apart < 1e-9)
+}
+
+// How far the joints move on entering each frame. The first is the step across the seam.
+fn steps(cycle: [Pose]) -> List<F64> {
+  List.filled_by(
+    cycle.size,
+    at => pose.distance(cycle[(at + cycle.size - 1) % cycle.size], cycle[at]),
+  )
+}
+
+fn largest(values: [F64]) -> F64 { values.max_by(value => value) else panic("there are values") }
+
+fn smallest(values: [F64]) -> F64 { values.min_by(value => value) else panic("there are values") }
+
+test "a perfect cycle loses its travel and nothing else" {
+  traveling = arm_loop(record(22, frame => waving(frame, 20.0, speed: 7.0)), 20)
+  on_the_spot = arm_loop(record(22, frame => waving(frame, 20.0)), 20)
+  expect (traveling.travel - vec2(140.0, 0.0)).length() < 1e-9
+  expect are_same(traveling.raw, on_the_spot.raw) and are_same(traveling.repaired, on_the_spot.raw)
+
+  // The shoulder was still, so it stays still, although the arm's center moves.
+  expect traveling.repaired.all(whole => (whole[0] - traveling.repaired[0][0]).length() < 1e-9)
+}
+
+test "an arm that windmills keeps turning, at an even speed" {
+  // It turns a little more or less than once in the 20 frames, in either direction.
+  speed = each(-1.1, 0.9, 1.05) * tau / 20.0
+  windmill = record(22, frame => arm(Point.zero(), speed * F64(frame), speed * F64(frame) + 0.5))
+  cycle = arm_loop(windmill, 20, smoothing: 3).repaired
+  for at, whole in cycle {
+    next = cycle[(at + 1) % 20]
+    turned = (whole[1] - whole[0]).cross(next[1] - next[0]) / 3600.0
+    expect turned.is_near((tau / 20.0).sin() * speed.sign(), 1e-9)
+  }
+}
+
+test "a bone that swings through pointing left doesn't spin" {
+  leftward = record(22, frame => waving(frame, 20.0).map(point => -point))
+  found = arm_loop(leftward, 20)
+  expect are_same(found.repaired, found.raw)
+}
+
+test "a cut that ends on its first pose is repaired so that it doesn't" {
+  found = arm_loop(record(23, frame => waving(frame, 20.0)), 21)
+  expect pose.distance(pose.centered(found.raw[0]), pose.centered(found.raw[20])) < 1e-9
+  expect steps(found.repaired)[0] > 0.8 * steps(found.repaired)[1]
+}
+
+test "whatever was traced, each bone keeps its median length" (seed: u16, extra: u8, passes: u8) {
+  var rng = random.new(seed)
+  length = 3 + 2 * Int(extra % 8)
+
+  // With so few places, joints often coincide.
+  trace =
+    record(length + 2, _ => List.filled_by(3, _ => vec2(F64(rng.below(4)), F64(rng.below(4)))))
+  found = arm_loop(trace, length, smoothing: passes % 4)
+  for joint in 0..2 {
+    traced = found.raw.map(whole => (whole[joint + 1] - whole[joint]).length())
+    middle = traced.sorted_by(value => value)[length / 2]
+    expect found.repaired.all(
+      whole => (whole[joint + 1] - whole[joint]).length().is_near(middle, 1e-9)
+    )
+  }
+}
+
+test "each of the horse's cuts jumps when raw, and plays through its seam when repaired" {
+  (figure, trace) = horse.perform(each(1, 2))
+  request = Request { shortest: 22, longest: 30, max_gap: 4, min_movement: 2.0, runners_up: 2 }
+  found = study.find_loops(trace, request)
+  for candidate in found.ranked {
+    Loop { raw, repaired, .. } = make_loop(figure, found.motion, candidate.cut, smoothing: 3)
+    expect jolts(raw)[0] > 1.3 * largest(jolts(raw)[2..])
+    expect jolts(repaired)[0] <= largest(jolts(repaired)[2..])
+    expect 0.8 * smallest(steps(repaired)[1..])
+      <= steps(repaired)[0]
+      <= 1.2 * largest(steps(repaired)[1..])
+
+    // It's still the motion that was traced.
+    for at in 0..raw.size {
+      expect pose.distance(raw[at], repaired[at]) < 0.02 * found.figure_size
+    }
+  }
+}
