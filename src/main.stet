@@ -59,6 +59,7 @@ fn explain(reason: NoLoop, request: Request) -> Text {
     :too_many_gaps => "every stretch touches a gap that can't be filled (see --max-gap)"
     :no_size => "the figure has no size, since its joints are all in one place"
     :too_still => "every tracked stretch has too little movement (see --min-movement)"
+    :only_pauses => "every stretch that moves would show its first pose twice (see --min and --max)"
   }
 }
 

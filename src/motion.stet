@@ -104,6 +104,20 @@ pub fn Motion.movement(self, cut: Cut) -> F64 {
   min(with_drift, without_drift) / count
 }
 
+// How far the joints will move across the seam, once it's repaired: the average of the recorded
+// steps into the first frame and out of the last, less that frame's share of the drift.
+pub fn Motion.seam_step(self, cut: Cut) -> F64 {
+  before = tracked(@shapes, cut.start - 1)
+  first = tracked(@shapes, cut.start)
+  last = tracked(@shapes, cut.end() - 1)
+  after = tracked(@shapes, cut.end())
+  pose.typical_length(first.size, joint => {
+    step = (first[joint] - before[joint] + after[joint] - last[joint]) / 2.0
+    drift = (last[joint] - before[joint] + after[joint] - first[joint]) / 2.0
+    step - drift / F64(cut.length)
+  })
+}
+
 // How the motion around a cut's end differs from the motion around its start, in the trace's units.
 pub data Mismatch {
   pose: F64,

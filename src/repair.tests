@@ -93,3 +93,25 @@ test "each of the horse's cuts jumps when raw, and plays through its seam when r
     }
   }
 }
+
+// Motions that have the same pose in two frames running.
+type Pausing = drawn_on_twos | turning_between_frames | resting_between_waves
+
+fn pausing_pose(kind: Pausing, frame: Int) -> Pose {
+  match kind {
+    :drawn_on_twos => waving(frame / 2 * 2, 16.0)
+    :turning_between_frames => arm(Point.zero(), (tau * (F64(frame) - 0.5) / 16.0).cos(), 0.0)
+    :resting_between_waves => waving(max(frame % 16, 6), 10.0)
+  }
+}
+
+test "no seam is put in a pause, where the first pose would show twice" {
+  kind = each(Pausing.all)
+  request = Request { shortest: 8, longest: 20, max_gap: 4, min_movement: 2.0, runners_up: 99 }
+  found = study.find_loops(record(50, frame => pausing_pose(kind, frame)), request)
+  expect found.ranked[0].cut.length == 16
+  for candidate in found.ranked {
+    cycle = make_loop(arm_skeleton(), found.motion, candidate.cut, smoothing: 0).repaired
+    expect steps(cycle)[0] > 0.03 * largest(steps(cycle))
+  }
+}

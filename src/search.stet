@@ -19,10 +19,17 @@ fn score_of(motion: Motion, cut: Cut, movement: F64) -> F64 {
   (mismatch.pose.hypot(velocity_frames * mismatch.velocity) / movement).round_to(6)
 }
 
+// A seam in a pause matches perfectly, but shows the first pose twice. A steady cycle covers about
+// six times its movement, so this refuses a seam that's crossed at under a twelfth of that pace.
+fn moves_through_seam(motion: Motion, cut: Cut, movement: F64) -> Bool {
+  motion.seam_step(cut) * F64(cut.length) > 0.5 * movement
+}
+
 pub spec fn is_allowed(motion: Motion, limits: Limits, cut: Cut) -> Bool {
   limits.shortest <= cut.length <= limits.longest
     and motion.is_tracked(cut)
     and motion.movement(cut) > limits.stillness
+    and moves_through_seam(motion, cut, motion.movement(cut))
 }
 
 pub spec fn true_score(motion: Motion, cut: Cut) -> F64 {
@@ -58,7 +65,7 @@ pub fn tracked_cuts(motion: Motion, limits: Limits) -> List<Cut> {
 
 fn assess(motion: Motion, limits: Limits, cut: Cut) -> Candidate? {
   movement = motion.movement(cut)
-  if movement > limits.stillness {
+  if movement > limits.stillness and moves_through_seam(motion, cut, movement) {
     Candidate { cut, movement, score: score_of(motion, cut, movement) }
   } else {
     none

@@ -17,7 +17,7 @@ pub data Request {
 
 pub data Study { patched: Patched, motion: Motion, figure_size: F64, ranked: List<Candidate> }
 
-pub type NoLoop = too_short | too_many_gaps | no_size | too_still
+pub type NoLoop = too_short | too_many_gaps | no_size | too_still | only_pauses
 
 // Whether this frame is one of more than `max_gap` in a row in which the joint is missing.
 spec fn is_in_overlong_gap(track: [Point?], frame: Int, max_gap: Int) -> Bool {
@@ -32,8 +32,10 @@ pub fn Request.limits(self, figure_size: F64) -> Limits {
 
 fn why_no_loop(motion: Motion, limits: Limits) -> NoLoop {
   if motion.poses.size - 2 < limits.shortest { return :too_short }
-  if search.tracked_cuts(motion, limits).is_empty() { return :too_many_gaps }
-  if motion.figure_size() == 0.0 { :no_size } else { :too_still }
+  cuts = search.tracked_cuts(motion, limits)
+  if cuts.is_empty() { return :too_many_gaps }
+  if motion.figure_size() == 0.0 { return :no_size }
+  if cuts.any(cut => motion.movement(cut) > limits.stillness) { :only_pauses } else { :too_still }
 }
 
 pub fn find_loops(trace: Recording, request: Request) -> Study {
