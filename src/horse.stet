@@ -112,7 +112,7 @@ pub fn perform(seed: Int) -> (Skeleton, Recording) {
     positions = joint_positions(acting, distance)
     for joint, name in figure.joints {
       exact = positions.get(name) else panic("each joint ends a limb, or is the rump")
-      traced = exact + vec2(rng.normal(), rng.normal()) * jitter
+      traced = (exact + vec2(rng.normal(), rng.normal()) * jitter).map(value => value.round_to(1))
       is_missing = rng.chance(0.004) or is_hidden(name, frame)
       tracks[joint].push(if is_missing { none } else { traced })
     }

@@ -4,6 +4,7 @@ import io
 import system
 import ./horse
 import ./recording
+import ./repair
 import ./report { Report }
 import ./search { Length }
 import ./skeleton
@@ -16,12 +17,14 @@ type Command =
   | sample(trace: cli.File, bones: cli.File, SampleOptions)  // write a pantomime horse to try
 
 data FindOptions {
+  csv: cli.File?,               // where to save the repaired loop's joints
   shortest: Length = 12,        // the fewest frames in the loop
   longest: Length = 48,         // the most frames in the loop
   max_gap: Count = 4,           // the most frames in a row to fill in for a joint
   min_movement: Percent = 2.0,  // the movement to exceed, as a percentage of the figure's size
   runners_up: Count = 4,        // how many other cuts to list
   pick: Rank = 1,               // which of the listed cuts to use
+  smooth: Count = 3,            // how many times to smooth the repaired loop
 } where shortest <= longest, "--min is above --max"
 
 type Rank = Int where 1 <= it, "must be at least 1"
@@ -67,7 +70,7 @@ fn make_report(trace_file: cli.File, bones_file: cli.File, options: FindOptions)
   figure = read_input(bones_file.path(), bones_file.text(), text => skeleton.parse(text))
   trace = read_input(trace_file.path(), trace_file.text(), text => recording.parse(text, figure))
 
-  FindOptions { shortest, longest, max_gap, min_movement, runners_up, pick } = options
+  FindOptions { shortest, longest, max_gap, min_movement, runners_up, pick, .. } = options
   request = Request { shortest, longest, max_gap, min_movement, runners_up }
   found = study.find_loops(trace, request) catch reason {
     fail Failure.no_loop("no loop: {explain(reason, request)}")
@@ -77,11 +80,30 @@ fn make_report(trace_file: cli.File, bones_file: cli.File, options: FindOptions)
     fail Failure.bad_input("--pick is {pick}, but the list ends at rank {found.ranked.size}")
   }
 
-  Report { skeleton: figure, first_frame: trace.first_frame, study: found, chosen: pick - 1 }
+  chosen = pick - 1
+  cycle = repair.make_loop(figure, found.motion, found.ranked[chosen].cut, options.smooth)
+  Report { skeleton: figure, first_frame: trace.first_frame, study: found, chosen, cycle }
+}
+
+// Saves an output, unless that would replace one of the files in `keep`.
+fn save(path: Path, contents: Str, keep: [Path]) {
+  {
+    for kept in keep {
+      if io.is_same_file(path, kept) {
+        fail Failure.bad_input("an output can't be the same file as an input or another output")
+      }
+    }
+
+    io.save_or_print(path, add => add(contents))
+  } catch io.Error(e) {
+    fail Failure.write_failed("{e}")
+  }
 }
 
 fn find(trace_file: cli.File, bones_file: cli.File, options: FindOptions) {
   findings = make_report(trace_file, bones_file, options)
+  inputs: List<Path> = [trace_file.path(), bones_file.path()]
+  if options.csv is some(file) { save(file.path(), findings.to_csv(), keep: inputs) }
   io.with_stdout(add => add(findings.text())) catch e {
     fail Failure.write_failed("the report is incomplete: {e}")
   }

@@ -109,3 +109,35 @@ test "a reader that goes away ends the tool with 141" with scenarios {
     expect process.wait_for_exit(1m) == 141
   })
 }
+
+test "--csv saves one row for each frame of the loop, and names the filled joints" with scenarios {
+  with_tool(() => {
+    expect run_command("find wave arm --csv out").exit_code == 0
+    saved = recording.parse(contents("out"), arm_skeleton())
+    expect saved.first_frame == 2 and saved.frame_count == 12
+    expect contents("out").lines().map(line => "{line.cut_last(',').1 else ""}")
+      == ["filled", "", "", "", "hand", "hand", "", "", "", "", "", "", ""]
+
+    for frame in 0..12 {
+      [some(shoulder), some(elbow), some(hand)] =
+        saved.tracks.map(track => track[frame]) else panic("a loop has every point")
+      expect (elbow - shoulder).length().is_near(60.0, 1e-9)
+      expect (hand - elbow).length().is_near(40.0, 1e-9)
+    }
+  })
+}
+
+test "an output never replaces an input" with scenarios {
+  with_tool(() => {
+    expect run_command("find wave arm {each("--csv ./wave", "--csv arm")}")
+      == refusal(2, "an output can't be the same file as an input or another output")
+    expect contents("wave") == waving_csv() and contents("arm").starts_with("shoulder,elbow")
+  })
+}
+
+test "an output that can't be written exits with 3" with scenarios {
+  with_tool(() => {
+    expect run_command("find wave arm --csv no/out")
+      == refusal(3, "\"no/out\": no such file or folder")
+  })
+}

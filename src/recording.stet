@@ -10,8 +10,8 @@ pub type Point = Vec2<F64>
 // One joint's position in each frame, which is none where it wasn't traced.
 pub type Track = List<Point?>
 
-// Beyond this, a float can't hold the thousandths that are written out.
-const max_coordinate = 1e12
+// Distances are squared and added up, which mustn't overflow a float.
+const max_coordinate = 1e100
 
 // There's a track for each of the skeleton's joints, in the skeleton's order. The program counts
 // frames from 0, and adds `first_frame` whenever it shows one.
@@ -50,7 +50,7 @@ fn parse_coordinate(header: Row, row: Row, column: Size) -> F64? {
   cell = row.cells[column]
   if cell.is_empty() or cell.equals_no_case_ascii("nan") { return none }
   value = cell.to_float() else fail row.mistake("{header.cells[column]} isn't a number")
-  if value.abs() > max_coordinate { fail row.mistake("{header.cells[column]} is beyond ±1e12") }
+  if value.abs() > max_coordinate { fail row.mistake("{header.cells[column]} is beyond ±1e100") }
   value
 }
 
@@ -98,9 +98,10 @@ pub fn write_header(edit out: csv.Writer, skeleton: Skeleton) {
   }
 }
 
+// Every digit is kept, since the units may be pixels, or fractions of the picture's width.
 pub fn write_point(edit out: csv.Writer, point: Point) {
-  out.write_cell(point.x.to_fixed(3))
-  out.write_cell(point.y.to_fixed(3))
+  out.write_cell(point.x.without_exponent())
+  out.write_cell(point.y.without_exponent())
 }
 
 pub fn Recording.to_csv(self, skeleton: Skeleton) -> Text {

@@ -35,7 +35,7 @@ test complaint {
   ",b_x,b_y", "1.5,0,0,0,0"    => "2: frame isn't a whole number"
   ",b_x,b_y", "1,,oops,0,0"    => "2: a_y isn't a number"
   ",b_x,b_y", "1,0,0,inf,0"    => "2: b_x isn't a number"
-  ",b_x,b_y", "1,0,0,-1e300,0" => "2: b_x is beyond ±1e12"
+  ",b_x,b_y", "1,0,0,-1e300,0" => "2: b_x is beyond ±1e100"
   ",b_x,b_y", "1,,,,\n3,,,,"   => "3: frame 3 follows 1, but each frame needs a row, in order"
 }
 

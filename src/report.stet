@@ -1,7 +1,10 @@
 // Puts a study into words, with the frame numbers and joint names that the animator gave.
+import csv
 import printf
 import unicode
 import ./motion { Cut }
+import ./recording
+import ./repair { Loop }
 import ./search { Candidate }
 import ./skeleton { Skeleton }
 import ./study { Study }
@@ -10,7 +13,7 @@ import ./study { Study }
 const poor_score = 0.5
 
 // `chosen` is the position, among the ranked cuts, of the one that's repaired.
-pub data Report { skeleton: Skeleton, first_frame: Int, study: Study, chosen: Size }
+pub data Report { skeleton: Skeleton, first_frame: Int, study: Study, chosen: Size, cycle: Loop }
   where chosen < study.ranked.size
 
 pub fn Report.cut(self) -> Cut { @study.ranked[@chosen].cut }
@@ -105,4 +108,26 @@ pub fn Report.text(self) -> Text {
   unfilled = @unfilled()
   if not unfilled.is_empty() { out.add("\n{unfilled_heading}\n{joint_lines(unfilled)}") }
   out
+}
+
+// The repaired loop, in the same form as a trace. Its last column names the joints that were filled
+// in, with semicolons between them.
+pub fn Report.to_csv(self) -> Text {
+  var out = csv.Writer.for_programs(',', line_ending: :lf)
+  recording.write_header(edit out, @skeleton)
+  out.write_cell("filled")
+  for at, whole in @cycle.repaired {
+    frame = @cut().start + at
+    out.end_row()
+    out.write_cell("{@frame_number(frame)}")
+    var filled = List<Text>()
+    for joint, point in whole {
+      recording.write_point(edit out, point)
+      if @study.patched.is_filled(frame, joint) { filled.push(@skeleton.joints[joint]) }
+    }
+
+    out.write_cell(filled.join(";"))
+  }
+
+  out.take_text()
 }
