@@ -3,11 +3,13 @@ import cli
 import io
 import system
 import ./horse
+import ./picture
 import ./recording
 import ./repair
 import ./report { Report }
 import ./search { Length }
 import ./skeleton
+import ./stage { FrameRate }
 import ./study { Count, NoLoop, Percent, Request }
 import ./table_file { Mistake }
 
@@ -17,6 +19,7 @@ type Command =
   | sample(trace: cli.File, bones: cli.File, SampleOptions)  // write a pantomime horse to try
 
 data FindOptions {
+  out: cli.File,                // where to save the SVG picture
   csv: cli.File?,               // where to save the repaired loop's joints
   shortest: Length = 12,        // the fewest frames in the loop
   longest: Length = 48,         // the most frames in the loop
@@ -25,6 +28,7 @@ data FindOptions {
   runners_up: Count = 4,        // how many other cuts to list
   pick: Rank = 1,               // which of the listed cuts to use
   smooth: Count = 3,            // how many times to smooth the repaired loop
+  fps: FrameRate = 24.0,        // how many frames the picture plays each second
 } where shortest <= longest, "--min is above --max"
 
 type Rank = Int where 1 <= it, "must be at least 1"
@@ -36,6 +40,7 @@ data SampleOptions {
 Command is cli.Cli
 
 FindOptions is cli.Cli {
+  out as "-o --out FILE",
   shortest as "--min FRAMES",
   longest as "--max FRAMES",
   max_gap as "--max-gap FRAMES",
@@ -103,7 +108,11 @@ fn save(path: Path, contents: Str, keep: [Path]) {
 fn find(trace_file: cli.File, bones_file: cli.File, options: FindOptions) {
   findings = make_report(trace_file, bones_file, options)
   inputs: List<Path> = [trace_file.path(), bones_file.path()]
-  if options.csv is some(file) { save(file.path(), findings.to_csv(), keep: inputs) }
+  save(options.out.path(), picture.draw(findings, options.fps), keep: inputs)
+  if options.csv is some(file) {
+    save(file.path(), findings.to_csv(), keep: inputs + [options.out.path()])
+  }
+
   io.with_stdout(add => add(findings.text())) catch e {
     fail Failure.write_failed("the report is incomplete: {e}")
   }

@@ -39,7 +39,7 @@ test "the sample replaces no file" with scenarios {
 
 test "the report lists the cuts, each filled point and each unfilled gap" with scenarios {
   with_tool(() => {
-    expect run_command("find wave arm") == CommandResult { stdout: wave_report }
+    expect run_command("find wave arm -o svg") == CommandResult { stdout: wave_report }
   })
 }
 
@@ -61,35 +61,37 @@ const wave_report = """
 
 test "--pick uses a runner-up" with scenarios {
   with_tool(() => {
-    expect run_command("find wave arm --pick 2").stdout.starts_with("Loop of 12 frames: 24 to 35\n")
+    expect run_command("find wave arm -o svg --pick 2").stdout
+      .starts_with("Loop of 12 frames: 24 to 35\n")
   })
 }
 
 test "a range that holds no period gets a warning" with scenarios {
   with_tool(() => {
-    expect run_command("find wave arm --min 17 --max 18").stdout.contains("repeats poorly")
+    expect run_command("find wave arm -o svg --min 17 --max 18").stdout.contains("repeats poorly")
   })
 }
 
 test "when there's no loop, it says why and exits with 1" with scenarios {
   with_tool(() => {
-    expect run_command("find wave arm --min 43")
+    expect run_command("find wave arm -o svg --min 43")
       == refusal(1, "no loop: the trace is too short for 43 frames and one more on each side")
-    expect run_command("find wave arm --min 21")
+    expect run_command("find wave arm -o svg --min 21")
       == refusal(1, "no loop: every stretch touches a gap that can't be filled (see --max-gap)")
-    expect run_command("find wave arm --min 21 --max-gap 6").exit_code == 0
-    expect run_command("find wave arm --min-movement 50")
+    expect run_command("find wave arm -o svg --min 21 --max-gap 6").exit_code == 0
+    expect run_command("find wave arm -o svg --min-movement 50")
       == refusal(1, "no loop: every tracked stretch has too little movement (see --min-movement)")
   })
 }
 
 test "bad input exits with 2" with scenarios {
   with_tool(() => {
-    expect run_command("find x arm") == refusal(2, "\"x\": no such file or folder")
-    expect run_command("find arm wave")
+    expect run_command("find x arm -o svg") == refusal(2, "\"x\": no such file or folder")
+    expect run_command("find arm wave -o svg")
       == refusal(2, "wave, line 1: expected two joints, as in hip,knee")
-    expect run_command("find mine arm") == refusal(2, "mine: expected a header and some frames")
-    expect run_command("find wave arm --runners-up 1 --pick 3")
+    expect run_command("find mine arm -o svg")
+      == refusal(2, "mine: expected a header and some frames")
+    expect run_command("find wave arm -o svg --runners-up 1 --pick 3")
       == refusal(2, "--pick is 3, but the list ends at rank 2")
   })
 }
@@ -97,14 +99,14 @@ test "bad input exits with 2" with scenarios {
 test "an option that's out of range exits with 2" with scenarios {
   option = each("--min 2", "--min 49", "--max-gap -1", "--min-movement 0", "--pick 0")
   with_tool(() => {
-    outcome = run_command("find wave arm {option}")
+    outcome = run_command("find wave arm -o svg {option}")
     expect outcome.exit_code == 2 and outcome.stderr.contains(option.cut(' ').0)
   })
 }
 
 test "a reader that goes away ends the tool with 141" with scenarios {
   with_tool(() => {
-    process = start_command("find wave arm")
+    process = start_command("find wave arm -o svg")
     process.close_output()
     expect process.wait_for_exit(1m) == 141
   })
@@ -112,7 +114,7 @@ test "a reader that goes away ends the tool with 141" with scenarios {
 
 test "--csv saves one row for each frame of the loop, and names the filled joints" with scenarios {
   with_tool(() => {
-    expect run_command("find wave arm --csv out").exit_code == 0
+    expect run_command("find wave arm -o svg --csv out").exit_code == 0
     saved = recording.parse(contents("out"), arm_skeleton())
     expect saved.first_frame == 2 and saved.frame_count == 12
     expect contents("out").lines().map(line => "{line.cut_last(',').1 else ""}")
@@ -127,9 +129,10 @@ test "--csv saves one row for each frame of the loop, and names the filled joint
   })
 }
 
-test "an output never replaces an input" with scenarios {
+test "an output never replaces an input, or the other output" with scenarios {
+  outputs = each("-o wave", "-o svg --csv ./wave", "-o svg --csv arm", "-o svg --csv svg")
   with_tool(() => {
-    expect run_command("find wave arm {each("--csv ./wave", "--csv arm")}")
+    expect run_command("find wave arm {outputs}")
       == refusal(2, "an output can't be the same file as an input or another output")
     expect contents("wave") == waving_csv() and contents("arm").starts_with("shoulder,elbow")
   })
@@ -137,7 +140,26 @@ test "an output never replaces an input" with scenarios {
 
 test "an output that can't be written exits with 3" with scenarios {
   with_tool(() => {
-    expect run_command("find wave arm --csv no/out")
+    expect run_command("find wave arm -o svg --csv no/out")
       == refusal(3, "\"no/out\": no such file or folder")
+  })
+}
+
+test "the picture plays each frame of both loops once, and rings each filled point" with scenarios {
+  with_tool(() => {
+    expect run_command("find wave arm -o svg --fps 8").exit_code == 0
+    svg = contents("svg")
+    for frame in 1..=14 {
+      expect svg.count(">frame {frame}<") == if frame is 2..=13 { 2 } else { 0 }
+    }
+
+    expect svg.count("animation-duration:1.5s;animation-timing-function:steps(12)") == 2
+
+    // Each ring comes just before the label of its frame.
+    ringed = svg.split_text(`class="filled"`)
+      .list()[1..]
+      .map(rest => { "{(rest.cut_text(">frame ").1 else "").cut('<').0}" })
+
+    expect ringed == ["5", "6", "5", "6"]
   })
 }

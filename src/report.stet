@@ -37,6 +37,8 @@ pub fn Report.warning(self) -> Text? {
 
 fn percent(share: F64) -> Text { "{(100.0 * share).to_fixed(1)}%" }
 
+pub fn Report.share_of_size(self, length: F64) -> Text { percent(length / @study.figure_size) }
+
 pub const cut_columns: List<Text> = [
   "Rank", "Frames", "Length", "Mismatch", "Pose", "Velocity", "Movement", "Filled",
 ]
@@ -50,9 +52,9 @@ pub fn Report.cut_row(self, place: Size) -> List<Text> {
     @frames(cut.start, cut.end()),
     "{cut.length}",
     percent(score),
-    percent(mismatch.pose / @study.figure_size),
-    percent(mismatch.velocity / @study.figure_size),
-    percent(movement / @study.figure_size),
+    @share_of_size(mismatch.pose),
+    @share_of_size(mismatch.velocity),
+    @share_of_size(movement),
     "{@study.patched.filled_points().count(point => cut.has(point.frame))}",
   ]
 }
