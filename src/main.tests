@@ -163,3 +163,36 @@ test "the picture plays each frame of both loops once, and rings each filled poi
     expect ringed == ["5", "6", "5", "6"]
   })
 }
+
+test "the picture lists the runners-up, the filled points and the gaps" with scenarios {
+  with_tool(() => {
+    expect run_command("find wave arm -o svg").exit_code == 0
+    for text in [
+      ">2 to 13<", ">24 to 35<", ">32 to 43<", ">hand: 5*, 6*, 41<", ">hand: 17 to 22<",
+    ] {
+      expect contents("svg").count(text) == 1
+    }
+  })
+}
+
+test "a long list of filled points is wrapped, and loses none" with scenarios {
+  with_tool(() => {
+    trace = hide_hand(record(121, frame => waving(frame, 12.0)), frame => frame % 2 == 1)
+    write_file("patchy", trace.to_csv(arm_skeleton()))
+    expect run_command("find patchy arm -o svg --max 12").exit_code == 0
+    svg = contents("svg")
+    lines = svg.lines().filter(line => line.contains(`class="list"`))
+    expect lines.size > 1
+    listed = lines.map(line => "{(line.cut('>').1 else "").cut('<').0}").join("")
+    expect listed.replace("*", "") == "hand: " + List.filled_by(60, at => "{2 * at + 2}").join(", ")
+  })
+}
+
+test "a joint's name can't add markup to the picture" with scenarios {
+  with_tool(() => {
+    write_file("arm", "shoulder,elbow\nelbow,<b>&\n")
+    write_file("wave", waving_csv().replace("hand", "<b>&"))
+    expect run_command("find wave arm -o svg").exit_code == 0
+    expect contents("svg").contains("&lt;b&gt;&amp;: 5*") and not contents("svg").contains("<b>")
+  })
+}

@@ -20,4 +20,9 @@ path { fill: none; stroke-linecap: round; stroke-linejoin: round }
 .filled { fill: none; stroke: #ef9410; stroke-width: 3 }
 .bar { fill: #b9c3cf }
 .at-seam { fill: currentColor }
+.chosen { font-weight: bold }
+.list { font: 14px monospace }
+.track { fill: #f1eee7 }
+.filled-mark { fill: #ef9410 }
+.lost { fill: #2b2a33 }
 </style>
