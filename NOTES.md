@@ -16,3 +16,23 @@
 5. I'm told of every point that was filled in, and filling never changes a point that I traced.
 6. No bone stretches or shrinks in the repaired loop.
 7. No stretch that I could have had repeats better than the one that's ranked first.
+
+## Other rules that a user would notice
+- A cut also needs the frame before it and the frame after it, to measure its velocities. So a trace
+  has to be two frames longer than its loop, and the shortest loop is 3 frames.
+- A gap at the very start or end of a trace is never filled, however short, and no cut touches it.
+- A point with only one coordinate counts as missing. Coordinates beyond ±1e100 are refused.
+- A trace's other columns are ignored, but an `_x` column for a joint with no bones is refused.
+- Travel is the straight-line drift of the joints' average position over the cut. Bounce is kept.
+  Both loops are centered on the origin, and feet aren't pinned to the ground.
+- The figure's size is the longer side of the box around it, in the median frame.
+- A one-way change of pose, such as a slow sag, doesn't count as movement. Jitter of more than about
+  2% of the figure's size does, so raise `--min-movement` for a very shaky trace.
+- A seam is never put where the figure all but stops (under about a twelfth of its usual pace), since
+  the first pose would show twice. A rest with more jitter than that can still hold the seam.
+- Ties go to the shorter cut, and then the earlier one. Two cycles beat one if they match better.
+- No two listed cuts share more than half of the longer one's frames.
+- A cut whose mismatch is over 50% is still repaired, with a warning, and the exit code is 0.
+- A difference in pose is spread over the whole cycle, and one in velocity over up to 8 frames on
+  each side of the seam. A bone that turns right round in the cycle keeps turning.
+- `find` replaces its outputs, but never an input. `sample` replaces nothing.

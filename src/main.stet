@@ -27,7 +27,7 @@ data FindOptions {
   min_movement: Percent = 2.0,  // the movement to exceed, as a percentage of the figure's size
   runners_up: Count = 4,        // how many other cuts to list
   pick: Rank = 1,               // which of the listed cuts to use
-  smooth: Count = 3,            // how many times to smooth the repaired loop
+  smooth: Count = 1,            // how many times to smooth the repaired loop
   fps: FrameRate = 24.0,        // how many frames the picture plays each second
 } where shortest <= longest, "--min is above --max"
 

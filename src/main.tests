@@ -1,6 +1,7 @@
 // These tests run the real main on a simulated machine.
 import server/scenarios { CommandResult, read_file, run_command, start_command, write_file }
 import ./figures { arm_skeleton, hide_hand, record, waving }
+import ./pose { Bounds }
 
 // An arm that waves every 12 frames. Its hand is missing briefly twice, and once for too long.
 fn waving_csv() -> Text {
@@ -195,4 +196,18 @@ test "a joint's name can't add markup to the picture" with scenarios {
     expect run_command("find wave arm -o svg").exit_code == 0
     expect contents("svg").contains("&lt;b&gt;&amp;: 5*") and not contents("svg").contains("<b>")
   })
+}
+
+test "by default, smoothing keeps nine tenths of a quick swing" with scenarios {
+  with_tool(() => {
+    write_file("quick", record(20, frame => waving(frame, 6.0)).to_csv(arm_skeleton()))
+    expect run_command("find quick arm -o svg --min 6 --csv smoothed").exit_code == 0
+    expect run_command("find quick arm -o svg --min 6 --csv plain --smooth 0").exit_code == 0
+    expect 0.9 * hand_swing("plain") < hand_swing("smoothed") < hand_swing("plain")
+  })
+}
+
+fn hand_swing(name: Str) -> F64 {
+  hand = recording.parse(contents(name), arm_skeleton()).tracks[2].filter_map(point => point)
+  Bounds.around(hand).extent().y
 }

@@ -125,7 +125,7 @@ pub data Mismatch {
 }
 
 // How many frames on each side of both ends can be compared.
-fn Motion.reach(self, cut: Cut) -> Int {
+pub fn Motion.reach(self, cut: Cut) -> Int {
   var reach = 1
   while reach < min(seam_reach, cut.length)
       and @has_pose(cut.start - reach - 1)

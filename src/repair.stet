@@ -5,7 +5,7 @@ import vectors { vec2 }
 import ./motion { Cut, Motion }
 import ./pose { Pose }
 import ./recording { Point }
-import ./seam
+import ./seam { Series }
 import ./skeleton { Bone, Skeleton }
 
 // Both loops play on the spot, and are centered on the origin.
@@ -31,13 +31,14 @@ fn unwound_angles(bone: Bone, frames: [Pose]) -> List<F64> {
 }
 
 // The offset from the bone's parent to its child in each frame of the repaired loop.
-fn repair_bone(bone: Bone, frames: [Pose], smoothing: Int) -> List<Point> {
-  length = pose.median(frames[1..frames.size - 1].map(whole => span_of(bone, whole).length()))
-  angles = unwound_angles(bone, frames)
-  closed = seam.smooth(seam.close(angles), smoothing)
+fn repair_bone(bone: Bone, frames: [Pose], margin: Size, smoothing: Int) -> List<Point> {
+  length =
+    pose.median(frames[margin..frames.size - margin].map(whole => span_of(bone, whole).length()))
+  angles = Series { values: unwound_angles(bone, frames), margin }
+  closed = seam.smooth(angles.close(), smoothing)
 
   // Whole turns, as in a cartwheel, are motion and not mismatch, so they're put back.
-  whole_turns = tau * (seam.drift(angles) / tau).round()
+  whole_turns = tau * (angles.drift() / tau).round()
   List.filled_by(closed.size, frame => {
     angle = closed[frame] + whole_turns * seam.drift_share(frame, closed.size)
     vec2(angle.cos(), angle.sin()) * length
@@ -54,22 +55,22 @@ fn assemble(skeleton: Skeleton, spans: [List<Point>], frame: Int, center: Point)
 pub fn make_loop(skeleton: Skeleton, motion: Motion, cut: Cut, smoothing: Int) -> Loop {
   claim result.raw.size == cut.length and result.repaired.size == cut.length
 
-  // These include the frame before the cut and the frame after it, as the seam module expects.
-  frames = List.filled_by(cut.length + 2, at => copy motion.pose(cut.start - 1 + at))
+  margin = motion.reach(cut)
+  frames = List.filled_by(cut.length + 2 * margin, at => copy motion.pose(cut.start - margin + at))
   centers = frames.map(whole => pose.center(whole))
-  origin = pose.center(centers[1..cut.length + 1])
-  across = centers.map(center => center.x - origin.x)
-  down = centers.map(center => center.y - origin.y)
+  origin = pose.center(centers[margin..margin + cut.length])
+  across = Series { values: centers.map(center => center.x - origin.x), margin }
+  down = Series { values: centers.map(center => center.y - origin.y), margin }
 
   // Travel is the drift of the center. Only that is removed, so the figure keeps its bounce.
-  travel = vec2(seam.drift(across), seam.drift(down))
+  travel = vec2(across.drift(), down.drift())
   raw = List.filled_by(cut.length, frame => {
-    pose.shifted(frames[frame + 1], -origin - travel * seam.drift_share(frame, cut.length))
+    pose.shifted(frames[margin + frame], -origin - travel * seam.drift_share(frame, cut.length))
   })
 
-  xs = seam.smooth(seam.close(across), smoothing)
-  ys = seam.smooth(seam.close(down), smoothing)
-  spans = skeleton.bones.map(bone => repair_bone(bone, frames, smoothing))
+  xs = seam.smooth(across.close(), smoothing)
+  ys = seam.smooth(down.close(), smoothing)
+  spans = skeleton.bones.map(bone => repair_bone(bone, frames, margin, smoothing))
   repaired = List.filled_by(cut.length, frame => {
     assemble(skeleton, spans, frame, vec2(xs[frame], ys[frame]))
   })

@@ -94,6 +94,25 @@ test "each of the horse's cuts jumps when raw, and plays through its seam when r
   }
 }
 
+// With little smoothing, jitter can make any one frame the roughest, so this compares averages.
+test "on average, the horse's seams are no rougher than its other frames" {
+  set_time_limit(120s)
+  smoothing = each(0, 1)
+  request = Request { shortest: 24, longest: 28, max_gap: 4, min_movement: 2.0, runners_up: 2 }
+  var at_seams = List<F64>(), elsewhere = List<F64>()
+  for seed in 1..=10 {
+    (figure, trace) = horse.perform(seed)
+    found = study.find_loops(trace, request)
+    for candidate in found.ranked {
+      sizes = jolts(make_loop(figure, found.motion, candidate.cut, smoothing).repaired)
+      at_seams.extend(sizes[..2])
+      elsewhere.extend(sizes[2..])
+    }
+  }
+
+  expect at_seams.sum() / F64(at_seams.size) <= elsewhere.sum() / F64(elsewhere.size)
+}
+
 // Motions that have the same pose in two frames running.
 type Pausing = drawn_on_twos | turning_between_frames | resting_between_waves
 

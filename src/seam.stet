@@ -1,21 +1,27 @@
 // Makes one changing number, such as a bone's angle, come back to where it began.
-//
-// Each function's `values` are the number in each frame of the loop, with the frame before it and
-// the frame after it on either end.
+
+// The number in each frame of the loop, and in `margin` more frames before it and after it.
+pub data Series { values: List<F64>, margin: Size } where margin >= 1, values.size > 2 * margin
+
+fn Series.length(self) -> Int { @values.size - 2 * @margin }
+
+fn Series.at(self, frame: Int) -> F64 { @values[@margin + frame] }
 
 // A difference in velocity is eased out over this many frames on each side of the seam. Over the
 // whole cycle, it would build up into a large change of pose in the middle of a long loop.
 const easing_frames = 8.0
 
-// How much the number has changed after one cycle, measured on each side of the seam.
-fn mismatches(values: [F64]) -> (F64, F64) {
-  length = values.size - 2
-  (values[length] - values[0], values[length + 1] - values[1])
-}
+// How much the number has changed, one cycle after this frame.
+fn Series.mismatch(self, frame: Int) -> F64 { @at(frame + @length()) - @at(frame) }
 
-pub fn drift(values: [F64]) -> F64 {
-  (before, after) = mismatches(values)
-  (before + after) / 2.0
+pub fn Series.drift(self) -> F64 { (@mismatch(-1) + @mismatch(0)) / 2.0 }
+
+// How much faster the number is rising at the loop's end than at its start. This uses the whole
+// margin, since "correcting" a difference that was only jitter would put a real kink in the seam.
+fn Series.velocity_mismatch(self) -> F64 {
+  var total = 0.0
+  for step in 0..@margin { total += @mismatch(step) - @mismatch(-1 - step) }
+  total / F64(@margin * @margin)
 }
 
 // How much of the drift has built up by this frame. It goes from -1/2 to 1/2, so that neither end
@@ -30,15 +36,14 @@ fn nudge(from_seam: F64, width: F64) -> F64 {
 // Returns the loop's frames, with the drift spread evenly over them, and the velocities at the two
 // ends brought to meet. The step across the seam becomes the average of the recorded steps into the
 // first frame and out of the last, less its share of the drift.
-pub fn close(values: [F64]) -> List<F64> {
-  length = values.size - 2
-  (before, after) = mismatches(values)
+pub fn Series.close(self) -> List<F64> {
+  length = @length()
   width = min(easing_frames, F64(length) / 2.0)
   List.filled_by(length, frame => {
     from_seam = F64(min(frame, length - 1 - frame)) + 0.5
-    values[frame + 1]
-      - drift(values) * drift_share(frame, length)
-      + (after - before) / 2.0 * nudge(from_seam, width)
+    @at(frame)
+      - @drift() * drift_share(frame, length)
+      + @velocity_mismatch() / 2.0 * nudge(from_seam, width)
   })
 }
 

@@ -22,5 +22,21 @@ expect_exit 0 "$PROGRAM" sample horse.csv bones.csv
 expect_text horse.csv frame,rump_x,rump_y
 expect_text bones.csv rump,saddle
 
+expect_exit 0 "$PROGRAM" find horse.csv bones.csv -o loop.svg --min 20 --max 32 --csv loop.csv
+expect_text out 'Loop of 27 frames: 191 to 217'
+expect_text out 'back_right_knee: 158, 159, 213*, 214*, 215*, 216*'
+expect_text out 'tail_tip: 123 to 137'
+expect_text loop.svg 'Repaired loop'
+[ "$(wc -l < loop.csv)" -eq 28 ]
+
+# For its first 40 frames the horse only stands and jitters, and then no picture is written.
+head -n 41 horse.csv > standing.csv
+expect_exit 1 "$PROGRAM" find standing.csv bones.csv -o standing.svg
+expect_text err 'too little movement'
+[ ! -e standing.svg ]
+
+expect_exit 2 "$PROGRAM" find missing.csv bones.csv -o loop.svg
+expect_text err 'no such file or folder'
+
 expect_exit 0 "$PROGRAM" --help
 expect_text out usage

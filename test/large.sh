@@ -1,0 +1,32 @@
+#!/bin/sh
+# Runs the built program, $PROGRAM, on a long trace, and on the widest range of a shorter one.
+set -eu
+
+# Writes this many frames of a 23-joint snake that travels, and ripples once in every 31 frames.
+snake() {
+  awk -v frames="$1" 'BEGIN {
+    printf "frame"
+    for (joint = 0; joint < 23; joint++) printf ",j%d_x,j%d_y", joint, joint
+    for (frame = 1; frame <= frames; frame++) {
+      printf "\n%d", frame
+      x = 3 * frame; y = 0
+      for (joint = 0; joint < 23; joint++) {
+        angle = 0.8 * sin(6.2831853 * frame / 31 + joint / 2)
+        x += 20 * cos(angle); y += 20 * sin(angle)
+        if ((frame * 23 + joint) % 211 == 0) printf ",,"
+        else printf ",%.2f,%.2f", x + rand(), y + rand()
+      }
+    }
+  }' > snake.csv
+}
+
+awk 'BEGIN { for (joint = 1; joint < 23; joint++) printf "j%d,j%d\n", joint - 1, joint }' > bones.csv
+
+snake 20000
+"$PROGRAM" find snake.csv bones.csv -o loop.svg > report
+grep -q '^Loop of 31 frames' report
+
+snake 700
+"$PROGRAM" find snake.csv bones.csv -o loop.svg --min 3 --max 700 > report
+length=$(awk 'NR == 1 { print $3 }' report)
+[ $((length % 31)) -eq 0 ]
