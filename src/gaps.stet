@@ -113,10 +113,6 @@ pub fn Patched.filled_points(self) -> List<FilledPoint> {
 
   var points = List<FilledPoint>()
   for frame in 0..@frame_count {
-    invariant every point: FilledPoint {
-      points.has(point) == (@is_filled(point.frame, point.joint) and point.frame < frame)
-    }
-
     for joint in 0..@tracks.size {
       invariant every point: FilledPoint {
         points.has(point)

@@ -44,10 +44,6 @@ pub fn tracked_cuts(motion: Motion, limits: Limits) -> List<Cut> {
 
   var cuts = List<Cut>()
   for length in limits.shortest..min(limits.longest, motion.poses.size) + 1 {
-    invariant every cut: Cut {
-      cuts.has(cut) == (limits.shortest <= cut.length < length and motion.is_tracked(cut))
-    }
-
     for start in 0..motion.poses.size {
       invariant every cut: Cut {
         cuts.has(cut)
