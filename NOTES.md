@@ -3,7 +3,7 @@
 ## Open questions about the spec
 - **Does "preserving bone lengths" mean one length for each bone?** Taken as yes: traced lengths
   jitter, so each bone is held at its median length over the loop. A limb that really shortens, by
-  pointing at the camera, loses that foreshortening.
+  pointing at the camera, loses that foreshortening, although the search counts it as movement.
 - **How little movement is too little, and how long a gap is overlong?** The spec gives no numbers.
   Both are options, and start at 2% of the figure's size and 4 frames.
 - **Is a rigid figure that only slides or hops "moving"?** Taken as no: that's all travel.
