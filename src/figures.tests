@@ -41,4 +41,11 @@ pub fn hide_hand(trace: Recording, is_hidden: fn(Int) -> Bool) -> Recording {
   Recording { ..trace, tracks }
 }
 
+// The recording with one point traced somewhere else.
+pub fn misplace(trace: Recording, frame: Int, joint: Int, point: Point) -> Recording {
+  var tracks = copy trace.tracks
+  tracks[joint][frame] = point
+  Recording { ..trace, tracks }
+}
+
 pub fn motion_of(trace: Recording) -> Motion { Motion(gaps.fill(trace, 4)) }

@@ -1,5 +1,6 @@
 // These tests run the real main on a simulated machine.
 import server/scenarios { CommandResult, read_file, run_command, start_command, write_file }
+import ./arm_traces
 import ./figures { arm_skeleton, hide_hand, record, waving }
 import ./pose { Bounds }
 
@@ -82,6 +83,36 @@ test "when there's no loop, it says why and exits with 1" with scenarios {
     expect run_command("find wave arm -o svg --min 21 --max-gap 6").exit_code == 0
     expect run_command("find wave arm -o svg --min-movement 50")
       == refusal(1, "no loop: every tracked stretch has too little movement (see --min-movement)")
+  })
+}
+
+test "a still arm with slips has too little movement" with scenarios {
+  (trace, options) = each(
+    (arm_traces.still_arm, ""),
+    (arm_traces.sliding_arm, ""),
+    (arm_traces.twice_slipped_arm, ""),
+    (arm_traces.far_slipped_arm, " --min 24 --max 30"),
+  )
+
+  with_tool(() => {
+    write_file("trace", trace)
+    expect run_command("find trace arm -o svg{options}")
+      == refusal(1, "no loop: every tracked stretch has too little movement (see --min-movement)")
+  })
+}
+
+test "a real swing is listed, and nothing else is" with scenarios {
+  (trace, length) = each(
+    (arm_traces.still_then_swinging_arm, 12),
+    (arm_traces.swinging_arm, 12),
+    (arm_traces.quick_arm, 6),
+    (arm_traces.resting_arm, 20),
+  )
+
+  with_tool(() => {
+    write_file("trace", trace)
+    expect run_command("find trace arm -o svg --min {length} --max {length} --pick 2")
+      == refusal(2, "--pick is 2, but the list ends at rank 1")
   })
 }
 

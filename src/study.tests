@@ -1,6 +1,6 @@
 import random
 import vectors { vec2 }
-import ./figures { arm, hide_hand, record, waving }
+import ./figures { arm, hide_hand, misplace, record, waving }
 import ./horse
 
 const usual = Request { shortest: 8, longest: 16, max_gap: 2, min_movement: 2.0, runners_up: 99 }
@@ -67,4 +67,12 @@ test "the horse's loop is one stride of its trot" {
   best = cuts_of(trace, Request { ..usual, shortest: 20, longest: 32, max_gap: 4 })[0]
   expect 24 <= best.length <= 28
   expect best.start >= 70 and best.end() <= 250
+}
+
+test "a misplaced toe doesn't change the horse's loop, whether it's standing or trotting" {
+  (figure, trace) = horse.perform(1)
+  toe = figure.joints.find("front_left_toe") else panic("the horse has toes")
+  slipped = misplace(trace, each(20, 160), toe, Point.zero())
+  request = Request { shortest: 12, longest: 48, max_gap: 4, min_movement: 2.0, runners_up: 0 }
+  expect cuts_of(slipped, request) == [Cut { start: 190, length: 27 }]
 }
