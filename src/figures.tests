@@ -1,5 +1,6 @@
 // Small figures whose motion is known exactly, for the other modules' tests.
 import math { tau }
+import random
 import vectors { vec2 }
 import ./gaps
 import ./motion { Motion }
@@ -46,6 +47,27 @@ pub fn misplace(trace: Recording, frame: Int, joint: Int, point: Point) -> Recor
   var tracks = copy trace.tracks
   tracks[joint][frame] = point
   Recording { ..trace, tracks }
+}
+
+// The recording with some of one frame's joints out of place. They're moved, or all put in one spot
+// as a tracker does when it loses them, by anything from a hair to the most that a trace allows.
+pub fn slip(trace: Recording, frame: Int, edit rng: random.Rng) -> Recording {
+  decades = if rng.chance(0.8) { 4.0 } else { 101.0 }
+  distance = 0.1 * 10.0.pow(decades * rng.float())
+  spot = direction(edit rng) * distance
+  is_one_spot = rng.chance(0.3)
+  var tracks = copy trace.tracks
+  for joint in rng.sample([0, 1, 2], rng.between(1, 3)) {
+    point = tracks[joint][frame] else continue
+    tracks[joint][frame] = if is_one_spot { spot } else { point + direction(edit rng) * distance }
+  }
+
+  Recording { ..trace, tracks }
+}
+
+fn direction(edit rng: random.Rng) -> Point {
+  angle = tau * rng.float()
+  vec2(angle.cos(), angle.sin())
 }
 
 pub fn motion_of(trace: Recording) -> Motion { Motion(gaps.fill(trace, 4)) }

@@ -1,5 +1,7 @@
+import math { pi }
+import random
 import vectors { vec2 }
-import ./figures { arm, hide_hand, motion_of, record, waving }
+import ./figures { arm, hide_hand, motion_of, record, slip, waving }
 
 test "a whole cycle has no mismatch, wherever it starts and however fast it travels" {
   speed = each(0.0, -35.0)
@@ -44,6 +46,55 @@ test "travel, a slow sag and one wild point are hardly movement" {
 
   glitch = record(40, frame => arm(Point.zero(), 0.0, if frame == 12 { 1.0 } else { 0.0 }))
   expect motion_of(glitch).movement(cut) < 1.5
+}
+
+// `leeway` is the share of its movement that a slip may change. A swing of 6 frames gets more,
+// since each frame is much of the swing, and its neighbors say little about where it was.
+table Swing | length: Size | leeway: F64 {
+  slow      | 24           | 0.02
+  brisk     | 12           | 0.06
+  quick     | 12           | 0.25
+  resting   | 24           | 0.25
+}
+
+fn Swing.pose(self, frame: Int) -> Pose {
+  match self {
+    :slow => waving(frame, 24.0, speed: 5.0)
+    :brisk => waving(frame, 12.0, speed: 5.0)
+    :quick => waving(frame, 6.0)
+    :resting => {
+      lift = (pi * F64(min(frame % 24, 6)) / 6.0).sin()
+      arm(Point.zero(), 0.6 * lift, 0.9 * lift)
+    }
+  }
+}
+
+test "all of a real swing counts as movement, even a quick one or one between long rests" {
+  swing = each(Swing.all)
+  start = each(1..13)
+  motion = motion_of(record(40, frame => swing.pose(frame)))
+
+  // The plain measure, which takes every frame as it was traced.
+  shapes = List.filled_by(swing.length - 1, at => {
+    pose.centered(pose.halfway(swing.pose(start + at), swing.pose(start + at + 1)))
+  })
+
+  mean = List.filled_by(3, joint => pose.center(shapes.map(shape => shape[joint])))
+  plain = shapes.map(shape => pose.distance(shape, mean)).sum() / F64(shapes.size)
+  expect motion.movement(Cut { start, length: swing.length }).is_near(plain, 0.01 * plain)
+}
+
+test "a slip leaves a moving stretch's movement about as it was" (swing: Swing, seed: u32) {
+  var rng = random.new(seed)
+  phase = rng.below(swing.length)
+  trace = record(swing.length + 6, frame => swing.pose(phase + frame))
+  cut = Cut { start: 3, length: swing.length }
+  clean = motion_of(trace)
+  share = clean.movement(cut) / clean.figure_size()
+  for frame in cut.start - 1..=cut.end() {
+    slipped = motion_of(slip(trace, frame, edit rng))
+    expect (slipped.movement(cut) / slipped.figure_size()).is_near(share, swing.leeway * share)
+  }
 }
 
 test "a cut is tracked if it and its two neighbors have every joint" {

@@ -1,5 +1,5 @@
 import random
-import ./figures { arm, arm_skeleton, motion_of, record, waving }
+import ./figures { arm, arm_skeleton, motion_of, record, slip, waving }
 import ./horse
 import ./recording { Recording }
 import ./study { Request }
@@ -133,4 +133,13 @@ test "no seam is put in a pause, where the first pose would show twice" {
     cycle = make_loop(arm_skeleton(), found.motion, candidate.cut, smoothing: 0).repaired
     expect steps(cycle)[0] > 0.03 * largest(steps(cycle))
   }
+}
+
+test "a slip doesn't get a seam put in a pause" (seed: u32) {
+  var rng = random.new(seed)
+  request = Request { shortest: 16, longest: 16, max_gap: 4, min_movement: 2.0, runners_up: 0 }
+
+  // Each of the three cuts starts and ends in a rest, and frame 17 is at the seam of two of them.
+  trace = record(20, frame => waving(max((frame + 1) % 16, 6), 10.0))
+  expect study.find_loops(slip(trace, 17, edit rng), request) fails :only_pauses
 }

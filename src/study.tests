@@ -1,6 +1,6 @@
 import random
 import vectors { vec2 }
-import ./figures { arm, hide_hand, misplace, record, waving }
+import ./figures { arm, hide_hand, misplace, record, slip, waving }
 import ./horse
 
 const usual = Request { shortest: 8, longest: 16, max_gap: 2, min_movement: 2.0, runners_up: 99 }
@@ -23,6 +23,35 @@ test "jitter isn't movement, even while the figure travels" (seed: u8) {
   })
 
   expect find_loops(trace, usual) fails :too_still
+}
+
+test "a rigid figure is too still, however it travels and whatever slips it has" (seed: u32) {
+  var rng = random.new(seed)
+  jitter = each(0.0, 1.0)
+  hop = each(0.0, 30.0)
+  var trace = record(30, frame => {
+    arm(vec2(F64(frame), F64(frame).sin().abs()) * hop, 0.2, 1.0)
+      .map(point => point + vec2(rng.normal(), rng.normal()) * jitter)
+  })
+
+  var frame = rng.below(4)
+  while frame < 30 {
+    trace = slip(trace, frame, edit rng)
+    frame += rng.between(3, 5)
+  }
+
+  // With no jitter, even the least movement would have to be the slips'.
+  min_movement = if jitter == 0.0 { 1e-6 } else { 2.0 }
+  expect find_loops(trace, Request { ..usual, min_movement }) fails :too_still
+}
+
+test "a slip isn't movement even if a gap is filled from it" (seed: u32) {
+  var rng = random.new(seed)
+  gap_end = 10 + rng.between(1, 4)
+  sliding = record(24, frame => arm(vec2(9.0 * F64(frame), 0.0), 0.2, 1.0))
+  patchy = hide_hand(sliding, frame => 10 <= frame < gap_end)
+  trace = slip(patchy, rng.between(7, gap_end + 2), edit rng)
+  expect find_loops(trace, Request { ..usual, max_gap: 4, min_movement: 1e-6 }) fails :too_still
 }
 
 test "the only cycle is used if its gap is short, and refused if it's one frame longer" {
