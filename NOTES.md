@@ -11,7 +11,7 @@
 ## Rules that must always hold
 1. My loop has a whole number of frames, within the range that I asked for.
 2. The loop plays through its seam like any other step: no jump, and the first pose isn't doubled.
-3. I'm never offered a stretch where the figure hardly moves.
+3. I'm never offered a stretch where the figure hardly moves, or whose only movement is slips.
 4. I'm never offered a stretch that touches an overlong tracking gap.
 5. I'm told of every point that was filled in, and filling never changes a point that I traced.
 6. No bone stretches or shrinks in the repaired loop.
@@ -25,7 +25,9 @@
 - A trace's other columns are ignored, but an `_x` column for a joint with no bones is refused.
 - Travel is the straight-line drift of the joints' average position over the cut. Bounce is kept.
   Both loops are centered on the origin, and feet aren't pinned to the ground.
-- The figure's size is the longer side of the box around it, in the median frame.
+- The figure's size is the longer side of the box around it, in the median frame, without slips.
+- A slip is also left out of movement if it's in a trace's second or last but one frame, or beside a
+  short gap. The gap's points are still filled from the slip in the loop.
 - A one-way change of pose, such as a slow sag, doesn't count as movement. Jitter of more than about
   2% of the figure's size does, so raise `--min-movement` for a very shaky trace.
 - A seam is never put where the figure all but stops (under about a twelfth of its usual pace), since

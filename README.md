@@ -37,6 +37,16 @@ their last step would have carried them.
 It exits with 1 if no stretch qualifies, with 2 for bad input or options, and with 3 if it can't
 write an output.
 
+## Slips in tracing
+A *slip* is one frame in which any of the joints are out of place, by any distance, while the two
+frames on each side are right. Slips aren't movement, so a still stretch with slips is still too
+still. A moving stretch with a slip may be offered, and the misplaced point isn't corrected in it.
+
+A mistake that lasts two frames or more may count as movement.
+
+A slip that's no bigger than the motion's own turns can't be told from them. It can change Movement
+by a few percent of itself in a cycle of 12 frames, and by a fifth or so in a swing of only 6.
+
 ## Your own figure
 The bones file has two joints on each line. They have to connect every joint, with no rings.
 

@@ -45,8 +45,8 @@ fn traced_after(track: [Point?], frame: Size) -> Size? {
   frame + 1 + try track[frame + 1..].find_where(point => point is not none)
 }
 
-// Evaluates the polynomial that passes through the traced points at `anchors` (Lagrange's form).
-fn interpolate(track: [Point?], anchors: [Int], frame: Int) -> Point {
+// Evaluates the polynomial that passes through the points at `anchors` (Lagrange's form).
+pub fn interpolate(anchors: [Int], frame: Int, point_at: fn(Int) -> Point) -> Point {
   var point = Point.zero()
   for anchor in anchors {
     var weight = 1.0
@@ -54,7 +54,7 @@ fn interpolate(track: [Point?], anchors: [Int], frame: Int) -> Point {
       if other != anchor { weight *= F64(frame - other) / F64(anchor - other) }
     }
 
-    point += (track[anchor] else panic("an anchor was traced")) * weight
+    point += point_at(anchor) * weight
   }
 
   point
@@ -83,7 +83,8 @@ fn sample_at(track: [Point?], frame: Size, max_gap: Int) -> Sample {
   before = traced_before(track, frame) else return :lost
   after = traced_after(track, frame) else return :lost
   if after - before - 1 > max_gap { return :lost }
-  :filled(interpolate(track, anchors_around(track, before, after, max_gap), frame))
+  anchors = anchors_around(track, before, after, max_gap)
+  :filled(interpolate(anchors, frame, at => track[at] else panic("an anchor was traced")))
 }
 
 fn fill_track(track: [Point?], max_gap: Int) -> List<Sample> {

@@ -2,6 +2,7 @@
 import ./gaps { Patched }
 import ./pose { Bounds, Pose }
 import ./recording { Point }
+import ./slips
 
 // A stretch of frames to loop. It stops just short of `end()`, the frame that nearly repeats
 // `start`, since playing both would double the first pose.
@@ -17,7 +18,8 @@ const seam_reach = 3
 pub type Motion {
   pub readonly poses: List<Pose?>,  // A frame has no pose if any of its joints is lost.
   shapes: List<Pose?>,              // The poses with their travel removed.
-  steadied: List<Pose?>,            // Halfway from each shape to the next, which has less jitter.
+  mended: List<Pose?>,              // The poses without their slips.
+  steadied: List<Pose?>,            // The shape halfway between mended poses, with less jitter.
 }
 
 fn pose_at(patched: Patched, frame: Size) -> Pose? {
@@ -36,13 +38,14 @@ pub fn Motion.new(patched: Patched) -> Motion {
 
   poses = List.filled_by(patched.frame_count, frame => pose_at(patched, frame))
   shapes = poses.map(found => found.map(whole => pose.centered(whole)))
-  steadied = List.filled_by(shapes.size, frame => halfway_to_next(shapes, frame))
-  Motion { poses, shapes, steadied }
+  mended = slips.mended_poses(patched)
+  steadied = List.filled_by(mended.size, frame => halfway_to_next(mended, frame))
+  Motion { poses, shapes, mended, steadied }
 }
 
-fn halfway_to_next(shapes: [Pose?], frame: Size) -> Pose? {
-  if frame + 1 == shapes.size { return none }
-  pose.halfway(try shapes[frame], try shapes[frame + 1])
+fn halfway_to_next(poses: [Pose?], frame: Size) -> Pose? {
+  if frame + 1 == poses.size { return none }
+  pose.halfway(pose.centered(try poses[frame]), pose.centered(try poses[frame + 1]))
 }
 
 fn tracked(poses: [Pose?], frame: Int) -> [Point] {
@@ -69,7 +72,7 @@ pub fn Motion.is_tracked(self, cut: Cut) -> Bool {
 
 // The longer side of the box around the figure, in a typical frame. It's 0 if no frame has a pose.
 pub fn Motion.figure_size(self) -> F64 {
-  sizes = @poses.filter_map(
+  sizes = @mended.filter_map(
     found => found.map(whole => Bounds.around(whole).extent().max_abs_component())
   )
   if sizes.is_empty() { 0.0 } else { pose.median(sizes) }
@@ -77,8 +80,7 @@ pub fn Motion.figure_size(self) -> F64 {
 
 // How far the joints are from their average positions, in the trace's units. The repair cancels the
 // drift from the cut's start to its end, which would leave a slowly sagging figure frozen, so this
-// is measured both with and without that drift, and the smaller counts. Frames are averaged
-// unsquared, so that one wild point can't make a still figure seem to move.
+// is measured both with and without that drift, and the smaller counts. Slips are left out.
 pub fn Motion.movement(self, cut: Cut) -> F64 {
   frames = @steadied[cut.start..cut.end() - 1]
   count = F64(frames.size)
@@ -106,16 +108,21 @@ pub fn Motion.movement(self, cut: Cut) -> F64 {
 
 // How far the joints will move across the seam, once it's repaired: the average of the recorded
 // steps into the first frame and out of the last, less that frame's share of the drift.
-pub fn Motion.seam_step(self, cut: Cut) -> F64 {
-  before = tracked(@shapes, cut.start - 1)
-  first = tracked(@shapes, cut.start)
-  last = tracked(@shapes, cut.end() - 1)
-  after = tracked(@shapes, cut.end())
-  pose.typical_length(first.size, joint => {
+fn step_across(poses: [Pose?], cut: Cut) -> F64 {
+  before = tracked(poses, cut.start - 1)
+  first = tracked(poses, cut.start)
+  last = tracked(poses, cut.end() - 1)
+  after = tracked(poses, cut.end())
+  pose.shape_length(first.size, joint => {
     step = (first[joint] - before[joint] + after[joint] - last[joint]) / 2.0
     drift = (last[joint] - before[joint] + after[joint] - first[joint]) / 2.0
     step - drift / F64(cut.length)
   })
+}
+
+// A slip can hide a pause at the seam, or make one, so the smaller step counts.
+pub fn Motion.seam_step(self, cut: Cut) -> F64 {
+  min(step_across(@poses, cut), step_across(@mended, cut))
 }
 
 // How the motion around a cut's end differs from the motion around its start, in the trace's units.

@@ -52,7 +52,7 @@ test "travel, a slow sag and one wild point are hardly movement" {
 // since each frame is much of the swing, and its neighbors say little about where it was.
 table Swing | length: Size | leeway: F64 {
   slow      | 24           | 0.02
-  brisk     | 12           | 0.06
+  brisk     | 12           | 0.1
   quick     | 12           | 0.25
   resting   | 24           | 0.25
 }

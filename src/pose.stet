@@ -26,6 +26,14 @@ pub fn typical_length(joint_count: Size, difference: fn(Int) -> Point) -> F64 {
   (total / F64(joint_count)).sqrt()
 }
 
+// The same, leaving out the part that all the joints share, which is travel.
+pub fn shape_length(joint_count: Size, difference: fn(Int) -> Point) -> F64 {
+  var total = Point.zero()
+  for joint in 0..joint_count { total += difference(joint) }
+  travel = total / F64(joint_count)
+  typical_length(joint_count, joint => difference(joint) - travel)
+}
+
 pub fn distance(from: [Point], to: [Point]) -> F64 {
   typical_length(from.size, joint => to[joint] - from[joint])
 }

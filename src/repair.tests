@@ -1,5 +1,5 @@
 import random
-import ./figures { arm, arm_skeleton, motion_of, record, slip, waving }
+import ./figures { arm, arm_skeleton, misplace, motion_of, record, slip, waving }
 import ./horse
 import ./recording { Recording }
 import ./study { Request }
@@ -142,4 +142,14 @@ test "a slip doesn't get a seam put in a pause" (seed: u32) {
   // Each of the three cuts starts and ends in a rest, and frame 17 is at the seam of two of them.
   trace = record(20, frame => waving(max((frame + 1) % 16, 6), 10.0))
   expect study.find_loops(slip(trace, 17, edit rng), request) fails :only_pauses
+}
+
+test "a loop with a slip in it shows the point where it was traced" {
+  trace = misplace(record(22, frame => waving(frame, 20.0)), 10, 2, vec2(0.0, -70.0))
+  found = arm_loop(trace, 20)
+  expect (found.raw[9][2] - found.raw[9][0] - vec2(0.0, -70.0)).length() < 1e-9
+
+  // The repair gives the bone its usual length, and leaves it pointing at the slip.
+  forearm = (found.raw[9][2] - found.raw[9][1]).normalize_or_zero() * 40.0
+  expect (found.repaired[9][2] - found.repaired[9][1] - forearm).length() < 1e-9
 }

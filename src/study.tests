@@ -54,6 +54,15 @@ test "a slip isn't movement even if a gap is filled from it" (seed: u32) {
   expect find_loops(trace, Request { ..usual, max_gap: 4, min_movement: 1e-6 }) fails :too_still
 }
 
+test "a frame that has a filled point isn't blamed for the slip beside it" {
+  sliding = record(24, frame => arm(vec2(9.0 * F64(frame), 0.0), 0.2, 1.0))
+  gap_end = each(11..=14)
+  var trace = hide_hand(sliding, frame => 10 <= frame < gap_end)
+  slipped = each(9, gap_end)
+  for joint in 0..3 { trace = misplace(trace, slipped, joint, vec2(900.0, 900.0)) }
+  expect find_loops(trace, Request { ..usual, max_gap: 4, min_movement: 1e-6 }) fails :too_still
+}
+
 test "the only cycle is used if its gap is short, and refused if it's one frame longer" {
   trace = record(14, frame => waving(frame, 12.0))
   expect cuts_of(hide_hand(trace, frame => frame is 5..=6))[0] == Cut { start: 1, length: 12 }
