@@ -1,7 +1,12 @@
-import ./figures { arm, motion_of, record, waving }
-import ./recording { Point }
+import ./figures { arm, misplace, motion_of, record, waving }
+import ./recording { Point, Recording }
 
 const usual = Limits { shortest: 8, longest: 30, stillness: 2.0 }
+
+fn score(trace: Recording, cut: Cut) -> F64 {
+  motion = motion_of(trace)
+  score_of(motion, cut, motion.movement(cut))
+}
 
 test "it finds the period, and ties go to the shorter and then the earlier cut" {
   period = each(8, 13, 30)
@@ -35,6 +40,15 @@ test "the runners-up are in order, and aren't near copies of each other" {
       expect earlier.score <= later.score and not are_alike(earlier.cut, later.cut)
     }
   }
+}
+
+test "a hand that slips to where it was a cycle before doesn't improve the cut" {
+  // The cut is a frame short of the period, so its end lags behind its start.
+  trace = record(40, frame => waving(frame, 25.0))
+  cut = Cut { start: 7, length: 24 }
+  frame = each(cut.end() - 3..cut.end() + 3)
+  slipped = misplace(trace, frame, 2, waving(frame - cut.length, 25.0)[2])
+  expect score(slipped, cut) > 0.95 * score(trace, cut)
 }
 
 test are_alike {
