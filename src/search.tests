@@ -1,4 +1,6 @@
-import ./figures { arm, misplace, motion_of, record, waving }
+import random
+import vectors { vec2 }
+import ./figures { arm, misplace, motion_of, record, slip, waving }
 import ./recording { Point, Recording }
 
 const usual = Limits { shortest: 8, longest: 30, stillness: 2.0 }
@@ -49,6 +51,30 @@ test "a hand that slips to where it was a cycle before doesn't improve the cut" 
   frame = each(cut.end() - 3..cut.end() + 3)
   slipped = misplace(trace, frame, 2, waving(frame - cut.length, 25.0)[2])
   expect score(slipped, cut) > 0.95 * score(trace, cut)
+}
+
+test "no slip makes a cut look noticeably more repeatable" (seed: u32) {
+  var rng = random.new(seed)
+  length = rng.between(12, 30)
+  period = F64(length) + 2.0 * rng.float() - 1.0
+  phase = rng.below(length)
+  trace = record(length + 14, frame => waving(phase + frame, period, speed: 5.0))
+  cut = Cut { start: 7, length }
+  least = 0.9 * score(trace, cut)
+  for frame in 2..length + 12 {
+    expect score(slip(trace, frame, edit rng), cut) >= least
+
+    // The luckiest slips are toward the pose at the cut's other end.
+    other = if frame < cut.end() - length / 2 { frame + length } else { frame - length }
+    share = 3.0 * rng.float()
+    var lucky = copy trace
+    for joint, point in waving(phase + frame, period, speed: 5.0) {
+      target = waving(phase + other, period)[joint] + vec2(5.0 * F64(phase + frame), 0.0)
+      lucky = misplace(lucky, frame, joint, point.mix(target, share))
+    }
+
+    expect score(lucky, cut) >= least
+  }
 }
 
 test are_alike {
