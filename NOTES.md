@@ -16,6 +16,7 @@
 5. I'm told of every point that was filled in, and filling never changes a point that I traced.
 6. No bone stretches or shrinks in the repaired loop.
 7. No stretch that I could have had repeats better than the one that's ranked first.
+8. A slip never makes a stretch look noticeably more repeatable than it is.
 
 ## Other rules that a user would notice
 - A cut also needs the frame before it and the frame after it, to measure its velocities. So a trace
@@ -28,6 +29,7 @@
 - The figure's size is the longer side of the box around it, in the median frame, without slips.
 - A slip is also left out of movement if it's in a trace's second or last but one frame, or beside a
   short gap. The gap's points are still filled from the slip in the loop.
+- A slip within three frames of either end of a cut counts against it, since it would spoil the seam.
 - A one-way change of pose, such as a slow sag, doesn't count as movement. Jitter of more than about
   2% of the figure's size does, so raise `--min-movement` for a very shaky trace.
 - A seam is never put where the figure all but stops (under about a twelfth of its usual pace), since

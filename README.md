@@ -41,11 +41,14 @@ write an output.
 A *slip* is one frame in which any of the joints are out of place, by any distance, while the two
 frames on each side are right. Slips aren't movement, so a still stretch with slips is still too
 still. A moving stretch with a slip may be offered, and the misplaced point isn't corrected in it.
+A slip that happens to hide the difference between a cut's ends is discounted too.
 
 A mistake that lasts two frames or more may count as movement.
 
-A slip that's no bigger than the motion's own turns can't be told from them. It can change Movement
-by a few percent of itself in a cycle of 12 frames, and by a fifth or so in a swing of only 6.
+A slip that's no bigger than the jitter, or than the motion's own turns, can't be told from them. In
+a smooth cycle of 12 frames or more, it changes Movement, or lowers Mismatch, by under a tenth. In a
+swing of only 6 frames it can be a third or more. It can also lower Mismatch further for a cut that
+starts or ends within four frames of an unfilled gap or an end of the trace.
 
 ## Your own figure
 The bones file has two joints on each line. They have to connect every joint, with no rings.

@@ -17,9 +17,9 @@ const seam_reach = 3
 
 pub type Motion {
   pub readonly poses: List<Pose?>,  // A frame has no pose if any of its joints is lost.
-  shapes: List<Pose?>,              // The poses with their travel removed.
   mended: List<Pose?>,              // The poses without their slips.
   steadied: List<Pose?>,            // The shape halfway between mended poses, with less jitter.
+  roughness: List<Pose?>,           // How far each joint is off the curve through its neighbors.
 }
 
 fn pose_at(patched: Patched, frame: Size) -> Pose? {
@@ -37,10 +37,19 @@ pub fn Motion.new(patched: Patched) -> Motion {
   }
 
   poses = List.filled_by(patched.frame_count, frame => pose_at(patched, frame))
-  shapes = poses.map(found => found.map(whole => pose.centered(whole)))
   mended = slips.mended_poses(patched)
   steadied = List.filled_by(mended.size, frame => halfway_to_next(mended, frame))
-  Motion { poses, shapes, mended, steadied }
+  roughness = List.filled_by(poses.size, frame => roughness_at(poses, frame))
+  Motion { poses, mended, steadied, roughness }
+}
+
+// A slip shows here in full, and to a lesser degree in the two frames on each side.
+fn roughness_at(poses: [Pose?], frame: Size) -> Pose? {
+  if frame < 2 or frame + 2 >= poses.size { return none }
+  near = pose.halfway(try poses[frame - 1], try poses[frame + 1])
+  far = pose.halfway(try poses[frame - 2], try poses[frame + 2])
+  curve = List.filled_by(near.size, joint => near[joint].mix(far[joint], -1.0 / 3.0))
+  pose.difference(curve, try poses[frame])
 }
 
 fn halfway_to_next(poses: [Pose?], frame: Size) -> Pose? {
@@ -84,10 +93,9 @@ pub fn Motion.figure_size(self) -> F64 {
 pub fn Motion.movement(self, cut: Cut) -> F64 {
   frames = @steadied[cut.start..cut.end() - 1]
   count = F64(frames.size)
-  at_start = tracked(@steadied, cut.start - 1)
-  at_end = tracked(@steadied, cut.end() - 1)
+  drift = pose.difference(tracked(@steadied, cut.start - 1), tracked(@steadied, cut.end() - 1))
 
-  var mean = List.filled(at_start.size, Point.zero())
+  var mean = List.filled(drift.size, Point.zero())
   for frame in 0..frames.size {
     for joint, point in tracked(frames, frame) { mean[joint] += point * (1.0 / count) }
   }
@@ -96,11 +104,18 @@ pub fn Motion.movement(self, cut: Cut) -> F64 {
   for frame in 0..frames.size {
     shape = tracked(frames, frame)
     drifted = (F64(frame) - (count - 1.0) / 2.0) / F64(cut.length)
-    with_drift += pose.distance(mean, shape)
-    without_drift += pose.typical_length(
-      shape.size,
-      joint => shape[joint] - mean[joint] - (at_end[joint] - at_start[joint]) * drifted,
-    )
+
+    // This is the search's hottest loop, so it takes both root mean squares in one pass.
+    var squares = Point.zero(), squares_without = Point.zero()
+    for joint, point in shape {
+      offset = point - mean[joint]
+      rest = offset - drift[joint] * drifted
+      squares += offset.times(offset)
+      squares_without += rest.times(rest)
+    }
+
+    with_drift += ((squares.x + squares.y) / F64(shape.size)).sqrt()
+    without_drift += ((squares_without.x + squares_without.y) / F64(shape.size)).sqrt()
   }
 
   min(with_drift, without_drift) / count
@@ -143,27 +158,70 @@ pub fn Motion.reach(self, cut: Cut) -> Int {
   reach
 }
 
-// The average velocity of a joint across the boundary just before `frame`.
-fn Motion.velocity(self, joint: Int, frame: Int, reach: Int) -> Point {
-  var total = Point.zero()
-  for step in 0..reach {
-    total += @pose(frame + step)[joint] - @pose(frame - 1 - step)[joint]
+// Compares how far out of line two frames are. A cycle's own turns are the same in both and cancel,
+// so even a small slip shows. Near a gap or an end of the trace there's no curve to go by, and only
+// the slips that were mended show.
+fn Motion.compare_strays<R: Owned>(self, from: Int, to: Int, how: fn([Point], [Point]) -> R) -> R {
+  if @roughness[from] is some(before) and @roughness[to] is some(after) {
+    return how(before, after)
   }
 
-  total / F64(reach * reach)
+  how(
+    pose.difference(tracked(@mended, from), @pose(from)),
+    pose.difference(tracked(@mended, to), @pose(to)),
+  )
 }
 
-pub fn Motion.mismatch(self, cut: Cut) -> Mismatch {
-  reach = @reach(cut)
-  var apart = 0.0
-  for step in -reach..reach {
-    apart += pose.distance(tracked(@shapes, cut.start + step), tracked(@shapes, cut.end() + step))
+// The frame that's most out of line, in steps from the cut's ends, and by how much it stands out
+// from the jitter. It looks two frames past `reach`, so that a slip there isn't blamed on another.
+fn Motion.likeliest_slip(self, cut: Cut, reach: Int) -> (Int, Pose)? {
+  var likeliest = 0, most = 0.0, least = F64.infinity()
+  for step in -reach - 2..reach + 2 {
+    if not (@has_pose(cut.start + step) and @has_pose(cut.end() + step)) { continue }
+    size = @compare_strays(cut.start + step, cut.end() + step, pose.distance)
+    least = min(least, size)
+    if size > most {
+      most = size
+      likeliest = step
+    }
   }
 
-  velocity = pose.typical_length(
-    @pose(cut.start).size,
-    joint => @velocity(joint, cut.end(), reach) - @velocity(joint, cut.start, reach),
-  )
+  if most == 0.0 or likeliest < -reach or likeliest >= reach { return none }
+  stray = @compare_strays(cut.start + likeliest, cut.end() + likeliest, pose.difference)
+  (likeliest, stray.map(offset => offset * (1.0 - least / most)))
+}
+
+// How much of a joint's position at this step goes into its velocity across the cut's end or start.
+fn velocity_share(step: Int, reach: Int) -> F64 {
+  (if step < 0 { -1.0 } else { 1.0 }) / F64(reach * reach)
+}
+
+// A slip at the seam mostly spoils it, but can also hide a real difference. So the ends are
+// compared as they were traced, and again without the likeliest slip, and the worse counts.
+pub fn Motion.mismatch(self, cut: Cut) -> Mismatch {
+  reach = @reach(cut)
+  joint_count = @pose(cut.start).size
+  var apart = 0.0, velocities = List.filled(joint_count, Point.zero())
+  for step in -reach..reach {
+    (from, to) = (@pose(cut.start + step), @pose(cut.end() + step))
+    apart += pose.shape_length(joint_count, joint => to[joint] - from[joint])
+    share = velocity_share(step, reach)
+    for joint, edit velocity in velocities { velocity += (to[joint] - from[joint]) * share }
+  }
+
+  var velocity = pose.typical_length(joint_count, joint => velocities[joint])
+  if @likeliest_slip(cut, reach) is some((step, stray)) {
+    change = pose.difference(@pose(cut.start + step), @pose(cut.end() + step))
+    as_traced = pose.shape_length(joint_count, joint => change[joint])
+    corrected = pose.shape_length(joint_count, joint => change[joint] - stray[joint])
+    apart += max(corrected - as_traced, 0.0)
+
+    share = velocity_share(step, reach)
+    velocity = max(
+      velocity,
+      pose.typical_length(joint_count, joint => velocities[joint] - stray[joint] * share),
+    )
+  }
 
   Mismatch { pose: apart / F64(2 * reach), velocity }
 }

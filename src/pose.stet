@@ -19,6 +19,10 @@ pub fn halfway(from: [Point], to: [Point]) -> Pose {
   List.filled_by(from.size, joint => from[joint].mix(to[joint], 0.5))
 }
 
+pub fn difference(from: [Point], to: [Point]) -> Pose {
+  List.filled_by(from.size, joint => to[joint] - from[joint])
+}
+
 // The root mean square, over the joints, of the length of `difference(joint)`.
 pub fn typical_length(joint_count: Size, difference: fn(Int) -> Point) -> F64 {
   var total = 0.0

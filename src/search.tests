@@ -53,6 +53,21 @@ test "a hand that slips to where it was a cycle before doesn't improve the cut" 
   expect score(slipped, cut) > 0.95 * score(trace, cut)
 }
 
+test "a lucky slip doesn't improve a cut that starts as early as it can" {
+  trace = record(40, frame => waving(frame, 25.0))
+  cut = Cut { start: 1, length: 24 }
+  frame = each(24, 25)
+  slipped = misplace(trace, frame, 2, waving(frame - cut.length, 25.0)[2])
+  expect score(slipped, cut) > 0.95 * score(trace, cut)
+}
+
+test "a slip that's clear of the seam leaves the mismatch as it was" {
+  trace = record(40, frame => waving(frame, 25.0))
+  cut = Cut { start: 7, length: 24 }
+  slipped = misplace(trace, each(2, 3, 10, 11, 26, 27, 34, 35), 2, vec2(900.0, 0.0))
+  expect score(slipped, cut).is_near(score(trace, cut), 0.01 * score(trace, cut))
+}
+
 test "no slip makes a cut look noticeably more repeatable" (seed: u32) {
   var rng = random.new(seed)
   length = rng.between(12, 30)
