@@ -54,6 +54,16 @@ test "a slip isn't movement even if a gap is filled from it" (seed: u32) {
   expect find_loops(trace, Request { ..usual, max_gap: 4, min_movement: 1e-6 }) fails :too_still
 }
 
+test "two slips don't hide each other across a missing point" (seed: u32) {
+  var rng = random.new(seed)
+  sliding = record(24, frame => arm(vec2(9.0 * F64(frame), 0.0), 0.2, 1.0))
+  var trace = hide_hand(sliding, frame => frame == 12)
+  for frame in each(0..3)..24 by 3 { trace = slip(trace, frame, edit rng) }
+
+  // Beside a gap, a slip can pass for a frame's travel, so this has the usual minimum.
+  expect find_loops(trace, usual) fails :too_still
+}
+
 test "a frame that has a filled point isn't blamed for the slip beside it" {
   sliding = record(24, frame => arm(vec2(9.0 * F64(frame), 0.0), 0.2, 1.0))
   gap_end = each(11..=14)
