@@ -43,12 +43,13 @@ frames on each side are right. Slips aren't movement, so a still stretch with sl
 still. A moving stretch with a slip may be offered, and the misplaced point isn't corrected in it.
 A slip that happens to hide the difference between a cut's ends is discounted too.
 
-A mistake that lasts two frames or more may count as movement.
+A mistake that lasts two frames or more may count as movement. So may two slips with nothing but a
+gap between them.
 
-A slip that's no bigger than the jitter, or than the motion's own turns, can't be told from them. In
-a smooth cycle of 12 frames or more, it changes Movement, or lowers Mismatch, by under a tenth. In a
-swing of only 6 frames it can be a third or more. It can also lower Mismatch further for a cut that
-starts or ends within four frames of an unfilled gap or an end of the trace.
+A slip of two or three times the jitter, or no bigger than the motion's own turns, can't be told
+from them. In a smooth cycle of 12 frames or more, it changes Movement, or lowers Mismatch, by under
+a tenth. In a swing of only 6 frames it can be a third or more. It can also lower Mismatch further
+where that's mostly jitter, or in a cut within four frames of an unfilled gap or an end of the trace.
 
 ## Your own figure
 The bones file has two joints on each line. They have to connect every joint, with no rings.

@@ -1,7 +1,7 @@
 import math { pi }
 import random
 import vectors { vec2 }
-import ./figures { arm, hide_hand, motion_of, record, slip, waving }
+import ./figures { arm, hide_hand, misplace, motion_of, record, slip, waving }
 
 test "a whole cycle has no mismatch, wherever it starts and however fast it travels" {
   speed = each(0.0, -35.0)
@@ -95,6 +95,16 @@ test "a slip leaves a moving stretch's movement about as it was" (swing: Swing, 
     slipped = motion_of(slip(trace, frame, edit rng))
     expect (slipped.movement(cut) / slipped.figure_size()).is_near(share, swing.leeway * share)
   }
+}
+
+test "a slip so far off that its shape is lost in rounding is left out all the same" {
+  var trace = record(18, frame => waving(frame, 6.0))
+  cut = Cut { start: 3, length: 12 }
+  clean = motion_of(trace).movement(cut)
+  frame = each(6..12)
+  spot = vec2(0.7, 0.3) * each(1e17, 1e20, 1e100)
+  for joint in 0..3 { trace = misplace(trace, frame, joint, spot) }
+  expect motion_of(trace).movement(cut).is_near(clean, 0.25 * clean)
 }
 
 test "a cut is tracked if it and its two neighbors have every joint" {

@@ -25,10 +25,9 @@ test "jitter isn't movement, even while the figure travels" (seed: u8) {
   expect find_loops(trace, usual) fails :too_still
 }
 
-test "a rigid figure is too still, however it travels and whatever slips it has" (seed: u32) {
+// A rigid arm with slips as close together as they can come.
+fn slipping_statue(seed: Int, jitter: F64, hop: F64) -> Recording {
   var rng = random.new(seed)
-  jitter = each(0.0, 1.0)
-  hop = each(0.0, 30.0)
   var trace = record(30, frame => {
     arm(vec2(F64(frame), F64(frame).sin().abs()) * hop, 0.2, 1.0)
       .map(point => point + vec2(rng.normal(), rng.normal()) * jitter)
@@ -40,9 +39,21 @@ test "a rigid figure is too still, however it travels and whatever slips it has"
     frame += rng.between(3, 5)
   }
 
+  trace
+}
+
+test "a rigid figure is too still, however it travels and whatever slips it has" (seed: u32) {
+  jitter = each(0.0, 1.0)
+  trace = slipping_statue(seed, jitter, hop: each(0.0, 30.0))
+
   // With no jitter, even the least movement would have to be the slips'.
   min_movement = if jitter == 0.0 { 1e-6 } else { 2.0 }
   expect find_loops(trace, Request { ..usual, min_movement }) fails :too_still
+}
+
+test "a slip of three or four times the jitter isn't excused by the shaky frames around it" {
+  seed = each(1809781188, 2824691063)
+  expect find_loops(slipping_statue(seed, jitter: 1.0, hop: 0.0), usual) fails :too_still
 }
 
 test "a slip isn't movement even if a gap is filled from it" (seed: u32) {
@@ -59,9 +70,17 @@ test "two slips don't hide each other across a missing point" (seed: u32) {
   sliding = record(24, frame => arm(vec2(9.0 * F64(frame), 0.0), 0.2, 1.0))
   var trace = hide_hand(sliding, frame => frame == 12)
   for frame in each(0..3)..24 by 3 { trace = slip(trace, frame, edit rng) }
-
-  // Beside a gap, a slip can pass for a frame's travel, so this has the usual minimum.
   expect find_loops(trace, usual) fails :too_still
+}
+
+test "a slip of the whole figure isn't movement, even if a gap is filled from it" {
+  slipped = each(8, 9, 13, 14)
+  trace = record(24, frame => {
+    arm(vec2(9.0 * F64(frame), if frame == slipped { 700.0 } else { 0.0 }), 0.2, 1.0)
+  })
+
+  patchy = hide_hand(trace, frame => frame is 10..=12)
+  expect find_loops(patchy, Request { ..usual, max_gap: 4, min_movement: 1e-6 }) fails :too_still
 }
 
 test "a frame that has a filled point isn't blamed for the slip beside it" {
