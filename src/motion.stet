@@ -174,7 +174,7 @@ fn Motion.compare_strays<R: Owned>(self, from: Int, to: Int, how: fn([Point], [P
 
 // The frame that's most out of line, in steps from the cut's ends, and by how much it stands out
 // from the jitter. It looks two frames past `reach`, so that a slip there isn't blamed on another.
-fn Motion.likeliest_slip(self, cut: Cut, reach: Int) -> (Int, Pose)? {
+fn Motion.likeliest_slip(self, cut: Cut, reach: Int, apart: F64) -> (Int, Pose)? {
   var likeliest = 0, most = 0.0, least = F64.infinity()
   for step in -reach - 2..reach + 2 {
     if not (@has_pose(cut.start + step) and @has_pose(cut.end() + step)) { continue }
@@ -187,8 +187,13 @@ fn Motion.likeliest_slip(self, cut: Cut, reach: Int) -> (Int, Pose)? {
   }
 
   if most == 0.0 or likeliest < -reach or likeliest >= reach { return none }
-  stray = @compare_strays(cut.start + likeliest, cut.end() + likeliest, pose.difference)
-  (likeliest, stray.map(offset => offset * (1.0 - least / most)))
+  (from, to) = (cut.start + likeliest, cut.end() + likeliest)
+
+  // With no curve, a sharp turn may be taken for a slip at one end alone. But a slip can't be
+  // hiding much more than the other frames show, which adds up to `apart`.
+  has_curves = @roughness[from] is not none and @roughness[to] is not none
+  excess = if has_curves { most - least } else { min(most - least, 2.0 * apart) }
+  (likeliest, @compare_strays(from, to, pose.difference).map(offset => offset * (excess / most)))
 }
 
 // How much of a joint's position at this step goes into its velocity across the cut's end or start.
@@ -210,7 +215,7 @@ pub fn Motion.mismatch(self, cut: Cut) -> Mismatch {
   }
 
   var velocity = pose.typical_length(joint_count, joint => velocities[joint])
-  if @likeliest_slip(cut, reach) is some((step, stray)) {
+  if @likeliest_slip(cut, reach, apart) is some((step, stray)) {
     change = pose.difference(@pose(cut.start + step), @pose(cut.end() + step))
     as_traced = pose.shape_length(joint_count, joint => change[joint])
     corrected = pose.shape_length(joint_count, joint => change[joint] - stray[joint])

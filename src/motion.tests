@@ -10,6 +10,13 @@ test "a whole cycle has no mismatch, wherever it starts and however fast it trav
   expect mismatch.pose < 1e-9 and mismatch.velocity < 1e-9
 }
 
+test "a sharp bounce isn't held against a whole cycle at the start of the trace" {
+  motion =
+    motion_of(record(30, frame => arm(Point.zero(), 0.0, (pi * F64(frame) / 6.0).sin().abs())))
+  mismatch = motion.mismatch(Cut { start: each(1..5), length: 12 })
+  expect mismatch.pose < 1e-9 and mismatch.velocity < 1e-9
+}
+
 test "the same pose on the way back has a different velocity" {
   // The hand goes out until frame 20, and comes back the same way.
   motion = motion_of(record(40, frame => arm(Point.zero(), 0.0, 0.02 * F64((frame - 20).abs()))))
