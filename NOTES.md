@@ -1,12 +1,9 @@
 # Notes
 
 ## Open questions about the spec
-- **Does "preserving bone lengths" mean one length for each bone?** Taken as yes: traced lengths
-  jitter, so each bone is held at its median length over the loop. A limb that really shortens, by
-  pointing at the camera, loses that foreshortening, although the search counts it as movement.
-- **How little movement is too little, and how long a gap is overlong?** The spec gives no numbers.
-  Both are options, and start at 2% of the figure's size and 4 frames.
-- **Is a rigid figure that only slides or hops "moving"?** Taken as no: that's all travel.
+- **Is a slip that can't be told from real motion or jitter still ruled out?** The rules on slips
+  say "by any distance", but a small one in a quick or shaky stretch is also a possible clean trace.
+  Taken as real motion, so that quick swings count in full. README.md gives the limits.
 
 ## Rules that must always hold
 1. My loop has a whole number of frames, within the range that I asked for.
@@ -26,6 +23,7 @@
 - A trace's other columns are ignored, but an `_x` column for a joint with no bones is refused.
 - Travel is the straight-line drift of the joints' average position over the cut. Bounce is kept.
   Both loops are centered on the origin, and feet aren't pinned to the ground.
+- A rigid figure that only slides or hops isn't moving, since that's all travel.
 - The figure's size is the longer side of the box around it, in the median frame, without slips.
 - A slip is also left out of movement if it's in a trace's second or last but one frame, or beside a
   short gap. The gap's points are still filled from the slip in the loop.

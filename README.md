@@ -57,6 +57,9 @@ The bones file has two joints on each line. They have to connect every joint, wi
     hip,knee
     knee,foot
 
+Each bone has one length in the repaired loop, its median. So foreshortening is lost: a limb that
+shortens by pointing at the camera won't in the loop, although the search counts that as movement.
+
 The trace has a row for each frame, numbered consecutively, and `_x` and `_y` columns for each
 joint. Use any units, with y growing downward. Leave a missing point blank, or write NaN.
 
@@ -77,6 +80,7 @@ Proved, for every trace, whenever the calculation returns:
 - Filling keeps each traced point, and fills just the short gaps between two of them. The list of
   filled points has all of those and no others. Printing and drawing that list is only tested.
 
-Only tested: that the seam has no jump and doesn't double the first pose, that bones keep their
-lengths, where filled points are put, the removal of travel, the order of the runners-up, and the
-reading and writing of files. Indexes and integer arithmetic are checked as the program runs.
+Only tested: that slips aren't movement and don't improve a cut, that the seam has no jump and
+doesn't double the first pose, that bones keep their lengths, where filled points are put, the
+removal of travel, the order of the runners-up, and the reading and writing of files. Indexes and
+integer arithmetic are checked as the program runs.
