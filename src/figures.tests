@@ -4,7 +4,7 @@ import random
 import vectors { vec2 }
 import ./gaps
 import ./motion { Motion }
-import ./recording { Point, Recording, Track }
+import ./recording { Point, Recording }
 import ./skeleton { Skeleton }
 
 pub fn arm_skeleton() -> Skeleton {
@@ -24,11 +24,8 @@ pub fn waving(frame: Int, period: F64, speed: F64 = 0.0) -> List<Point> {
 }
 
 pub fn record(frame_count: Size, pose_at: fn(Int) -> List<Point>) -> Recording {
-  var tracks = List.filled(3, Track())
-  for frame in 0..frame_count {
-    for joint, point in pose_at(frame) { tracks[joint].push(point) }
-  }
-
+  poses = List.filled_by(frame_count, pose_at)
+  tracks = List.filled_by(poses[0].size, joint => poses.map(whole => some(whole[joint])))
   Recording { first_frame: 1, frame_count, tracks }
 }
 
@@ -38,6 +35,22 @@ pub fn hide_hand(trace: Recording, is_hidden: fn(Int) -> Bool) -> Recording {
   for frame in 0..trace.frame_count {
     if is_hidden(frame) { tracks[2][frame] = none }
   }
+
+  Recording { ..trace, tracks }
+}
+
+// The recording with each point missing by this chance.
+pub fn lose_points(trace: Recording, chance: F64, edit rng: random.Rng) -> Recording {
+  tracks =
+    trace.tracks.map(track => track.map(point => if rng.chance(chance) { none } else { point }))
+  Recording { ..trace, tracks }
+}
+
+// The recording with jitter, which is the standard deviation of each coordinate.
+pub fn shake(trace: Recording, jitter: F64, edit rng: random.Rng) -> Recording {
+  tracks = trace.tracks.map(track => track.map(found => {
+    found.map(point => point + vec2(rng.normal(), rng.normal()) * jitter)
+  }))
 
   Recording { ..trace, tracks }
 }
@@ -57,7 +70,8 @@ pub fn slip(trace: Recording, frame: Int, edit rng: random.Rng) -> Recording {
   spot = direction(edit rng) * distance
   is_one_spot = rng.chance(0.3)
   var tracks = copy trace.tracks
-  for joint in rng.sample([0, 1, 2], rng.between(1, 3)) {
+  joints = List.filled_by(tracks.size, joint => joint)
+  for joint in rng.sample(joints, rng.between(1, joints.size)) {
     point = tracks[joint][frame] else continue
     tracks[joint][frame] = if is_one_spot { spot } else { point + direction(edit rng) * distance }
   }

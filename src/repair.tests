@@ -1,6 +1,9 @@
 import random
-import ./figures { arm, arm_skeleton, misplace, motion_of, record, slip, waving }
+import ./figures {
+  arm, arm_skeleton, lose_points, misplace, motion_of, record, shake, slip, waving,
+}
 import ./horse
+import ./puppets
 import ./recording { Recording }
 import ./study { Request }
 
@@ -111,6 +114,85 @@ test "on average, the horse's seams are no rougher than its other frames" {
   }
 
   expect at_seams.sum() / F64(at_seams.size) <= elsewhere.sum() / F64(elsewhere.size)
+}
+
+test "any figure's cycle comes back exactly, whatever it drifted by" (seed: u32) {
+  var rng = random.new(seed)
+  puppet = puppets.draw(edit rng)
+  cut = Cut { start: rng.between(1, 4), length: rng.between(8, 40) }
+  lean = puppets.between(-1.0, 1.0, edit rng)
+  trace = record(cut.end() + rng.between(1, 4), frame => {
+    cycles = F64(frame) / F64(cut.length)
+    puppet.pose(cycles, lean * cycles, root: vec2(70.0, -20.0) * cycles)
+  })
+
+  // The loop leans as the trace did in the middle of the cut.
+  middle = (F64(cut.start + cut.end()) - 1.0) / 2.0 / F64(cut.length)
+  for at, whole in make_loop(puppet.skeleton(), motion_of(trace), cut, smoothing: 0).repaired {
+    expected = puppet.pose(F64(cut.start + at) / F64(cut.length), lean * middle)
+    expect pose.distance(pose.centered(whole), pose.centered(expected)) < 1e-9
+  }
+}
+
+// The listed loops of a drawn figure's walk, which is traced with jitter and missing points.
+fn walk_loops(seed: Int, jitter: F64, smoothing: Int) -> (Skeleton, List<Loop>) {
+  var rng = random.new(seed)
+  puppet = puppets.draw(edit rng)
+  stride = rng.between(12, 30)
+  walk = puppet.walk(2 * stride + 6, F64(stride) + rng.float(), edit rng)
+  trace = lose_points(shake(walk, jitter, edit rng), 0.02, edit rng)
+  request = Request {
+    shortest: stride - 2,
+    longest: stride + 3,
+    max_gap: 4,
+    min_movement: 2.0,
+    runners_up: 3,
+  }
+
+  found = study.find_loops(trace, request)
+  figure = puppet.skeleton()
+  (figure, found.ranked.map(listed => make_loop(figure, found.motion, listed.cut, smoothing)))
+}
+
+fn has_median_bones(figure: Skeleton, cycle: Loop, tolerance: F64) -> Bool {
+  figure.bones.all(bone => {
+    traced = cycle.raw.map(whole => (whole[bone.child] - whole[bone.parent]).length())
+    ordered = traced.sorted_by(length => length)
+    middle = (ordered[ordered.size / 2] + ordered[(ordered.size - 1) / 2]) / 2.0
+    cycle.repaired.all(
+      whole => (whole[bone.child] - whole[bone.parent]).length().is_near(middle, tolerance)
+    )
+  })
+}
+
+// The seam may be the fastest or the sharpest moment of a cycle, so these bounds have some room.
+// The next test holds the average to much less.
+test "any figure's loops play through their seams, and keep their bones" (seed: u32) {
+  jitter = each(0.0, 0.3, 1.0)
+  (figure, loops) = walk_loops(seed, jitter, smoothing: seed % 3)
+  for cycle in loops {
+    moves = steps(cycle.repaired)
+    expect 0.03 * largest(moves) < moves[0] < 1.8 * largest(moves[1..])
+
+    sizes = jolts(cycle.repaired)
+    expect largest(sizes[..2]) < 2.5 * largest(sizes[2..]) + 2.0 * jitter
+    expect has_median_bones(figure, cycle, 1e-9)
+  }
+}
+
+// The jolt at the seam, as a multiple of the jolt in the other frames.
+fn seam_roughness(cycle: [Pose]) -> F64 {
+  sizes = jolts(cycle)
+  (sizes[..2].sum() / 2.0) / (sizes[2..].sum() / F64(sizes.size - 2))
+}
+
+test "on average, drawn figures' seams are rough when raw, and like any other step when repaired" {
+  set_time_limit(120s)
+  loops =
+    List.filled_by(60, seed => walk_loops(seed, 0.3, smoothing: 1).1).flat_map(listed => listed)
+  count = F64(loops.size)
+  expect loops.map(cycle => seam_roughness(cycle.raw)).sum() / count > 1.5
+  expect (loops.map(cycle => seam_roughness(cycle.repaired)).sum() / count).is_near(1.0, 0.1)
 }
 
 // Motions that have the same pose in two frames running.
