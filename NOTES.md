@@ -30,8 +30,9 @@
 - A slip within three frames of either end of a cut counts against it, since it would spoil the seam.
 - A one-way change of pose, such as a slow sag, doesn't count as movement. Jitter of more than about
   2% of the figure's size does, so raise `--min-movement` for a very shaky trace.
-- A seam is never put where the figure all but stops (under about a twelfth of its usual pace), since
-  the first pose would show twice. A rest with more jitter than that can still hold the seam.
+- A seam is never put where the figure all but stops (under a twelfth of its average step), since the
+  first pose would show twice. The step has to stand clear of the jitter too, so a shaky trace also
+  keeps its seam out of its slowest moments. Drift and a filled point at one end aren't steps.
 - Ties go to the shorter cut, and then the earlier one. Two cycles beat one if they match better.
 - No two listed cuts share more than half of the longer one's frames.
 - A cut whose mismatch is over 50% is still repaired, with a warning, and the exit code is 0.

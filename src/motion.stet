@@ -1,5 +1,6 @@
 // Measures a stretch of the motion: how much it moves, and how nearly its end meets its start.
 import ./gaps { Patched }
+import ./jitter
 import ./pose { Bounds, Pose }
 import ./recording { Point }
 import ./slips
@@ -15,11 +16,17 @@ pub fn Cut.has(self, frame: Int) -> Bool { @start <= frame < @end() }
 // The two ends of a cut are compared over this many frames on each side, to see through jitter.
 const seam_reach = 3
 
+// Jitter hardly ever moves the figure by this many times its usual amount.
+const jitter_margin = 2.5
+
 pub type Motion {
   pub readonly poses: List<Pose?>,  // A frame has no pose if any of its joints is lost.
   mended: List<Pose?>,              // The poses without their slips.
   steadied: List<Pose?>,            // The shape halfway between mended poses, with less jitter.
   roughness: List<Pose?>,           // How far each joint is off the curve through its neighbors.
+  steps: List<F64?>,                // How far the mended shape changes on entering each frame.
+  jitters: List<F64>,               // How shaky the mended poses are around each frame.
+  filled: List<List<Int>>,          // The joints that were filled in, in each frame.
 }
 
 fn pose_at(patched: Patched, frame: Size) -> Pose? {
@@ -39,17 +46,11 @@ pub fn Motion.new(patched: Patched) -> Motion {
   poses = List.filled_by(patched.frame_count, frame => pose_at(patched, frame))
   mended = slips.mended_poses(patched)
   steadied = List.filled_by(mended.size, frame => halfway_to_next(mended, frame))
-  roughness = List.filled_by(poses.size, frame => roughness_at(poses, frame))
-  Motion { poses, mended, steadied, roughness }
-}
-
-// A slip shows here in full, and to a lesser degree in the two frames on each side.
-fn roughness_at(poses: [Pose?], frame: Size) -> Pose? {
-  if frame < 2 or frame + 2 >= poses.size { return none }
-  near = pose.halfway(try poses[frame - 1], try poses[frame + 1])
-  far = pose.halfway(try poses[frame - 2], try poses[frame + 2])
-  curve = List.filled_by(near.size, joint => near[joint].mix(far[joint], -1.0 / 3.0))
-  pose.difference(curve, try poses[frame])
+  roughness = List.filled_by(poses.size, frame => jitter.roughness_at(poses, frame))
+  steps = List.filled_by(mended.size, frame => jitter.step_into(mended, frame))
+  var filled = List.filled(poses.size, List<Int>())
+  for point in patched.filled_points() { filled[point.frame].push(point.joint) }
+  Motion { poses, mended, steadied, roughness, steps, jitters: jitter.levels(mended), filled }
 }
 
 fn halfway_to_next(poses: [Pose?], frame: Size) -> Pose? {
@@ -121,23 +122,58 @@ pub fn Motion.movement(self, cut: Cut) -> F64 {
   min(with_drift, without_drift) / count
 }
 
-// How far the joints will move across the seam, once it's repaired: the average of the recorded
-// steps into the first frame and out of the last, less that frame's share of the drift.
-fn step_across(poses: [Pose?], cut: Cut) -> F64 {
-  before = tracked(poses, cut.start - 1)
-  first = tracked(poses, cut.start)
-  last = tracked(poses, cut.end() - 1)
-  after = tracked(poses, cut.end())
-  pose.shape_length(first.size, joint => {
-    step = (first[joint] - before[joint] + after[joint] - last[joint]) / 2.0
-    drift = (last[joint] - before[joint] + after[joint] - first[joint]) / 2.0
-    step - drift / F64(cut.length)
-  })
+// How far the joints move in each of the cut's frames, on average, jitter and all.
+pub fn Motion.mean_step(self, cut: Cut) -> F64 {
+  var total = 0.0
+  for step in @steps[cut.start..cut.end()] {
+    total += step else panic("only tracked frames are measured")
+  }
+
+  total / F64(cut.length)
 }
 
-// A slip can hide a pause at the seam, or make one, so the smaller step counts.
-pub fn Motion.seam_step(self, cut: Cut) -> F64 {
-  min(step_across(@poses, cut), step_across(@mended, cut))
+fn Motion.is_step_traced(self, frame: Int, joint: Int) -> Bool {
+  not (@filled[frame - 1].has(joint) or @filled[frame].has(joint))
+}
+
+// How far the joints move from `back` frames before the loop's last frame, across the seam, to
+// `ahead` frames after its first. The repaired seam is the average of the recorded steps into the
+// first frame and out of the last, less its share of the drift. The drift or a filled point can
+// make a pause creep, so this is also measured without those, and the smaller counts.
+fn Motion.move_across(self, poses: [Pose?], cut: Cut, back: Int, ahead: Int) -> F64 {
+  (before, first) = (tracked(poses, cut.start - 1), tracked(poses, cut.start))
+  (last, after) = (tracked(poses, cut.end() - 1), tracked(poses, cut.end()))
+  (from, to) = (tracked(poses, cut.end() - 1 - back), tracked(poses, cut.start + ahead))
+  share = F64(back + 1 + ahead) / F64(cut.length)
+
+  var repaired = List<Point>(), traced = List<Point>()
+  for joint in 0..first.size {
+    (step_in, step_out) = (first[joint] - before[joint], after[joint] - last[joint])
+    average = step_in.mix(step_out, 0.5)
+    beside = (last[joint] - from[joint]) + (to[joint] - first[joint])
+    drift = (last[joint] - before[joint]).mix(after[joint] - first[joint], 0.5)
+    repaired.push(beside + average - drift * share)
+    traced.push(
+      beside + match (@is_step_traced(cut.start, joint), @is_step_traced(cut.end(), joint)) {
+        (true, false) => step_in
+        (false, true) => step_out
+        else => average
+      }
+    )
+  }
+
+  min(pose.shape_size(repaired), pose.shape_size(traced))
+}
+
+// A slip can hide a pause at the seam, or make one, so the smaller move counts.
+pub fn Motion.seam_move(self, cut: Cut, back: Int, ahead: Int) -> F64 {
+  min(@move_across(@poses, cut, back, ahead), @move_across(@mended, cut, back, ahead))
+}
+
+// The most of a `seam_move` that could be jitter. Each further frame that it reads adds some.
+pub fn Motion.seam_doubt(self, cut: Cut, back: Int, ahead: Int) -> F64 {
+  level = (@jitters[cut.start] + @jitters[cut.end()]) / 2.0
+  jitter_margin * level * F64(1 + min(back, 1) + min(ahead, 1)).sqrt()
 }
 
 // How the motion around a cut's end differs from the motion around its start, in the trace's units.

@@ -19,10 +19,33 @@ fn score_of(motion: Motion, cut: Cut, movement: F64) -> F64 {
   (mismatch.pose.hypot(velocity_frames * mismatch.velocity) / movement).round_to(6)
 }
 
-// A seam in a pause matches perfectly, but shows the first pose twice. A steady cycle covers about
-// six times its movement, so this refuses a seam that's crossed at under a twelfth of that pace.
+// Whether a run of steps that includes the seam goes at over a twelfth of the usual pace, on top of
+// what jitter could account for. A quick swing looks like jitter, so that's at most half the pace.
+fn is_moving(motion: Motion, cut: Cut, pace: F64, back: Int, ahead: Int) -> Bool {
+  usual = pace * F64(back + 1 + ahead)
+  doubt = min(motion.seam_doubt(cut, back, ahead), usual / 2.0)
+  motion.seam_move(cut, back, ahead) > usual / 12.0 + doubt
+}
+
+// A seam in a pause matches perfectly, but shows the first pose twice.
 fn moves_through_seam(motion: Motion, cut: Cut, movement: F64) -> Bool {
-  motion.seam_step(cut) * F64(cut.length) > 0.5 * movement
+  step = motion.seam_move(cut, 0, 0)
+  if step <= motion.mean_step(cut) / 12.0 { return false }
+
+  // The pace without jitter, since a steady cycle covers about six times its movement.
+  pace = 6.0 * movement / F64(cut.length)
+  if step > pace / 12.0 + motion.seam_doubt(cut, 0, 0) { return true }
+  if not is_moving(motion, cut, pace, 0, 0) { return false }
+
+  // One step is lost in the jitter, so take enough together to see through it. A run that only
+  // ends at the seam, or only starts there, finds a pause on that side.
+  needed = (motion.seam_doubt(cut, 1, 1) / (pace / 2.0)).ceil()
+  span = needed.to_int_clamped(1, max(cut.length / 4, 1))
+  for back in 0..span {
+    if not is_moving(motion, cut, pace, back, span - 1 - back) { return false }
+  }
+
+  true
 }
 
 pub spec fn is_allowed(motion: Motion, limits: Limits, cut: Cut) -> Bool {
