@@ -62,6 +62,13 @@ pub fn misplace(trace: Recording, frame: Int, joint: Int, point: Point) -> Recor
   Recording { ..trace, tracks }
 }
 
+// The recording with two joints mistaken for each other in one frame, unless one is missing.
+pub fn swap_joints(trace: Recording, frame: Int, one: Int, other: Int) -> Recording {
+  first = trace.tracks[one][frame] else return copy trace
+  second = trace.tracks[other][frame] else return copy trace
+  misplace(misplace(trace, frame, one, second), frame, other, first)
+}
+
 // The recording with some of one frame's joints out of place. They're moved, or all put in one spot
 // as a tracker does when it loses them, by anything from a hair to the most that a trace allows.
 pub fn slip(trace: Recording, frame: Int, edit rng: random.Rng) -> Recording {

@@ -170,10 +170,12 @@ pub fn Motion.seam_move(self, cut: Cut, back: Int, ahead: Int) -> F64 {
   min(@move_across(@poses, cut, back, ahead), @move_across(@mended, cut, back, ahead))
 }
 
+// How far jitter puts the figure's shape out, around the cut's ends.
+pub fn Motion.jitter(self, cut: Cut) -> F64 { (@jitters[cut.start] + @jitters[cut.end()]) / 2.0 }
+
 // The most of a `seam_move` that could be jitter. Each further frame that it reads adds some.
 pub fn Motion.seam_doubt(self, cut: Cut, back: Int, ahead: Int) -> F64 {
-  level = (@jitters[cut.start] + @jitters[cut.end()]) / 2.0
-  jitter_margin * level * F64(1 + min(back, 1) + min(ahead, 1)).sqrt()
+  jitter_margin * @jitter(cut) * F64(1 + min(back, 1) + min(ahead, 1)).sqrt()
 }
 
 // How the motion around a cut's end differs from the motion around its start, in the trace's units.

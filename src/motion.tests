@@ -1,7 +1,8 @@
 import math { pi }
 import random
 import vectors { vec2 }
-import ./figures { arm, hide_hand, misplace, motion_of, record, slip, waving }
+import ./figures { arm, hide_hand, lose_points, misplace, motion_of, record, slip, waving }
+import ./puppets
 
 test "a whole cycle has no mismatch, wherever it starts and however fast it travels" {
   speed = each(0.0, -35.0)
@@ -102,6 +103,34 @@ test "a slip leaves a moving stretch's movement about as it was" (swing: Swing, 
     slipped = motion_of(slip(trace, frame, edit rng))
     expect (slipped.movement(cut) / slipped.figure_size()).is_near(share, swing.leeway * share)
   }
+}
+
+test "any figure's swing keeps its movement, with missing points and slips among them" (seed: u32) {
+  var rng = random.new(seed)
+  puppet = puppets.draw(edit rng)
+  clean = record(40, frame => puppet.pose(F64(frame) / 24.0))
+  var trace = lose_points(clean, 0.05, edit rng)
+  for frame in [rng.between(8, 16), rng.between(22, 30)] { trace = slip(trace, frame, edit rng) }
+
+  cut = Cut { start: 8, length: 24 }
+  motion = motion_of(trace)
+  expected = motion_of(clean).movement(cut)
+  if motion.is_tracked(cut) {
+    expect motion.movement(cut).is_near(expected, 0.1 * expected)
+  }
+}
+
+test "a cycle that's traced in every other frame isn't taken for slips" {
+  period = each(12.0, 24.0)
+  clean = record(41, frame => waving(frame, period))
+  var trace = copy clean
+  for edit track in trace.tracks {
+    for frame in 1..track.size by 2 { track[frame] = none }
+  }
+
+  cut = Cut { start: 8, length: 24 }
+  expected = motion_of(clean).movement(cut)
+  expect motion_of(trace).movement(cut).is_near(expected, 0.02 * expected)
 }
 
 test "a slip so far off that its shape is lost in rounding is left out all the same" {

@@ -26,8 +26,15 @@ fn curve_through(track: [Sample], frames: [Int], frame: Int) -> Point {
   gaps.interpolate(frames, frame, at => known(track, at))
 }
 
+// The straight line from one side, with the next traced frame in place of the outer anchor.
+fn line_past(track: [Sample], near: [Int], frame: Int) -> Point {
+  beyond = anchors(track, near[near.size - 1], (near[0] - frame).sign())
+  curve_through(track, near[..1] + beyond.first_items(1), frame)
+}
+
 // How a frame is judged. Across a gap, a curve would magnify a slip, so it's straight there. The
 // line from past a gap may come from the next slip, so the frame is also tried without that line.
+// If both lines come from past a gap, each may skip its outer anchor instead.
 // `margin` widens the limit on real motion. At 1, a frame beside a slip could be right on it, and
 // beside a gap the motion is harder to foresee.
 table Stencil    | margin: F64 {
@@ -45,10 +52,12 @@ data Guess {
 }
 
 fn guess_at(track: [Sample], frame: Int, stencil: Stencil) -> Guess? {
-  // A filled point is on the curve already, and only shows where the figure should be.
+  // A filled point is on the curve already. Its own position is left out, since it may have come
+  // from a slip that's far enough off to drown the other joints in rounding.
   given = try track[frame].point()
   if track[frame] is :filled(_) {
-    return Guess { given, between: given, lines: [given; 2], ends: [given; 2] }
+    nowhere = Point.zero()
+    return Guess { given: nowhere, between: nowhere, lines: [nowhere; 2], ends: [nowhere; 2] }
   }
 
   before = anchors(track, frame, -1)
@@ -60,8 +69,16 @@ fn guess_at(track: [Sample], frame: Int, stencil: Stencil) -> Guess? {
   each_side = if stencil is :usual { min(before.size, after.size) } else { 1 }
   between = curve_through(track, before[..each_side] + after[..each_side], frame)
   var lines = [curve_through(track, before, frame), curve_through(track, after, frame)]
-  if stencil is :near_side_only and (first == frame - 2) != (last == frame + 2) {
-    lines[if first == frame - 2 { 1 } else { 0 }] = between
+  if stencil is :near_side_only {
+    match (first == frame - 2, last == frame + 2) {
+      (true, true) => {}
+      (true, false) => lines[1] = between
+      (false, true) => lines[0] = between
+      (false, false) => for side, near in [before, after] {
+        other = line_past(track, near, frame)
+        if (other - between).length() < (lines[side] - between).length() { lines[side] = other }
+      }
+    }
   }
 
   Guess { given, between, lines, ends: [known(track, first), known(track, last)] }
@@ -91,8 +108,8 @@ fn shape_distance(from: [Point], to: [Point]) -> F64 {
   pose.distance(pose.centered(from), pose.centered(to))
 }
 
-fn is_beside_gap(patched: Patched, frame: Int) -> Bool {
-  patched.tracks.any(track => {
+fn is_beside_gap(tracks: [List<Sample>], frame: Int) -> Bool {
+  tracks.any(track => {
     [-2, -1, 1, 2].any(step => track.get(frame + step) is some(:filled(_)))
   })
 }
@@ -101,12 +118,12 @@ data Suspect { frame: Int, trust: F64, distance: F64 }
 
 // Travel can be as sudden as it likes, except beside a gap, where a jump of the whole figure throws
 // just the points that are filled.
-fn suspect_at(patched: Patched, frame: Int) -> Suspect? {
-  has_gap = is_beside_gap(patched, frame)
+fn suspect_at(tracks: [List<Sample>], frame: Int) -> Suspect? {
+  has_gap = is_beside_gap(tracks, frame)
   stencils: List<Stencil> = if has_gap { [:across_gaps, :near_side_only] } else { [:usual] }
   var trust = 1.0, distance = 0.0
   for stencil in stencils {
-    guesses = patched.tracks.filter_map(track => guess_at(track, frame, stencil))
+    guesses = tracks.filter_map(track => guess_at(track, frame, stencil))
     if guesses.is_empty() { return none }
     trust = min(trust, trust_in(guesses, stencil.margin, shape_distance))
     if has_gap {
@@ -119,29 +136,53 @@ fn suspect_at(patched: Patched, frame: Int) -> Suspect? {
   if trust < 1.0 { Suspect { frame, trust, distance } } else { none }
 }
 
-// How far to trust each frame. A slip can throw suspicion on the next frame, or beside a gap on the
-// next two, so there the one that's furthest out of place takes the blame.
-fn judge_frames(patched: Patched) -> List<F64> {
-  count = patched.frame_count
-  suspects = List.filled_by(count, frame => suspect_at(patched, frame)).filter_map(found => found)
-  var trusts = List.filled(count, 1.0)
+// The tracks with each slip turned into a gap, and how far to trust each frame.
+data Verdict { tracks: List<List<Sample>>, trusts: List<F64> }
+
+// A slip can throw suspicion on the next frame, or beside a gap on the next two, so there the one
+// that's furthest out of place takes the blame. Returns the frames that aren't trusted at all.
+fn Verdict.blame(edit self, patched: Patched, frames: [Int]) -> List<Int> {
+  var slips = List<Int>()
+  suspects = frames.filter_map(frame => suspect_at(@tracks, frame))
   for Suspect { frame, trust, .. } in suspects.sorted_by(suspect => -suspect.distance) {
-    reach = if is_beside_gap(patched, frame) { 2 } else { 1 }
-    around = trusts[max(frame - reach, 0)..min(frame + reach + 1, count)]
-    if around.all(other => other > 0.0) { trusts[frame] = trust }
+    reach = if is_beside_gap(patched.tracks, frame) { 2 } else { 1 }
+    around = @trusts[max(frame - reach, 0)..min(frame + reach + 1, @trusts.size)]
+    if around.any(other => other == 0.0) { continue }
+    @trusts[frame] = min(trust, @trusts[frame])
+    if trust == 0.0 { slips.push(frame) }
   }
 
-  trusts
+  for edit track in @tracks {
+    for frame in slips {
+      if track[frame] is :traced(point) { track[frame] = :filled(point) }
+    }
+  }
+
+  slips
+}
+
+// Across a gap, a frame's anchors can be other slips, which then excuse it. So whenever a slip is
+// found, the frames that it anchored across a gap are judged again without it.
+fn judge_frames(patched: Patched) -> Verdict {
+  var verdict = Verdict { tracks: patched.tracks, trusts: List.filled(patched.frame_count, 1.0) }
+  var frames = List.filled_by(patched.frame_count, frame => frame)
+  while not frames.is_empty() {
+    var anchored = Set<Int>()
+    for slip in verdict.blame(patched, frames) {
+      for track in verdict.tracks {
+        anchored.extend(anchors(track, slip, -1) + anchors(track, slip, 1))
+      }
+    }
+
+    frames = anchored.keys().filter(frame => is_beside_gap(patched.tracks, frame))
+  }
+
+  verdict
 }
 
 // Fills each slip in like a gap. The gaps are filled again too, since they may have spread a slip.
-fn mend_track(track: [Sample], trusts: [F64]) -> List<Point?> {
-  var samples = copy track
-  for frame, edit sample in samples {
-    if trusts[frame] == 0.0 and sample is :traced(point) { sample = :filled(point) }
-  }
-
-  List.filled_by(track.size, frame => {
+fn mend_track(samples: [Sample], trusts: [F64]) -> List<Point?> {
+  List.filled_by(samples.size, frame => {
     point = try samples[frame].point()
     trust = if samples[frame] is :traced(_) { trusts[frame] } else { 0.0 }
     if trust == 1.0 { return point }
@@ -152,8 +193,8 @@ fn mend_track(track: [Sample], trusts: [F64]) -> List<Point?> {
 
 // Each frame's pose, with each slip put back on the curve. It's none if a joint is lost.
 pub fn mended_poses(patched: Patched) -> List<Pose?> {
-  trusts = judge_frames(patched)
-  tracks = patched.tracks.map(track => mend_track(track, trusts))
+  verdict = judge_frames(patched)
+  tracks = verdict.tracks.map(track => mend_track(track, verdict.trusts))
   List.filled_by(patched.frame_count, frame => {
     whole = tracks.filter_map(track => track[frame])
     if whole.size == tracks.size { whole } else { none }

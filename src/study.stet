@@ -35,7 +35,10 @@ fn why_no_loop(motion: Motion, limits: Limits) -> NoLoop {
   cuts = search.tracked_cuts(motion, limits)
   if cuts.is_empty() { return :too_many_gaps }
   if motion.figure_size() == 0.0 { return :no_size }
-  if cuts.any(cut => motion.movement(cut) > limits.stillness) { :only_pauses } else { :too_still }
+
+  // A stretch that only passes the minimum by its jitter has no real step to put a seam in.
+  moves = cuts.any(cut => motion.movement(cut) - motion.jitter(cut) > limits.stillness)
+  if moves { :only_pauses } else { :too_still }
 }
 
 pub fn find_loops(trace: Recording, request: Request) -> Study {

@@ -1,7 +1,8 @@
 import random
 import vectors { vec2 }
-import ./figures { arm, hide_hand, misplace, record, slip, waving }
+import ./figures { arm, hide_hand, lose_points, misplace, record, shake, slip, swap_joints, waving }
 import ./horse
+import ./puppets
 
 const usual = Request { shortest: 8, longest: 16, max_gap: 2, min_movement: 2.0, runners_up: 99 }
 
@@ -56,6 +57,10 @@ test "a slip of three or four times the jitter isn't excused by the shaky frames
   expect find_loops(slipping_statue(seed, jitter: 1.0, hop: 0.0), usual) fails :too_still
 }
 
+test "a statue that a burst of jitter takes just past the minimum is still too still" {
+  expect find_loops(slipping_statue(2265565064, jitter: 1.0, hop: 0.0), usual) fails :too_still
+}
+
 test "a slip isn't movement even if a gap is filled from it" (seed: u32) {
   var rng = random.new(seed)
   gap_end = 10 + rng.between(1, 4)
@@ -71,6 +76,91 @@ test "two slips don't hide each other across a missing point" (seed: u32) {
   var trace = hide_hand(sliding, frame => frame == 12)
   for frame in each(0..3)..24 by 3 { trace = slip(trace, frame, edit rng) }
   expect find_loops(trace, usual) fails :too_still
+}
+
+// The hip, the neck, the head, and then each hand, knee and foot.
+const standing = [
+  vec2(0.0, 55.0),
+  vec2(0.0, 15.0),
+  vec2(0.0, 0.0),
+  vec2(-22.0, 45.0),
+  vec2(22.0, 45.0),
+  vec2(-9.0, 78.0),
+  vec2(9.0, 78.0),
+  vec2(-12.0, 100.0),
+  vec2(12.0, 100.0),
+]
+
+test "joints that swap in every third frame aren't movement, with the neck missing around one" {
+  var trace = record(36, _ => copy standing)
+  trace.tracks[1][16] = none
+  trace.tracks[1][18] = none
+  other = each(0, 2, 3, 7)
+  for frame in each(2..5)..34 by 3 { trace = swap_joints(trace, frame, 1, other) }
+  expect find_loops(trace, Request { ..usual, min_movement: 1e-6 }) fails :too_still
+}
+
+// Which of a figure's points are missing.
+type Gaps = around_one_frame | in_one_joint | scattered
+
+fn Gaps.cut_into(self, trace: Recording, edit rng: random.Rng) -> Recording {
+  var patchy = copy trace
+  joint = rng.below(trace.tracks.size)
+  match self {
+    :around_one_frame => for frame in [16, 18] { patchy.tracks[joint][frame] = none }
+    :in_one_joint => for frame in 10..26 {
+      if rng.chance(0.3) { patchy.tracks[joint][frame] = none }
+    }
+    :scattered => {
+      lost = lose_points(trace, 0.03, edit rng)
+      for at, edit track in patchy.tracks {
+        for frame in 3..track.size - 3 { track[frame] = lost.tracks[at][frame] }
+      }
+    }
+  }
+
+  patchy
+}
+
+// The figure with slips or swapped joints as close together as they can come. Two slips always have
+// a good point of each joint between them, or they'd be one mistake that lasts.
+fn with_slips(patchy: Recording, edit rng: random.Rng) -> Recording {
+  joints = List.filled_by(patchy.tracks.size, joint => joint)
+  var trace = copy patchy, previous = -1, frame = rng.between(2, 4)
+  while frame < trace.frame_count - 2 {
+    if patchy.tracks.all(track => track[previous + 1..frame].any(point => point is not none)) {
+      pair = rng.sample(joints, 2)
+      trace = if rng.chance(0.4) {
+        swap_joints(trace, frame, pair[0], pair[1])
+      } else {
+        slip(trace, frame, edit rng)
+      }
+
+      previous = frame
+    }
+
+    frame += if rng.chance(0.7) { 3 } else { 4 }
+  }
+
+  trace
+}
+
+fn expect_patchy_statue_is_still(seed: Int, missing: Gaps) {
+  var rng = random.new(seed)
+  puppet = puppets.draw(edit rng)
+  speed = if rng.chance(0.5) { 0.0 } else { 6.0 }
+  statue = record(36, frame => puppet.pose(0.0, root: vec2(speed * F64(frame), 0.0)))
+  patchy = missing.cut_into(shake(statue, 0.6 * rng.float(), edit rng), edit rng)
+  trace = with_slips(patchy, edit rng)
+  expect find_loops(trace, Request { ..usual, shortest: 12, max_gap: 16 }) fails :too_still
+}
+
+test "any still figure is too still, with many slips and several missing points" (seed: u32) {
+  expect_patchy_statue_is_still(seed, each(Gaps.all))
+}
+
+test "two like slips don't excuse each other, with one good point between them and gaps all round" {
+  expect_patchy_statue_is_still(1771102002, :in_one_joint)
 }
 
 test "a slip of the whole figure isn't movement, even if a gap is filled from it" {
