@@ -26,7 +26,8 @@ pub type Motion {
   roughness: List<Pose?>,           // How far each joint is off the curve through its neighbors.
   steps: List<F64?>,                // How far the mended shape changes on entering each frame.
   jitters: List<F64>,               // How shaky the mended poses are around each frame.
-  filled: List<List<Int>>,          // The joints that were filled in, in each frame.
+  // The joints that were filled in, in each frame or the one before.
+  filled_steps: List<List<Int>>,
 }
 
 fn pose_at(patched: Patched, frame: Size) -> Pose? {
@@ -48,9 +49,14 @@ pub fn Motion.new(patched: Patched) -> Motion {
   steadied = List.filled_by(mended.size, frame => halfway_to_next(mended, frame))
   roughness = List.filled_by(poses.size, frame => jitter.roughness_at(poses, frame))
   steps = List.filled_by(mended.size, frame => jitter.step_into(mended, frame))
-  var filled = List.filled(poses.size, List<Int>())
-  for point in patched.filled_points() { filled[point.frame].push(point.joint) }
-  Motion { poses, mended, steadied, roughness, steps, jitters: jitter.levels(mended), filled }
+  filled_steps = List.filled_by(poses.size, frame => filled_in_step(patched, frame))
+  Motion { poses, mended, steadied, roughness, steps, jitters: jitter.levels(mended), filled_steps }
+}
+
+fn filled_in_step(patched: Patched, frame: Int) -> List<Int> {
+  List
+    .filled_by(patched.tracks.size, joint => joint)
+    .filter(joint => patched.is_filled(frame - 1, joint) or patched.is_filled(frame, joint))
 }
 
 fn halfway_to_next(poses: [Pose?], frame: Size) -> Pose? {
@@ -132,10 +138,6 @@ pub fn Motion.mean_step(self, cut: Cut) -> F64 {
   total / F64(cut.length)
 }
 
-fn Motion.is_step_traced(self, frame: Int, joint: Int) -> Bool {
-  not (@filled[frame - 1].has(joint) or @filled[frame].has(joint))
-}
-
 // How far the joints move from `back` frames before the loop's last frame, across the seam, to
 // `ahead` frames after its first. The repaired seam is the average of the recorded steps into the
 // first frame and out of the last, less its share of the drift. The drift or a filled point can
@@ -144,25 +146,24 @@ fn Motion.move_across(self, poses: [Pose?], cut: Cut, back: Int, ahead: Int) -> 
   (before, first) = (tracked(poses, cut.start - 1), tracked(poses, cut.start))
   (last, after) = (tracked(poses, cut.end() - 1), tracked(poses, cut.end()))
   (from, to) = (tracked(poses, cut.end() - 1 - back), tracked(poses, cut.start + ahead))
-  share = F64(back + 1 + ahead) / F64(cut.length)
+  var moves = List.filled_by(first.size, joint => {
+    seam = (first[joint] - before[joint] + after[joint] - last[joint]) * 0.5
+    (last[joint] - from[joint]) + seam + (to[joint] - first[joint])
+  })
 
-  var repaired = List<Point>(), traced = List<Point>()
-  for joint in 0..first.size {
-    (step_in, step_out) = (first[joint] - before[joint], after[joint] - last[joint])
-    average = step_in.mix(step_out, 0.5)
-    beside = (last[joint] - from[joint]) + (to[joint] - first[joint])
-    drift = (last[joint] - before[joint]).mix(after[joint] - first[joint], 0.5)
-    repaired.push(beside + average - drift * share)
-    traced.push(
-      beside + match (@is_step_traced(cut.start, joint), @is_step_traced(cut.end(), joint)) {
-        (true, false) => step_in
-        (false, true) => step_out
-        else => average
-      }
-    )
+  share = F64(back + 1 + ahead) / F64(cut.length)
+  repaired = pose.shape_length(first.size, joint => {
+    moves[joint] - (last[joint] - before[joint] + after[joint] - first[joint]) * (0.5 * share)
+  })
+
+  // A joint that was filled in at one end takes its step from the other end alone.
+  for (end, direction) in [(cut.start, 0.5), (cut.end(), -0.5)] {
+    for joint in @filled_steps[end] {
+      moves[joint] += ((after[joint] - last[joint]) - (first[joint] - before[joint])) * direction
+    }
   }
 
-  min(pose.shape_size(repaired), pose.shape_size(traced))
+  min(repaired, pose.shape_size(moves))
 }
 
 // A slip can hide a pause at the seam, or make one, so the smaller move counts.
