@@ -28,6 +28,7 @@
 - A slip is also left out of movement if it's in a trace's second or last but one frame, or beside a
   short gap. The gap's points are still filled from the slip in the loop.
 - A slip within three frames of either end of a cut counts against it, since it would spoil the seam.
+- A slip that moves the joints' average by more than the figure's size doesn't move the repaired figure.
 - A one-way change of pose, such as a slow sag, doesn't count as movement. Jitter of more than about
   2% of the figure's size does, so raise `--min-movement` for a very shaky trace.
 - A seam is never put where the figure all but stops (under a twelfth of its average step), since the

@@ -70,6 +70,8 @@ fn tracked(poses: [Pose?], frame: Int) -> [Point] {
 
 pub fn Motion.pose(self, frame: Int) -> [Point] { tracked(@poses, frame) }
 
+pub fn Motion.mended_pose(self, frame: Int) -> [Point] { tracked(@mended, frame) }
+
 pub fn Motion.has_pose(self, frame: Int) -> Bool {
   0 <= frame < @poses.size and @poses[frame] is not none
 }

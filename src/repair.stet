@@ -3,7 +3,7 @@
 import math { tau }
 import vectors { vec2 }
 import ./motion { Cut, Motion }
-import ./pose { Pose }
+import ./pose { Bounds, Pose }
 import ./recording { Point }
 import ./seam { Series }
 import ./skeleton { Bone, Skeleton }
@@ -52,12 +52,23 @@ fn assemble(skeleton: Skeleton, spans: [List<Point>], frame: Int, center: Point)
   pose.shifted(pose.centered(joints), center)
 }
 
+// Where the figure is. A slip that's further off than the figure's own size would drag the whole
+// loop after it, even so far that its bones were lost in rounding.
+fn center_of(whole: [Point], mended: [Point]) -> Point {
+  (center, without_slip) = (pose.center(whole), pose.center(mended))
+  size = Bounds.around(mended).extent().max_abs_component()
+  if (center - without_slip).length() > size { without_slip } else { center }
+}
+
 pub fn make_loop(skeleton: Skeleton, motion: Motion, cut: Cut, smoothing: Int) -> Loop {
   claim result.raw.size == cut.length and result.repaired.size == cut.length
 
   margin = motion.reach(cut)
   frames = List.filled_by(cut.length + 2 * margin, at => copy motion.pose(cut.start - margin + at))
-  centers = frames.map(whole => pose.center(whole))
+  centers = List.filled_by(
+    frames.size,
+    at => center_of(frames[at], motion.mended_pose(cut.start - margin + at)),
+  )
   origin = pose.center(centers[margin..margin + cut.length])
   across = Series { values: centers.map(center => center.x - origin.x), margin }
   down = Series { values: centers.map(center => center.y - origin.y), margin }

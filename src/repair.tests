@@ -327,3 +327,27 @@ test "a loop with a slip in it shows the point where it was traced" {
   forearm = (found.raw[9][2] - found.raw[9][1]).normalize_or_zero() * 40.0
   expect (found.repaired[9][2] - found.repaired[9][1] - forearm).length() < 1e-9
 }
+
+test "a point that a tracker wrote as the largest float doesn't shrink the other bones" {
+  trace =
+    misplace(record(22, frame => waving(frame, 20.0)), 10, 2, vec2(each(1e17, 3.4e38, 1e100), 0.0))
+  for whole in arm_loop(trace, 20, smoothing: 1).repaired {
+    expect (whole[1] - whole[0]).length().is_near(60.0, 1e-9)
+    expect (whole[2] - whole[1]).length().is_near(40.0, 1e-9)
+  }
+}
+
+test "any figure keeps its true bones, whatever slip is in or beside its loop" (seed: u32) {
+  var rng = random.new(seed)
+  puppet = puppets.draw(edit rng)
+  cut = Cut { start: 5, length: rng.between(12, 30) }
+  walk = puppet.walk(cut.end() + 5, F64(cut.length), edit rng)
+  trace = slip(walk, rng.between(2, cut.end() + 2), edit rng)
+  figure = puppet.skeleton()
+  for whole in make_loop(figure, motion_of(trace), cut, smoothing: rng.below(3)).repaired {
+    for bone in figure.bones {
+      expected = span_of(bone, puppet.pose(0.0)).length()
+      expect (whole[bone.child] - whole[bone.parent]).length().is_near(expected, 1e-9)
+    }
+  }
+}
