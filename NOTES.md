@@ -27,7 +27,8 @@
 - The figure's size is the longer side of the box around it, in the median frame, without slips.
 - A slip is also left out of movement if it's in a trace's second or last but one frame, or beside a
   short gap. The gap's points are still filled from the slip in the loop.
-- A slip within three frames of either end of a cut counts against it, since it would spoil the seam.
+- A slip within three frames of either end of a cut counts against it. One that's just outside the
+  cut is left out of the repair, so that it doesn't make the seam jump.
 - A slip that moves the joints' average by more than the figure's size doesn't move the repaired figure.
 - A one-way change of pose, such as a slow sag, doesn't count as movement. Jitter of more than about
   2% of the figure's size does, so raise `--min-movement` for a very shaky trace.

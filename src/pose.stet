@@ -44,6 +44,8 @@ pub fn distance(from: [Point], to: [Point]) -> F64 {
   typical_length(from.size, joint => to[joint] - from[joint])
 }
 
+pub fn shape_distance(from: [Point], to: [Point]) -> F64 { distance(centered(from), centered(to)) }
+
 pub data Bounds { low: Point, high: Point }
 
 pub fn Bounds.around(points: [Point]) -> Bounds {

@@ -52,6 +52,17 @@ fn assemble(skeleton: Skeleton, spans: [List<Point>], frame: Int, center: Point)
   pose.shifted(pose.centered(joints), center)
 }
 
+// A frame of the cut, or of the margin around it. The margin is never shown, and only steers the
+// seam, so a slip there is left out. But a sharp turn can pass for a slip, so a frame is kept as it
+// was traced if that's more like the one that it repeats.
+fn frame_for(motion: Motion, cut: Cut, frame: Int) -> Pose {
+  (traced, mended) = (motion.pose(frame), motion.mended_pose(frame))
+  if cut.has(frame) { return copy traced }
+  repeated = motion.pose(if frame < cut.start { frame + cut.length } else { frame - cut.length })
+  is_slip = pose.shape_distance(mended, repeated) < pose.shape_distance(traced, repeated)
+  if is_slip { copy mended } else { copy traced }
+}
+
 // Where the figure is. A slip that's further off than the figure's own size would drag the whole
 // loop after it, even so far that its bones were lost in rounding.
 fn center_of(whole: [Point], mended: [Point]) -> Point {
@@ -64,7 +75,8 @@ pub fn make_loop(skeleton: Skeleton, motion: Motion, cut: Cut, smoothing: Int) -
   claim result.raw.size == cut.length and result.repaired.size == cut.length
 
   margin = motion.reach(cut)
-  frames = List.filled_by(cut.length + 2 * margin, at => copy motion.pose(cut.start - margin + at))
+  frames =
+    List.filled_by(cut.length + 2 * margin, at => frame_for(motion, cut, cut.start - margin + at))
   centers = List.filled_by(
     frames.size,
     at => center_of(frames[at], motion.mended_pose(cut.start - margin + at)),

@@ -1,3 +1,4 @@
+import math { pi }
 import random
 import ./figures {
   arm, arm_skeleton, lose_points, misplace, motion_of, record, shake, slip, waving,
@@ -350,4 +351,25 @@ test "any figure keeps its true bones, whatever slip is in or beside its loop" (
       expect (whole[bone.child] - whole[bone.parent]).length().is_near(expected, 1e-9)
     }
   }
+}
+
+test "a slip just outside a cut doesn't put a jump in its loop" (seed: u32) {
+  var rng = random.new(seed)
+  puppet = puppets.draw(edit rng)
+  cut = Cut { start: 5, length: rng.between(16, 30) }
+  walk = puppet.walk(cut.end() + 5, F64(cut.length), edit rng)
+  clean = make_loop(puppet.skeleton(), motion_of(walk), cut, smoothing: 1).repaired
+  for frame in [2, 3, 4, cut.end(), cut.end() + 1, cut.end() + 2] {
+    cycle = make_loop(puppet.skeleton(), motion_of(slip(walk, frame, edit rng)), cut, 1).repaired
+
+    // A slip that's smaller than a step can't be told from a turn, so it may change one a little.
+    expect (steps(cycle)[0] - steps(clean)[0]).abs() < 0.5 * largest(steps(clean))
+    expect largest(steps(cycle)) < 1.5 * largest(steps(clean))
+  }
+}
+
+test "a sharp bounce at the seam isn't rounded off as a slip" {
+  trace = record(30, frame => arm(Point.zero(), 0.0, (pi * F64(frame) / 6.0).sin().abs()))
+  found = make_loop(arm_skeleton(), motion_of(trace), Cut { start: each(1..14), length: 12 }, 0)
+  expect are_same(found.repaired, found.raw)
 }

@@ -104,10 +104,6 @@ fn trust_in(guesses: [Guess], margin: F64, distance: fn([Point], [Point]) -> F64
   if off <= limit { 1.0 } else { max(2.0 - off / limit, 0.0) }
 }
 
-fn shape_distance(from: [Point], to: [Point]) -> F64 {
-  pose.distance(pose.centered(from), pose.centered(to))
-}
-
 fn is_beside_gap(tracks: [List<Sample>], frame: Int) -> Bool {
   tracks.any(track => {
     [-2, -1, 1, 2].any(step => track.get(frame + step) is some(:filled(_)))
@@ -125,7 +121,7 @@ fn suspect_at(tracks: [List<Sample>], frame: Int) -> Suspect? {
   for stencil in stencils {
     guesses = tracks.filter_map(track => guess_at(track, frame, stencil))
     if guesses.is_empty() { return none }
-    trust = min(trust, trust_in(guesses, stencil.margin, shape_distance))
+    trust = min(trust, trust_in(guesses, stencil.margin, pose.shape_distance))
     if has_gap {
       trust = min(trust, trust_in(guesses, stencil.margin, pose.distance))
     }
