@@ -30,18 +30,32 @@ pub type Motion {
   filled_steps: List<List<Int>>,
 }
 
+// Whether the pose has every joint, each just where it was traced or filled in.
+pub spec fn is_pose_at(whole: [Point], patched: Patched, frame: Int) -> Bool {
+  0 <= frame < patched.frame_count
+    and whole.size == patched.tracks.size
+    and every joint, track in patched.tracks {
+      track[frame] is :traced(point) | :filled(point) and identical(whole[joint], point)
+    }
+}
+
 fn pose_at(patched: Patched, frame: Size) -> Pose? {
   require frame < patched.frame_count
   claim (result is not none) == every track in patched.tracks { track[frame] is not :lost }
+  claim if result is some(whole) { is_pose_at(whole, patched, frame) }
 
   if patched.tracks.any(track => track[frame] is :lost) { return none }
-  patched.tracks.filter_map(track => track[frame].point())
+  patched.tracks.map(track => track[frame].point() else panic("no joint is lost"))
 }
 
 pub fn Motion.new(patched: Patched) -> Motion {
   claim result.poses.size == patched.frame_count
   claim every frame, found in result.poses {
     (found is not none) == every track in patched.tracks { track[frame] is not :lost }
+  }
+
+  claim every frame, found in result.poses {
+    if found is some(whole) { is_pose_at(whole, patched, frame) }
   }
 
   poses = List.filled_by(patched.frame_count, frame => pose_at(patched, frame))

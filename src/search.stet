@@ -59,6 +59,23 @@ pub spec fn true_score(motion: Motion, cut: Cut) -> F64 {
   score_of(motion, cut, motion.movement(cut))
 }
 
+// Whether the cut is allowed, and the figures that are listed for it are its own.
+pub spec fn is_sound(motion: Motion, limits: Limits, found: Candidate) -> Bool {
+  is_allowed(motion, limits, found.cut)
+    and identical(found.movement, motion.movement(found.cut))
+    and identical(found.score, true_score(motion, found.cut))
+}
+
+// Whether no cut is listed above a better one, or shares most of its frames with another.
+pub spec fn is_in_order(ranked: [Candidate]) -> Bool {
+  every later in 0..ranked.size {
+    every earlier in 0..later {
+      not (ranked[later].score < ranked[earlier].score)
+        and not are_alike(ranked[later].cut, ranked[earlier].cut)
+    }
+  }
+}
+
 // Every cut that's in the range and is tracked, shortest first and then earliest first.
 pub fn tracked_cuts(motion: Motion, limits: Limits) -> List<Cut> {
   claim every cut: Cut {
@@ -92,9 +109,7 @@ fn assess(motion: Motion, limits: Limits, cut: Cut) -> Candidate? {
 }
 
 fn candidates(motion: Motion, limits: Limits) -> List<Candidate> {
-  claim every found in result {
-    is_allowed(motion, limits, found.cut) and identical(found.score, true_score(motion, found.cut))
-  }
+  claim every found in result { is_sound(motion, limits, found) }
 
   claim every cut: Cut {
     if is_allowed(motion, limits, cut) {
@@ -128,7 +143,8 @@ pub fn are_alike(one: Cut, other: Cut) -> Bool {
 
 // Returns the best cut and then up to `runners_up` more, in order. No two of them are alike.
 pub fn rank(motion: Motion, limits: Limits, runners_up: Int) -> List<Candidate> {
-  claim every found in result { is_allowed(motion, limits, found.cut) }
+  claim every found in result { is_sound(motion, limits, found) }
+  claim is_in_order(result) and result.size <= max(runners_up, 0) + 1
   claim every cut: Cut {
     if is_allowed(motion, limits, cut) {
       result.size > 0 and not (true_score(motion, cut) < true_score(motion, result[0].cut))
@@ -142,8 +158,15 @@ pub fn rank(motion: Motion, limits: Limits, runners_up: Int) -> List<Candidate> 
   var ranked: List<Candidate> = [winner]
   while ranked.size <= runners_up {
     invariant ranked.size > 0 and ranked[0].cut == winner.cut
-    invariant every found in ranked { is_allowed(motion, limits, found.cut) }
-    invariant every found in pool { is_allowed(motion, limits, found.cut) }
+    invariant every found in ranked { is_sound(motion, limits, found) }
+    invariant every found in pool { is_sound(motion, limits, found) }
+    invariant is_in_order(ranked) and ranked.size <= max(runners_up, 0) + 1
+    invariant every found in pool {
+      every place, listed in ranked {
+        not (found.score < listed.score)
+          and (place == ranked.size - 1 or not are_alike(found.cut, listed.cut))
+      }
+    }
 
     latest = ranked[ranked.size - 1].cut
     pool.retain(found => not are_alike(found.cut, latest))

@@ -66,8 +66,25 @@ pub fn find_loops(trace: Recording, request: Request) -> Study {
     }
   }
 
-  // No cut that's allowed is overlooked.
+  // What's measured, shown and repaired is this trace, with its short gaps filled.
   spec measured = Motion(gaps.fill(trace, request.max_gap))
+  claim if succeeds {
+    identical(result.patched, gaps.fill(trace, request.max_gap))
+      and identical(result.motion, measured)
+      and identical(result.figure_size, measured.figure_size())
+  }
+
+  claim if succeeds {
+    every found in result.ranked {
+      search.is_sound(result.motion, request.limits(result.figure_size), found)
+    }
+  }
+
+  claim if succeeds {
+    search.is_in_order(result.ranked) and result.ranked.size <= request.runners_up + 1
+  }
+
+  // No cut that's allowed is overlooked.
   claim every cut: Cut {
     if measured.figure_size() != 0.0
         and search.is_allowed(measured, request.limits(measured.figure_size()), cut) {
