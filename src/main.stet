@@ -4,11 +4,11 @@ import io
 import system
 import ./horse
 import ./picture
-import ./recording
+import ./recording { Recording }
 import ./repair
 import ./report { Report }
 import ./search { Length }
-import ./skeleton
+import ./skeleton { Skeleton }
 import ./stage { FrameRate }
 import ./study { Count, NoLoop, Percent, Request }
 import ./table_file { Mistake }
@@ -50,6 +50,16 @@ FindOptions is cli.Cli {
 
 SampleOptions is cli.Cli
 
+// Only `save` can replace a file, and only `find` uses it, with the options that were given.
+claim never uses files except [files.read, save, io.save_new]
+claim never uses save except [find]
+
+claim before find(trace, bones, options) {
+  any cli.read<Command>(_, _, _, _, _) returned command {
+    identical(command, :find(trace, bones, options))
+  }
+}
+
 // The ways that a run can fail. Each one holds the message for the user.
 type Failure = no_loop(Text) | bad_input(Text) | write_failed(Text)
 
@@ -71,9 +81,51 @@ fn explain(reason: NoLoop, request: Request) -> Text {
   }
 }
 
-fn make_report(trace_file: cli.File, bones_file: cli.File, options: FindOptions) -> Report {
-  figure = read_input(bones_file.path(), bones_file.text(), text => skeleton.parse(text))
-  trace = read_input(trace_file.path(), trace_file.text(), text => recording.parse(text, figure))
+// What the options ask of the search. The claims use this and the code doesn't, so that an option
+// that's passed in the wrong place is caught.
+spec fn asked_by(options: FindOptions) -> Request {
+  Request {
+    shortest: options.shortest,
+    longest: options.longest,
+    max_gap: options.max_gap,
+    min_movement: options.min_movement,
+    runners_up: options.runners_up,
+  }
+}
+
+fn make_report(figure: Skeleton, trace: Recording, options: FindOptions) -> Report {
+  // There's a report whenever the search lists a cut at the rank that was picked.
+  claim if study.find_loops(trace, asked_by(options)) returns found {
+    if options.pick <= found.ranked.size {
+      succeeds and identical(result.study, found)
+    } else {
+      fails
+    }
+  }
+
+  claim if succeeds { study.find_loops(trace, asked_by(options)) returns _ }
+
+  // The loop is the picked cut, repaired with the smoothing that was asked for.
+  claim if succeeds {
+    result.chosen == options.pick - 1
+      and result.first_frame == trace.first_frame
+      and identical(result.skeleton, figure)
+      and identical(
+        result.cycle,
+        repair.make_loop(
+          figure,
+          result.study.motion,
+          result.study.ranked[options.pick - 1].cut,
+          options.smooth,
+        ),
+      )
+  }
+
+  // The loop that's saved is as long as was asked.
+  claim if succeeds {
+    options.shortest <= result.cycle.repaired.size <= options.longest
+      and result.cycle.raw.size == result.cycle.repaired.size
+  }
 
   FindOptions { shortest, longest, max_gap, min_movement, runners_up, pick, .. } = options
   request = Request { shortest, longest, max_gap, min_movement, runners_up }
@@ -92,6 +144,12 @@ fn make_report(trace_file: cli.File, bones_file: cli.File, options: FindOptions)
 
 // Saves an output, unless that would replace one of the files in `keep`.
 fn save(path: Path, contents: Str, keep: [Path]) {
+  claim before io.save_or_print(target, _) {
+    target == path and every kept in keep { io.is_same_file(path, kept) returned false }
+  }
+
+  claim if succeeds { io.save_or_print returned _ }
+
   {
     for kept in keep {
       if io.is_same_file(path, kept) {
@@ -106,7 +164,38 @@ fn save(path: Path, contents: Str, keep: [Path]) {
 }
 
 fn find(trace_file: cli.File, bones_file: cli.File, options: FindOptions) {
-  findings = make_report(trace_file, bones_file, options)
+  // Nothing is saved but the picture and the joints of a report that was made with these options.
+  claim before save(path, contents, keep) {
+    keep.has(trace_file.path())
+      and keep.has(bones_file.path())
+      and any make_report(_, _, asked) returned findings {
+        identical(asked, options)
+          and (path == options.out.path() and contents == picture.draw(findings, options.fps)
+            or options.csv is some(file) and path == file.path() and contents == findings.to_csv())
+      }
+  }
+
+  // The report is of what was read from the two files that were named.
+  claim before make_report(given, _, _) {
+    any read_input<Skeleton>(path, _, _) returned parsed {
+      path == bones_file.path() and identical(parsed, given)
+    }
+  }
+
+  claim before make_report(_, given, _) {
+    any read_input<Recording>(path, _, _) returned parsed {
+      path == trace_file.path() and identical(parsed, given)
+    }
+  }
+
+  // There's one report, and each file that was asked for is saved.
+  claim make_report.calls.size <= 1
+  claim if succeeds { save(path: options.out.path()) returned _ }
+  claim if succeeds and options.csv is some(file) { save(path: file.path()) returned _ }
+
+  figure = read_input(bones_file.path(), bones_file.text(), text => skeleton.parse(text))
+  trace = read_input(trace_file.path(), trace_file.text(), text => recording.parse(text, figure))
+  findings = make_report(figure, trace, options)
   inputs: List<Path> = [trace_file.path(), bones_file.path()]
   save(options.out.path(), picture.draw(findings, options.fps), keep: inputs)
   if options.csv is some(file) {
