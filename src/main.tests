@@ -1,8 +1,13 @@
 // These tests run the real main on a simulated machine.
+import random
+import vectors { vec2 }
 import server/scenarios { CommandResult, read_file, run_command, start_command, write_file }
 import ./arm_traces
-import ./figures { arm_skeleton, hide_hand, record, waving }
-import ./pose { Bounds }
+import ./figures { arm_skeleton, hide_hand, record, shake, waving }
+import ./gaps
+import ./motion { Cut, Motion }
+import ./pose { Bounds, Pose }
+import ./puppets
 
 // An arm that waves every 12 frames. Its hand is missing briefly twice, and once for too long.
 fn waving_csv() -> Text {
@@ -83,6 +88,22 @@ test "when there's no loop, it says why and exits with 1" with scenarios {
     expect run_command("find wave arm -o svg --min 21 --max-gap 6").exit_code == 0
     expect run_command("find wave arm -o svg --min-movement 50")
       == refusal(1, "no loop: every tracked stretch has too little movement (see --min-movement)")
+  })
+}
+
+test "it says when the figure has no size, or when every seam is in a pause" with scenarios {
+  with_tool(() => {
+    write_file("dot", record(20, _ => List.filled(3, vec2(5.0, 5.0))).to_csv(arm_skeleton()))
+    expect run_command("find dot arm -o svg")
+      == refusal(1, "no loop: the figure has no size, since its joints are all in one place")
+
+    resting = record(20, frame => waving(max((frame + 1) % 16, 6), 10.0))
+    write_file("resting", resting.to_csv(arm_skeleton()))
+    expect run_command("find resting arm -o svg --min 16") == refusal(
+      1,
+      "no loop: every stretch that moves would show its first pose twice (see --min and --max)",
+    )
+    expect read_file("svg") is none
   })
 }
 
@@ -241,4 +262,197 @@ test "by default, smoothing keeps nine tenths of a quick swing" with scenarios {
 fn hand_swing(name: Str) -> F64 {
   hand = recording.parse(contents(name), arm_skeleton()).tracks[2].filter_map(point => point)
   Bounds.around(hand).extent().y
+}
+
+// A drawn figure's trace, and drawn options to run `find` with.
+data Job { figure: Skeleton, trace: Recording, request: Request, smooth: Int, fps: Int }
+
+fn draw_job(seed: Int) -> (Text, Job) {
+  var rng = random.new(seed)
+  puppet = puppets.draw(edit rng)
+  stride = rng.between(10, 16)
+  var trace = shake(puppet.walk(4 * stride, F64(stride), edit rng), 0.3, edit rng)
+  trace.first_frame = rng.between(-30, 900)
+
+  // The gaps are all in the first half, so the second has a loop whatever --max-gap is.
+  for _ in 0..rng.below(7) {
+    (joint, start) = (rng.below(trace.tracks.size), rng.below(2 * stride - 6))
+    for frame in start..start + rng.between(1, 5) { trace.tracks[joint][frame] = none }
+  }
+
+  request = Request {
+    shortest: rng.between(stride - 5, stride),
+    longest: rng.between(stride, stride + 5),
+    max_gap: rng.below(6),
+    min_movement: F64(rng.between(1, 25)) / 10.0,
+    runners_up: rng.below(5),
+  }
+
+  job = Job {
+    figure: puppet.skeleton(),
+    trace,
+    request,
+    smooth: rng.below(3),
+    fps: rng.between(5, 60),
+  }
+
+  (puppet.bones_csv(), job)
+}
+
+fn Job.command(self, pick: Int) -> Text {
+  "find trace bones -o svg --csv csv --min {@request.shortest} --max {@request.longest}"
+    + " --max-gap {@request.max_gap} --min-movement {@request.min_movement}"
+    + " --runners-up {@request.runners_up} --pick {pick} --smooth {@smooth} --fps {@fps}"
+}
+
+// What should become of a point, worked out plainly from the trace.
+type Fate = traced | filled | lost
+
+fn Job.fate(self, joint: Int, frame: Int) -> Fate {
+  track = @trace.tracks[joint]
+  if track[frame] is not none { return :traced }
+  var first = frame, last = frame
+  while first > 0 and track[first - 1] is none { first -= 1 }
+  while last + 1 < track.size and track[last + 1] is none { last += 1 }
+  is_inside = first > 0 and last + 1 < track.size
+  if is_inside and last - first < @request.max_gap { :filled } else { :lost }
+}
+
+fn Job.joints_with(self, fate: Fate, frame: Int) -> List<Int> {
+  List.filled_by(@figure.joints.size, joint => joint).filter(joint => @fate(joint, frame) == fate)
+}
+
+fn number(text: Str) -> F64 {
+  text.trim_suffix("%").to_float() else panic("{text} isn't a number")
+}
+
+fn whole_number(text: Str) -> Int { text.to_int() else panic("{text} isn't a whole number") }
+
+// A row of the printed table. Its frames count from 0.
+data Listed { start: Int, length: Int, mismatch: F64, movement: F64, filled: Int }
+
+fn Job.read_table(self, report: Str) -> List<Listed> {
+  report.lines().filter_map(line => {
+    [_, first, "to", last, length, mismatch, _, _, movement, filled] =
+      line.words().list() else return none
+    if not mismatch.ends_with("%") { return none }
+    expect whole_number(last) - whole_number(first) + 1 == whole_number(length)
+    Listed {
+      start: whole_number(first) - @trace.first_frame,
+      length: whole_number(length),
+      mismatch: number(mismatch),
+      movement: number(movement),
+      filled: whole_number(filled),
+    }
+  })
+}
+
+// Runs the job to see its list, and then again to pick one of those cuts.
+fn with_job(seed: Int, check_run: fn(Job, Text, Listed)) {
+  (bones, job) = draw_job(seed)
+  with_tool(() => {
+    write_file("bones", bones)
+    write_file("trace", job.trace.to_csv(job.figure))
+    listed = job.read_table(run_command(job.command(1)).stdout)
+    place = seed % listed.size
+    outcome = run_command(job.command(place + 1))
+    expect outcome.exit_code == 0 and job.read_table(outcome.stdout) == listed
+    check_run(job, outcome.stdout, listed[place])
+  })
+}
+
+test "whatever the options, each listed cut keeps to them" (seed: u32) with scenarios {
+  with_job(seed, (job, report, picked) => {
+    first = job.trace.first_frame + picked.start
+    expect report.starts_with(
+      "Loop of {picked.length} frames: {first} to {first + picked.length - 1}\n"
+    )
+
+    listed = job.read_table(report)
+    expect listed.size <= job.request.runners_up + 1
+    expect listed.map(cut => cut.mismatch)
+      == listed.map(cut => cut.mismatch).sorted_by(share => share)
+    for cut in listed {
+      expect job.request.shortest <= cut.length <= job.request.longest
+      expect cut.movement >= job.request.min_movement
+      for frame in cut.start - 1..=cut.start + cut.length {
+        expect job.joints_with(:lost, frame) == []
+      }
+
+      fills = List.filled_by(cut.length, at => job.joints_with(:filled, cut.start + at).size)
+      expect cut.filled == fills.sum()
+    }
+  })
+}
+
+test "every filled point is printed, listed in the picture and named in the CSV" (seed: u32)
+    with scenarios {
+  with_job(seed, (job, report, picked) => {
+    var lines = List<Text>()
+    for joint, name in job.figure.joints {
+      frames = List
+        .filled_by(job.trace.frame_count, frame => frame)
+        .filter(frame => job.fate(joint, frame) == :filled)
+        .map(frame => {
+          mark = if picked.start <= frame < picked.start + picked.length { "*" } else { "" }
+          "{job.trace.first_frame + frame}{mark}"
+        })
+
+      if not frames.is_empty() { lines.push("{name}: {frames.join(", ")}") }
+    }
+
+    section = report.split_text("\n\n").list()[2]
+    expect section.lines()[1..].map(line => "{line.trim()}") == lines
+
+    filled_part = contents("svg").cut_text("Gaps left unfilled").0
+    expect tag_texts(filled_part, `class="list"`, ">", "<").join("") == lines.join("; ")
+
+    named = contents("csv").lines()[1..].map(line => "{line.cut_last(',').1 else ""}")
+    expect named == List.filled_by(picked.length, at => {
+      job.joints_with(:filled, picked.start + at).map(joint => job.figure.joints[joint]).join(";")
+    })
+  })
+}
+
+// After each `marker` in the picture, the next text that's between `opening` and `closing`.
+fn tag_texts(svg: Str, marker: Str, opening: Str, closing: Str) -> List<Text> {
+  svg.split_text(marker)
+    .list()[1..]
+    .map(rest => "{(rest.cut_text(opening).1 else "").cut_text(closing).0}")
+}
+
+// The joints in each frame of the raw panel, and then of the repaired one.
+fn drawn_poses(svg: Str) -> List<Pose> {
+  tag_texts(svg, `class="joints"`, `d="M`, `"`).map(path => path.split('M').map(dot => {
+    (x, y) = dot.cut('L').0.cut(' ')
+    vec2(number(x), number(y else ""))
+  }))
+}
+
+test "the CSV holds the picked loop, and the picture plays it beside the trace" (seed: u32)
+    with scenarios {
+  with_job(seed, (job, _, picked) => {
+    saved = recording.parse(contents("csv"), job.figure)
+    expect saved.first_frame == job.trace.first_frame + picked.start
+    poses = List.filled_by(saved.frame_count, at => saved.tracks.filter_map(track => track[at]))
+    motion = Motion(gaps.fill(job.trace, job.request.max_gap))
+    cut = Cut { start: picked.start, length: picked.length }
+    expect poses == repair.make_loop(job.figure, motion, cut, job.smooth).repaired
+
+    svg = contents("svg")
+    expect svg.count("animation-duration:{F64(cut.length) / F64(job.fps)}s") == 2
+    expect (svg.cut_text("Repaired loop").0).count(`class="joints"`) == cut.length
+    drawn = drawn_poses(svg)
+    expect drawn.size == 2 * cut.length
+    (raw, repaired) = (drawn[..cut.length], drawn[cut.length..])
+
+    // Both panels have one scale, and are drawn to a hundredth of a pixel.
+    scale = pose.shape_size(repaired[0]) / pose.shape_size(poses[0])
+    offset = repaired[0][0] - poses[0][0] * scale
+    for at in 0..cut.length {
+      expect pose.distance(repaired[at], poses[at].map(point => point * scale + offset)) < 0.1
+      traced = motion.pose(cut.start + at).map(point => point * scale)
+      expect pose.shape_distance(raw[at], traced) < 0.1
+    }
+  })
 }
