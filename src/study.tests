@@ -163,6 +163,55 @@ test "two like slips don't excuse each other, with one good point between them a
   expect_patchy_statue_is_still(1771102002, :in_one_joint)
 }
 
+// What happens to an arm in one frame. It's good, its hand is missing, or its hand or elbow slips.
+table Mark | letter: Str {
+  good     | "o"
+  missing  | "."
+  hand     | "H"
+  elbow    | "E"
+}
+
+// Slips are at least three frames apart, and the hand is seen in its place between two of its own.
+fn can_follow(marks: [Mark], next: Mark) -> Bool {
+  if next is :good | :missing { return true }
+  marks.last_items(2).all(mark => mark is :good | :missing)
+    and not (next is :hand and marks.last_where(mark => mark is not :missing) is some(:hand))
+}
+
+fn every_pattern(length: Int) -> List<List<Mark>> {
+  var patterns: List<List<Mark>> = [[]]
+  for _ in 0..length {
+    patterns = patterns.flat_map(marks => {
+      Mark.all.filter(next => can_follow(marks, next)).map(next => marks + [next])
+    })
+  }
+
+  patterns
+}
+
+test "no pattern of slips and missing points in eight frames makes an arm move" {
+  set_time_limit(120s)
+  statue = record(16, _ => arm(Point.zero(), 0.2, 1.0))
+  request = Request { ..usual, shortest: 14, max_gap: 8, min_movement: 1e-6 }
+  var moving = List<Text>()
+  for marks in every_pattern(8) {
+    var trace = copy statue
+    for at, mark in marks {
+      match mark {
+        :good => {}
+        :missing => trace.tracks[2][4 + at] = none
+        :hand => trace.tracks[2][4 + at] = vec2(150.0, -40.0)
+        :elbow => trace.tracks[1][4 + at] = vec2(20.0, 60.0)
+      }
+    }
+
+    is_still = find_loops(trace, request).ranked.is_empty() catch reason { reason is :too_still }
+    if not is_still { moving.push(marks.map(mark => "{mark.letter}").join("")) }
+  }
+
+  expect moving == []
+}
+
 test "a slip of the whole figure isn't movement, even if a gap is filled from it" {
   slipped = each(8, 9, 13, 14)
   trace = record(24, frame => {
