@@ -8,6 +8,7 @@ import ./gaps
 import ./motion { Cut, Motion }
 import ./pose { Bounds, Pose }
 import ./puppets
+import ./recording { Point }
 
 // An arm that waves every 12 frames. Its hand is missing briefly twice, and once for too long.
 fn waving_csv() -> Text {
@@ -66,6 +67,14 @@ const wave_report = """
 
   """
 
+test "an unfilled gap of one frame is named by that frame, and one of two as a range"
+    with scenarios {
+  with_tool(() => {
+    expect run_command("find wave arm -o svg --max-gap 0").stdout
+      .ends_with("  hand: 5 to 6, 17 to 22, 41\n")
+  })
+}
+
 test "--pick uses a runner-up" with scenarios {
   with_tool(() => {
     expect run_command("find wave arm -o svg --pick 2").stdout
@@ -76,6 +85,14 @@ test "--pick uses a runner-up" with scenarios {
 test "a range that holds no period gets a warning" with scenarios {
   with_tool(() => {
     expect run_command("find wave arm -o svg --min 17 --max 18").stdout.contains("repeats poorly")
+  })
+}
+
+test "the defaults are the ones in the README" with scenarios {
+  with_tool(() => {
+    help = run_command("find --help").stdout
+    expect tag_texts(help, "(", "", " by default").filter(text => text.size <= 2)
+      == ["12", "48", "4", "2", "4", "1", "1", "24"]
   })
 }
 
@@ -329,11 +346,19 @@ fn number(text: Str) -> F64 {
 fn whole_number(text: Str) -> Int { text.to_int() else panic("{text} isn't a whole number") }
 
 // A row of the printed table. Its frames count from 0.
-data Listed { start: Int, length: Int, mismatch: F64, movement: F64, filled: Int }
+data Listed {
+  start: Int,
+  length: Int,
+  mismatch: F64,
+  pose: F64,
+  velocity: F64,
+  movement: F64,
+  filled: Int,
+}
 
 fn Job.read_table(self, report: Str) -> List<Listed> {
   report.lines().filter_map(line => {
-    [_, first, "to", last, length, mismatch, _, _, movement, filled] =
+    [_, first, "to", last, length, mismatch, apart, velocity, movement, filled] =
       line.words().list() else return none
     if not mismatch.ends_with("%") { return none }
     expect whole_number(last) - whole_number(first) + 1 == whole_number(length)
@@ -341,6 +366,8 @@ fn Job.read_table(self, report: Str) -> List<Listed> {
       start: whole_number(first) - @trace.first_frame,
       length: whole_number(length),
       mismatch: number(mismatch),
+      pose: number(apart),
+      velocity: number(velocity),
       movement: number(movement),
       filled: whole_number(filled),
     }
@@ -368,6 +395,14 @@ test "whatever the options, each listed cut keeps to them" (seed: u32) with scen
       "Loop of {picked.length} frames: {first} to {first + picked.length - 1}\n"
     )
 
+    if picked.mismatch != 50.0 {
+      expect report.contains("repeats poorly") == (picked.mismatch > 50.0)
+      expect contents("svg").contains("repeats poorly") == (picked.mismatch > 50.0)
+    }
+
+    expect tag_texts(contents("svg"), "tinted chosen", ">", "<")[1]
+      == "{first} to {first + picked.length - 1}"
+
     listed = job.read_table(report)
     expect listed.size <= job.request.runners_up + 1
     expect listed.map(cut => cut.mismatch)
@@ -375,6 +410,10 @@ test "whatever the options, each listed cut keeps to them" (seed: u32) with scen
     for cut in listed {
       expect job.request.shortest <= cut.length <= job.request.longest
       expect cut.movement >= job.request.min_movement
+
+      // Each figure is rounded to a tenth.
+      apart = cut.pose.hypot(4.0 * cut.velocity)
+      expect (cut.mismatch / 100.0 * cut.movement).is_near(apart, 0.25 + 0.001 * cut.mismatch)
       for frame in cut.start - 1..=cut.start + cut.length {
         expect job.joints_with(:lost, frame) == []
       }
@@ -421,12 +460,39 @@ fn tag_texts(svg: Str, marker: Str, opening: Str, closing: Str) -> List<Text> {
     .map(rest => "{(rest.cut_text(opening).1 else "").cut_text(closing).0}")
 }
 
-// The joints in each frame of the raw panel, and then of the repaired one.
-fn drawn_poses(svg: Str) -> List<Pose> {
-  tag_texts(svg, `class="joints"`, `d="M`, `"`).map(path => path.split('M').map(dot => {
-    (x, y) = dot.cut('L').0.cut(' ')
-    vec2(number(x), number(y else ""))
+fn read_point(text: Str) -> Point {
+  (x, y) = text.cut(' ')
+  vec2(number(x), number(y else ""))
+}
+
+// The two ends of each line in the picture's paths of this class, for each frame of the raw panel
+// and then of the repaired one. A joint is a line of no length.
+fn drawn_lines(svg: Str, class: Str) -> List<List<(Point, Point)>> {
+  tag_texts(svg, "class=\"{class}\"", `d="M`, `"`).map(path => path.split('M').map(line => {
+    (from, to) = line.cut('L')
+    (read_point(from), read_point(to else ""))
   }))
+}
+
+fn drawn_poses(svg: Str) -> List<Pose> {
+  drawn_lines(svg, "joints").map(dots => dots.map(dot => dot.0))
+}
+
+test "each frame of the picture has the figure's bones, and rings just its filled joints" (
+  seed: u32,
+) with scenarios {
+  with_job(seed, (job, _, picked) => {
+    svg = contents("svg")
+    bones = drawn_lines(svg, "bones")
+    frames = svg.split_text(`class="joints"`).list()[1..].map(rest => "{rest.cut_text("</g>").0}")
+    for at, whole in drawn_poses(svg) {
+      expect bones[at] == job.figure.bones.map(bone => (whole[bone.parent], whole[bone.child]))
+      rings = tag_texts(frames[at], "<circle", `cx="`, `" r=`)
+        .map(ring => read_point(ring.replace(`" cy="`, " ")))
+      expect rings
+        == job.joints_with(:filled, picked.start + at % picked.length).map(joint => whole[joint])
+    }
+  })
 }
 
 test "the CSV holds the picked loop, and the picture plays it beside the trace" (seed: u32)

@@ -39,6 +39,28 @@ test "a perfect cycle loses its travel and nothing else" {
   expect traveling.repaired.all(whole => (whole[0] - traveling.repaired[0][0]).length() < 1e-9)
 }
 
+test "travel up or down is removed too" {
+  climbing = record(22, frame => pose.shifted(waving(frame, 20.0), vec2(0.0, -3.0 * F64(frame))))
+  expect are_same(
+    arm_loop(climbing, 20).raw,
+    arm_loop(record(22, frame => waving(frame, 20.0)), 20).raw,
+  )
+}
+
+test "smoothing takes a flicker out of the bones' angles, and out of the figure's place" {
+  (twist, shift) = each((0.05, vec2(0.0, 0.0)), (0.0, vec2(2.0, 0.0)), (0.0, vec2(0.0, 2.0)))
+  flickering = record(22, frame => {
+    side = if frame % 2 == 0 { 1.0 } else { -1.0 }
+    arm(shift * side, (tau * F64(frame) / 20.0).sin() * 0.5, twist * side)
+  })
+
+  steady = record(22, frame => arm(Point.zero(), (tau * F64(frame) / 20.0).sin() * 0.5, 0.0))
+  expected = arm_loop(steady, 20, smoothing: 1).repaired
+  for at, whole in arm_loop(flickering, 20, smoothing: 1).repaired {
+    expect pose.distance(whole, expected[at]) < 0.05
+  }
+}
+
 test "an arm that windmills keeps turning, at an even speed" {
   // It turns a little more or less than once in the 20 frames, in either direction.
   speed = each(-1.1, 0.9, 1.05) * tau / 20.0
@@ -275,8 +297,20 @@ test "a point that's filled in at the edge of a rest doesn't pass for a step" (s
   puppet = puppets.draw(edit rng)
   times = uneven_times(68, wave: 20, rest: 10, edit rng)
   var trace = record(times.size, frame => puppet.pose(times[frame]))
-  trace.tracks[rng.below(trace.tracks.size)][each(20, 21, 29, 30)] = none
+  trace.tracks[rng.below(trace.tracks.size)][each(20, 21, 29, 30) + each(0, 30)] = none
   expect_seams_move(puppet.skeleton(), trace, times, cycle: 30)
+}
+
+test "a seam isn't put where the only step is drift, which the repair takes away" {
+  // Between its waves the hand only sinks, and by so much that it looks like a step.
+  trace = record(20, frame => {
+    var whole = waving(max((frame + 1) % 16, 6), 10.0)
+    whole[2].y += 12.0 * F64(frame)
+    whole
+  })
+
+  request = Request { shortest: 16, longest: 16, max_gap: 4, min_movement: 2.0, runners_up: 0 }
+  expect study.find_loops(trace, request) fails :only_pauses
 }
 
 test "a turn in the middle of a busy wave doesn't get the seam" {

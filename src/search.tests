@@ -32,6 +32,22 @@ test "a pose that's passed in both directions isn't mistaken for a repeat" {
   expect rank(motion, usual, 0)[0].cut.length == 22
 }
 
+test "a cut's score is its pose and four frames of its velocity, as a share of its movement" {
+  // The figure speeds up by 0.5 a frame in each cycle, and its hand moves 3 further out.
+  trace = record(40, frame => {
+    cycles = F64(frame) / 20.0
+    var whole = waving(frame, 20.0).map(point => point + vec2(0.0, 5.0 * cycles * cycles))
+    whole[2].x += 3.0 * cycles
+    whole
+  })
+
+  // Less the travel, the three joints are then out by 1, 1 and 2.
+  cut = Cut { start: 7, length: 20 }
+  mismatch = motion_of(trace).mismatch(cut)
+  expect mismatch.pose.is_near(2.0.sqrt(), 1e-9) and mismatch.velocity.is_near(0.5, 1e-9)
+  expect score(trace, cut).is_near(6.0.sqrt() / motion_of(trace).movement(cut), 1e-6)
+}
+
 test "the runners-up are in order, and aren't near copies of each other" {
   // The wave gets steadily faster.
   motion = motion_of(record(90, frame => waving(frame, 30.0 - F64(frame) / 10.0)))
