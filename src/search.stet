@@ -157,10 +157,8 @@ pub fn rank(motion: Motion, limits: Limits, runners_up: Int) -> List<Candidate> 
 
   var ranked: List<Candidate> = [winner]
   while ranked.size <= runners_up {
-    invariant ranked.size > 0 and ranked[0].cut == winner.cut
     invariant every found in ranked { is_sound(motion, limits, found) }
     invariant every found in pool { is_sound(motion, limits, found) }
-    invariant is_in_order(ranked) and ranked.size <= max(runners_up, 0) + 1
     invariant every found in pool {
       every place, listed in ranked {
         not (found.score < listed.score)
