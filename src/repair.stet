@@ -54,10 +54,10 @@ fn assemble(skeleton: Skeleton, spans: [List<Point>], frame: Int, center: Point)
 
 // A frame of the cut, or of the margin around it. The margin is never shown, and only steers the
 // seam, so a slip there is left out. But a sharp turn can pass for a slip, so a frame is kept as it
-// was traced if that's more like the one that it repeats.
+// was traced if it's less than a step out of place, or is more like the one that it repeats.
 fn frame_for(motion: Motion, cut: Cut, frame: Int) -> Pose {
   (traced, mended) = (motion.pose(frame), motion.mended_pose(frame))
-  if cut.has(frame) { return copy traced }
+  if cut.has(frame) or pose.distance(traced, mended) <= motion.mean_step(cut) { return copy traced }
   repeated = motion.pose(if frame < cut.start { frame + cut.length } else { frame - cut.length })
   is_slip = pose.shape_distance(mended, repeated) < pose.shape_distance(traced, repeated)
   if is_slip { copy mended } else { copy traced }

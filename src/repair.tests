@@ -140,7 +140,7 @@ test "on average, the horse's seams are no rougher than its other frames" {
   expect at_seams.sum() / F64(at_seams.size) <= elsewhere.sum() / F64(elsewhere.size)
 }
 
-test "any figure's cycle comes back exactly, whatever it drifted by" (seed: u32) {
+fn expect_cycle_comes_back(seed: Int) {
   var rng = random.new(seed)
   puppet = puppets.draw(edit rng)
   cut = Cut { start: rng.between(1, 4), length: rng.between(8, 40) }
@@ -156,6 +156,14 @@ test "any figure's cycle comes back exactly, whatever it drifted by" (seed: u32)
     expected = puppet.pose(F64(cut.start + at) / F64(cut.length), lean * middle)
     expect pose.distance(pose.centered(whole), pose.centered(expected)) < 1e-9
   }
+}
+
+test "any figure's cycle comes back exactly, whatever it drifted by" (seed: u32) {
+  expect_cycle_comes_back(seed)
+}
+
+test "a quick turn beside the seam of a drifting cycle isn't left out as a slip" {
+  expect_cycle_comes_back(2486658329)
 }
 
 // The listed loops of a drawn figure's walk, which is traced with jitter and missing points.
@@ -271,6 +279,13 @@ test "jitter doesn't get a seam put in the rest between two waves of an arm" (se
   frames = List.filled_by(100, frame => frame / 30 * 20 + min(frame % 30, 20))
   trace = shake(record(100, frame => waving(frames[frame], 20.0)), each(0.3, 1.0), edit rng)
   expect_seams_move(arm_skeleton(), trace, frames.map(frame => F64(frame)), cycle: 30)
+}
+
+test "jitter doesn't get a seam put in a rest in a loop of many waves" (seed: u32) {
+  var rng = random.new(seed)
+  frames = List.filled_by(280, frame => frame / 30 * 20 + min(frame % 30, 20))
+  trace = shake(record(280, frame => waving(frames[frame], 20.0)), 0.6, edit rng)
+  expect_seams_move(arm_skeleton(), trace, frames.map(frame => F64(frame)), cycle: 240)
 }
 
 // No two waves are quite alike, so the ends of a cut would match best in a rest.

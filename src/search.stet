@@ -29,12 +29,14 @@ fn is_moving(motion: Motion, cut: Cut, pace: F64, back: Int, ahead: Int) -> Bool
 
 // A seam in a pause matches perfectly, but shows the first pose twice.
 fn moves_through_seam(motion: Motion, cut: Cut, movement: F64) -> Bool {
-  step = motion.seam_move(cut, 0, 0)
-  if step <= motion.mean_step(cut) / 12.0 { return false }
+  (step, mean_step) = (motion.seam_move(cut, 0, 0), motion.mean_step(cut))
+  if step <= mean_step / 12.0 { return false }
 
-  // The pace without jitter, since a steady cycle covers about six times its movement.
-  pace = 6.0 * movement / F64(cut.length)
-  if step > pace / 12.0 + motion.seam_doubt(cut, 0, 0) { return true }
+  // The pace without jitter. One steady cycle covers about six times its movement, and a cut of
+  // several cycles covers more.
+  doubt = motion.seam_doubt(cut, 0, 0)
+  pace = max(6.0 * movement / F64(cut.length), mean_step - doubt)
+  if step > pace / 12.0 + doubt { return true }
   if not is_moving(motion, cut, pace, 0, 0) { return false }
 
   // One step is lost in the jitter, so take enough together to see through it. A run that only

@@ -1,5 +1,5 @@
 // Finds slips, which are single frames with joints out of place, and works out the poses without
-// them. Those poses are only for measuring, since a loop keeps each point as it was traced.
+// them. Those poses measure and steer a loop, which still shows each point as it was traced.
 import ./gaps { Patched, Sample }
 import ./pose { Pose }
 import ./recording { Point }
