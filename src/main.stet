@@ -149,6 +149,7 @@ fn save(path: Path, contents: Str, keep: [Path]) {
   }
 
   claim if succeeds { io.save_or_print returned _ }
+  claim never uses files except [files.read, io.save_or_print]
 
   {
     for kept in keep {
@@ -174,6 +175,8 @@ fn find(trace_file: cli.File, bones_file: cli.File, options: FindOptions) {
             or options.csv is some(file) and path == file.path() and contents == findings.to_csv())
       }
   }
+
+  claim never uses files except [files.read, save]
 
   // The report is of what was read from the two files that were named.
   claim before make_report(given, _, _) {
