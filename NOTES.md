@@ -4,10 +4,15 @@
 - **Is a slip that can't be told from real motion or jitter still ruled out?** The rules on slips
   say "by any distance", but a small one in a quick or shaky stretch is also a possible clean trace.
   Taken as real motion, so that quick swings count in full. README.md gives the limits.
+- **Should a seam be refused when jitter hides whether the figure is moving there?** Rule 2 can't be
+  kept for certain once a step is no bigger than the jitter. Taken as: refuse it unless the figure
+  is seen to move over several frames on both sides, or at half its pace in a quick swing. So a very
+  shaky short hold can still get the seam, and a slow moment can lose it. README.md gives the rates.
 
 ## Rules that must always hold
 1. My loop has a whole number of frames, within the range that I asked for.
 2. The loop plays through its seam like any other step: no jump, and the first pose isn't doubled.
+   That goes for a shaky rest too. The second open question says where it may still be broken.
 3. I'm never offered a stretch where the figure hardly moves, or whose only movement is slips.
 4. I'm never offered a stretch that touches an overlong tracking gap.
 5. I'm told of every point that was filled in, and filling never changes a point that I traced.
@@ -28,13 +33,16 @@
 - A slip is also left out of movement if it's in a trace's second or last but one frame, or beside a
   short gap. The gap's points are still filled from the slip in the loop.
 - A slip within three frames of either end of a cut counts against it. One that's just outside the
-  cut is left out of the repair, so that it doesn't make the seam jump.
-- A slip that moves the joints' average by more than the figure's size doesn't move the repaired figure.
+  cut, and bigger than a step, is left out of the repair, so that it doesn't make the seam jump.
+- A slip that moves the joints' average by more than the figure's size doesn't carry the repaired
+  figure with it.
 - A one-way change of pose, such as a slow sag, doesn't count as movement. Jitter of more than about
   2% of the figure's size does, so raise `--min-movement` for a very shaky trace.
 - A seam is never put where the figure all but stops (under a twelfth of its average step), since the
   first pose would show twice. The step has to stand clear of the jitter too, so a shaky trace also
   keeps its seam out of its slowest moments. Drift and a filled point at one end aren't steps.
+- If every seam is refused, and no stretch passes `--min-movement` by more than its jitter, the
+  reason given is too little movement.
 - Ties go to the shorter cut, and then the earlier one. Two cycles beat one if they match better.
 - No two listed cuts share more than half of the longer one's frames.
 - A cut whose mismatch is over 50% is still repaired, with a warning, and the exit code is 0.

@@ -19,8 +19,8 @@ Open loop.svg in a browser to see it play. The lists are printed too, and begin 
 
 *Pose* and *Velocity* (per frame) are how far the cut's end is from its start, and *Movement* is how
 far the joints swing, each as a share of the figure's size. Cuts are ranked by *Mismatch*, which is
-the first two as a share of the third. In the picture, a *jolt* is how far the joints land from where
-their last step would have carried them.
+the first two as a share of the third. In the picture, a *jolt* is how far the joints land from
+where their last step would have carried them.
 
 | Option of `find` | Default | What it sets |
 |-|-|-|
@@ -43,13 +43,29 @@ frames on each side are right. Slips aren't movement, so a still stretch with sl
 still. A moving stretch with a slip may be offered, and the misplaced point isn't corrected in it.
 A slip that happens to hide the difference between a cut's ends is discounted too.
 
-A mistake that lasts two frames or more may count as movement. So may two slips with nothing but a
-gap between them.
+A mistake that lasts two frames or more may count as movement. So may two slips of one joint with
+nothing but a gap between them, and a wrong point right beside an unfilled gap or an end of the
+trace, if a short gap is filled from it. With a slip in about every third frame and a third of one
+joint's points missing, about 1 drawn still figure in 25,000 had a slip taken for movement.
 
 A slip of two or three times the jitter, or no bigger than the motion's own turns, can't be told
 from them. In a smooth cycle of 12 frames or more, it changes Movement, or lowers Mismatch, by under
 a tenth. In a swing of only 6 frames it can be a third or more. It can also lower Mismatch further
-where that's mostly jitter, or in a cut within four frames of an unfilled gap or an end of the trace.
+where that's mostly jitter, or in a cut within four frames of an unfilled gap or an end of the
+trace.
+
+A slip just outside a cut is left out of its repair. One in the loop's first or last frames shows at
+the seam, and so does a jump of the whole figure just outside it, which is taken for travel. Both
+raise the cut's Mismatch.
+
+## Pauses
+A seam in a pause would show the first pose twice, so the figure has to be moving there by more than
+its jitter accounts for. A trace with room for only one cut may be refused for that.
+
+With jitter of up to 0.3% of the figure's size, no seam of a drawn figure was in a rest, except that
+points missing around the seam let 2 best cuts in 1,000 through. With jitter of 1%, it was 1 in
+1,000, or 10 for a figure that's drawn on twos. With 1.5%, it was 6 and 82. In those shakier traces,
+the step across the seam was still over a sixth of the average step.
 
 ## Your own figure
 The bones file has two joints on each line. They have to connect every joint, with no rings.
@@ -71,16 +87,40 @@ The horse takes a moment. Trying every length in 900 frames takes about 6 second
 range in 100,000 frames about 10.
 
 ## What's proved, and what's tested
-Proved, for every trace, whenever the calculation returns:
+Proved of the search, for every trace, whenever the calculation returns:
 - Every listed cut is within the requested range, and both loops have exactly the cut's frames.
 - No listed cut includes a frame of a gap that's longer than `--max-gap`.
-- Every listed cut's movement is above the minimum. Measuring movement and size is only tested.
-- If the figure has a size and any cut qualifies, one is found, and none that qualifies has a lower
-  mismatch than the first. Measuring mismatch is only tested.
-- Filling keeps each traced point, and fills just the short gaps between two of them. The list of
-  filled points has all of those and no others. Printing and drawing that list is only tested.
+- Every listed cut's movement is above the minimum, and its seam passes the check for a pause.
+  Measuring movement and size, and that check itself, are only tested.
+- If the figure has a size and any cut qualifies in those ways, one is found, and none that
+  qualifies has a lower mismatch than the first. Measuring mismatch is only tested.
+- No cut is listed above one with a lower mismatch, and there are at most `--runners-up` after the
+  first. That no better runner-up was passed over isn't proved.
+- Filling keeps each traced point, and fills just the short gaps between two of them. The poses that
+  the search and the repair start from hold exactly those points. The list of filled points has all
+  of those and no others. Printing and drawing that list is only tested.
 
-Only tested: that slips aren't movement and don't improve a cut, that the seam has no jump and
-doesn't double the first pose, that bones keep their lengths, where filled points are put, the
-removal of travel, the order of the runners-up, and the reading and writing of files. Indexes and
-integer arithmetic are checked as the program runs.
+Proved of the command:
+- The search gets each option in its own place, and what was read from the two files that were
+  named.
+- The loop is the cut that `--pick` names, repaired with `--smooth`, and its length is from `--min`
+  to `--max`. It's made whenever the search lists a cut at that rank.
+- `find` saves only that loop's picture, at `-o`, and its joints, at `--csv`. If it succeeds, it has
+  saved each. It checks that an output isn't an input before it saves it, and `sample` replaces
+  nothing.
+
+Those proofs stop at the text that's handed over to be saved. Parsing, wording, drawing and the last
+step of writing are only tested, by running drawn figures with drawn options through the command and
+reading back the report, the CSV and the picture.
+
+These are also only tested, on drawn figures of 3 to 12 joints, on arms and on the horse. Most rest
+on sines or on estimates, which the prover can't follow.
+- The seam has no jump and isn't in a pause, and a cycle that only drifts comes back exactly.
+- Bones keep their lengths, even with a slip as far off as 1e100. A figure that really travels so
+  far that its bones are lost in rounding won't keep them.
+- Slips aren't movement and don't improve a cut. For an arm, every pattern of slips and missing
+  points in eight frames is tried.
+- Where filled points are put, the removal of travel, and the reason that's given for finding no
+  loop.
+
+Indexes and integer arithmetic are checked as the program runs.
