@@ -1,7 +1,7 @@
 import math { pi }
 import random
 import ./figures {
-  arm, arm_skeleton, lose_points, misplace, motion_of, record, shake, slip, waving,
+  arm, arm_skeleton, hide_hand, lose_points, misplace, motion_of, record, shake, slip, waving,
 }
 import ./horse
 import ./puppets
@@ -421,4 +421,12 @@ test "a sharp bounce at the seam isn't rounded off as a slip" {
   trace = record(30, frame => arm(Point.zero(), 0.0, (pi * F64(frame) / 6.0).sin().abs()))
   found = make_loop(arm_skeleton(), motion_of(trace), Cut { start: each(1..14), length: 12 }, 0)
   expect are_same(found.repaired, found.raw)
+}
+
+test "a hand that's seen once between two gaps, in the wrong place, doesn't lengthen the forearm" {
+  patchy = hide_hand(record(16, frame => waving(frame, 12.0)), frame => frame is 4..=6 | 8..=10)
+  trace = misplace(patchy, 7, 2, vec2(each(-500.0, 3.4e38), -400.0))
+  for whole in arm_loop(trace, 12).repaired {
+    expect (whole[2] - whole[1]).length().is_near(40.0, 1e-9)
+  }
 }
