@@ -430,3 +430,24 @@ test "a hand that's seen once between two gaps, in the wrong place, doesn't leng
     expect (whole[2] - whole[1]).length().is_near(40.0, 1e-9)
   }
 }
+
+test "any figure keeps its true bones, whatever gaps are filled from a slip" (seed: u32) {
+  var rng = random.new(seed)
+  puppet = puppets.draw(edit rng)
+  cut = Cut { start: 5, length: rng.between(12, 18) }
+  var patchy = puppet.walk(cut.end() + 5, 2.0 * F64(cut.length), edit rng)
+  slipped = rng.between(cut.start + 2, cut.end() - 3)
+  for edit track in patchy.tracks {
+    for frame in slipped - rng.below(5)..=slipped + rng.below(5) {
+      if frame != slipped { track[frame] = none }
+    }
+  }
+
+  figure = puppet.skeleton()
+  motion = motion_of(slip(patchy, slipped, edit rng))
+  for whole in make_loop(figure, motion, cut, smoothing: rng.below(3)).repaired {
+    for bone in figure.bones {
+      expect span_of(bone, whole).length().is_near(span_of(bone, puppet.pose(0.0)).length(), 1e-9)
+    }
+  }
+}
