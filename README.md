@@ -73,8 +73,9 @@ The bones file has two joints on each line. They have to connect every joint, wi
     hip,knee
     knee,foot
 
-Each bone has one length in the repaired loop, its median. So foreshortening is lost: a limb that
-shortens by pointing at the camera won't in the loop, although the search counts that as movement.
+Each bone has one length in the repaired loop: its median in the cut, without slips and filled
+points. So foreshortening is lost: a limb that shortens by pointing at the camera won't in the loop,
+although the search counts that as movement.
 
 The trace has a row for each frame, numbered consecutively, and `_x` and `_y` columns for each
 joint. Use any units, with y growing downward. Leave a missing point blank, or write NaN.

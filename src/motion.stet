@@ -28,6 +28,8 @@ pub type Motion {
   jitters: List<F64>,               // How shaky the mended poses are around each frame.
   // The joints that were filled in, in each frame or the one before.
   filled_steps: List<List<Int>>,
+  // The joints that were filled in, or are in a slip, in each frame.
+  unsure: List<List<Int>>,
 }
 
 // Whether the pose has every joint, each just where it was traced or filled in.
@@ -64,7 +66,16 @@ pub fn Motion.new(patched: Patched) -> Motion {
   roughness = List.filled_by(poses.size, frame => jitter.roughness_at(poses, frame))
   steps = List.filled_by(mended.size, frame => jitter.step_into(mended, frame))
   filled_steps = List.filled_by(poses.size, frame => filled_in_step(patched, frame))
-  Motion { poses, mended, steadied, roughness, steps, jitters: jitter.levels(mended), filled_steps }
+  unsure = List.filled_by(poses.size, frame => unsure_joints(patched, mended[frame], frame))
+  jitters = jitter.levels(mended)
+  Motion { poses, mended, steadied, roughness, steps, jitters, filled_steps, unsure }
+}
+
+fn unsure_joints(patched: Patched, mended: Pose?, frame: Int) -> List<Int> {
+  whole = mended else return []
+  List
+    .filled_by(whole.size, joint => joint)
+    .filter(joint => patched.tracks[joint][frame] != :traced(whole[joint]))
 }
 
 fn filled_in_step(patched: Patched, frame: Int) -> List<Int> {
@@ -85,6 +96,9 @@ fn tracked(poses: [Pose?], frame: Int) -> [Point] {
 pub fn Motion.pose(self, frame: Int) -> [Point] { tracked(@poses, frame) }
 
 pub fn Motion.mended_pose(self, frame: Int) -> [Point] { tracked(@mended, frame) }
+
+// Whether the joint was traced in this frame, and the frame isn't a slip.
+pub fn Motion.is_sure(self, frame: Int, joint: Int) -> Bool { not @unsure[frame].has(joint) }
 
 pub fn Motion.has_pose(self, frame: Int) -> Bool {
   0 <= frame < @poses.size and @poses[frame] is not none

@@ -17,6 +17,16 @@ pub data Loop {
 
 fn span_of(bone: Bone, whole: [Point]) -> Point { whole[bone.child] - whole[bone.parent] }
 
+// The bone's median length in the cut. A slip and the points that are filled from it can be most of
+// a cut, so only the frames in which both ends are sure count, if there are any.
+fn length_of(bone: Bone, motion: Motion, cut: Cut) -> F64 {
+  frames = List.filled_by(cut.length, at => cut.start + at)
+  sure =
+    frames.filter(frame => motion.is_sure(frame, bone.parent) and motion.is_sure(frame, bone.child))
+  counted = if sure.is_empty() { frames } else { sure }
+  pose.median(counted.map(frame => span_of(bone, motion.mended_pose(frame)).length()))
+}
+
 // The bone's angle in each frame, without the jump of a whole turn as it passes through pi.
 fn unwound_angles(bone: Bone, frames: [Pose]) -> List<F64> {
   var angles = List<F64>()
@@ -31,9 +41,13 @@ fn unwound_angles(bone: Bone, frames: [Pose]) -> List<F64> {
 }
 
 // The offset from the bone's parent to its child in each frame of the repaired loop.
-fn repair_bone(bone: Bone, frames: [Pose], margin: Size, smoothing: Int) -> List<Point> {
-  length =
-    pose.median(frames[margin..frames.size - margin].map(whole => span_of(bone, whole).length()))
+fn repair_bone(
+  bone: Bone,
+  frames: [Pose],
+  margin: Size,
+  length: F64,
+  smoothing: Int,
+) -> List<Point> {
   angles = Series { values: unwound_angles(bone, frames), margin }
   closed = seam.smooth(angles.close(), smoothing)
 
@@ -93,7 +107,9 @@ pub fn make_loop(skeleton: Skeleton, motion: Motion, cut: Cut, smoothing: Int) -
 
   xs = seam.smooth(across.close(), smoothing)
   ys = seam.smooth(down.close(), smoothing)
-  spans = skeleton.bones.map(bone => repair_bone(bone, frames, margin, smoothing))
+  spans = skeleton.bones.map(
+    bone => repair_bone(bone, frames, margin, length_of(bone, motion, cut), smoothing)
+  )
   repaired = List.filled_by(cut.length, frame => {
     assemble(skeleton, spans, frame, vec2(xs[frame], ys[frame]))
   })

@@ -7,7 +7,7 @@ import ./horse
 import ./puppets
 import ./recording { Recording }
 import ./search { Candidate }
-import ./study { Request }
+import ./study { Request, Study }
 
 fn arm_loop(trace: Recording, length: Size, smoothing: Int = 0) -> Loop {
   make_loop(arm_skeleton(), motion_of(trace), Cut { start: 1, length }, smoothing)
@@ -93,13 +93,7 @@ test "whatever was traced, each bone keeps its median length" (seed: u16, extra:
   trace =
     record(length + 2, _ => List.filled_by(3, _ => vec2(F64(rng.below(4)), F64(rng.below(4)))))
   found = arm_loop(trace, length, smoothing: passes % 4)
-  for joint in 0..2 {
-    traced = found.raw.map(whole => (whole[joint + 1] - whole[joint]).length())
-    middle = traced.sorted_by(value => value)[length / 2]
-    expect found.repaired.all(
-      whole => (whole[joint + 1] - whole[joint]).length().is_near(middle, 1e-9)
-    )
-  }
+  expect has_median_bones(arm_skeleton(), motion_of(trace), Cut { start: 1, length }, found)
 }
 
 test "each of the horse's cuts jumps when raw, and plays through its seam when repaired" {
@@ -166,8 +160,8 @@ test "a quick turn beside the seam of a drifting cycle isn't left out as a slip"
   expect_cycle_comes_back(2486658329)
 }
 
-// The listed loops of a drawn figure's walk, which is traced with jitter and missing points.
-fn walk_loops(seed: Int, jitter: F64, smoothing: Int) -> (Skeleton, List<Loop>) {
+// A drawn figure's walk, which is traced with jitter and missing points.
+fn study_walk(seed: Int, jitter: F64) -> (Skeleton, Study) {
   var rng = random.new(seed)
   puppet = puppets.draw(edit rng)
   stride = rng.between(12, 30)
@@ -181,18 +175,30 @@ fn walk_loops(seed: Int, jitter: F64, smoothing: Int) -> (Skeleton, List<Loop>) 
     runners_up: 3,
   }
 
-  found = study.find_loops(trace, request)
-  figure = puppet.skeleton()
-  (figure, found.ranked.map(listed => make_loop(figure, found.motion, listed.cut, smoothing)))
+  (puppet.skeleton(), study.find_loops(trace, request))
 }
 
-fn has_median_bones(figure: Skeleton, cycle: Loop, tolerance: F64) -> Bool {
+fn walk_loops(seed: Int, jitter: F64, smoothing: Int) -> List<Loop> {
+  (figure, found) = study_walk(seed, jitter)
+  found.ranked.map(listed => make_loop(figure, found.motion, listed.cut, smoothing))
+}
+
+// Whether each bone is always at the median of its lengths, in the frames that show it for sure.
+fn has_median_bones(figure: Skeleton, motion: Motion, cut: Cut, cycle: Loop) -> Bool {
   figure.bones.all(bone => {
-    traced = cycle.raw.map(whole => (whole[bone.child] - whole[bone.parent]).length())
-    ordered = traced.sorted_by(length => length)
+    var traced = List<F64>(), mended = List<F64>()
+    for at, whole in cycle.raw {
+      frame = cut.start + at
+      mended.push(span_of(bone, motion.mended_pose(frame)).length())
+      if motion.is_sure(frame, bone.parent) and motion.is_sure(frame, bone.child) {
+        traced.push((whole[bone.child] - whole[bone.parent]).length())
+      }
+    }
+
+    ordered = (if traced.is_empty() { mended } else { traced }).sorted_by(length => length)
     middle = (ordered[ordered.size / 2] + ordered[(ordered.size - 1) / 2]) / 2.0
     cycle.repaired.all(
-      whole => (whole[bone.child] - whole[bone.parent]).length().is_near(middle, tolerance)
+      whole => (whole[bone.child] - whole[bone.parent]).length().is_near(middle, 1e-9)
     )
   })
 }
@@ -201,19 +207,20 @@ fn has_median_bones(figure: Skeleton, cycle: Loop, tolerance: F64) -> Bool {
 // The next test holds the average to much less.
 test "any figure's loops play through their seams, and keep their bones" (seed: u32) {
   jitter = each(0.0, 0.3, 1.0)
-  (figure, loops) = walk_loops(seed, jitter, smoothing: seed % 3)
-  for cycle in loops {
+  (figure, found) = study_walk(seed, jitter)
+  for Candidate { cut, .. } in found.ranked {
+    cycle = make_loop(figure, found.motion, cut, smoothing: seed % 3)
     moves = steps(cycle.repaired)
     expect 0.03 * largest(moves) < moves[0] < 1.8 * largest(moves[1..])
 
     sizes = jolts(cycle.repaired)
     expect largest(sizes[..2]) < 2.5 * largest(sizes[2..]) + 2.0 * jitter
-    expect has_median_bones(figure, cycle, 1e-9)
+    expect has_median_bones(figure, found.motion, cut, cycle)
   }
 }
 
 test "a slow turn in a shaky walk doesn't get the seam" {
-  for cycle in walk_loops(2783950512, jitter: 1.0, smoothing: 0).1 {
+  for cycle in walk_loops(2783950512, jitter: 1.0, smoothing: 0) {
     expect steps(cycle.repaired)[0] > 0.1 * largest(steps(cycle.repaired))
   }
 }
@@ -226,8 +233,7 @@ fn seam_roughness(cycle: [Pose]) -> F64 {
 
 test "on average, drawn figures' seams are rough when raw, and like any other step when repaired" {
   set_time_limit(120s)
-  loops =
-    List.filled_by(60, seed => walk_loops(seed, 0.3, smoothing: 1).1).flat_map(listed => listed)
+  loops = List.filled_by(60, seed => walk_loops(seed, 0.3, smoothing: 1)).flat_map(listed => listed)
   count = F64(loops.size)
   expect loops.map(cycle => seam_roughness(cycle.raw)).sum() / count > 1.5
   expect (loops.map(cycle => seam_roughness(cycle.repaired)).sum() / count).is_near(1.0, 0.1)
@@ -449,5 +455,13 @@ test "any figure keeps its true bones, whatever gaps are filled from a slip" (se
     for bone in figure.bones {
       expect span_of(bone, whole).length().is_near(span_of(bone, puppet.pose(0.0)).length(), 1e-9)
     }
+  }
+}
+
+test "a bone that's never traced whole in the cut takes its length from the filled points" {
+  var trace = record(30, frame => waving(frame, 24.0))
+  for frame in 1..27 { trace.tracks[1 + frame % 2][frame] = none }
+  for whole in arm_loop(trace, 24).repaired {
+    expect (whole[2] - whole[1]).length().is_near(40.0, 0.2)
   }
 }
