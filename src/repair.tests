@@ -465,3 +465,17 @@ test "a bone that's never traced whole in the cut takes its length from the fill
     expect (whole[2] - whole[1]).length().is_near(40.0, 0.2)
   }
 }
+
+test "a misplaced toe doesn't make the whole repaired horse jump" {
+  (figure, trace) = horse.perform(1)
+  toe = figure.joints.find("front_left_toe") else panic("the horse has toes")
+  cut = Cut { start: 190, length: 27 }
+  smoothing = each(0, 1)
+  clean = make_loop(figure, motion_of(trace), cut, smoothing).repaired
+  slipped = motion_of(misplace(trace, 203, toe, Point.zero()))
+  for at, whole in make_loop(figure, slipped, cut, smoothing).repaired {
+    for joint, point in whole {
+      expect joint == toe or (point - clean[at][joint]).length() < 2.0
+    }
+  }
+}
