@@ -479,3 +479,31 @@ test "a misplaced toe doesn't make the whole repaired horse jump" {
     }
   }
 }
+
+// A mistake that lasts isn't a slip, and may be what the search picks, so it's drawn here too.
+test "the repair leaves good joints where they were traced, however far off a limb's tip is" (
+  seed: u32,
+) {
+  var rng = random.new(seed)
+  puppet = puppets.draw(edit rng)
+  figure = puppet.skeleton()
+  cut = Cut { start: 5, length: rng.between(16, 30) }
+  var trace = record(cut.end() + 5, frame => {
+    puppet.pose(F64(frame) / F64(cut.length), root: vec2(6.0 * F64(frame), 0.0))
+  })
+
+  joints = List.filled_by(figure.joints.size, joint => joint)
+  tip = rng.choice(joints.filter(joint => figure.is_tip(joint))) else panic("a tree has tips")
+  first = rng.between(cut.start + 5, cut.end() - 8)
+  for frame in first..first + each(1, 2) {
+    trace.tracks[tip] = slip(trace, frame, edit rng).tracks[tip]
+  }
+
+  motion = motion_of(trace)
+  Loop { raw, repaired, .. } = make_loop(figure, motion, cut, smoothing: 0)
+  for at, whole in repaired {
+    for joint in joints.filter(joint => joint != tip) {
+      expect (whole[joint] - raw[at][joint]).length() < 0.02 * motion.figure_size()
+    }
+  }
+}
