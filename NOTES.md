@@ -34,8 +34,8 @@
   short gap. The gap's points are still filled from the slip in the loop.
 - A slip within three frames of either end of a cut counts against it. One that's just outside the
   cut, and bigger than a step, is left out of the repair, so that it doesn't make the seam jump.
-- A slip that moves the joints' average by more than the figure's size doesn't carry the repaired
-  figure with it.
+- The repaired figure stays where most of its joints were traced, so a misplaced one moves only
+  itself and the limb beyond it. A slip of most of the joints is followed, up to the figure's size.
 - A one-way change of pose, such as a slow sag, doesn't count as movement. Jitter of more than about
   2% of the figure's size does, so raise `--min-movement` for a very shaky trace.
 - A seam is never put where the figure all but stops (under a twelfth of its average step), since the

@@ -3,7 +3,7 @@
 import math { tau }
 import vectors { vec2 }
 import ./motion { Cut, Motion }
-import ./pose { Bounds, Pose }
+import ./pose { Pose }
 import ./recording { Point }
 import ./seam { Series }
 import ./skeleton { Bone, Skeleton }
@@ -15,7 +15,14 @@ pub data Loop {
   travel: Point,  // How far the figure went in one cycle.
 }
 
+// Jitter leaves the joints agreeing on where the figure is, to within this share of its size.
+const leeway_share = 0.04
+
 fn span_of(bone: Bone, whole: [Point]) -> Point { whole[bone.child] - whole[bone.parent] }
+
+fn angle_of(span: Point) -> F64 { span.y.atan2(span.x) }
+
+fn pointing(angle: F64, length: F64) -> Point { vec2(angle.cos(), angle.sin()) * length }
 
 // The bone's median length in the cut. A slip and the points that are filled from it can be most of
 // a cut, so only the frames in which both ends are sure count, if there are any.
@@ -31,8 +38,7 @@ fn length_of(bone: Bone, motion: Motion, cut: Cut) -> F64 {
 fn unwound_angles(bone: Bone, frames: [Pose]) -> List<F64> {
   var angles = List<F64>()
   for whole in frames {
-    span = span_of(bone, whole)
-    angle = span.y.atan2(span.x)
+    angle = angle_of(span_of(bone, whole))
     previous = angles.last() else angle
     angles.push(angle + tau * ((previous - angle) / tau).round())
   }
@@ -54,16 +60,15 @@ fn repair_bone(
   // Whole turns, as in a cartwheel, are motion and not mismatch, so they're put back.
   whole_turns = tau * (angles.drift() / tau).round()
   List.filled_by(closed.size, frame => {
-    angle = closed[frame] + whole_turns * seam.drift_share(frame, closed.size)
-    vec2(angle.cos(), angle.sin()) * length
+    pointing(closed[frame] + whole_turns * seam.drift_share(frame, closed.size), length)
   })
 }
 
-// `spans` has each bone's offset in each frame.
-fn assemble(skeleton: Skeleton, spans: [List<Point>], frame: Int, center: Point) -> Pose {
+// A pose that's centered on the origin, from the offset of each bone by its number.
+fn assemble(skeleton: Skeleton, span_at: fn(Int) -> Point) -> Pose {
   var joints: Pose = [Point.zero()]
-  for at, bone in skeleton.bones { joints.push(joints[bone.parent] + spans[at][frame]) }
-  pose.shifted(pose.centered(joints), center)
+  for at, bone in skeleton.bones { joints.push(joints[bone.parent] + span_at(at)) }
+  pose.centered(joints)
 }
 
 // A frame of the cut, or of the margin around it. The margin is never shown, and only steers the
@@ -77,11 +82,28 @@ fn frame_for(motion: Motion, cut: Cut, frame: Int) -> Pose {
   if is_slip { copy mended } else { copy traced }
 }
 
-// Where the figure is. A slip that's further off than the figure's own size would drag the whole
-// loop after it, even so far that its bones were lost in rounding.
-fn center_of(whole: [Point], mended: [Point]) -> Point {
-  (center, without_slip) = (pose.center(whole), pose.center(mended))
-  size = Bounds.around(mended).extent().max_abs_component()
+// Where to center the figure, once its bones have their lengths back, so that its joints stay where
+// they were traced. Each joint has a say, but a misplaced one can't pull further than `leeway`.
+fn fitted_center(skeleton: Skeleton, lengths: [F64], whole: [Point], leeway: F64) -> Point {
+  rigid =
+    assemble(skeleton, at => pointing(angle_of(span_of(skeleton.bones[at], whole)), lengths[at]))
+  votes = pose.difference(rigid, whole)
+  usual = vec2(pose.median(votes.map(vote => vote.x)), pose.median(votes.map(vote => vote.y)))
+  pulls = votes.map(vote => (vote - usual).map(pull => pull.clamp(-leeway, leeway)))
+  usual + pose.center(pulls)
+}
+
+// Where the figure is. A slip of most of its joints would drag the whole loop after it, even so far
+// that its bones were lost in rounding, so that's only followed as far as the figure's own size.
+fn center_of(
+  skeleton: Skeleton,
+  lengths: [F64],
+  whole: [Point],
+  mended: [Point],
+  size: F64,
+) -> Point {
+  center = fitted_center(skeleton, lengths, whole, leeway_share * size)
+  without_slip = fitted_center(skeleton, lengths, mended, leeway_share * size)
   if (center - without_slip).length() > size { without_slip } else { center }
 }
 
@@ -91,10 +113,12 @@ pub fn make_loop(skeleton: Skeleton, motion: Motion, cut: Cut, smoothing: Int) -
   margin = motion.reach(cut)
   frames =
     List.filled_by(cut.length + 2 * margin, at => frame_for(motion, cut, cut.start - margin + at))
-  centers = List.filled_by(
-    frames.size,
-    at => center_of(frames[at], motion.mended_pose(cut.start - margin + at)),
-  )
+  lengths = skeleton.bones.map(bone => length_of(bone, motion, cut))
+  size = motion.figure_size()
+  centers = List.filled_by(frames.size, at => {
+    center_of(skeleton, lengths, frames[at], motion.mended_pose(cut.start - margin + at), size)
+  })
+
   origin = pose.center(centers[margin..margin + cut.length])
   across = Series { values: centers.map(center => center.x - origin.x), margin }
   down = Series { values: centers.map(center => center.y - origin.y), margin }
@@ -107,11 +131,12 @@ pub fn make_loop(skeleton: Skeleton, motion: Motion, cut: Cut, smoothing: Int) -
 
   xs = seam.smooth(across.close(), smoothing)
   ys = seam.smooth(down.close(), smoothing)
-  spans = skeleton.bones.map(
-    bone => repair_bone(bone, frames, margin, length_of(bone, motion, cut), smoothing)
-  )
+  spans = List.filled_by(lengths.size, at => {
+    repair_bone(skeleton.bones[at], frames, margin, lengths[at], smoothing)
+  })
+
   repaired = List.filled_by(cut.length, frame => {
-    assemble(skeleton, spans, frame, vec2(xs[frame], ys[frame]))
+    pose.shifted(assemble(skeleton, at => spans[at][frame]), vec2(xs[frame], ys[frame]))
   })
 
   Loop { raw, repaired, travel }
