@@ -507,3 +507,20 @@ test "the repair leaves good joints where they were traced, however far off a li
     }
   }
 }
+
+// Seen from the side, a walker's far hip swings in front of the near one and then behind it.
+fn side_on_hips(frame: Int) -> Pose {
+  phase = tau * F64(frame) / 24.0
+  far_hip = vec2(20.0 * phase.sin(), 0.0)
+  [Point.zero(), far_hip, far_hip + pointing(1.57 - 0.5 * phase.sin(), 80.0)]
+}
+
+test "hips that pass each other at the seam don't tilt for the whole loop" {
+  // In the frames where they meet, one is traced a hair above the other and then a hair below.
+  var trace = record(40, frame => side_on_hips(frame))
+  trace = misplace(misplace(trace, 12, 1, vec2(0.0, 0.1)), 36, 1, vec2(0.0, -0.1))
+  cut = Cut { start: 12, length: 24 }
+  for at, whole in make_loop(arm_skeleton(), motion_of(trace), cut, smoothing: 0).repaired {
+    expect at % 12 == 0 or (whole[1] - whole[0]).y.abs() < 0.5
+  }
+}
