@@ -524,3 +524,31 @@ test "hips that pass each other at the seam don't tilt for the whole loop" {
     expect at % 12 == 0 or (whole[1] - whole[0]).y.abs() < 0.5
   }
 }
+
+test "a bone that shrinks to nothing and back points the way it was traced, wherever it's cut" (
+  seed: u32,
+) {
+  var rng = random.new(seed)
+  puppet = puppets.draw(edit rng)
+  figure = puppet.skeleton()
+  bone = rng.choice(figure.bones) else panic("a figure has bones")
+  cut = Cut { start: 4, length: rng.between(12, 40) }
+
+  // The bone's child swings along a line, which takes it past its parent or just up to it.
+  reach = pointing(tau * rng.float(), 30.0)
+  (middle, phase) = (each(0.0, 0.5), tau * rng.float())
+  exact = record(cut.end() + 4, frame => {
+    cycles = F64(frame) / F64(cut.length)
+    var whole = puppet.pose(cycles)
+    whole[bone.child] =
+      whole[bone.parent] + reach * (middle + (1.0 - middle) * (tau * cycles + phase).sin())
+    whole
+  })
+
+  Loop { raw, repaired, .. } = make_loop(figure, motion_of(shake(exact, 0.1, edit rng)), cut, 0)
+  for at, whole in repaired {
+    traced = span_of(bone, raw[at])
+    if traced.length() < 10.0 { continue }
+    expect span_of(bone, whole).normalize_or_zero().dot(traced.normalize_or_zero()) > 0.1.cos()
+  }
+}
