@@ -47,5 +47,6 @@
 - No two listed cuts share more than half of the longer one's frames.
 - A cut whose mismatch is over 50% is still repaired, with a warning, and the exit code is 0.
 - A difference in pose is spread over the whole cycle, and one in velocity over up to 8 frames on
-  each side of the seam. A bone that turns right round in the cycle keeps turning.
+  each side of the seam. A bone that turns right round in the cycle keeps turning. One that's under
+  half its length at the seam has less of its difference spread, since its angle is mostly jitter.
 - `find` replaces its outputs, but never an input. `sample` replaces nothing.

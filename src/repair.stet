@@ -34,16 +34,39 @@ fn length_of(bone: Bone, motion: Motion, cut: Cut) -> F64 {
   pose.median(counted.map(frame => span_of(bone, motion.mended_pose(frame)).length()))
 }
 
-// The bone's angle in each frame, without the jump of a whole turn as it passes through pi.
-fn unwound_angles(bone: Bone, frames: [Pose]) -> List<F64> {
+// The same angle, by as many whole turns as bring it nearest to `near`.
+fn unwound(angle: F64, near: F64) -> F64 { angle + tau * ((near - angle) / tau).round() }
+
+// How far a bone has turned from each of the `earlier` frames to the one a cycle later, whole turns
+// aside. Under half its length, as when it points at the camera, jitter can turn it any way at all.
+// So the shorter it is, the more a pair of frames goes by the others, or failing those by no turn.
+fn turns_between(earlier: [Point], later: [Point], length: F64) -> List<F64> {
+  turns = List.filled_by(earlier.size, at => angle_of(later[at]) - angle_of(earlier[at]))
+  trusts = List.filled_by(earlier.size, at => {
+    doubled = 2.0 * min(earlier[at].length(), later[at].length())
+    if doubled >= length { 1.0 } else { (doubled / length).powi(2) }
+  })
+
+  var total = pointing(0.0, max(1.0 - trusts.sum(), 0.0))
+  for at, turn in turns { total += pointing(turn, trusts[at]) }
+  usual = angle_of(total)
+  List.filled_by(turns.size, at => usual + (unwound(turns[at], usual) - usual) * trusts[at])
+}
+
+// The bone's angle in each frame, without the jump of a whole turn as it passes through pi. Each
+// frame of the margin is unwound from the one that it repeats, so that both ends go round alike.
+fn angles_of(spans: [Point], margin: Size, length: F64) -> Series {
   var angles = List<F64>()
-  for whole in frames {
-    angle = angle_of(span_of(bone, whole))
-    previous = angles.last() else angle
-    angles.push(angle + tau * ((previous - angle) / tau).round())
+  for span in spans[margin..spans.size - margin] {
+    angles.push(unwound(angle_of(span), near: angles.last() else 0.0))
   }
 
-  angles
+  count = angles.size
+  turns = turns_between(spans[..2 * margin], spans[count..], length)
+  whole_turns = unwound(0.0, near: angles[count - 1] - angles[0] - turns[margin])
+  before = List.filled_by(margin, at => angles[count - margin + at] - whole_turns - turns[at])
+  after = List.filled_by(margin, at => angles[at] + whole_turns + turns[margin + at])
+  Series { values: before + angles + after, margin }
 }
 
 // The offset from the bone's parent to its child in each frame of the repaired loop.
@@ -54,7 +77,7 @@ fn repair_bone(
   length: F64,
   smoothing: Int,
 ) -> List<Point> {
-  angles = Series { values: unwound_angles(bone, frames), margin }
+  angles = angles_of(frames.map(whole => span_of(bone, whole)), margin, length)
   closed = seam.smooth(angles.close(), smoothing)
 
   // Whole turns, as in a cartwheel, are motion and not mismatch, so they're put back.
