@@ -3,7 +3,7 @@ import random
 import vectors { vec2 }
 import server/scenarios { CommandResult, read_file, run_command, start_command, write_file }
 import ./arm_traces
-import ./figures { arm_skeleton, hide_hand, record, shake, waving }
+import ./figures { arm_skeleton, hide_hand, misplace, record, shake, waving }
 import ./gaps
 import ./motion { Cut, Motion }
 import ./pose { Bounds, Pose }
@@ -520,5 +520,14 @@ test "the CSV holds the picked loop, and the picture plays it beside the trace" 
       traced = motion.pose(cut.start + at).map(point => point * scale)
       expect pose.shape_distance(raw[at], traced) < 0.1
     }
+  })
+}
+
+test "one far slip doesn't shrink the picture's figures to a dot" with scenarios {
+  with_tool(() => {
+    trace = misplace(record(22, frame => waving(frame, 20.0)), 10, 2, vec2(-9999.0, -9999.0))
+    write_file("trace", trace.to_csv(arm_skeleton()))
+    expect run_command("find trace arm -o svg --min 20").exit_code == 0
+    for whole in drawn_poses(contents("svg")) { expect (whole[1] - whole[0]).length() > 100.0 }
   })
 }
