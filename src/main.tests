@@ -531,3 +531,26 @@ test "one far slip doesn't shrink the picture's figures to a dot" with scenarios
     for whole in drawn_poses(contents("svg")) { expect (whole[1] - whole[0]).length() > 100.0 }
   })
 }
+
+// The frames lie side by side, so a point outside its panel would show in other frames too.
+test "whatever slips, each figure is big enough to see and is drawn inside its panel" (seed: u32)
+    with scenarios {
+  var rng = random.new(seed)
+  puppet = puppets.draw(edit rng)
+  clean = record(26, frame => puppet.pose(F64(frame) / 24.0))
+  trace = figures.slip(clean, rng.between(6, 19), edit rng)
+  with_tool(() => {
+    write_file("bones", puppet.bones_csv())
+    var widths = List<F64>()
+    for given in [clean, trace] {
+      write_file("trace", given.to_csv(puppet.skeleton()))
+      expect run_command("find trace bones -o svg --min 24").exit_code == 0
+      drawn = drawn_poses(contents("svg"))
+      widths.push(pose.shape_size(drawn[0]))
+      Bounds { low, high } = Bounds.around(drawn.flat_map(whole => whole))
+      expect 0.0 <= low.x and high.x <= 490.0 and 0.0 <= low.y and high.y <= stage.height
+    }
+
+    expect widths[1] > widths[0] / 4.0
+  })
+}
