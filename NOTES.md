@@ -49,4 +49,6 @@
 - A difference in pose is spread over the whole cycle, and one in velocity over up to 8 frames on
   each side of the seam. A bone that turns right round in the cycle keeps turning. One that's under
   half its length at the seam has less of its difference spread, since its angle is mostly jitter.
+- A raw point that's further from the repaired loop than the figure's size doesn't shrink the
+  picture. If it's out of view, it's drawn at the panel's edge.
 - `find` replaces its outputs, but never an input. `sample` replaces nothing.

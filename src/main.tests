@@ -537,16 +537,16 @@ test "whatever slips, each figure is big enough to see and is drawn inside its p
     with scenarios {
   var rng = random.new(seed)
   puppet = puppets.draw(edit rng)
-  clean = record(26, frame => puppet.pose(F64(frame) / 24.0))
+  clean = record(30, frame => puppet.pose(F64(frame) / 24.0))
   trace = figures.slip(clean, rng.between(6, 19), edit rng)
   with_tool(() => {
     write_file("bones", puppet.bones_csv())
     var widths = List<F64>()
     for given in [clean, trace] {
       write_file("trace", given.to_csv(puppet.skeleton()))
-      expect run_command("find trace bones -o svg --min 24").exit_code == 0
+      expect run_command("find trace bones -o svg --min 24 --max 24").exit_code == 0
       drawn = drawn_poses(contents("svg"))
-      widths.push(pose.shape_size(drawn[0]))
+      widths.push((drawn[0][1] - drawn[0][0]).length())
       Bounds { low, high } = Bounds.around(drawn.flat_map(whole => whole))
       expect 0.0 <= low.x and high.x <= 490.0 and 0.0 <= low.y and high.y <= stage.height
     }

@@ -60,6 +60,11 @@ pub fn Bounds.around(points: [Point]) -> Bounds {
 
 pub fn Bounds.extent(self) -> Point { @high - @low }
 
+// It's 0 for a point that's inside.
+pub fn Bounds.distance_to(self, point: Point) -> F64 {
+  (point - point.max(@low).min(@high)).length()
+}
+
 pub fn median(values: [F64]) -> F64 {
   ordered = values.sorted_by(value => value)
   (ordered[(ordered.size - 1) / 2] + ordered[ordered.size / 2]) / 2.0

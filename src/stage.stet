@@ -17,6 +17,7 @@ const panel_width = (width - gutter) / 2.0
 const figure_top = 56.0
 const figure_width = panel_width - 50.0
 const figure_height = 300.0
+const overhang = 15.0  // How far outside that part a stray point is drawn.
 
 const chart_bottom = height - 32.0
 const chart_height = 56.0
@@ -36,8 +37,14 @@ fn Side.poses(self, report: Report) -> [Pose] {
 // Both panels share one view and one scale for their charts, so that they can be compared.
 data View { middle: Point, scale: F64, largest_jolt: F64 }
 
+// A slip can be any distance off, so the view leaves out raw points that are far from the loop.
 fn View.of(report: Report) -> View {
-  bounds = Bounds.around((report.cycle.raw + report.cycle.repaired).flat_map(whole => whole))
+  repaired = report.cycle.repaired.flat_map(whole => whole)
+  around_loop = Bounds.around(repaired)
+  near = report.cycle.raw
+    .flat_map(whole => whole)
+    .filter(point => around_loop.distance_to(point) <= report.study.figure_size)
+  bounds = Bounds.around(repaired + near)
   jolts = repair.jolts(report.cycle.raw) + repair.jolts(report.cycle.repaired)
   View {
     middle: bounds.low.mix(bounds.high, 0.5),
@@ -46,8 +53,12 @@ fn View.of(report: Report) -> View {
   }
 }
 
+// A point that's out of view is drawn at the edge, in its own direction.
 fn View.place(self, point: Point) -> Point {
-  (point - @middle) * @scale + vec2(panel_width / 2.0, figure_top + figure_height / 2.0)
+  offset = (point - @middle) * @scale
+  edge = vec2(figure_width / 2.0 + overhang, figure_height / 2.0 + overhang)
+  beyond = offset.over(edge).max_abs_component()
+  offset / max(beyond, 1.0) + vec2(panel_width / 2.0, figure_top + figure_height / 2.0)
 }
 
 // A length in the picture, to a precision that the eye can't beat.
