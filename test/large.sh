@@ -30,3 +30,13 @@ snake 700
 "$PROGRAM" find snake.csv bones.csv -o loop.svg --min 3 --max 700 > report
 length=$(awk 'NR == 1 { print $3 }' report)
 [ $((length % 31)) -eq 0 ]
+
+# The snake leaves the picture after 200 frames, and the footage goes on to 200,000.
+snake 200
+awk 'BEGIN {
+  for (joint = 0; joint < 23; joint++) blanks = blanks ",,"
+  for (frame = 201; frame <= 200000; frame++) printf "\n%d%s", frame, blanks
+}' >> snake.csv
+timeout 60 "$PROGRAM" find snake.csv bones.csv -o loop.svg > report
+grep -q '^Loop of 31 frames' report
+grep -q 'j22: 201 to 200000' report
