@@ -282,3 +282,14 @@ test "a misplaced toe doesn't change the horse's loop, whether it's standing or 
   request = Request { shortest: 12, longest: 48, max_gap: 4, min_movement: 2.0, runners_up: 0 }
   expect cuts_of(slipped, request) == [Cut { start: 190, length: 27 }]
 }
+
+// At the square of the gap, this would run out of time.
+test "an overlong gap takes time in proportion to its length, wherever it is" {
+  frame_count = 200_000
+  (before, after) = each((30, 0), (0, 30), (30, 30))
+  trace = hide_hand(record(frame_count, frame => waving(frame, 12.0)), frame => {
+    before <= frame < frame_count - after
+  })
+
+  expect cuts_of(trace)[0].length == 12
+}
