@@ -37,12 +37,16 @@ pub spec fn is_faithful(sample: Sample, track: [Point?], frame: Int, max_gap: In
   }
 }
 
-fn traced_before(track: [Point?], frame: Size) -> Size? {
-  track[..frame].find_last_where(point => point is not none)
+// These find the nearest traced frame, with at most `max_gap` frames between. Looking any further
+// would take time by the square of an overlong gap.
+fn traced_before(track: [Point?], frame: Size, max_gap: Int) -> Size? {
+  first = if max_gap < frame { frame - 1 - max(max_gap, 0) } else { 0 }
+  first + try track[first..frame].find_last_where(point => point is not none)
 }
 
-fn traced_after(track: [Point?], frame: Size) -> Size? {
-  frame + 1 + try track[frame + 1..].find_where(point => point is not none)
+fn traced_after(track: [Point?], frame: Size, max_gap: Int) -> Size? {
+  end = if max_gap < track.size - frame - 1 { frame + 2 + max(max_gap, 0) } else { track.size }
+  frame + 1 + try track[frame + 1..end].find_where(point => point is not none)
 }
 
 // Evaluates the polynomial that passes through the points at `anchors` (Lagrange's form).
@@ -64,14 +68,8 @@ pub fn interpolate(anchors: [Int], frame: Int, point_at: fn(Int) -> Point) -> Po
 // next traced point on each side, unless that's beyond an overlong gap.
 fn anchors_around(track: [Point?], before: Size, after: Size, max_gap: Int) -> List<Int> {
   var anchors: List<Int> = [before, after]
-  if traced_before(track, before) is some(earlier) and before - earlier - 1 <= max_gap {
-    anchors.push(earlier)
-  }
-
-  if traced_after(track, after) is some(later) and later - after - 1 <= max_gap {
-    anchors.push(later)
-  }
-
+  if traced_before(track, before, max_gap) is some(earlier) { anchors.push(earlier) }
+  if traced_after(track, after, max_gap) is some(later) { anchors.push(later) }
   anchors
 }
 
@@ -80,8 +78,8 @@ fn sample_at(track: [Point?], frame: Size, max_gap: Int) -> Sample {
   claim is_faithful(result, track, frame, max_gap)
 
   if track[frame] is some(point) { return :traced(point) }
-  before = traced_before(track, frame) else return :lost
-  after = traced_after(track, frame) else return :lost
+  before = traced_before(track, frame, max_gap) else return :lost
+  after = traced_after(track, frame, max_gap) else return :lost
   if after - before - 1 > max_gap { return :lost }
   anchors = anchors_around(track, before, after, max_gap)
   :filled(interpolate(anchors, frame, at => track[at] else panic("an anchor was traced")))
