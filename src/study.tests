@@ -293,3 +293,10 @@ test "an overlong gap takes time in proportion to its length, wherever it is" {
 
   expect cuts_of(trace)[0].length == 12
 }
+
+test "a statue isn't set moving by the curve that fills a gap of 24 frames" {
+  var rng = random.new(3)
+  statue = shake(record(80, _ => arm(Point.zero(), 0.2, 1.0)), 1.0, edit rng)
+  patchy = hide_hand(statue, frame => 30 <= frame < 54)
+  expect find_loops(patchy, Request { ..usual, longest: 48, max_gap: 24 }) fails :too_still
+}
