@@ -1,3 +1,4 @@
+import random
 import vectors { vec2 }
 
 // A joint on a cubic curve, which was traced in each frame where the pattern has an o.
@@ -46,3 +47,22 @@ test "each filled point is listed once, in order" {
 }
 
 expect patch(".o.o...o..", 2).lost_runs(0) == [(0, 1), (4, 7), (8, 10)]
+
+test "however long a gap is, filling it magnifies jitter no more than about three times" (
+  seed: u32,
+) {
+  var rng = random.new(seed)
+  var track = List<Point?>()
+  for _ in 0..4 {
+    for _ in 0..rng.between(1, 20) {
+      track.push(vec2(if rng.chance(0.5) { 1.0 } else { -1.0 }, 0.0))
+    }
+
+    track.grow_by(rng.between(1, 60), none)
+  }
+
+  trace = Recording { first_frame: 1, frame_count: track.size, tracks: [track] }
+  for sample in fill(trace, max_gap: 50).tracks[0] {
+    if sample is :filled(point) { expect point.length() < 3.1 }
+  }
+}

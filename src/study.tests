@@ -300,3 +300,15 @@ test "a statue isn't set moving by the curve that fills a gap of 24 frames" {
   patchy = hide_hand(statue, frame => 30 <= frame < 54)
   expect find_loops(patchy, Request { ..usual, longest: 48, max_gap: 24 }) fails :too_still
 }
+
+test "any shaky statue is too still, however long the gaps that are filled" (seed: u32) {
+  var rng = random.new(seed)
+  puppet = puppets.draw(edit rng)
+  var trace = shake(record(90, _ => puppet.pose(0.0)), 0.5, edit rng)
+  start = rng.between(1, 20)
+  for edit track in trace.tracks {
+    for frame in start..start + rng.below(60) { track[frame] = none }
+  }
+
+  expect find_loops(trace, Request { ..usual, longest: 48, max_gap: 60 }) fails :too_still
+}
