@@ -24,6 +24,8 @@
 - A cut also needs the frame before it and the frame after it, to measure its velocities. So a trace
   has to be two frames longer than its loop, and the shortest loop is 3 frames.
 - A gap at the very start or end of a trace is never filled, however short, and no cut touches it.
+- A gap is filled along a curve through its two ends and one more traced point on each side, which is
+  at least a quarter of the gap's length away.
 - A point with only one coordinate counts as missing. Coordinates beyond ±1e100 are refused.
 - A trace's other columns are ignored, but an `_x` column for a joint with no bones is refused.
 - Travel is the straight-line drift of the joints' average position over the cut. Bounce is kept.

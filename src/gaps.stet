@@ -64,12 +64,21 @@ pub fn interpolate(anchors: [Int], frame: Int, point_at: fn(Int) -> Point) -> Po
   point
 }
 
-// A straight line would cut the corner of a swinging limb, so the curve also passes through the
-// next traced point on each side, unless that's beyond an overlong gap.
-fn anchors_around(track: [Point?], before: Size, after: Size, max_gap: Int) -> List<Int> {
+// The traced frames that the curve across a gap passes through. A straight line would cut the
+// corner of a swinging limb, so there's one more on each side, if `next_traced(frame, direction)`
+// leads to one. It's at least a quarter of the gap away, since a nearer one's slope would be mostly
+// jitter.
+pub fn anchors_around(before: Int, after: Int, next_traced: fn(Int, Int) -> Int?) -> List<Int> {
   var anchors: List<Int> = [before, after]
-  if traced_before(track, before, max_gap) is some(earlier) { anchors.push(earlier) }
-  if traced_after(track, after, max_gap) is some(later) { anchors.push(later) }
+  for (edge, direction) in [(before, -1), (after, 1)] {
+    var outer = next_traced(edge, direction)
+    while outer is some(frame) and 4 * (frame - edge).abs() < after - before - 1 {
+      outer = next_traced(frame, direction)
+    }
+
+    if outer is some(frame) { anchors.push(frame) }
+  }
+
   anchors
 }
 
@@ -81,7 +90,14 @@ fn sample_at(track: [Point?], frame: Size, max_gap: Int) -> Sample {
   before = traced_before(track, frame, max_gap) else return :lost
   after = traced_after(track, frame, max_gap) else return :lost
   if after - before - 1 > max_gap { return :lost }
-  anchors = anchors_around(track, before, after, max_gap)
+  anchors = anchors_around(before, after, (from, direction) => {
+    if direction < 0 {
+      traced_before(track, from, max_gap)
+    } else {
+      traced_after(track, from, max_gap)
+    }
+  })
+
   :filled(interpolate(anchors, frame, at => track[at] else panic("an anchor was traced")))
 }
 

@@ -182,7 +182,17 @@ fn mend_track(samples: [Sample], trusts: [F64]) -> List<Point?> {
     point = try samples[frame].point()
     trust = if samples[frame] is :traced(_) { trusts[frame] } else { 0.0 }
     if trust == 1.0 { return point }
-    around = anchors(samples, frame, -1) + anchors(samples, frame, 1)
+    (before, after) = (anchors(samples, frame, -1), anchors(samples, frame, 1))
+    around = if before.is_empty() or after.is_empty() {
+      before + after
+    } else {
+      gaps.anchors_around(
+        before[0],
+        after[0],
+        (from, direction) => anchors(samples, from, direction).first(),
+      )
+    }
+
     if around.is_empty() { point } else { curve_through(samples, around, frame).mix(point, trust) }
   })
 }
