@@ -554,3 +554,10 @@ test "whatever slips, each figure is big enough to see and is drawn inside its p
     expect widths[1] > widths[0] / 4.0
   })
 }
+
+test "a --csv that's refused doesn't cost the file at -o" with scenarios {
+  with_tool(() => {
+    expect run_command("find wave arm -o mine --csv {each("mine", "wave")}").exit_code == 2
+    expect contents("mine") == "kept"
+  })
+}
