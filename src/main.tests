@@ -561,3 +561,15 @@ test "a --csv that's refused doesn't cost the file at -o" with scenarios {
     expect contents("mine") == "kept"
   })
 }
+
+test "whichever files are named as outputs, a run that's refused replaces none" with scenarios {
+  names: List<Text> = ["wave", "./arm", "mine", "./mine", "new"]
+  (out, csv) = (each(names), each(names))
+  with_tool(() => {
+    before = ["wave", "arm", "mine"].map(name => contents(name))
+    outcome = run_command("find wave arm -o {out} --csv {csv}")
+    is_allowed = out.ends_with("mine") and csv == "new" or out == "new" and csv.ends_with("mine")
+    expect outcome.exit_code == if is_allowed { 0 } else { 2 }
+    expect is_allowed or ["wave", "arm", "mine"].map(name => contents(name)) == before
+  })
+}
