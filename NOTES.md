@@ -53,4 +53,5 @@
   half its length at the seam has less of its difference spread, since its angle is mostly jitter.
 - A raw point that's further from the repaired loop than the figure's size doesn't shrink the
   picture. If it's out of view, it's drawn at the panel's edge.
-- `find` replaces its outputs, but never an input. `sample` replaces nothing.
+- `find` replaces its outputs, but never an input, and nothing at all if it exits with 1 or 2.
+  `sample` replaces nothing.

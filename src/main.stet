@@ -142,6 +142,15 @@ fn make_report(figure: Skeleton, trace: Recording, options: FindOptions) -> Repo
   Report { skeleton: figure, first_frame: trace.first_frame, study: found, chosen, cycle }
 }
 
+fn refuse_to_replace(path: Path, keep: [Path]) {
+  for kept in keep {
+    is_kept = io.is_same_file(path, kept) catch e { fail Failure.write_failed("{e}") }
+    if is_kept {
+      fail Failure.bad_input("an output can't be the same file as an input or another output")
+    }
+  }
+}
+
 // Saves an output, unless that would replace one of the files in `keep`.
 fn save(path: Path, contents: Str, keep: [Path]) {
   claim before io.save_or_print(target, _) {
@@ -151,17 +160,8 @@ fn save(path: Path, contents: Str, keep: [Path]) {
   claim if succeeds { io.save_or_print returned _ }
   claim never uses files except [files.read, io.save_or_print]
 
-  {
-    for kept in keep {
-      if io.is_same_file(path, kept) {
-        fail Failure.bad_input("an output can't be the same file as an input or another output")
-      }
-    }
-
-    io.save_or_print(path, add => add(contents))
-  } catch io.Error(e) {
-    fail Failure.write_failed("{e}")
-  }
+  refuse_to_replace(path, keep)
+  io.save_or_print(path, add => add(contents)) catch e { fail Failure.write_failed("{e}") }
 }
 
 fn find(trace_file: cli.File, bones_file: cli.File, options: FindOptions) {
@@ -200,6 +200,13 @@ fn find(trace_file: cli.File, bones_file: cli.File, options: FindOptions) {
   trace = read_input(trace_file.path(), trace_file.text(), text => recording.parse(text, figure))
   findings = make_report(figure, trace, options)
   inputs: List<Path> = [trace_file.path(), bones_file.path()]
+
+  // The second output is checked before the first replaces anything. If both name one new file,
+  // that only shows once it exists, so `save` checks again.
+  if options.csv is some(file) {
+    refuse_to_replace(file.path(), keep: inputs + [options.out.path()])
+  }
+
   save(options.out.path(), picture.draw(findings, options.fps), keep: inputs)
   if options.csv is some(file) {
     save(file.path(), findings.to_csv(), keep: inputs + [options.out.path()])
