@@ -40,3 +40,8 @@ expect_text err 'no such file or folder'
 
 expect_exit 0 "$PROGRAM" --help
 expect_text out usage
+
+# A picture that's piped on is the same as one that's saved.
+"$PROGRAM" find horse.csv bones.csv -o /dev/stdout --min 20 --max 32 2> err | cat > piped.svg
+cmp piped.svg loop.svg
+expect_text err 'Loop of 27 frames: 191 to 217'
