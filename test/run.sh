@@ -45,3 +45,17 @@ expect_text out usage
 "$PROGRAM" find horse.csv bones.csv -o /dev/stdout --min 20 --max 32 2> err | cat > piped.svg
 cmp piped.svg loop.svg
 expect_text err 'Loop of 27 frames: 191 to 217'
+
+# Standard output holds just the file that was sent there, whichever it is and however it's named.
+ln -s /dev/stdout link
+for name in /dev/stdout /dev/fd/1 link; do
+  for outputs in "loop.svg -o $name --csv other" "loop.csv -o other --csv $name"; do
+    set -- $outputs
+    expected=$1
+    shift
+    expect_exit 0 "$PROGRAM" find horse.csv bones.csv --min 20 --max 32 "$@"
+    cmp out "$expected"
+    expect_text err 'tail_tip: 123 to 137'
+    "$PROGRAM" find horse.csv bones.csv --min 20 --max 32 "$@" 2> err | cmp - "$expected"
+  done
+done
