@@ -35,7 +35,7 @@ where their last step would have carried them.
 | `--fps` | 24 | how fast the picture plays |
 
 It exits with 1 if no stretch qualifies, with 2 for bad input or options, and with 3 if it can't
-write an output.
+write an output. If an output is /dev/stdout, the lists are printed on standard error.
 
 ## Slips in tracing
 A *slip* is one frame in which any of the joints are out of place, by any distance, while the two

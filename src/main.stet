@@ -212,7 +212,22 @@ fn find(trace_file: cli.File, bones_file: cli.File, options: FindOptions) {
     save(file.path(), findings.to_csv(), keep: inputs + [options.out.path()])
   }
 
-  io.with_stdout(add => add(findings.text())) catch e {
+  print_report(
+    findings.text(),
+    [options.out.path()] + (options.csv.map(file => [file.path()]) else []),
+  )
+}
+
+// If an output was sent to standard output, the report goes to standard error, so as not to spoil
+// it.
+fn print_report(text: Str, outputs: [Path]) {
+  {
+    for output in outputs {
+      if io.is_same_file(output, "/dev/stdout") { return io.print_error(text.trim_end()) }
+    }
+
+    io.with_stdout(add => add(text))
+  } catch e {
     fail Failure.write_failed("the report is incomplete: {e}")
   }
 }
