@@ -1,6 +1,18 @@
 # Notes
 
 ## Open questions about the spec
+- **What should happen to a bone that points straight at the camera?** With one length, hips seen
+  from the side snap from front to back as they pass, and that can fall on the seam, against rule 2.
+  A figure that moves only by foreshortening gets a loop that hardly moves, against rule 3. Neither
+  gets a warning. Left so, since one length for each bone is settled. The other ways are to warn, to
+  refuse such cuts, or to let those bones keep their traced lengths.
+- **Should the repaired loop correct a slip, or the report name it?** The misplaced point stays as
+  it was traced, and nothing tells the animator. With one length for each bone, the limb beyond it
+  moves too, which for a joint of the spine is half the figure. The other way is to mend it in the
+  repaired loop alone, which would also stop a slip at a cut's end from bending the frames around
+  it.
+- **Should a point at 0,0 count as missing?** Some trackers write that for a joint that they lose.
+  Taken as a real point. Two frames of it count as movement, and can make a worse cut win.
 - **Is a slip that can't be told from real motion or jitter still ruled out?** The rules on slips
   say "by any distance", but a small one in a quick or shaky stretch is also a possible clean trace.
   Taken as real motion, so that quick swings count in full. README.md gives the limits.
@@ -12,7 +24,7 @@
 ## Rules that must always hold
 1. My loop has a whole number of frames, within the range that I asked for.
 2. The loop plays through its seam like any other step: no jump, and the first pose isn't doubled.
-   That goes for a shaky rest too. The second open question says where it may still be broken.
+   That goes for a shaky rest too. The open questions say where it may still be broken.
 3. I'm never offered a stretch where the figure hardly moves, or whose only movement is slips.
 4. I'm never offered a stretch that touches an overlong tracking gap.
 5. I'm told of every point that was filled in, and filling never changes a point that I traced.
@@ -24,8 +36,8 @@
 - A cut also needs the frame before it and the frame after it, to measure its velocities. So a trace
   has to be two frames longer than its loop, and the shortest loop is 3 frames.
 - A gap at the very start or end of a trace is never filled, however short, and no cut touches it.
-- A gap is filled along a curve through its two ends and one more traced point on each side, which is
-  at least a quarter of the gap's length away.
+- A gap is filled along a curve through its two ends and one more traced point on each side, which
+  is at least a quarter of the gap's length away.
 - A point with only one coordinate counts as missing. Coordinates beyond ±1e100 are refused.
 - A trace's other columns are ignored, but an `_x` column for a joint with no bones is refused.
 - Travel is the straight-line drift of the joints' average position over the cut. Bounce is kept.
@@ -38,11 +50,12 @@
   cut, and bigger than a step, is left out of the repair, so that it doesn't make the seam jump.
 - The repaired figure stays where most of its joints were traced, so a misplaced one moves only
   itself and the limb beyond it. A slip of most of the joints is followed, up to the figure's size.
-- A one-way change of pose, such as a slow sag, doesn't count as movement. Jitter of more than about
-  2% of the figure's size does, so raise `--min-movement` for a very shaky trace.
-- A seam is never put where the figure all but stops (under a twelfth of its average step), since the
-  first pose would show twice. The step has to stand clear of the jitter too, so a shaky trace also
-  keeps its seam out of its slowest moments. Drift and a filled point at one end aren't steps.
+- A steady one-way change of pose, such as a slow sag, doesn't count as movement, but a sudden one
+  does. So does jitter of more than about 2% of the figure's size, so raise `--min-movement` for a
+  very shaky trace.
+- A seam is never put where the figure all but stops (under a twelfth of its average step), since
+  the first pose would show twice. The step has to stand clear of the jitter too, so a shaky trace
+  also keeps its seam out of its slowest moments. Drift and a filled point at one end aren't steps.
 - If every seam is refused, and no stretch passes `--min-movement` by more than its jitter, the
   reason given is too little movement.
 - Ties go to the shorter cut, and then the earlier one. Two cycles beat one if they match better.

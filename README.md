@@ -54,9 +54,12 @@ a tenth. In a swing of only 6 frames it can be a third or more. It can also lowe
 where that's mostly jitter, or in a cut within four frames of an unfilled gap or an end of the
 trace.
 
-A slip just outside a cut is left out of its repair. One in the loop's first or last frames shows at
-the seam, and so does a jump of the whole figure just outside it, which is taken for travel. Both
-raise the cut's Mismatch.
+A slip just outside a cut is left out of its repair. One in the loop's first or last three frames
+bends the frames on both sides of the seam, and so does a jump of the whole figure just outside it,
+which is taken for travel. Both raise the cut's Mismatch.
+
+A swing of 6 frames or fewer that's traced only in every other frame looks like slips, and can lose
+most of its Movement.
 
 ## Pauses
 A seam in a pause would show the first pose twice, so the figure has to be moving there by more than
@@ -75,7 +78,8 @@ The bones file has two joints on each line. They have to connect every joint, wi
 
 Each bone has one length in the repaired loop: its median in the cut, without slips and filled
 points. So foreshortening is lost: a limb that shortens by pointing at the camera won't in the loop,
-although the search counts that as movement.
+although the search counts that as movement. A bone that shrinks to nothing and comes out the other
+way, as hips do when they're seen from the side, snaps round in a frame or two.
 
 The trace has a row for each frame, numbered consecutively, and `_x` and `_y` columns for each
 joint. Use any units, with y growing downward. Leave a missing point blank, or write NaN.
@@ -84,17 +88,21 @@ joint. Use any units, with y growing downward. Leave a missing point blank, or w
     1,100,200,112,251,104,303
     2,103,199,,,109,302
 
+One pass of smoothing keeps under half of a 3-frame swing, and three quarters of a 4-frame one. Use
+`--smooth 0` for those.
+
 The horse takes a moment. Trying every length in 900 frames takes about 6 seconds, and the default
 range in 100,000 frames about 10.
 
 ## What's proved, and what's tested
 Proved of the search, for every trace, whenever the calculation returns:
-- Every listed cut is within the requested range, and both loops have exactly the cut's frames.
+- Every listed cut is within the requested range, and both loops have as many frames as the cut.
 - No listed cut includes a frame of a gap that's longer than `--max-gap`.
 - Every listed cut's movement is above the minimum, and its seam passes the check for a pause.
   Measuring movement and size, and that check itself, are only tested.
-- If the figure has a size and any cut qualifies in those ways, one is found, and none that
-  qualifies has a lower mismatch than the first. Measuring mismatch is only tested.
+- A cut qualifies if it meets those rules, and has every joint in its own frames and one more on
+  each side. If the figure has a size and any cut qualifies, one is found, and none that qualifies
+  has a lower mismatch than the first. Measuring mismatch is only tested.
 - No cut is listed above one with a lower mismatch, and there are at most `--runners-up` after the
   first. That no better runner-up was passed over isn't proved.
 - Filling keeps each traced point, and fills just the short gaps between two of them. The poses that
@@ -110,18 +118,23 @@ Proved of the command:
   saved each. It checks that an output isn't an input before it saves it, and `sample` replaces
   nothing.
 
-Those proofs stop at the text that's handed over to be saved. Parsing, wording, drawing and the last
+Those proofs say which cut is repaired, and not that the repair is right. They stop at the text
+that's handed over to be saved. Reading the options and the files, wording, drawing and the last
 step of writing are only tested, by running drawn figures with drawn options through the command and
-reading back the report, the CSV and the picture.
+reading back the report, the CSV and the picture. That a refused run replaces nothing is only
+tested.
 
 These are also only tested, on drawn figures of 3 to 12 joints, on arms and on the horse. Most rest
 on sines or on estimates, which the prover can't follow.
 - The seam has no jump and isn't in a pause, and a cycle that only drifts comes back exactly.
-- Bones keep their lengths, even with a slip as far off as 1e100. A figure that really travels so
-  far that its bones are lost in rounding won't keep them.
+- Bones keep their lengths, even with a slip as far off as 1e100 and gaps that are filled from it.
+  A figure that really travels so far that its bones are lost in rounding won't keep them.
+- A misplaced tip of a limb leaves the other joints in place, and a slip leaves the picture
+  readable.
+- A bone that shrinks to nothing still points the way it was traced in the loop's other frames.
 - Slips aren't movement and don't improve a cut. For an arm, every pattern of slips and missing
   points in eight frames is tried.
-- Where filled points are put, the removal of travel, and the reason that's given for finding no
-  loop.
+- Where filled points are put, which is at most about three times the jitter from a still joint.
+- The removal of travel, and the reason that's given for finding no loop.
 
 Indexes and integer arithmetic are checked as the program runs.

@@ -218,8 +218,7 @@ fn find(trace_file: cli.File, bones_file: cli.File, options: FindOptions) {
   )
 }
 
-// If an output was sent to standard output, the report goes to standard error, so as not to spoil
-// it.
+// If an output has taken standard output, the report goes to standard error instead.
 fn print_report(text: Str, outputs: [Path]) {
   {
     for output in outputs {
