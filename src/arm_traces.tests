@@ -192,3 +192,60 @@ pub const resting_arm = """
   21,49,80,90.4,126.2,100.9,162.5
   22,50,80,83.4,131.5,84.2,170.4
   """
+
+// An arm whose forearm points toward the camera and away. No bone turns.
+pub const pointing_arm = """
+  frame,shoulder_x,shoulder_y,elbow_x,elbow_y,hand_x,hand_y
+  1,50,80,50,140,67.5,140
+  2,50,80,50,140,75,140
+  3,50,80,50,140,82.5,140
+  4,50,80,50,140,88,140
+  5,50,80,50,140,90,140
+  6,50,80,50,140,88,140
+  7,50,80,50,140,82.5,140
+  8,50,80,50,140,75,140
+  9,50,80,50,140,67.5,140
+  10,50,80,50,140,62,140
+  11,50,80,50,140,60,140
+  12,50,80,50,140,62,140
+  13,50,80,50,140,67.5,140
+  14,50,80,50,140,75,140
+  """
+
+// The same arm, which goes on to wave after a long gap.
+pub const pointing_then_waving_arm = """
+  frame,shoulder_x,shoulder_y,elbow_x,elbow_y,hand_x,hand_y
+  1,50,80,50,140,67.5,140
+  2,50,80,50,140,75,140
+  3,50,80,50,140,82.5,140
+  4,50,80,50,140,88,140
+  5,50,80,50,140,90,140
+  6,50,80,50,140,88,140
+  7,50,80,50,140,82.5,140
+  8,50,80,50,140,75,140
+  9,50,80,50,140,67.5,140
+  10,50,80,50,140,62,140
+  11,50,80,50,140,60,140
+  12,50,80,50,140,62,140
+  13,50,80,50,140,67.5,140
+  14,50,80,50,140,75,140
+  15,50,80,50,140,,
+  16,50,80,50,140,,
+  17,50,80,50,140,,
+  18,50,80,50,140,,
+  19,50,80,50,140,,
+  20,50,80,107.3,62.3,140.3,39.7
+  21,50,80,110,80,150,80
+  22,50,80,107.3,97.8,140.2,120.6
+  23,50,80,101.9,110.1,121.8,144.8
+  24,50,80,99.2,114.3,113.1,151.8
+  25,50,80,101.8,110.2,121.5,145.1
+  26,50,80,107.2,98.1,140,121.1
+  27,50,80,110,80,150,80
+  28,50,80,107.2,61.8,139.8,38.7
+  29,50,80,101.6,49.4,120.8,14.3
+  30,50,80,98.8,45.1,111.8,7.3
+  31,50,80,101.5,49.2,120.5,14
+  32,50,80,107.1,61.6,139.6,38.2
+  33,50,80,110,80,150,80
+  """

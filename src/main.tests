@@ -573,3 +573,35 @@ test "whichever files are named as outputs, a run that's refused replaces none" 
     expect is_allowed or ["wave", "arm", "mine"].map(name => contents(name)) == before
   })
 }
+
+test "a forearm that only points toward the camera and away has too little movement"
+    with scenarios {
+  with_tool(() => {
+    write_file("trace", arm_traces.pointing_arm)
+    expect run_command("find trace arm -o svg") == too_still()
+  })
+}
+
+fn too_still() -> CommandResult {
+  refusal(1, "no loop: every tracked stretch has too little movement (see --min-movement)")
+}
+
+test "a real wave beats a stretch in which a bone only changes length" with scenarios {
+  with_tool(() => {
+    write_file("trace", arm_traces.pointing_then_waving_arm)
+    expect run_command("find trace arm -o svg --min 12 --max 12") == CommandResult {
+      stdout: """
+        Loop of 12 frames: 21 to 32
+
+        Rank    Frames  Length  Mismatch  Pose  Velocity  Movement  Filled
+           1  21 to 32      12     38.2%  1.1%      3.1%     32.4%       0
+
+        No points were filled in
+
+        Gaps left unfilled, which no cut touches
+          hand: 15 to 19
+
+        """,
+    }
+  })
+}
