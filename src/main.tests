@@ -1,4 +1,5 @@
 // These tests run the real main on a simulated machine.
+import math { tau }
 import random
 import vectors { vec2 }
 import server/scenarios { CommandResult, read_file, run_command, start_command, write_file }
@@ -602,6 +603,63 @@ test "a real wave beats a stretch in which a bone only changes length" with scen
           hand: 15 to 19
 
         """,
+    }
+  })
+}
+
+// A bone that shrinks to nothing has no direction there, and near there jitter turns it any way.
+test "no figure is offered if its bones only change length, even down to nothing" (seed: u32)
+    with scenarios {
+  var rng = random.new(seed)
+  puppet = puppets.draw(edit rng)
+  dips = puppet.draw_dips(each(0.7, 1.0), edit rng)
+  period = 12.0 * F64(rng.between(1, 2))
+  exact = record(40, frame => {
+    statue = puppet.pose(0.0, root: vec2(5.0 * F64(frame), 0.0))
+    puppet.foreshorten(statue, dips, F64(frame) / period)
+  })
+
+  patchy = figures.lose_points(shake(exact, each(0.0, 0.3), edit rng), 0.01, edit rng)
+  trace = figures.slip(patchy, rng.between(8, 30), edit rng)
+  with_tool(() => {
+    write_file("bones", puppet.bones_csv())
+    write_file("trace", trace.to_csv(puppet.skeleton()))
+    expect run_command("find trace bones -o svg") == too_still()
+  })
+}
+
+// How far the joints are from their average places, in a loop that's been saved.
+fn saved_movement(name: Str, figure: Skeleton) -> F64 {
+  saved = recording.parse(contents(name), figure)
+  shapes = List.filled_by(saved.frame_count, at => {
+    pose.centered(saved.tracks.filter_map(track => track[at]))
+  })
+
+  mean = List.filled_by(figure.joints.size, joint => pose.center(shapes.map(shape => shape[joint])))
+  shapes.map(shape => pose.distance(shape, mean)).sum() / F64(shapes.size)
+}
+
+// The search leaves out the step across the seam, so it's only within a tenth of the saved loop.
+test "however its bones change length, a loop that's saved moves as much as was asked" (seed: u32)
+    with scenarios {
+  var rng = random.new(seed)
+  puppet = puppets.draw(edit rng)
+  dips = puppet.draw_dips(0.8, edit rng)
+  effort = puppets.between(0.0, 0.05, edit rng)
+  trace = record(26, frame => {
+    cycles = F64(frame) / 24.0
+    puppet.foreshorten(puppet.pose(effort * (tau * cycles).sin()), dips, cycles)
+  })
+
+  least = figures.motion_of(trace).figure_size() * 0.02
+  with_tool(() => {
+    write_file("bones", puppet.bones_csv())
+    write_file("trace", trace.to_csv(puppet.skeleton()))
+    outcome = run_command("find trace bones -o svg --csv csv --min 24 --smooth 0")
+    if outcome.exit_code == 0 {
+      expect saved_movement("csv", puppet.skeleton()) > 0.9 * least
+    } else {
+      expect outcome == too_still()
     }
   })
 }

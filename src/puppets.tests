@@ -64,3 +64,26 @@ pub fn Puppet.walk(self, frame_count: Size, period: F64, edit rng: random.Rng) -
     @pose(cycles, lean * steady, speed * F64(frame) + vec2(0.0, bounce * (tau * cycles).sin()))
   })
 }
+
+// How a bone shortens once in each cycle, as it points toward the camera. `depth` is the share of
+// its length that it loses.
+pub data Dip { depth: F64, lag: F64 }
+
+// The first bone dips by `deepest`, and about half of the others by less.
+pub fn Puppet.draw_dips(self, deepest: F64, edit rng: random.Rng) -> List<Dip> {
+  List.filled_by(@limbs.size, at => Dip {
+    depth: if at == 0 { deepest } else if rng.chance(0.5) { deepest * rng.float() } else { 0.0 },
+    lag: tau * F64(rng.below(12)) / 12.0,
+  })
+}
+
+// The same pose after this many cycles of its dips, which turn no bone.
+pub fn Puppet.foreshorten(self, whole: [Point], dips: [Dip], cycles: F64) -> Pose {
+  var joints: Pose = [whole[0]]
+  for at, limb in @limbs {
+    share = 1.0 - dips[at].depth * (1.0 + (tau * cycles + dips[at].lag).cos()) / 2.0
+    joints.push(joints[limb.parent] + (whole[at + 1] - whole[limb.parent]) * share)
+  }
+
+  joints
+}
