@@ -5,6 +5,7 @@ import vectors { vec2 }
 import ./motion { Cut, Motion }
 import ./pose { Pose }
 import ./recording { Point }
+import ./rigid { Rigid, span_of }
 import ./seam { Series }
 import ./skeleton { Bone, Skeleton }
 
@@ -18,21 +19,9 @@ pub data Loop {
 // Jitter leaves the joints agreeing on where the figure is, to within this share of its size.
 const leeway_share = 0.04
 
-fn span_of(bone: Bone, whole: [Point]) -> Point { whole[bone.child] - whole[bone.parent] }
-
 fn angle_of(span: Point) -> F64 { span.y.atan2(span.x) }
 
 fn pointing(angle: F64, length: F64) -> Point { vec2(angle.cos(), angle.sin()) * length }
-
-// The bone's median length in the cut. A slip and the points that are filled from it can be most of
-// a cut, so only the frames in which both ends are sure count, if there are any.
-fn length_of(bone: Bone, motion: Motion, cut: Cut) -> F64 {
-  frames = List.filled_by(cut.length, at => cut.start + at)
-  sure =
-    frames.filter(frame => motion.is_sure(frame, bone.parent) and motion.is_sure(frame, bone.child))
-  counted = if sure.is_empty() { frames } else { sure }
-  pose.median(counted.map(frame => span_of(bone, motion.mended_pose(frame)).length()))
-}
 
 // The same angle, by as many whole turns as bring it nearest to `near`.
 fn unwound(angle: F64, near: F64) -> F64 { angle + tau * ((near - angle) / tau).round() }
@@ -136,7 +125,7 @@ pub fn make_loop(skeleton: Skeleton, motion: Motion, cut: Cut, smoothing: Int) -
   margin = motion.reach(cut)
   frames =
     List.filled_by(cut.length + 2 * margin, at => frame_for(motion, cut, cut.start - margin + at))
-  lengths = skeleton.bones.map(bone => length_of(bone, motion, cut))
+  lengths = Rigid(skeleton, motion).lengths(cut)
   size = motion.figure_size()
   centers = List.filled_by(frames.size, at => {
     center_of(skeleton, lengths, frames[at], motion.mended_pose(cut.start - margin + at), size)

@@ -1,0 +1,115 @@
+// The figure with each bone held at one length, as it is in a repaired loop. Then a bone that only
+// points toward the camera and away doesn't move at all.
+import ./motion { Cut, Motion }
+import ./pose
+import ./recording { Point }
+import ./skeleton { Bone, Skeleton }
+
+// Holding a short bone at its length magnifies its jitter, and one of no length has no direction.
+// So under this share of its length, a bone's turns count for less, and in the end for nothing.
+const fading_share = 0.125
+
+pub fn span_of(bone: Bone, whole: [Point]) -> Point { whole[bone.child] - whole[bone.parent] }
+
+// One bone through the whole trace, without its slips. The lists are indexed by frame.
+data BoneTrack {
+  parent: Size,
+  lengths: List<F64>,
+  is_sure: List<Bool>,
+  directions: List<Point>,  // Halfway to the next frame's, as in `Motion.movement`.
+}
+
+fn BoneTrack.new(bone: Bone, motion: Motion) -> BoneTrack {
+  // No cut reads a frame that has no pose.
+  spans = List.filled_by(motion.poses.size, frame => {
+    if motion.has_pose(frame) { span_of(bone, motion.mended_pose(frame)) } else { Point.zero() }
+  })
+
+  BoneTrack {
+    parent: bone.parent,
+    lengths: spans.map(span => span.length()),
+    is_sure: List.filled_by(spans.size, frame => {
+      motion.is_sure(frame, bone.parent) and motion.is_sure(frame, bone.child)
+    }),
+    directions: List.filled_by(max(spans.size - 1, 0), frame => {
+      spans[frame].normalize_or_zero().mix(spans[frame + 1].normalize_or_zero(), 0.5)
+    }),
+  }
+}
+
+// The bone's median length in the cut. A slip and the points that are filled from it can be most of
+// a cut, so only the frames in which both ends are sure count, if there are any.
+fn BoneTrack.length_in(self, cut: Cut) -> F64 {
+  var sure = List<F64>()
+  sure.reserve(cut.length)
+  for frame in cut.start..cut.end() {
+    if @is_sure[frame] { sure.push(@lengths[frame]) }
+  }
+
+  pose.median(if sure.is_empty() { @lengths[cut.start..cut.end()] } else { sure[..] })
+}
+
+// How far the bone's child is from its average place, given how far its `parent` is. There's an
+// offset for each of the cut's steps, and the first and last are the steps in and out of it.
+fn BoneTrack.swing(self, cut: Cut, parent: [Point]) -> List<Point> {
+  length = @length_in(cut)
+  directions = @directions[cut.start - 1..cut.end()]
+  traced = @lengths[cut.start - 1..cut.end() + 1]
+  weights = List.filled_by(directions.size, step => {
+    min(min(traced[step], traced[step + 1]) / fading_share, length)
+  })
+
+  var total = Point.zero(), total_weight = 0.0
+  for step in 1..cut.length {
+    total += directions[step] * weights[step]
+    total_weight += weights[step]
+  }
+
+  if total_weight == 0.0 { return copy parent }
+  usual = total / total_weight
+  List.filled_by(directions.size, step => parent[step] + (directions[step] - usual) * weights[step])
+}
+
+pub type Rigid { bones: List<BoneTrack> }
+
+pub fn Rigid.new(skeleton: Skeleton, motion: Motion) -> Rigid {
+  Rigid { bones: skeleton.bones.map(bone => BoneTrack(bone, motion)) }
+}
+
+// The length that each bone has in the cut's loop.
+pub fn Rigid.lengths(self, cut: Cut) -> List<F64> { @bones.map(bone => bone.length_in(cut)) }
+
+// What `Motion.movement` would be if the bones had those lengths in every frame. It goes a joint at
+// a time, since building a pose for each frame of each cut would be too slow.
+pub fn Rigid.movement(self, cut: Cut) -> F64 {
+  zeros = List.filled(cut.length + 1, Point.zero())
+  var joints: List<List<Point>> = [zeros]
+  for bone in @bones { joints.push(bone.swing(cut, joints[bone.parent])) }
+
+  var centers = copy zeros
+  for offsets in joints {
+    for step, offset in offsets { centers[step] += offset * (1.0 / F64(joints.size)) }
+  }
+
+  drifted = List.filled_by(cut.length, step => F64(step) / F64(cut.length) - 0.5)
+  var squares = copy zeros, squares_without = copy zeros
+  for offsets in joints {
+    drift = (offsets[cut.length] - centers[cut.length]) - (offsets[0] - centers[0])
+    for step in 1..cut.length {
+      offset = offsets[step] - centers[step]
+      rest = offset - drift * drifted[step]
+      squares[step] += offset.times(offset)
+      squares_without[step] += rest.times(rest)
+    }
+  }
+
+  min(
+    mean_distance(squares[1..cut.length], joints.size),
+    mean_distance(squares_without[1..cut.length], joints.size),
+  )
+}
+
+// The average, over the steps, of the joints' root mean square.
+fn mean_distance(squares: [Point], joint_count: Size) -> F64 {
+  squares.map(square => ((square.x + square.y) / F64(joint_count)).sqrt()).sum() / F64(squares.size)
+}
