@@ -95,7 +95,7 @@ spec fn asked_by(options: FindOptions) -> Request {
 
 fn make_report(figure: Skeleton, trace: Recording, options: FindOptions) -> Report {
   // There's a report whenever the search lists a cut at the rank that was picked.
-  claim if study.find_loops(trace, asked_by(options)) returns found {
+  claim if study.find_loops(figure, trace, asked_by(options)) returns found {
     if options.pick <= found.ranked.size {
       succeeds and identical(result.study, found)
     } else {
@@ -103,7 +103,7 @@ fn make_report(figure: Skeleton, trace: Recording, options: FindOptions) -> Repo
     }
   }
 
-  claim if succeeds { study.find_loops(trace, asked_by(options)) returns _ }
+  claim if succeeds { study.find_loops(figure, trace, asked_by(options)) returns _ }
 
   // The loop is the picked cut, repaired with the smoothing that was asked for.
   claim if succeeds {
@@ -129,7 +129,7 @@ fn make_report(figure: Skeleton, trace: Recording, options: FindOptions) -> Repo
 
   FindOptions { shortest, longest, max_gap, min_movement, runners_up, pick, .. } = options
   request = Request { shortest, longest, max_gap, min_movement, runners_up }
-  found = study.find_loops(trace, request) catch reason {
+  found = study.find_loops(figure, trace, request) catch reason {
     fail Failure.no_loop("no loop: {explain(reason, request)}")
   }
 

@@ -99,7 +99,7 @@ test "whatever was traced, each bone keeps its median length" (seed: u16, extra:
 test "each of the horse's cuts jumps when raw, and plays through its seam when repaired" {
   (figure, trace) = horse.perform(each(1, 2))
   request = Request { shortest: 22, longest: 30, max_gap: 4, min_movement: 2.0, runners_up: 2 }
-  found = study.find_loops(trace, request)
+  found = study.find_loops(figure, trace, request)
   for candidate in found.ranked {
     Loop { raw, repaired, .. } = make_loop(figure, found.motion, candidate.cut, smoothing: 3)
     expect jolts(raw)[0] > 1.3 * largest(jolts(raw)[2..])
@@ -123,7 +123,7 @@ test "on average, the horse's seams are no rougher than its other frames" {
   var at_seams = List<F64>(), elsewhere = List<F64>()
   for seed in 1..=10 {
     (figure, trace) = horse.perform(seed)
-    found = study.find_loops(trace, request)
+    found = study.find_loops(figure, trace, request)
     for candidate in found.ranked {
       sizes = jolts(make_loop(figure, found.motion, candidate.cut, smoothing).repaired)
       at_seams.extend(sizes[..2])
@@ -175,7 +175,7 @@ fn study_walk(seed: Int, jitter: F64) -> (Skeleton, Study) {
     runners_up: 3,
   }
 
-  (puppet.skeleton(), study.find_loops(trace, request))
+  (puppet.skeleton(), study.find_loops(puppet.skeleton(), trace, request))
 }
 
 fn walk_loops(seed: Int, jitter: F64, smoothing: Int) -> List<Loop> {
@@ -253,7 +253,7 @@ fn pausing_pose(kind: Pausing, frame: Int) -> Pose {
 test "no seam is put in a pause, where the first pose would show twice" {
   kind = each(Pausing.all)
   request = Request { shortest: 8, longest: 20, max_gap: 4, min_movement: 2.0, runners_up: 99 }
-  found = study.find_loops(record(50, frame => pausing_pose(kind, frame)), request)
+  found = study.find_loops(arm_skeleton(), record(50, frame => pausing_pose(kind, frame)), request)
   expect found.ranked[0].cut.length == 16
   for candidate in found.ranked {
     cycle = make_loop(arm_skeleton(), found.motion, candidate.cut, smoothing: 0).repaired
@@ -272,7 +272,7 @@ fn expect_seams_move(figure: Skeleton, trace: Recording, times: [F64], cycle: In
     runners_up: 9,
   }
 
-  found = study.find_loops(trace, request)
+  found = study.find_loops(figure, trace, request)
   for Candidate { cut, .. } in found.ranked {
     expect times[cut.start - 1] < times[cut.start] or times[cut.end() - 1] < times[cut.end()]
     moves = steps(make_loop(figure, found.motion, cut, smoothing: 1).repaired)
@@ -331,7 +331,7 @@ test "a seam isn't put where the only step is drift, which the repair takes away
   })
 
   request = Request { shortest: 16, longest: 16, max_gap: 4, min_movement: 2.0, runners_up: 0 }
-  expect study.find_loops(trace, request) fails :only_pauses
+  expect study.find_loops(arm_skeleton(), trace, request) fails :only_pauses
 }
 
 test "a turn in the middle of a busy wave doesn't get the seam" {
@@ -362,7 +362,7 @@ test "a slow wave isn't taken for a pause, even if each step is smaller than the
     edit rng,
   )
   request = Request { shortest: 60, longest: 60, max_gap: 4, min_movement: 2.0, runners_up: 0 }
-  expect study.find_loops(trace, request) succeeds
+  expect study.find_loops(arm_skeleton(), trace, request) succeeds
 }
 
 test "a slip doesn't get a seam put in a pause" (seed: u32) {
@@ -371,7 +371,7 @@ test "a slip doesn't get a seam put in a pause" (seed: u32) {
 
   // Each of the three cuts starts and ends in a rest, and frame 17 is at the seam of two of them.
   trace = record(20, frame => waving(max((frame + 1) % 16, 6), 10.0))
-  expect study.find_loops(slip(trace, 17, edit rng), request) fails :only_pauses
+  expect study.find_loops(arm_skeleton(), slip(trace, 17, edit rng), request) fails :only_pauses
 }
 
 test "a loop with a slip in it shows the point where it was traced" {

@@ -1,5 +1,6 @@
 // The figure with each bone held at one length, as it is in a repaired loop. Then a bone that only
 // points toward the camera and away doesn't move at all.
+import sorted/numbers
 import ./motion { Cut, Motion }
 import ./pose
 import ./recording { Point }
@@ -15,7 +16,7 @@ pub fn span_of(bone: Bone, whole: [Point]) -> Point { whole[bone.child] - whole[
 data BoneTrack {
   parent: Size,
   lengths: List<F64>,
-  is_sure: List<Bool>,
+  sure_lengths: List<F64>,  // Infinite where an end isn't sure, so that a sort puts those last.
   directions: List<Point>,  // Halfway to the next frame's, as in `Motion.movement`.
 }
 
@@ -25,28 +26,32 @@ fn BoneTrack.new(bone: Bone, motion: Motion) -> BoneTrack {
     if motion.has_pose(frame) { span_of(bone, motion.mended_pose(frame)) } else { Point.zero() }
   })
 
-  BoneTrack {
-    parent: bone.parent,
-    lengths: spans.map(span => span.length()),
-    is_sure: List.filled_by(spans.size, frame => {
-      motion.is_sure(frame, bone.parent) and motion.is_sure(frame, bone.child)
-    }),
-    directions: List.filled_by(max(spans.size - 1, 0), frame => {
-      spans[frame].normalize_or_zero().mix(spans[frame + 1].normalize_or_zero(), 0.5)
-    }),
-  }
+  lengths = spans.map(span => span.length())
+  sure_lengths = List.filled_by(spans.size, frame => {
+    is_sure = motion.is_sure(frame, bone.parent) and motion.is_sure(frame, bone.child)
+    if is_sure { lengths[frame] } else { F64.infinity() }
+  })
+
+  directions = List.filled_by(max(spans.size - 1, 0), frame => {
+    spans[frame].normalize_or_zero().mix(spans[frame + 1].normalize_or_zero(), 0.5)
+  })
+
+  BoneTrack { parent: bone.parent, lengths, sure_lengths, directions }
+}
+
+// The search can take millions of these, for which `pose.median` is too slow.
+fn finite_median(values: [F64]) -> F64? {
+  var ordered = copy values
+  numbers.sort_floats(edit ordered)
+  last = try ordered.find_last_where(value => value < F64.infinity())
+  (ordered[last / 2] + ordered[(last + 1) / 2]) / 2.0
 }
 
 // The bone's median length in the cut. A slip and the points that are filled from it can be most of
 // a cut, so only the frames in which both ends are sure count, if there are any.
 fn BoneTrack.length_in(self, cut: Cut) -> F64 {
-  var sure = List<F64>()
-  sure.reserve(cut.length)
-  for frame in cut.start..cut.end() {
-    if @is_sure[frame] { sure.push(@lengths[frame]) }
-  }
-
-  pose.median(if sure.is_empty() { @lengths[cut.start..cut.end()] } else { sure[..] })
+  finite_median(@sure_lengths[cut.start..cut.end()])
+    else pose.median(@lengths[cut.start..cut.end()])
 }
 
 // How far the bone's child is from its average place, given how far its `parent` is. There's an

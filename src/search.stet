@@ -1,5 +1,7 @@
 // Tries every cut that's allowed, and ranks them by how nearly they repeat.
+import parallel
 import ./motion { Cut, Motion }
+import ./rigid { Rigid }
 
 // Two frames would only flicker, which can't be told from jitter.
 pub type Length = Int where 3 <= it, "must be at least 3 frames"
@@ -11,6 +13,9 @@ pub data Candidate { cut: Cut, movement: F64, score: F64 }
 
 // A difference in velocity counts for as much as the distance that it makes in this many frames.
 const velocity_frames = 4.0
+
+// The shortlist takes this many neighboring cuts at a time.
+const batch_size = 32
 
 // The mismatch as a share of the movement, so lower is better. An absolute mismatch would favor
 // stretches that barely move. It's rounded so that equally good cuts tie, despite float noise.
@@ -50,10 +55,19 @@ fn moves_through_seam(motion: Motion, cut: Cut, movement: F64) -> Bool {
   true
 }
 
-pub spec fn is_allowed(motion: Motion, limits: Limits, cut: Cut) -> Bool {
-  limits.shortest <= cut.length <= limits.longest
-    and motion.is_tracked(cut)
+// A bone that only changes length moves in the trace, but not once it's `held` as in the loop.
+fn moves_enough(motion: Motion, held: Rigid, limits: Limits, cut: Cut) -> Bool {
+  motion.movement(cut) > limits.stillness and held.movement(cut) > limits.stillness
+}
+
+pub spec fn fits(motion: Motion, limits: Limits, cut: Cut) -> Bool {
+  limits.shortest <= cut.length <= limits.longest and motion.is_tracked(cut)
+}
+
+pub spec fn is_allowed(motion: Motion, held: Rigid, limits: Limits, cut: Cut) -> Bool {
+  fits(motion, limits, cut)
     and motion.movement(cut) > limits.stillness
+    and held.movement(cut) > limits.stillness
     and moves_through_seam(motion, cut, motion.movement(cut))
 }
 
@@ -62,8 +76,8 @@ pub spec fn true_score(motion: Motion, cut: Cut) -> F64 {
 }
 
 // Whether the cut is allowed, and the figures that are listed for it are its own.
-pub spec fn is_sound(motion: Motion, limits: Limits, found: Candidate) -> Bool {
-  is_allowed(motion, limits, found.cut)
+pub spec fn is_sound(motion: Motion, held: Rigid, limits: Limits, found: Candidate) -> Bool {
+  is_allowed(motion, held, limits, found.cut)
     and identical(found.movement, motion.movement(found.cut))
     and identical(found.score, true_score(motion, found.cut))
 }
@@ -101,6 +115,34 @@ pub fn tracked_cuts(motion: Motion, limits: Limits) -> List<Cut> {
   cuts
 }
 
+// The tracked cuts, less most of those that are too still. Holding the bones takes longer than all
+// the other measures together, and still cuts come in long runs. So a batch is only gone through if
+// its first cut is still, and `rank` checks the few that it lists.
+pub fn shortlist(motion: Motion, held: Rigid, limits: Limits) -> List<Cut> {
+  claim every cut in result { fits(motion, limits, cut) }
+  claim every cut: Cut {
+    if is_allowed(motion, held, limits, cut) { result.has(cut) }
+  }
+
+  cuts = tracked_cuts(motion, limits)
+  is_lively = parallel.filled_by(cuts.size.ceil_div(batch_size), batch => {
+    moves_enough(motion, held, limits, cuts[batch * batch_size])
+  })
+
+  kept = parallel.filled_by(cuts.size, at => {
+    is_lively[at / batch_size] or moves_enough(motion, held, limits, cuts[at])
+  })
+
+  var listed = List<Cut>()
+  for at, cut in cuts {
+    invariant every earlier in 0..at { not kept[earlier] or listed.has(cuts[earlier]) }
+    if kept[at] { listed.push(cut) }
+  }
+
+  listed
+}
+
+// Scores the cut, unless it's ruled out as it was traced.
 fn assess(motion: Motion, limits: Limits, cut: Cut) -> Candidate? {
   movement = motion.movement(cut)
   if movement > limits.stillness and moves_through_seam(motion, cut, movement) {
@@ -110,32 +152,6 @@ fn assess(motion: Motion, limits: Limits, cut: Cut) -> Candidate? {
   }
 }
 
-fn candidates(motion: Motion, limits: Limits) -> List<Candidate> {
-  claim every found in result { is_sound(motion, limits, found) }
-
-  claim every cut: Cut {
-    if is_allowed(motion, limits, cut) {
-      any found in result { found.cut == cut }
-    }
-  }
-
-  tracked_cuts(motion, limits).filter_map(cut => assess(motion, limits, cut))
-}
-
-// The first of those with the lowest score.
-fn best_of(pool: [Candidate]) -> Candidate {
-  require not pool.is_empty()
-  claim any found in pool { identical(found, result) }
-  claim every found in pool { not (found.score < result.score) }
-
-  var best = pool[0]
-  for found in pool {
-    if found.score < best.score { best = found }
-  }
-
-  best
-}
-
 // Whether two cuts share more than half of the longer one's frames. Without this, the runners-up
 // would all be the winner, moved by a frame or two.
 pub fn are_alike(one: Cut, other: Cut) -> Bool {
@@ -143,35 +159,44 @@ pub fn are_alike(one: Cut, other: Cut) -> Bool {
   2 * shared_frames > max(one.length, other.length)
 }
 
-// Returns the best cut and then up to `runners_up` more, in order. No two of them are alike.
-pub fn rank(motion: Motion, limits: Limits, runners_up: Int) -> List<Candidate> {
-  claim every found in result { is_sound(motion, limits, found) }
+// Returns the best of the cuts and then up to `runners_up` more, in order. No two of them are
+// alike.
+pub fn rank(
+  motion: Motion,
+  held: Rigid,
+  limits: Limits,
+  cuts: [Cut],
+  runners_up: Int,
+) -> List<Candidate> {
+  proved require every cut in cuts { fits(motion, limits, cut) }
+  claim every found in result { is_sound(motion, held, limits, found) }
   claim is_in_order(result) and result.size <= max(runners_up, 0) + 1
-  claim every cut: Cut {
-    if is_allowed(motion, limits, cut) {
+  claim every cut in cuts {
+    if is_allowed(motion, held, limits, cut) {
       result.size > 0 and not (true_score(motion, cut) < true_score(motion, result[0].cut))
     }
   }
 
-  var pool = candidates(motion, limits)
-  if pool.is_empty() { return [] }
-  winner = best_of(pool)
+  var pool = cuts.filter_map(cut => assess(motion, limits, cut))
+  pool.sort_by(found => found.score)
 
-  var ranked: List<Candidate> = [winner]
-  while ranked.size <= runners_up {
-    invariant every found in ranked { is_sound(motion, limits, found) }
-    invariant every found in pool { is_sound(motion, limits, found) }
-    invariant every found in pool {
-      every place, listed in ranked {
-        not (found.score < listed.score)
-          and (place == ranked.size - 1 or not are_alike(found.cut, listed.cut))
+  var ranked = List<Candidate>()
+  for at, found in pool {
+    invariant is_in_order(ranked)
+    invariant every listed in ranked { is_sound(motion, held, limits, listed) }
+    invariant every listed in ranked {
+      every later in at..pool.size { not (pool[later].score < listed.score) }
+    }
+
+    invariant every earlier in 0..at {
+      if moves_enough(motion, held, limits, pool[earlier].cut) {
+        ranked.size > 0 and not (pool[earlier].score < ranked[0].score)
       }
     }
 
-    latest = ranked[ranked.size - 1].cut
-    pool.retain(found => not are_alike(found.cut, latest))
-    if pool.is_empty() { break }
-    ranked.push(best_of(pool))
+    if ranked.size > max(runners_up, 0) { break }
+    if ranked.any(listed => are_alike(found.cut, listed.cut)) { continue }
+    if moves_enough(motion, held, limits, found.cut) { ranked.push(found) }
   }
 
   ranked

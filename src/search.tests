@@ -1,9 +1,14 @@
 import random
 import vectors { vec2 }
-import ./figures { arm, misplace, motion_of, record, slip, waving }
+import ./figures { arm, arm_skeleton, misplace, motion_of, record, slip, waving }
 import ./recording { Point, Recording }
 
 const usual = Limits { shortest: 8, longest: 30, stillness: 2.0 }
+
+fn rank_arm(motion: Motion, limits: Limits, runners_up: Int) -> List<Candidate> {
+  held = Rigid(arm_skeleton(), motion)
+  rank(motion, held, limits, shortlist(motion, held, limits), runners_up)
+}
 
 fn score(trace: Recording, cut: Cut) -> F64 {
   motion = motion_of(trace)
@@ -13,13 +18,13 @@ fn score(trace: Recording, cut: Cut) -> F64 {
 test "it finds the period, and ties go to the shorter and then the earlier cut" {
   period = each(8, 13, 30)
   motion = motion_of(record(70, frame => waving(frame, F64(period), speed: 9.0)))
-  expect rank(motion, usual, 0).map(found => found.cut) == [Cut { start: 1, length: period }]
+  expect rank_arm(motion, usual, 0).map(found => found.cut) == [Cut { start: 1, length: period }]
 }
 
 test "a period between two whole frames gives the nearer one, or else a better multiple" {
   motion = motion_of(record(70, frame => waving(frame, 12.4)))
-  expect rank(motion, Limits { ..usual, longest: 20 }, 0)[0].cut.length == 12
-  expect rank(motion, usual, 0)[0].cut.length == 25
+  expect rank_arm(motion, Limits { ..usual, longest: 20 }, 0)[0].cut.length == 12
+  expect rank_arm(motion, usual, 0)[0].cut.length == 25
 }
 
 test "a pose that's passed in both directions isn't mistaken for a repeat" {
@@ -29,7 +34,7 @@ test "a pose that's passed in both directions isn't mistaken for a repeat" {
     arm(Point.zero(), angle, angle)
   }))
 
-  expect rank(motion, usual, 0)[0].cut.length == 22
+  expect rank_arm(motion, usual, 0)[0].cut.length == 22
 }
 
 test "a cut's score is its pose and four frames of its velocity, as a share of its movement" {
@@ -51,7 +56,7 @@ test "a cut's score is its pose and four frames of its velocity, as a share of i
 test "the runners-up are in order, and aren't near copies of each other" {
   // The wave gets steadily faster.
   motion = motion_of(record(90, frame => waving(frame, 30.0 - F64(frame) / 10.0)))
-  ranked = rank(motion, usual, 4)
+  ranked = rank_arm(motion, usual, 4)
   expect ranked.size == 5
   for place, later in ranked {
     for earlier in ranked[..place] {
@@ -113,4 +118,31 @@ test are_alike {
   Cut { start: 0, length: 10 }, Cut { start: 5, length: 10 }  => false
   Cut { start: 0, length: 20 }, Cut { start: 5, length: 10 }  => false
   Cut { start: 0, length: 10 }, Cut { start: 50, length: 10 } => false
+}
+
+test "frozen cuts are passed over wherever they fall in a batch, and no others are" (seed: u32) {
+  var rng = random.new(seed)
+  (first, count) = (rng.below(60), rng.between(10, 60))
+
+  // While it doesn't wave, the forearm points at the camera, and that repeats exactly.
+  motion = motion_of(record(100, frame => {
+    if not (first <= frame < first + count) { return waving(frame, 12.4) }
+    var whole = waving(first, 12.4)
+    whole[2] = whole[1].mix(whole[2], 0.6 + 0.4 * (F64(frame % 10) * 0.628).cos())
+    whole
+  }))
+
+  // The plain way measures every cut in full.
+  held = Rigid(arm_skeleton(), motion)
+  limits = Limits { ..usual, longest: 14 }
+  var pool = tracked_cuts(motion, limits)
+    .filter(cut => held.movement(cut) > limits.stillness)
+    .filter_map(cut => assess(motion, limits, cut))
+  var expected = List<Cut>()
+  while pool.min_by(found => found.score) is some(best) {
+    expected.push(best.cut)
+    pool.retain(found => not are_alike(found.cut, best.cut))
+  }
+
+  expect rank_arm(motion, limits, 999).map(found => found.cut) == expected
 }

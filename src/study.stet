@@ -2,7 +2,9 @@
 import ./gaps { Patched }
 import ./motion { Cut, Motion }
 import ./recording { Point, Recording }
+import ./rigid { Rigid }
 import ./search { Candidate, Length, Limits }
+import ./skeleton { Skeleton }
 
 pub type Percent = F64 where 0.0 < it < F64.infinity(), "must be above 0"
 pub type Count = Int where 0 <= it, "can't be negative"
@@ -30,18 +32,21 @@ pub fn Request.limits(self, figure_size: F64) -> Limits {
   Limits { shortest: @shortest, longest: @longest, stillness: figure_size * @min_movement / 100.0 }
 }
 
-fn why_no_loop(motion: Motion, limits: Limits) -> NoLoop {
+fn why_no_loop(motion: Motion, held: Rigid, limits: Limits, shortlist: [Cut]) -> NoLoop {
   if motion.poses.size - 2 < limits.shortest { return :too_short }
-  cuts = search.tracked_cuts(motion, limits)
-  if cuts.is_empty() { return :too_many_gaps }
+  if search.tracked_cuts(motion, limits).is_empty() { return :too_many_gaps }
   if motion.figure_size() == 0.0 { return :no_size }
 
   // A stretch that only passes the minimum by its jitter has no real step to put a seam in.
-  moves = cuts.any(cut => motion.movement(cut) - motion.jitter(cut) > limits.stillness)
+  moves = shortlist.any(cut => {
+    least = limits.stillness + motion.jitter(cut)
+    motion.movement(cut) > least and held.movement(cut) > least
+  })
+
   if moves { :only_pauses } else { :too_still }
 }
 
-pub fn find_loops(trace: Recording, request: Request) -> Study {
+pub fn find_loops(figure: Skeleton, trace: Recording, request: Request) -> Study {
   claim if succeeds { result.ranked.size > 0 }
   claim if succeeds {
     every found in result.ranked {
@@ -50,9 +55,12 @@ pub fn find_loops(trace: Recording, request: Request) -> Study {
     }
   }
 
+  // Each cut moves enough as it was traced, and also with each bone held at its length in the loop.
   claim if succeeds {
     every found in result.ranked {
       result.motion.movement(found.cut) > result.figure_size * request.min_movement / 100.0
+        and Rigid(figure, result.motion).movement(found.cut)
+          > result.figure_size * request.min_movement / 100.0
     }
   }
 
@@ -68,6 +76,7 @@ pub fn find_loops(trace: Recording, request: Request) -> Study {
 
   // What's measured, shown and repaired is this trace, with its short gaps filled.
   spec measured = Motion(gaps.fill(trace, request.max_gap))
+  spec measured_held = Rigid(figure, measured)
   claim if succeeds {
     identical(result.patched, gaps.fill(trace, request.max_gap))
       and identical(result.motion, measured)
@@ -76,7 +85,7 @@ pub fn find_loops(trace: Recording, request: Request) -> Study {
 
   claim if succeeds {
     every found in result.ranked {
-      search.is_sound(result.motion, request.limits(result.figure_size), found)
+      search.is_sound(result.motion, measured_held, request.limits(result.figure_size), found)
     }
   }
 
@@ -87,7 +96,12 @@ pub fn find_loops(trace: Recording, request: Request) -> Study {
   // No cut that's allowed is overlooked.
   claim every cut: Cut {
     if measured.figure_size() != 0.0
-        and search.is_allowed(measured, request.limits(measured.figure_size()), cut) {
+        and search.is_allowed(
+          measured,
+          measured_held,
+          request.limits(measured.figure_size()),
+          cut,
+        ) {
       succeeds
         and not (search.true_score(measured, cut)
           < search.true_score(measured, result.ranked[0].cut))
@@ -98,12 +112,9 @@ pub fn find_loops(trace: Recording, request: Request) -> Study {
   motion = Motion(patched)
   figure_size = motion.figure_size()
   limits = request.limits(figure_size)
-  ranked = if figure_size == 0.0 {
-    List<Candidate>()
-  } else {
-    search.rank(motion, limits, request.runners_up)
-  }
-
-  if ranked.is_empty() { fail why_no_loop(motion, limits) }
+  held = Rigid(figure, motion)
+  shortlist = if figure_size == 0.0 { List<Cut>() } else { search.shortlist(motion, held, limits) }
+  ranked = search.rank(motion, held, limits, shortlist, request.runners_up)
+  if ranked.is_empty() { fail why_no_loop(motion, held, limits, shortlist) }
   Study { patched, motion, figure_size, ranked }
 }

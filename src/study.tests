@@ -1,13 +1,20 @@
 import random
 import vectors { vec2 }
-import ./figures { arm, hide_hand, lose_points, misplace, record, shake, slip, swap_joints, waving }
+import ./figures {
+  arm, arm_skeleton, hide_hand, lose_points, misplace, record, shake, slip, swap_joints, waving,
+}
 import ./horse
 import ./puppets
+import ./skeleton
 
 const usual = Request { shortest: 8, longest: 16, max_gap: 2, min_movement: 2.0, runners_up: 99 }
 
-fn cuts_of(trace: Recording, request: Request = usual) -> List<Cut> {
-  find_loops(trace, request).ranked.map(found => found.cut)
+fn cuts_of(
+  trace: Recording,
+  request: Request = usual,
+  figure: Skeleton = arm_skeleton(),
+) -> List<Cut> {
+  find_loops(figure, trace, request).ranked.map(found => found.cut)
 }
 
 test "a perfect match in a still stretch loses to a rough one that moves" {
@@ -23,7 +30,7 @@ test "jitter isn't movement, even while the figure travels" (seed: u8) {
       .map(point => point + vec2(rng.normal(), rng.normal()))
   })
 
-  expect find_loops(trace, usual) fails :too_still
+  expect find_loops(arm_skeleton(), trace, usual) fails :too_still
 }
 
 // A rigid arm with slips as close together as they can come.
@@ -49,16 +56,24 @@ test "a rigid figure is too still, however it travels and whatever slips it has"
 
   // With no jitter, even the least movement would have to be the slips'.
   min_movement = if jitter == 0.0 { 1e-6 } else { 2.0 }
-  expect find_loops(trace, Request { ..usual, min_movement }) fails :too_still
+  expect find_loops(arm_skeleton(), trace, Request { ..usual, min_movement }) fails :too_still
 }
 
 test "a slip of three or four times the jitter isn't excused by the shaky frames around it" {
   seed = each(1809781188, 2824691063)
-  expect find_loops(slipping_statue(seed, jitter: 1.0, hop: 0.0), usual) fails :too_still
+  expect find_loops(
+    arm_skeleton(),
+    slipping_statue(seed, jitter: 1.0, hop: 0.0),
+    usual,
+  ) fails :too_still
 }
 
 test "a statue that a burst of jitter takes just past the minimum is still too still" {
-  expect find_loops(slipping_statue(2265565064, jitter: 1.0, hop: 0.0), usual) fails :too_still
+  expect find_loops(
+    arm_skeleton(),
+    slipping_statue(2265565064, jitter: 1.0, hop: 0.0),
+    usual,
+  ) fails :too_still
 }
 
 test "a slip isn't movement even if a gap is filled from it" (seed: u32) {
@@ -67,7 +82,11 @@ test "a slip isn't movement even if a gap is filled from it" (seed: u32) {
   sliding = record(24, frame => arm(vec2(9.0 * F64(frame), 0.0), 0.2, 1.0))
   patchy = hide_hand(sliding, frame => 10 <= frame < gap_end)
   trace = slip(patchy, rng.between(7, gap_end + 2), edit rng)
-  expect find_loops(trace, Request { ..usual, max_gap: 4, min_movement: 1e-6 }) fails :too_still
+  expect find_loops(arm_skeleton(), trace, Request {
+    ..usual,
+    max_gap: 4,
+    min_movement: 1e-6,
+  }) fails :too_still
 }
 
 test "two slips don't hide each other across a missing point" (seed: u32) {
@@ -75,7 +94,7 @@ test "two slips don't hide each other across a missing point" (seed: u32) {
   sliding = record(24, frame => arm(vec2(9.0 * F64(frame), 0.0), 0.2, 1.0))
   var trace = hide_hand(sliding, frame => frame == 12)
   for frame in each(0..3)..24 by 3 { trace = slip(trace, frame, edit rng) }
-  expect find_loops(trace, usual) fails :too_still
+  expect find_loops(arm_skeleton(), trace, usual) fails :too_still
 }
 
 // The hip, the neck, the head, and then each hand, knee and foot.
@@ -91,13 +110,20 @@ const standing = [
   vec2(12.0, 100.0),
 ]
 
+fn standing_skeleton() -> Skeleton {
+  skeleton.parse("0,1\n1,2\n1,3\n1,4\n0,5\n0,6\n5,7\n6,8") catch _ { panic("a person is a tree") }
+}
+
 test "joints that swap in every third frame aren't movement, with the neck missing around one" {
   var trace = record(36, _ => copy standing)
   trace.tracks[1][16] = none
   trace.tracks[1][18] = none
   other = each(0, 2, 3, 7)
   for frame in each(2..5)..34 by 3 { trace = swap_joints(trace, frame, 1, other) }
-  expect find_loops(trace, Request { ..usual, min_movement: 1e-6 }) fails :too_still
+  expect find_loops(standing_skeleton(), trace, Request {
+    ..usual,
+    min_movement: 1e-6,
+  }) fails :too_still
 }
 
 // Which of a figure's points are missing.
@@ -152,7 +178,11 @@ fn expect_patchy_statue_is_still(seed: Int, missing: Gaps) {
   statue = record(36, frame => puppet.pose(0.0, root: vec2(speed * F64(frame), 0.0)))
   patchy = missing.cut_into(shake(statue, 0.6 * rng.float(), edit rng), edit rng)
   trace = with_slips(patchy, edit rng)
-  expect find_loops(trace, Request { ..usual, shortest: 12, max_gap: 16 }) fails :too_still
+  expect find_loops(puppet.skeleton(), trace, Request {
+    ..usual,
+    shortest: 12,
+    max_gap: 16,
+  }) fails :too_still
 }
 
 test "any still figure is too still, with many slips and several missing points" (seed: u32) {
@@ -205,7 +235,10 @@ test "no pattern of slips and missing points in eight frames makes an arm move" 
       }
     }
 
-    is_still = find_loops(trace, request).ranked.is_empty() catch reason { reason is :too_still }
+    is_still = find_loops(arm_skeleton(), trace, request).ranked.is_empty() catch reason {
+      reason is :too_still
+    }
+
     if not is_still { moving.push(marks.map(mark => "{mark.letter}").join("")) }
   }
 
@@ -219,7 +252,11 @@ test "a slip of the whole figure isn't movement, even if a gap is filled from it
   })
 
   patchy = hide_hand(trace, frame => frame is 10..=12)
-  expect find_loops(patchy, Request { ..usual, max_gap: 4, min_movement: 1e-6 }) fails :too_still
+  expect find_loops(arm_skeleton(), patchy, Request {
+    ..usual,
+    max_gap: 4,
+    min_movement: 1e-6,
+  }) fails :too_still
 }
 
 test "a frame that has a filled point isn't blamed for the slip beside it" {
@@ -228,23 +265,33 @@ test "a frame that has a filled point isn't blamed for the slip beside it" {
   var trace = hide_hand(sliding, frame => 10 <= frame < gap_end)
   slipped = each(9, gap_end)
   for joint in 0..3 { trace = misplace(trace, slipped, joint, vec2(900.0, 900.0)) }
-  expect find_loops(trace, Request { ..usual, max_gap: 4, min_movement: 1e-6 }) fails :too_still
+  expect find_loops(arm_skeleton(), trace, Request {
+    ..usual,
+    max_gap: 4,
+    min_movement: 1e-6,
+  }) fails :too_still
 }
 
 test "the only cycle is used if its gap is short, and refused if it's one frame longer" {
   trace = record(14, frame => waving(frame, 12.0))
   expect cuts_of(hide_hand(trace, frame => frame is 5..=6))[0] == Cut { start: 1, length: 12 }
-  expect find_loops(hide_hand(trace, frame => frame is 5..=7), usual) fails :too_many_gaps
+  expect find_loops(
+    arm_skeleton(),
+    hide_hand(trace, frame => frame is 5..=7),
+    usual,
+  ) fails :too_many_gaps
 }
 
 test "each reason for finding nothing" {
-  expect find_loops(record(9, frame => waving(frame, 8.0)), usual) fails :too_short
+  expect find_loops(arm_skeleton(), record(9, frame => waving(frame, 8.0)), usual) fails :too_short
   expect cuts_of(record(10, frame => waving(frame, 8.0))) == [Cut { start: 1, length: 8 }]
   expect find_loops(
+    arm_skeleton(),
     hide_hand(record(30, frame => waving(frame, 8.0)), _ => true),
     usual,
   ) fails :too_many_gaps
   expect find_loops(
+    arm_skeleton(),
     record(30, frame => List.filled(3, vec2(0.1 * F64(frame), 0.0))),
     usual,
   ) fails :no_size
@@ -255,7 +302,7 @@ test "the largest settings overflow nothing" {
   trace = hide_hand(record(20, frame => waving(frame, 9.0)), frame => frame == 15)
   request = Request { ..usual, longest: most, max_gap: most, runners_up: most }
   expect cuts_of(trace, request)[0].length == 9
-  expect find_loops(trace, Request { ..request, shortest: most }) fails :too_short
+  expect find_loops(arm_skeleton(), trace, Request { ..request, shortest: most }) fails :too_short
 }
 
 test "the units and the origin make no difference" {
@@ -269,8 +316,8 @@ test "the units and the origin make no difference" {
 }
 
 test "the horse's loop is one stride of its trot" {
-  (_, trace) = horse.perform(each(1, 2))
-  best = cuts_of(trace, Request { ..usual, shortest: 20, longest: 32, max_gap: 4 })[0]
+  (figure, trace) = horse.perform(each(1, 2))
+  best = cuts_of(trace, Request { ..usual, shortest: 20, longest: 32, max_gap: 4 }, figure)[0]
   expect 24 <= best.length <= 28
   expect best.start >= 70 and best.end() <= 250
 }
@@ -280,7 +327,7 @@ test "a misplaced toe doesn't change the horse's loop, whether it's standing or 
   toe = figure.joints.find("front_left_toe") else panic("the horse has toes")
   slipped = misplace(trace, each(20, 160), toe, Point.zero())
   request = Request { shortest: 12, longest: 48, max_gap: 4, min_movement: 2.0, runners_up: 0 }
-  expect cuts_of(slipped, request) == [Cut { start: 190, length: 27 }]
+  expect cuts_of(slipped, request, figure) == [Cut { start: 190, length: 27 }]
 }
 
 // At the square of the gap, this would run out of time.
@@ -298,7 +345,11 @@ test "a statue isn't set moving by the curve that fills a gap of 24 frames" {
   var rng = random.new(3)
   statue = shake(record(80, _ => arm(Point.zero(), 0.2, 1.0)), 1.0, edit rng)
   patchy = hide_hand(statue, frame => 30 <= frame < 54)
-  expect find_loops(patchy, Request { ..usual, longest: 48, max_gap: 24 }) fails :too_still
+  expect find_loops(arm_skeleton(), patchy, Request {
+    ..usual,
+    longest: 48,
+    max_gap: 24,
+  }) fails :too_still
 }
 
 test "any shaky statue is too still, however long the gaps that are filled" (seed: u32) {
@@ -310,5 +361,9 @@ test "any shaky statue is too still, however long the gaps that are filled" (see
     for frame in start..start + rng.below(60) { track[frame] = none }
   }
 
-  expect find_loops(trace, Request { ..usual, longest: 48, max_gap: 60 }) fails :too_still
+  expect find_loops(puppet.skeleton(), trace, Request {
+    ..usual,
+    longest: 48,
+    max_gap: 60,
+  }) fails :too_still
 }

@@ -3,16 +3,18 @@
 set -eu
 
 # Writes this many frames of a 23-joint snake that travels, and ripples once in every 31 frames.
+# Up to the frame $2, it's the bones' lengths that ripple, and not their angles.
 snake() {
-  awk -v frames="$1" 'BEGIN {
+  awk -v frames="$1" -v frozen="${2:-0}" 'BEGIN {
     printf "frame"
     for (joint = 0; joint < 23; joint++) printf ",j%d_x,j%d_y", joint, joint
     for (frame = 1; frame <= frames; frame++) {
       printf "\n%d", frame
       x = 3 * frame; y = 0
       for (joint = 0; joint < 23; joint++) {
-        angle = 0.8 * sin(6.2831853 * frame / 31 + joint / 2)
-        x += 20 * cos(angle); y += 20 * sin(angle)
+        angle = 0.8 * sin(6.2831853 * frame / 31 + joint / 2); bone = 20
+        if (frame <= frozen) { bone += 15 * angle; angle = 0 }
+        x += bone * cos(angle); y += bone * sin(angle)
         if ((frame * 23 + joint) % 211 == 0) printf ",,"
         else printf ",%.2f,%.2f", x + rand(), y + rand()
       }
@@ -25,6 +27,11 @@ awk 'BEGIN { for (joint = 1; joint < 23; joint++) printf "j%d,j%d\n", joint - 1,
 snake 20000
 "$PROGRAM" find snake.csv bones.csv -o loop.svg > report
 grep -q '^Loop of 31 frames' report
+
+# Nearly every cut is frozen, so each has to be measured with its bones held.
+snake 5000 4900
+"$PROGRAM" find snake.csv bones.csv -o loop.svg > report
+grep -q '^Loop of 31 frames: 49' report
 
 snake 700
 "$PROGRAM" find snake.csv bones.csv -o loop.svg --min 3 --max 700 > report
