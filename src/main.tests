@@ -607,25 +607,33 @@ test "a real wave beats a stretch in which a bone only changes length" with scen
   })
 }
 
-// A bone that shrinks to nothing has no direction there, and near there jitter turns it any way.
-test "no figure is offered if its bones only change length, even down to nothing" (seed: u32)
-    with scenarios {
+fn expect_foreshortened_statue_is_still(seed: Int, deepest: F64, jitter: F64) {
   var rng = random.new(seed)
   puppet = puppets.draw(edit rng)
-  dips = puppet.draw_dips(each(0.7, 1.0), edit rng)
+  dips = puppet.draw_dips(deepest, edit rng)
   period = 12.0 * F64(rng.between(1, 2))
   exact = record(40, frame => {
     statue = puppet.pose(0.0, root: vec2(5.0 * F64(frame), 0.0))
     puppet.foreshorten(statue, dips, F64(frame) / period)
   })
 
-  patchy = figures.lose_points(shake(exact, each(0.0, 0.3), edit rng), 0.01, edit rng)
+  patchy = figures.lose_points(shake(exact, jitter, edit rng), 0.01, edit rng)
   trace = figures.slip(patchy, rng.between(8, 30), edit rng)
   with_tool(() => {
     write_file("bones", puppet.bones_csv())
     write_file("trace", trace.to_csv(puppet.skeleton()))
     expect run_command("find trace bones -o svg") == too_still()
   })
+}
+
+// A bone that shrinks to nothing has no direction there, and near there jitter turns it any way.
+test "no figure is offered if its bones only change length, even down to nothing" (seed: u32)
+    with scenarios {
+  expect_foreshortened_statue_is_still(seed, deepest: each(0.7, 1.0), jitter: each(0.0, 0.3, 0.6))
+}
+
+test "jitter isn't magnified into movement by holding a bone that has shrunk" with scenarios {
+  expect_foreshortened_statue_is_still(2566036222, deepest: 1.0, jitter: 0.3)
 }
 
 // How far the joints are from their average places, in a loop that's been saved.

@@ -136,6 +136,7 @@ pub fn shortlist(motion: Motion, held: Rigid, limits: Limits) -> List<Cut> {
   var listed = List<Cut>()
   for at, cut in cuts {
     invariant every earlier in 0..at { not kept[earlier] or listed.has(cuts[earlier]) }
+
     if kept[at] { listed.push(cut) }
   }
 
