@@ -27,13 +27,11 @@ fn pointing(angle: F64, length: F64) -> Point { vec2(angle.cos(), angle.sin()) *
 fn unwound(angle: F64, near: F64) -> F64 { angle + tau * ((near - angle) / tau).round() }
 
 // How far a bone has turned from each of the `earlier` frames to the one a cycle later, whole turns
-// aside. Under half its length, as when it points at the camera, jitter can turn it any way at all.
-// So the shorter it is, the more a pair of frames goes by the others, or failing those by no turn.
+// aside. The less a pair of frames is trusted, the more it goes by the others, or else by no turn.
 fn turns_between(earlier: [Point], later: [Point], length: F64) -> List<F64> {
   turns = List.filled_by(earlier.size, at => angle_of(later[at]) - angle_of(earlier[at]))
   trusts = List.filled_by(earlier.size, at => {
-    doubled = 2.0 * min(earlier[at].length(), later[at].length())
-    if doubled >= length { 1.0 } else { (doubled / length).powi(2) }
+    rigid.trust_in(min(earlier[at].length(), later[at].length()), length)
   })
 
   var total = pointing(0.0, max(1.0 - trusts.sum(), 0.0))

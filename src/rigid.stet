@@ -6,11 +6,13 @@ import ./pose
 import ./recording { Point }
 import ./skeleton { Bone, Skeleton }
 
-// Holding a short bone at its length magnifies its jitter, and one of no length has no direction.
-// So under this share of its length, a bone's turns count for less, and in the end for nothing.
-const fading_share = 0.125
-
 pub fn span_of(bone: Bone, whole: [Point]) -> Point { whole[bone.child] - whole[bone.parent] }
+
+// How far to trust the direction of a bone of this `length`, where it's `traced` shorter. Under
+// half its length, as when it points at the camera, jitter can turn it any way at all.
+pub fn trust_in(traced: F64, length: F64) -> F64 {
+  if 2.0 * traced >= length { 1.0 } else { (2.0 * traced / length).powi(2) }
+}
 
 // One bone through the whole trace, without its slips. The lists are indexed by frame.
 data BoneTrack {
@@ -60,8 +62,10 @@ fn BoneTrack.swing(self, cut: Cut, parent: [Point]) -> List<Point> {
   length = @length_in(cut)
   directions = @directions[cut.start - 1..cut.end()]
   traced = @lengths[cut.start - 1..cut.end() + 1]
+
+  // A direction that can't be trusted is taken to be the usual one.
   weights = List.filled_by(directions.size, step => {
-    min(min(traced[step], traced[step + 1]) / fading_share, length)
+    length * trust_in(min(traced[step], traced[step + 1]), length)
   })
 
   var total = Point.zero(), total_weight = 0.0

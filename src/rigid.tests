@@ -1,16 +1,18 @@
+import arrays
 import math { tau }
 import random
 import vectors { vec2 }
 import ./figures { arm, arm_skeleton, motion_of, record }
 import ./puppets
 
+// No bone goes under half its length, where its turns would count for less.
 test "it's the movement of the same poses, rebuilt with each bone at its median length" (
   seed: u32,
 ) {
   var rng = random.new(seed)
   puppet = puppets.draw(edit rng)
   figure = puppet.skeleton()
-  dips = puppet.draw_dips(0.8, edit rng)
+  dips = puppet.draw_dips(0.5, edit rng)
   (period, lean) = (puppets.between(20.0, 40.0, edit rng), puppets.between(-1.0, 1.0, edit rng))
   poses = List.filled_by(50, frame => {
     cycles = F64(frame) / period
@@ -60,4 +62,18 @@ test "a bone is held at its length in the cut, and not in the rest of the trace"
 
   cut = Cut { start: 1, length: 12 }
   expect Rigid(arm_skeleton(), motion).movement(cut).is_near(motion.movement(cut), 1e-9)
+}
+
+test "a bone's turns count in full down to half its length, and for a quarter at half of that" {
+  // The forearm is 40 long and still, and then shorter as it waves.
+  [whole, half, quarter] = arrays.map([40.0, 20.0, 10.0], traced => {
+    motion = motion_of(record(40, frame => {
+      angle = if 12 <= frame < 20 { 0.5 * (tau * F64(frame) / 8.0).sin() } else { 0.0 }
+      reaching(if 10 <= frame < 22 { traced } else { 40.0 }, angle)
+    }))
+
+    Rigid(arm_skeleton(), motion).movement(Cut { start: 2, length: 36 })
+  })
+
+  expect half.is_near(whole, 1e-9) and quarter.is_near(whole / 4.0, 0.02 * whole)
 }
