@@ -1,4 +1,4 @@
-// Traces of an arm, with jitter, that show what is and isn't movement.
+// Traces of an arm, and one of a walker, that show what is and isn't movement, and what may snap.
 
 // A still arm, whose hand slips to the origin in frame 7.
 pub const still_arm = """
@@ -247,5 +247,117 @@ pub const pointing_then_waving_arm = """
   30,50,80,98.8,45.1,111.8,7.3
   31,50,80,101.5,49.2,120.5,14
   32,50,80,107.1,61.6,139.6,38.2
+  33,50,80,110,80,150,80
+  """
+
+// A walker whose hips are seen from the side, and pass each other twice in each stride.
+pub const side_on_walker = """
+  frame,pelvis_x,pelvis_y,neck_x,neck_y,left_hip_x,left_hip_y,left_knee_x,left_knee_y,right_hip_x,right_hip_y,right_knee_x,right_knee_y
+  1,105,100,105,40,110.9,100,123,148.5,99.1,100,87,148.5
+  2,110,100,110,40,119.4,100,138.6,146.2,100.6,100,81.4,146.2
+  3,115,100,115,40,126.5,100,149.7,144.3,103.5,100,80.3,144.3
+  4,120,100,120,40,131.9,100,155.7,144,108.1,100,84.3,144
+  5,125,100,125,40,135.5,100,156.6,145.3,114.5,100,93.4,145.3
+  6,130,100,130,40,137.4,100,152.7,147.6,122.6,100,107.3,147.6
+  7,135,100,135,40,138.3,100,145,149.5,131.7,100,125,149.5
+  8,140,100,140,40,138.6,100,135.7,149.9,141.4,100,144.3,149.9
+  9,145,100,145,40,139.1,100,127,148.5,150.9,100,163,148.5
+  10,150,100,150,40,140.6,100,121.4,146.2,159.4,100,178.6,146.2
+  11,155,100,155,40,143.5,100,120.3,144.3,166.5,100,189.7,144.3
+  12,160,100,160,40,148.1,100,124.3,144,171.9,100,195.7,144
+  13,165,100,165,40,154.5,100,133.4,145.3,175.5,100,196.6,145.3
+  14,170,100,170,40,162.6,100,147.3,147.6,177.4,100,192.7,147.6
+  15,175,100,175,40,171.7,100,165,149.5,178.3,100,185,149.5
+  16,180,100,180,40,181.4,100,184.3,149.9,178.6,100,175.7,149.9
+  17,185,100,185,40,190.9,100,203,148.5,179.1,100,167,148.5
+  18,190,100,190,40,199.4,100,218.6,146.2,180.6,100,161.4,146.2
+  """
+
+// A waving arm, whose hand is at the origin in frames 7 and 8.
+pub const arm_with_lost_hand = """
+  frame,shoulder_x,shoulder_y,elbow_x,elbow_y,hand_x,hand_y
+  1,50,80,107.3,62.3,140.3,39.7
+  2,50,80,110,80,150,80
+  3,50,80,107.3,97.7,140.3,120.3
+  4,50,80,102.1,109.8,122.4,144.3
+  5,50,80,99.5,113.9,114,151.2
+  6,50,80,102.1,109.8,122.4,144.3
+  7,50,80,107.3,97.7,0,0
+  8,50,80,110,80,0,0
+  9,50,80,107.3,62.3,140.3,39.7
+  10,50,80,102.1,50.2,122.4,15.7
+  11,50,80,99.5,46.1,114,8.8
+  12,50,80,102.1,50.2,122.4,15.7
+  13,50,80,107.3,62.3,140.3,39.7
+  14,50,80,110,80,150,80
+  15,50,80,107.3,97.7,,
+  """
+
+// A forearm of 40 that's traced at 19, 20, 80 and 81, and a finger of 1 that's traced at 0.
+pub const arm_at_the_limits = """
+  frame,shoulder_x,shoulder_y,elbow_x,elbow_y,hand_x,hand_y,finger_x,finger_y
+  1,50,80,80,132,120,132,120,133
+  2,50,80,72,136,112,136,112,137
+  3,50,80,63,139,103,139,103,140
+  4,50,80,54,140,94,140,94,141
+  5,50,80,47,140,82,140,82,141
+  6,50,80,41,139,69,139,69,140
+  7,50,80,38,139,58,139,58,140
+  8,50,80,36,138,55,138,55,139
+  9,50,80,38,139,58,139,58,140
+  10,50,80,41,139,69,139,69,140
+  11,50,80,47,140,82,140,82,141
+  12,50,80,54,140,94,140,94,141
+  13,50,80,63,139,103,139,103,139
+  14,50,80,72,136,112,136,112,136
+  15,50,80,80,132,120,132,120,133
+  16,50,80,87,127,137,127,137,128
+  17,50,80,93,122,159,122,159,123
+  18,50,80,97,118,177,118,177,119
+  19,50,80,99,115,180,115,180,116
+  20,50,80,100,114,180,114,180,115
+  21,50,80,99,115,165,115,165,116
+  22,50,80,97,118,147,118,147,119
+  23,50,80,93,122,133,122,133,123
+  24,50,80,87,127,127,127,127,128
+  25,50,80,80,132,120,132,120,133
+  26,50,80,72,136,112,136,112,137
+  """
+
+// An arm that waves, and after a long gap waves again as its forearm points at the camera.
+pub const waving_then_pointing_arm = """
+  frame,shoulder_x,shoulder_y,elbow_x,elbow_y,hand_x,hand_y
+  1,50,80,107.3,62.3,140.3,39.7
+  2,50,80,110,80,150,80
+  3,50,80,107.3,97.7,140.3,120.3
+  4,50,80,102.1,109.8,122.4,144.3
+  5,50,80,99.5,113.9,114,151.2
+  6,50,80,102.1,109.8,122.4,144.3
+  7,50,80,107.3,97.7,140.3,120.3
+  8,50,80,110,80,150,80
+  9,50,80,107.3,62.3,140.3,39.7
+  10,50,80,102.1,50.2,122.4,15.7
+  11,50,80,99.5,46.1,114,8.8
+  12,50,80,102.1,50.2,122.4,15.7
+  13,50,80,107.3,62.3,140.3,39.7
+  14,50,80,110,80,150,80
+  15,50,80,110,80,,
+  16,50,80,110,80,,
+  17,50,80,110,80,,
+  18,50,80,110,80,,
+  19,50,80,110,80,,
+  20,50,80,107.3,62.3,140.3,39.7
+  21,50,80,110,80,150,80
+  22,50,80,107.2,98,140.1,120.8
+  23,50,80,101.8,110.3,121.3,145.2
+  24,50,80,99,114.7,112.3,152.4
+  25,50,80,101.6,110.7,115.9,137.1
+  26,50,80,107.1,98.4,121.7,108.9
+  27,50,80,110,80,122,80
+  28,50,80,107,61.4,121.6,50.7
+  29,50,80,101.1,48.6,114.7,21.8
+  30,50,80,98.1,44.2,109.6,5.8
+  31,50,80,100.9,48.2,118.5,12.3
+  32,50,80,106.9,60.9,138.8,36.8
   33,50,80,110,80,150,80
   """

@@ -671,3 +671,97 @@ test "however its bones change length, a loop that's saved moves as much as was 
     }
   })
 }
+
+test "hips that pass each other are listed, in the bones file's order" with scenarios {
+  with_tool(() => {
+    write_file(
+      "bones",
+      "pelvis,neck\nleft_knee,left_hip\npelvis,right_hip\npelvis,left_hip\nright_hip,right_knee\n",
+    )
+    write_file("trace", arm_traces.side_on_walker)
+    expect run_command("find trace bones -o svg --min 16 --max 16") == CommandResult {
+      stdout: """
+        Loop of 16 frames: 2 to 17
+
+        Rank   Frames  Length  Mismatch  Pose  Velocity  Movement  Filled
+           1  2 to 17      16      0.0%  0.0%      0.0%     12.9%       0
+
+        No points were filled in
+
+        Bones traced far from their length in the loop, which may snap there
+          pelvis,right_hip: 7 to 8, 15 to 16
+          pelvis,left_hip: 7 to 8, 15 to 16
+
+        """,
+    }
+  })
+}
+
+test "a hand that's at the origin for two frames is listed, after the gaps" with scenarios {
+  with_tool(() => {
+    write_file("trace", arm_traces.arm_with_lost_hand)
+    expect run_command("find trace arm -o svg --min 12 --max 12") == CommandResult {
+      stdout: """
+        Loop of 12 frames: 2 to 13
+
+        Rank   Frames  Length  Mismatch  Pose  Velocity  Movement  Filled
+           1  2 to 13      12      0.0%  0.0%      0.0%     33.7%       0
+
+        No points were filled in
+
+        Gaps left unfilled, which no cut touches
+          hand: 15
+
+        Bones traced far from their length in the loop, which may snap there
+          elbow,hand: 7 to 8
+
+        """,
+    }
+  })
+}
+
+test "a bone isn't listed at exactly half or twice its length, nor for a tiny difference"
+    with scenarios {
+  with_tool(() => {
+    write_file("bones", "shoulder,elbow\nelbow,hand\nhand,finger\n")
+    write_file("trace", arm_traces.arm_at_the_limits)
+    expect run_command("find trace bones -o svg --min 24 --max 24") == CommandResult {
+      stdout: """
+        Loop of 24 frames: 2 to 25
+
+        Rank   Frames  Length  Mismatch  Pose  Velocity  Movement  Filled
+           1  2 to 25      24      0.0%  0.0%      0.0%     23.7%       0
+
+        No points were filled in
+
+        Bones traced far from their length in the loop, which may snap there
+          elbow,hand: 8, 19
+
+        """,
+    }
+  })
+}
+
+test "the bones that are listed are those of the picked cut" with scenarios {
+  with_tool(() => {
+    write_file("trace", arm_traces.waving_then_pointing_arm)
+    expect run_command("find trace arm -o svg --min 12 --max 12 --pick 2") == CommandResult {
+      stdout: """
+        Loop of 12 frames: 21 to 32
+
+        Rank    Frames  Length  Mismatch  Pose  Velocity  Movement  Filled
+           1   2 to 13      12      0.0%  0.0%      0.0%     28.3%       0
+           2  21 to 32      12     42.2%  0.9%      2.8%     26.8%       0
+
+        No points were filled in
+
+        Gaps left unfilled, which no cut touches
+          hand: 15 to 19
+
+        Bones traced far from their length in the loop, which may snap there
+          elbow,hand: 26 to 28
+
+        """,
+    }
+  })
+}
