@@ -765,3 +765,66 @@ test "the bones that are listed are those of the picked cut" with scenarios {
     }
   })
 }
+
+const far_heading = "Bones traced far from their length in the loop, which may snap there"
+
+// Writes frame numbers such as 3, 4, 5 and 9 as "3 to 5, 9".
+fn as_runs(frames: [Int]) -> Text {
+  frames
+    .filter(first => not frames.has(first - 1))
+    .map(first => {
+      var last = first
+      while frames.has(last + 1) { last += 1 }
+      if last == first { "{first}" } else { "{first} to {last}" }
+    })
+    .join(", ")
+}
+
+// The bones' lengths are read back from the CSV, and their lines are shuffled and turned round.
+test "the report and the picture list just the frames where a bone was far from its length" (
+  seed: u32,
+) with scenarios {
+  var rng = random.new(seed)
+  puppet = puppets.draw(edit rng)
+  dips = puppet.draw_dips(each(0.0, 1.0), edit rng)
+  exact = record(44, frame => {
+    puppet.foreshorten(puppet.pose(F64(frame) / 16.0), dips, F64(frame) / 16.0)
+  })
+
+  var trace = figures.lose_points(shake(exact, 0.3, edit rng), 0.02, edit rng)
+  for _ in 0..rng.below(3) { trace = figures.slip(trace, rng.below(44), edit rng) }
+  trace.first_frame = rng.between(-30, 900)
+
+  figure = puppet.skeleton()
+  var ends = figure.bones.map(bone => {
+    if rng.chance(0.5) { (bone.parent, bone.child) } else { (bone.child, bone.parent) }
+  })
+
+  rng.shuffle(edit ends)
+  motion = figures.motion_of(trace)
+  with_tool(() => {
+    write_file("bones", ends.map(((one, other)) => "j{one},j{other}\n").join(""))
+    write_file("trace", trace.to_csv(figure))
+    outcome = run_command("find trace bones -o svg --csv csv --max 18 --pick {rng.between(1, 2)}")
+    expect outcome.exit_code == 0
+    saved = recording.parse(contents("csv"), figure)
+    looped = saved.tracks.filter_map(track => track[0])
+    lines = ends.filter_map(((one, other)) => {
+      length = (looped[one] - looped[other]).length()
+      frames = List.filled_by(saved.frame_count, at => saved.first_frame + at).filter(frame => {
+        whole = motion.pose(frame - trace.first_frame)
+        traced = (whole[one] - whole[other]).length()
+        not (0.5 <= traced / length <= 2.0)
+          and (traced - length).abs() > motion.figure_size() / 50.0
+      })
+
+      if frames.is_empty() { none } else { "j{one},j{other}: {as_runs(frames)}" }
+    })
+
+    printed = outcome.stdout.cut_text("\n\n{far_heading}\n").1
+    drawn = contents("svg").cut_text(far_heading).1
+    expect (printed is none) == lines.is_empty() and (drawn is none) == lines.is_empty()
+    expect (printed else "") == lines.map(line => "  {line}\n").join("")
+    expect tag_texts(drawn else "", `class="list"`, ">", "<").join("") == lines.join("; ")
+  })
+}
