@@ -1,5 +1,6 @@
 // Fills the short gaps in a recording, and keeps filled-in points apart from traced ones.
 import ./recording { Point, Recording }
+import ./runs { Run }
 
 // What's known of one joint in one frame.
 pub type Sample = traced(Point) | filled(Point) | lost
@@ -142,18 +143,7 @@ pub fn Patched.filled_points(self) -> List<FilledPoint> {
   points
 }
 
-// The gaps in a joint's track that weren't filled, each as its first frame and the one after its
-// last.
-pub fn Patched.lost_runs(self, joint: Int) -> List<(Int, Int)> {
-  var runs = List<(Int, Int)>()
-  for frame, sample in @tracks[joint] {
-    if sample is not :lost { continue }
-    if runs.last() is some((_, end)) and end == frame {
-      runs[runs.size - 1].1 += 1
-    } else {
-      runs.push((frame, frame + 1))
-    }
-  }
-
-  runs
+// The gaps in a joint's track that weren't filled.
+pub fn Patched.lost_runs(self, joint: Int) -> List<Run> {
+  runs.of_marked(@tracks[joint].map(sample => sample is :lost))
 }

@@ -46,7 +46,8 @@ test "each filled point is listed once, in order" {
   expect patch("o..o...o.o", 2).filled_points().map(point => point.frame) == [1, 2, 8]
 }
 
-expect patch(".o.o...o..", 2).lost_runs(0) == [(0, 1), (4, 7), (8, 10)]
+expect patch(".o.o...o..", 2).lost_runs(0).map(run => (run.start, run.end))
+  == [(0, 1), (4, 7), (8, 10)]
 
 test "however long a gap is, filling it magnifies jitter no more than about three times" (
   seed: u32,

@@ -1,7 +1,7 @@
-// Draws the ranked cuts against a timeline of the recording, and lists the filled-in points.
+// Draws the ranked cuts against a timeline of the recording, and then the report's other lists.
 import markup
 import unicode
-import ./report { JointFrames, Report, cut_columns, unfilled_heading }
+import ./report { NamedFrames, Report, cut_columns, far_heading, unfilled_heading }
 import ./stage { px }
 
 const line_height = 22.0
@@ -73,12 +73,12 @@ fn Listing.add_heading(edit self, report: Report, heading: Str) {
   @add_span(report, "track", 0, report.study.patched.frame_count)
 }
 
-// Runs the joints on from each other, and wraps between frames, so that none is cut off.
-fn Listing.add_joints(edit self, listed: [JointFrames]) {
+// Runs the items on from each other, and wraps between frames, so that none is cut off.
+fn Listing.add_list(edit self, listed: [NamedFrames]) {
   var line = ""
   for item in listed {
     for at, frames in item.frames {
-      name = if at == 0 { "{item.joint}: " } else { "" }
+      name = if at == 0 { "{item.name}: " } else { "" }
       word = "{name}{frames}{if at + 1 < item.frames.size { "," } else { ";" }} "
       if not line.is_empty() and unicode.display_width(line + word) > line_characters {
         @add_line("list", replace(edit line, ""))
@@ -91,6 +91,30 @@ fn Listing.add_joints(edit self, listed: [JointFrames]) {
   if not line.is_empty() { @add_line("list", line.trim_suffix("; ")) }
 }
 
+fn Listing.add_unfilled(edit self, report: Report) {
+  unfilled = report.unfilled()
+  if unfilled.is_empty() { return }
+  @add_heading(report, unfilled_heading)
+  for joint in 0..report.skeleton.joints.size {
+    for run in report.study.patched.lost_runs(joint) {
+      @add_span(report, "lost", run.start, run.end)
+    }
+  }
+
+  @add_list(unfilled)
+}
+
+fn Listing.add_far_bones(edit self, report: Report) {
+  far_bones = report.far_bones()
+  if far_bones.is_empty() { return }
+  @add_heading(report, far_heading)
+  for bone in 0..report.skeleton.bones.size {
+    for run in report.far_runs(bone) { @add_span(report, "raw tinted", run.start, run.end) }
+  }
+
+  @add_list(far_bones)
+}
+
 pub fn draw(report: Report) -> Listing {
   patched = report.study.patched
   var listing = Listing {}
@@ -101,15 +125,9 @@ pub fn draw(report: Report) -> Listing {
     listing.add_span(report, "filled-mark", point.frame, point.frame + 1)
   }
 
-  listing.add_joints(report.filled())
+  listing.add_list(report.filled())
 
-  unfilled = report.unfilled()
-  if unfilled.is_empty() { return listing }
-  listing.add_heading(report, unfilled_heading)
-  for joint in 0..patched.tracks.size {
-    for (start, end) in patched.lost_runs(joint) { listing.add_span(report, "lost", start, end) }
-  }
-
-  listing.add_joints(unfilled)
+  listing.add_unfilled(report)
+  listing.add_far_bones(report)
   listing
 }

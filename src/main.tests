@@ -444,7 +444,7 @@ test "every filled point is printed, listed in the picture and named in the CSV"
     section = report.split_text("\n\n").list()[2]
     expect section.lines()[1..].map(line => "{line.trim()}") == lines
 
-    filled_part = contents("svg").cut_text("Gaps left unfilled").0
+    filled_part = contents("svg").cut_text("Gaps left unfilled").0.cut_text(far_heading).0
     expect tag_texts(filled_part, `class="list"`, ">", "<").join("") == lines.join("; ")
 
     named = contents("csv").lines()[1..].map(line => "{line.cut_last(',').1 else ""}")
@@ -763,6 +763,23 @@ test "the bones that are listed are those of the picked cut" with scenarios {
 
         """,
     }
+  })
+}
+
+test "exactly half or twice isn't listed, even where the coordinates aren't exact floats"
+    with scenarios {
+  scale = each(0.1, 0.7, 1.3, 3.1)
+  trace = record(26, frame => {
+    share = if frame is 8..=10 { 0.5 } else if frame is 16..=18 { 2.0 } else { 1.0 }
+    var whole = waving(frame, 24.0, speed: 0.1)
+    whole[2] = whole[1] + vec2(2.4, 3.2) * (share * 10.0)
+    whole.map(point => point * scale)
+  })
+
+  with_tool(() => {
+    write_file("trace", trace.to_csv(arm_skeleton()))
+    outcome = run_command("find trace arm -o svg --min 24")
+    expect outcome.exit_code == 0 and not outcome.stdout.contains(far_heading)
   })
 }
 

@@ -13,7 +13,8 @@ import ./skeleton { Bone, Skeleton }
 pub data Loop {
   raw: List<Pose>,  // The cut as it was traced, with only its travel removed.
   repaired: List<Pose>,
-  travel: Point,  // How far the figure went in one cycle.
+  lengths: List<F64>,  // Each bone's, in the repaired loop.
+  travel: Point,       // How far the figure went in one cycle.
 }
 
 // Jitter leaves the joints agreeing on where the figure is, to within this share of its size.
@@ -149,7 +150,7 @@ pub fn make_loop(skeleton: Skeleton, motion: Motion, cut: Cut, smoothing: Int) -
     pose.shifted(assemble(skeleton, at => spans[at][frame]), vec2(xs[frame], ys[frame]))
   })
 
-  Loop { raw, repaired, travel }
+  Loop { raw, repaired, lengths, travel }
 }
 
 // How far the joints land from where their last step would have carried them, on entering each

@@ -5,6 +5,8 @@ import unicode
 import ./motion { Cut }
 import ./recording
 import ./repair { Loop }
+import ./rigid { span_of }
+import ./runs { Run }
 import ./search { Candidate }
 import ./skeleton { Skeleton }
 import ./study { Study }
@@ -59,14 +61,14 @@ pub fn Report.cut_row(self, place: Size) -> List<Text> {
   ]
 }
 
-// Some of one joint's frames, each written as a number or a range.
-pub data JointFrames { joint: Text, frames: List<Text> }
+// Some of the frames of one joint or bone, each written as a number or a range.
+pub data NamedFrames { name: Text, frames: List<Text> }
 
-fn Report.by_joint(self, frames_of: fn(Int) -> List<Text>) -> List<JointFrames> {
-  var listed = List<JointFrames>()
+fn Report.by_joint(self, frames_of: fn(Int) -> List<Text>) -> List<NamedFrames> {
+  var listed = List<NamedFrames>()
   for joint, name in @skeleton.joints {
     frames = frames_of(joint)
-    if not frames.is_empty() { listed.push(JointFrames { joint: name, frames }) }
+    if not frames.is_empty() { listed.push(NamedFrames { name, frames }) }
   }
 
   listed
@@ -78,7 +80,7 @@ pub fn Report.filled_heading(self) -> Text {
   "Filled in {count.with_noun("point", "points")}, by joint and frame (* is in the loop)"
 }
 
-pub fn Report.filled(self) -> List<JointFrames> {
+pub fn Report.filled(self) -> List<NamedFrames> {
   points = @study.patched.filled_points()
   @by_joint(joint => points.filter(point => point.joint == joint).map(point => {
     mark = if @cut().has(point.frame) { "*" } else { "" }
@@ -88,13 +90,51 @@ pub fn Report.filled(self) -> List<JointFrames> {
 
 pub const unfilled_heading = "Gaps left unfilled, which no cut touches"
 
-pub fn Report.unfilled(self) -> List<JointFrames> {
-  @by_joint(joint => @study.patched.lost_runs(joint).map(((start, end)) => @frames(start, end)))
+pub fn Report.unfilled(self) -> List<NamedFrames> {
+  @by_joint(joint => @study.patched.lost_runs(joint).map(run => @frames(run.start, run.end)))
 }
 
-fn joint_lines(listed: [JointFrames]) -> Text {
+pub const far_heading = "Bones traced far from their length in the loop, which may snap there"
+
+// Each share is rounded, so that float noise can't take a length that's just on a limit past it.
+fn is_far(traced: F64, length: F64, figure_size: F64) -> Bool {
+  ((traced - length).abs() / figure_size).round_to(9) > 0.02
+    and not (0.5 <= (traced / length).round_to(9) <= 2.0)
+}
+
+// The frames of the loop in which the bone, as it was traced or filled, is far from its length.
+pub fn Report.far_runs(self, bone: Size) -> List<Run> {
+  claim every frame: Int {
+    runs.covers(result, frame)
+      == (@cut().has(frame)
+        and is_far(
+          span_of(@skeleton.bones[bone], @study.motion.pose(frame)).length(),
+          @cycle.lengths[bone],
+          @study.figure_size,
+        ))
+  }
+
+  cut = @cut()
+  marks = List.filled_by(cut.length, at => {
+    traced = span_of(@skeleton.bones[bone], @study.motion.pose(cut.start + at)).length()
+    is_far(traced, @cycle.lengths[bone], @study.figure_size)
+  })
+
+  runs.of_marked(marks, first: cut.start)
+}
+
+// In the order of the bones file.
+pub fn Report.far_bones(self) -> List<NamedFrames> {
+  bones = @skeleton.bones
+  bones.sorted_indexes((one, other) => one.line < other.line).filter_map(bone => {
+    frames = @far_runs(bone).map(run => @frames(run.start, run.end))
+    if frames.is_empty() { none } else { NamedFrames { name: bones[bone].name, frames } }
+  })
+}
+
+fn list_lines(listed: [NamedFrames]) -> Text {
   listed
-    .map(item => "  {printf.replace_control_chars(item.joint)}: {item.frames.join(", ")}\n")
+    .map(item => "  {printf.replace_control_chars(item.name)}: {item.frames.join(", ")}\n")
     .join("")
 }
 
@@ -106,9 +146,11 @@ pub fn Report.text(self) -> Text {
   for place in 0..@study.ranked.size { rows.push(@cut_row(place)) }
   out.add("\n{unicode.format_table(rows, List.filled(cut_columns.size, unicode.Align.right))}")
 
-  out.add("\n{@filled_heading()}\n{joint_lines(@filled())}")
+  out.add("\n{@filled_heading()}\n{list_lines(@filled())}")
   unfilled = @unfilled()
-  if not unfilled.is_empty() { out.add("\n{unfilled_heading}\n{joint_lines(unfilled)}") }
+  if not unfilled.is_empty() { out.add("\n{unfilled_heading}\n{list_lines(unfilled)}") }
+  far_bones = @far_bones()
+  if not far_bones.is_empty() { out.add("\n{far_heading}\n{list_lines(far_bones)}") }
   out
 }
 

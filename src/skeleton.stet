@@ -1,8 +1,9 @@
 // Which joints the figure has, and which of them are joined by bones.
 import ./table_file { Mistake, Row }
 
-// `parent` and `child` are positions in the skeleton's joints.
-pub data Bone { parent: Size, child: Size }
+// `parent` and `child` are positions in the skeleton's joints. `name` is as the bone's `line` in
+// the bones file has it, which may be with the child first.
+pub data Bone { parent: Size, child: Size, name: Text, line: Int }
 
 // The bones form a tree. Joint 0 is its root, and bone i leads to joint i + 1 from an earlier
 // joint, so a pose can be built by following the bones in order.
@@ -35,7 +36,13 @@ fn Skeleton.attach(edit self, link: Link) {
     }
   }
 
-  @bones.push(Bone { parent, child: @joints.size })
+  @bones.push(Bone {
+    parent,
+    child: @joints.size,
+    name: "{link.one},{link.other}",
+    line: link.line,
+  })
+
   @joints.push(name)
 }
 
