@@ -845,3 +845,11 @@ test "the report and the picture list just the frames where a bone was far from 
     expect tag_texts(drawn else "", `class="list"`, ">", "<").join("") == lines.join("; ")
   })
 }
+
+test "a sample with a mistyped folder doesn't block the corrected command" with scenarios {
+  with_tool(() => {
+    expect run_command("sample horse.csv no-such-folder/bones.csv")
+      == refusal(3, "\"no-such-folder/bones.csv\": no such file or folder")
+    expect run_command("sample horse.csv bones.csv") == CommandResult {}
+  })
+}
