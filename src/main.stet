@@ -50,8 +50,9 @@ FindOptions is cli.Cli {
 
 SampleOptions is cli.Cli
 
-// Only `save` can replace a file, and only `find` uses it, with the options that were given.
-claim never uses files except [files.read, save, io.save_new]
+// Only `save` can replace a file, and only `find` uses it, with the options that were given. Only
+// the sample can remove one.
+claim never uses files except [files.read, save, write_sample]
 claim never uses save except [find]
 
 claim before find(trace, bones, options) {
@@ -231,18 +232,35 @@ fn print_report(text: Str, outputs: [Path]) {
   }
 }
 
-// The sample never replaces a file, since its operands could easily name someone's real trace.
+// The sample never replaces a file, since its operands could easily name someone's real trace. If
+// it fails, it removes what it made, which would otherwise block the next try.
 fn write_sample(trace_path: Path, bones_path: Path, seed: Int) {
+  claim never uses files except [files.read, io.save_new, io.remove]
+  claim before io.remove(path, _) { io.exists(path) returned false }
+
   (figure, trace) = horse.perform(seed)
+  var made = List<Path>()
   {
     if io.exists(trace_path) or io.exists(bones_path) {
       fail Failure.bad_input("the sample won't replace a file that exists")
     }
 
-    io.save_new(trace_path, trace.to_csv(figure))
-    io.save_new(bones_path, horse.bones_csv())
+    for (path, contents) in [(trace_path, trace.to_csv(figure)), (bones_path, horse.bones_csv())] {
+      io.save_new(path, contents) catch e {
+        // A save can fail once its file has the name. If the name was taken, it's another run's.
+        if e.reason is not :exists and (io.exists(path) catch _ { true }) { made.push(path) }
+        fail e
+      }
+
+      made.push(path)
+    }
   } catch io.Error(e) {
-    fail Failure.write_failed("{e}")
+    var message = "{e}"
+    for path in made {
+      io.remove(path) catch left { message.add(", and couldn't remove {left}") }
+    }
+
+    fail Failure.write_failed(message)
   }
 }
 
