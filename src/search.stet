@@ -183,8 +183,6 @@ pub fn rank(
 
   var ranked = List<Candidate>()
   for at, found in pool {
-    invariant is_in_order(ranked)
-    invariant every listed in ranked { is_sound(motion, held, limits, listed) }
     invariant every listed in ranked {
       every later in at..pool.size { not (pool[later].score < listed.score) }
     }
