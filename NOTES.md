@@ -1,36 +1,23 @@
 # Notes
 
 ## Open questions about the spec
-- **What should happen to a bone that points straight at the camera?** With one length, hips seen
-  from the side snap from front to back as they pass, and that can fall on the seam, against rule 2.
-  A figure that moves only by foreshortening gets a loop that hardly moves, against rule 3. Neither
-  gets a warning. Left so, since one length for each bone is settled. The other ways are to warn, to
-  refuse such cuts, or to let those bones keep their traced lengths.
-- **Should the repaired loop correct a slip, or the report name it?** The misplaced point stays as
-  it was traced, and nothing tells the animator. With one length for each bone, the limb beyond it
-  moves too, which for a joint of the spine is half the figure. The other way is to mend it in the
-  repaired loop alone, which would also stop a slip at a cut's end from bending the frames around
-  it.
-- **Should a point at 0,0 count as missing?** Some trackers write that for a joint that they lose.
-  Taken as a real point. Two frames of it count as movement, and can make a worse cut win.
-- **Is a slip that can't be told from real motion or jitter still ruled out?** The rules on slips
-  say "by any distance", but a small one in a quick or shaky stretch is also a possible clean trace.
-  Taken as real motion, so that quick swings count in full. README.md gives the limits.
-- **Should a seam be refused when jitter hides whether the figure is moving there?** Rule 2 can't be
-  kept for certain once a step is no bigger than the jitter. Taken as: refuse it unless the figure
-  is seen to move over several frames on both sides, or at half its pace in a quick swing. So a very
-  shaky short hold can still get the seam, and a slow moment can lose it. README.md gives the rates.
+- **Should a bone's turns count in full where it's traced under half its length?** Held at its
+  length, such a bone's jitter is magnified, and one of no length has no direction, so counting them
+  in full would break rule 9. Taken as: they count for less, by the square of the traced length. So
+  a stretch whose only turning is in those frames may be refused, although its loop would move.
 
 ## Rules that must always hold
 1. My loop has a whole number of frames, within the range that I asked for.
 2. The loop plays through its seam like any other step: no jump, and the first pose isn't doubled.
-   That goes for a shaky rest too. The open questions say where it may still be broken.
+   That goes for a shaky rest too.
 3. I'm never offered a stretch where the figure hardly moves, or whose only movement is slips.
 4. I'm never offered a stretch that touches an overlong tracking gap.
 5. I'm told of every point that was filled in, and filling never changes a point that I traced.
 6. No bone stretches or shrinks in the repaired loop.
 7. No stretch that I could have had repeats better than the one that's ranked first.
 8. A slip never makes a stretch look noticeably more repeatable than it is.
+9. I'm never offered a stretch whose only movement is bones changing length.
+10. I'm told of every frame of my loop in which a bone was far from its length, and of no others.
 
 ## Other rules that a user would notice
 - A cut also needs the frame before it and the frame after it, to measure its velocities. So a trace
@@ -43,6 +30,7 @@
 - Travel is the straight-line drift of the joints' average position over the cut. Bounce is kept.
   Both loops are centered on the origin, and feet aren't pinned to the ground.
 - A rigid figure that only slides or hops isn't moving, since that's all travel.
+- A bone that shrinks to nothing and comes out the other way has turned round, so that's movement.
 - The figure's size is the longer side of the box around it, in the median frame, without slips.
 - A slip is also left out of movement if it's in a trace's second or last but one frame, or beside a
   short gap. The gap's points are still filled from the slip in the loop.
@@ -56,15 +44,17 @@
 - A seam is never put where the figure all but stops (under a twelfth of its average step), since
   the first pose would show twice. The step has to stand clear of the jitter too, so a shaky trace
   also keeps its seam out of its slowest moments. Drift and a filled point at one end aren't steps.
-- If every seam is refused, and no stretch passes `--min-movement` by more than its jitter, the
-  reason given is too little movement.
+- If every seam is refused, and no stretch passes `--min-movement` both ways by more than its
+  jitter, the reason given is too little movement.
 - Ties go to the shorter cut, and then the earlier one. Two cycles beat one if they match better.
 - No two listed cuts share more than half of the longer one's frames.
 - A cut whose mismatch is over 50% is still repaired, with a warning, and the exit code is 0.
 - A difference in pose is spread over the whole cycle, and one in velocity over up to 8 frames on
   each side of the seam. A bone that turns right round in the cycle keeps turning. One that's under
   half its length at the seam has less of its difference spread, since its angle is mostly jitter.
+- A bone in the list of those far from their length is named by its line's two joints, without
+  quotes or spaces around them. A length that's within rounding of a limit counts as on it.
 - A raw point that's further from the repaired loop than the figure's size doesn't shrink the
   picture. If it's out of view, it's drawn at the panel's edge.
 - `find` replaces its outputs, but never an input, and nothing at all if it exits with 1 or 2.
-  `sample` replaces nothing.
+  `sample` replaces nothing. If it fails it removes what it made, or says that it couldn't.

@@ -2,7 +2,8 @@
 
 Finds the stretch of a traced stick figure's motion that repeats best, and spreads the remaining
 mismatch through it, so that it cycles with no jump. It saves an SVG in which the raw cut and the
-repaired loop play side by side, above the runner-up cuts and every point that was filled in.
+repaired loop play side by side, above the runner-up cuts, every point that was filled in, and any
+bones that may snap.
 
     stet build -o tmp/hidden-loop
     cd tmp
@@ -41,7 +42,8 @@ write an output. If an output is /dev/stdout, the lists are printed on standard 
 A *slip* is one frame in which any of the joints are out of place, by any distance, while the two
 frames on each side are right. Slips aren't movement, so a still stretch with slips is still too
 still. A moving stretch with a slip may be offered, and the misplaced point isn't corrected in it.
-A slip that happens to hide the difference between a cut's ends is discounted too.
+It's only named if it puts a bone far from its length (see "Your own figure"). A slip that happens
+to hide the difference between a cut's ends is discounted too.
 
 A mistake that lasts two frames or more may count as movement. So may two slips of one joint with
 nothing but a gap between them, and a wrong point right beside an unfilled gap or an end of the
@@ -49,10 +51,11 @@ trace, if a short gap is filled from it. With a slip in about every third frame 
 joint's points missing, about 1 drawn still figure in 25,000 had a slip taken for movement.
 
 A slip of two or three times the jitter, or no bigger than the motion's own turns, can't be told
-from them. In a smooth cycle of 12 frames or more, it changes Movement, or lowers Mismatch, by under
-a tenth. In a swing of only 6 frames it can be a third or more. It can also lower Mismatch further
-where that's mostly jitter, or in a cut within four frames of an unfilled gap or an end of the
-trace.
+from them, and counts as real motion. In a smooth cycle of 12 frames or more, it changes Movement,
+or lowers Mismatch, by under a tenth. In a swing of only 6 frames it can be a third or more. It can
+also lower Mismatch further where that's mostly jitter, or in a cut within four frames of an
+unfilled gap or an end of the trace. With such a slip and 1% jitter, about 3 in 1,000 drawn figures
+whose bones only changed length were taken to move.
 
 A slip just outside a cut is left out of its repair. One in the loop's first or last three frames
 bends the frames on both sides of the seam, and so does a jump of the whole figure just outside it,
@@ -77,12 +80,25 @@ The bones file has two joints on each line. They have to connect every joint, wi
     knee,foot
 
 Each bone has one length in the repaired loop: its median in the cut, without slips and filled
-points. So foreshortening is lost: a limb that shortens by pointing at the camera won't in the loop,
-although the search counts that as movement. A bone that shrinks to nothing and comes out the other
-way, as hips do when they're seen from the side, snaps round in a frame or two.
+points. So foreshortening is lost: a limb that shortens by pointing at the camera won't in the loop.
+A stretch has to exceed `--min-movement` both as it was traced, which is the Movement that's listed,
+and with each bone held at that length. Where a bone is under half its length, jitter can turn it
+any way, so its turns count for less there.
+
+A bone that shrinks to nothing and comes out the other way, as hips do when they're seen from the
+side, snaps round in a frame or two. That can happen in any step, the seam's included. The report and
+the picture end by saying where to look:
+
+    Bones traced far from their length in the loop, which may snap there
+      pelvis,right_hip: 7 to 8, 15 to 16
+
+A frame of the loop is listed if the bone there, as it was traced or filled, is under half or over
+twice its length, and differs from it by over 2% of the figure's size. A snap that's too small for
+that list goes unmentioned.
 
 The trace has a row for each frame, numbered consecutively, and `_x` and `_y` columns for each
-joint. Use any units, with y growing downward. Leave a missing point blank, or write NaN.
+joint. Use any units, with y growing downward. Leave a missing point blank, or write NaN. 0,0 is a
+real point, so blank it if your tracker means "lost" by it.
 
     frame,hip_x,hip_y,knee_x,knee_y,foot_x,foot_y
     1,100,200,112,251,104,303
@@ -92,14 +108,16 @@ One pass of smoothing keeps under half of a 3-frame swing, and three quarters of
 `--smooth 0` for those.
 
 The horse takes a moment. Trying every length in 900 frames takes about 6 seconds, and the default
-range in 100,000 frames about 10.
+range in 100,000 frames about 10. Ruling out stretches whose bones only change length uses every
+core. On one core, a trace that's nothing but those takes nearly twice as long.
 
 ## What's proved, and what's tested
 Proved of the search, for every trace, whenever the calculation returns:
 - Every listed cut is within the requested range, and both loops have as many frames as the cut.
 - No listed cut includes a frame of a gap that's longer than `--max-gap`.
-- Every listed cut's movement is above the minimum, and its seam passes the check for a pause.
-  Measuring movement and size, and that check itself, are only tested.
+- Every listed cut's movement is above the minimum, both as traced and with its bones held, and its
+  seam passes the check for a pause. Measuring either movement or the size, and that check itself,
+  are only tested.
 - A cut qualifies if it meets those rules, and has every joint in its own frames and one more on
   each side. If the figure has a size and any cut qualifies, one is found, and none that qualifies
   has a lower mismatch than the first. Measuring mismatch is only tested.
@@ -115,8 +133,12 @@ Proved of the command:
 - The loop is the cut that `--pick` names, repaired with `--smooth`, and its length is from `--min`
   to `--max`. It's made whenever the search lists a cut at that rank.
 - `find` saves only that loop's picture, at `-o`, and its joints, at `--csv`. If it succeeds, it has
-  saved each. It checks that an output isn't an input before it saves it, and `sample` replaces
-  nothing.
+  saved each. It checks that an output isn't an input before it saves it.
+- `sample` replaces nothing, and removes a file only if it found that name free first. That a failed
+  one leaves no new file is only tested.
+- The runs that are worked out for a bone hold every frame of the loop that meets the test for being
+  far from its length, and no others. That test itself, and naming and printing them, are only
+  tested.
 
 Those proofs say which cut is repaired, and not that the repair is right. They stop at the text
 that's handed over to be saved. Reading the options and the files, wording, drawing and the last
@@ -132,6 +154,8 @@ on sines or on estimates, which the prover can't follow.
 - A misplaced tip of a limb leaves the other joints in place, and a slip leaves the picture
   readable.
 - A bone that shrinks to nothing still points the way it was traced in the loop's other frames.
+- Bones that only change length aren't movement, even if they shrink to nothing, and a loop that's
+  saved without smoothing moves about as much as was asked.
 - Slips aren't movement and don't improve a cut. For an arm, every pattern of slips and missing
   points in eight frames is tried.
 - Where filled points are put, which is at most about three times the jitter from a still joint.
