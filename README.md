@@ -86,8 +86,8 @@ and with each bone held at that length. Where a bone is under half its length, j
 any way, so its turns count for less there.
 
 A bone that shrinks to nothing and comes out the other way, as hips do when they're seen from the
-side, snaps round in a frame or two. That can happen in any step, the seam's included. The report and
-the picture end by saying where to look:
+side, snaps round in a frame or two. That can happen in any step, the seam's included. The report
+and the picture end by saying where to look:
 
     Bones traced far from their length in the loop, which may snap there
       pelvis,right_hip: 7 to 8, 15 to 16

@@ -1,4 +1,3 @@
-import arrays
 import math { tau }
 import random
 import vectors { vec2 }
@@ -66,7 +65,7 @@ test "a bone is held at its length in the cut, and not in the rest of the trace"
 
 test "a bone's turns count in full down to half its length, and for a quarter at half of that" {
   // The forearm is 40 long and still, and then shorter as it waves.
-  [whole, half, quarter] = arrays.map([40.0, 20.0, 10.0], traced => {
+  amounts = [40.0, 20.0, 10.0].map(traced => {
     motion = motion_of(record(40, frame => {
       angle = if 12 <= frame < 20 { 0.5 * (tau * F64(frame) / 8.0).sin() } else { 0.0 }
       reaching(if 10 <= frame < 22 { traced } else { 40.0 }, angle)
@@ -75,5 +74,6 @@ test "a bone's turns count in full down to half its length, and for a quarter at
     Rigid(arm_skeleton(), motion).movement(Cut { start: 2, length: 36 })
   })
 
+  (whole, half, quarter) = (amounts[0], amounts[1], amounts[2])
   expect half.is_near(whole, 1e-9) and quarter.is_near(whole / 4.0, 0.02 * whole)
 }
