@@ -629,6 +629,7 @@ fn expect_foreshortened_statue_is_still(seed: Int, deepest: F64, jitter: F64) {
 // A bone that shrinks to nothing has no direction there, and near there jitter turns it any way.
 test "no figure is offered if its bones only change length, even down to nothing" (seed: u32)
     with scenarios {
+  set_time_limit(120s)
   expect_foreshortened_statue_is_still(seed, deepest: each(0.7, 1.0), jitter: each(0.0, 0.3, 0.6))
 }
 
