@@ -1,23 +1,25 @@
 # Notes
 
 ## Open questions about the spec
-- **Should a bone's turns count in full where it's traced under half its length?** Held at its
-  length, such a bone's jitter is magnified, and one of no length has no direction, so counting them
-  in full would break rule 9. Taken as: they count for less, by the square of the traced length. So
-  a stretch whose only turning is in those frames may be refused, although its loop would move.
+- **When does a quickened loop "show its first pose twice"?** Taken as in the search: when its last
+  frame all but repeats its first, so that the seam is in a pause. A pose that's held anywhere else,
+  even in the first two frames, is let through, as it is without `--frames`.
 
 ## Rules that must always hold
-1. My loop has a whole number of frames, within the range that I asked for.
+1. My loop has exactly the frames that I asked for with `--frames`. Its cut has a whole number of
+   frames within the range that I asked for, and without `--frames` so has the loop.
 2. The loop plays through its seam like any other step: no jump, and the first pose isn't doubled.
    That goes for a shaky rest too.
 3. I'm never offered a stretch where the figure hardly moves, or whose only movement is slips.
 4. I'm never offered a stretch that touches an overlong tracking gap.
 5. I'm told of every point that was filled in, and filling never changes a point that I traced.
-6. No bone stretches or shrinks in the repaired loop.
+6. No bone stretches or shrinks in the repaired loop, retimed or not, or in the shot.
 7. No stretch that I could have had repeats better than the one that's ranked first.
 8. A slip never makes a stretch look noticeably more repeatable than it is.
 9. I'm never offered a stretch whose only movement is bones changing length.
-10. I'm told of every frame of my loop in which a bone was far from its length, and of no others.
+10. I'm told of every frame of my cut in which a bone was far from its length, and of no others.
+11. Every cycle of a shot is the one before, moved by the reported travel, and each join plays like
+    any other step.
 
 ## Other rules that a user would notice
 - A cut also needs the frame before it and the frame after it, to measure its velocities. So a trace
@@ -56,5 +58,15 @@
   quotes or spaces around them. A length that's within rounding of a limit counts as on it.
 - A raw point that's further from the repaired loop than the figure's size doesn't shrink the
   picture. If it's out of view, it's drawn at the panel's edge.
-- `find` replaces its outputs, but never an input, and nothing at all if it exits with 1 or 2.
+- Between two frames of a retimed loop, each bone turns the shorter way round, and the figure hangs
+  from the joint that moves most evenly. So a joint that's still in the loop stays still. Beside a
+  sudden start or stop, the curve can swing a little past the pose.
+- A quickened loop's movement is how far the joints are from their average places in its own frames.
+  It has to pass, and so does its seam, both as it's saved and with its slips mended.
+- `--frames` with the cut's own length changes no pose, but still numbers the frames from 1 and is
+  reported. The picture numbers a retimed loop's frames, and rings its joints, as `--csv` does.
+- Only the report rounds a shot's travel. A shot of one frame is reported as "1 frame". Three cycles
+  may come to over 100,000 frames, since that limit is only on `--shot-frames`.
+- The ground marks move a step with each frame, and also up or down unless the shot is level.
+- `find` replaces its outputs, but never an input, and writes nothing if it exits with 1 or 2.
   `sample` replaces nothing. If it fails it removes what it made, or says that it couldn't.
