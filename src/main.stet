@@ -1,5 +1,6 @@
 // The command line. Only this module reads or writes files.
 import cli
+import file_details
 import io
 import system
 import ./horse
@@ -143,10 +144,21 @@ fn make_report(figure: Skeleton, trace: Recording, options: FindOptions) -> Repo
   Report { skeleton: figure, first_frame: trace.first_frame, study: found, chosen, cycle }
 }
 
+// Whether two names lead to one place, where there may be no file yet. A name that can't be looked
+// up is either a pipe's, which `io.is_same_file` can compare, or one that can't be saved at all.
+fn is_same_name(one: Path, other: Path) -> Bool {
+  {
+    (first, second) = (file_details.resolve_link(one), file_details.resolve_link(other))
+    io.is_within(first, second) and io.is_within(second, first)
+  } catch _ {
+    false
+  }
+}
+
 fn refuse_to_replace(path: Path, keep: [Path]) {
   for kept in keep {
     is_kept = io.is_same_file(path, kept) catch e { fail Failure.write_failed("{e}") }
-    if is_kept {
+    if is_kept or is_same_name(path, kept) {
       fail Failure.bad_input("an output can't be the same file as an input or another output")
     }
   }
@@ -202,8 +214,8 @@ fn find(trace_file: cli.File, bones_file: cli.File, options: FindOptions) {
   findings = make_report(figure, trace, options)
   inputs: List<Path> = [trace_file.path(), bones_file.path()]
 
-  // The second output is checked before the first replaces anything. If both name one new file,
-  // that only shows once it exists, so `save` checks again.
+  // The second output is checked before the first is written. On a disk that ignores case, two
+  // spellings of a new name only show as one file once it exists, so `save` checks again.
   if options.csv is some(file) {
     refuse_to_replace(file.path(), keep: inputs + [options.out.path()])
   }

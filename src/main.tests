@@ -563,15 +563,15 @@ test "a --csv that's refused doesn't cost the file at -o" with scenarios {
   })
 }
 
-test "whichever files are named as outputs, a run that's refused replaces none" with scenarios {
-  names: List<Text> = ["wave", "./arm", "mine", "./mine", "new"]
+test "whichever files are named as outputs, a run that's refused writes none" with scenarios {
+  names: List<Text> = ["wave", "./arm", "mine", "./mine", "new", "./new"]
   (out, csv) = (each(names), each(names))
   with_tool(() => {
-    before = ["wave", "arm", "mine"].map(name => contents(name))
+    before = files_on_disk()
     outcome = run_command("find wave arm -o {out} --csv {csv}")
-    is_allowed = out.ends_with("mine") and csv == "new" or out == "new" and csv.ends_with("mine")
+    is_allowed = [out, csv].map(name => "{name.trim_prefix("./")}").sorted() == ["mine", "new"]
     expect outcome.exit_code == if is_allowed { 0 } else { 2 }
-    expect is_allowed or ["wave", "arm", "mine"].map(name => contents(name)) == before
+    expect is_allowed or files_on_disk() == before
   })
 }
 

@@ -59,3 +59,13 @@ for name in /dev/stdout /dev/fd/1 link; do
     "$PROGRAM" find horse.csv bones.csv --min 20 --max 32 "$@" 2> err | cmp - "$expected"
   done
 done
+
+# Two outputs can't share a new file, whichever way leads to it.
+mkdir folder
+ln -s new ahead
+ln -s . here
+for name in "$PWD/new" folder/../new here/new ahead; do
+  expect_exit 2 "$PROGRAM" find horse.csv bones.csv -o new --csv "$name"
+  expect_exit 2 "$PROGRAM" find horse.csv bones.csv -o "$name" --csv new
+  [ ! -e new ]
+done
