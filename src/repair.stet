@@ -20,12 +20,12 @@ pub data Loop {
 // Jitter leaves the joints agreeing on where the figure is, to within this share of its size.
 const leeway_share = 0.04
 
-fn angle_of(span: Point) -> F64 { span.y.atan2(span.x) }
+pub fn angle_of(span: Point) -> F64 { span.y.atan2(span.x) }
 
-fn pointing(angle: F64, length: F64) -> Point { vec2(angle.cos(), angle.sin()) * length }
+pub fn pointing(angle: F64, length: F64) -> Point { vec2(angle.cos(), angle.sin()) * length }
 
 // The same angle, by as many whole turns as bring it nearest to `near`.
-fn unwound(angle: F64, near: F64) -> F64 { angle + tau * ((near - angle) / tau).round() }
+pub fn unwound(angle: F64, near: F64) -> F64 { angle + tau * ((near - angle) / tau).round() }
 
 // How far a bone has turned from each of the `earlier` frames to the one a cycle later, whole turns
 // aside. The less a pair of frames is trusted, the more it goes by the others, or else by no turn.
@@ -76,7 +76,7 @@ fn repair_bone(
 }
 
 // A pose that's centered on the origin, from the offset of each bone by its number.
-fn assemble(skeleton: Skeleton, span_at: fn(Int) -> Point) -> Pose {
+pub fn assemble(skeleton: Skeleton, span_at: fn(Int) -> Point) -> Pose {
   var joints: Pose = [Point.zero()]
   for at, bone in skeleton.bones { joints.push(joints[bone.parent] + span_at(at)) }
   pose.centered(joints)
@@ -153,15 +153,16 @@ pub fn make_loop(skeleton: Skeleton, motion: Motion, cut: Cut, smoothing: Int) -
   Loop { raw, repaired, lengths, travel }
 }
 
-// How far the joints land from where their last step would have carried them, on entering each
-// frame. The first is the jolt at the seam.
+// How far a joint lands from where its last step would have carried it, on entering the frame.
+pub fn jolt_of(cycle: [Pose], frame: Int, joint: Int) -> Point {
+  earlier = cycle[(frame - 2).floor_mod(cycle.size)]
+  previous = cycle[(frame - 1).floor_mod(cycle.size)]
+  cycle[frame][joint] - previous[joint] * 2.0 + earlier[joint]
+}
+
+// The joints' typical jolt in each frame. The first is the jolt at the seam.
 pub fn jolts(cycle: [Pose]) -> List<F64> {
   List.filled_by(cycle.size, frame => {
-    earlier = cycle[(frame - 2).floor_mod(cycle.size)]
-    previous = cycle[(frame - 1).floor_mod(cycle.size)]
-    pose.typical_length(
-      previous.size,
-      joint => cycle[frame][joint] - previous[joint] * 2.0 + earlier[joint],
-    )
+    pose.typical_length(cycle[frame].size, joint => jolt_of(cycle, frame, joint))
   })
 }
