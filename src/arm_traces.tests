@@ -361,3 +361,28 @@ pub const waving_then_pointing_arm = """
   32,50,80,106.9,60.9,138.8,36.8
   33,50,80,110,80,150,80
   """
+
+// An arm that swings evenly, once in every 12 frames.
+pub const even_arm = """
+  frame,shoulder_x,shoulder_y,elbow_x,elbow_y,hand_x,hand_y
+  1,200,100,217.73,157.32,251.39,178.93
+  2,200,100,200,160,215.58,196.84
+  3,200,100,182.27,157.32,174.32,196.52
+  4,200,100,170.21,152.08,146.34,184.18
+  5,200,100,166.12,149.52,137.43,177.39
+  6,200,100,170.21,152.08,146.34,184.18
+  7,200,100,182.27,157.32,174.32,196.52
+  8,200,100,200,160,215.58,196.84
+  9,200,100,217.73,157.32,251.39,178.93
+  10,200,100,229.79,152.08,269.45,157.33
+  11,200,100,233.88,149.52,273.86,148.35
+  12,200,100,229.79,152.08,269.45,157.33
+  13,200,100,217.73,157.32,251.39,178.93
+  14,200,100,200,160,215.58,196.84
+  15,200,100,182.27,157.32,174.32,196.52
+  16,200,100,170.21,152.08,146.34,184.18
+  17,200,100,166.12,149.52,137.43,177.39
+  18,200,100,170.21,152.08,146.34,184.18
+  19,200,100,182.27,157.32,174.32,196.52
+  20,200,100,200,160,215.58,196.84
+  """

@@ -13,6 +13,7 @@ import ./skeleton { Skeleton }
 import ./stage { FrameRate }
 import ./study { Count, NoLoop, Percent, Request }
 import ./table_file { Mistake }
+import ./timing { FrameCount }
 
 // Finds the stretch of a traced stick figure's motion that repeats best, and makes it loop.
 type Command =
@@ -22,13 +23,14 @@ type Command =
 data FindOptions {
   out: cli.File,                // where to save the SVG picture
   csv: cli.File?,               // where to save the repaired loop's joints
-  shortest: Length = 12,        // the fewest frames in the loop
-  longest: Length = 48,         // the most frames in the loop
+  shortest: Length = 12,        // the fewest frames in the cut
+  longest: Length = 48,         // the most frames in the cut
   max_gap: Count = 4,           // the most frames in a row to fill in for a joint
   min_movement: Percent = 2.0,  // the movement to exceed, as a percentage of the figure's size
   runners_up: Count = 4,        // how many other cuts to list
   pick: Rank = 1,               // which of the listed cuts to use
   smooth: Count = 1,            // how many times to smooth the repaired loop
+  frames: FrameCount?,          // how many frames to retime the loop to
   fps: FrameRate = 24.0,        // how many frames the picture plays each second
 } where shortest <= longest, "--min is above --max"
 
@@ -123,10 +125,20 @@ fn make_report(figure: Skeleton, trace: Recording, options: FindOptions) -> Repo
       )
   }
 
-  // The loop that's saved is as long as was asked.
+  // It's retimed just when that was asked.
+  claim if succeeds {
+    match (options.frames, result.retimed) {
+      (some(count), some(poses)) => identical(poses, timing.retime(figure, result.cycle, count))
+      (none, none) => true
+      else => false
+    }
+  }
+
+  // The cut, and the loop that's saved, are as long as was asked.
   claim if succeeds {
     options.shortest <= result.cycle.repaired.size <= options.longest
       and result.cycle.raw.size == result.cycle.repaired.size
+      and result.poses().size == (options.frames else result.cycle.raw.size)
   }
 
   FindOptions { shortest, longest, max_gap, min_movement, runners_up, pick, .. } = options
@@ -141,7 +153,8 @@ fn make_report(figure: Skeleton, trace: Recording, options: FindOptions) -> Repo
 
   chosen = pick - 1
   cycle = repair.make_loop(figure, found.motion, found.ranked[chosen].cut, options.smooth)
-  Report { skeleton: figure, first_frame: trace.first_frame, study: found, chosen, cycle }
+  retimed = options.frames.map(count => timing.retime(figure, cycle, count))
+  Report { skeleton: figure, first_frame: trace.first_frame, study: found, chosen, cycle, retimed }
 }
 
 // Whether two names lead to one place, where there may be no file yet. A name that can't be looked

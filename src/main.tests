@@ -168,7 +168,16 @@ test "bad input exits with 2" with scenarios {
 }
 
 test "an option that's out of range exits with 2" with scenarios {
-  option = each("--min 2", "--min 49", "--max-gap -1", "--min-movement 0", "--pick 0")
+  option = each(
+    "--min 2",
+    "--min 49",
+    "--max-gap -1",
+    "--min-movement 0",
+    "--pick 0",
+    "--frames 2",
+    "--frames 10001",
+  )
+
   with_tool(() => {
     outcome = run_command("find wave arm -o svg {option}")
     expect outcome.exit_code == 2 and outcome.stderr.contains(option.cut(' ').0)
@@ -895,5 +904,102 @@ test "of two samples that race for a name, the loser removes only its own file" 
       expect ["first", "second"].map(name => read_file(name) is not none)
         == codes.map(code => code == 0)
     })
+  })
+}
+
+test "--frames retimes the loop, and --min and --max bound only the cut" with scenarios {
+  with_tool(() => {
+    write_file("trace", arm_traces.even_arm)
+    options = "--min 10 --max 14 --runners-up 0 --frames 30"
+    expect run_command("find trace arm -o svg {options} --csv csv") == CommandResult {
+      stdout: """
+        Loop of 12 frames: 2 to 13
+        Retimed to 30 frames
+
+        Rank   Frames  Length  Mismatch  Pose  Velocity  Movement  Filled
+           1  2 to 13      12      0.0%  0.0%      0.0%     24.3%       0
+
+        No points were filled in
+
+        """,
+    }
+
+    expect row_numbers("csv") == List.filled_by(30, at => at + 1)
+  })
+}
+
+fn row_numbers(name: Str) -> List<Int> {
+  contents(name).lines()[1..].map(line => whole_number(line.cut(',').0))
+}
+
+fn filled_cells(name: Str) -> List<Text> {
+  contents(name).lines()[1..].map(line => "{line.cut_last(',').1 else ""}")
+}
+
+fn saved_poses(name: Str, figure: Skeleton) -> List<Pose> {
+  saved = recording.parse(contents(name), figure)
+  List.filled_by(saved.frame_count, at => saved.tracks.filter_map(track => track[at]))
+}
+
+test "a retimed row is marked filled from either side, even across the seam" with scenarios {
+  with_tool(() => {
+    trace = hide_hand(record(8, frame => waving(frame, 6.0)), frame => frame is 1 | 4)
+    write_file("trace", trace.to_csv(arm_skeleton()))
+    outcome = run_command("find trace arm -o svg --min 6 --max 6 --frames 12 --csv csv")
+    expect outcome.stdout.starts_with("Loop of 6 frames: 2 to 7\n")
+    expect filled_cells("csv")
+      == ["hand", "hand", "", "", "", "hand", "hand", "hand", "", "", "", "hand"]
+  })
+}
+
+// The joints that were filled in less than a frame away from this frame of the retimed loop.
+fn Job.filled_near(self, picked: Listed, at: Int, count: Int) -> List<Int> {
+  var joints = Set<Int>()
+  for frame in 0..=picked.length {
+    if (frame * count - at * picked.length).abs() >= count { continue }
+    joints.extend(@joints_with(:filled, picked.start + frame % picked.length))
+  }
+
+  joints.keys().sorted()
+}
+
+test "the CSV and the picture hold the retimed loop, and the lists don't change" (seed: u32)
+    with scenarios {
+  with_job(seed, (job, report, picked) => {
+    place = job.read_table(report).find(picked) else panic("the picked cut is listed")
+    count = picked.length + seed % 30
+    outcome = run_command("{job.command(place + 1)} --frames {count}")
+    expect outcome.stdout == report.replace("\n\nRank", "\nRetimed to {count} frames\n\nRank")
+
+    motion = Motion(gaps.fill(job.trace, job.request.max_gap))
+    cut = Cut { start: picked.start, length: picked.length }
+    poses = saved_poses("csv", job.figure)
+    expect poses
+      == timing.retime(job.figure, repair.make_loop(job.figure, motion, cut, job.smooth), count)
+    expect row_numbers("csv") == List.filled_by(count, at => at + 1)
+    filled = List.filled_by(count, at => job.filled_near(picked, at, count))
+    expect filled_cells("csv")
+      == filled.map(joints => joints.map(joint => job.figure.joints[joint]).join(";"))
+
+    // The raw cut keeps its frames and their numbers, and takes as long as the loop.
+    svg = contents("svg")
+    expect svg.count(">Retimed to {count} frames<") == 1
+    expect tag_texts(svg, "animation-duration", ":", `"`) == [cut.length, count].map(
+      steps => "{F64(count) / F64(job.fps)}s;animation-timing-function:steps({steps})"
+    )
+    expect tag_texts(svg, ">frame", " ", "<").map(text => whole_number(text))
+      == List.filled_by(cut.length, at => job.trace.first_frame + cut.start + at)
+        + row_numbers("csv")
+
+    drawn = drawn_poses(svg)[cut.length..]
+    frames = svg.split_text(`class="joints"`).list()[1 + cut.length..]
+    scale = pose.shape_size(drawn[0]) / pose.shape_size(poses[0])
+    offset = drawn[0][0] - poses[0][0] * scale
+    for at, whole in poses {
+      expect pose.distance(drawn[at], whole.map(point => point * scale + offset)) < 0.1
+      rings = tag_texts(frames[at], "<circle", `cx="`, `" r=`)
+        .map(ring => read_point(ring.replace(`" cy="`, " ")))
+      expect rings == filled[at].map(joint => drawn[at][joint])
+    }
   })
 }

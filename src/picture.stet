@@ -6,12 +6,24 @@ import ./stage { FrameRate }
 
 const style: Html = embed "style.html"
 const margin = 30.0
-const stage_top = 90.0
-const listing_top = stage_top + stage.height + 20.0
+const changes_top = 70.0  // The baseline of the first line under the title.
+const line_height = 22.0
+
+fn change_line(text: Str, at: Int) -> Html {
+  """
+    <text x="{margin}" y="{changes_top + line_height * F64(at)}">{text}</text>
+
+    """
+}
 
 pub fn draw(report: Report, frame_rate: FrameRate) -> Text {
   width = stage.width + 2.0 * margin
   lists = listing.draw(report)
+  changes = report.changes()
+  change_lines = List.filled_by(changes.size, at => change_line(changes[at], at))
+  legend_top = changes_top + line_height * F64(changes.size)
+  stage_top = legend_top + 20.0
+  listing_top = stage_top + stage.height + 20.0
   height = listing_top + lists.height() + margin
   warning = report.warning() else ""
   legend = "Gray lines follow each limb's tip, and turn to color across the seam. An orange ring marks a filled-in point."
@@ -20,7 +32,7 @@ pub fn draw(report: Report, frame_rate: FrameRate) -> Text {
     {style}<rect class="page" width="{width}" height="{height}"/>
     <text class="title" x="{margin}" y="46">{report.headline()}</text>
     <text class="raw tinted end" x="{width - margin}" y="46">{warning}</text>
-    <text class="note" x="{margin}" y="70">{legend}</text>
+    {change_lines}<text class="note" x="{margin}" y="{legend_top}">{legend}</text>
     <g transform="translate({margin} {stage_top})">
     {stage.draw(report, frame_rate)}</g>
     <g transform="translate({margin} {listing_top})">

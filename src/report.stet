@@ -3,6 +3,7 @@ import csv
 import printf
 import unicode
 import ./motion { Cut }
+import ./pose { Pose }
 import ./recording
 import ./repair { Loop }
 import ./rigid { span_of }
@@ -15,12 +16,36 @@ import ./study { Study }
 const poor_score = 0.5
 
 // `chosen` is the position, among the ranked cuts, of the one that's repaired.
-pub data Report { skeleton: Skeleton, first_frame: Int, study: Study, chosen: Size, cycle: Loop }
-  where chosen < study.ranked.size
+pub data Report {
+  skeleton: Skeleton,
+  first_frame: Int,
+  study: Study,
+  chosen: Size,
+  cycle: Loop,
+  retimed: List<Pose>?,
+} where chosen < study.ranked.size
 
 pub fn Report.cut(self) -> Cut { @study.ranked[@chosen].cut }
 
 pub fn Report.frame_number(self, frame: Int) -> Int { @first_frame + frame }
+
+// The loop as it's played and saved.
+pub fn Report.poses(self) -> [Pose] {
+  if @retimed is some(poses) { poses } else { @cycle.repaired }
+}
+
+// The number of that loop's first frame. A retimed loop's frames aren't the trace's.
+pub fn Report.first_number(self) -> Int {
+  if @retimed is none { @frame_number(@cut().start) } else { 1 }
+}
+
+// Whether a filled point goes into this frame, when the cut is played in `count` frames. That's one
+// in the cut's frame that it's on, or in either of the two that it lies between.
+pub fn Report.shows_filled(self, at: Int, count: Int, joint: Int) -> Bool {
+  Cut { start, length } = @cut()
+  @study.patched.is_filled(start + at * length / count, joint)
+    or @study.patched.is_filled(start + (at * length).ceil_div(count) % length, joint)
+}
 
 // Names the frames from `start` up to, but not including, `end`.
 fn Report.frames(self, start: Int, end: Int) -> Text {
@@ -35,6 +60,13 @@ pub fn Report.headline(self) -> Text {
 pub fn Report.warning(self) -> Text? {
   if @study.ranked[@chosen].score <= poor_score { return none }
   "This stretch repeats poorly, so the repair changes the motion a lot."
+}
+
+// A line for each thing that was done with the loop after its repair.
+pub fn Report.changes(self) -> List<Text> {
+  var lines = List<Text>()
+  if @retimed is some(poses) { lines.push("Retimed to {poses.size} frames") }
+  lines
 }
 
 fn percent(share: F64) -> Text { "{(100.0 * share).to_fixed(1)}%" }
@@ -141,6 +173,7 @@ fn list_lines(listed: [NamedFrames]) -> Text {
 pub fn Report.text(self) -> Text {
   var out = "{@headline()}\n"
   if @warning() is some(warning) { out.add("{warning}\n") }
+  for line in @changes() { out.add("{line}\n") }
 
   var rows: List<List<Text>> = [cut_columns]
   for place in 0..@study.ranked.size { rows.push(@cut_row(place)) }
@@ -160,14 +193,13 @@ pub fn Report.to_csv(self) -> Text {
   var out = csv.Writer.for_programs(',', line_ending: :lf)
   recording.write_header(edit out, @skeleton)
   out.write_cell("filled")
-  for at, whole in @cycle.repaired {
-    frame = @cut().start + at
+  for at, whole in @poses() {
     out.end_row()
-    out.write_cell("{@frame_number(frame)}")
+    out.write_cell("{@first_number() + at}")
     var filled = List<Text>()
     for joint, point in whole {
       recording.write_point(edit out, point)
-      if @study.patched.is_filled(frame, joint) { filled.push(@skeleton.joints[joint]) }
+      if @shows_filled(at, @poses().size, joint) { filled.push(@skeleton.joints[joint]) }
     }
 
     out.write_cell(filled.join(";"))

@@ -30,7 +30,14 @@ table Side | title: Str      | style: Str | left: F64 {
 fn Side.poses(self, report: Report) -> [Pose] {
   match self {
     :raw => report.cycle.raw
-    :repaired => report.cycle.repaired
+    :repaired => report.poses()
+  }
+}
+
+fn Side.first_number(self, report: Report) -> Int {
+  match self {
+    :raw => report.frame_number(report.cut().start)
+    :repaired => report.first_number()
   }
 }
 
@@ -39,13 +46,14 @@ data View { middle: Point, scale: F64, largest_jolt: F64 }
 
 // A slip can be any distance off, so the view leaves out raw points that are far from the loop.
 fn View.of(report: Report) -> View {
-  repaired = report.cycle.repaired.flat_map(whole => whole)
+  // A loop that's retimed to a few frames may leave out poses that the raw cut shows.
+  repaired = (report.cycle.repaired + (report.retimed else [])).flat_map(whole => whole)
   around_loop = Bounds.around(repaired)
   near = report.cycle.raw
     .flat_map(whole => whole)
     .filter(point => around_loop.distance_to(point) <= report.study.figure_size)
   bounds = Bounds.around(repaired + near)
-  jolts = repair.jolts(report.cycle.raw) + repair.jolts(report.cycle.repaired)
+  jolts = repair.jolts(report.cycle.raw) + repair.jolts(report.poses())
   View {
     middle: bounds.low.mix(bounds.high, 0.5),
     scale: 1.0 / max(bounds.extent().x / figure_width, bounds.extent().y / figure_height),
@@ -83,13 +91,12 @@ fn trails(report: Report, poses: [Pose]) -> List<Html> {
   drawn
 }
 
-fn frame_group(report: Report, whole: [Point], at: Int) -> Html {
-  frame = report.cut().start + at
+fn frame_group(report: Report, side: Side, whole: [Point], at: Int) -> Html {
   bones = report.skeleton.bones.map(bone => path_through([whole[bone.parent], whole[bone.child]]))
   joints = whole.map(point => path_through([point, point]))
   var rings = List<Html>()
   for joint, point in whole {
-    if not report.study.patched.is_filled(frame, joint) { continue }
+    if not report.shows_filled(at, side.poses(report).size, joint) { continue }
     rings.push("""
       <circle class="filled" cx="{px(point.x)}" cy="{px(point.y)}" r="8"/>
       """)
@@ -98,7 +105,7 @@ fn frame_group(report: Report, whole: [Point], at: Int) -> Html {
   """
     <g transform="translate({F64(at) * panel_width} 0)">
     <path class="bones" d="{bones.join("")}"/><path class="joints" d="{joints.join("")}"/>{rings}
-    <text class="note end" x="{panel_width - 20.0}" y="32">frame {report.frame_number(frame)}</text>
+    <text class="note end" x="{panel_width - 20.0}" y="32">frame {side.first_number(report) + at}</text>
     </g>
 
     """
@@ -106,9 +113,8 @@ fn frame_group(report: Report, whole: [Point], at: Int) -> Html {
 
 // The frames lie side by side, like a strip of film that's pulled past a window. So a viewer that
 // can't animate shows the first frame.
-fn film(report: Report, poses: [Pose], frame_rate: FrameRate) -> Html {
-  frames = List.filled_by(poses.size, at => frame_group(report, poses[at], at))
-  seconds = F64(poses.size) / frame_rate
+fn film(report: Report, side: Side, poses: [Pose], seconds: F64) -> Html {
+  frames = List.filled_by(poses.size, at => frame_group(report, side, poses[at], at))
   """
     <svg width="{panel_width}" height="{height}">
     <g class="film" style="--pull:{-F64(poses.size) * panel_width}px;animation-duration:{seconds}s;animation-timing-function:steps({poses.size})">
@@ -143,14 +149,14 @@ fn jolt_chart(report: Report, side: Side, view: View) -> Html {
     """
 }
 
-fn panel(report: Report, side: Side, view: View, frame_rate: FrameRate) -> Html {
+fn panel(report: Report, side: Side, view: View, seconds: F64) -> Html {
   poses = side.poses(report).map(whole => whole.map(point => view.place(point)))
   """
     <g class="{side.style}" transform="translate({side.left} 0)">
     <rect class="panel" width="{panel_width}" height="{height}" rx="10"/>
     <text class="heading tinted" x="20" y="32">{side.title}</text>
     {trails(report, poses)}
-    {film(report, poses, frame_rate)}
+    {film(report, side, poses, seconds)}
     {jolt_chart(report, side, view)}
     </g>
 
@@ -159,5 +165,6 @@ fn panel(report: Report, side: Side, view: View, frame_rate: FrameRate) -> Html 
 
 pub fn draw(report: Report, frame_rate: FrameRate) -> List<Html> {
   view = View.of(report)
-  Side.all.map(side => panel(report, side, view, frame_rate))
+  seconds = F64(report.poses().size) / frame_rate
+  Side.all.map(side => panel(report, side, view, seconds))
 }
