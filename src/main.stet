@@ -4,6 +4,7 @@ import file_details
 import io
 import system
 import ./horse
+import ./motion { Cut }
 import ./picture
 import ./recording { Recording }
 import ./repair
@@ -11,9 +12,9 @@ import ./report { Report }
 import ./search { Length }
 import ./skeleton { Skeleton }
 import ./stage { FrameRate }
-import ./study { Count, NoLoop, Percent, Request }
+import ./study { Count, NoLoop, Percent, Request, Study }
 import ./table_file { Mistake }
-import ./timing { FrameCount }
+import ./timing { Flaw, FrameCount }
 
 // Finds the stretch of a traced stick figure's motion that repeats best, and makes it loop.
 type Command =
@@ -85,6 +86,16 @@ fn explain(reason: NoLoop, request: Request) -> Text {
   }
 }
 
+table explain_flaw(flaw: Flaw) -> Str {
+  :too_still => "have too little movement (see --min-movement)"
+  :doubled   => "show its first pose twice"
+}
+
+fn flaw_in_timing(figure: Skeleton, found: Study, cut: Cut, options: FindOptions) -> Flaw? {
+  stillness = found.figure_size * options.min_movement / 100.0
+  timing.flaw_of(figure, found.motion, cut, options.smooth, try options.frames, stillness)
+}
+
 // What the options ask of the search. The claims use this and the code doesn't, so that an option
 // that's passed in the wrong place is caught.
 spec fn asked_by(options: FindOptions) -> Request {
@@ -98,9 +109,11 @@ spec fn asked_by(options: FindOptions) -> Request {
 }
 
 fn make_report(figure: Skeleton, trace: Recording, options: FindOptions) -> Report {
-  // There's a report whenever the search lists a cut at the rank that was picked.
+  // There's a report whenever the search lists a cut at the rank that was picked, unless its loop
+  // would be spoiled by having fewer frames.
   claim if study.find_loops(figure, trace, asked_by(options)) returns found {
-    if options.pick <= found.ranked.size {
+    if options.pick <= found.ranked.size
+        and flaw_in_timing(figure, found, found.ranked[options.pick - 1].cut, options) is none {
       succeeds and identical(result.study, found)
     } else {
       fails
@@ -152,7 +165,12 @@ fn make_report(figure: Skeleton, trace: Recording, options: FindOptions) -> Repo
   }
 
   chosen = pick - 1
-  cycle = repair.make_loop(figure, found.motion, found.ranked[chosen].cut, options.smooth)
+  cut = found.ranked[chosen].cut
+  if flaw_in_timing(figure, found, cut, options) is some(flaw) {
+    fail Failure.no_loop("no loop: with so few --frames, it would {explain_flaw(flaw)}")
+  }
+
+  cycle = repair.make_loop(figure, found.motion, cut, options.smooth)
   retimed = options.frames.map(count => timing.retime(figure, cycle, count))
   Report { skeleton: figure, first_frame: trace.first_frame, study: found, chosen, cycle, retimed }
 }

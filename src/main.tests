@@ -1003,3 +1003,112 @@ test "the CSV and the picture hold the retimed loop, and the lists don't change"
     }
   })
 }
+
+// The arm of the ticket's cases, at this many cycles after the middle of its swing.
+fn swinging(cycles: F64) -> Pose {
+  swing = (tau * cycles).sin()
+  figures.arm(vec2(200.0, 100.0), tau / 4.0 + 0.6 * swing, tau / 4.0 - 0.4 + 1.2 * swing)
+    .map(point => point.map(value => value.round_to(2)))
+}
+
+fn too_still_when_quickened() -> CommandResult {
+  refusal(
+    1,
+    "no loop: with so few --frames, it would have too little movement (see --min-movement)",
+  )
+}
+
+fn doubled_when_quickened() -> CommandResult {
+  refusal(1, "no loop: with so few --frames, it would show its first pose twice")
+}
+
+fn expect_refusal(trace: Recording, options: Str, expected: CommandResult) {
+  with_tool(() => {
+    write_file("trace", trace.to_csv(arm_skeleton()))
+    before = files_on_disk()
+    expect run_command("find trace arm -o mine --csv csv {options}") == expected
+    expect files_on_disk() == before
+  })
+}
+
+fn three_swings(frame_count: Size) -> Recording {
+  record(frame_count, frame => swinging(F64(frame - 1) / 12.0))
+}
+
+// In 4 frames, its last is the same pose as its first, on either side of the end of the swing.
+fn lopsided_swing() -> Recording { record(18, frame => swinging(F64(frame + 5) / 16.0)) }
+
+test "three swings in three frames are too still" with scenarios {
+  expect_refusal(three_swings(42), "--min 36 --max 36 --frames 3", too_still_when_quickened())
+}
+
+test "a loop can't be quickened so that it ends on its first pose" with scenarios {
+  expect_refusal(lopsided_swing(), "--min 16 --max 16 --frames 4", doubled_when_quickened())
+}
+
+test "a slip in one of the few frames that are left isn't movement, or a step" with scenarios {
+  astray = vec2(270.0, 140.0)
+  expect_refusal(
+    misplace(three_swings(38), each(13, 25), 2, astray),
+    "--min 36 --max 36 --frames 3 --smooth {each(0, 1)}",
+    too_still_when_quickened(),
+  )
+
+  expect_refusal(
+    misplace(lopsided_swing(), 13, 2, astray),
+    "--min 16 --max 16 --frames 4 --smooth 0",
+    doubled_when_quickened(),
+  )
+}
+
+test "jitter doesn't hide a doubled pose in a quickened loop" (seed: u32) with scenarios {
+  var rng = random.new(seed)
+  trace = shake(lopsided_swing(), each(0.3, 1.0), edit rng)
+  expect_refusal(trace, "--min 16 --frames 4 --smooth {seed % 2}", doubled_when_quickened())
+}
+
+test "a quickened loop is held to the --min-movement that was given" with scenarios {
+  // These three swings are uneven, so the three frames differ a little.
+  trace =
+    record(38, frame => swinging(F64(frame - 1) / 12.0 + 0.02 * (tau * F64(frame) / 36.0).sin()))
+  with_tool(() => {
+    write_file("trace", trace.to_csv(arm_skeleton()))
+    command = "find trace arm -o svg --csv csv --min 36 --frames 3 --min-movement"
+    expect run_command("{command} 0.1").exit_code == 0
+    moved = 100.0 * saved_movement("csv", arm_skeleton()) / figures.motion_of(trace).figure_size()
+    expect run_command("{command} {0.99 * moved}").exit_code == 0
+    expect run_command("{command} {1.01 * moved}") == too_still_when_quickened()
+  })
+}
+
+test "a loop isn't refused its own number of frames or more, however still smoothing leaves it"
+    with scenarios {
+  with_tool(() => {
+    command = "find wave arm -o svg --smooth 2000 --frames"
+    expect run_command("{command} {each(12, 13, 500)}").exit_code == 0
+    expect run_command("{command} 11") == too_still_when_quickened()
+  })
+}
+
+test "a quickened walk is refused only if it's near a pause, and else plays through its seam" (
+  seed: u32,
+) with scenarios {
+  with_job(seed, (job, report, picked) => {
+    place = job.read_table(report).find(picked) else panic("the picked cut is listed")
+    count = 3 + seed / 7 % (picked.length - 3)
+    motion = Motion(gaps.fill(job.trace, job.request.max_gap))
+    cut = Cut { start: picked.start, length: picked.length }
+    poses = timing.retime(job.figure, repair.make_loop(job.figure, motion, cut, job.smooth), count)
+    steps = List.filled_by(count, at => pose.shape_distance(poses[at], poses[(at + 1) % count]))
+    across_seam = steps[count - 1] / (steps.sum() / F64(count))
+
+    outcome = run_command("{job.command(place + 1)} --frames {count}")
+    if outcome.exit_code == 0 {
+      expect saved_poses("csv", job.figure) == poses and across_seam > 1.0 / 12.0
+      expect saved_movement("csv", job.figure)
+        > motion.figure_size() * job.request.min_movement / 100.0
+    } else {
+      expect outcome == doubled_when_quickened() and across_seam < 0.6
+    }
+  })
+}

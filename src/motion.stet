@@ -97,6 +97,9 @@ pub fn Motion.pose(self, frame: Int) -> [Point] { tracked(@poses, frame) }
 
 pub fn Motion.mended_pose(self, frame: Int) -> [Point] { tracked(@mended, frame) }
 
+// The motion as if each slip had been traced where it's mended to.
+pub fn Motion.without_slips(self) -> Motion { Motion { ..self, poses: @mended } }
+
 // Whether the joint was traced in this frame, and the frame isn't a slip.
 pub fn Motion.is_sure(self, frame: Int, joint: Int) -> Bool { not @unsure[frame].has(joint) }
 

@@ -1,5 +1,6 @@
 // Fits a repaired loop to another number of frames. Like the repair, it moves bones by their angles
 // and the figure as a whole, so it can't stretch a bone.
+import ./motion { Cut, Motion }
 import ./pose { Pose }
 import ./recording { Point }
 import ./repair { Loop, angle_of, unwound }
@@ -68,4 +69,56 @@ pub fn retime(skeleton: Skeleton, cycle: Loop, count: FrameCount) -> List<Pose> 
     if rest == 0 { return copy cycle.repaired[frame] }
     pose_between(skeleton, cycle, anchor, frame, share: F64(rest) / F64(count))
   })
+}
+
+// What a loop can lose when it's given fewer frames.
+pub type Flaw = too_still | doubled
+
+// How far the joints are from their average places, leaving out where the figure is.
+fn movement(cycle: [Pose]) -> F64 {
+  shapes = cycle.map(whole => pose.centered(whole))
+  mean = List.filled_by(shapes[0].size, joint => pose.center(shapes.map(shape => shape[joint])))
+  shapes.map(shape => pose.distance(shape, mean)).sum() / F64(shapes.size)
+}
+
+// How far the figure's shape changes on entering the frame. The first step is across the seam.
+fn step_into(cycle: [Pose], frame: Int) -> F64 {
+  pose.shape_distance(cycle[(frame - 1).floor_mod(cycle.size)], cycle[frame])
+}
+
+// As in the search, the seam's step has to be over a twelfth of the average step, on top of the
+// `doubt` that jitter leaves. But the search has told the `original` seam from jitter already, so a
+// step that's longer than that one is in no doubt.
+fn moves_through_seam(cycle: [Pose], original: [Pose], doubt: F64) -> Bool {
+  pace = List.filled_by(cycle.size, frame => step_into(cycle, frame)).sum() / F64(cycle.size)
+  step = step_into(cycle, 0)
+  step > pace / 12.0
+    and (step > pace / 12.0 + min(doubt, pace / 2.0) or step > step_into(original, 0))
+}
+
+// What's wrong with the cut's loop in `count` frames, if anything. It has to move by more than
+// `stillness`, which is in the trace's units.
+pub fn flaw_of(
+  skeleton: Skeleton,
+  motion: Motion,
+  cut: Cut,
+  smoothing: Int,
+  count: FrameCount,
+  stillness: F64,
+) -> Flaw? {
+  // Slowing a loop is never refused.
+  claim if count >= cut.length { result is none }
+
+  if count >= cut.length { return none }
+
+  // A slip could pass for movement or hide a doubled pose, so the loop is judged without slips too.
+  cycle = repair.make_loop(skeleton, motion, cut, smoothing)
+  mended = repair.make_loop(skeleton, motion.without_slips(), cut, smoothing)
+  (quick, quick_mended) = (retime(skeleton, cycle, count), retime(skeleton, mended, count))
+  if not (movement(quick) > stillness and movement(quick_mended) > stillness) { return :too_still }
+
+  doubt = motion.seam_doubt(cut, 0, 0)
+  is_moving = moves_through_seam(quick, cycle.repaired, doubt)
+    and moves_through_seam(quick_mended, mended.repaired, doubt)
+  if is_moving { none } else { :doubled }
 }

@@ -2,7 +2,6 @@ import math { pi, tau }
 import random
 import vectors { vec2 }
 import ./figures { arm, arm_skeleton, motion_of, record, shake, waving }
-import ./motion { Cut }
 import ./puppets
 import ./recording { Recording }
 
