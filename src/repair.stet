@@ -15,6 +15,7 @@ pub data Loop {
   repaired: List<Pose>,
   lengths: List<F64>,  // Each bone's, in the repaired loop.
   travel: Point,       // How far the figure went in one cycle.
+  start: Point,        // How far to move the first frame, to put it back where it was traced.
 }
 
 // Jitter leaves the joints agreeing on where the figure is, to within this share of its size.
@@ -150,7 +151,8 @@ pub fn make_loop(skeleton: Skeleton, motion: Motion, cut: Cut, smoothing: Int) -
     pose.shifted(assemble(skeleton, at => spans[at][frame]), vec2(xs[frame], ys[frame]))
   })
 
-  Loop { raw, repaired, lengths, travel }
+  start = origin + travel * seam.drift_share(0, cut.length)
+  Loop { raw, repaired, lengths, travel, start }
 }
 
 // How far a joint lands from where its last step would have carried it, on entering the frame.
