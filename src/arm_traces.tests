@@ -386,3 +386,55 @@ pub const even_arm = """
   19,200,100,182.27,157.32,174.32,196.52
   20,200,100,200,160,215.58,196.84
   """
+
+// The same swing, which travels 3 right and a half up in each frame.
+pub const climbing_arm = """
+  frame,shoulder_x,shoulder_y,elbow_x,elbow_y,hand_x,hand_y
+  1,200,100,217.73,157.32,251.39,178.93
+  2,203,99.5,203,159.5,218.58,196.34
+  3,206,99,188.27,156.32,180.32,195.52
+  4,209,98.5,179.21,150.58,155.34,182.68
+  5,212,98,178.12,147.52,149.43,175.39
+  6,215,97.5,185.21,149.58,161.34,181.68
+  7,218,97,200.27,154.32,192.32,193.52
+  8,221,96.5,221,156.5,236.58,193.34
+  9,224,96,241.73,153.32,275.39,174.93
+  10,227,95.5,256.79,147.58,296.45,152.83
+  11,230,95,263.88,144.52,303.86,143.35
+  12,233,94.5,262.79,146.58,302.45,151.83
+  13,236,94,253.73,151.32,287.39,172.93
+  14,239,93.5,239,153.5,254.58,190.34
+  15,242,93,224.27,150.32,216.32,189.52
+  16,245,92.5,215.21,144.58,191.34,176.68
+  17,248,92,214.12,141.52,185.43,169.39
+  18,251,91.5,221.21,143.58,197.34,175.68
+  19,254,91,236.27,148.32,228.32,187.52
+  20,257,90.5,257,150.5,272.58,187.34
+  """
+
+// A swing of 16 frames that travels left and up, and whose hand is missing in frame 110.
+pub const retreating_arm = """
+  frame,shoulder_x,shoulder_y,elbow_x,elbow_y,hand_x,hand_y
+  101,200,100,213.66,158.43,243.95,184.55
+  102,197.5,99.75,197.5,159.75,213.08,196.59
+  103,195,99.5,181.34,157.93,178.98,197.86
+  104,192.5,99.25,167.8,153.93,150.46,189.97
+  105,190,99,158.42,150.02,132.39,180.38
+  106,187.5,98.75,153.62,148.27,124.93,176.14
+  107,185,98.5,153.42,149.52,127.39,179.88
+  108,182.5,98.25,157.8,152.93,140.46,188.97
+  109,180,98,166.34,156.43,163.98,196.36
+  110,177.5,97.75,177.5,157.75,,
+  111,175,97.5,188.66,155.93,218.95,182.05
+  112,172.5,97.25,197.2,151.93,235.14,164.6
+  113,170,97,201.58,148.02,241.51,150.5
+  114,167.5,96.75,201.38,146.27,241.36,145.1
+  115,165,96.5,196.58,147.52,236.51,150
+  116,162.5,96.25,187.2,150.93,225.14,163.6
+  117,160,96,173.66,154.43,203.95,180.55
+  118,157.5,95.75,157.5,155.75,173.08,192.59
+  119,155,95.5,141.34,153.93,138.98,193.86
+  120,152.5,95.25,127.8,149.93,110.46,185.97
+  121,150,95,118.42,146.02,92.39,176.38
+  122,147.5,94.75,113.62,144.27,84.93,172.14
+  """

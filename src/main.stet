@@ -10,6 +10,7 @@ import ./recording { Recording }
 import ./repair
 import ./report { Report }
 import ./search { Length }
+import ./shot { Shot, ShotLength }
 import ./skeleton { Skeleton }
 import ./stage { FrameRate }
 import ./study { Count, NoLoop, Percent, Request, Study }
@@ -33,7 +34,21 @@ data FindOptions {
   smooth: Count = 1,            // how many times to smooth the repaired loop
   frames: FrameCount?,          // how many frames to retime the loop to
   fps: FrameRate = 24.0,        // how many frames the picture plays each second
-} where shortest <= longest, "--min is above --max"
+  shot: cli.File?,              // where to save the loop played over and over, with its travel
+  shot_frames: ShotLength?,     // how many frames the shot has, if not three cycles
+  level: Bool,                  // leave the vertical travel out of the shot
+}
+  where shortest <= longest, "--min is above --max",
+    shot is not none or shot_frames is none, "--shot-frames needs --shot",
+    shot is not none or not level, "--level needs --shot"
+
+// The files to save, in the order in which they're saved.
+fn FindOptions.outputs(self) -> List<Path> {
+  var paths: List<Path> = [@out.path()]
+  if @csv is some(file) { paths.push(file.path()) }
+  if @shot is some(file) { paths.push(file.path()) }
+  paths
+}
 
 type Rank = Int where 1 <= it, "must be at least 1"
 
@@ -147,6 +162,15 @@ fn make_report(figure: Skeleton, trace: Recording, options: FindOptions) -> Repo
     }
   }
 
+  // There's a shot just when one was asked for. Its place and travel don't depend on --frames.
+  claim if succeeds { (result.shot is none) == (options.shot is none) }
+  claim if succeeds and result.shot is some(made) {
+    made.frame_count == (options.shot_frames else (3 * result.poses().size))
+      and identical(made.start, result.cycle.start)
+      and identical(made.travel.x, result.cycle.travel.x)
+      and identical(made.travel.y, if options.level { 0.0 } else { result.cycle.travel.y })
+  }
+
   // The cut, and the loop that's saved, are as long as was asked.
   claim if succeeds {
     options.shortest <= result.cycle.repaired.size <= options.longest
@@ -172,7 +196,16 @@ fn make_report(figure: Skeleton, trace: Recording, options: FindOptions) -> Repo
 
   cycle = repair.make_loop(figure, found.motion, cut, options.smooth)
   retimed = options.frames.map(count => timing.retime(figure, cycle, count))
-  Report { skeleton: figure, first_frame: trace.first_frame, study: found, chosen, cycle, retimed }
+  shot_frames = options.shot_frames else (shot.default_cycles * (options.frames else cut.length))
+  Report {
+    skeleton: figure,
+    first_frame: trace.first_frame,
+    study: found,
+    chosen,
+    cycle,
+    retimed,
+    shot: options.shot.map(_ => Shot(cycle, shot_frames, options.level)),
+  }
 }
 
 // Whether two names lead to one place, where there may be no file yet. A name that can't be looked
@@ -195,6 +228,13 @@ fn refuse_to_replace(path: Path, keep: [Path]) {
   }
 }
 
+fn refuse_clashes(inputs: [Path], outputs: [Path]) {
+  for at, output in outputs {
+    refuse_to_replace(output, keep: inputs)
+    refuse_to_replace(output, keep: outputs[..at])
+  }
+}
+
 // Saves an output, unless that would replace one of the files in `keep`.
 fn save(path: Path, contents: Str, keep: [Path]) {
   claim before io.save_or_print(target, _) {
@@ -209,14 +249,17 @@ fn save(path: Path, contents: Str, keep: [Path]) {
 }
 
 fn find(trace_file: cli.File, bones_file: cli.File, options: FindOptions) {
-  // Nothing is saved but the picture and the joints of a report that was made with these options.
+  // Nothing is saved but the picture, the joints and the shot of a report with these options.
   claim before save(path, contents, keep) {
     keep.has(trace_file.path())
       and keep.has(bones_file.path())
       and any make_report(_, _, asked) returned findings {
         identical(asked, options)
           and (path == options.out.path() and contents == picture.draw(findings, options.fps)
-            or options.csv is some(file) and path == file.path() and contents == findings.to_csv())
+            or options.csv is some(file) and path == file.path() and contents == findings.to_csv()
+            or options.shot is some(file)
+              and path == file.path()
+              and contents == findings.shot_csv())
       }
   }
 
@@ -239,27 +282,28 @@ fn find(trace_file: cli.File, bones_file: cli.File, options: FindOptions) {
   claim make_report.calls.size <= 1
   claim if succeeds { save(path: options.out.path()) returned _ }
   claim if succeeds and options.csv is some(file) { save(path: file.path()) returned _ }
+  claim if succeeds and options.shot is some(file) { save(path: file.path()) returned _ }
 
   figure = read_input(bones_file.path(), bones_file.text(), text => skeleton.parse(text))
   trace = read_input(trace_file.path(), trace_file.text(), text => recording.parse(text, figure))
   findings = make_report(figure, trace, options)
   inputs: List<Path> = [trace_file.path(), bones_file.path()]
 
-  // The second output is checked before the first is written. On a disk that ignores case, two
-  // spellings of a new name only show as one file once it exists, so `save` checks again.
-  if options.csv is some(file) {
-    refuse_to_replace(file.path(), keep: inputs + [options.out.path()])
-  }
+  // Every output is checked before the first is written. On a disk that ignores case, two spellings
+  // of a new name only show as one file once it exists, so `save` checks again.
+  outputs = options.outputs()
+  refuse_clashes(inputs, outputs)
 
   save(options.out.path(), picture.draw(findings, options.fps), keep: inputs)
   if options.csv is some(file) {
-    save(file.path(), findings.to_csv(), keep: inputs + [options.out.path()])
+    save(file.path(), findings.to_csv(), keep: inputs + outputs[..1])
   }
 
-  print_report(
-    findings.text(),
-    [options.out.path()] + (options.csv.map(file => [file.path()]) else []),
-  )
+  if options.shot is some(file) {
+    save(file.path(), findings.shot_csv(), keep: inputs + outputs[..outputs.size - 1])
+  }
+
+  print_report(findings.text(), outputs)
 }
 
 // If an output has taken standard output, the report goes to standard error instead.

@@ -176,6 +176,8 @@ test "an option that's out of range exits with 2" with scenarios {
     "--pick 0",
     "--frames 2",
     "--frames 10001",
+    "--shot-frames 0 --shot shot",
+    "--shot-frames 100001 --shot shot",
   )
 
   with_tool(() => {
@@ -1026,7 +1028,7 @@ fn expect_refusal(trace: Recording, options: Str, expected: CommandResult) {
   with_tool(() => {
     write_file("trace", trace.to_csv(arm_skeleton()))
     before = files_on_disk()
-    expect run_command("find trace arm -o mine --csv csv {options}") == expected
+    expect run_command("find trace arm -o mine --csv csv --shot shot {options}") == expected
     expect files_on_disk() == before
   })
 }
@@ -1109,6 +1111,144 @@ test "a quickened walk is refused only if it's near a pause, and else plays thro
         > motion.figure_size() * job.request.min_movement / 100.0
     } else {
       expect outcome == doubled_when_quickened() and across_seam < 0.6
+    }
+  })
+}
+
+test "--shot saves three cycles, which retrace a trace that repeats" with scenarios {
+  with_tool(() => {
+    write_file("trace", arm_traces.climbing_arm)
+    options = "--min 10 --max 14 --smooth 0 --runners-up 0"
+    expect run_command("find trace arm -o svg {options} --shot shot") == CommandResult {
+      stdout: """
+        Loop of 12 frames: 2 to 13
+        Shot of 36 frames, traveling x 36.000, y -6.000 in each cycle
+
+        Rank   Frames  Length  Mismatch  Pose  Velocity  Movement  Filled
+           1  2 to 13      12      0.0%  0.0%      0.0%     24.3%       0
+
+        No points were filled in
+
+        """,
+    }
+
+    expect row_numbers("shot") == List.filled_by(36, at => at + 1)
+
+    // The trace is rounded to hundredths, so its bones vary a little.
+    played = saved_poses("shot", arm_skeleton())
+    for at, traced in saved_poses("trace", arm_skeleton())[1..] {
+      expect pose.distance(played[at], traced) < 0.01
+    }
+  })
+}
+
+test "a level shot of a retimed loop can end in mid-cycle" with scenarios {
+  with_tool(() => {
+    write_file("trace", arm_traces.retreating_arm)
+    options = "--min 14 --max 18 --runners-up 0 --frames 12 --shot shot --shot-frames 50 --level"
+    expect run_command("find trace arm -o svg {options}") == CommandResult {
+      stdout: """
+        Loop of 16 frames: 102 to 117
+        Retimed to 12 frames
+        Shot of 50 frames, traveling x -40.000, y 0.000 in each cycle
+
+        Rank      Frames  Length  Mismatch  Pose  Velocity  Movement  Filled
+           1  102 to 117      16      0.0%  0.0%      0.0%     24.5%       1
+
+        Filled in 1 point, by joint and frame (* is in the loop)
+          hand: 110*
+
+        """,
+    }
+
+    expect filled_cells("shot")
+      == List<Text>.filled_by(50, at => if at % 12 == 6 { "hand" } else { "" })
+  })
+}
+
+test "the shot's line follows the warning, and a travel of next to nothing has no sign"
+    with scenarios {
+  with_tool(() => {
+    trace = record(20, frame => pose.shifted(waving(frame, 12.0), vec2(-1e-5, -1e-5) * F64(frame)))
+    write_file("trace", trace.to_csv(arm_skeleton()))
+    expect run_command("find trace arm -o svg --shot shot --shot-frames 1").stdout.lines()[1]
+      == "Shot of 1 frame, traveling x 0.000, y 0.000 in each cycle"
+
+    report = run_command("find wave arm -o svg --min 17 --max 18 --frames 20 --shot shot").stdout
+    expect report.lines()[..5].map(line => "{line.cut(' ').0}")
+      == ["Loop", "This", "Retimed", "Shot", ""]
+  })
+}
+
+test "--shot-frames and --level need --shot" with scenarios {
+  option = each("--level", "--shot-frames 5")
+  with_tool(() => {
+    outcome = run_command("find wave arm -o svg {option}")
+    expect outcome.exit_code == 2 and outcome.stderr.contains("{option.cut(' ').0} needs --shot")
+    expect read_file("svg") is none
+  })
+}
+
+test "a shot can't be an input or another output, and then nothing is written" with scenarios {
+  (out, csv, name) = each(
+    ("svg", "csv", "wave"),
+    ("svg", "csv", "./arm"),
+    ("svg", "csv", "./svg"),
+    ("svg", "same.csv", "same.csv"),
+    ("svg", "mine", "mine"),
+    ("mine", "csv", "mine"),
+    ("mine", "csv", "csv"),
+  )
+
+  with_tool(() => {
+    before = files_on_disk()
+    expect run_command("find wave arm -o {out} --csv {csv} --shot {name}")
+      == refusal(2, "an output can't be the same file as an input or another output")
+    expect files_on_disk() == before
+  })
+}
+
+test "a shot replaces a file, and exits with 3 if it can't be written" with scenarios {
+  with_tool(() => {
+    expect run_command("find wave arm -o svg --shot mine").exit_code == 0
+    expect row_numbers("mine").size == 36
+    expect run_command("find wave arm -o svg --shot no/shot")
+      == refusal(3, "\"no/shot\": no such file or folder")
+  })
+}
+
+fn reported_travel(report: Str) -> Point {
+  vec2(
+    number(tag_texts(report, "traveling", "x ", ",")[0]),
+    number(tag_texts(report, "traveling", "y ", " ")[0]),
+  )
+}
+
+test "any shot is the saved loop over and over, moved evenly by the reported travel" (seed: u32)
+    with scenarios {
+  with_job(seed, (job, report, picked) => {
+    var rng = random.new(seed)
+    place = job.read_table(report).find(picked) else panic("the picked cut is listed")
+    command = "{job.command(place + 1)} --shot shot"
+    plain = run_command(command).stdout
+    first = saved_poses("shot", job.figure)[0]
+    expect row_numbers("shot") == List.filled_by(3 * picked.length, at => at + 1)
+
+    (count, length, is_level) = (picked.length + rng.below(9), rng.between(1, 80), rng.chance(0.5))
+    level = if is_level { " --level" } else { "" }
+    varied = run_command("{command} --frames {count} --shot-frames {length}{level}").stdout
+    travel = reported_travel(varied)
+    expect travel == reported_travel(plain).times(vec2(1.0, if is_level { 0.0 } else { 1.0 }))
+    for line in varied.cut_text("\n\n").0.lines() { expect contents("svg").count(">{line}<") == 1 }
+
+    (looped, played) = (saved_poses("csv", job.figure), saved_poses("shot", job.figure))
+    expect played[0] == first and row_numbers("shot") == List.filled_by(length, at => at + 1)
+    marks = filled_cells("csv")
+    expect filled_cells("shot") == List.filled_by(length, at => marks[at % count])
+    for at, whole in played {
+      cycles = F64(at) / F64(count)
+      expected = pose.shifted(looped[at % count], first[0] - looped[0][0] + travel * cycles)
+      expect pose.distance(whole, expected) < 0.001 * cycles + 1e-9
     }
   })
 }

@@ -9,6 +9,7 @@ import ./repair { Loop }
 import ./rigid { span_of }
 import ./runs { Run }
 import ./search { Candidate }
+import ./shot { Shot }
 import ./skeleton { Skeleton }
 import ./study { Study }
 
@@ -23,6 +24,7 @@ pub data Report {
   chosen: Size,
   cycle: Loop,
   retimed: List<Pose>?,
+  shot: Shot?,
 } where chosen < study.ranked.size
 
 pub fn Report.cut(self) -> Cut { @study.ranked[@chosen].cut }
@@ -62,10 +64,21 @@ pub fn Report.warning(self) -> Text? {
   "This stretch repeats poorly, so the repair changes the motion a lot."
 }
 
+fn thousandths(value: F64) -> Text {
+  text = value.to_fixed(3)
+  if text == "-0.000" { "0.000" } else { text }
+}
+
 // A line for each thing that was done with the loop after its repair.
 pub fn Report.changes(self) -> List<Text> {
   var lines = List<Text>()
   if @retimed is some(poses) { lines.push("Retimed to {poses.size} frames") }
+  if @shot is some(Shot { frame_count, travel, .. }) {
+    frames = if frame_count == 1 { "1 frame" } else { "{frame_count} frames" }
+    distances = "x {thousandths(travel.x)}, y {thousandths(travel.y)}"
+    lines.push("Shot of {frames}, traveling {distances} in each cycle")
+  }
+
   lines
 }
 
@@ -187,23 +200,33 @@ pub fn Report.text(self) -> Text {
   out
 }
 
-// The repaired loop, in the same form as a trace. Its last column names the joints that were filled
-// in, with semicolons between them.
-pub fn Report.to_csv(self) -> Text {
+// Rows that go round the loop, in the same form as a trace. The last column names the joints that
+// were filled in, with semicolons between them.
+fn Report.write_rows(self, first_number: Int, count: Size, pose_at: fn(Size) -> Pose) -> Text {
+  length = @poses().size
   var out = csv.Writer.for_programs(',', line_ending: :lf)
   recording.write_header(edit out, @skeleton)
   out.write_cell("filled")
-  for at, whole in @poses() {
+  for at in 0..count {
     out.end_row()
-    out.write_cell("{@first_number() + at}")
+    out.write_cell("{first_number + at}")
     var filled = List<Text>()
-    for joint, point in whole {
+    for joint, point in pose_at(at) {
       recording.write_point(edit out, point)
-      if @shows_filled(at, @poses().size, joint) { filled.push(@skeleton.joints[joint]) }
+      if @shows_filled(at % length, length, joint) { filled.push(@skeleton.joints[joint]) }
     }
 
     out.write_cell(filled.join(";"))
   }
 
   out.take_text()
+}
+
+pub fn Report.to_csv(self) -> Text {
+  @write_rows(@first_number(), @poses().size, at => copy @poses()[at])
+}
+
+pub fn Report.shot_csv(self) -> Text {
+  shot = @shot else panic("a shot was asked for")
+  @write_rows(1, shot.frame_count, at => shot.pose(@poses(), at))
 }

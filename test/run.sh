@@ -60,6 +60,15 @@ for name in /dev/stdout /dev/fd/1 link; do
   done
 done
 
+# A shot can go to standard output too, but not along with another output.
+set -- find horse.csv bones.csv --min 20 --max 32 --frames 24 --level
+expect_exit 0 "$PROGRAM" "$@" -o shot.svg --shot shot.csv
+expect_text out 'Shot of 72 frames'
+"$PROGRAM" "$@" -o shot.svg --shot /dev/stdout 2> err | cmp - shot.csv
+expect_text err 'Retimed to 24 frames'
+expect_exit 2 "$PROGRAM" "$@" -o link --shot /dev/stdout
+[ ! -s out ]
+
 # Two outputs can't share a new file, whichever way leads to it.
 mkdir folder
 ln -s new ahead
