@@ -1252,3 +1252,51 @@ test "any shot is the saved loop over and over, moved evenly by the reported tra
     }
   })
 }
+
+// How far one of the ground's animations moves it in each frame, and in all.
+fn read_slide(style: Str, fps: Int) -> (Point, Point) {
+  (x, y) = style.cut_text("px;").0.cut_text("px,")
+  distance = vec2(number(x), number(y else ""))
+  steps = number(tag_texts(style, "steps", "(", ")")[0])
+  seconds = number(tag_texts(style, "animation-duration", ":", "s;")[0])
+  expect (seconds * F64(fps) / steps).is_near(1.0, 1e-9)
+  (distance / steps, distance)
+}
+
+fn is_multiple(distance: F64, spacing: F64) -> Bool {
+  (distance / spacing).is_near((distance / spacing).round(), 1e-6)
+}
+
+test "with a shot, ground marks under the loop slide back at its travel, and never jump" (seed: u32)
+    with scenarios {
+  with_job(seed, (job, report, picked) => {
+    expect not contents("svg").contains("ground")
+    place = job.read_table(report).find(picked) else panic("the picked cut is listed")
+    count = picked.length + seed % 5
+    level = if seed % 2 == 0 { " --level" } else { "" }
+    outcome = run_command("{job.command(place + 1)} --frames {count} --shot shot{level}")
+    (raw_panel, some(svg)) =
+      contents("svg").cut_text("Repaired loop") else panic("it has two panels")
+    expect not raw_panel.contains("ground")
+
+    drawn = drawn_poses(svg)
+    scale = pose.shape_size(drawn[0]) / pose.shape_size(saved_poses("shot", job.figure)[0])
+    var slid = Point.zero(), all_slid = Point.zero()
+    for style in tag_texts(svg, `class="sliding"`, "--slide:", `"`) {
+      (in_frame, in_all) = read_slide(style, job.fps)
+      slid += in_frame
+      all_slid += in_all
+    }
+
+    step = reported_travel(outcome.stdout) * (scale / F64(count))
+    expect (slid + step).length() < 0.001 * (1.0 + step.length())
+
+    columns = tag_texts(svg, `class="ground"`, ` d="M`, `"`)[0]
+      .split('M')
+      .map(column => number(column.cut(' ').0))
+    dash = number(tag_texts(svg, "stroke-dasharray", `"`, `"`)[0])
+    expect is_multiple(all_slid.x, columns[1] - columns[0]) and is_multiple(all_slid.y, 2.0 * dash)
+    expect number(tag_texts(svg, "<svg x=", `y="`, `"`)[0])
+      == Bounds.around(drawn.flat_map(whole => whole)).high.y
+  })
+}

@@ -1,6 +1,7 @@
 // Draws the raw and repaired loops side by side, playing in step.
 import markup
 import vectors { vec2 }
+import ./ground
 import ./pose { Bounds, Pose }
 import ./recording { Point }
 import ./repair
@@ -149,13 +150,21 @@ fn jolt_chart(report: Report, side: Side, view: View) -> Html {
     """
 }
 
+// With a shot, there's ground under the lowest point that the repaired loop reaches.
+fn ground_under(report: Report, side: Side, view: View, seconds: F64) -> Html {
+  (:repaired, some(shot)) = (side, report.shot) else return ""
+  travel = shot.travel * view.scale
+  lowest = view.place(Bounds.around(report.poses().flat_map(whole => whole)).high).y
+  ground.draw(vec2(1.0, px(lowest)), panel_width - 2.0, travel, report.poses().size, seconds)
+}
+
 fn panel(report: Report, side: Side, view: View, seconds: F64) -> Html {
   poses = side.poses(report).map(whole => whole.map(point => view.place(point)))
   """
     <g class="{side.style}" transform="translate({side.left} 0)">
     <rect class="panel" width="{panel_width}" height="{height}" rx="10"/>
     <text class="heading tinted" x="20" y="32">{side.title}</text>
-    {trails(report, poses)}
+    {ground_under(report, side, view, seconds)}{trails(report, poses)}
     {film(report, side, poses, seconds)}
     {jolt_chart(report, side, view)}
     </g>
