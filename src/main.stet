@@ -229,6 +229,16 @@ fn refuse_to_replace(path: Path, keep: [Path]) {
 }
 
 fn refuse_clashes(inputs: [Path], outputs: [Path]) {
+  claim if succeeds {
+    every at, output in outputs {
+      (every input in inputs { io.is_same_file(output, input) returned false })
+        and every earlier in 0..at {
+          io.is_same_file(output, outputs[earlier]) returned false
+            and is_same_name(output, outputs[earlier]) returned false
+        }
+    }
+  }
+
   for at, output in outputs {
     refuse_to_replace(output, keep: inputs)
     refuse_to_replace(output, keep: outputs[..at])
@@ -264,6 +274,13 @@ fn find(trace_file: cli.File, bones_file: cli.File, options: FindOptions) {
   }
 
   claim never uses files except [files.read, save]
+
+  // Nothing is saved until all the outputs have been checked against the inputs and each other.
+  claim before save(_, _, _) {
+    any refuse_clashes(kept, checked) returned _ {
+      kept.has(trace_file.path()) and kept.has(bones_file.path()) and checked == options.outputs()
+    }
+  }
 
   // The report is of what was read from the two files that were named.
   claim before make_report(given, _, _) {

@@ -44,9 +44,24 @@ pub fn Report.first_number(self) -> Int {
 // Whether a filled point goes into this frame, when the cut is played in `count` frames. That's one
 // in the cut's frame that it's on, or in either of the two that it lies between.
 pub fn Report.shows_filled(self, at: Int, count: Int, joint: Int) -> Bool {
+  require 0 <= at < count, @cut().length > 0
+
+  // It's any of the cut's frames that's less than a frame away, where the first follows the last.
+  claim result == any frame in 0..=@cut().length {
+    (frame * count - at * @cut().length).abs() < count
+      and @study.patched.is_filled(@cut().start + frame % @cut().length, joint)
+  }
+
   Cut { start, length } = @cut()
-  @study.patched.is_filled(start + at * length / count, joint)
-    or @study.patched.is_filled(start + (at * length).ceil_div(count) % length, joint)
+  (before, after) = (at * length / count, (at * length).ceil_div(count))
+  prove 0 <= before < length and before <= after <= length and before % length == before
+  prove (before * count - at * length).abs() < count and (after * count - at * length).abs() < count
+  prove every frame in 0..=length {
+    if (frame * count - at * length).abs() < count { frame == before or frame == after }
+  }
+
+  @study.patched.is_filled(start + before, joint)
+    or @study.patched.is_filled(start + after % length, joint)
 }
 
 // Names the frames from `start` up to, but not including, `end`.
