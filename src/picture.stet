@@ -5,6 +5,12 @@ import ./report { Report }
 import ./stage { FrameRate }
 
 const style: Html = embed "style.html"
+
+// To animate a `transform`, Chromium draws the whole film at once, which takes minutes for the
+// longest retimed loop. It doesn't for `translate`, but fewer viewers know that.
+const long_film_style: Html = embed "long_film_style.html"
+const long_film_frames = 1000
+
 const margin = 30.0
 const changes_top = 70.0  // The baseline of the first line under the title.
 const line_height = 22.0
@@ -27,9 +33,11 @@ pub fn draw(report: Report, frame_rate: FrameRate) -> Text {
   height = listing_top + lists.height() + margin
   warning = report.warning() else ""
   legend = "Gray lines follow each limb's tip, and turn to color across the seam. An orange ring marks a filled-in point."
+  is_long = report.retimed is some(poses) and poses.size > long_film_frames
+  styles: List<Html> = if is_long { [style, long_film_style] } else { [style] }
   page: Html = """
     <svg xmlns="http://www.w3.org/2000/svg" width="{width}" height="{height}" viewBox="0 0 {width} {height}">
-    {style}<rect class="page" width="{width}" height="{height}"/>
+    {styles}<rect class="page" width="{width}" height="{height}"/>
     <text class="title" x="{margin}" y="46">{report.headline()}</text>
     <text class="raw tinted end" x="{width - margin}" y="46">{warning}</text>
     {change_lines}<text class="note" x="{margin}" y="{legend_top}">{legend}</text>

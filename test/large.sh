@@ -38,6 +38,19 @@ snake 700
 length=$(awk 'NR == 1 { print $3 }' report)
 [ $((length % 31)) -eq 0 ]
 
+# The most frames that a loop and a shot can have. The last bone keeps its length to the end.
+timeout 60 "$PROGRAM" find snake.csv bones.csv -o loop.svg --frames 10000 --csv loop.csv \
+  --shot shot.csv --shot-frames 100000 > report
+grep -q '^Shot of 100000 frames' report
+grep -q 'steps(10000)' loop.svg
+grep -qF 'translate: var(--pull)' loop.svg
+[ "$(wc -l < loop.csv)" -eq 10001 ]
+awk -F, 'NR > 1 {
+  bone = sqrt(($46 - $44) ^ 2 + ($47 - $45) ^ 2)
+  if (NR == 2) first = bone
+  if ($1 != NR - 1 || (bone - first) ^ 2 > 1e-18) exit 1
+} END { if (NR != 100001) exit 1 }' shot.csv
+
 # The snake leaves the picture after 200 frames, and the footage goes on to 200,000.
 snake 200
 awk 'BEGIN {

@@ -1,0 +1,3 @@
+<style>
+@keyframes play { to { translate: var(--pull) } }
+</style>
