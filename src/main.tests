@@ -10,6 +10,7 @@ import ./motion { Cut, Motion }
 import ./pose { Bounds, Pose }
 import ./puppets
 import ./recording { Point }
+import ./rigid
 
 // An arm that waves every 12 frames. Its hand is missing briefly twice, and once for too long.
 fn waving_csv() -> Text {
@@ -1298,5 +1299,24 @@ test "with a shot, ground marks under the loop slide back at its travel, and nev
     expect is_multiple(all_slid.x, columns[1] - columns[0]) and is_multiple(all_slid.y, 2.0 * dash)
     expect number(tag_texts(svg, "<svg x=", `y="`, `"`)[0])
       == Bounds.around(drawn.flat_map(whole => whole)).high.y
+  })
+}
+
+test "however far off a slip is, no bone stretches in a retimed shot" (seed: u32) with scenarios {
+  var rng = random.new(seed)
+  puppet = puppets.draw(edit rng)
+  figure = puppet.skeleton()
+  trace = figures.slip(puppet.walk(30, 24.0, edit rng), rng.between(2, 27), edit rng)
+  with_tool(() => {
+    write_file("bones", puppet.bones_csv())
+    write_file("trace", trace.to_csv(figure))
+    expect run_command(
+      "find trace bones -o svg --min 24 --max 24 --frames 31 --shot shot"
+    ).exit_code == 0
+    played = saved_poses("shot", figure)
+    for bone in figure.bones {
+      length = rigid.span_of(bone, puppet.pose(0.0)).length()
+      expect played.all(whole => rigid.span_of(bone, whole).length().is_near(length, 1e-6))
+    }
   })
 }
