@@ -3,7 +3,7 @@
 Finds the stretch of a traced stick figure's motion that repeats best, and spreads the remaining
 mismatch through it, so that it cycles with no jump. It saves an SVG in which the raw cut and the
 repaired loop play side by side, above the runner-up cuts, every point that was filled in, and any
-bones that may snap.
+bones that may snap. It can also fit the loop to your timing, and walk it through a shot.
 
     stet build -o tmp/hidden-loop
     cd tmp
@@ -27,16 +27,45 @@ where their last step would have carried them.
 |-|-|-|
 | `-o FILE` | required | where to save the SVG |
 | `--csv FILE` | | where to save the repaired joints, with a column that names the filled ones |
-| `--min`, `--max` | 12, 48 | the range of the loop's length, in frames |
+| `--min`, `--max` | 12, 48 | the range of the cut's length, in frames |
 | `--max-gap` | 4 | the most frames in a row to fill in for a joint |
 | `--min-movement` | 2 | the movement to exceed, as a percentage of the figure's size |
 | `--runners-up` | 4 | how many other cuts to list |
 | `--pick` | 1 | which of the listed cuts to repair |
 | `--smooth` | 1 | passes of smoothing on the repaired loop, where 0 keeps every accent and the jitter |
+| `--frames` | the cut's | how many frames to retime the loop to, from 3 to 10,000 |
 | `--fps` | 24 | how fast the picture plays |
+| `--shot FILE` | | where to save the loop played over and over, with its travel put back |
+| `--shot-frames` | three cycles | how many frames the shot has, from 1 to 100,000 |
+| `--level` | | leaves the vertical travel out of the shot |
 
-It exits with 1 if no stretch qualifies, with 2 for bad input or options, and with 3 if it can't
-write an output. If an output is /dev/stdout, the lists are printed on standard error.
+It exits with 1 if no stretch qualifies or `--frames` is too few, with 2 for bad input or options,
+and with 3 if it can't write an output. No output can be an input or another output. If one is
+/dev/stdout, the lists are printed on standard error.
+
+## Your timing, and a shot
+    ./hidden-loop find horse.csv bones.csv -o loop.svg --min 20 --max 32 --frames 24 \
+      --shot shot.csv --level
+
+    Loop of 27 frames: 191 to 217
+    Retimed to 24 frames
+    Shot of 72 frames, traveling x 160.098, y 0.000 in each cycle
+
+`--frames` spreads its frames evenly over the repaired and smoothed loop, and the bones turn along a
+smooth curve in between. The table and the lists are still those of the cut. `--csv` numbers its
+rows from 1, and marks a joint as filled if it was in the cut's frame that the row is on, or in
+either of the two that it lies between. In the picture, the raw cut takes as long as the loop.
+
+Slowing a loop is never refused. Quickening it is, if it would then be too still for
+`--min-movement`, or would end on its first pose and so show it twice.
+
+The shot has the form of `--csv`, but is in the trace's own coordinates. It starts where the cut was
+traced, and each step gets an even share of the travel. The travel is how far the joints' average
+position drifts over the cut, so a difference between the cut's end poses can add a climb, as it
+does for the horse. `--level` drops that, and keeps the bounce and the first row.
+
+With a shot, marks on the ground slide back under the repaired loop. A planted foot that doesn't
+keep to its mark is skating. The horse's longest shot takes about a second, and is 86 MB.
 
 ## Slips in tracing
 A *slip* is one frame in which any of the joints are out of place, by any distance, while the two
@@ -113,7 +142,7 @@ core. On one core, a trace that's nothing but those takes nearly twice as long.
 
 ## What's proved, and what's tested
 Proved of the search, for every trace, whenever the calculation returns:
-- Every listed cut is within the requested range, and both loops have as many frames as the cut.
+- Every listed cut is within the requested range, and has as many frames once it's repaired.
 - No listed cut includes a frame of a gap that's longer than `--max-gap`.
 - Every listed cut's movement is above the minimum, both as traced and with its bones held, and its
   seam passes the check for a pause. Measuring either movement or the size, and that check itself,
@@ -130,10 +159,19 @@ Proved of the search, for every trace, whenever the calculation returns:
 Proved of the command:
 - The search gets each option in its own place, and what was read from the two files that were
   named.
-- The loop is the cut that `--pick` names, repaired with `--smooth`, and its length is from `--min`
-  to `--max`. It's made whenever the search lists a cut at that rank.
-- `find` saves only that loop's picture, at `-o`, and its joints, at `--csv`. If it succeeds, it has
-  saved each. It checks that an output isn't an input before it saves it.
+- The loop is the cut that `--pick` names, repaired with `--smooth`, and the cut's length is from
+  `--min` to `--max`. It's made whenever the search lists a cut at that rank, unless `--frames` is
+  under the cut's length and fails its check. That check is only tested.
+- The loop has exactly `--frames` frames, or else the cut's. One that falls on a whole frame of the
+  repaired loop is that very pose. The poses in between are only tested.
+- A shot is planned with the length that was asked for, and with the repaired loop's start and
+  travel, whatever `--frames` is. `--level` changes only its vertical travel, to 0. Measuring that
+  start and travel, and working out the rows from them, are only tested.
+- A joint counts as filled in a frame of the loop just if it was filled in a frame of the cut that's
+  less than one frame away. Writing and drawing those marks is only tested.
+- `find` saves only that loop's picture, at `-o`, its joints, at `--csv`, and its shot, at `--shot`.
+  If it succeeds, it has saved each. Before it saves any, it compares every output with the inputs
+  and the other outputs. Telling that two names lead to one new file is only tested.
 - `sample` replaces nothing, and removes a file only if it found that name free first. That a failed
   one leaves no new file is only tested.
 - The runs that are worked out for a bone hold every frame of the loop that meets the test for being
@@ -143,7 +181,7 @@ Proved of the command:
 Those proofs say which cut is repaired, and not that the repair is right. They stop at the text
 that's handed over to be saved. Reading the options and the files, wording, drawing and the last
 step of writing are only tested, by running drawn figures with drawn options through the command and
-reading back the report, the CSV and the picture. That a refused run replaces nothing is only
+reading back the report, the CSV and the picture. That a refused run writes nothing is only
 tested.
 
 These are also only tested, on drawn figures of 3 to 12 joints, on arms and on the horse. Most rest
@@ -151,6 +189,11 @@ on sines or on estimates, which the prover can't follow.
 - The seam has no jump and isn't in a pause, and a cycle that only drifts comes back exactly.
 - Bones keep their lengths, even with a slip as far off as 1e100 and gaps that are filled from it.
   A figure that really travels so far that its bones are lost in rounding won't keep them.
+- A retimed loop and a shot keep those lengths too. Between frames, the motion has no corner, a
+  windmill keeps turning, and an even 12-frame swing stays within 1% of its sweep.
+- Each cycle of a shot is the one before, moved by the reported travel, and each step, at a join or
+  not, is the loop's with an even share of it. A trace that repeats exactly is retraced.
+- The ground marks keep pace with the shot, and don't jump.
 - A misplaced tip of a limb leaves the other joints in place, and a slip leaves the picture
   readable.
 - A bone that shrinks to nothing still points the way it was traced in the loop's other frames.
