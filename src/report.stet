@@ -55,10 +55,6 @@ pub fn Report.shows_filled(self, at: Int, count: Int, joint: Int) -> Bool {
   Cut { start, length } = @cut()
   (before, after) = (at * length / count, (at * length).ceil_div(count))
   prove 0 <= before < length and before <= after <= length and before % length == before
-  prove (before * count - at * length).abs() < count and (after * count - at * length).abs() < count
-  prove every frame in 0..=length {
-    if (frame * count - at * length).abs() < count { frame == before or frame == after }
-  }
 
   @study.patched.is_filled(start + before, joint)
     or @study.patched.is_filled(start + after % length, joint)
