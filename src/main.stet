@@ -44,6 +44,11 @@ data FindOptions {
 
 // The files to save, in the order in which they're saved.
 fn FindOptions.outputs(self) -> List<Path> {
+  claim result
+    == [@out.path()]
+      + (if @csv is some(file) { [file.path()] } else { [] })
+      + (if @shot is some(file) { [file.path()] } else { [] })
+
   var paths: List<Path> = [@out.path()]
   if @csv is some(file) { paths.push(file.path()) }
   if @shot is some(file) { paths.push(file.path()) }
@@ -107,6 +112,8 @@ table explain_flaw(flaw: Flaw) -> Str {
 }
 
 fn flaw_in_timing(figure: Skeleton, found: Study, cut: Cut, options: FindOptions) -> Flaw? {
+  claim if (options.frames else cut.length) >= cut.length { result is none }
+
   stillness = found.figure_size * options.min_movement / 100.0
   timing.flaw_of(figure, found.motion, cut, options.smooth, try options.frames, stillness)
 }
@@ -155,10 +162,10 @@ fn make_report(figure: Skeleton, trace: Recording, options: FindOptions) -> Repo
 
   // It's retimed just when that was asked.
   claim if succeeds {
-    match (options.frames, result.retimed) {
-      (some(count), some(poses)) => identical(poses, timing.retime(figure, result.cycle, count))
-      (none, none) => true
-      else => false
+    if options.frames is some(count) {
+      identical(result.poses(), timing.retime(figure, result.cycle, count)[..])
+    } else {
+      result.retimed is none and identical(result.poses(), result.cycle.repaired[..])
     }
   }
 
