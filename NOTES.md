@@ -1,29 +1,35 @@
 # Notes
 
 ## Open questions about the spec
-- **When does a quickened loop "show its first pose twice"?** Taken as in the search: when its last
-  frame all but repeats its first, so that the seam is in a pause. A pose that's held anywhere else,
-  even in the first two frames, is let through, as it is without `--frames`.
+- **Can a cut that I name be refused?** The ticket has it "repaired however poorly it repeats", but
+  doesn't lift rules 2, 3, 4 and 9. So Mismatch never refuses it, but whatever would rule it out of
+  the search does, with exit code 1: an unfilled gap, too little movement, or a seam in a pause.
 
 ## Rules that must always hold
 1. My loop has exactly the frames that I asked for with `--frames`. Its cut has a whole number of
-   frames within the range that I asked for, and without `--frames` so has the loop.
+   frames within the range that I asked for, or is the one that I named, and without `--frames` the
+   loop is as long as its cut.
 2. The loop plays through its seam like any other step: no jump, and the first pose isn't doubled.
    That goes for a shaky rest too.
 3. I'm never offered a stretch where the figure hardly moves, or whose only movement is slips.
 4. I'm never offered a stretch that touches an overlong tracking gap.
 5. I'm told of every point that was filled in, and filling never changes a point that I traced.
 6. No bone stretches or shrinks in the repaired loop, retimed or not, or in the shot.
-7. No stretch that I could have had repeats better than the one that's ranked first.
+7. Unless I name the cut, no stretch that I could have had repeats better than the one that's ranked
+   first.
 8. A slip never makes a stretch look noticeably more repeatable than it is.
 9. I'm never offered a stretch whose only movement is bones changing length.
 10. I'm told of every frame of my cut in which a bone was far from its length, and of no others.
 11. Every cycle of a shot is the one before, moved by the reported travel, and each join plays like
     any other step.
+12. When I name a cut, any loop that I get is made from exactly those frames.
+13. Naming a cut that the search lists gives the same loop and shot as picking it.
 
 ## Other rules that a user would notice
 - A cut also needs the frame before it and the frame after it, to measure its velocities. So a trace
   has to be two frames longer than its loop, and the shortest loop is 3 frames.
+- A named cut exits with 2 if the trace has no row for one of those two frames, and with 1 if the
+  row is there but is in an unfilled gap. The frames around it steer its seam, as for any cut.
 - A gap at the very start or end of a trace is never filled, however short, and no cut touches it.
 - A gap is filled along a curve through its two ends and one more traced point on each side, which
   is at least a quarter of the gap's length away.
@@ -63,6 +69,8 @@
   sudden start or stop, the curve can swing a little past the pose.
 - A quickened loop's movement is how far the joints are from their average places in its own frames.
   It has to pass, and so does its seam, both as it's saved and with its slips mended.
+- A quickened loop shows its first pose twice if its last frame all but repeats its first. A pose
+  that's held anywhere else, even in the first two frames, is let through.
 - `--frames` with the cut's own length changes no pose, but still numbers the frames from 1 and is
   reported. The picture numbers a retimed loop's frames, and rings its joints, as `--csv` does.
 - Only the report rounds a shot's travel. A shot of one frame is reported as "1 frame". Three cycles
