@@ -6,8 +6,11 @@ import ./rigid { Rigid }
 // Two frames would only flicker, which can't be told from jitter.
 pub type Length = Int where 3 <= it, "must be at least 3 frames"
 
-// A cut has to move by more than `stillness`, which is in the trace's units.
-pub data Limits { shortest: Length, longest: Length, stillness: F64 }
+// A cut has to move by more than `stillness`, which is in the trace's units. If there's a `start`,
+// it has to begin in that frame.
+pub data Limits { shortest: Length, longest: Length, stillness: F64, start: Int? = none }
+
+fn Limits.can_start_at(self, frame: Int) -> Bool { @start is none or @start == frame }
 
 pub data Candidate { cut: Cut, movement: F64, score: F64 }
 
@@ -61,7 +64,9 @@ fn moves_enough(motion: Motion, held: Rigid, limits: Limits, cut: Cut) -> Bool {
 }
 
 pub spec fn fits(motion: Motion, limits: Limits, cut: Cut) -> Bool {
-  limits.shortest <= cut.length <= limits.longest and motion.is_tracked(cut)
+  limits.shortest <= cut.length <= limits.longest
+    and (limits.start else cut.start) == cut.start
+    and motion.is_tracked(cut)
 }
 
 pub spec fn is_allowed(motion: Motion, held: Rigid, limits: Limits, cut: Cut) -> Bool {
@@ -92,11 +97,9 @@ pub spec fn is_in_order(ranked: [Candidate]) -> Bool {
   }
 }
 
-// Every cut that's in the range and is tracked, shortest first and then earliest first.
+// Every cut that's within the limits and is tracked, shortest first and then earliest first.
 pub fn tracked_cuts(motion: Motion, limits: Limits) -> List<Cut> {
-  claim every cut: Cut {
-    result.has(cut) == (limits.shortest <= cut.length <= limits.longest and motion.is_tracked(cut))
-  }
+  claim every cut: Cut { result.has(cut) == fits(motion, limits, cut) }
 
   var cuts = List<Cut>()
   for length in limits.shortest..min(limits.longest, motion.poses.size) + 1 {
@@ -104,11 +107,13 @@ pub fn tracked_cuts(motion: Motion, limits: Limits) -> List<Cut> {
       invariant every cut: Cut {
         cuts.has(cut)
           == (motion.is_tracked(cut)
+            and limits.can_start_at(cut.start)
             and limits.shortest <= cut.length
             and (cut.length < length or cut.length == length and cut.start < start))
       }
 
-      if motion.is_tracked(Cut { start, length }) { cuts.push(Cut { start, length }) }
+      cut = Cut { start, length }
+      if limits.can_start_at(start) and motion.is_tracked(cut) { cuts.push(cut) }
     }
   }
 

@@ -15,6 +15,7 @@ pub data Request {
   max_gap: Count,
   min_movement: Percent,  // Of the figure's size.
   runners_up: Count,
+  start: Int? = none,  // The only frame that a cut may begin in, counting from 0.
 }
 
 pub data Study { patched: Patched, motion: Motion, figure_size: F64, ranked: List<Candidate> }
@@ -29,7 +30,8 @@ spec fn is_in_overlong_gap(track: [Point?], frame: Int, max_gap: Int) -> Bool {
 }
 
 pub fn Request.limits(self, figure_size: F64) -> Limits {
-  Limits { shortest: @shortest, longest: @longest, stillness: figure_size * @min_movement / 100.0 }
+  stillness = figure_size * @min_movement / 100.0
+  Limits { shortest: @shortest, longest: @longest, stillness, start: @start }
 }
 
 fn why_no_loop(motion: Motion, held: Rigid, limits: Limits, shortlist: [Cut]) -> NoLoop {
@@ -51,6 +53,7 @@ pub fn find_loops(figure: Skeleton, trace: Recording, request: Request) -> Study
   claim if succeeds {
     every found in result.ranked {
       request.shortest <= found.cut.length <= request.longest
+        and (request.start else found.cut.start) == found.cut.start
         and found.cut.start + found.cut.length <= trace.frame_count
     }
   }

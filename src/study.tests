@@ -367,3 +367,26 @@ test "any shaky statue is too still, however long the gaps that are filled" (see
     max_gap: 60,
   }) fails :too_still
 }
+
+fn only(cut: Cut) -> Request {
+  Request { ..usual, shortest: cut.length, longest: cut.length, start: cut.start }
+}
+
+test "a search that's held to one cut gives that cut, though others repeat better" {
+  trace = record(40, frame => waving(frame, 12.0))
+  cut = Cut { start: each(1, 7, 25), length: each(11, 12, 14) }
+  expect cuts_of(trace, only(cut)) == [cut]
+}
+
+test "a search that's held to one cut gives the reason for that cut, and doesn't look beside it" {
+  trace = hide_hand(record(70, frame => waving(max(frame, 20), 12.0)), frame => frame is 40..=42)
+  for start in [27, 44] {
+    expect cuts_of(trace, only(Cut { start, length: 12 })).size == 1
+  }
+
+  for start in [28, 35, 43] {
+    expect find_loops(arm_skeleton(), trace, only(Cut { start, length: 12 })) fails :too_many_gaps
+  }
+
+  expect find_loops(arm_skeleton(), trace, only(Cut { start: 2, length: 12 })) fails :too_still
+}
