@@ -25,12 +25,12 @@ type Command =
 data FindOptions {
   out: cli.File,                // where to save the SVG picture
   csv: cli.File?,               // where to save the repaired loop's joints
-  shortest: Length = 12,        // the fewest frames in the cut
-  longest: Length = 48,         // the most frames in the cut
+  shortest: Length?,            // the fewest frames in the cut (12 by default)
+  longest: Length?,             // the most frames in the cut (48 by default)
   max_gap: Count = 4,           // the most frames in a row to fill in for a joint
   min_movement: Percent = 2.0,  // the movement to exceed, as a percentage of the figure's size
-  runners_up: Count = 4,        // how many other cuts to list
-  pick: Rank = 1,               // which of the listed cuts to use
+  runners_up: Count?,           // how many other cuts to list (4 by default)
+  pick: Rank?,                  // which of the listed cuts to use (1 by default)
   smooth: Count = 1,            // how many times to smooth the repaired loop
   frames: FrameCount?,          // how many frames to retime the loop to
   fps: FrameRate = 24.0,        // how many frames the picture plays each second
@@ -38,9 +38,21 @@ data FindOptions {
   shot_frames: ShotLength?,     // how many frames the shot has, if not three cycles
   level: Bool,                  // leave the vertical travel out of the shot
 }
-  where shortest <= longest, "--min is above --max",
+  where (shortest else default_shortest) <= (longest else default_longest), "--min is above --max",
     shot is not none or shot_frames is none, "--shot-frames needs --shot",
     shot is not none or not level, "--level needs --shot"
+
+// These aren't the fields' own defaults, so that an option that's given at its default still shows.
+const default_shortest = 12
+const default_longest = 48
+const default_runners_up = 4
+
+// The position, among the ranked cuts, of the one to repair.
+fn FindOptions.chosen(self) -> Int {
+  claim result + 1 == (@pick else 1)
+
+  if @pick is some(rank) { rank - 1 } else { 0 }
+}
 
 // The files to save, in the order in which they're saved.
 fn FindOptions.outputs(self) -> List<Path> {
@@ -122,20 +134,28 @@ fn flaw_in_timing(figure: Skeleton, found: Study, cut: Cut, options: FindOptions
 // that's passed in the wrong place is caught.
 spec fn asked_by(options: FindOptions) -> Request {
   Request {
-    shortest: options.shortest,
-    longest: options.longest,
+    shortest: options.shortest else 12,
+    longest: options.longest else 48,
     max_gap: options.max_gap,
     min_movement: options.min_movement,
-    runners_up: options.runners_up,
+    runners_up: options.runners_up else 4,
   }
+}
+
+fn request_for(options: FindOptions) -> Request {
+  shortest = options.shortest else default_shortest
+  longest = options.longest else default_longest
+  runners_up = options.runners_up else default_runners_up
+  FindOptions { max_gap, min_movement, .. } = options
+  Request { shortest, longest, max_gap, min_movement, runners_up }
 }
 
 fn make_report(figure: Skeleton, trace: Recording, options: FindOptions) -> Report {
   // There's a report whenever the search lists a cut at the rank that was picked, unless its loop
   // would be spoiled by having fewer frames.
   claim if study.find_loops(figure, trace, asked_by(options)) returns found {
-    if options.pick <= found.ranked.size
-        and flaw_in_timing(figure, found, found.ranked[options.pick - 1].cut, options) is none {
+    if options.chosen() < found.ranked.size
+        and flaw_in_timing(figure, found, found.ranked[options.chosen()].cut, options) is none {
       succeeds and identical(result.study, found)
     } else {
       fails
@@ -146,7 +166,7 @@ fn make_report(figure: Skeleton, trace: Recording, options: FindOptions) -> Repo
 
   // The loop is the picked cut, repaired with the smoothing that was asked for.
   claim if succeeds {
-    result.chosen == options.pick - 1
+    result.chosen == options.chosen()
       and result.first_frame == trace.first_frame
       and identical(result.skeleton, figure)
       and identical(
@@ -154,7 +174,7 @@ fn make_report(figure: Skeleton, trace: Recording, options: FindOptions) -> Repo
         repair.make_loop(
           figure,
           result.study.motion,
-          result.study.ranked[options.pick - 1].cut,
+          result.study.ranked[options.chosen()].cut,
           options.smooth,
         ),
       )
@@ -180,22 +200,21 @@ fn make_report(figure: Skeleton, trace: Recording, options: FindOptions) -> Repo
 
   // The cut, and the loop that's saved, are as long as was asked.
   claim if succeeds {
-    options.shortest <= result.cycle.repaired.size <= options.longest
+    (options.shortest else 12) <= result.cycle.repaired.size <= (options.longest else 48)
       and result.cycle.raw.size == result.cycle.repaired.size
       and result.poses().size == (options.frames else result.cycle.raw.size)
   }
 
-  FindOptions { shortest, longest, max_gap, min_movement, runners_up, pick, .. } = options
-  request = Request { shortest, longest, max_gap, min_movement, runners_up }
+  request = request_for(options)
   found = study.find_loops(figure, trace, request) catch reason {
     fail Failure.no_loop("no loop: {explain(reason, request)}")
   }
 
-  if pick > found.ranked.size {
-    fail Failure.bad_input("--pick is {pick}, but the list ends at rank {found.ranked.size}")
+  chosen = options.chosen()
+  if chosen >= found.ranked.size {
+    fail Failure.bad_input("--pick is {chosen + 1}, but the list ends at rank {found.ranked.size}")
   }
 
-  chosen = pick - 1
   cut = found.ranked[chosen].cut
   if flaw_in_timing(figure, found, cut, options) is some(flaw) {
     fail Failure.no_loop("no loop: with so few --frames, it would {explain_flaw(flaw)}")

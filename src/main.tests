@@ -98,6 +98,22 @@ test "the defaults are the ones in the README" with scenarios {
   })
 }
 
+test "the search's options have the defaults that the help gives" with scenarios {
+  with_tool(() => {
+    write_file("trace", record(200, frame => waving(frame, 12.0)).to_csv(arm_skeleton()))
+    command = "find trace arm -o svg"
+    expect run_command(command)
+      == run_command("{command} --min 12 --max 48 --runners-up 4 --pick 1")
+    for option in ["--max 12", "--min 48"] {
+      expect run_command("{command} {option}").exit_code == 0
+    }
+
+    for option in ["--max 11", "--min 49"] {
+      expect run_command("{command} {option}") == refusal(2, "--min is above --max (see --help)")
+    }
+  })
+}
+
 test "when there's no loop, it says why and exits with 1" with scenarios {
   with_tool(() => {
     expect run_command("find wave arm -o svg --min 43")
