@@ -27,6 +27,8 @@ data FindOptions {
   csv: cli.File?,               // where to save the repaired loop's joints
   shortest: Length?,            // the fewest frames in the cut (12 by default)
   longest: Length?,             // the most frames in the cut (48 by default)
+  first: Int?,                  // the first frame of a cut to use in place of the search
+  last: Int?,                   // the last frame of that cut
   max_gap: Count = 4,           // the most frames in a row to fill in for a joint
   min_movement: Percent = 2.0,  // the movement to exceed, as a percentage of the figure's size
   runners_up: Count?,           // how many other cuts to list (4 by default)
@@ -38,9 +40,20 @@ data FindOptions {
   shot_frames: ShotLength?,     // how many frames the shot has, if not three cycles
   level: Bool,                  // leave the vertical travel out of the shot
 }
-  where (shortest else default_shortest) <= (longest else default_longest), "--min is above --max",
+  where first is none or last is not none, "--first needs --last",
+    last is none or first is not none, "--last needs --first",
+    not is_too_short(first, last), "--last has to be at least --first plus 2",
+    first is none or shortest is none, "--min can't be used with a named cut",
+    first is none or longest is none, "--max can't be used with a named cut",
+    first is none or runners_up is none, "--runners-up can't be used with a named cut",
+    first is none or pick is none, "--pick can't be used with a named cut",
+    (shortest else default_shortest) <= (longest else default_longest), "--min is above --max",
     shot is not none or shot_frames is none, "--shot-frames needs --shot",
     shot is not none or not level, "--level needs --shot"
+
+fn is_too_short(first: Int?, last: Int?) -> Bool {
+  first is some(from) and last is some(to) and i128(to) - i128(from) < 2
+}
 
 // These aren't the fields' own defaults, so that an option that's given at its default still shows.
 const default_shortest = 12
@@ -79,6 +92,8 @@ FindOptions is cli.Cli {
   out as "-o --out FILE",
   shortest as "--min FRAMES",
   longest as "--max FRAMES",
+  first as "--first FRAME",
+  last as "--last FRAME",
   max_gap as "--max-gap FRAMES",
   min_movement as "--min-movement PERCENT",
   pick as "--pick RANK"
@@ -130,30 +145,71 @@ fn flaw_in_timing(figure: Skeleton, found: Study, cut: Cut, options: FindOptions
   timing.flaw_of(figure, found.motion, cut, options.smooth, try options.frames, stillness)
 }
 
-// What the options ask of the search. The claims use this and the code doesn't, so that an option
-// that's passed in the wrong place is caught.
-spec fn asked_by(options: FindOptions) -> Request {
-  Request {
+// What the options ask of the search, unless they name a cut that the trace has no room for. The
+// claims use this and the code doesn't, so that an option that's passed in the wrong place is
+// caught.
+spec fn asked_by(options: FindOptions, trace: Recording) -> Request? {
+  usual = Request {
     shortest: options.shortest else 12,
     longest: options.longest else 48,
     max_gap: options.max_gap,
     min_movement: options.min_movement,
     runners_up: options.runners_up else 4,
   }
+
+  (some(first), some(last)) = (options.first, options.last) else return usual
+  (start, length) = (first - trace.first_frame, last - first + 1)
+  if start < 1 or start + length >= trace.frame_count { return none }
+  Request { ..usual, shortest: length, longest: length, runners_up: 0, start }
 }
 
-fn request_for(options: FindOptions) -> Request {
+// Like any cut, a named one needs a frame on each side.
+fn named_cut(trace: Recording, first: Int, last: Int) -> Cut {
+  (low, high) = (trace.first_frame, trace.first_frame + (trace.frame_count - 1))
+  var needed = List<Text>()
+  if first <= low or first - 1 > high { needed.push("the frame before --first") }
+  if last >= high or last + 1 < low { needed.push("the frame after --last") }
+  if not needed.is_empty() {
+    fail Failure.bad_input(
+      "the cut needs {needed.join(" and ")}, but the trace goes from {low} to {high}"
+    )
+  }
+
+  Cut { start: first - low, length: last - first + 1 }
+}
+
+// A named cut is the search's only candidate, so it's measured and ruled out like any other.
+fn request_for(options: FindOptions, trace: Recording) -> Request {
+  claim if asked_by(options, trace) is some(asked) {
+    succeeds and identical(result, asked)
+  } else {
+    fails
+  }
+
+  FindOptions { max_gap, min_movement, .. } = options
+  if options.first is some(first) and options.last is some(last) {
+    Cut { start, length } = named_cut(trace, first, last)
+    return Request {
+      shortest: length,
+      longest: length,
+      max_gap,
+      min_movement,
+      runners_up: 0,
+      start,
+    }
+  }
+
   shortest = options.shortest else default_shortest
   longest = options.longest else default_longest
   runners_up = options.runners_up else default_runners_up
-  FindOptions { max_gap, min_movement, .. } = options
   Request { shortest, longest, max_gap, min_movement, runners_up }
 }
 
 fn make_report(figure: Skeleton, trace: Recording, options: FindOptions) -> Report {
   // There's a report whenever the search lists a cut at the rank that was picked, unless its loop
   // would be spoiled by having fewer frames.
-  claim if study.find_loops(figure, trace, asked_by(options)) returns found {
+  claim if asked_by(options, trace) is some(asked)
+      and study.find_loops(figure, trace, asked) returns found {
     if options.chosen() < found.ranked.size
         and flaw_in_timing(figure, found, found.ranked[options.chosen()].cut, options) is none {
       succeeds and identical(result.study, found)
@@ -162,7 +218,9 @@ fn make_report(figure: Skeleton, trace: Recording, options: FindOptions) -> Repo
     }
   }
 
-  claim if succeeds { study.find_loops(figure, trace, asked_by(options)) returns _ }
+  claim if succeeds {
+    asked_by(options, trace) is some(asked) and study.find_loops(figure, trace, asked) returns _
+  }
 
   // The loop is the picked cut, repaired with the smoothing that was asked for.
   claim if succeeds {
@@ -200,12 +258,24 @@ fn make_report(figure: Skeleton, trace: Recording, options: FindOptions) -> Repo
 
   // The cut, and the loop that's saved, are as long as was asked.
   claim if succeeds {
-    (options.shortest else 12) <= result.cycle.repaired.size <= (options.longest else 48)
-      and result.cycle.raw.size == result.cycle.repaired.size
+    result.cycle.raw.size == result.cycle.repaired.size
       and result.poses().size == (options.frames else result.cycle.raw.size)
   }
 
-  request = request_for(options)
+  claim if succeeds and options.first is none {
+    (options.shortest else 12) <= result.cycle.repaired.size <= (options.longest else 48)
+  }
+
+  // A named cut is the only one that's listed, and is just those frames, by the trace's numbers.
+  claim if succeeds and options.first is some(first) {
+    result.study.ranked.size == 1
+      and trace.first_frame + result.cut().start == first
+      and options.last is some(last)
+      and result.cut().length == last - first + 1
+      and result.cycle.repaired.size == last - first + 1
+  }
+
+  request = request_for(options, trace)
   found = study.find_loops(figure, trace, request) catch reason {
     fail Failure.no_loop("no loop: {explain(reason, request)}")
   }

@@ -1024,8 +1024,8 @@ test "the CSV and the picture hold the retimed loop, and the lists don't change"
 }
 
 // The arm of the ticket's cases, at this many cycles after the middle of its swing.
-fn swinging(cycles: F64) -> Pose {
-  swing = (tau * cycles).sin()
+fn swinging(cycles: F64, effort: F64 = 1.0) -> Pose {
+  swing = effort * (tau * cycles).sin()
   figures.arm(vec2(200.0, 100.0), tau / 4.0 + 0.6 * swing, tau / 4.0 - 0.4 + 1.2 * swing)
     .map(point => point.map(value => value.round_to(2)))
 }
@@ -1334,5 +1334,171 @@ test "however far off a slip is, no bone stretches in a retimed shot" (seed: u32
       length = rigid.span_of(bone, puppet.pose(0.0)).length()
       expect played.all(whole => rigid.span_of(bone, whole).length().is_near(length, 1e-6))
     }
+  })
+}
+
+fn expect_report(trace: Recording, options: Str, stdout: Str) {
+  with_tool(() => {
+    write_file("trace", trace.to_csv(arm_skeleton()))
+    expect run_command("find trace arm -o svg {options}") == CommandResult { stdout }
+  })
+}
+
+test "--first and --last name the cut, with both frames in it" with scenarios {
+  expect_report(
+    three_swings(30),
+    "--first 9 --last 20",
+    """
+      Loop of 12 frames: 9 to 20
+
+      Rank   Frames  Length  Mismatch  Pose  Velocity  Movement  Filled
+         1  9 to 20      12      0.0%  0.0%      0.0%     24.3%       0
+
+      No points were filled in
+
+      """,
+  )
+}
+
+test "a named cut has its own figures, though others repeat better" with scenarios {
+  growing = record(44, frame => swinging(F64(frame - 1) / 12.0, effort: 1.0 + F64(frame) / 100.0))
+  expect_report(
+    growing,
+    "--first 11 --last 22 --csv csv",
+    """
+      Loop of 12 frames: 11 to 22
+
+      Rank    Frames  Length  Mismatch  Pose  Velocity  Movement  Filled
+         1  11 to 22      12     16.4%  3.0%      0.8%     26.9%       0
+
+      No points were filled in
+
+      """,
+  )
+}
+
+test "a named cut can be longer than the search's default" with scenarios {
+  expect_report(
+    three_swings(62),
+    "--first 2 --last 61",
+    """
+      Loop of 60 frames: 2 to 61
+
+      Rank   Frames  Length  Mismatch  Pose  Velocity  Movement  Filled
+         1  2 to 61      60      0.0%  0.0%      0.0%     24.3%       0
+
+      No points were filled in
+
+      """,
+  )
+}
+
+test "a named cut can be shorter than the search's default, and start below 0" with scenarios {
+  trace = Recording { ..record(20, frame => swinging(F64(frame - 1) / 8.0)), first_frame: -9 }
+  expect_report(
+    trace,
+    "--first -4 --last 3",
+    """
+      Loop of 8 frames: -4 to 3
+
+      Rank   Frames  Length  Mismatch  Pose  Velocity  Movement  Filled
+         1  -4 to 3       8      0.0%  0.0%      0.0%     23.2%       0
+
+      No points were filled in
+
+      """,
+  )
+}
+
+test "a named cut that repeats poorly is repaired, with the warning" with scenarios {
+  expect_report(
+    three_swings(34),
+    "--first 9 --last 18",
+    """
+      Loop of 10 frames: 9 to 18
+      This stretch repeats poorly, so the repair changes the motion a lot.
+
+      Rank   Frames  Length  Mismatch   Pose  Velocity  Movement  Filled
+         1  9 to 18      10    268.6%  24.2%     10.4%     18.0%       0
+
+      No points were filled in
+
+      """,
+  )
+}
+
+test "a named cut can be retimed and shot, and the lists cover the whole trace" with scenarios {
+  retreating = record(40, frame => {
+    pose.shifted(swinging(F64(frame - 1) / 16.0), vec2(-2.5, -0.25) * F64(frame))
+  })
+
+  trace = Recording { ..hide_hand(retreating, frame => frame is 3 | 17), first_frame: 101 }
+  expect_report(
+    trace,
+    "--first 110 --last 125 --frames 12 --shot shot",
+    """
+      Loop of 16 frames: 110 to 125
+      Retimed to 12 frames
+      Shot of 36 frames, traveling x -40.000, y -4.000 in each cycle
+
+      Rank      Frames  Length  Mismatch  Pose  Velocity  Movement  Filled
+         1  110 to 125      16      0.0%  0.0%      0.0%     24.5%       1
+
+      Filled in 2 points, by joint and frame (* is in the loop)
+        hand: 104, 118*
+
+      """,
+  )
+}
+
+test "a mistake in naming a cut exits with 2, and names the option" with scenarios {
+  too_short = "--last has to be at least --first plus 2"
+  (options, message) = each(
+    ("--first 9", "--first needs --last"),
+    ("--last 20", "--last needs --first"),
+    ("--first 9 --last 10", too_short),
+    ("--first 9 --last 9", too_short),
+    ("--first 20 --last 9", too_short),
+    ("--first {Int.max_value()} --last {Int.min_value()}", too_short),
+    ("--first 9 --last 20 --min 12", "--min can't be used with a named cut"),
+    ("--first 9 --last 20 --min 49", "--min can't be used with a named cut"),
+    ("--first 9 --last 20 --max 48", "--max can't be used with a named cut"),
+    ("--first 9 --last 20 --max 11", "--max can't be used with a named cut"),
+    ("--first 9 --last 20 --runners-up 4", "--runners-up can't be used with a named cut"),
+    ("--first 9 --last 20 --pick 1", "--pick can't be used with a named cut"),
+  )
+
+  expect_refusal(three_swings(30), options, refusal(2, "{message} (see --help)"))
+}
+
+test "a named cut needs a frame of the trace on each side" with scenarios {
+  (before, after) = ("the frame before --first", "the frame after --last")
+  (first, last, needed) = each(
+    (9, 20, "{after}"),
+    (21, 23, "{after}"),
+    (1, 12, "{before}"),
+    (-2, 0, "{before}"),
+    (1, 20, "{before} and {after}"),
+    (22, 24, "{before} and {after}"),
+    (-3, -1, "{before} and {after}"),
+    (Int.min_value(), Int.max_value(), "{before} and {after}"),
+  )
+
+  expect_refusal(
+    three_swings(20),
+    "--first {first} --last {last}",
+    refusal(2, "the cut needs {needed}, but the trace goes from 1 to 20"),
+  )
+}
+
+test "three frames can be named in a trace of five, however it's numbered" with scenarios {
+  first_frame = each(Int.min_value(), -2, Int.max_value() - 4)
+  trace = Recording { ..record(5, frame => waving(frame, 3.0)), first_frame }
+  (first, last) = (first_frame + 1, first_frame + 3)
+  with_tool(() => {
+    write_file("trace", trace.to_csv(arm_skeleton()))
+    expect run_command("find trace arm -o svg --csv csv --first {first} --last {last}").stdout
+      .starts_with("Loop of 3 frames: {first} to {last}\n")
+    expect row_numbers("csv") == [first, first + 1, last]
   })
 }
