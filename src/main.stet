@@ -124,7 +124,12 @@ fn read_input<T: Owned>(path: Path, name: Str, parse: fn(Str) -> T fails Mistake
 }
 
 fn explain(reason: NoLoop, request: Request) -> Text {
+  is_named = request.start is not none
   match reason {
+    :too_many_gaps if is_named =>
+      "the cut, or a frame beside it, touches a gap that can't be filled (see --max-gap)"
+    :too_still if is_named => "the cut has too little movement (see --min-movement)"
+    :only_pauses if is_named => "the cut would show its first pose twice (see --first and --last)"
     :too_short => "the trace is too short for {request.shortest} frames and one more on each side"
     :too_many_gaps => "every stretch touches a gap that can't be filled (see --max-gap)"
     :no_size => "the figure has no size, since its joints are all in one place"

@@ -1502,3 +1502,53 @@ test "three frames can be named in a trace of five, however it's numbered" with 
     expect row_numbers("csv") == [first, first + 1, last]
   })
 }
+
+fn named_in_gap() -> CommandResult {
+  refusal(
+    1,
+    "no loop: the cut, or a frame beside it, touches a gap that can't be filled (see --max-gap)",
+  )
+}
+
+fn named_too_still() -> CommandResult {
+  refusal(1, "no loop: the cut has too little movement (see --min-movement)")
+}
+
+fn named_in_pause() -> CommandResult {
+  refusal(1, "no loop: the cut would show its first pose twice (see --first and --last)")
+}
+
+// The hand is lost in frames 17 to 22.
+test "a named cut is refused if it touches an unfilled gap, and isn't moved off it" with scenarios {
+  (first, last) = each((5, 16), (8, 19), (14, 25), (23, 34))
+  with_tool(() => {
+    command = "find wave arm -o svg --first {first} --last {last}"
+    expect run_command(command) == named_in_gap() and read_file("svg") is none
+    expect run_command("{command} --max-gap 6").exit_code == 0
+  })
+}
+
+test "a named cut is refused if it's still, or only slips or changes a bone's length"
+    with scenarios {
+  text = each(arm_traces.still_arm, arm_traces.sliding_arm, arm_traces.pointing_then_waving_arm)
+  expect_refusal(recording.parse(text, arm_skeleton()), "--first 2 --last 13", named_too_still())
+}
+
+test "a named cut is held to --min-movement, and to the checks on --frames" with scenarios {
+  expect_refusal(three_swings(30), "--first 9 --last 20 --min-movement 25", named_too_still())
+  expect_refusal(three_swings(42), "--first 2 --last 37 --frames 3", too_still_when_quickened())
+  expect_refusal(lopsided_swing(), "--first 2 --last 17 --frames 4", doubled_when_quickened())
+}
+
+test "a named cut is refused if its seam is in a pause" with scenarios {
+  resting = record(50, frame => waving(max((frame + 1) % 16, 6), 10.0))
+  expect_refusal(resting, "--first 18 --last 33", named_in_pause())
+}
+
+test "a named cut of a figure with no size is refused" with scenarios {
+  expect_refusal(
+    record(20, _ => List.filled(3, vec2(5.0, 5.0))),
+    "--first 2 --last 13",
+    refusal(1, "no loop: the figure has no size, since its joints are all in one place"),
+  )
+}
