@@ -9,7 +9,7 @@ import ./picture
 import ./recording { Recording }
 import ./repair
 import ./report { Report }
-import ./search { Length }
+import ./search { Candidate, Length }
 import ./shot { Shot, ShotLength }
 import ./skeleton { Skeleton }
 import ./stage { FrameRate }
@@ -150,6 +150,21 @@ fn flaw_in_timing(figure: Skeleton, found: Study, cut: Cut, options: FindOptions
   timing.flaw_of(figure, found.motion, cut, options.smooth, try options.frames, stillness)
 }
 
+// The search judges a seam by the traced steps. Where a cut's ends are very unlike, as when a limb
+// swings out at one and back at the other, the repair can still bring the figure to a stop there.
+fn is_doubled_by_repair(
+  figure: Skeleton,
+  found: Study,
+  used: Candidate,
+  options: FindOptions,
+) -> Bool {
+  claim if result { options.first is not none and used.score > 0.5 }
+
+  options.first is not none
+    and used.score > report.poor_score
+    and timing.stalls_at_seam(figure, found.motion, used.cut, options.smooth)
+}
+
 // What the options ask of the search, unless they name a cut that the trace has no room for. The
 // claims use this and the code doesn't, so that an option that's passed in the wrong place is
 // caught.
@@ -212,10 +227,11 @@ fn request_for(options: FindOptions, trace: Recording) -> Request {
 
 fn make_report(figure: Skeleton, trace: Recording, options: FindOptions) -> Report {
   // There's a report whenever the search lists a cut at the rank that was picked, unless its loop
-  // would be spoiled by having fewer frames.
+  // would be spoiled by having fewer frames, or it's a named cut that the repair spoils.
   claim if asked_by(options, trace) is some(asked)
       and study.find_loops(figure, trace, asked) returns found {
     if options.chosen() < found.ranked.size
+        and not is_doubled_by_repair(figure, found, found.ranked[options.chosen()], options)
         and flaw_in_timing(figure, found, found.ranked[options.chosen()].cut, options) is none {
       succeeds and identical(result.study, found)
     } else {
@@ -288,6 +304,10 @@ fn make_report(figure: Skeleton, trace: Recording, options: FindOptions) -> Repo
   chosen = options.chosen()
   if chosen >= found.ranked.size {
     fail Failure.bad_input("--pick is {chosen + 1}, but the list ends at rank {found.ranked.size}")
+  }
+
+  if is_doubled_by_repair(figure, found, found.ranked[chosen], options) {
+    fail Failure.no_loop("no loop: {explain(:only_pauses, request)}")
   }
 
   cut = found.ranked[chosen].cut

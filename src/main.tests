@@ -1552,3 +1552,44 @@ test "a named cut of a figure with no size is refused" with scenarios {
     refusal(1, "no loop: the figure has no size, since its joints are all in one place"),
   )
 }
+
+// The step across a saved loop's seam, as a share of its average step.
+fn saved_seam_step(name: Str, figure: Skeleton) -> F64 {
+  poses = saved_poses(name, figure)
+  steps = List.filled_by(poses.size, at => {
+    pose.shape_distance(poses[at], poses[(at + 1) % poses.size])
+  })
+
+  steps[steps.size - 1] / (steps.sum() / F64(steps.size))
+}
+
+// These are half a swing too long, so the arm goes one way at the start and the other at the end.
+test "a named cut is refused if its repair would stop at the seam" with scenarios {
+  (first, last) = each((9, 38), (12, 41), (2, 19))
+  expect_refusal(three_swings(44), "--first {first} --last {last}", named_in_pause())
+}
+
+test "whichever frames of a swing are named, the first pose isn't doubled" with scenarios {
+  first = each(2..14)
+  with_tool(() => {
+    write_file("trace", three_swings(46).to_csv(arm_skeleton()))
+    for length in 3..=32 {
+      outcome =
+        run_command("find trace arm -o svg --csv csv --first {first} --last {first + length - 1}")
+      if outcome.exit_code == 0 {
+        expect saved_seam_step("csv", arm_skeleton()) > 1.0 / 12.0
+      } else {
+        expect outcome == named_in_pause() or length <= 4 and outcome == named_too_still()
+        expect length % 12 != 0
+      }
+    }
+  })
+}
+
+test "a slip in mid-cycle doesn't make a named cut's slow seam pass for a stop" with scenarios {
+  with_tool(() => {
+    write_file("trace", misplace(three_swings(30), 17, 1, vec2(200.0, 0.0)).to_csv(arm_skeleton()))
+    expect run_command("find trace arm -o svg --csv csv --first 10 --last 27").exit_code == 0
+    expect saved_seam_step("csv", arm_skeleton()) < 1.0 / 12.0
+  })
+}

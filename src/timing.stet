@@ -86,11 +86,24 @@ fn step_into(cycle: [Pose], frame: Int) -> F64 {
   pose.shape_distance(cycle[(frame - 1).floor_mod(cycle.size)], cycle[frame])
 }
 
+fn mean_step(cycle: [Pose]) -> F64 {
+  List.filled_by(cycle.size, frame => step_into(cycle, frame)).sum() / F64(cycle.size)
+}
+
+// Whether the cut's loop, in its own frames, all but stops at the seam. A slip can make the other
+// steps look long, so it has to do that without its slips too.
+pub fn stalls_at_seam(skeleton: Skeleton, motion: Motion, cut: Cut, smoothing: Int) -> Bool {
+  stalls(repair.make_loop(skeleton, motion, cut, smoothing).repaired)
+    and stalls(repair.make_loop(skeleton, motion.without_slips(), cut, smoothing).repaired)
+}
+
+fn stalls(cycle: [Pose]) -> Bool { step_into(cycle, 0) <= mean_step(cycle) / 12.0 }
+
 // As in the search, the seam's step has to be over a twelfth of the average step, on top of the
 // `doubt` that jitter leaves. But the search has told the `original` seam from jitter already, so a
 // step that's longer than that one is in no doubt.
 fn moves_through_seam(cycle: [Pose], original: [Pose], doubt: F64) -> Bool {
-  pace = List.filled_by(cycle.size, frame => step_into(cycle, frame)).sum() / F64(cycle.size)
+  pace = mean_step(cycle)
   step = step_into(cycle, 0)
   step > pace / 12.0
     and (step > pace / 12.0 + min(doubt, pace / 2.0) or step > step_into(original, 0))
