@@ -69,6 +69,7 @@
   half its length at the seam has less of its difference spread, since its angle is mostly jitter.
 - A bone in the list of those far from their length is named by its line's two joints, without
   quotes or spaces around them. A length that's within rounding of a limit counts as on it.
+- The picture heads a named cut's table "The named cut", since it needn't be the best.
 - A raw point that's further from the repaired loop than the figure's size doesn't shrink the
   picture. If it's out of view, it's drawn at the panel's edge.
 - Between two frames of a retimed loop, each bone turns the shorter way round, and the figure hangs

@@ -49,7 +49,8 @@ fn Listing.add_span(edit self, report: Report, style: Str, start: Int, end: Int)
 
 fn Listing.add_cuts(edit self, report: Report) {
   frame_count = report.study.patched.frame_count
-  @add_line("heading", "The best cut and its runners-up")
+  heading = if report.is_named { "The named cut" } else { "The best cut and its runners-up" }
+  @add_line("heading", heading)
   @add_row("note", cut_columns)
   @parts.push("""
     <text class="note" x="{timeline_left}" y="{@baseline}">{report.frame_number(0)}</text>

@@ -323,6 +323,7 @@ fn make_report(figure: Skeleton, trace: Recording, options: FindOptions) -> Repo
     first_frame: trace.first_frame,
     study: found,
     chosen,
+    is_named: options.first is not none,
     cycle,
     retimed,
     shot: options.shot.map(_ => Shot(cycle, shot_frames, options.level)),

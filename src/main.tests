@@ -1593,3 +1593,13 @@ test "a slip in mid-cycle doesn't make a named cut's slow seam pass for a stop" 
     expect saved_seam_step("csv", arm_skeleton()) < 1.0 / 12.0
   })
 }
+
+test "the picture of a named cut is the found one's, but doesn't call it the best" with scenarios {
+  with_tool(() => {
+    expect run_command("find wave arm -o named --first 2 --last 13 --shot shot")
+      == run_command("find wave arm -o found --runners-up 0 --shot shot")
+    expect contents("named").contains(">The named cut<")
+    expect contents("named").replace("The named cut", "The best cut and its runners-up")
+      == contents("found")
+  })
+}

@@ -22,6 +22,7 @@ pub data Report {
   first_frame: Int,
   study: Study,
   chosen: Size,
+  is_named: Bool,  // Whether the animator named the cut, so that it needn't be the best.
   cycle: Loop,
   retimed: List<Pose>?,
   shot: Shot?,
