@@ -1603,3 +1603,82 @@ test "the picture of a named cut is the found one's, but doesn't call it the bes
       == contents("found")
   })
 }
+
+fn Job.naming(self, cut: Cut) -> Text {
+  first = @trace.first_frame + cut.start
+  "find trace bones -o svg --csv csv --first {first} --last {first + cut.length - 1}"
+    + " --max-gap {@request.max_gap} --min-movement {@request.min_movement}"
+    + " --smooth {@smooth} --fps {@fps}"
+}
+
+test "naming a listed cut gives the same figures, lists, loop and shot as picking it" (seed: u32)
+    with scenarios {
+  with_job(seed, (job, report, picked) => {
+    var rng = random.new(seed)
+    place = job.read_table(report).find(picked) else panic("the picked cut is listed")
+    extras = " --shot shot"
+      + (if rng.chance(0.5) { " --frames {rng.between(picked.length, 30)}" } else { "" })
+      + (if rng.chance(0.5) { " --level" } else { "" })
+    found = run_command(job.command(place + 1) + extras).stdout
+    (looped, played, svg) = (contents("csv"), contents("shot"), contents("svg"))
+
+    named = run_command(job.naming(Cut { start: picked.start, length: picked.length }) + extras)
+    if named == named_in_pause() {
+      expect picked.mismatch >= 50.0 and run_command(job.command(place + 1)).exit_code == 0
+      expect saved_seam_step("csv", job.figure) <= 1.0 / 12.0
+      return
+    }
+
+    expect named.exit_code == 0 and job.read_table(named.stdout) == [picked]
+    expect contents("csv") == looped and contents("shot") == played
+    expect drawn_poses(contents("svg")) == drawn_poses(svg)
+
+    // Only the table differs.
+    (parts, found_parts) = (named.stdout.split_text("\n\n").list(), found.split_text("\n\n").list())
+    expect parts[0] == found_parts[0] and parts[2..] == found_parts[2..]
+  })
+}
+
+test "any named cut gives a sound loop of just those frames, or says why not" (seed: u32)
+    with scenarios {
+  (bones, job) = draw_job(seed)
+  var rng = random.new(seed)
+  length = rng.between(3, job.trace.frame_count / 2)
+  cut = Cut { start: rng.between(1, job.trace.frame_count - length - 1), length }
+  motion = Motion(gaps.fill(job.trace, job.request.max_gap))
+  lost = List.filled_by(length + 2, at => job.joints_with(:lost, cut.start - 1 + at).size).sum()
+  with_tool(() => {
+    write_file("bones", bones)
+    write_file("trace", job.trace.to_csv(job.figure))
+    before = files_on_disk()
+    outcome = run_command(job.naming(cut))
+    expect (outcome == named_in_gap()) == (lost > 0)
+    if outcome.exit_code != 0 {
+      expect [named_in_gap(), named_too_still(), named_in_pause()].has(outcome)
+      expect files_on_disk() == before
+      return
+    }
+
+    [listed] = job.read_table(outcome.stdout) else panic("the table has one row")
+    expect listed.start == cut.start and listed.length == length
+    expect listed.movement >= job.request.min_movement
+    expect row_numbers("csv")
+      == List.filled_by(length, at => job.trace.first_frame + cut.start + at)
+
+    poses = saved_poses("csv", job.figure)
+    expect poses == repair.make_loop(job.figure, motion, cut, job.smooth).repaired
+    expect saved_seam_step("csv", job.figure) > 1.0 / 12.0
+    for bone in job.figure.bones {
+      size = rigid.span_of(bone, poses[0]).length()
+      expect poses.all(whole => rigid.span_of(bone, whole).length().is_near(size, 1e-9))
+    }
+
+    // The raw panel shows the very frames that were named.
+    drawn = drawn_poses(contents("svg"))
+    scale = pose.shape_size(drawn[length]) / pose.shape_size(poses[0])
+    for at in 0..length {
+      traced = motion.pose(cut.start + at).map(point => point * scale)
+      expect pose.shape_distance(drawn[at], traced) < 0.1
+    }
+  })
+}
