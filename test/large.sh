@@ -28,6 +28,14 @@ snake 20000
 "$PROGRAM" find snake.csv bones.csv -o loop.svg > report
 grep -q '^Loop of 31 frames' report
 
+# A named cut can be all of the trace but its ends. This one repeats poorly, so it's checked twice.
+timeout 60 "$PROGRAM" find snake.csv bones.csv -o loop.svg --first 2 --last 19999 --csv loop.csv \
+  --shot shot.csv > report
+grep -q '^Loop of 19998 frames: 2 to 19999' report
+grep -q 'repeats poorly' report
+[ "$(wc -l < loop.csv)" -eq 19999 ]
+[ "$(wc -l < shot.csv)" -eq 59995 ]
+
 # Nearly every cut is frozen, so each has to be measured with its bones held.
 snake 5000 4900
 "$PROGRAM" find snake.csv bones.csv -o loop.svg > report

@@ -29,6 +29,13 @@ expect_text out 'tail_tip: 123 to 137'
 expect_text loop.svg 'Repaired loop'
 [ "$(wc -l < loop.csv)" -eq 28 ]
 
+# Naming that cut gives the same loop, and a cut that isn't listed can be named too.
+expect_exit 0 "$PROGRAM" find horse.csv bones.csv -o named.svg --first 191 --last 217 --csv named.csv
+cmp named.csv loop.csv
+expect_exit 0 "$PROGRAM" find horse.csv bones.csv -o named.svg --first 197 --last 223
+expect_text out 'Loop of 27 frames: 197 to 223'
+expect_text out 'tail_tip: 123 to 137'
+
 # For its first 40 frames the horse only stands and jitters, and then no picture is written.
 head -n 41 horse.csv > standing.csv
 expect_exit 1 "$PROGRAM" find standing.csv bones.csv -o standing.svg
