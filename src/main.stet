@@ -330,6 +330,50 @@ fn make_report(figure: Skeleton, trace: Recording, options: FindOptions) -> Repo
   }
 }
 
+spec fn FindOptions.names(self, made: Report) -> Bool {
+  @first is some(first)
+    and @last is some(last)
+    and first == made.first_frame + made.cut().start
+    and last == first + made.cut().length - 1
+}
+
+// Naming the cut that was picked, with the other options as they were, gives the same loop and
+// shot. It's only refused if that loop shows its first pose twice.
+pub proof fn naming_is_like_picking(
+  figure: Skeleton,
+  trace: Recording,
+  picking: FindOptions,
+  naming: FindOptions,
+) {
+  require naming.max_gap == picking.max_gap, identical(naming.min_movement, picking.min_movement)
+  require naming.smooth == picking.smooth, naming.frames == picking.frames
+  require (naming.shot is none) == (picking.shot is none)
+  require naming.shot_frames == picking.shot_frames, naming.level == picking.level
+  claim if make_report(figure, trace, picking) returns picked
+      and naming.names(picked)
+      and make_report(figure, trace, naming) returns named {
+    identical(named.study.ranked[0], picked.study.ranked[picked.chosen])
+      and identical(named.cycle, picked.cycle)
+      and identical(named.poses(), picked.poses())
+      and identical(named.shot, picked.shot)
+  }
+
+  claim if make_report(figure, trace, picking) returns picked
+      and naming.names(picked)
+      and make_report(figure, trace, naming) fails _ {
+    is_doubled_by_repair(figure, picked.study, picked.study.ranked[picked.chosen], naming)
+  }
+
+  if make_report(figure, trace, picking) returns picked
+      and naming.names(picked)
+      and asked_by(picking, trace) is some(searched) {
+    prove asked_by(naming, trace) is some(named) and named.is_only(picked.cut())
+    if asked_by(naming, trace) is some(named) {
+      study.listed_cut_can_be_named(figure, trace, searched, named, picked.chosen)
+    }
+  }
+}
+
 // Whether two names lead to one place, where there may be no file yet. A name that can't be looked
 // up is either a pipe's, which `io.is_same_file` can compare, or one that can't be saved at all.
 fn is_same_name(one: Path, other: Path) -> Bool {

@@ -177,6 +177,7 @@ pub fn rank(
   proved require every cut in cuts { fits(motion, limits, cut) }
   claim every found in result { is_sound(motion, held, limits, found) }
   claim is_in_order(result) and result.size <= max(runners_up, 0) + 1
+  claim if cuts.is_empty() { result.is_empty() }
   claim every cut in cuts {
     if is_allowed(motion, held, limits, cut) {
       result.size > 0 and not (true_score(motion, cut) < true_score(motion, result[0].cut))

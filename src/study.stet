@@ -49,7 +49,7 @@ fn why_no_loop(motion: Motion, held: Rigid, limits: Limits, shortlist: [Cut]) ->
 }
 
 pub fn find_loops(figure: Skeleton, trace: Recording, request: Request) -> Study {
-  claim if succeeds { result.ranked.size > 0 }
+  claim if succeeds { result.ranked.size > 0 and result.figure_size != 0.0 }
   claim if succeeds {
     every found in result.ranked {
       request.shortest <= found.cut.length <= request.longest
@@ -120,4 +120,47 @@ pub fn find_loops(figure: Skeleton, trace: Recording, request: Request) -> Study
   ranked = search.rank(motion, held, limits, shortlist, request.runners_up)
   if ranked.is_empty() { fail why_no_loop(motion, held, limits, shortlist) }
   Study { patched, motion, figure_size, ranked }
+}
+
+pub spec fn Request.is_only(self, cut: Cut) -> Bool {
+  @start == cut.start and @shortest == cut.length and @longest == cut.length
+}
+
+// Holding the search to a cut that it lists never fails, and gives that cut with the same figures.
+pub proof fn listed_cut_can_be_named(
+  figure: Skeleton,
+  trace: Recording,
+  searched: Request,
+  named: Request,
+  place: Size,
+) {
+  require named.max_gap == searched.max_gap, identical(named.min_movement, searched.min_movement)
+  claim if find_loops(figure, trace, searched) returns all
+      and place < all.ranked.size
+      and find_loops(figure, trace, named) fails _ {
+    not named.is_only(all.ranked[place].cut)
+  }
+
+  claim if find_loops(figure, trace, searched) returns all
+      and place < all.ranked.size
+      and named.is_only(all.ranked[place].cut)
+      and find_loops(figure, trace, named) returns one {
+    identical(one.ranked[0], all.ranked[place])
+      and identical(one.motion, all.motion)
+      and identical(one.figure_size, all.figure_size)
+  }
+
+  if find_loops(figure, trace, searched) returns all
+      and place < all.ranked.size
+      and named.is_only(all.ranked[place].cut) {
+    listed = all.ranked[place]
+    held = Rigid(figure, all.motion)
+    prove search.is_sound(all.motion, held, searched.limits(all.figure_size), listed)
+    prove search.is_allowed(all.motion, held, named.limits(all.figure_size), listed.cut)
+    if find_loops(figure, trace, named) returns one {
+      prove identical(one.motion, all.motion)
+      prove one.ranked[0].cut == listed.cut
+      prove search.is_sound(all.motion, held, named.limits(all.figure_size), one.ranked[0])
+    }
+  }
 }
