@@ -3,7 +3,8 @@
 Finds the stretch of a traced stick figure's motion that repeats best, and spreads the remaining
 mismatch through it, so that it cycles with no jump. It saves an SVG in which the raw cut and the
 repaired loop play side by side, above the runner-up cuts, every point that was filled in, and any
-bones that may snap. It can also fit the loop to your timing, and walk it through a shot.
+bones that may snap. It can also loop the frames that you name, fit the loop to your timing, and walk
+it through a shot.
 
     stet build -o tmp/hidden-loop
     cd tmp
@@ -28,6 +29,7 @@ where their last step would have carried them.
 | `-o FILE` | required | where to save the SVG |
 | `--csv FILE` | | where to save the repaired joints, with a column that names the filled ones |
 | `--min`, `--max` | 12, 48 | the range of the cut's length, in frames |
+| `--first`, `--last` | | the first and last frames of a cut to use in place of the search |
 | `--max-gap` | 4 | the most frames in a row to fill in for a joint |
 | `--min-movement` | 2 | the movement to exceed, as a percentage of the figure's size |
 | `--runners-up` | 4 | how many other cuts to list |
@@ -39,9 +41,28 @@ where their last step would have carried them.
 | `--shot-frames` | three cycles | how many frames the shot has, from 1 to 100,000 |
 | `--level` | | leaves the vertical travel out of the shot |
 
-It exits with 1 if no stretch qualifies or `--frames` is too few, with 2 for bad input or options,
-and with 3 if it can't write an output. No output can be an input or another output. If one is
-/dev/stdout, the lists are printed on standard error.
+It exits with 1 if no stretch qualifies, a named cut doesn't, or `--frames` is too few, with 2 for
+bad input or options, and with 3 if it can't write an output. No output can be an input or another
+output. If one is /dev/stdout, the lists are printed on standard error.
+
+## Naming your own cut
+    ./hidden-loop find horse.csv bones.csv -o loop.svg --first 197 --last 223
+
+    Loop of 27 frames: 197 to 223
+
+    Rank      Frames  Length  Mismatch  Pose  Velocity  Movement  Filled
+       1  197 to 223      27     43.7%  1.6%      0.7%      7.2%       5
+
+These are the trace's own frame numbers, which may be negative, and both frames are in the cut. It
+can have any length from 3 frames up, and the trace needs one more frame on each side. Give both
+options, and none of `--min`, `--max`, `--runners-up` and `--pick`. The others work as usual, and
+the lists of filled points and gaps still cover the whole trace.
+
+Your cut is repaired however poorly it repeats, with a warning if its Mismatch is over 50%. It's
+never moved or trimmed. It's refused, with the reason and exit code 1, if:
+- it, or the frame on either side, touches a gap that isn't filled (see `--max-gap`)
+- it has too little movement (see `--min-movement`)
+- it would show its first pose twice (see "Pauses")
 
 ## Your timing, and a shot
     ./hidden-loop find horse.csv bones.csv -o loop.svg --min 20 --max 32 --frames 24 \
@@ -95,7 +116,12 @@ most of its Movement.
 
 ## Pauses
 A seam in a pause would show the first pose twice, so the figure has to be moving there by more than
-its jitter accounts for. A trace with room for only one cut may be refused for that.
+its jitter accounts for. A trace with room for only one cut may be refused for that, and so may a cut
+that you name.
+
+If a limb goes one way at a cut's start and the other way at its end, the repair itself can stop it
+at the seam. A named cut that repeats poorly is checked for that, and refused. The search doesn't
+check, so it can list such a cut, with the warning, as it does for 30 frames of a 12-frame swing.
 
 With jitter of up to 0.3% of the figure's size, no seam of a drawn figure was in a rest, except that
 points missing around the seam let 2 best cuts in 1,000 through. With jitter of 1%, it was 1 in
@@ -136,12 +162,14 @@ real point, so blank it if your tracker means "lost" by it.
 One pass of smoothing keeps under half of a 3-frame swing, and three quarters of a 4-frame one. Use
 `--smooth 0` for those.
 
-The horse takes a moment. Trying every length in 900 frames takes about 6 seconds, and the default
-range in 100,000 frames about 10. Ruling out stretches whose bones only change length uses every
-core. On one core, a trace that's nothing but those takes nearly twice as long.
+The horse takes a moment, and a named cut of 100,000 frames about 7 seconds. Trying every length in
+900 frames takes about 6 seconds, and the default range in 100,000 frames about 10. Ruling out
+stretches whose bones only change length uses every core. On one core, a trace that's nothing but
+those takes nearly twice as long.
 
 ## What's proved, and what's tested
-Proved of the search, for every trace, whenever the calculation returns:
+Proved of the search, for every trace, whenever the calculation returns. A named cut goes through it
+too, as its only candidate.
 - Every listed cut is within the requested range, and has as many frames once it's repaired.
 - No listed cut includes a frame of a gap that's longer than `--max-gap`.
 - Every listed cut's movement is above the minimum, both as traced and with its bones held, and its
@@ -160,8 +188,14 @@ Proved of the command:
 - The search gets each option in its own place, and what was read from the two files that were
   named.
 - The loop is the cut that `--pick` names, repaired with `--smooth`, and the cut's length is from
-  `--min` to `--max`. It's made whenever the search lists a cut at that rank, unless `--frames` is
-  under the cut's length and fails its check. That check is only tested.
+  `--min` to `--max`. With `--first` and `--last`, the cut is exactly those frames instead, and no
+  other is listed.
+- The loop is made whenever the search lists that cut, unless `--frames` is under the cut's length
+  and fails its check, or it's a named cut with a Mismatch of over 50% whose repaired seam fails its
+  check. Those two checks are only tested.
+- Naming the cut that you picked, with the other options the same, gives the same Mismatch, Movement
+  and loop, and plans the same shot. It's only refused by that check of its repaired seam. That the
+  saved files are then the same is only tested.
 - The loop has exactly `--frames` frames, or else the cut's. One that falls on a whole frame of the
   repaired loop is that very pose. The poses in between are only tested.
 - A shot is planned with the length that was asked for, and with the repaired loop's start and
