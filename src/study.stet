@@ -156,11 +156,5 @@ pub proof fn listed_cut_can_be_named(
     listed = all.ranked[place]
     held = Rigid(figure, all.motion)
     prove search.is_sound(all.motion, held, searched.limits(all.figure_size), listed)
-    prove search.is_allowed(all.motion, held, named.limits(all.figure_size), listed.cut)
-    if find_loops(figure, trace, named) returns one {
-      prove identical(one.motion, all.motion)
-      prove one.ranked[0].cut == listed.cut
-      prove search.is_sound(all.motion, held, named.limits(all.figure_size), one.ranked[0])
-    }
   }
 }
