@@ -168,59 +168,59 @@ stretches whose bones only change length uses every core. On one core, a trace t
 those takes nearly twice as long.
 
 ## What's proved, and what's tested
-Proved of the search, for every trace, whenever the calculation returns. A named cut goes through it
-too, as its only candidate.
-- Every listed cut is within the requested range, and has as many frames once it's repaired.
+The proofs hold for every trace, but don't show that a run finishes without crashing. They say which
+cut is repaired, and not that the repair is right. **That the first pose isn't doubled is not
+proved.** The checks for it can pass a bad seam and refuse a good one (see REVIEWS.md).
+
+Proved of the search, and of a cut that you name. How movement, mismatch and the figure's size are
+measured is only tested.
+- Every listed cut is from `--min` to `--max` frames long, unless you named it, and has as many
+  frames once it's repaired.
 - No listed cut includes a frame of a gap that's longer than `--max-gap`.
-- Every listed cut's movement is above the minimum, both as traced and with its bones held, and its
-  seam passes the check for a pause. Measuring either movement or the size, and that check itself,
-  are only tested.
+- Every listed cut moves by more than `--min-movement`, both as traced and with each bone held at
+  one length. Its seam, as traced, passes the check for a pause.
 - A cut qualifies if it meets those rules, and has every joint in its own frames and one more on
-  each side. If the figure has a size and any cut qualifies, one is found, and none that qualifies
-  has a lower mismatch than the first. Measuring mismatch is only tested.
-- No cut is listed above one with a lower mismatch, and there are at most `--runners-up` after the
-  first. That no better runner-up was passed over isn't proved.
-- Filling keeps each traced point, and fills just the short gaps between two of them. The poses that
-  the search and the repair start from hold exactly those points. The list of filled points has all
-  of those and no others. Printing and drawing that list is only tested.
+  each side. If any qualifies, and the figure has a size, the search finds one with the lowest
+  mismatch. That it uses your whole range and no higher a minimum than yours is only tested.
+- The cuts are listed in order of mismatch, with at most `--runners-up` after the first. That no
+  better runner-up was passed over isn't proved.
+- Filling keeps each traced point, and fills just the short gaps between two traced points. The
+  search and the repair start from exactly those points. The list of filled points has every one
+  that was filled, and no others.
 
 Proved of the command:
-- The search gets each option in its own place, and what was read from the two files that were
-  named.
-- The loop is the cut that `--pick` names, repaired with `--smooth`, and the cut's length is from
-  `--min` to `--max`. With `--first` and `--last`, the cut is exactly those frames instead, and no
-  other is listed.
-- The loop is made whenever the search lists that cut, unless `--frames` is under the cut's length
-  and fails its check, or it's a named cut with a Mismatch of over 50% whose repaired seam fails its
-  check. Those two checks are only tested.
+- It searches what it read from the two files that you named, and doesn't mix up your options.
+- The loop is the cut that `--pick` names, repaired with `--smooth`. With `--first` and `--last`, the
+  cut is exactly those frames, and no other is listed.
+- A listed cut is always made into a loop, unless one of two checks refuses it. One is for `--frames`
+  under the cut's length. The other is for the repaired seam of a named cut whose Mismatch is over
+  50%. Both checks are only tested.
 - Naming the cut that you picked, with the other options the same, gives the same Mismatch, Movement
-  and loop, and plans the same shot. It's only refused by that check of its repaired seam. That the
-  saved files are then the same is only tested.
-- The loop has exactly `--frames` frames, or else the cut's. One that falls on a whole frame of the
-  repaired loop is that very pose. The poses in between are only tested.
-- A shot is planned with the length that was asked for, and with the repaired loop's start and
-  travel, whatever `--frames` is. `--level` changes only its vertical travel, to 0. Measuring that
-  start and travel, and working out the rows from them, are only tested.
-- A joint counts as filled in a frame of the loop just if it was filled in a frame of the cut that's
-  less than one frame away. Writing and drawing those marks is only tested.
+  and loop, and a shot with the same length, start and travel. Only that second check can refuse it.
+- The loop has exactly `--frames` frames, or else the cut's. A retimed frame that falls on a frame of
+  the repaired loop has that very pose. The poses in between are only tested.
+- A shot is given the length that you asked for, and the repaired loop's start and travel, whatever
+  `--frames` is. `--level` changes only its vertical travel, to 0. Measuring that start and travel,
+  and working out the rows from them, are only tested.
+- A joint counts as filled in a frame of the loop exactly when it was filled in a frame of the cut
+  that's less than one frame away.
+- A bone is listed for exactly those frames of the cut in which it's judged far from its length.
+  That judgment is only tested.
 - `find` saves only that loop's picture, at `-o`, its joints, at `--csv`, and its shot, at `--shot`.
   If it succeeds, it has saved each. Before it saves any, it compares every output with the inputs
-  and the other outputs. Telling that two names lead to one new file is only tested.
+  and the other outputs. Telling that two names lead to one new file is only tested, and so is that
+  a refused run writes nothing.
 - `sample` replaces nothing, and removes a file only if it found that name free first. That a failed
   one leaves no new file is only tested.
-- The runs that are worked out for a bone hold every frame of the loop that meets the test for being
-  far from its length, and no others. That test itself, and naming and printing them, are only
-  tested.
 
-Those proofs say which cut is repaired, and not that the repair is right. They stop at the text
-that's handed over to be saved. Reading the options and the files, wording, drawing and the last
-step of writing are only tested, by running drawn figures with drawn options through the command and
-reading back the report, the CSV and the picture. That a refused run writes nothing is only
-tested.
+Reading the options and the files is only tested. So is turning the loop, the shot and the lists into
+the report, the CSV files and the picture, and writing those. The tests run drawn figures with drawn
+options through the command, and read back what it wrote.
 
 These are also only tested, on drawn figures of 3 to 12 joints, on arms and on the horse. Most rest
 on sines or on estimates, which the prover can't follow.
-- The seam has no jump and isn't in a pause, and a cycle that only drifts comes back exactly.
+- The seam has no jump and isn't in a pause, with the exceptions under "Pauses", and a cycle that
+  only drifts comes back exactly.
 - Bones keep their lengths, even with a slip as far off as 1e100 and gaps that are filled from it.
   A figure that really travels so far that its bones are lost in rounding won't keep them.
 - A retimed loop and a shot keep those lengths too. Between frames, the motion has no corner, a
