@@ -66,3 +66,69 @@ README.md or NOTES.md allows each of these, but they could hurt.
 - **A point that's wrong for two frames can make a still figure a loop.** In the horse's first 44
   frames, where it stands, put the nose at 0,0 in frames 20 and 21. It offers 20 to 31, with the
   warning and those frames listed as far from their length.
+
+## 2027-01-09, of 68d1229
+I looked where the review above didn't, and use its terms. I ran the built program on 3,300 drawn
+15-joint walkers, seen from all sides, with held frames, zooms, camera shake, cartwheels, swapped
+legs and dropped frames. I also tried traces of only every second to fifth frame, rigid figures with
+gaps, and bad points just outside a cut. That found four new bugs, and no panic or lost file.
+
+These were fine: the horse mirrored, turned, scaled and reversed, with its bones shuffled; its five
+cuts quickened to every length; 300 sample seeds; 543 joints; gaps of 10,000 frames; odd numbers;
+FIFOs, hard links and several runs at once; and the timing of the films and the ground in Chromium.
+
+### Bugs, worst first
+1. **With foreshortening, the best loop can freeze at its seam, with no warning.** Unlike bug 2
+   above, the cut repeats well, and naming it isn't refused.
+   - Input: a swing's arm for t = 1 to 120, with k = (t + 3) mod 24. For k under 12, it hangs
+     straight down, with the hand at y = 200 − 15 sin²(πk/12), as if the forearm lifted toward the
+     camera. Otherwise a = 0.6 sin(2πk/12). Use the default options and `--csv`.
+   - Right: a cut such as 13 to 36, which also has a Mismatch of 0.0%, and whose seam is a step of
+     3.3. SPEC.md and rule 2 say that the first pose isn't doubled.
+   - Did: exit 0 with 2 to 25, and no warning or listed bone. The last frame and the first four are
+     one pose: the seam's step is 0, against an average of 4.2. `--first 2 --last 25` does the same.
+   - It's common for a figure that faces the camera. Of 300 long-striding walkers that did, with
+     slight jitter, 69 had no warning and a seam under a twelfth of their average step.
+2. **A wide swing that's traced only in every third or fourth frame has "too little movement".**
+   - Input: a swing of 9, with every point blank except in frames 1, 4, 7 and so on. The gaps are
+     of 2 frames, and the traced hand goes round x = 238, 220, 144, on an arm of 100.
+   - Right: a loop with no mismatch, since the trace repeats exactly and its gaps are short.
+     README.md only warns of a swing "of 6 frames or fewer that's traced only in every other frame".
+   - Did: exit 1, "every tracked stretch has too little movement (see --min-movement)". So does
+     `--first 41 --last 49`, even with `--min-movement 1e-9`.
+   - A swing of 12 that's traced in frames 1, 5, 9 and so on gives 105 to 116, with a Mismatch of
+     1941.8% and the warning. Its exact cycles, such as 41 to 52, are refused as too still. Slower
+     swings lose much of their Movement: 4% is left of about 16% for a swing of 14 on fours.
+3. **A wrong point outside a named cut makes its seam jump.**
+   - Input: a swing of 24, with the hand at 0,0 in frame 1 alone, as from a tracker that hasn't
+     locked on yet, and `--first 2 --last 25`.
+   - Right: a smooth loop, or a refusal that names frame 1. Frames 2 to 25 are a perfect cycle, with
+     no step over 6.4, and rule 2 says "no jump". NOTES.md lets the frames around a cut steer its
+     seam, but doesn't lift that rule.
+   - Did: exit 0, with steps of 17.8 and 17.4 into the last frame and the first. A shot of this arm,
+     which goes nowhere, travels by 6.9, 11.2 in each cycle. The warning blames the stretch, and
+     nothing names frame 1.
+   - In mid-trace it takes two frames. Put the horse's nose at 0,0 in 195 and 196, and name 197 to
+     223: the nose moves 43.7 across the seam, in place of 3.3. The picture's own jolt at the seam
+     is worse after the repair (4.7%) than before it (3.0%).
+4. **A short gap turns a rigid figure into a moving one.**
+   - Input: a swing's arm held at a = π/2, with every y less 50 |sin(πt/10)|, so that it only hops.
+     Blank the hand in frames 48 to 51.
+   - Right: exit 1, as without the gap. See rule 3, and "A rigid figure that only slides or hops
+     isn't moving" in NOTES.md.
+   - Did: exit 0 with 48 to 59, a Movement of 2.4% and the warning. Only the filled hand moves.
+   - A shaky camera does it too. A still walker, shaken as a whole by about 5% of its height and
+     with 5% of its points missing, got a loop in 32 runs of 40, all warned. With none missing, no
+     run did.
+
+### For the owner to decide
+- **A jump of the whole figure inside a cut doesn't count against it.** Move the horse 400 to the
+  left from frame 204 on, as when the camera is reframed. 191 to 217 is still first, with no
+  warning, though clean cuts are listed. The loop lurches by 236 in one frame, and the shot goes
+  backward, by 239.9 in each cycle. Only the picture's jolts flag it. Should it be ruled out?
+- **`--smooth` can leave a loop all but frozen.** With `--smooth 20`, the hand in a swing of 4 goes
+  0.2 to each side, in place of 56. The table still gives a Movement of 11.9%, with no warning.
+- **A joint that's never traced isn't named.** Blank the horse's `rump_x` in every frame. The
+  refusal says to see `--max-gap`, which can't help, and doesn't say which joint is missing.
+- **Frame numbers of seven digits run into the Rank column** in the picture, as in a trace that's
+  numbered from 1296001, which is a timecode of 15:00:00 at 24 frames a second.
