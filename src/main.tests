@@ -134,10 +134,7 @@ test "it says when the figure has no size, or when every seam is in a pause" wit
 
     resting = record(20, frame => waving(max((frame + 1) % 16, 6), 10.0))
     write_file("resting", resting.to_csv(arm_skeleton()))
-    expect run_command("find resting arm -o svg --min 16") == refusal(
-      1,
-      "no loop: every stretch that moves would show its first pose twice (see --min and --max)",
-    )
+    expect run_command("find resting arm -o svg --min 16") == only_pauses()
     expect read_file("svg") is none
   })
 }
@@ -1681,4 +1678,52 @@ test "any named cut gives a sound loop of just those frames, or says why not" (s
       expect pose.shape_distance(drawn[at], traced) < 0.1
     }
   })
+}
+
+// An arm that hangs straight at this angle, with its hand this far from its shoulder.
+fn hanging(angle: F64, reach: F64 = 100.0) -> Pose {
+  [0.0, 60.0, reach].map(along => {
+    (vec2(200.0, 100.0) + vec2(angle.sin(), angle.cos()) * along).map(value => value.round_to(2))
+  })
+}
+
+// For the 12 frames between two swings, the forearm only lifts toward the camera.
+fn lifting_arm() -> Recording {
+  record(40, frame => {
+    at = F64((frame + 4) % 24)
+    if at >= 12.0 { return hanging(0.6 * (tau * at / 12.0).sin()) }
+    hanging(0.0, reach: 100.0 - 15.0 * (tau * at / 24.0).sin().powi(2))
+  })
+}
+
+test "the best loop's seam isn't where a forearm only lifts toward the camera" with scenarios {
+  expect_report(
+    lifting_arm(),
+    "--min 24 --max 24 --runners-up 0 --smooth 0",
+    """
+      Loop of 24 frames: 10 to 33
+
+      Rank    Frames  Length  Mismatch  Pose  Velocity  Movement  Filled
+         1  10 to 33      24      0.0%  0.0%      0.0%      9.6%       0
+
+      No points were filled in
+
+      """,
+  )
+}
+
+test "a cut that repeats exactly can't be named if its loop freezes at the seam" with scenarios {
+  expect_refusal(lifting_arm(), "--first 2 --last 25", named_in_pause())
+}
+
+fn only_pauses() -> CommandResult {
+  refusal(
+    1,
+    "no loop: every stretch that moves would show its first pose twice (see --min and --max)",
+  )
+}
+
+test "a poor repeat isn't listed if its repair would stop at the seam" with scenarios {
+  trace = record(44, frame => hanging(0.6 * (tau * F64(frame + 22) / 29.0).sin()))
+  expect_refusal(trace, "--min 42 --max 42", only_pauses())
 }
