@@ -259,6 +259,13 @@ fn make_report(figure: Skeleton, trace: Recording, options: FindOptions) -> Repo
       )
   }
 
+  // No cut that's listed or named shows its first pose twice, once it's repaired and smoothed.
+  claim if succeeds {
+    every listed in result.study.ranked {
+      not timing.stalls_at_seam(figure, result.study.motion, listed.cut, options.smooth)
+    }
+  }
+
   // It's retimed just when that was asked.
   claim if succeeds {
     if options.frames is some(count) {

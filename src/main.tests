@@ -1727,3 +1727,32 @@ test "a poor repeat isn't listed if its repair would stop at the seam" with scen
   trace = record(44, frame => hanging(0.6 * (tau * F64(frame + 22) / 29.0).sin()))
   expect_refusal(trace, "--min 42 --max 42", only_pauses())
 }
+
+// A figure that swings once, and then holds its pose while its bones dip toward the camera.
+fn draw_swings_and_dips(puppet: puppets.Puppet, half: Int, edit rng: random.Rng) -> Recording {
+  dips = puppet.draw_dips(0.4, edit rng).map(dip => puppets.Dip { ..dip, lag: tau / 2.0 })
+  phase = rng.below(2 * half)
+  record(5 * half, frame => {
+    cycles = F64((phase + frame) % (2 * half)) / F64(half)
+    puppet.foreshorten(puppet.pose(min(cycles, 1.0)), dips, max(cycles, 1.0))
+  })
+}
+
+test "no cut is listed, at any rank, whose saved loop shows its first pose twice" (seed: u32)
+    with scenarios {
+  var rng = random.new(seed)
+  puppet = puppets.draw(edit rng)
+  half = rng.between(8, 12)
+  trace = shake(draw_swings_and_dips(puppet, half, edit rng), each(0.0, 0.05), edit rng)
+  length = rng.between(2 * half - 2, 3 * half)
+  options = "--min {length} --max {length + 2} --smooth {rng.below(4)}"
+  with_tool(() => {
+    write_file("bones", puppet.bones_csv())
+    write_file("trace", trace.to_csv(puppet.skeleton()))
+    for pick in 1..=5 {
+      outcome = run_command("find trace bones -o svg --csv csv {options} --pick {pick}")
+      if pick > 1 and outcome.stderr.contains("the list ends") { break }
+      expect outcome.exit_code == 0 and saved_seam_step("csv", puppet.skeleton()) > 1.0 / 12.0
+    }
+  })
+}
