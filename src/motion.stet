@@ -30,6 +30,7 @@ pub type Motion {
   filled_steps: List<List<Int>>,
   // The joints that were filled in, or are in a slip, in each frame.
   unsure: List<List<Int>>,
+  size: F64,
 }
 
 // Whether the pose has every joint, each just where it was traced or filled in.
@@ -68,7 +69,14 @@ pub fn Motion.new(patched: Patched) -> Motion {
   filled_steps = List.filled_by(poses.size, frame => filled_in_step(patched, frame))
   unsure = List.filled_by(poses.size, frame => unsure_joints(patched, mended[frame], frame))
   jitters = jitter.levels(mended)
-  Motion { poses, mended, steadied, roughness, steps, jitters, filled_steps, unsure }
+  size = typical_size(mended)
+  Motion { poses, mended, steadied, roughness, steps, jitters, filled_steps, unsure, size }
+}
+
+fn typical_size(poses: [Pose?]) -> F64 {
+  sizes =
+    poses.filter_map(found => found.map(whole => Bounds.around(whole).extent().max_abs_component()))
+  if sizes.is_empty() { 0.0 } else { pose.median(sizes) }
 }
 
 fn unsure_joints(patched: Patched, mended: Pose?, frame: Int) -> List<Int> {
@@ -97,9 +105,6 @@ pub fn Motion.pose(self, frame: Int) -> [Point] { tracked(@poses, frame) }
 
 pub fn Motion.mended_pose(self, frame: Int) -> [Point] { tracked(@mended, frame) }
 
-// The motion as if each slip had been traced where it's mended to.
-pub fn Motion.without_slips(self) -> Motion { Motion { ..self, poses: @mended } }
-
 // Whether the joint was traced in this frame, and the frame isn't a slip.
 pub fn Motion.is_sure(self, frame: Int, joint: Int) -> Bool { not @unsure[frame].has(joint) }
 
@@ -120,12 +125,7 @@ pub fn Motion.is_tracked(self, cut: Cut) -> Bool {
 }
 
 // The longer side of the box around the figure, in a typical frame. It's 0 if no frame has a pose.
-pub fn Motion.figure_size(self) -> F64 {
-  sizes = @mended.filter_map(
-    found => found.map(whole => Bounds.around(whole).extent().max_abs_component())
-  )
-  if sizes.is_empty() { 0.0 } else { pose.median(sizes) }
-}
+pub fn Motion.figure_size(self) -> F64 { @size }
 
 // How far the joints are from their average positions, in the trace's units. The repair cancels the
 // drift from the cut's start to its end, which would leave a slowly sagging figure frozen, so this

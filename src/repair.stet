@@ -5,7 +5,7 @@ import vectors { vec2 }
 import ./motion { Cut, Motion }
 import ./pose { Pose }
 import ./recording { Point }
-import ./rigid { Rigid, span_of }
+import ./rigid { span_of }
 import ./seam { Series }
 import ./skeleton { Bone, Skeleton }
 
@@ -122,10 +122,24 @@ fn center_of(
 pub fn make_loop(skeleton: Skeleton, motion: Motion, cut: Cut, smoothing: Int) -> Loop {
   claim result.raw.size == cut.length and result.repaired.size == cut.length
 
+  close_cut(skeleton, motion, cut, smoothing, frame => frame_for(motion, cut, frame))
+}
+
+// The loop as if each slip had been traced where it's mended to.
+pub fn loop_without_slips(skeleton: Skeleton, motion: Motion, cut: Cut, smoothing: Int) -> Loop {
+  close_cut(skeleton, motion, cut, smoothing, frame => copy motion.mended_pose(frame))
+}
+
+fn close_cut(
+  skeleton: Skeleton,
+  motion: Motion,
+  cut: Cut,
+  smoothing: Int,
+  pose_at: fn(Int) -> Pose,
+) -> Loop {
   margin = motion.reach(cut)
-  frames =
-    List.filled_by(cut.length + 2 * margin, at => frame_for(motion, cut, cut.start - margin + at))
-  lengths = Rigid(skeleton, motion).lengths(cut)
+  frames = List.filled_by(cut.length + 2 * margin, at => pose_at(cut.start - margin + at))
+  lengths = rigid.lengths_in(skeleton, motion, cut)
   size = motion.figure_size()
   centers = List.filled_by(frames.size, at => {
     center_of(skeleton, lengths, frames[at], motion.mended_pose(cut.start - margin + at), size)

@@ -14,7 +14,8 @@ pub fn trust_in(traced: F64, length: F64) -> F64 {
   if 2.0 * traced >= length { 1.0 } else { (2.0 * traced / length).powi(2) }
 }
 
-// One bone through the whole trace, without its slips. The lists are indexed by frame.
+// One bone through a stretch of the trace, without its slips. The lists are indexed by frame, from
+// the first of that stretch.
 data BoneTrack {
   parent: Size,
   lengths: List<F64>,
@@ -22,16 +23,18 @@ data BoneTrack {
   directions: List<Point>,  // Halfway to the next frame's, as in `Motion.movement`.
 }
 
-fn BoneTrack.new(bone: Bone, motion: Motion) -> BoneTrack {
+fn BoneTrack.new(bone: Bone, motion: Motion, stretch: Cut) -> BoneTrack {
   // No cut reads a frame that has no pose.
-  spans = List.filled_by(motion.poses.size, frame => {
+  spans = List.filled_by(stretch.length, at => {
+    frame = stretch.start + at
     if motion.has_pose(frame) { span_of(bone, motion.mended_pose(frame)) } else { Point.zero() }
   })
 
   lengths = spans.map(span => span.length())
-  sure_lengths = List.filled_by(spans.size, frame => {
+  sure_lengths = List.filled_by(spans.size, at => {
+    frame = stretch.start + at
     is_sure = motion.is_sure(frame, bone.parent) and motion.is_sure(frame, bone.child)
-    if is_sure { lengths[frame] } else { F64.infinity() }
+    if is_sure { lengths[at] } else { F64.infinity() }
   })
 
   directions = List.filled_by(max(spans.size - 1, 0), frame => {
@@ -79,14 +82,17 @@ fn BoneTrack.swing(self, cut: Cut, parent: [Point]) -> List<Point> {
   List.filled_by(directions.size, step => parent[step] + (directions[step] - usual) * weights[step])
 }
 
+// The length that each bone has in the cut's loop.
+pub fn lengths_in(skeleton: Skeleton, motion: Motion, cut: Cut) -> List<F64> {
+  skeleton.bones.map(bone => BoneTrack(bone, motion, cut).length_in(Cut { ..cut, start: 0 }))
+}
+
 pub type Rigid { bones: List<BoneTrack> }
 
 pub fn Rigid.new(skeleton: Skeleton, motion: Motion) -> Rigid {
-  Rigid { bones: skeleton.bones.map(bone => BoneTrack(bone, motion)) }
+  whole_trace = Cut { start: 0, length: motion.poses.size }
+  Rigid { bones: skeleton.bones.map(bone => BoneTrack(bone, motion, whole_trace)) }
 }
-
-// The length that each bone has in the cut's loop.
-pub fn Rigid.lengths(self, cut: Cut) -> List<F64> { @bones.map(bone => bone.length_in(cut)) }
 
 // What `Motion.movement` would be if the bones had those lengths in every frame. It goes a joint at
 // a time, since building a pose for each frame of each cut would be too slow.

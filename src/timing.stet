@@ -94,7 +94,7 @@ fn mean_step(cycle: [Pose]) -> F64 {
 // steps look long, so it has to do that without its slips too.
 pub fn stalls_at_seam(skeleton: Skeleton, motion: Motion, cut: Cut, smoothing: Int) -> Bool {
   stalls(repair.make_loop(skeleton, motion, cut, smoothing).repaired)
-    and stalls(repair.make_loop(skeleton, motion.without_slips(), cut, smoothing).repaired)
+    and stalls(repair.loop_without_slips(skeleton, motion, cut, smoothing).repaired)
 }
 
 fn stalls(cycle: [Pose]) -> Bool { step_into(cycle, 0) <= mean_step(cycle) / 12.0 }
@@ -126,7 +126,7 @@ pub fn flaw_of(
 
   // A slip could pass for movement or hide a doubled pose, so the loop is judged without slips too.
   cycle = repair.make_loop(skeleton, motion, cut, smoothing)
-  mended = repair.make_loop(skeleton, motion.without_slips(), cut, smoothing)
+  mended = repair.loop_without_slips(skeleton, motion, cut, smoothing)
   (quick, quick_mended) = (retime(skeleton, cycle, count), retime(skeleton, mended, count))
   if not (movement(quick) > stillness and movement(quick_mended) > stillness) { return :too_still }
 
