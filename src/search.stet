@@ -2,6 +2,7 @@
 import parallel
 import ./motion { Cut, Motion }
 import ./rigid { Rigid }
+import ./skeleton { Skeleton }
 
 // Two frames would only flicker, which can't be told from jitter.
 pub type Length = Int where 3 <= it, "must be at least 3 frames"
@@ -11,6 +12,14 @@ pub type Length = Int where 3 <= it, "must be at least 3 frames"
 pub data Limits { shortest: Length, longest: Length, stillness: F64, start: Int? = none }
 
 fn Limits.can_start_at(self, frame: Int) -> Bool { @start is none or @start == frame }
+
+// The motion that's searched, and what's worked out from it once for all of its cuts.
+pub data Subject { figure: Skeleton, motion: Motion, held: Rigid }
+
+pub fn Subject.new(figure: Skeleton, take motion: Motion) -> Subject {
+  held = Rigid(figure, motion)
+  Subject { figure, motion, held }
+}
 
 pub data Candidate { cut: Cut, movement: F64, score: F64 }
 
@@ -59,8 +68,8 @@ fn moves_through_seam(motion: Motion, cut: Cut, movement: F64) -> Bool {
 }
 
 // A bone that only changes length moves in the trace, but not once it's `held` as in the loop.
-fn moves_enough(motion: Motion, held: Rigid, limits: Limits, cut: Cut) -> Bool {
-  motion.movement(cut) > limits.stillness and held.movement(cut) > limits.stillness
+fn moves_enough(subject: Subject, limits: Limits, cut: Cut) -> Bool {
+  subject.motion.movement(cut) > limits.stillness and subject.held.movement(cut) > limits.stillness
 }
 
 pub spec fn fits(motion: Motion, limits: Limits, cut: Cut) -> Bool {
@@ -69,11 +78,11 @@ pub spec fn fits(motion: Motion, limits: Limits, cut: Cut) -> Bool {
     and motion.is_tracked(cut)
 }
 
-pub spec fn is_allowed(motion: Motion, held: Rigid, limits: Limits, cut: Cut) -> Bool {
-  fits(motion, limits, cut)
-    and motion.movement(cut) > limits.stillness
-    and held.movement(cut) > limits.stillness
-    and moves_through_seam(motion, cut, motion.movement(cut))
+pub spec fn is_allowed(subject: Subject, limits: Limits, cut: Cut) -> Bool {
+  fits(subject.motion, limits, cut)
+    and subject.motion.movement(cut) > limits.stillness
+    and subject.held.movement(cut) > limits.stillness
+    and moves_through_seam(subject.motion, cut, subject.motion.movement(cut))
 }
 
 pub spec fn true_score(motion: Motion, cut: Cut) -> F64 {
@@ -81,10 +90,10 @@ pub spec fn true_score(motion: Motion, cut: Cut) -> F64 {
 }
 
 // Whether the cut is allowed, and the figures that are listed for it are its own.
-pub spec fn is_sound(motion: Motion, held: Rigid, limits: Limits, found: Candidate) -> Bool {
-  is_allowed(motion, held, limits, found.cut)
-    and identical(found.movement, motion.movement(found.cut))
-    and identical(found.score, true_score(motion, found.cut))
+pub spec fn is_sound(subject: Subject, limits: Limits, found: Candidate) -> Bool {
+  is_allowed(subject, limits, found.cut)
+    and identical(found.movement, subject.motion.movement(found.cut))
+    and identical(found.score, true_score(subject.motion, found.cut))
 }
 
 // Whether no cut is listed above a better one, or shares most of its frames with another.
@@ -123,19 +132,19 @@ pub fn tracked_cuts(motion: Motion, limits: Limits) -> List<Cut> {
 // The tracked cuts, less most of those that are too still. Holding the bones takes longer than all
 // the other measures together, and still cuts come in long runs. So a batch is only gone through if
 // its first cut is still, and `rank` checks the few that it lists.
-pub fn shortlist(motion: Motion, held: Rigid, limits: Limits) -> List<Cut> {
-  claim every cut in result { fits(motion, limits, cut) }
+pub fn shortlist(subject: Subject, limits: Limits) -> List<Cut> {
+  claim every cut in result { fits(subject.motion, limits, cut) }
   claim every cut: Cut {
-    if is_allowed(motion, held, limits, cut) { result.has(cut) }
+    if is_allowed(subject, limits, cut) { result.has(cut) }
   }
 
-  cuts = tracked_cuts(motion, limits)
+  cuts = tracked_cuts(subject.motion, limits)
   is_lively = parallel.filled_by(cuts.size.ceil_div(batch_size), batch => {
-    moves_enough(motion, held, limits, cuts[batch * batch_size])
+    moves_enough(subject, limits, cuts[batch * batch_size])
   })
 
   kept = parallel.filled_by(cuts.size, at => {
-    is_lively[at / batch_size] or moves_enough(motion, held, limits, cuts[at])
+    is_lively[at / batch_size] or moves_enough(subject, limits, cuts[at])
   })
 
   var listed = List<Cut>()
@@ -167,24 +176,19 @@ pub fn are_alike(one: Cut, other: Cut) -> Bool {
 
 // Returns the best of the cuts and then up to `runners_up` more, in order. No two of them are
 // alike.
-pub fn rank(
-  motion: Motion,
-  held: Rigid,
-  limits: Limits,
-  cuts: [Cut],
-  runners_up: Int,
-) -> List<Candidate> {
-  proved require every cut in cuts { fits(motion, limits, cut) }
-  claim every found in result { is_sound(motion, held, limits, found) }
+pub fn rank(subject: Subject, limits: Limits, cuts: [Cut], runners_up: Int) -> List<Candidate> {
+  proved require every cut in cuts { fits(subject.motion, limits, cut) }
+  claim every found in result { is_sound(subject, limits, found) }
   claim is_in_order(result) and result.size <= max(runners_up, 0) + 1
   claim if cuts.is_empty() { result.is_empty() }
   claim every cut in cuts {
-    if is_allowed(motion, held, limits, cut) {
-      result.size > 0 and not (true_score(motion, cut) < true_score(motion, result[0].cut))
+    if is_allowed(subject, limits, cut) {
+      result.size > 0
+        and not (true_score(subject.motion, cut) < true_score(subject.motion, result[0].cut))
     }
   }
 
-  var pool = cuts.filter_map(cut => assess(motion, limits, cut))
+  var pool = cuts.filter_map(cut => assess(subject.motion, limits, cut))
   pool.sort_by(found => found.score)
 
   var ranked = List<Candidate>()
@@ -194,14 +198,14 @@ pub fn rank(
     }
 
     invariant every earlier in 0..at {
-      if moves_enough(motion, held, limits, pool[earlier].cut) {
+      if moves_enough(subject, limits, pool[earlier].cut) {
         ranked.size > 0 and not (pool[earlier].score < ranked[0].score)
       }
     }
 
     if ranked.size > max(runners_up, 0) { break }
     if ranked.any(listed => are_alike(found.cut, listed.cut)) { continue }
-    if moves_enough(motion, held, limits, found.cut) { ranked.push(found) }
+    if moves_enough(subject, limits, found.cut) { ranked.push(found) }
   }
 
   ranked

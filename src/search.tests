@@ -6,8 +6,8 @@ import ./recording { Point, Recording }
 const usual = Limits { shortest: 8, longest: 30, stillness: 2.0 }
 
 fn rank_arm(motion: Motion, limits: Limits, runners_up: Int) -> List<Candidate> {
-  held = Rigid(arm_skeleton(), motion)
-  rank(motion, held, limits, shortlist(motion, held, limits), runners_up)
+  subject = Subject(arm_skeleton(), motion)
+  rank(subject, limits, shortlist(subject, limits), runners_up)
 }
 
 fn score(trace: Recording, cut: Cut) -> F64 {

@@ -3,7 +3,7 @@ import ./gaps { Patched }
 import ./motion { Cut, Motion }
 import ./recording { Point, Recording }
 import ./rigid { Rigid }
-import ./search { Candidate, Length, Limits }
+import ./search { Candidate, Length, Limits, Subject }
 import ./skeleton { Skeleton }
 
 pub type Percent = F64 where 0.0 < it < F64.infinity(), "must be above 0"
@@ -34,7 +34,8 @@ pub fn Request.limits(self, figure_size: F64) -> Limits {
   Limits { shortest: @shortest, longest: @longest, stillness, start: @start }
 }
 
-fn why_no_loop(motion: Motion, held: Rigid, limits: Limits, shortlist: [Cut]) -> NoLoop {
+fn why_no_loop(subject: Subject, limits: Limits, shortlist: [Cut]) -> NoLoop {
+  Subject { motion, held, .. } = subject
   if motion.poses.size - 2 < limits.shortest { return :too_short }
   if search.tracked_cuts(motion, limits).is_empty() { return :too_many_gaps }
   if motion.figure_size() == 0.0 { return :no_size }
@@ -79,7 +80,7 @@ pub fn find_loops(figure: Skeleton, trace: Recording, request: Request) -> Study
 
   // What's measured, shown and repaired is this trace, with its short gaps filled.
   spec measured = Motion(gaps.fill(trace, request.max_gap))
-  spec measured_held = Rigid(figure, measured)
+  spec measured_subject = Subject(figure, measured)
   claim if succeeds {
     identical(result.patched, gaps.fill(trace, request.max_gap))
       and identical(result.motion, measured)
@@ -88,7 +89,7 @@ pub fn find_loops(figure: Skeleton, trace: Recording, request: Request) -> Study
 
   claim if succeeds {
     every found in result.ranked {
-      search.is_sound(result.motion, measured_held, request.limits(result.figure_size), found)
+      search.is_sound(measured_subject, request.limits(result.figure_size), found)
     }
   }
 
@@ -99,12 +100,7 @@ pub fn find_loops(figure: Skeleton, trace: Recording, request: Request) -> Study
   // No cut that's allowed is overlooked.
   claim every cut: Cut {
     if measured.figure_size() != 0.0
-        and search.is_allowed(
-          measured,
-          measured_held,
-          request.limits(measured.figure_size()),
-          cut,
-        ) {
+        and search.is_allowed(measured_subject, request.limits(measured.figure_size()), cut) {
       succeeds
         and not (search.true_score(measured, cut)
           < search.true_score(measured, result.ranked[0].cut))
@@ -112,14 +108,13 @@ pub fn find_loops(figure: Skeleton, trace: Recording, request: Request) -> Study
   }
 
   patched = gaps.fill(trace, request.max_gap)
-  motion = Motion(patched)
-  figure_size = motion.figure_size()
+  subject = Subject(figure, Motion(patched))
+  figure_size = subject.motion.figure_size()
   limits = request.limits(figure_size)
-  held = Rigid(figure, motion)
-  shortlist = if figure_size == 0.0 { List<Cut>() } else { search.shortlist(motion, held, limits) }
-  ranked = search.rank(motion, held, limits, shortlist, request.runners_up)
-  if ranked.is_empty() { fail why_no_loop(motion, held, limits, shortlist) }
-  Study { patched, motion, figure_size, ranked }
+  shortlist = if figure_size == 0.0 { List<Cut>() } else { search.shortlist(subject, limits) }
+  ranked = search.rank(subject, limits, shortlist, request.runners_up)
+  if ranked.is_empty() { fail why_no_loop(subject, limits, shortlist) }
+  Study { patched, motion: take subject.motion, figure_size, ranked }
 }
 
 pub spec fn Request.is_only(self, cut: Cut) -> Bool {
@@ -154,7 +149,6 @@ pub proof fn listed_cut_can_be_named(
       and place < all.ranked.size
       and named.is_only(all.ranked[place].cut) {
     listed = all.ranked[place]
-    held = Rigid(figure, all.motion)
-    prove search.is_sound(all.motion, held, searched.limits(all.figure_size), listed)
+    prove search.is_sound(Subject(figure, all.motion), searched.limits(all.figure_size), listed)
   }
 }
