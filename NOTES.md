@@ -4,17 +4,13 @@
 - **Can a cut that I name be refused?** The ticket has it "repaired however poorly it repeats", but
   doesn't lift rules 2, 3, 4 and 9. So Mismatch never refuses it, but whatever would rule it out of
   the search does, with exit code 1: an unfilled gap, too little movement, or a seam in a pause.
-- **Should the search also drop a cut whose repair stops at the seam?** It judges a seam by the
-  traced steps, and misses some cuts whose ends move opposite ways, such as 30 frames of a 12-frame
-  swing. Their loops show the first pose twice. Naming one is refused, since rule 2 outranks rule
-  13. The search can still list one, with the warning, since the ticket leaves the search unchanged.
 
 ## Rules that must always hold
 1. My loop has exactly the frames that I asked for with `--frames`. Its cut has a whole number of
    frames within the range that I asked for, or is the one that I named, and without `--frames` the
    loop is as long as its cut.
-2. The loop plays through its seam like any other step: no jump, and the first pose isn't doubled.
-   That goes for a shaky rest too.
+2. The loop plays through its seam like any other step. No cut that I'm offered, or that I name,
+   gives a loop that shows its first pose twice.
 3. I'm never offered a stretch where the figure hardly moves, or whose only movement is slips.
 4. I'm never offered a stretch that touches an overlong tracking gap.
 5. I'm told of every point that was filled in, and filling never changes a point that I traced.
@@ -27,8 +23,7 @@
 11. Every cycle of a shot is the one before, moved by the reported travel, and each join plays like
     any other step.
 12. When I name a cut, any loop that I get is made from exactly those frames.
-13. Naming a cut that the search lists gives the same loop and shot as picking it, unless that loop
-    breaks rule 2 (see above).
+13. Naming a cut that the search lists gives the same loop and shot as picking it.
 
 ## Other rules that a user would notice
 - A cut also needs the frame before it and the frame after it, to measure its velocities. So a trace
@@ -57,8 +52,8 @@
 - A seam is never put where the figure all but stops (under a twelfth of its average step), since
   the first pose would show twice. The step has to stand clear of the jitter too, so a shaky trace
   also keeps its seam out of its slowest moments. Drift and a filled point at one end aren't steps.
-- A named cut that gets the warning has its seam judged again, once it's repaired and smoothed. It's
-  refused if the step there is at most a twelfth of the average, both with and without its slips.
+- A cut's repaired seam is judged with the `--smooth` that's given, so that can change the list. It's
+  judged in the cut's own frames, before any `--frames`.
 - If every seam is refused, and no stretch passes `--min-movement` both ways by more than its
   jitter, the reason given is too little movement.
 - Ties go to the shorter cut, and then the earlier one. Two cycles beat one if they match better.

@@ -9,7 +9,7 @@ import ./picture
 import ./recording { Recording }
 import ./repair
 import ./report { Report }
-import ./search { Candidate, Length }
+import ./search { Length }
 import ./shot { Shot, ShotLength }
 import ./skeleton { Skeleton }
 import ./stage { FrameRate }
@@ -150,21 +150,6 @@ fn flaw_in_timing(figure: Skeleton, found: Study, cut: Cut, options: FindOptions
   timing.flaw_of(figure, found.motion, cut, options.smooth, try options.frames, stillness)
 }
 
-// The search judges a seam by the traced steps. Where a cut's ends are very unlike, as when a limb
-// swings out at one and back at the other, the repair can still bring the figure to a stop there.
-fn is_doubled_by_repair(
-  figure: Skeleton,
-  found: Study,
-  used: Candidate,
-  options: FindOptions,
-) -> Bool {
-  claim if result { options.first is not none and used.score > 0.5 }
-
-  options.first is not none
-    and used.score > report.poor_score
-    and timing.stalls_at_seam(figure, found.motion, used.cut, options.smooth)
-}
-
 // What the options ask of the search, unless they name a cut that the trace has no room for. The
 // claims use this and the code doesn't, so that an option that's passed in the wrong place is
 // caught.
@@ -175,6 +160,7 @@ spec fn asked_by(options: FindOptions, trace: Recording) -> Request? {
     max_gap: options.max_gap,
     min_movement: options.min_movement,
     runners_up: options.runners_up else 4,
+    smoothing: options.smooth,
   }
 
   (some(first), some(last)) = (options.first, options.last) else return usual
@@ -206,7 +192,7 @@ fn request_for(options: FindOptions, trace: Recording) -> Request {
     fails
   }
 
-  FindOptions { max_gap, min_movement, .. } = options
+  FindOptions { max_gap, min_movement, smooth: smoothing, .. } = options
   if options.first is some(first) and options.last is some(last) {
     Cut { start, length } = named_cut(trace, first, last)
     return Request {
@@ -215,6 +201,7 @@ fn request_for(options: FindOptions, trace: Recording) -> Request {
       max_gap,
       min_movement,
       runners_up: 0,
+      smoothing,
       start,
     }
   }
@@ -222,16 +209,15 @@ fn request_for(options: FindOptions, trace: Recording) -> Request {
   shortest = options.shortest else default_shortest
   longest = options.longest else default_longest
   runners_up = options.runners_up else default_runners_up
-  Request { shortest, longest, max_gap, min_movement, runners_up }
+  Request { shortest, longest, max_gap, min_movement, runners_up, smoothing }
 }
 
 fn make_report(figure: Skeleton, trace: Recording, options: FindOptions) -> Report {
   // There's a report whenever the search lists a cut at the rank that was picked, unless its loop
-  // would be spoiled by having fewer frames, or it's a named cut that the repair spoils.
+  // would be spoiled by having fewer frames.
   claim if asked_by(options, trace) is some(asked)
       and study.find_loops(figure, trace, asked) returns found {
     if options.chosen() < found.ranked.size
-        and not is_doubled_by_repair(figure, found, found.ranked[options.chosen()], options)
         and flaw_in_timing(figure, found, found.ranked[options.chosen()].cut, options) is none {
       succeeds and identical(result.study, found)
     } else {
@@ -313,10 +299,6 @@ fn make_report(figure: Skeleton, trace: Recording, options: FindOptions) -> Repo
     fail Failure.bad_input("--pick is {chosen + 1}, but the list ends at rank {found.ranked.size}")
   }
 
-  if is_doubled_by_repair(figure, found, found.ranked[chosen], options) {
-    fail Failure.no_loop("no loop: {explain(:only_pauses, request)}")
-  }
-
   cut = found.ranked[chosen].cut
   if flaw_in_timing(figure, found, cut, options) is some(flaw) {
     fail Failure.no_loop("no loop: with so few --frames, it would {explain_flaw(flaw)}")
@@ -345,7 +327,7 @@ spec fn FindOptions.names(self, made: Report) -> Bool {
 }
 
 // Naming the cut that was picked, with the other options as they were, gives the same loop and
-// shot. It's only refused if that loop shows its first pose twice.
+// shot. It's never refused.
 pub proof fn naming_is_like_picking(
   figure: Skeleton,
   trace: Recording,
@@ -366,9 +348,8 @@ pub proof fn naming_is_like_picking(
   }
 
   claim if make_report(figure, trace, picking) returns picked
-      and naming.names(picked)
       and make_report(figure, trace, naming) fails _ {
-    is_doubled_by_repair(figure, picked.study, picked.study.ranked[picked.chosen], naming)
+    not naming.names(picked)
   }
 
   if make_report(figure, trace, picking) returns picked

@@ -1620,12 +1620,6 @@ test "naming a listed cut gives the same figures, lists, loop and shot as pickin
     (looped, played, svg) = (contents("csv"), contents("shot"), contents("svg"))
 
     named = run_command(job.naming(Cut { start: picked.start, length: picked.length }) + extras)
-    if named == named_in_pause() {
-      expect picked.mismatch >= 50.0 and run_command(job.command(place + 1)).exit_code == 0
-      expect saved_seam_step("csv", job.figure) <= 1.0 / 12.0
-      return
-    }
-
     expect named.exit_code == 0 and job.read_table(named.stdout) == [picked]
     expect contents("csv") == looped and contents("shot") == played
     expect drawn_poses(contents("svg")) == drawn_poses(svg)

@@ -14,7 +14,7 @@ import ./skeleton { Skeleton }
 import ./study { Study }
 
 // Above this score, the repair changes the motion enough that the animator should be told.
-pub const poor_score = 0.5
+const poor_score = 0.5
 
 // `chosen` is the position, among the ranked cuts, of the one that's repaired.
 pub data Report {

@@ -3,13 +3,20 @@ import parallel
 import ./motion { Cut, Motion }
 import ./rigid { Rigid }
 import ./skeleton { Skeleton }
+import ./timing
 
 // Two frames would only flicker, which can't be told from jitter.
 pub type Length = Int where 3 <= it, "must be at least 3 frames"
 
 // A cut has to move by more than `stillness`, which is in the trace's units. If there's a `start`,
-// it has to begin in that frame.
-pub data Limits { shortest: Length, longest: Length, stillness: F64, start: Int? = none }
+// it has to begin in that frame. Its loop is judged after this many passes of `smoothing`.
+pub data Limits {
+  shortest: Length,
+  longest: Length,
+  stillness: F64,
+  smoothing: Int,
+  start: Int? = none,
+}
 
 fn Limits.can_start_at(self, frame: Int) -> Bool { @start is none or @start == frame }
 
@@ -72,6 +79,13 @@ fn moves_enough(subject: Subject, limits: Limits, cut: Cut) -> Bool {
   subject.motion.movement(cut) > limits.stillness and subject.held.movement(cut) > limits.stillness
 }
 
+// The checks that take too long to make on every cut. The traced steps don't show every doubled
+// pose, since the repair takes away changes of length, and can stop a limb whose ends disagree.
+fn makes_good_loop(subject: Subject, limits: Limits, cut: Cut) -> Bool {
+  moves_enough(subject, limits, cut)
+    and not timing.stalls_at_seam(subject.figure, subject.motion, cut, limits.smoothing)
+}
+
 pub spec fn fits(motion: Motion, limits: Limits, cut: Cut) -> Bool {
   limits.shortest <= cut.length <= limits.longest
     and (limits.start else cut.start) == cut.start
@@ -83,6 +97,7 @@ pub spec fn is_allowed(subject: Subject, limits: Limits, cut: Cut) -> Bool {
     and subject.motion.movement(cut) > limits.stillness
     and subject.held.movement(cut) > limits.stillness
     and moves_through_seam(subject.motion, cut, subject.motion.movement(cut))
+    and not timing.stalls_at_seam(subject.figure, subject.motion, cut, limits.smoothing)
 }
 
 pub spec fn true_score(motion: Motion, cut: Cut) -> F64 {
@@ -198,14 +213,14 @@ pub fn rank(subject: Subject, limits: Limits, cuts: [Cut], runners_up: Int) -> L
     }
 
     invariant every earlier in 0..at {
-      if moves_enough(subject, limits, pool[earlier].cut) {
+      if makes_good_loop(subject, limits, pool[earlier].cut) {
         ranked.size > 0 and not (pool[earlier].score < ranked[0].score)
       }
     }
 
     if ranked.size > max(runners_up, 0) { break }
     if ranked.any(listed => are_alike(found.cut, listed.cut)) { continue }
-    if moves_enough(subject, limits, found.cut) { ranked.push(found) }
+    if makes_good_loop(subject, limits, found.cut) { ranked.push(found) }
   }
 
   ranked

@@ -3,7 +3,7 @@ import vectors { vec2 }
 import ./figures { arm, arm_skeleton, misplace, motion_of, record, slip, waving }
 import ./recording { Point, Recording }
 
-const usual = Limits { shortest: 8, longest: 30, stillness: 2.0 }
+const usual = Limits { shortest: 8, longest: 30, stillness: 2.0, smoothing: 1 }
 
 fn rank_arm(motion: Motion, limits: Limits, runners_up: Int) -> List<Candidate> {
   subject = Subject(arm_skeleton(), motion)
@@ -137,6 +137,7 @@ test "frozen cuts are passed over wherever they fall in a batch, and no others a
   limits = Limits { ..usual, longest: 14 }
   var pool = tracked_cuts(motion, limits)
     .filter(cut => held.movement(cut) > limits.stillness)
+    .filter(cut => not timing.stalls_at_seam(arm_skeleton(), motion, cut, limits.smoothing))
     .filter_map(cut => assess(motion, limits, cut))
   var expected = List<Cut>()
   while pool.min_by(found => found.score) is some(best) {

@@ -15,7 +15,8 @@ pub data Request {
   max_gap: Count,
   min_movement: Percent,  // Of the figure's size.
   runners_up: Count,
-  start: Int? = none,  // The only frame that a cut may begin in, counting from 0.
+  smoothing: Count = 1,  // The passes that the loop will get.
+  start: Int? = none,    // The only frame that a cut may begin in, counting from 0.
 }
 
 pub data Study { patched: Patched, motion: Motion, figure_size: F64, ranked: List<Candidate> }
@@ -31,7 +32,7 @@ spec fn is_in_overlong_gap(track: [Point?], frame: Int, max_gap: Int) -> Bool {
 
 pub fn Request.limits(self, figure_size: F64) -> Limits {
   stillness = figure_size * @min_movement / 100.0
-  Limits { shortest: @shortest, longest: @longest, stillness, start: @start }
+  Limits { shortest: @shortest, longest: @longest, stillness, smoothing: @smoothing, start: @start }
 }
 
 fn why_no_loop(subject: Subject, limits: Limits, shortlist: [Cut]) -> NoLoop {
@@ -130,6 +131,7 @@ pub proof fn listed_cut_can_be_named(
   place: Size,
 ) {
   require named.max_gap == searched.max_gap, identical(named.min_movement, searched.min_movement)
+  require named.smoothing == searched.smoothing
   claim if find_loops(figure, trace, searched) returns all
       and place < all.ranked.size
       and find_loops(figure, trace, named) fails _ {
