@@ -1750,3 +1750,52 @@ test "no cut is listed, at any rank, whose saved loop shows its first pose twice
     }
   })
 }
+
+// The frames from 1 on of a straight arm that swings once in each period.
+fn pendulum(frame_count: Size, period: F64) -> Recording {
+  record(frame_count, frame => hanging(0.6 * (tau * F64(frame + 1) / period).sin()))
+}
+
+test "a named cut whose ends are very unlike is repaired, if its loop moves at the seam"
+    with scenarios {
+  expect_report(
+    pendulum(36, period: 12.0),
+    "--first 4 --last 32",
+    """
+      Loop of 29 frames: 4 to 32
+      This stretch repeats poorly, so the repair changes the motion a lot.
+
+      Rank   Frames  Length  Mismatch   Pose  Velocity  Movement  Filled
+         1  4 to 32      29    217.1%  32.4%      2.9%     15.8%       0
+
+      No points were filled in
+
+      """,
+  )
+}
+
+test "a stride of a shaky walk can be named" with scenarios {
+  with_tool(() => {
+    write_file("bones", arm_traces.shaky_walker_bones)
+    write_file("trace", arm_traces.shaky_walker)
+    expect run_command("find trace bones -o svg --first 48 --last 73") == CommandResult {
+      stdout: """
+        Loop of 26 frames: 48 to 73
+
+        Rank    Frames  Length  Mismatch  Pose  Velocity  Movement  Filled
+           1  48 to 73      26     38.7%  1.8%      0.6%      7.4%       0
+
+        No points were filled in
+
+        """,
+    }
+  })
+}
+
+test "a cut of the horse can be named if it's trotting at both ends" with scenarios {
+  with_tool(() => {
+    expect run_command("sample trace bones") == CommandResult {}
+    expect run_command("find trace bones -o svg --first 197 --last 214").stdout
+      .starts_with("Loop of 18 frames: 197 to 214\n")
+  })
+}
