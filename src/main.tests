@@ -1550,15 +1550,16 @@ test "a named cut of a figure with no size is refused" with scenarios {
   )
 }
 
-// The step across a saved loop's seam, as a share of its average step.
-fn saved_seam_step(name: Str, figure: Skeleton) -> F64 {
-  poses = saved_poses(name, figure)
+// The step across a loop's seam, as a share of its average step.
+fn seam_step(poses: [Pose]) -> F64 {
   steps = List.filled_by(poses.size, at => {
     pose.shape_distance(poses[at], poses[(at + 1) % poses.size])
   })
 
   steps[steps.size - 1] / (steps.sum() / F64(steps.size))
 }
+
+fn saved_seam_step(name: Str, figure: Skeleton) -> F64 { seam_step(saved_poses(name, figure)) }
 
 // These are half a swing too long, so the arm goes one way at the start and the other at the end.
 test "a named cut is refused if its repair would stop at the seam" with scenarios {
@@ -1797,5 +1798,32 @@ test "a cut of the horse can be named if it's trotting at both ends" with scenar
     expect run_command("sample trace bones") == CommandResult {}
     expect run_command("find trace bones -o svg --first 197 --last 214").stdout
       .starts_with("Loop of 18 frames: 197 to 214\n")
+  })
+}
+
+test "a named cut is only refused for a doubled pose that its loop would have" (seed: u32)
+    with scenarios {
+  var rng = random.new(seed)
+  puppet = puppets.draw(edit rng)
+  figure = puppet.skeleton()
+  exact = if rng.chance(0.5) {
+    puppet.walk(50, puppets.between(12.0, 40.0, edit rng), edit rng)
+  } else {
+    draw_swings_and_dips(puppet, 10, edit rng)
+  }
+
+  trace = shake(exact, each(0.0, 1.0), edit rng)
+  smoothing = rng.below(3)
+  with_tool(() => {
+    write_file("bones", puppet.bones_csv())
+    write_file("trace", trace.to_csv(figure))
+    for _ in 0..4 {
+      cut = Cut { start: rng.between(1, 20), length: rng.between(16, 28) }
+      options = "--first {cut.start + 1} --last {cut.end()} --smooth {smoothing}"
+      outcome = run_command("find trace bones -o svg {options} --min-movement 0.01")
+      cycle = repair.make_loop(figure, figures.motion_of(trace), cut, smoothing)
+      expect outcome.exit_code == 0
+        or outcome == named_in_pause() and seam_step(cycle.repaired) <= 1.0 / 12.0
+    }
   })
 }

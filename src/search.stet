@@ -75,7 +75,7 @@ fn moves_through_seam(motion: Motion, cut: Cut, movement: F64) -> Bool {
 }
 
 // A bone that only changes length moves in the trace, but not once it's `held` as in the loop.
-fn moves_enough(subject: Subject, limits: Limits, cut: Cut) -> Bool {
+pub fn moves_enough(subject: Subject, limits: Limits, cut: Cut) -> Bool {
   subject.motion.movement(cut) > limits.stillness and subject.held.movement(cut) > limits.stillness
 }
 

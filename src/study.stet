@@ -5,6 +5,7 @@ import ./recording { Point, Recording }
 import ./rigid { Rigid }
 import ./search { Candidate, Length, Limits, Subject }
 import ./skeleton { Skeleton }
+import ./timing
 
 pub type Percent = F64 where 0.0 < it < F64.infinity(), "must be above 0"
 pub type Count = Int where 0 <= it, "can't be negative"
@@ -105,6 +106,17 @@ pub fn find_loops(figure: Skeleton, trace: Recording, request: Request) -> Study
       succeeds
         and not (search.true_score(measured, cut)
           < search.true_score(measured, result.ranked[0].cut))
+    }
+  }
+
+  // A named cut that's tracked and moves enough is only refused for what its loop would show.
+  claim every cut: Cut {
+    if request.is_only(cut)
+        and measured.is_tracked(cut)
+        and measured.figure_size() != 0.0
+        and search.moves_enough(measured_subject, request.limits(measured.figure_size()), cut)
+        and not timing.stalls_at_seam(figure, measured, cut, request.smoothing) {
+      succeeds
     }
   }
 
