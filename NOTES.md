@@ -1,9 +1,7 @@
 # Notes
 
 ## Open questions about the spec
-- **Can a cut that I name be refused?** The ticket has it "repaired however poorly it repeats", but
-  doesn't lift rules 2, 3, 4 and 9. So Mismatch never refuses it, but whatever would rule it out of
-  the search does, with exit code 1: an unfilled gap, too little movement, or a seam in a pause.
+None.
 
 ## Rules that must always hold
 1. My loop has exactly the frames that I asked for with `--frames`. Its cut has a whole number of
@@ -49,13 +47,13 @@
 - A steady one-way change of pose, such as a slow sag, doesn't count as movement, but a sudden one
   does. So does jitter of more than about 2% of the figure's size, so raise `--min-movement` for a
   very shaky trace.
-- A seam is never put where the figure all but stops (under a twelfth of its average step), since
+- The search puts no seam where the figure all but stops (under a twelfth of its average step), since
   the first pose would show twice. The step has to stand clear of the jitter too, so a shaky trace
   also keeps its seam out of its slowest moments. Drift and a filled point at one end aren't steps.
 - A cut's repaired seam is judged with the `--smooth` that's given, so that can change the list. It's
   judged in the cut's own frames, before any `--frames`.
-- If every seam is refused, and no stretch passes `--min-movement` both ways by more than its
-  jitter, the reason given is too little movement.
+- If the search finds every seam in a pause, and no stretch passes `--min-movement` by more than
+  its jitter, the reason given is too little movement.
 - Ties go to the shorter cut, and then the earlier one. Two cycles beat one if they match better.
 - No two listed cuts share more than half of the longer one's frames.
 - A cut whose mismatch is over 50% is still repaired, with a warning, and the exit code is 0.

@@ -184,7 +184,7 @@ fn named_cut(trace: Recording, first: Int, last: Int) -> Cut {
   Cut { start: first - low, length: last - first + 1 }
 }
 
-// A named cut is the search's only candidate, so it's measured and ruled out like any other.
+// A named cut is the search's only candidate, so it's measured like any other.
 fn request_for(options: FindOptions, trace: Recording) -> Request {
   claim if asked_by(options, trace) is some(asked) {
     succeeds and identical(result, asked)

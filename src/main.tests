@@ -1539,7 +1539,30 @@ test "a named cut is held to --min-movement, and to the checks on --frames" with
 
 test "a named cut is refused if its seam is in a pause" with scenarios {
   resting = record(50, frame => waving(max((frame + 1) % 16, 6), 10.0))
-  expect_refusal(resting, "--first 18 --last 33", named_in_pause())
+  options = each("--first 18 --last 33 --smooth 0", "--first 19 --last 34")
+  expect_refusal(resting, options, named_in_pause())
+}
+
+test "a named seam near the edge of a rest is let through if smoothing gives it a step"
+    with scenarios {
+  resting = record(50, frame => waving(max((frame + 1) % 16, 6), 10.0))
+  with_tool(() => {
+    write_file("trace", resting.to_csv(arm_skeleton()))
+    expect run_command("find trace arm -o svg --csv csv --first 18 --last 33").exit_code == 0
+    expect saved_seam_step("csv", arm_skeleton()) > 1.0 / 12.0
+  })
+}
+
+test "a seam in a shaky rest can be named, though the search avoids it" with scenarios {
+  var rng = random.new(1)
+  resting = shake(record(32, frame => waving(frame.clamp(6, 26), 20.0)), 1.0, edit rng)
+  with_tool(() => {
+    write_file("trace", resting.to_csv(arm_skeleton()))
+    expect run_command("find trace arm -o svg --min 30 --smooth 0") == only_pauses()
+    expect run_command("find trace arm -o svg --csv csv --first 2 --last 31 --smooth 0").exit_code
+      == 0
+    expect saved_seam_step("csv", arm_skeleton()) > 1.0 / 12.0
+  })
 }
 
 test "a named cut of a figure with no size is refused" with scenarios {

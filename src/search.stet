@@ -9,7 +9,8 @@ import ./timing
 pub type Length = Int where 3 <= it, "must be at least 3 frames"
 
 // A cut has to move by more than `stillness`, which is in the trace's units. If there's a `start`,
-// it has to begin in that frame. Its loop is judged after this many passes of `smoothing`.
+// the cut is a named one, and begins there. Its loop is judged after this many passes of
+// `smoothing`.
 pub data Limits {
   shortest: Length,
   longest: Length,
@@ -74,9 +75,23 @@ fn moves_through_seam(motion: Motion, cut: Cut, movement: F64) -> Bool {
   true
 }
 
+// The search keeps away from a seam that only may be in a pause, as in a shaky rest. Whoever names
+// a cut has chosen its seam.
+fn may_have_seam(motion: Motion, limits: Limits, cut: Cut, movement: F64) -> Bool {
+  limits.start is not none or moves_through_seam(motion, cut, movement)
+}
+
 // A bone that only changes length moves in the trace, but not once it's `held` as in the loop.
 pub fn moves_enough(subject: Subject, limits: Limits, cut: Cut) -> Bool {
   subject.motion.movement(cut) > limits.stillness and subject.held.movement(cut) > limits.stillness
+}
+
+// A stretch that only passes the minimum by its jitter may have no real step to put a seam in, and
+// then it's too little movement that rules it out.
+pub fn really_moves(subject: Subject, limits: Limits, cut: Cut) -> Bool {
+  has_seam = may_have_seam(subject.motion, limits, cut, subject.motion.movement(cut))
+  doubt = if has_seam { 0.0 } else { subject.motion.jitter(cut) }
+  moves_enough(subject, Limits { ..limits, stillness: limits.stillness + doubt }, cut)
 }
 
 // The checks that take too long to make on every cut. The traced steps don't show every doubled
@@ -96,7 +111,7 @@ pub spec fn is_allowed(subject: Subject, limits: Limits, cut: Cut) -> Bool {
   fits(subject.motion, limits, cut)
     and subject.motion.movement(cut) > limits.stillness
     and subject.held.movement(cut) > limits.stillness
-    and moves_through_seam(subject.motion, cut, subject.motion.movement(cut))
+    and may_have_seam(subject.motion, limits, cut, subject.motion.movement(cut))
     and not timing.stalls_at_seam(subject.figure, subject.motion, cut, limits.smoothing)
 }
 
@@ -175,7 +190,7 @@ pub fn shortlist(subject: Subject, limits: Limits) -> List<Cut> {
 // Scores the cut, unless it's ruled out as it was traced.
 fn assess(motion: Motion, limits: Limits, cut: Cut) -> Candidate? {
   movement = motion.movement(cut)
-  if movement > limits.stillness and moves_through_seam(motion, cut, movement) {
+  if movement > limits.stillness and may_have_seam(motion, limits, cut, movement) {
     Candidate { cut, movement, score: score_of(motion, cut, movement) }
   } else {
     none

@@ -17,7 +17,7 @@ pub data Request {
   min_movement: Percent,  // Of the figure's size.
   runners_up: Count,
   smoothing: Count = 1,  // The passes that the loop will get.
-  start: Int? = none,    // The only frame that a cut may begin in, counting from 0.
+  start: Int? = none,    // The frame that a named cut begins in, counting from 0.
 }
 
 pub data Study { patched: Patched, motion: Motion, figure_size: F64, ranked: List<Candidate> }
@@ -37,17 +37,12 @@ pub fn Request.limits(self, figure_size: F64) -> Limits {
 }
 
 fn why_no_loop(subject: Subject, limits: Limits, shortlist: [Cut]) -> NoLoop {
-  Subject { motion, held, .. } = subject
+  motion = subject.motion
   if motion.poses.size - 2 < limits.shortest { return :too_short }
   if search.tracked_cuts(motion, limits).is_empty() { return :too_many_gaps }
   if motion.figure_size() == 0.0 { return :no_size }
 
-  // A stretch that only passes the minimum by its jitter has no real step to put a seam in.
-  moves = shortlist.any(cut => {
-    least = limits.stillness + motion.jitter(cut)
-    motion.movement(cut) > least and held.movement(cut) > least
-  })
-
+  moves = shortlist.any(cut => search.really_moves(subject, limits, cut))
   if moves { :only_pauses } else { :too_still }
 }
 

@@ -100,8 +100,8 @@ pub fn stalls_at_seam(skeleton: Skeleton, motion: Motion, cut: Cut, smoothing: I
 fn stalls(cycle: [Pose]) -> Bool { step_into(cycle, 0) <= mean_step(cycle) / 12.0 }
 
 // As in the search, the seam's step has to be over a twelfth of the average step, on top of the
-// `doubt` that jitter leaves. But the search has told the `original` seam from jitter already, so a
-// step that's longer than that one is in no doubt.
+// `doubt` that jitter leaves. But the `original` seam has been told from jitter by the search, or
+// named, so a step that's longer than that one is in no doubt.
 fn moves_through_seam(cycle: [Pose], original: [Pose], doubt: F64) -> Bool {
   pace = mean_step(cycle)
   step = step_into(cycle, 0)
