@@ -92,3 +92,12 @@ fn direction(edit rng: random.Rng) -> Point {
 }
 
 pub fn motion_of(trace: Recording) -> Motion { Motion(gaps.fill(trace, 4)) }
+
+// The recording with the whole figure moved from this frame on, as when the camera is reframed.
+pub fn reframe(trace: Recording, first: Int, offset: Point) -> Recording {
+  tracks = trace.tracks.map(track => List.filled_by(track.size, frame => {
+    track[frame].map(point => if frame < first { point } else { point + offset })
+  }))
+
+  Recording { ..trace, tracks }
+}

@@ -1850,3 +1850,32 @@ test "a named cut is only refused for a doubled pose that its loop would have" (
     }
   })
 }
+
+// A swing of 12 that travels 5 in each frame, and is reframed between frames 8 and 9.
+fn reframed_swing() -> Recording {
+  traveling = record(30, frame => {
+    whole = hanging(0.6 * (tau * F64(frame + 1) / 12.0).sin())
+    pose.shifted(whole, vec2(400.0 + 5.0 * F64(frame), 0.0))
+  })
+
+  figures.reframe(traveling, 8, vec2(-400.0, 0.0))
+}
+
+fn named_with_reframe(first: Int) -> CommandResult {
+  refusal(1, "no loop: the whole figure jumps between frames {first} and {first + 1}, in the cut")
+}
+
+test "a cut with a reframe in it can't be named" with scenarios {
+  expect_refusal(reframed_swing(), "--first 2 --last 13", named_with_reframe(8))
+}
+
+test "a reframed horse gets a clean cut, whose shot goes forward" with scenarios {
+  (figure, trace) = horse.perform(1)
+  with_tool(() => {
+    write_file("bones", horse.bones_csv())
+    write_file("trace", figures.reframe(trace, 203, vec2(-400.0, 0.0)).to_csv(figure))
+    report = run_command("find trace bones -o svg --min 20 --max 32 --shot shot").stdout
+    expect report.starts_with("Loop of 25 frames: 141 to 165\n")
+    expect reported_travel(report).x > 100.0
+  })
+}
