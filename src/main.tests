@@ -1879,3 +1879,38 @@ test "a reframed horse gets a clean cut, whose shot goes forward" with scenarios
     expect reported_travel(report).x > 100.0
   })
 }
+
+// The frames around a reframe are the likeliest to be traced badly, so a limb's tip may be missing
+// in one of them, or misplaced.
+test "wherever the camera is reframed, no cut across it is listed, and naming one says where" (
+  seed: u32,
+) with scenarios {
+  var rng = random.new(seed)
+  puppet = puppets.draw(edit rng)
+  figure = puppet.skeleton()
+  (moved, tip) = (rng.between(24, 46), figure.joints.size - 1)
+  offset = repair.pointing(tau * rng.float(), puppets.between(150.0, 900.0, edit rng))
+  walk = shake(puppet.walk(70, 20.0, edit rng), rng.float(), edit rng)
+  var trace = figures.reframe(walk, moved, offset)
+  spoiled = moved + rng.between(-2, 1)
+  match rng.below(3) {
+    0 => trace.tracks[tip][spoiled] = none
+    1 => trace.tracks[tip][spoiled] = vec2(-3000.0, 0.0)
+    else => {}
+  }
+
+  with_tool(() => {
+    write_file("bones", puppet.bones_csv())
+    write_file("trace", trace.to_csv(figure))
+    first = moved - rng.between(4, 14)
+    expect run_command("find trace bones -o svg --first {first} --last {first + 19}")
+      == named_with_reframe(moved)
+
+    for pick in 1..=5 {
+      outcome = run_command("find trace bones -o svg --min 20 --max 20 --pick {pick}")
+      if pick > 1 and outcome.stderr.contains("the list ends") { break }
+      start = whole_number(tag_texts(outcome.stdout, "Loop of", ": ", " ")[0])
+      expect not (start <= moved < start + 19)
+    }
+  })
+}
