@@ -8,7 +8,7 @@ None.
    frames within the range that I asked for, or is the one that I named, and without `--frames` the
    loop is as long as its cut.
 2. The loop plays through its seam like any other step. No cut that I'm offered, or that I name,
-   gives a loop that shows its first pose twice.
+   gives a loop that shows its first pose twice, or has a jump as README.md defines it.
 3. I'm never offered a stretch where the figure hardly moves, or whose only movement is slips.
 4. I'm never offered a stretch that touches an overlong tracking gap.
 5. I'm told of every point that was filled in, and filling never changes a point that I traced.
@@ -52,6 +52,10 @@ None.
   also keeps its seam out of its slowest moments. Drift and a filled point at one end aren't steps.
 - A cut's repaired seam is judged with the `--smooth` that's given, so that can change the list. It's
   judged in the cut's own frames, before any `--frames`.
+- A point that was filled in, in either frame of a step, has no say in whether that's a reframe. A
+  slip in the frame beside a reframe doesn't hide it, so long as most of the joints are right.
+- If jumps leave the search nothing, it gives one of them. If they rule out only some of the cuts
+  that move, and the rest would show their first pose twice, it gives both reasons.
 - If the search finds every seam in a pause, and no stretch passes `--min-movement` by more than
   its jitter, the reason given is too little movement.
 - Ties go to the shorter cut, and then the earlier one. Two cycles beat one if they match better.

@@ -4,6 +4,7 @@ import file_details
 import io
 import system
 import ./horse
+import ./jumps { Jump }
 import ./motion { Cut }
 import ./picture
 import ./recording { Recording }
@@ -123,17 +124,28 @@ fn read_input<T: Owned>(path: Path, name: Str, parse: fn(Str) -> T fails Mistake
   }
 }
 
-fn explain(reason: NoLoop, request: Request) -> Text {
+fn describe(jump: Jump, first_frame: Int) -> Text {
+  frame = first_frame + jump.step
+  "the whole figure jumps between frames {frame - 1} and {frame}"
+}
+
+fn explain(reason: NoLoop, request: Request, first_frame: Int) -> Text {
   is_named = request.start is not none
   match reason {
     :too_many_gaps if is_named =>
       "the cut, or a frame beside it, touches a gap that can't be filled (see --max-gap)"
     :too_still if is_named => "the cut has too little movement (see --min-movement)"
+    :only_jumps(jump) if is_named => "{describe(jump, first_frame)}, in the cut"
     :only_pauses if is_named => "the cut would show its first pose twice (see --first and --last)"
     :too_short => "the trace is too short for {request.shortest} frames and one more on each side"
     :too_many_gaps => "every stretch touches a gap that can't be filled (see --max-gap)"
     :no_size => "the figure has no size, since its joints are all in one place"
     :too_still => "every tracked stretch has too little movement (see --min-movement)"
+    :only_jumps(jump) =>
+      "every stretch that moves has a jump, as where {describe(jump, first_frame)}"
+    :jumps_and_pauses(jump) =>
+      "every stretch that moves would show its first pose twice, or has a jump, as where "
+        + describe(jump, first_frame)
     :only_pauses => "every stretch that moves would show its first pose twice (see --min and --max)"
   }
 }
@@ -245,10 +257,12 @@ fn make_report(figure: Skeleton, trace: Recording, options: FindOptions) -> Repo
       )
   }
 
-  // No cut that's listed or named shows its first pose twice, once it's repaired and smoothed.
+  // No cut that's listed or named has a jump, or shows its first pose twice once it's repaired and
+  // smoothed.
   claim if succeeds {
     every listed in result.study.ranked {
-      not timing.stalls_at_seam(figure, result.study.motion, listed.cut, options.smooth)
+      search.Subject(figure, result.study.motion).earliest_jump(listed.cut) is none
+        and not timing.stalls_at_seam(figure, result.study.motion, listed.cut, options.smooth)
     }
   }
 
@@ -291,7 +305,7 @@ fn make_report(figure: Skeleton, trace: Recording, options: FindOptions) -> Repo
 
   request = request_for(options, trace)
   found = study.find_loops(figure, trace, request) catch reason {
-    fail Failure.no_loop("no loop: {explain(reason, request)}")
+    fail Failure.no_loop("no loop: {explain(reason, request, trace.first_frame)}")
   }
 
   chosen = options.chosen()

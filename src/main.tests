@@ -1914,3 +1914,33 @@ test "wherever the camera is reframed, no cut across it is listed, and naming on
     }
   })
 }
+
+test "the search says so if jumps leave it nothing" with scenarios {
+  reason = "has a jump, as where the whole figure jumps between frames 8 and 9"
+  expect_refusal(
+    reframed_swing(),
+    "--min 24 --max 24",
+    refusal(1, "no loop: every stretch that moves {reason}"),
+  )
+
+  // This arm's other cuts start and end in a rest.
+  resting = record(56, frame => waving(frame.clamp(16, 36), 20.0))
+  expect_refusal(
+    figures.reframe(resting, 8, vec2(400.0, 0.0)),
+    "--min 42 --max 42",
+    refusal(1, "no loop: every stretch that moves would show its first pose twice, or {reason}"),
+  )
+}
+
+test "a named cut's reasons come in order: a gap, too little movement, a jump, a doubled pose"
+    with scenarios {
+  options = "--first 2 --last 25"
+  jumping = figures.reframe(lifting_arm(), 12, vec2(400.0, 0.0))
+  expect_refusal(
+    hide_hand(jumping, frame => frame is 4..=9),
+    "{options} --min-movement 50",
+    named_in_gap(),
+  )
+  expect_refusal(jumping, "{options} --min-movement 50", named_too_still())
+  expect_refusal(jumping, options, named_with_reframe(12))
+}

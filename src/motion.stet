@@ -108,6 +108,11 @@ pub fn Motion.mended_pose(self, frame: Int) -> [Point] { tracked(@mended, frame)
 // Whether the joint was traced in this frame, and the frame isn't a slip.
 pub fn Motion.is_sure(self, frame: Int, joint: Int) -> Bool { not @unsure[frame].has(joint) }
 
+// Whether the joint was filled in, in this frame or the one before.
+pub fn Motion.is_filled_in_step(self, frame: Int, joint: Int) -> Bool {
+  @filled_steps[frame].has(joint)
+}
+
 pub fn Motion.has_pose(self, frame: Int) -> Bool {
   0 <= frame < @poses.size and @poses[frame] is not none
 }

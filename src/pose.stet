@@ -70,4 +70,9 @@ pub fn median(values: [F64]) -> F64 {
   (ordered[(ordered.size - 1) / 2] + ordered[ordered.size / 2]) / 2.0
 }
 
+// Where most of the points are, however far off the others.
+pub fn median_point(points: [Point]) -> Point {
+  Point { x: median(points.map(point => point.x)), y: median(points.map(point => point.y)) }
+}
+
 expect median([9.0, 1.0, 2.0]) == 2.0 and median([9.0, 1.0, 2.0, 4.0]) == 3.0

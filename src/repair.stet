@@ -100,7 +100,7 @@ fn fitted_center(skeleton: Skeleton, lengths: [F64], whole: [Point], leeway: F64
   rigid =
     assemble(skeleton, at => pointing(angle_of(span_of(skeleton.bones[at], whole)), lengths[at]))
   votes = pose.difference(rigid, whole)
-  usual = vec2(pose.median(votes.map(vote => vote.x)), pose.median(votes.map(vote => vote.y)))
+  usual = pose.median_point(votes)
   pulls = votes.map(vote => (vote - usual).map(pull => pull.clamp(-leeway, leeway)))
   usual + pose.center(pulls)
 }

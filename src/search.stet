@@ -1,5 +1,6 @@
 // Tries every cut that's allowed, and ranks them by how nearly they repeat.
 import parallel
+import ./jumps { Jump, Steps }
 import ./motion { Cut, Motion }
 import ./rigid { Rigid }
 import ./skeleton { Skeleton }
@@ -22,12 +23,15 @@ pub data Limits {
 fn Limits.can_start_at(self, frame: Int) -> Bool { @start is none or @start == frame }
 
 // The motion that's searched, and what's worked out from it once for all of its cuts.
-pub data Subject { figure: Skeleton, motion: Motion, held: Rigid }
+pub data Subject { figure: Skeleton, motion: Motion, held: Rigid, steps: Steps }
 
 pub fn Subject.new(figure: Skeleton, take motion: Motion) -> Subject {
   held = Rigid(figure, motion)
-  Subject { figure, motion, held }
+  steps = Steps(motion, figure.joints.size)
+  Subject { figure, motion, held, steps }
 }
+
+pub fn Subject.earliest_jump(self, cut: Cut) -> Jump? { @steps.earliest_jump(@motion, cut) }
 
 pub data Candidate { cut: Cut, movement: F64, score: F64 }
 
@@ -97,7 +101,8 @@ pub fn really_moves(subject: Subject, limits: Limits, cut: Cut) -> Bool {
 // The checks that take too long to make on every cut. The traced steps don't show every doubled
 // pose, since the repair takes away changes of length, and can stop a limb whose ends disagree.
 fn makes_good_loop(subject: Subject, limits: Limits, cut: Cut) -> Bool {
-  moves_enough(subject, limits, cut)
+  subject.earliest_jump(cut) is none
+    and moves_enough(subject, limits, cut)
     and not timing.stalls_at_seam(subject.figure, subject.motion, cut, limits.smoothing)
 }
 
@@ -112,6 +117,7 @@ pub spec fn is_allowed(subject: Subject, limits: Limits, cut: Cut) -> Bool {
     and subject.motion.movement(cut) > limits.stillness
     and subject.held.movement(cut) > limits.stillness
     and may_have_seam(subject.motion, limits, cut, subject.motion.movement(cut))
+    and subject.earliest_jump(cut) is none
     and not timing.stalls_at_seam(subject.figure, subject.motion, cut, limits.smoothing)
 }
 

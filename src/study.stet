@@ -1,5 +1,6 @@
 // Goes from a recording to its ranked cuts, and states the promises in terms of what was traced.
 import ./gaps { Patched }
+import ./jumps { Jump }
 import ./motion { Cut, Motion }
 import ./recording { Point, Recording }
 import ./rigid { Rigid }
@@ -22,7 +23,14 @@ pub data Request {
 
 pub data Study { patched: Patched, motion: Motion, figure_size: F64, ranked: List<Candidate> }
 
-pub type NoLoop = too_short | too_many_gaps | no_size | too_still | only_pauses
+pub type NoLoop =
+  | too_short
+  | too_many_gaps
+  | no_size
+  | too_still
+  | only_jumps(Jump)        // With the earliest jump of the first cut that moves.
+  | jumps_and_pauses(Jump)  // Some of the cuts that move have a jump, and the rest a doubled pose.
+  | only_pauses
 
 // Whether this frame is one of more than `max_gap` in a row in which the joint is missing.
 spec fn is_in_overlong_gap(track: [Point?], frame: Int, max_gap: Int) -> Bool {
@@ -42,8 +50,17 @@ fn why_no_loop(subject: Subject, limits: Limits, shortlist: [Cut]) -> NoLoop {
   if search.tracked_cuts(motion, limits).is_empty() { return :too_many_gaps }
   if motion.figure_size() == 0.0 { return :no_size }
 
-  moves = shortlist.any(cut => search.really_moves(subject, limits, cut))
-  if moves { :only_pauses } else { :too_still }
+  pauses = shortlist.any(cut => {
+    subject.earliest_jump(cut) is none and search.really_moves(subject, limits, cut)
+  })
+
+  for cut in shortlist {
+    jump = subject.earliest_jump(cut) else continue
+    if not search.really_moves(subject, limits, cut) { continue }
+    return if pauses { :jumps_and_pauses(jump) } else { :only_jumps(jump) }
+  }
+
+  if pauses { :only_pauses } else { :too_still }
 }
 
 pub fn find_loops(figure: Skeleton, trace: Recording, request: Request) -> Study {
@@ -110,6 +127,7 @@ pub fn find_loops(figure: Skeleton, trace: Recording, request: Request) -> Study
         and measured.is_tracked(cut)
         and measured.figure_size() != 0.0
         and search.moves_enough(measured_subject, request.limits(measured.figure_size()), cut)
+        and measured_subject.earliest_jump(cut) is none
         and not timing.stalls_at_seam(figure, measured, cut, request.smoothing) {
       succeeds
     }
