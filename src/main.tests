@@ -1944,3 +1944,29 @@ test "a named cut's reasons come in order: a gap, too little movement, a jump, a
   expect_refusal(jumping, "{options} --min-movement 50", named_too_still())
   expect_refusal(jumping, options, named_with_reframe(12))
 }
+
+fn named_beside_jump(joint: Str, first: Int) -> CommandResult {
+  refusal(1, "no loop: {joint} jumps between frames {first} and {first + 1}, just outside the cut")
+}
+
+test "a wrong point in the trace's first frame is named, and doesn't bend the seam" with scenarios {
+  trace = misplace(pendulum(30, period: 24.0), 0, 2, Point.zero())
+  expect_refusal(trace, "--first 2 --last 25", named_beside_jump("hand", 1))
+}
+
+test "the best cut starts three steps clear of a reframe" with scenarios {
+  expect_report(
+    reframed_swing(),
+    "--min 12 --max 12 --runners-up 0 --shot shot",
+    """
+      Loop of 12 frames: 12 to 23
+      Shot of 36 frames, traveling x 60.000, y 0.000 in each cycle
+
+      Rank    Frames  Length  Mismatch  Pose  Velocity  Movement  Filled
+         1  12 to 23      12      0.0%  0.0%      0.0%     17.2%       0
+
+      No points were filled in
+
+      """,
+  )
+}
