@@ -1970,3 +1970,47 @@ test "the best cut starts three steps clear of a reframe" with scenarios {
       """,
   )
 }
+
+// The mistake lasts two to four frames, or is at an end of the trace, so it's no slip.
+test "whatever goes wrong outside a named cut, its loop is the clean one or the joint is named" (
+  seed: u32,
+) with scenarios {
+  var rng = random.new(seed)
+  puppet = puppets.draw(edit rng)
+  figure = puppet.skeleton()
+  cut = Cut { start: rng.between(1, 9), length: 24 }
+  clean = puppet.walk(cut.end() + rng.between(1, 9), 24.0, edit rng)
+  joint = rng.below(figure.joints.size)
+  spot = repair.pointing(tau * rng.float(), puppets.between(1000.0, 9000.0, edit rng))
+
+  // These are the frames before the cut or after it, from the nearest on.
+  outside = if rng.chance(0.5) {
+    List.filled_by(cut.start, at => cut.start - 1 - at)
+  } else {
+    List.filled_by(clean.frame_count - cut.end(), at => cut.end() + at)
+  }
+
+  nearest = rng.below(outside.size)
+  var trace = copy clean
+  for frame in outside[nearest..].first_items(rng.between(2, 4)) {
+    trace.tracks[joint][frame] = spot
+  }
+
+  with_tool(() => {
+    write_file("bones", puppet.bones_csv())
+    write_file("clean", clean.to_csv(figure))
+    write_file("trace", trace.to_csv(figure))
+    options = "-o svg --first {cut.start + 1} --last {cut.end()}"
+    expect run_command("find clean bones {options} --shot expected").exit_code == 0
+    outcome = run_command("find trace bones {options} --shot shot")
+    if nearest >= 3 {
+      expect outcome.exit_code == 0 and contents("shot") == contents("expected")
+      return
+    }
+
+    is_wrong = trace.tracks[joint].map(point => point == spot)
+    steps = List.filled_by(cut.length + 5, at => cut.start - 2 + at)
+    step = steps.first_where(at => 0 < at < is_wrong.size and is_wrong[at - 1] != is_wrong[at])
+    expect step is some(at) and outcome == named_beside_jump(figure.joints[joint], at)
+  })
+}
