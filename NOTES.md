@@ -54,6 +54,8 @@ None.
   judged in the cut's own frames, before any `--frames`.
 - A point that was filled in, in either frame of a step, has no say in whether that's a reframe. A
   slip in the frame beside a reframe doesn't hide it, so long as most of the joints are right.
+- Outside a cut, a filled point can jump like any other. If several joints jump in the earliest
+  step, only one is named. A step that's within rounding of the limit counts as on it.
 - If jumps leave the search nothing, it gives one of them. If they rule out only some of the cuts
   that move, and the rest would show their first pose twice, it gives both reasons.
 - If the search finds every seam in a pause, and no stretch passes `--min-movement` by more than

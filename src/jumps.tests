@@ -1,5 +1,5 @@
 import vectors { vec2 }
-import ./figures { arm, hide_hand, motion_of, record, reframe }
+import ./figures { arm, hide_hand, misplace, motion_of, record, reframe }
 import ./recording { Recording }
 
 // An arm that's 100 long, and slides 10 to the right in each frame.
@@ -43,9 +43,44 @@ test "a step in which no joint is traced in both frames isn't a reframe" {
   expect jump_in(trace) is none
 }
 
-test "a slip of every joint isn't a jump, even in the cut's first or last frame" {
+test "a slip of every joint isn't a jump, in the cut or beside it" {
   var trace = sliding()
-  frame = each(10..20)
+  frame = each(5..25)
   for edit track in trace.tracks { track[frame] = vec2(0.0, -900.0) }
   expect jump_in(trace) is none
+}
+
+// The arm with its hand further out from this frame on.
+fn stretched(first: Int, extra: F64) -> Recording {
+  var trace = sliding()
+  trace.tracks[2] = reframe(trace, first, vec2(extra, 0.0)).tracks[2]
+  trace
+}
+
+test "one joint's jump counts in the three steps on each side of a cut, and nowhere else" {
+  step = each(4..26)
+  is_beside = step is 8..=10 | 20..=22
+  expect jump_in(stretched(step, 60.0)) == if is_beside { Jump { step, joint: 2 } } else { none }
+}
+
+test "outside a cut too, a jump has to be over a quarter of the figure's size" {
+  expect jump_in(stretched(20, 25.0)) is none
+  expect jump_in(stretched(20, 25.01)) == Jump { step: 20, joint: 2 }
+}
+
+test "the earliest jump is the one that's given" {
+  trace = reframe(stretched(21, 900.0), 15, vec2(200.0, 0.0))
+  expect jump_in(trace) == Jump { step: 15 }
+  expect jump_in(reframe(trace, 9, vec2(0.0, 500.0))) == Jump { step: 9, joint: 0 }
+}
+
+test "a jump beyond an unfilled gap doesn't count, but one on the cut's other side does" {
+  patchy = hide_hand(reframe(sliding(), 22, vec2(200.0, 0.0)), frame => frame >= 21)
+  expect jump_in(patchy) is none
+  expect jump_in(reframe(patchy, 8, vec2(200.0, 0.0))) == Jump { step: 8, joint: 0 }
+}
+
+test "outside a cut, a point that's filled from a wrong one can jump" {
+  patchy = hide_hand(sliding(), frame => frame < 6 or frame is 7..=8)
+  expect jump_in(misplace(patchy, 6, 2, vec2(0.0, -900.0))) == Jump { step: 8, joint: 2 }
 }

@@ -124,28 +124,32 @@ fn read_input<T: Owned>(path: Path, name: Str, parse: fn(Str) -> T fails Mistake
   }
 }
 
-fn describe(jump: Jump, first_frame: Int) -> Text {
-  frame = first_frame + jump.step
-  "the whole figure jumps between frames {frame - 1} and {frame}"
+fn describe(jump: Jump, figure: Skeleton, trace: Recording) -> Text {
+  mover = if jump.joint is some(joint) { figure.joints[joint][..] } else { "the whole figure" }
+  frame = trace.first_frame + jump.step
+  "{mover} jumps between frames {frame - 1} and {frame}"
 }
 
-fn explain(reason: NoLoop, request: Request, first_frame: Int) -> Text {
+fn explain(reason: NoLoop, request: Request, figure: Skeleton, trace: Recording) -> Text {
   is_named = request.start is not none
   match reason {
     :too_many_gaps if is_named =>
       "the cut, or a frame beside it, touches a gap that can't be filled (see --max-gap)"
     :too_still if is_named => "the cut has too little movement (see --min-movement)"
-    :only_jumps(jump) if is_named => "{describe(jump, first_frame)}, in the cut"
+    :only_jumps(jump) if is_named => {
+      place = if jump.joint is none { "in" } else { "just outside" }
+      "{describe(jump, figure, trace)}, {place} the cut"
+    }
     :only_pauses if is_named => "the cut would show its first pose twice (see --first and --last)"
     :too_short => "the trace is too short for {request.shortest} frames and one more on each side"
     :too_many_gaps => "every stretch touches a gap that can't be filled (see --max-gap)"
     :no_size => "the figure has no size, since its joints are all in one place"
     :too_still => "every tracked stretch has too little movement (see --min-movement)"
     :only_jumps(jump) =>
-      "every stretch that moves has a jump, as where {describe(jump, first_frame)}"
+      "every stretch that moves has a jump, as where {describe(jump, figure, trace)}"
     :jumps_and_pauses(jump) =>
       "every stretch that moves would show its first pose twice, or has a jump, as where "
-        + describe(jump, first_frame)
+        + describe(jump, figure, trace)
     :only_pauses => "every stretch that moves would show its first pose twice (see --min and --max)"
   }
 }
@@ -305,7 +309,7 @@ fn make_report(figure: Skeleton, trace: Recording, options: FindOptions) -> Repo
 
   request = request_for(options, trace)
   found = study.find_loops(figure, trace, request) catch reason {
-    fail Failure.no_loop("no loop: {explain(reason, request, trace.first_frame)}")
+    fail Failure.no_loop("no loop: {explain(reason, request, figure, trace)}")
   }
 
   chosen = options.chosen()

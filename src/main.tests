@@ -1490,7 +1490,7 @@ test "a named cut needs a frame of the trace on each side" with scenarios {
 
 test "three frames can be named in a trace of five, however it's numbered" with scenarios {
   first_frame = each(Int.min_value(), -2, Int.max_value() - 4)
-  trace = Recording { ..record(5, frame => waving(frame, 3.0)), first_frame }
+  trace = Recording { ..record(5, frame => waving(frame + 2, 3.0)), first_frame }
   (first, last) = (first_frame + 1, first_frame + 3)
   with_tool(() => {
     write_file("trace", trace.to_csv(arm_skeleton()))
@@ -1498,6 +1498,12 @@ test "three frames can be named in a trace of five, however it's numbered" with 
       .starts_with("Loop of 3 frames: {first} to {last}\n")
     expect row_numbers("csv") == [first, first + 1, last]
   })
+}
+
+test "a step far longer than the others is a jump at the seam, even if the trace repeats it"
+    with scenarios {
+  trace = record(5, frame => waving(frame, 3.0))
+  expect_refusal(trace, "--first 2 --last 4", named_beside_jump("hand", 4))
 }
 
 fn named_in_gap() -> CommandResult {
@@ -1853,12 +1859,11 @@ test "a named cut is only refused for a doubled pose that its loop would have" (
 
 // A swing of 12 that travels 5 in each frame, and is reframed between frames 8 and 9.
 fn reframed_swing() -> Recording {
-  traveling = record(30, frame => {
-    whole = hanging(0.6 * (tau * F64(frame + 1) / 12.0).sin())
-    pose.shifted(whole, vec2(400.0 + 5.0 * F64(frame), 0.0))
+  record(30, frame => {
+    offset = vec2(5.0 * F64(frame) + if frame < 8 { 400.0 } else { 0.0 }, 0.0)
+    hanging(0.6 * (tau * F64(frame + 1) / 12.0).sin())
+      .map(point => (point + offset).map(value => value.round_to(2)))
   })
-
-  figures.reframe(traveling, 8, vec2(-400.0, 0.0))
 }
 
 fn named_with_reframe(first: Int) -> CommandResult {

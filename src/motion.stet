@@ -110,7 +110,7 @@ pub fn Motion.is_sure(self, frame: Int, joint: Int) -> Bool { not @unsure[frame]
 
 // Whether the joint was filled in, in this frame or the one before.
 pub fn Motion.is_filled_in_step(self, frame: Int, joint: Int) -> Bool {
-  @filled_steps[frame].has(joint)
+  0 <= frame < @filled_steps.size and @filled_steps[frame].has(joint)
 }
 
 pub fn Motion.has_pose(self, frame: Int) -> Bool {

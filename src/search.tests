@@ -133,10 +133,11 @@ test "frozen cuts are passed over wherever they fall in a batch, and no others a
   }))
 
   // The plain way measures every cut in full.
-  held = Rigid(arm_skeleton(), motion)
+  subject = Subject(arm_skeleton(), motion)
   limits = Limits { ..usual, longest: 14 }
   var pool = tracked_cuts(motion, limits)
-    .filter(cut => held.movement(cut) > limits.stillness)
+    .filter(cut => subject.held.movement(cut) > limits.stillness)
+    .filter(cut => subject.earliest_jump(cut) is none)
     .filter(cut => not timing.stalls_at_seam(arm_skeleton(), motion, cut, limits.smoothing))
     .filter_map(cut => assess(motion, limits, cut))
   var expected = List<Cut>()
