@@ -2019,3 +2019,14 @@ test "whatever goes wrong outside a named cut, its loop is the clean one or the 
     expect step is some(at) and outcome == named_beside_jump(figure.joints[joint], at)
   })
 }
+
+test "a short gap doesn't make an arm that only hops move" with scenarios {
+  hopping = record(70, frame => {
+    height = 50.0 * (tau * F64(frame + 1) / 20.0).sin().abs()
+    pose.shifted(hanging(tau / 4.0), vec2(0.0, -height.round_to(2)))
+  })
+
+  trace = hide_hand(hopping, frame => frame is 47..=50)
+  expect_refusal(trace, "", too_still())
+  expect_refusal(trace, "--first 48 --last 59", named_too_still())
+}
