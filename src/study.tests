@@ -390,3 +390,70 @@ test "a search that's held to one cut gives the reason for that cut, and doesn't
 
   expect find_loops(arm_skeleton(), trace, only(Cut { start: 2, length: 12 })) fails :too_still
 }
+
+// How a figure gets about, with no change of shape.
+type Travel = hopping | shaky_camera | reframed
+
+fn Travel.path(self, frame_count: Size, edit rng: random.Rng) -> List<Point> {
+  (reach, period) = (puppets.between(3.0, 60.0, edit rng), puppets.between(2.0, 6.0, edit rng))
+  List.filled_by(frame_count, frame => match self {
+    :hopping => vec2(0.1 * F64(frame), (F64(frame) / period).sin().abs()) * reach
+    :shaky_camera => vec2(rng.normal(), rng.normal()) * (reach / 3.0)
+    :reframed => vec2((F64(frame) / (4.0 * period)).floor() * 10.0 * reach, 0.0)
+  })
+}
+
+// The recording with its gaps in any pattern, from a few points to most of them, but none overlong.
+fn with_short_gaps(trace: Recording, edit rng: random.Rng) -> Recording {
+  var patchy = copy trace
+  (chance, turns) = (0.8 * rng.float().powi(2), if rng.chance(0.3) { rng.between(2, 5) } else { 1 })
+  for edit track in patchy.tracks {
+    var seen = 0
+    turn = rng.below(turns)
+    for frame in 1..track.size - 1 {
+      is_hidden = frame % turns != turn or rng.chance(chance)
+      if is_hidden and frame - seen <= 4 { track[frame] = none } else { seen = frame }
+    }
+  }
+
+  patchy
+}
+
+test "no gaps make a rigid figure move, however it travels" (travel: Travel, seed: u32) {
+  var rng = random.new(seed)
+  puppet = puppets.draw(edit rng)
+  path = travel.path(50, edit rng)
+  jitter = each(0.0, 0.3)
+  rigid = shake(record(50, frame => puppet.pose(0.0, root: path[frame])), jitter, edit rng)
+
+  // With no jitter, even the least movement would have to be the filling's.
+  request = Request { ..usual, max_gap: 4, min_movement: if jitter == 0.0 { 1e-6 } else { 2.0 } }
+  expect find_loops(puppet.skeleton(), with_short_gaps(rigid, edit rng), request) fails :too_still
+}
+
+test "nor do they make one move whose bones only change length" (travel: Travel, seed: u32) {
+  var rng = random.new(seed)
+  puppet = puppets.draw(edit rng)
+  (path, dips) = (travel.path(50, edit rng), puppet.draw_dips(0.5, edit rng))
+  trace = record(50, frame => {
+    puppet.foreshorten(puppet.pose(0.0, root: path[frame]), dips, F64(frame) / 24.0)
+  })
+
+  patchy = Gaps.scattered.cut_into(trace, edit rng)
+  expect find_loops(puppet.skeleton(), patchy, Request { ..usual, max_gap: 9 }) fails :too_still
+}
+
+test "a walk still loops if it's traced only in every second to fifth frame" (seed: u32) {
+  var rng = random.new(seed)
+  puppet = puppets.draw(edit rng)
+  var trace = shake(puppet.walk(76, 30.0, edit rng), 0.3, edit rng)
+  every_nth = each(2..=5)
+  for edit track in trace.tracks {
+    for frame in 0..track.size {
+      if frame % every_nth != 0 { track[frame] = none }
+    }
+  }
+
+  request = Request { ..usual, shortest: 20, longest: 40, max_gap: 4, runners_up: 0 }
+  expect 27 <= cuts_of(trace, request, puppet.skeleton())[0].length <= 33
+}
