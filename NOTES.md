@@ -22,6 +22,7 @@ None.
     any other step.
 12. When I name a cut, any loop that I get is made from exactly those frames.
 13. Naming a cut that the search lists gives the same loop and shot as picking it.
+14. Filling gaps never makes a rigid figure count as moving.
 
 ## Other rules that a user would notice
 - A cut also needs the frame before it and the frame after it, to measure its velocities. So a trace

@@ -123,6 +123,15 @@ pub fn Patched.is_filled(self, frame: Int, joint: Int) -> Bool {
   0 <= joint < @tracks.size and 0 <= frame < @frame_count and @tracks[joint][frame] is :filled(_)
 }
 
+// Whether each frame has all of its joints traced, or none.
+pub fn Patched.has_only_shared_gaps(self) -> Bool {
+  for frame in 0..@frame_count {
+    if 0 < @tracks.count(track => track[frame] is :traced(_)) < @tracks.size { return false }
+  }
+
+  true
+}
+
 // Lists the points that were filled in, by frame and then by joint.
 pub fn Patched.filled_points(self) -> List<FilledPoint> {
   claim every point: FilledPoint { result.has(point) == @is_filled(point.frame, point.joint) }

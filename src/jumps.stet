@@ -35,10 +35,20 @@ pub fn Steps.new(motion: Motion, joint_count: Size) -> Steps {
 fn pose_for_steps(motion: Motion, frame: Int) -> Pose? {
   if not motion.has_pose(frame) { return none }
   (traced, mended) = (motion.pose(frame), motion.mended_pose(frame))
-  if traced == mended { return copy mended }
-  in_place = pose.shifted(mended, pose.median_point(pose.difference(mended, traced)))
+  if traced == mended or not is_traced_with_neighbor(motion, frame) { return copy mended }
+  shape = motion.carried_pose(frame)
+  in_place = pose.shifted(shape, pose.median_point(pose.difference(shape, traced)))
   is_nearer = to_neighbor(motion, frame, in_place) < to_neighbor(motion, frame, mended)
   if is_nearer { in_place } else { copy mended }
+}
+
+// Whether any joint was traced in this frame and in one beside it, as it takes to show a reframe.
+fn is_traced_with_neighbor(motion: Motion, frame: Int) -> Bool {
+  for joint in 0..motion.pose(frame).size {
+    if [frame, frame + 1].any(step => not motion.is_filled_in_step(step, joint)) { return true }
+  }
+
+  false
 }
 
 // How far the pose is from the nearer of those beside the frame.

@@ -3,7 +3,7 @@ import ./gaps { Patched }
 import ./jitter
 import ./pose { Bounds, Pose }
 import ./recording { Point }
-import ./slips
+import ./slips { Mended }
 
 // A stretch of frames to loop. It stops just short of `end()`, the frame that nearly repeats
 // `start`, since playing both would double the first pose.
@@ -21,11 +21,13 @@ const jitter_margin = 2.5
 
 pub type Motion {
   pub readonly poses: List<Pose?>,  // A frame has no pose if any of its joints is lost.
-  mended: List<Pose?>,              // The poses without their slips.
-  steadied: List<Pose?>,            // The shape halfway between mended poses, with less jitter.
-  roughness: List<Pose?>,           // How far each joint is off the curve through its neighbors.
-  steps: List<F64?>,                // How far the mended shape changes on entering each frame.
-  jitters: List<F64>,               // How shaky the mended poses are around each frame.
+  mended: List<Pose?>,  // The poses without their slips.
+  steadied: List<Pose?>,  // The shape halfway between mended poses, with less jitter.
+  carried: List<Pose?>,  // The mended poses, if filled points went along with the figure.
+  carried_steadied: List<Pose?>,  // Those, steadied in the same way.
+  roughness: List<Pose?>,  // How far each joint is off the curve through its neighbors.
+  steps: List<F64?>,  // How far the mended shape changes on entering each frame.
+  jitters: List<F64>,  // How shaky the mended poses are around each frame.
   // The joints that were filled in, in each frame or the one before.
   filled_steps: List<List<Int>>,
   // The joints that were filled in, or are in a slip, in each frame.
@@ -62,15 +64,28 @@ pub fn Motion.new(patched: Patched) -> Motion {
   }
 
   poses = List.filled_by(patched.frame_count, frame => pose_at(patched, frame))
-  mended = slips.mended_poses(patched)
+  Mended { poses: mended, carried } = slips.mend(patched)
   steadied = List.filled_by(mended.size, frame => halfway_to_next(mended, frame))
+  carried_steadied = List.filled_by(carried.size, frame => halfway_to_next(carried, frame))
   roughness = List.filled_by(poses.size, frame => jitter.roughness_at(poses, frame))
   steps = List.filled_by(mended.size, frame => jitter.step_into(mended, frame))
   filled_steps = List.filled_by(poses.size, frame => filled_in_step(patched, frame))
   unsure = List.filled_by(poses.size, frame => unsure_joints(patched, mended[frame], frame))
   jitters = jitter.levels(mended)
   size = typical_size(mended)
-  Motion { poses, mended, steadied, roughness, steps, jitters, filled_steps, unsure, size }
+  Motion {
+    poses,
+    mended,
+    steadied,
+    carried,
+    carried_steadied,
+    roughness,
+    steps,
+    jitters,
+    filled_steps,
+    unsure,
+    size,
+  }
 }
 
 fn typical_size(poses: [Pose?]) -> F64 {
@@ -105,6 +120,8 @@ pub fn Motion.pose(self, frame: Int) -> [Point] { tracked(@poses, frame) }
 
 pub fn Motion.mended_pose(self, frame: Int) -> [Point] { tracked(@mended, frame) }
 
+pub fn Motion.carried_pose(self, frame: Int) -> [Point] { tracked(@carried, frame) }
+
 // Whether the joint was traced in this frame, and the frame isn't a slip.
 pub fn Motion.is_sure(self, frame: Int, joint: Int) -> Bool { not @unsure[frame].has(joint) }
 
@@ -135,10 +152,15 @@ pub fn Motion.figure_size(self) -> F64 { @size }
 // How far the joints are from their average positions, in the trace's units. The repair cancels the
 // drift from the cut's start to its end, which would leave a slowly sagging figure frozen, so this
 // is measured both with and without that drift, and the smaller counts. Slips are left out.
-pub fn Motion.movement(self, cut: Cut) -> F64 {
-  frames = @steadied[cut.start..cut.end() - 1]
+pub fn Motion.movement(self, cut: Cut) -> F64 { movement_of(@steadied, cut) }
+
+// The same, without what a filled point adds by missing the figure's travel.
+pub fn Motion.carried_movement(self, cut: Cut) -> F64 { movement_of(@carried_steadied, cut) }
+
+fn movement_of(steadied: [Pose?], cut: Cut) -> F64 {
+  frames = steadied[cut.start..cut.end() - 1]
   count = F64(frames.size)
-  drift = pose.difference(tracked(@steadied, cut.start - 1), tracked(@steadied, cut.end() - 1))
+  drift = pose.difference(tracked(steadied, cut.start - 1), tracked(steadied, cut.end() - 1))
 
   var mean = List.filled(drift.size, Point.zero())
   for frame in 0..frames.size {

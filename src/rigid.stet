@@ -23,11 +23,12 @@ data BoneTrack {
   directions: List<Point>,  // Halfway to the next frame's, as in `Motion.movement`.
 }
 
-fn BoneTrack.new(bone: Bone, motion: Motion, stretch: Cut) -> BoneTrack {
+fn BoneTrack.new(bone: Bone, motion: Motion, stretch: Cut, is_carried: Bool = false) -> BoneTrack {
   // No cut reads a frame that has no pose.
   spans = List.filled_by(stretch.length, at => {
     frame = stretch.start + at
-    if motion.has_pose(frame) { span_of(bone, motion.mended_pose(frame)) } else { Point.zero() }
+    if not motion.has_pose(frame) { return Point.zero() }
+    span_of(bone, if is_carried { motion.carried_pose(frame) } else { motion.mended_pose(frame) })
   })
 
   lengths = spans.map(span => span.length())
@@ -89,9 +90,10 @@ pub fn lengths_in(skeleton: Skeleton, motion: Motion, cut: Cut) -> List<F64> {
 
 pub type Rigid { bones: List<BoneTrack> }
 
-pub fn Rigid.new(skeleton: Skeleton, motion: Motion) -> Rigid {
+// If it `is_carried`, the filled points go along with the figure, as in `Motion.carried_movement`.
+pub fn Rigid.new(skeleton: Skeleton, motion: Motion, is_carried: Bool = false) -> Rigid {
   whole_trace = Cut { start: 0, length: motion.poses.size }
-  Rigid { bones: skeleton.bones.map(bone => BoneTrack(bone, motion, whole_trace)) }
+  Rigid { bones: skeleton.bones.map(bone => BoneTrack(bone, motion, whole_trace, is_carried)) }
 }
 
 // What `Motion.movement` would be if the bones had those lengths in every frame. It goes a joint at

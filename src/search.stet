@@ -23,12 +23,19 @@ pub data Limits {
 fn Limits.can_start_at(self, frame: Int) -> Bool { @start is none or @start == frame }
 
 // The motion that's searched, and what's worked out from it once for all of its cuts.
-pub data Subject { figure: Skeleton, motion: Motion, held: Rigid, steps: Steps }
+pub data Subject {
+  figure: Skeleton,
+  motion: Motion,
+  held: Rigid,
+  held_carried: Rigid,
+  steps: Steps,
+}
 
 pub fn Subject.new(figure: Skeleton, take motion: Motion) -> Subject {
   held = Rigid(figure, motion)
+  held_carried = Rigid(figure, motion, is_carried: true)
   steps = Steps(motion, figure.joints.size)
-  Subject { figure, motion, held, steps }
+  Subject { figure, motion, held, held_carried, steps }
 }
 
 pub fn Subject.earliest_jump(self, cut: Cut) -> Jump? { @steps.earliest_jump(@motion, cut) }
@@ -85,9 +92,13 @@ fn may_have_seam(motion: Motion, limits: Limits, cut: Cut, movement: F64) -> Boo
   limits.start is not none or moves_through_seam(motion, cut, movement)
 }
 
-// A bone that only changes length moves in the trace, but not once it's `held` as in the loop.
+// A bone that only changes length moves in the trace, but not once it's `held` as in the loop. A
+// point that's filled in while the figure hops moves too, but not if it's carried along.
 pub fn moves_enough(subject: Subject, limits: Limits, cut: Cut) -> Bool {
-  subject.motion.movement(cut) > limits.stillness and subject.held.movement(cut) > limits.stillness
+  subject.motion.movement(cut) > limits.stillness
+    and subject.held.movement(cut) > limits.stillness
+    and subject.motion.carried_movement(cut) > limits.stillness
+    and subject.held_carried.movement(cut) > limits.stillness
 }
 
 // A stretch that only passes the minimum by its jitter may have no real step to put a seam in, and
@@ -116,6 +127,8 @@ pub spec fn is_allowed(subject: Subject, limits: Limits, cut: Cut) -> Bool {
   fits(subject.motion, limits, cut)
     and subject.motion.movement(cut) > limits.stillness
     and subject.held.movement(cut) > limits.stillness
+    and subject.motion.carried_movement(cut) > limits.stillness
+    and subject.held_carried.movement(cut) > limits.stillness
     and may_have_seam(subject.motion, limits, cut, subject.motion.movement(cut))
     and subject.earliest_jump(cut) is none
     and not timing.stalls_at_seam(subject.figure, subject.motion, cut, limits.smoothing)

@@ -1,8 +1,10 @@
 // Finds slips, which are single frames with joints out of place, and works out the poses without
 // them. Those poses measure and steer a loop, which still shows each point as it was traced.
+import parallel
 import ./gaps { Patched, Sample }
 import ./pose { Pose }
 import ./recording { Point }
+import ./travel
 
 // A coordinate may be wrong by this share of its size, from rounding alone.
 const rounding = 1e-12
@@ -113,8 +115,8 @@ fn is_beside_gap(tracks: [List<Sample>], frame: Int) -> Bool {
 data Suspect { frame: Int, trust: F64, distance: F64 }
 
 // Travel can be as sudden as it likes, except beside a gap, where a jump of the whole figure throws
-// just the points that are filled.
-fn suspect_at(tracks: [List<Sample>], frame: Int) -> Suspect? {
+// just the points that are filled, unless they're carried along with it.
+fn suspect_at(tracks: [List<Sample>], frame: Int, is_carried: Bool) -> Suspect? {
   has_gap = is_beside_gap(tracks, frame)
   stencils: List<Stencil> = if has_gap { [:across_gaps, :near_side_only] } else { [:usual] }
   var trust = 1.0, distance = 0.0
@@ -122,7 +124,7 @@ fn suspect_at(tracks: [List<Sample>], frame: Int) -> Suspect? {
     guesses = tracks.filter_map(track => guess_at(track, frame, stencil))
     if guesses.is_empty() { return none }
     trust = min(trust, trust_in(guesses, stencil.margin, pose.shape_distance))
-    if has_gap {
+    if has_gap and not is_carried {
       trust = min(trust, trust_in(guesses, stencil.margin, pose.distance))
     }
 
@@ -137,9 +139,9 @@ data Verdict { tracks: List<List<Sample>>, trusts: List<F64> }
 
 // A slip can throw suspicion on the next frame, or beside a gap on the next two, so there the one
 // that's furthest out of place takes the blame. Returns the frames that aren't trusted at all.
-fn Verdict.blame(edit self, patched: Patched, frames: [Int]) -> List<Int> {
+fn Verdict.blame(edit self, patched: Patched, frames: [Int], is_carried: Bool) -> List<Int> {
   var slips = List<Int>()
-  suspects = frames.filter_map(frame => suspect_at(@tracks, frame))
+  suspects = frames.filter_map(frame => suspect_at(@tracks, frame, is_carried))
   for Suspect { frame, trust, .. } in suspects.sorted_by(suspect => -suspect.distance) {
     reach = if is_beside_gap(patched.tracks, frame) { 2 } else { 1 }
     around = @trusts[max(frame - reach, 0)..min(frame + reach + 1, @trusts.size)]
@@ -148,23 +150,28 @@ fn Verdict.blame(edit self, patched: Patched, frames: [Int]) -> List<Int> {
     if trust == 0.0 { slips.push(frame) }
   }
 
+  @set_aside(slips)
+  slips
+}
+
+fn Verdict.set_aside(edit self, slips: [Int]) {
   for edit track in @tracks {
     for frame in slips {
       if track[frame] is :traced(point) { track[frame] = :filled(point) }
     }
   }
-
-  slips
 }
 
 // Across a gap, a frame's anchors can be other slips, which then excuse it. So whenever a slip is
 // found, the frames that it anchored across a gap are judged again without it.
-fn judge_frames(patched: Patched) -> Verdict {
-  var verdict = Verdict { tracks: patched.tracks, trusts: List.filled(patched.frame_count, 1.0) }
+// If the figure `is_carried`, its travel is left out, so that a hop or a shake can't excuse a slip.
+fn judge_frames(patched: Patched, is_carried: Bool) -> Verdict {
+  tracks = if is_carried { travel.on_the_spot(patched) } else { copy patched.tracks }
+  var verdict = Verdict { tracks, trusts: List.filled(patched.frame_count, 1.0) }
   var frames = List.filled_by(patched.frame_count, frame => frame)
   while not frames.is_empty() {
     var anchored = Set<Int>()
-    for slip in verdict.blame(patched, frames) {
+    for slip in verdict.blame(patched, frames, is_carried) {
       for track in verdict.tracks {
         anchored.extend(anchors(track, slip, -1) + anchors(track, slip, 1))
       }
@@ -177,7 +184,8 @@ fn judge_frames(patched: Patched) -> Verdict {
 }
 
 // Fills each slip in like a gap. The gaps are filled again too, since they may have spread a slip.
-fn mend_track(samples: [Sample], trusts: [F64]) -> List<Point?> {
+// The curve is that of a joint that's carried along the `path`.
+fn mend_track(samples: [Sample], trusts: [F64], path: [Point]) -> List<Point?> {
   List.filled_by(samples.size, frame => {
     point = try samples[frame].point()
     trust = if samples[frame] is :traced(_) { trusts[frame] } else { 0.0 }
@@ -193,16 +201,49 @@ fn mend_track(samples: [Sample], trusts: [F64]) -> List<Point?> {
       )
     }
 
-    if around.is_empty() { point } else { curve_through(samples, around, frame).mix(point, trust) }
+    if around.is_empty() { return point }
+    gaps
+      .interpolate(around, frame, at => known(samples, at) + (path[frame] - path[at]))
+      .mix(point, trust)
   })
 }
 
-// Each frame's pose, with each slip put back on the curve. It's none if a joint is lost.
-pub fn mended_poses(patched: Patched) -> List<Pose?> {
-  verdict = judge_frames(patched)
-  tracks = verdict.tracks.map(track => mend_track(track, verdict.trusts))
-  List.filled_by(patched.frame_count, frame => {
+fn Verdict.poses(self, path: [Point]) -> List<Pose?> {
+  tracks = @tracks.map(track => mend_track(track, @trusts, path))
+  List.filled_by(path.size, frame => {
     whole = tracks.filter_map(track => track[frame])
     if whole.size == tracks.size { whole } else { none }
   })
+}
+
+fn mended_poses(patched: Patched) -> List<Pose?> {
+  judge_frames(patched, is_carried: false).poses(List.filled(patched.frame_count, Point.zero()))
+}
+
+// A slip can mislead the figure's path, so that's found again without the slips.
+fn carried_poses(patched: Patched) -> List<Pose?> {
+  trusts = judge_frames(patched, is_carried: true).trusts
+  var verdict = Verdict { tracks: patched.tracks, trusts }
+  verdict.set_aside(
+    List.filled_by(trusts.size, frame => frame).filter(frame => trusts[frame] == 0.0)
+  )
+  verdict.poses(travel.path_of(verdict.tracks, patched.frame_count))
+}
+
+// Each frame's pose, with each slip put back on the curve. It's none if a joint is lost.
+pub data Mended {
+  poses: List<Pose?>,    // A filled point follows its own curve, as it does in the loop.
+  carried: List<Pose?>,  // It goes along with the traced points too, so a rigid figure stays rigid.
+}
+
+pub fn mend(patched: Patched) -> Mended {
+  // Joints that are only ever missing together all miss the same travel, which bends nothing.
+  if patched.has_only_shared_gaps() {
+    poses = mended_poses(patched)
+    return Mended { poses, carried: poses }
+  }
+
+  (poses, carried) =
+    parallel.both_complete(() => mended_poses(patched), () => carried_poses(patched))
+  Mended { poses, carried }
 }

@@ -82,6 +82,15 @@ pub fn find_loops(figure: Skeleton, trace: Recording, request: Request) -> Study
     }
   }
 
+  // It does both with its filled points carried along with the figure, too.
+  claim if succeeds {
+    every found in result.ranked {
+      result.motion.carried_movement(found.cut) > result.figure_size * request.min_movement / 100.0
+        and Rigid(figure, result.motion, is_carried: true).movement(found.cut)
+          > result.figure_size * request.min_movement / 100.0
+    }
+  }
+
   claim if succeeds {
     every found in result.ranked {
       every track in trace.tracks {

@@ -457,3 +457,36 @@ test "a walk still loops if it's traced only in every second to fifth frame" (se
   request = Request { ..usual, shortest: 20, longest: 40, max_gap: 4, runners_up: 0 }
   expect 27 <= cuts_of(trace, request, puppet.skeleton())[0].length <= 33
 }
+
+// With fewer joints, a slip and a missing point can leave no majority to follow.
+test "a hop or a shake doesn't excuse a slip that's beside a gap" (travel: Travel, seed: u32) {
+  var rng = random.new(seed)
+  path = travel.path(40, edit rng)
+  var trace = record(40, frame => standing.map(point => point + path[frame]))
+  for frame in [12, 26] {
+    joint = rng.below(standing.size)
+    astray = vec2(rng.normal(), rng.normal()) * 40.0
+    trace = misplace(trace, frame, joint, standing[joint] + path[frame] + astray)
+    (hidden, first) = (rng.below(standing.size), frame + rng.between(-4, 2))
+    for at in first..first + rng.between(1, 4) { trace.tracks[hidden][at] = none }
+  }
+
+  expect find_loops(standing_skeleton(), trace, Request { ..usual, max_gap: 4 }) fails :too_still
+}
+
+test "a walk whose joints are traced by turns still loops, if some are traced together" {
+  var rng = random.new(1)
+  (figure, whole) = horse.perform(1)
+  var trace = copy whole
+  turns = each(2, 4)
+  for edit track in trace.tracks {
+    turn = rng.below(turns)
+    for frame in 0..track.size {
+      if frame % turns != turn { track[frame] = none }
+    }
+  }
+
+  request = Request { ..usual, shortest: 24, longest: 28, max_gap: 8, runners_up: 0 }
+  best = cuts_of(trace, request, figure)[0]
+  expect best.start >= 60 and best.end() <= 310
+}
