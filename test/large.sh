@@ -28,13 +28,22 @@ snake 20000
 "$PROGRAM" find snake.csv bones.csv -o loop.svg > report
 grep -q '^Loop of 31 frames' report
 
-# A named cut can be all of the trace but its ends. This one repeats poorly, so it's checked twice.
+# A named cut can be all of the trace but its ends.
 timeout 60 "$PROGRAM" find snake.csv bones.csv -o loop.svg --first 2 --last 19999 --csv loop.csv \
   --shot shot.csv > report
 grep -q '^Loop of 19998 frames: 2 to 19999' report
 grep -q 'repeats poorly' report
 [ "$(wc -l < loop.csv)" -eq 19999 ]
 [ "$(wc -l < shot.csv)" -eq 59995 ]
+
+# The camera is reframed every 12 frames, each time by more, so every cut is checked for a jump.
+awk -F, -v OFS=, 'NR > 1 {
+  for (x = 2; x < NF; x += 2) if ($x != "") $x = sprintf("%.2f", $x + 500 * int($1 / 12) ^ 2)
+} { print }' snake.csv > reframed.csv
+code=0
+timeout 60 "$PROGRAM" find reframed.csv bones.csv -o loop.svg 2> error || code=$?
+[ "$code" -eq 1 ]
+grep -q 'every stretch that moves has a jump' error
 
 # Nearly every cut is frozen, so each has to be measured with its bones held.
 snake 5000 4900
