@@ -59,10 +59,13 @@ options, and none of `--min`, `--max`, `--runners-up` and `--pick`. The others w
 the lists of filled points and gaps still cover the whole trace.
 
 Your cut is repaired however poorly it repeats, with a warning if its Mismatch is over 50%. It's
-never moved or trimmed. It's refused, with the reason and exit code 1, if:
+never moved or trimmed. It's refused, with exit code 1 and the first of these reasons that holds, if:
 - it, or the frame on either side, touches a gap that isn't filled (see `--max-gap`)
 - it has too little movement (see `--min-movement`)
+- it has a jump in it or just outside it (see "Jumps")
 - it would show its first pose twice (see "Pauses")
+
+Naming a cut that the search lists always gives what picking it does.
 
 ## Your timing, and a shot
     ./hidden-loop find horse.csv bones.csv -o loop.svg --min 20 --max 32 --frames 24 \
@@ -108,22 +111,60 @@ unfilled gap or an end of the trace. With such a slip and 1% jitter, about 3 in 
 whose bones only changed length were taken to move.
 
 A slip just outside a cut is left out of its repair. One in the loop's first or last three frames
-bends the frames on both sides of the seam, and so does a jump of the whole figure just outside it,
-which is taken for travel. Both raise the cut's Mismatch.
+bends the frames on both sides of the seam, and raises the cut's Mismatch. A frame in which the
+whole figure is moved, with its shape unchanged, is taken for travel and not for a slip, unless it's
+beside a gap. So it can count as a jump.
 
-A swing of 6 frames or fewer that's traced only in every other frame looks like slips, and can lose
-most of its Movement.
+A swing that's traced only about three times in each cycle, or fewer, looks like slips. It can lose
+most of its Movement, or be refused as too still.
+
+## Gaps
+A gap is filled along the joint's own path, so a filled point misses a hop or a shake of the camera.
+That shows in the loop, and in its Movement. But a cut also has to exceed `--min-movement` with its
+filled points carried along with the traced ones, and then a rigid figure doesn't move at all. So:
+- A cut with filled points can be refused though its Movement is a little over the minimum.
+- A walk that's traced only in every second to fifth frame still loops. But if no two joints are
+  ever traced in the same frame, the figure can't be told from a rigid one, and is refused.
+- A slip beside a gap may still pass for movement if too few good joints are left to show where the
+  figure went. That let through about 1 in 100 hopping or shaking arms of three joints, each with
+  three slips and a tenth of its points missing, and none of 600 such figures of nine joints.
+
+## Jumps
+A joint *jumps* in a step if, slips aside, it moves further than in any other step between the cut's
+own frames, by over a quarter of the figure's size. A cut is ruled out if:
+- in one of its steps, some joint is traced in both frames and every such joint jumps, as when the
+  camera is reframed
+- any joint jumps in the three steps that lead to its first frame, or the three that follow its
+  last, since those steer the seam. Steps beyond an unfilled gap or an end of the trace don't count.
+
+The search passes over those cuts, and says so if that leaves it nothing. Naming one gives the two
+frames of its earliest jump, and for a step outside the cut, a joint that jumps there:
+
+    hidden-loop: no loop: hand jumps between frames 1 and 2, just outside the cut
+
+These aren't ruled out, and can still make a loop lurch or a shot drift:
+- a smaller reframe, one that's spread over several steps, or two of about one size in the same cut
+- a reframe in a step where no joint is traced in both frames, as in a trace of every other frame.
+  One with most of the points missing around it can also be taken for a slip.
+- a mistake in only some of the joints, inside the cut
+- a wrong point outside the cut, if that joint takes about as long a step inside it
+
+Real motion is ruled out too, if it's as sudden. That goes for a leap of the whole figure in one
+step, and for a snap of a limb that falls on the seam. Start that cut a few frames earlier or later.
 
 ## Pauses
-A seam in a pause would show the first pose twice, so the figure has to be moving there by more than
-its jitter accounts for. A trace with room for only one cut may be refused for that, and so may a cut
-that you name.
+A loop *shows its first pose twice* if, repaired and smoothed, its step across the seam is at most a
+twelfth of its average step, both with and without its slips. These steps are changes of shape. The
+search never lists such a cut, and you can't name one. It happens in a rest, where a limb only lifts
+toward the camera, and where a limb goes one way at the cut's start and the other way at its end.
 
-If a limb goes one way at a cut's start and the other way at its end, the repair itself can stop it
-at the seam. A named cut that repeats poorly is checked for that, and refused. The search doesn't
-check, so it can list such a cut, with the warning, as it does for 30 frames of a 12-frame swing.
+That rule only looks at one step, in the cut's own frames and before any `--frames`. Jitter can make
+that step long enough in a rest, and so can smoothing near the edge of one. So the search also wants
+the traced figure to be moving at the seam by more than its jitter accounts for, and a trace with
+room for only one cut may be refused for that. A cut that you name isn't held to this, so you can
+put its seam in a shaky rest.
 
-With jitter of up to 0.3% of the figure's size, no seam of a drawn figure was in a rest, except that
+With jitter of up to 0.3% of the figure's size, the search put no seam in a rest, except that
 points missing around the seam let 2 best cuts in 1,000 through. With jitter of 1%, it was 1 in
 1,000, or 10 for a figure that's drawn on twos. With 1.5%, it was 6 and 82. In those shakier traces,
 the step across the seam was still over a sixth of the average step.
@@ -169,8 +210,7 @@ those takes nearly twice as long.
 
 ## What's proved, and what's tested
 The proofs hold for every trace, but don't show that a run finishes without crashing. They say which
-cut is repaired, and not that the repair is right. **That the first pose isn't doubled is not
-proved.** The checks for it can pass a bad seam and refuse a good one (see REVIEWS.md).
+cut is repaired, and not that the repair is right.
 
 Proved of the search, and of a cut that you name. How movement, mismatch and the figure's size are
 measured is only tested.
@@ -178,10 +218,17 @@ measured is only tested.
   frames once it's repaired.
 - No listed cut includes a frame of a gap that's longer than `--max-gap`.
 - Every listed cut moves by more than `--min-movement`, both as traced and with each bone held at
-  one length. Its seam, as traced, passes the check for a pause.
+  one length, and again with its filled points carried along. That this leaves a rigid figure still
+  is only tested.
+- Every listed cut is checked for a doubled first pose, with your `--smooth`, and has passed. The
+  check's measure of the steps is only tested. Unless you named the cut, its traced seam has also
+  passed the check for a pause.
+- No listed cut has a jump of either kind, and the jump that's found in a cut is its earliest.
+  Measuring each joint's steps without slips, and the quarter of the figure's size, is only tested.
 - A cut qualifies if it meets those rules, and has every joint in its own frames and one more on
   each side. If any qualifies, and the figure has a size, the search finds one with the lowest
-  mismatch. That it uses your whole range and no higher a minimum than yours is only tested.
+  mismatch, and a named cut that qualifies is accepted. That it uses your whole range and no higher
+  a minimum than yours is only tested.
 - The cuts are listed in order of mismatch, with at most `--runners-up` after the first. That no
   better runner-up was passed over isn't proved.
 - Filling keeps each traced point, and fills just the short gaps between two traced points. The
@@ -192,11 +239,10 @@ Proved of the command:
 - It searches what it read from the two files that you named, and doesn't mix up your options.
 - The loop is the cut that `--pick` names, repaired with `--smooth`. With `--first` and `--last`, the
   cut is exactly those frames, and no other is listed.
-- A listed cut is always made into a loop, unless one of two checks refuses it. One is for `--frames`
-  under the cut's length. The other is for the repaired seam of a named cut whose Mismatch is over
-  50%. Both checks are only tested.
-- Naming the cut that you picked, with the other options the same, gives the same Mismatch, Movement
-  and loop, and a shot with the same length, start and travel. Only that second check can refuse it.
+- A listed cut is always made into a loop, unless the check for `--frames` under the cut's length
+  refuses it. That check is only tested.
+- Naming the cut that you picked, with the other options the same, is never refused. It gives the
+  same Mismatch, Movement and loop, and a shot with the same length, start and travel.
 - The loop has exactly `--frames` frames, or else the cut's. A retimed frame that falls on a frame of
   the repaired loop has that very pose. The poses in between are only tested.
 - A shot is given the length that you asked for, and the repaired loop's start and travel, whatever
@@ -219,8 +265,11 @@ options through the command, and read back what it wrote.
 
 These are also only tested, on drawn figures of 3 to 12 joints, on arms and on the horse. Most rest
 on sines or on estimates, which the prover can't follow.
-- The seam has no jump and isn't in a pause, with the exceptions under "Pauses", and a cycle that
-  only drifts comes back exactly.
+- The seam plays like any other step, with the exceptions under "Jumps" and "Pauses", and a cycle
+  that only drifts comes back exactly.
+- A reframe is found wherever it falls, even beside a slip or a missing point. So is a lasting
+  mistake within three frames of a cut, and one that's further off leaves the shot as it was.
+- No pattern of short gaps makes a rigid figure move, whether it hops, shakes or is reframed.
 - Bones keep their lengths, even with a slip as far off as 1e100 and gaps that are filled from it.
   A figure that really travels so far that its bones are lost in rounding won't keep them.
 - A retimed loop and a shot keep those lengths too. Between frames, the motion has no corner, a
