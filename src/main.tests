@@ -1660,8 +1660,35 @@ test "naming a listed cut gives the same figures, lists, loop and shot as pickin
   })
 }
 
+// The refusal for the earliest jump beside the cut, worked out plainly from the ticket's words.
+fn Job.jump_beside(self, motion: Motion, cut: Cut) -> CommandResult? {
+  for frame in [cut.start - 2, cut.start - 1, cut.start, cut.end(), cut.end() + 1, cut.end() + 2] {
+    if not (motion.has_pose(frame - 1) and motion.has_pose(frame)) { continue }
+    for joint, name in @figure.joints {
+      own = List.filled_by(cut.length - 1, at => move_into(motion, cut.start + 1 + at, joint))
+      if own.all(other => move_into(motion, frame, joint) - other > motion.figure_size() / 4.0) {
+        return named_beside_jump(name, @trace.first_frame + frame - 1)
+      }
+    }
+  }
+
+  none
+}
+
+fn move_into(motion: Motion, frame: Int, joint: Int) -> F64 {
+  (motion.mended_pose(frame)[joint] - motion.mended_pose(frame - 1)[joint]).length()
+}
+
 test "any named cut gives a sound loop of just those frames, or says why not" (seed: u32)
     with scenarios {
+  expect_sound_loop_or_reason(seed)
+}
+
+test "a short cut of a quick walk is refused for the far longer step beside it" with scenarios {
+  expect_sound_loop_or_reason(4232135312)
+}
+
+fn expect_sound_loop_or_reason(seed: Int) {
   (bones, job) = draw_job(seed)
   var rng = random.new(seed)
   length = rng.between(3, job.trace.frame_count / 2)
@@ -1674,8 +1701,9 @@ test "any named cut gives a sound loop of just those frames, or says why not" (s
     before = files_on_disk()
     outcome = run_command(job.naming(cut))
     expect (outcome == named_in_gap()) == (lost > 0)
-    if outcome.exit_code != 0 {
-      expect [named_in_gap(), named_too_still(), named_in_pause()].has(outcome)
+    jump = if lost > 0 { none } else { job.jump_beside(motion, cut) }
+    if outcome.exit_code != 0 or jump is not none {
+      expect [named_in_gap(), named_too_still(), jump else named_in_pause()].has(outcome)
       expect files_on_disk() == before
       return
     }
