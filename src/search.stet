@@ -129,7 +129,8 @@ pub spec fn is_allowed(subject: Subject, limits: Limits, cut: Cut) -> Bool {
     and subject.held.movement(cut) > limits.stillness
     and subject.motion.carried_movement(cut) > limits.stillness
     and subject.held_carried.movement(cut) > limits.stillness
-    and may_have_seam(subject.motion, limits, cut, subject.motion.movement(cut))
+    and (limits.start is not none
+      or moves_through_seam(subject.motion, cut, subject.motion.movement(cut)))
     and subject.earliest_jump(cut) is none
     and not timing.stalls_at_seam(subject.figure, subject.motion, cut, limits.smoothing)
 }
