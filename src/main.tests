@@ -2058,3 +2058,135 @@ test "a short gap doesn't make an arm that only hops move" with scenarios {
   expect_refusal(trace, "", too_still())
   expect_refusal(trace, "--first 48 --last 59", named_too_still())
 }
+
+// An arm that travels 4 in each frame, and repeats exactly.
+fn exact_swing(frame_count: Size, period: F64) -> Recording {
+  record(frame_count, frame => {
+    angle = -0.6 * (tau * F64(frame - 1) / period).sin()
+    figures.arm(
+      vec2(200.0 + 4.0 * F64(frame), 100.0),
+      tau / 4.0 - angle,
+      tau / 4.0 - 0.4 - 2.0 * angle,
+    ).map(point => point.map(value => value.round_to(2)))
+  })
+}
+
+// A swing of 12 that's reframed between frames 6 and 7.
+fn reframed_early(frame_count: Size) -> Recording {
+  shifted = figures.reframe(exact_swing(frame_count, 12.0), 0, vec2(400.0, 0.0))
+  figures.reframe(shifted, 6, vec2(-400.0, 0.0))
+}
+
+// The same, and again between frames 24 and 25.
+fn reframed_twice() -> Recording { figures.reframe(reframed_early(30), 24, vec2(-300.0, 0.0)) }
+
+// The trace with a joint at 0,0 in the frames that have these numbers.
+fn at_origin(trace: Recording, joint: Int, numbers: [Int]) -> Recording {
+  var spoiled = copy trace
+  for frame in numbers { spoiled.tracks[joint][frame - 1] = Point.zero() }
+  spoiled
+}
+
+const exact_twelve = """
+  Loop of 12 frames: 10 to 21
+
+  Rank    Frames  Length  Mismatch  Pose  Velocity  Movement  Filled
+     1  10 to 21      12      0.0%  0.0%      0.0%     23.0%       0
+
+  No points were filled in
+
+  """
+
+test "a reframe three frames before an exact cycle isn't held against it" with scenarios {
+  expect_report(reframed_early(28), "--first 10 --last 21", exact_twelve)
+}
+
+test "a reframe three frames after an exact cycle isn't held against it" with scenarios {
+  expect_report(
+    figures.reframe(exact_swing(34, 16.0), 28, vec2(-300.0, 0.0)),
+    "--first 10 --last 25 --shot shot",
+    """
+      Loop of 16 frames: 10 to 25
+      Shot of 48 frames, traveling x 64.000, y 0.000 in each cycle
+
+      Rank    Frames  Length  Mismatch  Pose  Velocity  Movement  Filled
+         1  10 to 25      16      0.0%  0.0%      0.0%     24.6%       0
+
+      No points were filled in
+
+      """,
+  )
+}
+
+test "a hand that's lost three frames before an exact cycle isn't held against it" with scenarios {
+  expect_report(
+    at_origin(exact_swing(32, 16.0), 2, [5, 6]),
+    "--first 10 --last 25",
+    """
+      Loop of 16 frames: 10 to 25
+
+      Rank    Frames  Length  Mismatch  Pose  Velocity  Movement  Filled
+         1  10 to 25      16      0.0%  0.0%      0.0%     24.6%       0
+
+      No points were filled in
+
+      """,
+  )
+}
+
+test "a hand that's lost three frames after an exact cycle isn't held against it" with scenarios {
+  expect_report(
+    at_origin(exact_swing(39, 16.0), 2, [32, 33, 34]),
+    "--first 13 --last 28",
+    """
+      Loop of 16 frames: 13 to 28
+
+      Rank    Frames  Length  Mismatch  Pose  Velocity  Movement  Filled
+         1  13 to 28      16      0.0%  0.0%      0.0%     23.2%       0
+
+      No points were filled in
+
+      """,
+  )
+}
+
+test "the search finds the one exact cycle between two reframes" with scenarios {
+  expect_report(reframed_twice(), "--min 10 --max 12 --runners-up 0", exact_twelve)
+}
+
+test "a cut that's a frame nearer to a reframe is refused" with scenarios {
+  expect_refusal(reframed_early(28), "--first 9 --last 20", named_beside_jump("shoulder", 6))
+}
+
+test "a poor repeat that's clear of two reframes still says so" with scenarios {
+  expect_report(
+    reframed_twice(),
+    "--first 11 --last 21",
+    """
+      Loop of 11 frames: 11 to 21
+      This stretch repeats poorly, so the repair changes the motion a lot.
+
+      Rank    Frames  Length  Mismatch   Pose  Velocity  Movement  Filled
+         1  11 to 21      11    221.7%  13.0%     10.8%     20.4%       0
+
+      No points were filled in
+
+      """,
+  )
+}
+
+test "the horse's best cut has the same report, with a mistake three frames from it"
+    with scenarios {
+  (figure, clean) = horse.perform(1)
+  nose = figure.joints.find("nose") else panic("the horse has a nose")
+  trace = each(figures.reframe(clean, 187, vec2(-400.0, 0.0)), at_origin(clean, nose, [221, 222]))
+  with_tool(() => {
+    write_file("bones", horse.bones_csv())
+    write_file("clean", clean.to_csv(figure))
+    write_file("trace", trace.to_csv(figure))
+    options = "bones -o svg --first 191 --last 217 --shot shot"
+    expected = run_command("find clean {options}")
+    expect expected.stdout.contains("191 to 217      27     32.8%  1.6%      0.4%      6.9%")
+    expect run_command("find trace {options}") == expected
+  })
+}
