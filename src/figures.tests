@@ -3,7 +3,7 @@ import math { tau }
 import random
 import vectors { vec2 }
 import ./gaps
-import ./motion { Motion }
+import ./motion { Cut, Motion }
 import ./recording { Point, Recording }
 import ./skeleton { Skeleton }
 
@@ -100,4 +100,46 @@ pub fn reframe(trace: Recording, first: Int, offset: Point) -> Recording {
   }))
 
   Recording { ..trace, tracks }
+}
+
+// What goes wrong in a lasting mistake.
+type Mistake = reframed | displaced | stuck | wandering
+
+// The recording with a lasting mistake of any size, which begins in the frame `nearest` and goes
+// away from there by `away`, 1 or -1.
+pub fn spoil(trace: Recording, nearest: Int, away: Int, edit rng: random.Rng) -> Recording {
+  mistake = rng.choice(Mistake.all) else panic("there are mistakes")
+  decades = if rng.chance(0.9) { 4.0 } else { 99.0 }
+  distance = 0.3 * 10.0.pow(decades * rng.float())
+  offset = direction(edit rng) * distance
+  var tracks = copy trace.tracks, joints = List.filled_by(tracks.size, joint => joint)
+  if mistake is not :reframed { joints = rng.sample(joints, rng.between(1, joints.size)) }
+  for at in 0..if mistake is :reframed { trace.frame_count } else { rng.between(2, 5) } {
+    frame = nearest + away * at
+    if not (0 <= frame < trace.frame_count) { break }
+    for joint in joints {
+      tracks[joint][frame] = tracks[joint][frame].map(point => match mistake {
+        :reframed | :displaced => point + offset
+        :stuck => offset
+        :wandering => point + direction(edit rng) * (distance * rng.float())
+      })
+    }
+  }
+
+  Recording { ..trace, tracks }
+}
+
+// The recording with a lasting mistake before the cut, after it or both. Each is clear of it by
+// three good frames, or sometimes by a few more.
+pub fn spoil_around(trace: Recording, cut: Cut, edit rng: random.Rng) -> Recording {
+  var spoiled = copy trace
+  sides = rng.between(0, 2)
+  for side, (edge, away) in [(cut.start, -1), (cut.end() - 1, 1)] {
+    good = if rng.chance(0.7) { 3 } else { rng.between(4, 7) }
+    if sides == side or sides == 2 {
+      spoiled = spoil(spoiled, edge + away * (good + 1), away, edit rng)
+    }
+  }
+
+  spoiled
 }

@@ -1,6 +1,10 @@
 import random
 import vectors { vec2 }
-import ./figures { arm, arm_skeleton, misplace, motion_of, record, slip, waving }
+import ./figures {
+  arm, arm_skeleton, misplace, motion_of, record, shake, slip, spoil_around, waving,
+}
+import ./pose
+import ./puppets
 import ./recording { Point, Recording }
 
 const usual = Limits { shortest: 8, longest: 30, stillness: 2.0, smoothing: 1 }
@@ -147,4 +151,113 @@ test "frozen cuts are passed over wherever they fall in a batch, and no others a
   }
 
   expect rank_arm(motion, limits, 999).map(found => found.cut) == expected
+}
+
+// How a cycle is timed. Held poses and sharp turns are as rough as a mistake, but they repeat.
+type Timing = smooth | on_twos | bouncing
+
+fn Timing.cycles(self, frame: Int, period: Int) -> F64 {
+  match self {
+    :smooth => F64(frame) / F64(period)
+    :on_twos => F64(frame - frame % 2) / F64(period)
+    :bouncing => (F64(frame % period) / F64(period) - 0.5).abs()
+  }
+}
+
+test "an exact cycle scores 0, whatever lasting mistakes are three frames clear of it" (
+  kind: Timing,
+  seed: u32,
+) {
+  var rng = random.new(seed)
+  puppet = puppets.draw(edit rng)
+  cut = Cut { start: rng.between(1, 12), length: 2 * rng.between(3, 15) }
+  phase = rng.below(cut.length)
+  clean = record(cut.end() + rng.between(1, 12), frame => {
+    puppet.pose(kind.cycles(phase + frame, cut.length), root: vec2(5.0 * F64(frame), 0.0))
+  })
+
+  expect score(spoil_around(clean, cut, edit rng), cut) == 0.0
+}
+
+// A walk with room for mistakes around a cut that's up to a frame off its period.
+fn draw_walk(jitter: F64, edit rng: random.Rng) -> (Recording, Cut) {
+  cut = Cut { start: 9, length: rng.between(12, 30) }
+  period = F64(cut.length) + puppets.between(-1.0, 1.0, edit rng)
+  walk = puppets.draw(edit rng).walk(cut.end() + 9, period, edit rng)
+  (shake(walk, jitter, edit rng), cut)
+}
+
+// The walk with a slip near the seam that hides some of the cut's difference in pose or velocity.
+fn with_lucky_slip(walk: Recording, cut: Cut, edit rng: random.Rng) -> Recording {
+  motion = motion_of(walk)
+  changes = List.filled_by(6, at => {
+    pose.difference(motion.pose(cut.start + at - 3), motion.pose(cut.end() + at - 3))
+  })
+
+  at = rng.below(6)
+  hidden = if rng.chance(0.5) {
+    pose.centered(changes[at])
+  } else if at < 3 {
+    pose.difference(changes[4], changes[1])
+  } else {
+    pose.difference(changes[1], changes[4])
+  }
+
+  (frame, sign) = if rng.chance(0.5) {
+    (cut.start + at - 3, 1.0)
+  } else {
+    (cut.end() + at - 3, -1.0)
+  }
+
+  share = 3.0 * rng.float()
+  var lucky = copy walk
+  for joint, point in motion.pose(frame) {
+    lucky = misplace(lucky, frame, joint, point + hidden[joint] * (sign * share))
+  }
+
+  lucky
+}
+
+// How the cut's Pose and Velocity differ between two traces, as a share of its Mismatch in the
+// first.
+fn shift_in_figures(clean: Recording, spoiled: Recording, cut: Cut) -> F64 {
+  (before, after) = (motion_of(clean).mismatch(cut), motion_of(spoiled).mismatch(cut))
+  (after.pose - before.pose).hypot(velocity_frames * (after.velocity - before.velocity))
+    / before.pose.hypot(velocity_frames * before.velocity)
+}
+
+test "a lasting mistake that's three frames clear leaves any walk's figures about as they were" (
+  seed: u32,
+) {
+  var rng = random.new(seed)
+  (walk, cut) = draw_walk(each(0.0, 0.3, 1.0), edit rng)
+  spoiled = spoil_around(walk, cut, edit rng)
+  expect shift_in_figures(walk, spoiled, cut) < 0.6
+  expect score(spoiled, cut).is_near(score(walk, cut), 0.6 * score(walk, cut))
+}
+
+// How many of 400 walks have their cut's score changed by a factor that `is_off`.
+fn count_off(
+  jitter: F64,
+  change: fn(Recording, Cut, edit random.Rng) -> Recording,
+  is_off: fn(F64) -> Bool,
+) -> Int {
+  List.filled_by(400, seed => seed).count(seed => {
+    var rng = random.new(seed)
+    (walk, cut) = draw_walk(jitter, edit rng)
+    is_off(score(change(walk, cut, edit rng), cut) / score(walk, cut))
+  })
+}
+
+test "such a mistake leaves nearly every walk's score within a tenth" {
+  expect count_off(each(0.0, 1.0), spoil_around, ratio => not ratio.is_near(1.0, 0.1)) <= 8
+}
+
+fn lucky_and_spoiled(walk: Recording, cut: Cut, edit rng: random.Rng) -> Recording {
+  spoil_around(with_lucky_slip(walk, cut, edit rng), cut, edit rng)
+}
+
+test "such a mistake hardly ever lets even a lucky slip improve a cut" {
+  expect count_off(0.0, lucky_and_spoiled, ratio => ratio < 0.9) <= 12
+  expect count_off(0.0, lucky_and_spoiled, ratio => ratio < 0.7) <= 1
 }
