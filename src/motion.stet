@@ -1,4 +1,5 @@
 // Measures a stretch of the motion: how much it moves, and how nearly its end meets its start.
+import ./changes { Changes, Slip }
 import ./gaps { Patched }
 import ./jitter
 import ./pose { Bounds, Pose }
@@ -15,6 +16,10 @@ pub fn Cut.has(self, frame: Int) -> Bool { @start <= frame < @end() }
 
 // The two ends of a cut are compared over this many frames on each side, to see through jitter.
 const seam_reach = 3
+
+// A turn that the cycle repeats is rough at both of its ends, and hardly ever this many times more
+// at one of them.
+const far_rougher = 4.0
 
 // Jitter hardly ever moves the figure by this many times its usual amount.
 const jitter_margin = 2.5
@@ -271,28 +276,70 @@ fn Motion.compare_strays<R: Owned>(self, from: Int, to: Int, how: fn([Point], [P
   )
 }
 
+fn Motion.has_curves(self, from: Int, to: Int) -> Bool {
+  @roughness[from] is not none and @roughness[to] is not none
+}
+
 // The frame that's most out of line, in steps from the cut's ends, and by how much it stands out
 // from the jitter. It looks two frames past `reach`, so that a slip there isn't blamed on another.
-fn Motion.likeliest_slip(self, cut: Cut, reach: Int, apart: F64) -> (Int, Pose)? {
-  var likeliest = 0, most = 0.0, least = F64.infinity()
+// A mistake that's clear of the cut bends those curves too, so the frames that are compared have to
+// bear it out. If they don't, the slip is looked for in them alone.
+fn Motion.likeliest_slip(self, cut: Cut, reach: Int, apart: F64) -> Slip? {
+  var likeliest = 0, most = 0.0, least = F64.infinity(), least_off_curve = F64.infinity()
   for step in -reach - 2..reach + 2 {
-    if not (@has_pose(cut.start + step) and @has_pose(cut.end() + step)) { continue }
-    size = @compare_strays(cut.start + step, cut.end() + step, pose.distance)
+    (from, to) = (cut.start + step, cut.end() + step)
+    if not (@has_pose(from) and @has_pose(to)) { continue }
+    size = @compare_strays(from, to, pose.distance)
     least = min(least, size)
+    if @has_curves(from, to) { least_off_curve = min(least_off_curve, size) }
     if size > most {
       most = size
       likeliest = step
     }
   }
 
-  if most == 0.0 or likeliest < -reach or likeliest >= reach { return none }
+  if most == 0.0 { return none }
   (from, to) = (cut.start + likeliest, cut.end() + likeliest)
 
   // With no curve, a sharp turn may be taken for a slip at one end alone. But a slip can't be
   // hiding much more than the other frames show, which adds up to `apart`.
-  has_curves = @roughness[from] is not none and @roughness[to] is not none
-  excess = if has_curves { most - least } else { min(most - least, 2.0 * apart) }
-  (likeliest, @compare_strays(from, to, pose.difference).map(offset => offset * (excess / most)))
+  excess = if @has_curves(from, to) { most - least } else { min(most - least, 2.0 * apart) }
+  stray = @compare_strays(from, to, pose.difference).map(offset => offset * (excess / most))
+  slip = Slip { step: likeliest, stray }
+  (standout, mean_apart) = (most - least_off_curve, apart / F64(2 * reach))
+  if changes.is_always_ordinary(standout, mean_apart) or not @may_be_from_outside(cut, likeliest) {
+    return slip
+  }
+
+  compared = @changes_over(cut, mean_apart)
+  if compared.is_ordinary(standout) or compared.bear_out(slip) { return slip }
+  compared.clearest_slip()
+}
+
+// Whether what's out of line at this step may be a mistake that's clear of the cut. The curve has
+// to reach past the frames that are compared, and the cut's own frame mustn't be far the rougher.
+fn Motion.may_be_from_outside(self, cut: Cut, step: Int) -> Bool {
+  if step is -1 | 0 { return false }
+  if not @has_pose(if step < 0 { cut.start - seam_reach - 1 } else { cut.end() + seam_reach }) {
+    return false
+  }
+
+  @compare_strays(cut.start + step, cut.end() + step, (at_start, at_end) => {
+    (outside, inside) = if step < 0 { (at_start, at_end) } else { (at_end, at_start) }
+    pose.size(inside) < far_rougher * pose.size(outside)
+  })
+}
+
+// The changes over the cut, for as much of the `seam_reach` on each side as has poses.
+fn Motion.changes_over(self, cut: Cut, apart: F64) -> Changes {
+  var first = -1, end = 1
+  while first > -seam_reach and @has_pose(cut.start + first - 1) { first -= 1 }
+  while end < seam_reach and @has_pose(cut.end() + end) { end += 1 }
+  offsets = List.filled_by(end - first, at => {
+    pose.difference(@pose(cut.start + first + at), @pose(cut.end() + first + at))
+  })
+
+  Changes(first, offsets, apart)
 }
 
 // How much of a joint's position at this step goes into its velocity across the cut's end or start.
@@ -314,7 +361,7 @@ pub fn Motion.mismatch(self, cut: Cut) -> Mismatch {
   }
 
   var velocity = pose.typical_length(joint_count, joint => velocities[joint])
-  if @likeliest_slip(cut, reach, apart) is some((step, stray)) {
+  if @likeliest_slip(cut, reach, apart) is some(Slip { step, stray }) and -reach <= step < reach {
     change = pose.difference(@pose(cut.start + step), @pose(cut.end() + step))
     as_traced = pose.shape_length(joint_count, joint => change[joint])
     corrected = pose.shape_length(joint_count, joint => change[joint] - stray[joint])

@@ -151,3 +151,9 @@ test "a cut is tracked if it and its two neighbors have every joint" {
 }
 
 expect motion_of(record(3, _ => arm(Point.zero(), 0.0, 0.0))).figure_size() == 100.0
+
+test "a lasting mistake that's in the cut, just past the frames that are compared, still counts" {
+  var trace = record(44, frame => waving(frame, 24.0))
+  for frame in each([13, 14], [29, 30]) { trace = misplace(trace, frame, 2, vec2(900.0, 0.0)) }
+  expect motion_of(trace).mismatch(Cut { start: 10, length: 24 }).velocity > 10.0
+}

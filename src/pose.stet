@@ -38,6 +38,8 @@ pub fn shape_length(joint_count: Size, difference: fn(Int) -> Point) -> F64 {
   typical_length(joint_count, joint => difference(joint) - travel)
 }
 
+pub fn size(offsets: [Point]) -> F64 { typical_length(offsets.size, joint => offsets[joint]) }
+
 pub fn shape_size(offsets: [Point]) -> F64 { shape_length(offsets.size, joint => offsets[joint]) }
 
 pub fn distance(from: [Point], to: [Point]) -> F64 {
