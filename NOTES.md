@@ -1,7 +1,10 @@
 # Notes
 
 ## Open questions about the spec
-None.
+- Should the figure's size be measured near each cut? It's the whole trace's median, so joints that
+  are misplaced for half of the trace change every cut's Pose, Velocity and Movement, though not its
+  Mismatch, and can get it refused as too still or as having no size. That's an exception to rule
+  15. It stays for now, since a size for each cut would change the horse's report and the loops.
 
 ## Rules that must always hold
 1. My loop has exactly the frames that I asked for with `--frames`. Its cut has a whole number of
@@ -23,6 +26,8 @@ None.
 12. When I name a cut, any loop that I get is made from exactly those frames.
 13. Naming a cut that the search lists gives the same loop and shot as picking it.
 14. Filling gaps never makes a rigid figure count as moving.
+15. A lasting mistake that's three good frames clear of a cut never makes it look far worse than it
+    is.
 
 ## Other rules that a user would notice
 - A cut also needs the frame before it and the frame after it, to measure its velocities. So a trace
@@ -43,6 +48,8 @@ None.
   short gap. The gap's points are still filled from the slip in the loop.
 - A slip within three frames of either end of a cut counts against it. One that's just outside the
   cut, and bigger than a step, is left out of the repair, so that it doesn't make the seam jump.
+- Real motion that changes suddenly, three frames clear of a cut, is passed over like a lasting
+  mistake. A lasting mistake inside a cut can raise its Mismatch from up to five frames from an end.
 - The repaired figure stays where most of its joints were traced, so a misplaced one moves only
   itself and the limb beyond it. A slip of most of the joints is followed, up to the figure's size.
 - A steady one-way change of pose, such as a slow sag, doesn't count as movement, but a sudden one

@@ -152,6 +152,33 @@ These aren't ruled out, and can still make a loop lurch or a shot drift:
 Real motion is ruled out too, if it's as sudden. That goes for a leap of the whole figure in one
 step, and for a snap of a limb that falls on the seam. Start that cut a few frames earlier or later.
 
+## A mistake that's clear of the cut
+A *lasting mistake* is a reframe, or any of the joints being out of place for two frames or more.
+With three good frames between one and a cut, on either side or both, the cut's Mismatch, Pose and
+Velocity are about what they'd be without it, and the search ranks it by them. They're 0.0% for a
+cycle that repeats exactly. For others, with mistakes of every size:
+
+| The motion | Mismatch, against the same trace without the mistake |
+|-|-|
+| The horse | within 2% of it, so 32.8% stays under 33.5% |
+| Smooth walks, with up to 1% jitter | within a tenth for 99 in 100, and at most 1.4 times |
+| Cycles whose only mismatch is jitter | within about a quarter for 98 in 100, and at most 1.6 times |
+| Walks that are drawn on twos | within about an eighth for 9 in 10, and at most 1.5 times |
+| Walks in which every limb turns sharply | within a tenth for 9 in 10, and at most 2.3 times |
+
+In the smooth walks, Pose and Velocity each moved Mismatch by at most about a tenth in 99 of 100.
+The large rises are mostly where a sharp turn in the outermost good frame passes for a slip.
+
+- A good frame has every joint traced in its place. A point that's filled in from the mistake
+  carries it nearer, and then it does bend the loop, and counts against the cut.
+- A slip at the seam is still discounted, though less exactly. Of slips that were aimed to flatter a
+  smooth walk, 17 in 1,000 lowered Mismatch by over a tenth, against 4 with no mistake near. With 1%
+  jitter, it was 119 against 76. The worst halved it, mostly in a quick swing, or with a mistake of
+  about the slip's size.
+- Pose, Velocity and Movement are shares of the figure's size, which is that of the whole trace's
+  median frame. Misplaced joints shift that a little, and decide it if they last for half of the
+  trace. Blank them in that case.
+
 ## Pauses
 A loop *shows its first pose twice* if, repaired and smoothed, its step across the seam is at most a
 twelfth of its average step, both with and without its slips. These steps are changes of shape. The
@@ -269,6 +296,8 @@ on sines or on estimates, which the prover can't follow.
   that only drifts comes back exactly.
 - A reframe is found wherever it falls, even beside a slip or a missing point. So is a lasting
   mistake within three frames of a cut, and one that's further off leaves the shot as it was.
+- A lasting mistake that's three good frames clear of a cut leaves its figures about as they were,
+  and hardly ever hides a slip.
 - No pattern of short gaps makes a rigid figure move, whether it hops, shakes or is reframed.
 - Bones keep their lengths, even with a slip as far off as 1e100 and gaps that are filled from it.
   A figure that really travels so far that its bones are lost in rounding won't keep them.
