@@ -49,7 +49,7 @@
 - A slip within three frames of either end of a cut counts against it. One that's just outside the
   cut, and bigger than a step, is left out of the repair, so that it doesn't make the seam jump.
 - Real motion that changes suddenly, three frames clear of a cut, is passed over like a lasting
-  mistake. A lasting mistake inside a cut can raise its Mismatch from up to five frames from an end.
+  mistake. One that's in the cut's own first or last five frames can still raise its Mismatch.
 - The repaired figure stays where most of its joints were traced, so a misplaced one moves only
   itself and the limb beyond it. A slip of most of the joints is followed, up to the figure's size.
 - A steady one-way change of pose, such as a slow sag, doesn't count as movement, but a sudden one

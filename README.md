@@ -156,18 +156,19 @@ step, and for a snap of a limb that falls on the seam. Start that cut a few fram
 A *lasting mistake* is a reframe, or any of the joints being out of place for two frames or more.
 With three good frames between one and a cut, on either side or both, the cut's Mismatch, Pose and
 Velocity are about what they'd be without it, and the search ranks it by them. They're 0.0% for a
-cycle that repeats exactly. For others, with mistakes of every size:
+cycle that repeats exactly. For others, thousands of drawn mistakes of every size gave these:
 
 | The motion | Mismatch, against the same trace without the mistake |
 |-|-|
-| The horse | within 2% of it, so 32.8% stays under 33.5% |
+| The horse | within about a hundredth for 98 in 100, and at most 1.06 times |
 | Smooth walks, with up to 1% jitter | within a tenth for 99 in 100, and at most 1.4 times |
 | Cycles whose only mismatch is jitter | within about a quarter for 98 in 100, and at most 1.6 times |
 | Walks that are drawn on twos | within about an eighth for 9 in 10, and at most 1.5 times |
 | Walks in which every limb turns sharply | within a tenth for 9 in 10, and at most 2.3 times |
 
 In the smooth walks, Pose and Velocity each moved Mismatch by at most about a tenth in 99 of 100.
-The large rises are mostly where a sharp turn in the outermost good frame passes for a slip.
+The largest rises are where a sharp turn, three frames from an end of the cut, passes for a slip. A
+cut on twos that's also right at an end of the trace can come out far lower.
 
 - A good frame has every joint traced in its place. A point that's filled in from the mistake
   carries it nearer, and then it does bend the loop, and counts against the cut.
