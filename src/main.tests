@@ -6,30 +6,22 @@ import server/scenarios { CommandResult, read_file, run_command, start_command, 
 import ./arm_traces
 import ./figures { arm_skeleton, hide_hand, misplace, record, shake, waving }
 import ./gaps
-import ./motion { Cut, Motion }
+import ./motion { Motion }
 import ./pose { Bounds, Pose }
 import ./puppets
 import ./recording { Point }
+import ./repair { Loop }
 import ./rigid
-
-// An arm that waves every 12 frames. Its hand is missing briefly twice, and once for too long.
-fn waving_csv() -> Text {
-  trace = record(44, frame => waving(frame, 12.0, speed: 5.0))
-  hide_hand(trace, frame => frame is 4 | 5 | 16..=21 | 40).to_csv(arm_skeleton())
+import ./command_tests/helpers/refusals {
+  doubled_when_quickened, named_beside_jump, named_in_gap, named_in_pause, named_too_still,
+  named_with_reframe, only_pauses, refusal, too_still, too_still_when_quickened,
 }
-
-fn with_tool(scene: fn()) {
-  scenarios.run(main, autostart: false, files: [("mine", "kept")], () => {
-    write_file("arm", "shoulder,elbow\nelbow,hand\n")
-    write_file("wave", waving_csv())
-    scene()
-  })
+import ./command_tests/helpers/swings {
+  exact_swing, hanging, lifting_arm, lopsided_swing, pendulum, reframed_swing, swinging,
+  three_swings, waving_csv,
 }
-
-fn contents(name: Str) -> Text { read_file(name) else panic("{name} wasn't written") }
-
-fn refusal(exit_code: u8, message: Str) -> CommandResult {
-  CommandResult { exit_code, stderr: "hidden-loop: {message}\n" }
+import ./command_tests/helpers/tool {
+  contents, expect_refusal, expect_report, files_on_disk, with_tool,
 }
 
 test "the sample is a trace that can be read back" with scenarios {
@@ -608,10 +600,6 @@ test "a forearm that only points toward the camera and away has too little movem
   })
 }
 
-fn too_still() -> CommandResult {
-  refusal(1, "no loop: every tracked stretch has too little movement (see --min-movement)")
-}
-
 test "a real wave beats a stretch in which a bone only changes length" with scenarios {
   with_tool(() => {
     write_file("trace", arm_traces.pointing_then_waving_arm)
@@ -880,10 +868,6 @@ test "a sample with a mistyped folder doesn't block the corrected command" with 
   })
 }
 
-fn files_on_disk() -> Map<Text, List<u8>> {
-  scenarios.main_host().edit_disk(disk => copy disk.files)
-}
-
 test "whichever files it names, a sample that fails leaves the disk as it was" with scenarios {
   names: List<Text> = ["mine", "new", "./new", "other", "no/new", "mine/new"]
   (trace, bones) = (each(names), each(names))
@@ -1019,40 +1003,6 @@ test "the CSV and the picture hold the retimed loop, and the lists don't change"
     }
   })
 }
-
-// The arm of the ticket's cases, at this many cycles after the middle of its swing.
-fn swinging(cycles: F64, effort: F64 = 1.0) -> Pose {
-  swing = effort * (tau * cycles).sin()
-  figures.arm(vec2(200.0, 100.0), tau / 4.0 + 0.6 * swing, tau / 4.0 - 0.4 + 1.2 * swing)
-    .map(point => point.map(value => value.round_to(2)))
-}
-
-fn too_still_when_quickened() -> CommandResult {
-  refusal(
-    1,
-    "no loop: with so few --frames, it would have too little movement (see --min-movement)",
-  )
-}
-
-fn doubled_when_quickened() -> CommandResult {
-  refusal(1, "no loop: with so few --frames, it would show its first pose twice")
-}
-
-fn expect_refusal(trace: Recording, options: Str, expected: CommandResult) {
-  with_tool(() => {
-    write_file("trace", trace.to_csv(arm_skeleton()))
-    before = files_on_disk()
-    expect run_command("find trace arm -o mine --csv csv --shot shot {options}") == expected
-    expect files_on_disk() == before
-  })
-}
-
-fn three_swings(frame_count: Size) -> Recording {
-  record(frame_count, frame => swinging(F64(frame - 1) / 12.0))
-}
-
-// In 4 frames, its last is the same pose as its first, on either side of the end of the swing.
-fn lopsided_swing() -> Recording { record(18, frame => swinging(F64(frame + 5) / 16.0)) }
 
 test "three swings in three frames are too still" with scenarios {
   expect_refusal(three_swings(42), "--min 36 --max 36 --frames 3", too_still_when_quickened())
@@ -1334,13 +1284,6 @@ test "however far off a slip is, no bone stretches in a retimed shot" (seed: u32
   })
 }
 
-fn expect_report(trace: Recording, options: Str, stdout: Str) {
-  with_tool(() => {
-    write_file("trace", trace.to_csv(arm_skeleton()))
-    expect run_command("find trace arm -o svg {options}") == CommandResult { stdout }
-  })
-}
-
 test "--first and --last name the cut, with both frames in it" with scenarios {
   expect_report(
     three_swings(30),
@@ -1504,21 +1447,6 @@ test "a step far longer than the others is a jump at the seam, even if the trace
     with scenarios {
   trace = record(5, frame => waving(frame, 3.0))
   expect_refusal(trace, "--first 2 --last 4", named_beside_jump("hand", 4))
-}
-
-fn named_in_gap() -> CommandResult {
-  refusal(
-    1,
-    "no loop: the cut, or a frame beside it, touches a gap that can't be filled (see --max-gap)",
-  )
-}
-
-fn named_too_still() -> CommandResult {
-  refusal(1, "no loop: the cut has too little movement (see --min-movement)")
-}
-
-fn named_in_pause() -> CommandResult {
-  refusal(1, "no loop: the cut would show its first pose twice (see --first and --last)")
 }
 
 // The hand is lost in frames 17 to 22.
@@ -1732,22 +1660,6 @@ fn expect_sound_loop_or_reason(seed: Int) {
   })
 }
 
-// An arm that hangs straight at this angle, with its hand this far from its shoulder.
-fn hanging(angle: F64, reach: F64 = 100.0) -> Pose {
-  [0.0, 60.0, reach].map(along => {
-    (vec2(200.0, 100.0) + vec2(angle.sin(), angle.cos()) * along).map(value => value.round_to(2))
-  })
-}
-
-// For the 12 frames between two swings, the forearm only lifts toward the camera.
-fn lifting_arm() -> Recording {
-  record(40, frame => {
-    at = F64((frame + 4) % 24)
-    if at >= 12.0 { return hanging(0.6 * (tau * at / 12.0).sin()) }
-    hanging(0.0, reach: 100.0 - 15.0 * (tau * at / 24.0).sin().powi(2))
-  })
-}
-
 test "the best loop's seam isn't where a forearm only lifts toward the camera" with scenarios {
   expect_report(
     lifting_arm(),
@@ -1766,13 +1678,6 @@ test "the best loop's seam isn't where a forearm only lifts toward the camera" w
 
 test "a cut that repeats exactly can't be named if its loop freezes at the seam" with scenarios {
   expect_refusal(lifting_arm(), "--first 2 --last 25", named_in_pause())
-}
-
-fn only_pauses() -> CommandResult {
-  refusal(
-    1,
-    "no loop: every stretch that moves would show its first pose twice (see --min and --max)",
-  )
 }
 
 test "a poor repeat isn't listed if its repair would stop at the seam" with scenarios {
@@ -1807,11 +1712,6 @@ test "no cut is listed, at any rank, whose saved loop shows its first pose twice
       expect outcome.exit_code == 0 and saved_seam_step("csv", puppet.skeleton()) > 1.0 / 12.0
     }
   })
-}
-
-// The frames from 1 on of a straight arm that swings once in each period.
-fn pendulum(frame_count: Size, period: F64) -> Recording {
-  record(frame_count, frame => hanging(0.6 * (tau * F64(frame + 1) / period).sin()))
 }
 
 test "a named cut whose ends are very unlike is repaired, if its loop moves at the seam"
@@ -1883,19 +1783,6 @@ test "a named cut is only refused for a doubled pose that its loop would have" (
         or outcome == named_in_pause() and seam_step(cycle.repaired) <= 1.0 / 12.0
     }
   })
-}
-
-// A swing of 12 that travels 5 in each frame, and is reframed between frames 8 and 9.
-fn reframed_swing() -> Recording {
-  record(30, frame => {
-    offset = vec2(5.0 * F64(frame) + if frame < 8 { 400.0 } else { 0.0 }, 0.0)
-    hanging(0.6 * (tau * F64(frame + 1) / 12.0).sin())
-      .map(point => (point + offset).map(value => value.round_to(2)))
-  })
-}
-
-fn named_with_reframe(first: Int) -> CommandResult {
-  refusal(1, "no loop: the whole figure jumps between frames {first} and {first + 1}, in the cut")
 }
 
 test "a cut with a reframe in it can't be named" with scenarios {
@@ -1978,10 +1865,6 @@ test "a named cut's reasons come in order: a gap, too little movement, a jump, a
   expect_refusal(jumping, options, named_with_reframe(12))
 }
 
-fn named_beside_jump(joint: Str, first: Int) -> CommandResult {
-  refusal(1, "no loop: {joint} jumps between frames {first} and {first + 1}, just outside the cut")
-}
-
 test "a wrong point in the trace's first frame is named, and doesn't bend the seam" with scenarios {
   trace = misplace(pendulum(30, period: 24.0), 0, 2, Point.zero())
   expect_refusal(trace, "--first 2 --last 25", named_beside_jump("hand", 1))
@@ -2057,18 +1940,6 @@ test "a short gap doesn't make an arm that only hops move" with scenarios {
   trace = hide_hand(hopping, frame => frame is 47..=50)
   expect_refusal(trace, "", too_still())
   expect_refusal(trace, "--first 48 --last 59", named_too_still())
-}
-
-// An arm that travels 4 in each frame, and repeats exactly.
-fn exact_swing(frame_count: Size, period: F64) -> Recording {
-  record(frame_count, frame => {
-    angle = -0.6 * (tau * F64(frame - 1) / period).sin()
-    figures.arm(
-      vec2(200.0 + 4.0 * F64(frame), 100.0),
-      tau / 4.0 - angle,
-      tau / 4.0 - 0.4 - 2.0 * angle,
-    ).map(point => point.map(value => value.round_to(2)))
-  })
 }
 
 // A swing of 12 that's reframed between frames 6 and 7.
