@@ -7,11 +7,16 @@ import ./arm_traces
 import ./figures { arm_skeleton, hide_hand, misplace, record, shake, waving }
 import ./gaps
 import ./motion { Motion }
-import ./pose { Bounds, Pose }
+import ./pose { Bounds }
 import ./puppets
 import ./recording { Point }
 import ./repair { Loop }
 import ./rigid
+import ./command_tests/helpers/jobs { Job, Listed, draw_job, with_job }
+import ./command_tests/helpers/read_back {
+  drawn_lines, drawn_poses, far_heading, filled_cells, number, read_point, reported_travel,
+  row_numbers, saved_movement, saved_poses, saved_seam_step, seam_step, tag_texts, whole_number,
+}
 import ./command_tests/helpers/refusals {
   doubled_when_quickened, named_beside_jump, named_in_gap, named_in_pause, named_too_still,
   named_with_reframe, only_pauses, refusal, too_still, too_still_when_quickened,
@@ -299,113 +304,6 @@ fn hand_swing(name: Str) -> F64 {
   Bounds.around(hand).extent().y
 }
 
-// A drawn figure's trace, and drawn options to run `find` with.
-data Job { figure: Skeleton, trace: Recording, request: Request, smooth: Int, fps: Int }
-
-fn draw_job(seed: Int) -> (Text, Job) {
-  var rng = random.new(seed)
-  puppet = puppets.draw(edit rng)
-  stride = rng.between(10, 16)
-  var trace = shake(puppet.walk(4 * stride, F64(stride), edit rng), 0.3, edit rng)
-  trace.first_frame = rng.between(-30, 900)
-
-  // The gaps are all in the first half, so the second has a loop whatever --max-gap is.
-  for _ in 0..rng.below(7) {
-    (joint, start) = (rng.below(trace.tracks.size), rng.below(2 * stride - 6))
-    for frame in start..start + rng.between(1, 5) { trace.tracks[joint][frame] = none }
-  }
-
-  request = Request {
-    shortest: rng.between(stride - 5, stride),
-    longest: rng.between(stride, stride + 5),
-    max_gap: rng.below(6),
-    min_movement: F64(rng.between(1, 25)) / 10.0,
-    runners_up: rng.below(5),
-  }
-
-  job = Job {
-    figure: puppet.skeleton(),
-    trace,
-    request,
-    smooth: rng.below(3),
-    fps: rng.between(5, 60),
-  }
-
-  (puppet.bones_csv(), job)
-}
-
-fn Job.command(self, pick: Int) -> Text {
-  "find trace bones -o svg --csv csv --min {@request.shortest} --max {@request.longest}"
-    + " --max-gap {@request.max_gap} --min-movement {@request.min_movement}"
-    + " --runners-up {@request.runners_up} --pick {pick} --smooth {@smooth} --fps {@fps}"
-}
-
-// What should become of a point, worked out plainly from the trace.
-type Fate = traced | filled | lost
-
-fn Job.fate(self, joint: Int, frame: Int) -> Fate {
-  track = @trace.tracks[joint]
-  if track[frame] is not none { return :traced }
-  var first = frame, last = frame
-  while first > 0 and track[first - 1] is none { first -= 1 }
-  while last + 1 < track.size and track[last + 1] is none { last += 1 }
-  is_inside = first > 0 and last + 1 < track.size
-  if is_inside and last - first < @request.max_gap { :filled } else { :lost }
-}
-
-fn Job.joints_with(self, fate: Fate, frame: Int) -> List<Int> {
-  List.filled_by(@figure.joints.size, joint => joint).filter(joint => @fate(joint, frame) == fate)
-}
-
-fn number(text: Str) -> F64 {
-  text.trim_suffix("%").to_float() else panic("{text} isn't a number")
-}
-
-fn whole_number(text: Str) -> Int { text.to_int() else panic("{text} isn't a whole number") }
-
-// A row of the printed table. Its frames count from 0.
-data Listed {
-  start: Int,
-  length: Int,
-  mismatch: F64,
-  pose: F64,
-  velocity: F64,
-  movement: F64,
-  filled: Int,
-}
-
-fn Job.read_table(self, report: Str) -> List<Listed> {
-  report.lines().filter_map(line => {
-    [_, first, "to", last, length, mismatch, apart, velocity, movement, filled] =
-      line.words().list() else return none
-    if not mismatch.ends_with("%") { return none }
-    expect whole_number(last) - whole_number(first) + 1 == whole_number(length)
-    Listed {
-      start: whole_number(first) - @trace.first_frame,
-      length: whole_number(length),
-      mismatch: number(mismatch),
-      pose: number(apart),
-      velocity: number(velocity),
-      movement: number(movement),
-      filled: whole_number(filled),
-    }
-  })
-}
-
-// Runs the job to see its list, and then again to pick one of those cuts.
-fn with_job(seed: Int, check_run: fn(Job, Text, Listed)) {
-  (bones, job) = draw_job(seed)
-  with_tool(() => {
-    write_file("bones", bones)
-    write_file("trace", job.trace.to_csv(job.figure))
-    listed = job.read_table(run_command(job.command(1)).stdout)
-    place = seed % listed.size
-    outcome = run_command(job.command(place + 1))
-    expect outcome.exit_code == 0 and job.read_table(outcome.stdout) == listed
-    check_run(job, outcome.stdout, listed[place])
-  })
-}
-
 test "whatever the options, each listed cut keeps to them" (seed: u32) with scenarios {
   with_job(seed, (job, report, picked) => {
     first = job.trace.first_frame + picked.start
@@ -469,31 +367,6 @@ test "every filled point is printed, listed in the picture and named in the CSV"
       job.joints_with(:filled, picked.start + at).map(joint => job.figure.joints[joint]).join(";")
     })
   })
-}
-
-// After each `marker` in the picture, the next text that's between `opening` and `closing`.
-fn tag_texts(svg: Str, marker: Str, opening: Str, closing: Str) -> List<Text> {
-  svg.split_text(marker)
-    .list()[1..]
-    .map(rest => "{(rest.cut_text(opening).1 else "").cut_text(closing).0}")
-}
-
-fn read_point(text: Str) -> Point {
-  (x, y) = text.cut(' ')
-  vec2(number(x), number(y else ""))
-}
-
-// The two ends of each line in the picture's paths of this class, for each frame of the raw panel
-// and then of the repaired one. A joint is a line of no length.
-fn drawn_lines(svg: Str, class: Str) -> List<List<(Point, Point)>> {
-  tag_texts(svg, "class=\"{class}\"", `d="M`, `"`).map(path => path.split('M').map(line => {
-    (from, to) = line.cut('L')
-    (read_point(from), read_point(to else ""))
-  }))
-}
-
-fn drawn_poses(svg: Str) -> List<Pose> {
-  drawn_lines(svg, "joints").map(dots => dots.map(dot => dot.0))
 }
 
 test "each frame of the picture has the figure's bones, and rings just its filled joints" (
@@ -650,17 +523,6 @@ test "jitter isn't magnified into movement by holding a bone that has shrunk" wi
   expect_foreshortened_statue_is_still(2566036222, deepest: 1.0, jitter: 0.3)
 }
 
-// How far the joints are from their average places, in a loop that's been saved.
-fn saved_movement(name: Str, figure: Skeleton) -> F64 {
-  saved = recording.parse(contents(name), figure)
-  shapes = List.filled_by(saved.frame_count, at => {
-    pose.centered(saved.tracks.filter_map(track => track[at]))
-  })
-
-  mean = List.filled_by(figure.joints.size, joint => pose.center(shapes.map(shape => shape[joint])))
-  shapes.map(shape => pose.distance(shape, mean)).sum() / F64(shapes.size)
-}
-
 // The search leaves out the step across the seam, so it's only within a tenth of the saved loop.
 test "however its bones change length, a loop that's saved moves as much as was asked" (seed: u32)
     with scenarios {
@@ -797,8 +659,6 @@ test "exactly half or twice isn't listed, even where the coordinates aren't exac
   })
 }
 
-const far_heading = "Bones traced far from their length in the loop, which may snap there"
-
 // Writes frame numbers such as 3, 4, 5 and 9 as "3 to 5, 9".
 fn as_runs(frames: [Int]) -> Text {
   frames
@@ -926,19 +786,6 @@ test "--frames retimes the loop, and --min and --max bound only the cut" with sc
 
     expect row_numbers("csv") == List.filled_by(30, at => at + 1)
   })
-}
-
-fn row_numbers(name: Str) -> List<Int> {
-  contents(name).lines()[1..].map(line => whole_number(line.cut(',').0))
-}
-
-fn filled_cells(name: Str) -> List<Text> {
-  contents(name).lines()[1..].map(line => "{line.cut_last(',').1 else ""}")
-}
-
-fn saved_poses(name: Str, figure: Skeleton) -> List<Pose> {
-  saved = recording.parse(contents(name), figure)
-  List.filled_by(saved.frame_count, at => saved.tracks.filter_map(track => track[at]))
 }
 
 test "a retimed row is marked filled from either side, even across the seam" with scenarios {
@@ -1179,13 +1026,6 @@ test "a shot replaces a file, and exits with 3 if it can't be written" with scen
     expect run_command("find wave arm -o svg --shot no/shot")
       == refusal(3, "\"no/shot\": no such file or folder")
   })
-}
-
-fn reported_travel(report: Str) -> Point {
-  vec2(
-    number(tag_texts(report, "traveling", "x ", ",")[0]),
-    number(tag_texts(report, "traveling", "y ", " ")[0]),
-  )
 }
 
 test "any shot is the saved loop over and over, moved evenly by the reported travel" (seed: u32)
@@ -1507,17 +1347,6 @@ test "a named cut of a figure with no size is refused" with scenarios {
   )
 }
 
-// The step across a loop's seam, as a share of its average step.
-fn seam_step(poses: [Pose]) -> F64 {
-  steps = List.filled_by(poses.size, at => {
-    pose.shape_distance(poses[at], poses[(at + 1) % poses.size])
-  })
-
-  steps[steps.size - 1] / (steps.sum() / F64(steps.size))
-}
-
-fn saved_seam_step(name: Str, figure: Skeleton) -> F64 { seam_step(saved_poses(name, figure)) }
-
 // These are half a swing too long, so the arm goes one way at the start and the other at the end.
 test "a named cut is refused if its repair would stop at the seam" with scenarios {
   (first, last) = each((9, 38), (12, 41), (2, 19))
@@ -1557,13 +1386,6 @@ test "the picture of a named cut is the found one's, but doesn't call it the bes
     expect contents("named").replace("The named cut", "The best cut and its runners-up")
       == contents("found")
   })
-}
-
-fn Job.naming(self, cut: Cut) -> Text {
-  first = @trace.first_frame + cut.start
-  "find trace bones -o svg --csv csv --first {first} --last {first + cut.length - 1}"
-    + " --max-gap {@request.max_gap} --min-movement {@request.min_movement}"
-    + " --smooth {@smooth} --fps {@fps}"
 }
 
 test "naming a listed cut gives the same figures, lists, loop and shot as picking it" (seed: u32)
