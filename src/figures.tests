@@ -55,10 +55,16 @@ pub fn shake(trace: Recording, jitter: F64, edit rng: random.Rng) -> Recording {
   Recording { ..trace, tracks }
 }
 
-// The recording with one point traced somewhere else.
-pub fn misplace(trace: Recording, frame: Int, joint: Int, point: Point) -> Recording {
+// The recording with one joint traced somewhere else, in a run of frames that's `lasting` long.
+pub fn misplace(
+  trace: Recording,
+  frame: Int,
+  joint: Int,
+  point: Point,
+  lasting: Int = 1,
+) -> Recording {
   var tracks = copy trace.tracks
-  tracks[joint][frame] = point
+  for at in frame..frame + lasting { tracks[joint][at] = point }
   Recording { ..trace, tracks }
 }
 

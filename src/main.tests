@@ -5,7 +5,6 @@ import vectors { vec2 }
 import server/scenarios { CommandResult, read_file, run_command, start_command, write_file }
 import ./arm_traces
 import ./figures { arm_skeleton, hide_hand, misplace, record, shake, waving }
-import ./gaps
 import ./motion { Motion }
 import ./pose { Bounds }
 import ./puppets
@@ -14,7 +13,7 @@ import ./repair { Loop }
 import ./rigid
 import ./command_tests/helpers/jobs { Job, Listed, draw_job, with_job }
 import ./command_tests/helpers/read_back {
-  drawn_lines, drawn_poses, far_heading, filled_cells, number, read_point, reported_travel,
+  drawn_lines, drawn_poses, drawn_rings, far_heading, filled_cells, number, reported_travel,
   row_numbers, saved_movement, saved_poses, saved_seam_step, seam_step, tag_texts, whole_number,
 }
 import ./command_tests/helpers/refusals {
@@ -22,8 +21,8 @@ import ./command_tests/helpers/refusals {
   named_with_reframe, only_pauses, refusal, too_still, too_still_when_quickened,
 }
 import ./command_tests/helpers/swings {
-  exact_swing, hanging, lifting_arm, lopsided_swing, pendulum, reframed_swing, swinging,
-  three_swings, waving_csv,
+  dot, even_swing, hanging, lifting_arm, lopsided_swing, pendulum, reframed_swing, swinging,
+  wave_and_rest, waving_csv,
 }
 import ./command_tests/helpers/tool {
   contents, expect_refusal, expect_report, files_on_disk, with_tool,
@@ -125,11 +124,11 @@ test "when there's no loop, it says why and exits with 1" with scenarios {
 
 test "it says when the figure has no size, or when every seam is in a pause" with scenarios {
   with_tool(() => {
-    write_file("dot", record(20, _ => List.filled(3, vec2(5.0, 5.0))).to_csv(arm_skeleton()))
+    write_file("dot", dot().to_csv(arm_skeleton()))
     expect run_command("find dot arm -o svg")
       == refusal(1, "no loop: the figure has no size, since its joints are all in one place")
 
-    resting = record(20, frame => waving(max((frame + 1) % 16, 6), 10.0))
+    resting = wave_and_rest(20)
     write_file("resting", resting.to_csv(arm_skeleton()))
     expect run_command("find resting arm -o svg --min 16") == only_pauses()
     expect read_file("svg") is none
@@ -210,8 +209,8 @@ test "--csv saves one row for each frame of the loop, and names the filled joint
     expect run_command("find wave arm -o svg --csv out").exit_code == 0
     saved = recording.parse(contents("out"), arm_skeleton())
     expect saved.first_frame == 2 and saved.frame_count == 12
-    expect contents("out").lines().map(line => "{line.cut_last(',').1 else ""}")
-      == ["filled", "", "", "", "hand", "hand", "", "", "", "", "", "", ""]
+    expect contents("out").lines()[0].ends_with(",filled")
+    expect filled_cells("out") == ["", "", "", "hand", "hand", "", "", "", "", "", "", ""]
 
     for frame in 0..12 {
       [some(shoulder), some(elbow), some(hand)] =
@@ -320,12 +319,12 @@ test "whatever the options, each listed cut keeps to them" (seed: u32) with scen
       == "{first} to {first + picked.length - 1}"
 
     listed = job.read_table(report)
-    expect listed.size <= job.request.runners_up + 1
+    expect listed.size <= job.runners_up + 1
     expect listed.map(cut => cut.mismatch)
       == listed.map(cut => cut.mismatch).sorted_by(share => share)
     for cut in listed {
-      expect job.request.shortest <= cut.length <= job.request.longest
-      expect cut.movement >= job.request.min_movement
+      expect job.shortest <= cut.length <= job.longest
+      expect cut.movement >= job.min_movement
 
       // Each figure is rounded to a tenth.
       apart = cut.pose.hypot(4.0 * cut.velocity)
@@ -362,8 +361,7 @@ test "every filled point is printed, listed in the picture and named in the CSV"
     filled_part = contents("svg").cut_text("Gaps left unfilled").0.cut_text(far_heading).0
     expect tag_texts(filled_part, `class="list"`, ">", "<").join("") == lines.join("; ")
 
-    named = contents("csv").lines()[1..].map(line => "{line.cut_last(',').1 else ""}")
-    expect named == List.filled_by(picked.length, at => {
+    expect filled_cells("csv") == List.filled_by(picked.length, at => {
       job.joints_with(:filled, picked.start + at).map(joint => job.figure.joints[joint]).join(";")
     })
   })
@@ -375,12 +373,10 @@ test "each frame of the picture has the figure's bones, and rings just its fille
   with_job(seed, (job, _, picked) => {
     svg = contents("svg")
     bones = drawn_lines(svg, "bones")
-    frames = svg.split_text(`class="joints"`).list()[1..].map(rest => "{rest.cut_text("</g>").0}")
+    rings = drawn_rings(svg)
     for at, whole in drawn_poses(svg) {
       expect bones[at] == job.figure.bones.map(bone => (whole[bone.parent], whole[bone.child]))
-      rings = tag_texts(frames[at], "<circle", `cx="`, `" r=`)
-        .map(ring => read_point(ring.replace(`" cy="`, " ")))
-      expect rings
+      expect rings[at]
         == job.joints_with(:filled, picked.start + at % picked.length).map(joint => whole[joint])
     }
   })
@@ -389,12 +385,11 @@ test "each frame of the picture has the figure's bones, and rings just its fille
 test "the CSV holds the picked loop, and the picture plays it beside the trace" (seed: u32)
     with scenarios {
   with_job(seed, (job, _, picked) => {
-    saved = recording.parse(contents("csv"), job.figure)
-    expect saved.first_frame == job.trace.first_frame + picked.start
-    poses = List.filled_by(saved.frame_count, at => saved.tracks.filter_map(track => track[at]))
-    motion = Motion(gaps.fill(job.trace, job.request.max_gap))
-    cut = Cut { start: picked.start, length: picked.length }
-    expect poses == repair.make_loop(job.figure, motion, cut, job.smooth).repaired
+    expect row_numbers("csv")[0] == job.trace.first_frame + picked.start
+    poses = saved_poses("csv", job.figure)
+    motion = job.motion()
+    cut = picked.cut()
+    expect poses == job.loop_of(cut).repaired
 
     svg = contents("svg")
     expect svg.count("animation-duration:{F64(cut.length) / F64(job.fps)}s") == 2
@@ -813,16 +808,13 @@ fn Job.filled_near(self, picked: Listed, at: Int, count: Int) -> List<Int> {
 test "the CSV and the picture hold the retimed loop, and the lists don't change" (seed: u32)
     with scenarios {
   with_job(seed, (job, report, picked) => {
-    place = job.read_table(report).find(picked) else panic("the picked cut is listed")
     count = picked.length + seed % 30
-    outcome = run_command("{job.command(place + 1)} --frames {count}")
+    outcome = run_command("{job.command()} --frames {count}")
     expect outcome.stdout == report.replace("\n\nRank", "\nRetimed to {count} frames\n\nRank")
 
-    motion = Motion(gaps.fill(job.trace, job.request.max_gap))
-    cut = Cut { start: picked.start, length: picked.length }
+    cut = picked.cut()
     poses = saved_poses("csv", job.figure)
-    expect poses
-      == timing.retime(job.figure, repair.make_loop(job.figure, motion, cut, job.smooth), count)
+    expect poses == timing.retime(job.figure, job.loop_of(cut), count)
     expect row_numbers("csv") == List.filled_by(count, at => at + 1)
     filled = List.filled_by(count, at => job.filled_near(picked, at, count))
     expect filled_cells("csv")
@@ -839,20 +831,18 @@ test "the CSV and the picture hold the retimed loop, and the lists don't change"
         + row_numbers("csv")
 
     drawn = drawn_poses(svg)[cut.length..]
-    frames = svg.split_text(`class="joints"`).list()[1 + cut.length..]
+    rings = drawn_rings(svg)[cut.length..]
     scale = pose.shape_size(drawn[0]) / pose.shape_size(poses[0])
     offset = drawn[0][0] - poses[0][0] * scale
     for at, whole in poses {
       expect pose.distance(drawn[at], whole.map(point => point * scale + offset)) < 0.1
-      rings = tag_texts(frames[at], "<circle", `cx="`, `" r=`)
-        .map(ring => read_point(ring.replace(`" cy="`, " ")))
-      expect rings == filled[at].map(joint => drawn[at][joint])
+      expect rings[at] == filled[at].map(joint => drawn[at][joint])
     }
   })
 }
 
 test "three swings in three frames are too still" with scenarios {
-  expect_refusal(three_swings(42), "--min 36 --max 36 --frames 3", too_still_when_quickened())
+  expect_refusal(even_swing(42), "--min 36 --max 36 --frames 3", too_still_when_quickened())
 }
 
 test "a loop can't be quickened so that it ends on its first pose" with scenarios {
@@ -862,7 +852,7 @@ test "a loop can't be quickened so that it ends on its first pose" with scenario
 test "a slip in one of the few frames that are left isn't movement, or a step" with scenarios {
   astray = vec2(270.0, 140.0)
   expect_refusal(
-    misplace(three_swings(38), each(13, 25), 2, astray),
+    misplace(even_swing(38), each(13, 25), 2, astray),
     "--min 36 --max 36 --frames 3 --smooth {each(0, 1)}",
     too_still_when_quickened(),
   )
@@ -906,20 +896,16 @@ test "a loop isn't refused its own number of frames or more, however still smoot
 test "a quickened walk is refused only if it's near a pause, and else plays through its seam" (
   seed: u32,
 ) with scenarios {
-  with_job(seed, (job, report, picked) => {
-    place = job.read_table(report).find(picked) else panic("the picked cut is listed")
+  with_job(seed, (job, _, picked) => {
     count = 3 + seed / 7 % (picked.length - 3)
-    motion = Motion(gaps.fill(job.trace, job.request.max_gap))
-    cut = Cut { start: picked.start, length: picked.length }
-    poses = timing.retime(job.figure, repair.make_loop(job.figure, motion, cut, job.smooth), count)
-    steps = List.filled_by(count, at => pose.shape_distance(poses[at], poses[(at + 1) % count]))
-    across_seam = steps[count - 1] / (steps.sum() / F64(count))
+    poses = timing.retime(job.figure, job.loop_of(picked.cut()), count)
+    across_seam = seam_step(poses)
 
-    outcome = run_command("{job.command(place + 1)} --frames {count}")
+    outcome = run_command("{job.command()} --frames {count}")
     if outcome.exit_code == 0 {
       expect saved_poses("csv", job.figure) == poses and across_seam > 1.0 / 12.0
       expect saved_movement("csv", job.figure)
-        > motion.figure_size() * job.request.min_movement / 100.0
+        > job.motion().figure_size() * job.min_movement / 100.0
     } else {
       expect outcome == doubled_when_quickened() and across_seam < 0.6
     }
@@ -1030,10 +1016,9 @@ test "a shot replaces a file, and exits with 3 if it can't be written" with scen
 
 test "any shot is the saved loop over and over, moved evenly by the reported travel" (seed: u32)
     with scenarios {
-  with_job(seed, (job, report, picked) => {
+  with_job(seed, (job, _, picked) => {
     var rng = random.new(seed)
-    place = job.read_table(report).find(picked) else panic("the picked cut is listed")
-    command = "{job.command(place + 1)} --shot shot"
+    command = "{job.command()} --shot shot"
     plain = run_command(command).stdout
     first = saved_poses("shot", job.figure)[0]
     expect row_numbers("shot") == List.filled_by(3 * picked.length, at => at + 1)
@@ -1073,12 +1058,11 @@ fn is_multiple(distance: F64, spacing: F64) -> Bool {
 
 test "with a shot, ground marks under the loop slide back at its travel, and never jump" (seed: u32)
     with scenarios {
-  with_job(seed, (job, report, picked) => {
+  with_job(seed, (job, _, picked) => {
     expect not contents("svg").contains("ground")
-    place = job.read_table(report).find(picked) else panic("the picked cut is listed")
     count = picked.length + seed % 5
     level = if seed % 2 == 0 { " --level" } else { "" }
-    outcome = run_command("{job.command(place + 1)} --frames {count} --shot shot{level}")
+    outcome = run_command("{job.command()} --frames {count} --shot shot{level}")
     (raw_panel, some(svg)) =
       contents("svg").cut_text("Repaired loop") else panic("it has two panels")
     expect not raw_panel.contains("ground")
@@ -1126,7 +1110,7 @@ test "however far off a slip is, no bone stretches in a retimed shot" (seed: u32
 
 test "--first and --last name the cut, with both frames in it" with scenarios {
   expect_report(
-    three_swings(30),
+    even_swing(30),
     "--first 9 --last 20",
     """
       Loop of 12 frames: 9 to 20
@@ -1159,7 +1143,7 @@ test "a named cut has its own figures, though others repeat better" with scenari
 
 test "a named cut can be longer than the search's default" with scenarios {
   expect_report(
-    three_swings(62),
+    even_swing(62),
     "--first 2 --last 61",
     """
       Loop of 60 frames: 2 to 61
@@ -1174,7 +1158,7 @@ test "a named cut can be longer than the search's default" with scenarios {
 }
 
 test "a named cut can be shorter than the search's default, and start below 0" with scenarios {
-  trace = Recording { ..record(20, frame => swinging(F64(frame - 1) / 8.0)), first_frame: -9 }
+  trace = Recording { ..even_swing(20, period: 8.0), first_frame: -9 }
   expect_report(
     trace,
     "--first -4 --last 3",
@@ -1192,7 +1176,7 @@ test "a named cut can be shorter than the search's default, and start below 0" w
 
 test "a named cut that repeats poorly is repaired, with the warning" with scenarios {
   expect_report(
-    three_swings(34),
+    even_swing(34),
     "--first 9 --last 18",
     """
       Loop of 10 frames: 9 to 18
@@ -1248,7 +1232,7 @@ test "a mistake in naming a cut exits with 2, and names the option" with scenari
     ("--first 9 --last 20 --pick 1", "--pick can't be used with a named cut"),
   )
 
-  expect_refusal(three_swings(30), options, refusal(2, "{message} (see --help)"))
+  expect_refusal(even_swing(30), options, refusal(2, "{message} (see --help)"))
 }
 
 test "a named cut needs a frame of the trace on each side" with scenarios {
@@ -1265,7 +1249,7 @@ test "a named cut needs a frame of the trace on each side" with scenarios {
   )
 
   expect_refusal(
-    three_swings(20),
+    even_swing(20),
     "--first {first} --last {last}",
     refusal(2, "the cut needs {needed}, but the trace goes from 1 to 20"),
   )
@@ -1306,20 +1290,20 @@ test "a named cut is refused if it's still, or only slips or changes a bone's le
 }
 
 test "a named cut is held to --min-movement, and to the checks on --frames" with scenarios {
-  expect_refusal(three_swings(30), "--first 9 --last 20 --min-movement 25", named_too_still())
-  expect_refusal(three_swings(42), "--first 2 --last 37 --frames 3", too_still_when_quickened())
+  expect_refusal(even_swing(30), "--first 9 --last 20 --min-movement 25", named_too_still())
+  expect_refusal(even_swing(42), "--first 2 --last 37 --frames 3", too_still_when_quickened())
   expect_refusal(lopsided_swing(), "--first 2 --last 17 --frames 4", doubled_when_quickened())
 }
 
 test "a named cut is refused if its seam is in a pause" with scenarios {
-  resting = record(50, frame => waving(max((frame + 1) % 16, 6), 10.0))
+  resting = wave_and_rest(50)
   options = each("--first 18 --last 33 --smooth 0", "--first 19 --last 34")
   expect_refusal(resting, options, named_in_pause())
 }
 
 test "a named seam near the edge of a rest is let through if smoothing gives it a step"
     with scenarios {
-  resting = record(50, frame => waving(max((frame + 1) % 16, 6), 10.0))
+  resting = wave_and_rest(50)
   with_tool(() => {
     write_file("trace", resting.to_csv(arm_skeleton()))
     expect run_command("find trace arm -o svg --csv csv --first 18 --last 33").exit_code == 0
@@ -1341,7 +1325,7 @@ test "a seam in a shaky rest can be named, though the search avoids it" with sce
 
 test "a named cut of a figure with no size is refused" with scenarios {
   expect_refusal(
-    record(20, _ => List.filled(3, vec2(5.0, 5.0))),
+    dot(),
     "--first 2 --last 13",
     refusal(1, "no loop: the figure has no size, since its joints are all in one place"),
   )
@@ -1350,13 +1334,13 @@ test "a named cut of a figure with no size is refused" with scenarios {
 // These are half a swing too long, so the arm goes one way at the start and the other at the end.
 test "a named cut is refused if its repair would stop at the seam" with scenarios {
   (first, last) = each((9, 38), (12, 41), (2, 19))
-  expect_refusal(three_swings(44), "--first {first} --last {last}", named_in_pause())
+  expect_refusal(even_swing(44), "--first {first} --last {last}", named_in_pause())
 }
 
 test "whichever frames of a swing are named, the first pose isn't doubled" with scenarios {
   first = each(2..14)
   with_tool(() => {
-    write_file("trace", three_swings(46).to_csv(arm_skeleton()))
+    write_file("trace", even_swing(46).to_csv(arm_skeleton()))
     for length in 3..=32 {
       outcome =
         run_command("find trace arm -o svg --csv csv --first {first} --last {first + length - 1}")
@@ -1372,7 +1356,7 @@ test "whichever frames of a swing are named, the first pose isn't doubled" with 
 
 test "a slip in mid-cycle doesn't make a named cut's slow seam pass for a stop" with scenarios {
   with_tool(() => {
-    write_file("trace", misplace(three_swings(30), 17, 1, vec2(200.0, 0.0)).to_csv(arm_skeleton()))
+    write_file("trace", misplace(even_swing(30), 17, 1, vec2(200.0, 0.0)).to_csv(arm_skeleton()))
     expect run_command("find trace arm -o svg --csv csv --first 10 --last 27").exit_code == 0
     expect saved_seam_step("csv", arm_skeleton()) < 1.0 / 12.0
   })
@@ -1392,14 +1376,13 @@ test "naming a listed cut gives the same figures, lists, loop and shot as pickin
     with scenarios {
   with_job(seed, (job, report, picked) => {
     var rng = random.new(seed)
-    place = job.read_table(report).find(picked) else panic("the picked cut is listed")
     extras = " --shot shot"
       + (if rng.chance(0.5) { " --frames {rng.between(picked.length, 30)}" } else { "" })
       + (if rng.chance(0.5) { " --level" } else { "" })
-    found = run_command(job.command(place + 1) + extras).stdout
+    found = run_command(job.command() + extras).stdout
     (looped, played, svg) = (contents("csv"), contents("shot"), contents("svg"))
 
-    named = run_command(job.naming(Cut { start: picked.start, length: picked.length }) + extras)
+    named = run_command(job.naming(picked.cut()) + extras)
     expect named.exit_code == 0 and job.read_table(named.stdout) == [picked]
     expect contents("csv") == looped and contents("shot") == played
     expect drawn_poses(contents("svg")) == drawn_poses(svg)
@@ -1410,7 +1393,7 @@ test "naming a listed cut gives the same figures, lists, loop and shot as pickin
   })
 }
 
-// The refusal for the earliest jump beside the cut, worked out plainly from the ticket's words.
+// The refusal for the earliest jump beside the cut, worked out plainly from README.md's rule.
 fn Job.jump_beside(self, motion: Motion, cut: Cut) -> CommandResult? {
   for frame in [cut.start - 2, cut.start - 1, cut.start, cut.end(), cut.end() + 1, cut.end() + 2] {
     if not (motion.has_pose(frame - 1) and motion.has_pose(frame)) { continue }
@@ -1443,7 +1426,7 @@ fn expect_sound_loop_or_reason(seed: Int) {
   var rng = random.new(seed)
   length = rng.between(3, job.trace.frame_count / 2)
   cut = Cut { start: rng.between(1, job.trace.frame_count - length - 1), length }
-  motion = Motion(gaps.fill(job.trace, job.request.max_gap))
+  motion = job.motion()
   lost = List.filled_by(length + 2, at => job.joints_with(:lost, cut.start - 1 + at).size).sum()
   with_tool(() => {
     write_file("bones", bones)
@@ -1460,12 +1443,12 @@ fn expect_sound_loop_or_reason(seed: Int) {
 
     [listed] = job.read_table(outcome.stdout) else panic("the table has one row")
     expect listed.start == cut.start and listed.length == length
-    expect listed.movement >= job.request.min_movement
+    expect listed.movement >= job.min_movement
     expect row_numbers("csv")
       == List.filled_by(length, at => job.trace.first_frame + cut.start + at)
 
     poses = saved_poses("csv", job.figure)
-    expect poses == repair.make_loop(job.figure, motion, cut, job.smooth).repaired
+    expect poses == job.loop_of(cut).repaired
     expect saved_seam_step("csv", job.figure) > 1.0 / 12.0
     for bone in job.figure.bones {
       size = rigid.span_of(bone, poses[0]).length()
@@ -1766,19 +1749,12 @@ test "a short gap doesn't make an arm that only hops move" with scenarios {
 
 // A swing of 12 that's reframed between frames 6 and 7.
 fn reframed_early(frame_count: Size) -> Recording {
-  shifted = figures.reframe(exact_swing(frame_count, 12.0), 0, vec2(400.0, 0.0))
+  shifted = figures.reframe(even_swing(frame_count, period: 12.0, speed: 4.0), 0, vec2(400.0, 0.0))
   figures.reframe(shifted, 6, vec2(-400.0, 0.0))
 }
 
 // The same, and again between frames 24 and 25.
 fn reframed_twice() -> Recording { figures.reframe(reframed_early(30), 24, vec2(-300.0, 0.0)) }
-
-// The trace with a joint at 0,0 in the frames that have these numbers.
-fn at_origin(trace: Recording, joint: Int, numbers: [Int]) -> Recording {
-  var spoiled = copy trace
-  for frame in numbers { spoiled.tracks[joint][frame - 1] = Point.zero() }
-  spoiled
-}
 
 const exact_twelve = """
   Loop of 12 frames: 10 to 21
@@ -1796,7 +1772,7 @@ test "a reframe three frames before an exact cycle isn't held against it" with s
 
 test "a reframe three frames after an exact cycle isn't held against it" with scenarios {
   expect_report(
-    figures.reframe(exact_swing(34, 16.0), 28, vec2(-300.0, 0.0)),
+    figures.reframe(even_swing(34, period: 16.0, speed: 4.0), 28, vec2(-300.0, 0.0)),
     "--first 10 --last 25 --shot shot",
     """
       Loop of 16 frames: 10 to 25
@@ -1813,7 +1789,7 @@ test "a reframe three frames after an exact cycle isn't held against it" with sc
 
 test "a hand that's lost three frames before an exact cycle isn't held against it" with scenarios {
   expect_report(
-    at_origin(exact_swing(32, 16.0), 2, [5, 6]),
+    misplace(even_swing(32, period: 16.0, speed: 4.0), 4, 2, Point.zero(), lasting: 2),
     "--first 10 --last 25",
     """
       Loop of 16 frames: 10 to 25
@@ -1829,7 +1805,7 @@ test "a hand that's lost three frames before an exact cycle isn't held against i
 
 test "a hand that's lost three frames after an exact cycle isn't held against it" with scenarios {
   expect_report(
-    at_origin(exact_swing(39, 16.0), 2, [32, 33, 34]),
+    misplace(even_swing(39, period: 16.0, speed: 4.0), 31, 2, Point.zero(), lasting: 3),
     "--first 13 --last 28",
     """
       Loop of 16 frames: 13 to 28
@@ -1872,7 +1848,10 @@ test "the horse's best cut has the same report, with a mistake three frames from
     with scenarios {
   (figure, clean) = horse.perform(1)
   nose = figure.joints.find("nose") else panic("the horse has a nose")
-  trace = each(figures.reframe(clean, 187, vec2(-400.0, 0.0)), at_origin(clean, nose, [221, 222]))
+  trace = each(
+    figures.reframe(clean, 187, vec2(-400.0, 0.0)),
+    misplace(clean, 220, nose, Point.zero(), lasting: 2),
+  )
   with_tool(() => {
     write_file("bones", horse.bones_csv())
     write_file("clean", clean.to_csv(figure))

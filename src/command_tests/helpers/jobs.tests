@@ -2,16 +2,28 @@
 import random
 import server/scenarios { run_command, write_file }
 import /src/figures { shake }
-import /src/motion { Cut }
+import /src/gaps
+import /src/motion { Cut, Motion }
 import /src/puppets
 import /src/recording { Recording }
+import /src/repair { Loop }
 import /src/skeleton { Skeleton }
-import /src/study { Request }
 import ./read_back { number, whole_number }
 import ./tool { with_tool }
 
 // A drawn figure's trace, and drawn options to run `find` with.
-pub data Job { figure: Skeleton, trace: Recording, request: Request, smooth: Int, fps: Int }
+pub data Job {
+  figure: Skeleton,
+  trace: Recording,
+  shortest: Int,
+  longest: Int,
+  max_gap: Int,
+  min_movement: F64,
+  runners_up: Int,
+  smooth: Int,
+  fps: Int,
+  pick: Int = 1,
+}
 
 pub fn draw_job(seed: Int) -> (Text, Job) {
   var rng = random.new(seed)
@@ -26,18 +38,14 @@ pub fn draw_job(seed: Int) -> (Text, Job) {
     for frame in start..start + rng.between(1, 5) { trace.tracks[joint][frame] = none }
   }
 
-  request = Request {
+  job = Job {
+    figure: puppet.skeleton(),
+    trace,
     shortest: rng.between(stride - 5, stride),
     longest: rng.between(stride, stride + 5),
     max_gap: rng.below(6),
     min_movement: F64(rng.between(1, 25)) / 10.0,
     runners_up: rng.below(5),
-  }
-
-  job = Job {
-    figure: puppet.skeleton(),
-    trace,
-    request,
     smooth: rng.below(3),
     fps: rng.between(5, 60),
   }
@@ -45,18 +53,22 @@ pub fn draw_job(seed: Int) -> (Text, Job) {
   (puppet.bones_csv(), job)
 }
 
-pub fn Job.command(self, pick: Int) -> Text {
-  "find trace bones -o svg --csv csv --min {@request.shortest} --max {@request.longest}"
-    + " --max-gap {@request.max_gap} --min-movement {@request.min_movement}"
-    + " --runners-up {@request.runners_up} --pick {pick} --smooth {@smooth} --fps {@fps}"
+pub fn Job.command(self) -> Text {
+  "find trace bones -o svg --csv csv --min {@shortest} --max {@longest}"
+    + " --max-gap {@max_gap} --min-movement {@min_movement}"
+    + " --runners-up {@runners_up} --pick {@pick} --smooth {@smooth} --fps {@fps}"
 }
 
 pub fn Job.naming(self, cut: Cut) -> Text {
   first = @trace.first_frame + cut.start
   "find trace bones -o svg --csv csv --first {first} --last {first + cut.length - 1}"
-    + " --max-gap {@request.max_gap} --min-movement {@request.min_movement}"
+    + " --max-gap {@max_gap} --min-movement {@min_movement}"
     + " --smooth {@smooth} --fps {@fps}"
 }
+
+pub fn Job.motion(self) -> Motion { Motion(gaps.fill(@trace, @max_gap)) }
+
+pub fn Job.loop_of(self, cut: Cut) -> Loop { repair.make_loop(@figure, @motion(), cut, @smooth) }
 
 // What should become of a point, worked out plainly from the trace.
 pub type Fate = traced | filled | lost
@@ -68,7 +80,7 @@ pub fn Job.fate(self, joint: Int, frame: Int) -> Fate {
   while first > 0 and track[first - 1] is none { first -= 1 }
   while last + 1 < track.size and track[last + 1] is none { last += 1 }
   is_inside = first > 0 and last + 1 < track.size
-  if is_inside and last - first < @request.max_gap { :filled } else { :lost }
+  if is_inside and last - first < @max_gap { :filled } else { :lost }
 }
 
 pub fn Job.joints_with(self, fate: Fate, frame: Int) -> List<Int> {
@@ -85,6 +97,8 @@ pub data Listed {
   movement: F64,
   filled: Int,
 }
+
+pub fn Listed.cut(self) -> Cut { Cut { start: @start, length: @length } }
 
 pub fn Job.read_table(self, report: Str) -> List<Listed> {
   report.lines().filter_map(line => {
@@ -104,16 +118,18 @@ pub fn Job.read_table(self, report: Str) -> List<Listed> {
   })
 }
 
-// Runs the job to see its list, and then again to pick one of those cuts.
+// Runs a job to see its list, and then again to pick one of those cuts. `check_run` is given the
+// job with that pick, its report and the picked row.
 pub fn with_job(seed: Int, check_run: fn(Job, Text, Listed)) {
   (bones, job) = draw_job(seed)
   with_tool(() => {
     write_file("bones", bones)
     write_file("trace", job.trace.to_csv(job.figure))
-    listed = job.read_table(run_command(job.command(1)).stdout)
+    listed = job.read_table(run_command(job.command()).stdout)
     place = seed % listed.size
-    outcome = run_command(job.command(place + 1))
+    picking = Job { ..job, pick: place + 1 }
+    outcome = run_command(picking.command())
     expect outcome.exit_code == 0 and job.read_table(outcome.stdout) == listed
-    check_run(job, outcome.stdout, listed[place])
+    check_run(picking, outcome.stdout, listed[place])
   })
 }

@@ -42,11 +42,7 @@ pub fn saved_poses(name: Str, figure: Skeleton) -> List<Pose> {
 
 // How far the joints are from their average places, in a loop that's been saved.
 pub fn saved_movement(name: Str, figure: Skeleton) -> F64 {
-  saved = recording.parse(contents(name), figure)
-  shapes = List.filled_by(saved.frame_count, at => {
-    pose.centered(saved.tracks.filter_map(track => track[at]))
-  })
-
+  shapes = saved_poses(name, figure).map(whole => pose.centered(whole))
   mean = List.filled_by(figure.joints.size, joint => pose.center(shapes.map(shape => shape[joint])))
   shapes.map(shape => pose.distance(shape, mean)).sum() / F64(shapes.size)
 }
@@ -62,7 +58,7 @@ pub fn seam_step(poses: [Pose]) -> F64 {
 
 pub fn saved_seam_step(name: Str, figure: Skeleton) -> F64 { seam_step(saved_poses(name, figure)) }
 
-pub fn read_point(text: Str) -> Point {
+fn read_point(text: Str) -> Point {
   (x, y) = text.cut(' ')
   vec2(number(x), number(y else ""))
 }
@@ -78,4 +74,12 @@ pub fn drawn_lines(svg: Str, class: Str) -> List<List<(Point, Point)>> {
 
 pub fn drawn_poses(svg: Str) -> List<Pose> {
   drawn_lines(svg, "joints").map(dots => dots.map(dot => dot.0))
+}
+
+// Where the rings are that mark filled points, in each of those frames.
+pub fn drawn_rings(svg: Str) -> List<List<Point>> {
+  svg.split_text(`class="joints"`).list()[1..].map(rest => {
+    tag_texts(rest.cut_text("</g>").0, "<circle", `cx="`, `" r=`)
+      .map(ring => read_point(ring.replace(`" cy="`, " ")))
+  })
 }

@@ -12,30 +12,19 @@ pub fn waving_csv() -> Text {
 }
 
 // An arm that bends as it swings, at this many cycles after the middle of its swing.
-pub fn swinging(cycles: F64, effort: F64 = 1.0) -> Pose {
+pub fn swinging(cycles: F64, effort: F64 = 1.0, travel: F64 = 0.0) -> Pose {
   swing = effort * (tau * cycles).sin()
-  figures.arm(vec2(200.0, 100.0), tau / 4.0 + 0.6 * swing, tau / 4.0 - 0.4 + 1.2 * swing)
+  figures.arm(vec2(200.0 + travel, 100.0), tau / 4.0 + 0.6 * swing, tau / 4.0 - 0.4 + 1.2 * swing)
     .map(point => point.map(value => value.round_to(2)))
 }
 
-pub fn three_swings(frame_count: Size) -> Recording {
-  record(frame_count, frame => swinging(F64(frame - 1) / 12.0))
+// That arm as it repeats exactly, and travels by `speed` in each frame.
+pub fn even_swing(frame_count: Size, period: F64 = 12.0, speed: F64 = 0.0) -> Recording {
+  record(frame_count, frame => swinging(F64(frame - 1) / period, travel: speed * F64(frame)))
 }
 
 // In 4 frames, its last is the same pose as its first, on either side of the end of the swing.
 pub fn lopsided_swing() -> Recording { record(18, frame => swinging(F64(frame + 5) / 16.0)) }
-
-// An arm that travels 4 in each frame, and repeats exactly.
-pub fn exact_swing(frame_count: Size, period: F64) -> Recording {
-  record(frame_count, frame => {
-    angle = -0.6 * (tau * F64(frame - 1) / period).sin()
-    figures.arm(
-      vec2(200.0 + 4.0 * F64(frame), 100.0),
-      tau / 4.0 - angle,
-      tau / 4.0 - 0.4 - 2.0 * angle,
-    ).map(point => point.map(value => value.round_to(2)))
-  })
-}
 
 // An arm that hangs straight at this angle, with its hand this far from its shoulder.
 pub fn hanging(angle: F64, reach: F64 = 100.0) -> Pose {
@@ -66,3 +55,11 @@ pub fn reframed_swing() -> Recording {
       .map(point => (point + offset).map(value => value.round_to(2)))
   })
 }
+
+// An arm that waves for 10 frames in every 16, and rests in between.
+pub fn wave_and_rest(frame_count: Size) -> Recording {
+  record(frame_count, frame => waving(max((frame + 1) % 16, 6), 10.0))
+}
+
+// An arm whose joints are all in one place.
+pub fn dot() -> Recording { record(20, _ => List.filled(3, vec2(5.0, 5.0))) }
