@@ -11,6 +11,7 @@ import ./puppets
 import ./recording { Point }
 import ./repair { Loop }
 import ./rigid
+import ./walker_traces
 import ./command_tests/helpers/jobs { Job, Listed, draw_job, with_job }
 import ./command_tests/helpers/read_back {
   drawn_lines, drawn_poses, drawn_rings, far_heading, filled_cells, number, reported_travel,
@@ -25,7 +26,8 @@ import ./command_tests/helpers/swings {
   wave_and_rest, waving_csv,
 }
 import ./command_tests/helpers/tool {
-  contents, expect_refusal, expect_report, files_on_disk, with_tool,
+  contents, expect_refusal, expect_report, files_on_disk, with_arm, with_arm_csv, with_figure,
+  with_puppet, with_tool,
 }
 
 test "the sample is a trace that can be read back" with scenarios {
@@ -44,26 +46,27 @@ test "the sample replaces no file" with scenarios {
 }
 
 test "the report lists the cuts, each filled point and each unfilled gap" with scenarios {
-  with_tool(() => {
-    expect run_command("find wave arm -o svg") == CommandResult { stdout: wave_report }
+  with_arm_csv(waving_csv(), () => {
+    expect_report(
+      "",
+      """
+        Loop of 12 frames: 2 to 13
+
+        Rank    Frames  Length  Mismatch  Pose  Velocity  Movement  Filled
+           1   2 to 13      12      0.0%  0.0%      0.0%     17.2%       2
+           2  24 to 35      12      0.0%  0.0%      0.0%     16.1%       0
+           3  32 to 43      12      0.0%  0.0%      0.0%     17.3%       1
+
+        Filled in 3 points, by joint and frame (* is in the loop)
+          hand: 5*, 6*, 41
+
+        Gaps left unfilled, which no cut touches
+          hand: 17 to 22
+
+        """,
+    )
   })
 }
-
-const wave_report = """
-  Loop of 12 frames: 2 to 13
-
-  Rank    Frames  Length  Mismatch  Pose  Velocity  Movement  Filled
-     1   2 to 13      12      0.0%  0.0%      0.0%     17.2%       2
-     2  24 to 35      12      0.0%  0.0%      0.0%     16.1%       0
-     3  32 to 43      12      0.0%  0.0%      0.0%     17.3%       1
-
-  Filled in 3 points, by joint and frame (* is in the loop)
-    hand: 5*, 6*, 41
-
-  Gaps left unfilled, which no cut touches
-    hand: 17 to 22
-
-  """
 
 test "an unfilled gap of one frame is named by that frame, and one of two as a range"
     with scenarios {
@@ -95,9 +98,8 @@ test "the defaults are the ones in the README" with scenarios {
 }
 
 test "the search's options have the defaults that the help gives" with scenarios {
-  with_tool(() => {
-    write_file("trace", record(200, frame => waving(frame, 12.0)).to_csv(arm_skeleton()))
-    command = "find trace arm -o svg"
+  with_arm(record(200, frame => waving(frame, 12.0)), () => {
+    command = "find trace bones -o svg"
     expect run_command(command)
       == run_command("{command} --min 12 --max 48 --runners-up 4 --pick 1")
     for option in ["--max 12", "--min 48"] {
@@ -117,8 +119,7 @@ test "when there's no loop, it says why and exits with 1" with scenarios {
     expect run_command("find wave arm -o svg --min 21")
       == refusal(1, "no loop: every stretch touches a gap that can't be filled (see --max-gap)")
     expect run_command("find wave arm -o svg --min 21 --max-gap 6").exit_code == 0
-    expect run_command("find wave arm -o svg --min-movement 50")
-      == refusal(1, "no loop: every tracked stretch has too little movement (see --min-movement)")
+    expect run_command("find wave arm -o svg --min-movement 50") == too_still()
   })
 }
 
@@ -143,10 +144,8 @@ test "a still arm with slips has too little movement" with scenarios {
     (arm_traces.far_slipped_arm, " --min 24 --max 30"),
   )
 
-  with_tool(() => {
-    write_file("trace", trace)
-    expect run_command("find trace arm -o svg{options}")
-      == refusal(1, "no loop: every tracked stretch has too little movement (see --min-movement)")
+  with_arm_csv(trace, () => {
+    expect run_command("find trace bones -o svg{options}") == too_still()
   })
 }
 
@@ -158,9 +157,8 @@ test "a real swing is listed, and nothing else is" with scenarios {
     (arm_traces.resting_arm, 20),
   )
 
-  with_tool(() => {
-    write_file("trace", trace)
-    expect run_command("find trace arm -o svg --min {length} --max {length} --pick 2")
+  with_arm_csv(trace, () => {
+    expect run_command("find trace bones -o svg --min {length} --max {length} --pick 2")
       == refusal(2, "--pick is 2, but the list ends at rank 1")
   })
 }
@@ -410,10 +408,9 @@ test "the CSV holds the picked loop, and the picture plays it beside the trace" 
 }
 
 test "one far slip doesn't shrink the picture's figures to a dot" with scenarios {
-  with_tool(() => {
-    trace = misplace(record(22, frame => waving(frame, 20.0)), 10, 2, vec2(-9999.0, -9999.0))
-    write_file("trace", trace.to_csv(arm_skeleton()))
-    expect run_command("find trace arm -o svg --min 20").exit_code == 0
+  trace = misplace(record(22, frame => waving(frame, 20.0)), 10, 2, vec2(-9999.0, -9999.0))
+  with_arm(trace, () => {
+    expect run_command("find trace bones -o svg --min 20").exit_code == 0
     for whole in drawn_poses(contents("svg")) { expect (whole[1] - whole[0]).length() > 100.0 }
   })
 }
@@ -462,17 +459,16 @@ test "whichever files are named as outputs, a run that's refused writes none" wi
 
 test "a forearm that only points toward the camera and away has too little movement"
     with scenarios {
-  with_tool(() => {
-    write_file("trace", arm_traces.pointing_arm)
-    expect run_command("find trace arm -o svg") == too_still()
+  with_arm_csv(arm_traces.pointing_arm, () => {
+    expect run_command("find trace bones -o svg") == too_still()
   })
 }
 
 test "a real wave beats a stretch in which a bone only changes length" with scenarios {
-  with_tool(() => {
-    write_file("trace", arm_traces.pointing_then_waving_arm)
-    expect run_command("find trace arm -o svg --min 12 --max 12") == CommandResult {
-      stdout: """
+  with_arm_csv(arm_traces.pointing_then_waving_arm, () => {
+    expect_report(
+      "--min 12 --max 12",
+      """
         Loop of 12 frames: 21 to 32
 
         Rank    Frames  Length  Mismatch  Pose  Velocity  Movement  Filled
@@ -484,7 +480,7 @@ test "a real wave beats a stretch in which a bone only changes length" with scen
           hand: 15 to 19
 
         """,
-    }
+    )
   })
 }
 
@@ -500,11 +496,7 @@ fn expect_foreshortened_statue_is_still(seed: Int, deepest: F64, jitter: F64) {
 
   patchy = figures.lose_points(shake(exact, jitter, edit rng), 0.01, edit rng)
   trace = figures.slip(patchy, rng.between(8, 30), edit rng)
-  with_tool(() => {
-    write_file("bones", puppet.bones_csv())
-    write_file("trace", trace.to_csv(puppet.skeleton()))
-    expect run_command("find trace bones -o svg") == too_still()
-  })
+  with_puppet(puppet, trace, () => { expect run_command("find trace bones -o svg") == too_still() })
 }
 
 // A bone that shrinks to nothing has no direction there, and near there jitter turns it any way.
@@ -531,9 +523,7 @@ test "however its bones change length, a loop that's saved moves as much as was 
   })
 
   least = figures.motion_of(trace).figure_size() * 0.02
-  with_tool(() => {
-    write_file("bones", puppet.bones_csv())
-    write_file("trace", trace.to_csv(puppet.skeleton()))
+  with_puppet(puppet, trace, () => {
     outcome = run_command("find trace bones -o svg --csv csv --min 24 --smooth 0")
     if outcome.exit_code == 0 {
       expect saved_movement("csv", puppet.skeleton()) > 0.9 * least
@@ -544,14 +534,10 @@ test "however its bones change length, a loop that's saved moves as much as was 
 }
 
 test "hips that pass each other are listed, in the bones file's order" with scenarios {
-  with_tool(() => {
-    write_file(
-      "bones",
-      "pelvis,neck\nleft_knee,left_hip\npelvis,right_hip\npelvis,left_hip\nright_hip,right_knee\n",
-    )
-    write_file("trace", arm_traces.side_on_walker)
-    expect run_command("find trace bones -o svg --min 16 --max 16") == CommandResult {
-      stdout: """
+  with_figure(walker_traces.side_on_walker_bones, walker_traces.side_on_walker, () => {
+    expect_report(
+      "--min 16 --max 16",
+      """
         Loop of 16 frames: 2 to 17
 
         Rank   Frames  Length  Mismatch  Pose  Velocity  Movement  Filled
@@ -564,15 +550,15 @@ test "hips that pass each other are listed, in the bones file's order" with scen
           pelvis,left_hip: 7 to 8, 15 to 16
 
         """,
-    }
+    )
   })
 }
 
 test "a hand that's at the origin for two frames is listed, after the gaps" with scenarios {
-  with_tool(() => {
-    write_file("trace", arm_traces.arm_with_lost_hand)
-    expect run_command("find trace arm -o svg --min 12 --max 12") == CommandResult {
-      stdout: """
+  with_arm_csv(arm_traces.arm_with_lost_hand, () => {
+    expect_report(
+      "--min 12 --max 12",
+      """
         Loop of 12 frames: 2 to 13
 
         Rank   Frames  Length  Mismatch  Pose  Velocity  Movement  Filled
@@ -587,17 +573,16 @@ test "a hand that's at the origin for two frames is listed, after the gaps" with
           elbow,hand: 7 to 8
 
         """,
-    }
+    )
   })
 }
 
 test "a bone isn't listed at exactly half or twice its length, nor for a tiny difference"
     with scenarios {
-  with_tool(() => {
-    write_file("bones", "shoulder,elbow\nelbow,hand\nhand,finger\n")
-    write_file("trace", arm_traces.arm_at_the_limits)
-    expect run_command("find trace bones -o svg --min 24 --max 24") == CommandResult {
-      stdout: """
+  with_figure("shoulder,elbow\nelbow,hand\nhand,finger\n", arm_traces.arm_at_the_limits, () => {
+    expect_report(
+      "--min 24 --max 24",
+      """
         Loop of 24 frames: 2 to 25
 
         Rank   Frames  Length  Mismatch  Pose  Velocity  Movement  Filled
@@ -609,15 +594,15 @@ test "a bone isn't listed at exactly half or twice its length, nor for a tiny di
           elbow,hand: 8, 19
 
         """,
-    }
+    )
   })
 }
 
 test "the bones that are listed are those of the picked cut" with scenarios {
-  with_tool(() => {
-    write_file("trace", arm_traces.waving_then_pointing_arm)
-    expect run_command("find trace arm -o svg --min 12 --max 12 --pick 2") == CommandResult {
-      stdout: """
+  with_arm_csv(arm_traces.waving_then_pointing_arm, () => {
+    expect_report(
+      "--min 12 --max 12 --pick 2",
+      """
         Loop of 12 frames: 21 to 32
 
         Rank    Frames  Length  Mismatch  Pose  Velocity  Movement  Filled
@@ -633,7 +618,7 @@ test "the bones that are listed are those of the picked cut" with scenarios {
           elbow,hand: 26 to 28
 
         """,
-    }
+    )
   })
 }
 
@@ -647,9 +632,8 @@ test "exactly half or twice isn't listed, even where the coordinates aren't exac
     whole.map(point => point * scale)
   })
 
-  with_tool(() => {
-    write_file("trace", trace.to_csv(arm_skeleton()))
-    outcome = run_command("find trace arm -o svg --min 24")
+  with_arm(trace, () => {
+    outcome = run_command("find trace bones -o svg --min 24")
     expect outcome.exit_code == 0 and not outcome.stdout.contains(far_heading)
   })
 }
@@ -688,31 +672,33 @@ test "the report and the picture list just the frames where a bone was far from 
 
   rng.shuffle(edit ends)
   motion = figures.motion_of(trace)
-  with_tool(() => {
-    write_file("bones", ends.map(((one, other)) => "j{one},j{other}\n").join(""))
-    write_file("trace", trace.to_csv(figure))
-    outcome = run_command("find trace bones -o svg --csv csv --max 18 --pick {rng.between(1, 2)}")
-    expect outcome.exit_code == 0
-    saved = recording.parse(contents("csv"), figure)
-    looped = saved.tracks.filter_map(track => track[0])
-    lines = ends.filter_map(((one, other)) => {
-      length = (looped[one] - looped[other]).length()
-      frames = List.filled_by(saved.frame_count, at => saved.first_frame + at).filter(frame => {
-        whole = motion.pose(frame - trace.first_frame)
-        traced = (whole[one] - whole[other]).length()
-        not (0.5 <= traced / length <= 2.0)
-          and (traced - length).abs() > motion.figure_size() / 50.0
+  with_figure(
+    ends.map(((one, other)) => "j{one},j{other}\n").join(""),
+    trace.to_csv(figure),
+    () => {
+      outcome = run_command("find trace bones -o svg --csv csv --max 18 --pick {rng.between(1, 2)}")
+      expect outcome.exit_code == 0
+      saved = recording.parse(contents("csv"), figure)
+      looped = saved.tracks.filter_map(track => track[0])
+      lines = ends.filter_map(((one, other)) => {
+        length = (looped[one] - looped[other]).length()
+        frames = List.filled_by(saved.frame_count, at => saved.first_frame + at).filter(frame => {
+          whole = motion.pose(frame - trace.first_frame)
+          traced = (whole[one] - whole[other]).length()
+          not (0.5 <= traced / length <= 2.0)
+            and (traced - length).abs() > motion.figure_size() / 50.0
+        })
+
+        if frames.is_empty() { none } else { "j{one},j{other}: {as_runs(frames)}" }
       })
 
-      if frames.is_empty() { none } else { "j{one},j{other}: {as_runs(frames)}" }
-    })
-
-    printed = outcome.stdout.cut_text("\n\n{far_heading}\n").1
-    drawn = contents("svg").cut_text(far_heading).1
-    expect (printed is none) == lines.is_empty() and (drawn is none) == lines.is_empty()
-    expect (printed else "") == lines.map(line => "  {line}\n").join("")
-    expect tag_texts(drawn else "", `class="list"`, ">", "<").join("") == lines.join("; ")
-  })
+      printed = outcome.stdout.cut_text("\n\n{far_heading}\n").1
+      drawn = contents("svg").cut_text(far_heading).1
+      expect (printed is none) == lines.is_empty() and (drawn is none) == lines.is_empty()
+      expect (printed else "") == lines.map(line => "  {line}\n").join("")
+      expect tag_texts(drawn else "", `class="list"`, ">", "<").join("") == lines.join("; ")
+    },
+  )
 }
 
 test "a sample with a mistyped folder doesn't block the corrected command" with scenarios {
@@ -763,11 +749,10 @@ test "of two samples that race for a name, the loser removes only its own file" 
 }
 
 test "--frames retimes the loop, and --min and --max bound only the cut" with scenarios {
-  with_tool(() => {
-    write_file("trace", arm_traces.even_arm)
-    options = "--min 10 --max 14 --runners-up 0 --frames 30"
-    expect run_command("find trace arm -o svg {options} --csv csv") == CommandResult {
-      stdout: """
+  with_arm_csv(arm_traces.even_arm, () => {
+    expect_report(
+      "--min 10 --max 14 --runners-up 0 --frames 30 --csv csv",
+      """
         Loop of 12 frames: 2 to 13
         Retimed to 30 frames
 
@@ -777,17 +762,16 @@ test "--frames retimes the loop, and --min and --max bound only the cut" with sc
         No points were filled in
 
         """,
-    }
+    )
 
     expect row_numbers("csv") == List.filled_by(30, at => at + 1)
   })
 }
 
 test "a retimed row is marked filled from either side, even across the seam" with scenarios {
-  with_tool(() => {
-    trace = hide_hand(record(8, frame => waving(frame, 6.0)), frame => frame is 1 | 4)
-    write_file("trace", trace.to_csv(arm_skeleton()))
-    outcome = run_command("find trace arm -o svg --min 6 --max 6 --frames 12 --csv csv")
+  trace = hide_hand(record(8, frame => waving(frame, 6.0)), frame => frame is 1 | 4)
+  with_arm(trace, () => {
+    outcome = run_command("find trace bones -o svg --min 6 --max 6 --frames 12 --csv csv")
     expect outcome.stdout.starts_with("Loop of 6 frames: 2 to 7\n")
     expect filled_cells("csv")
       == ["hand", "hand", "", "", "", "hand", "hand", "hand", "", "", "", "hand"]
@@ -874,9 +858,8 @@ test "a quickened loop is held to the --min-movement that was given" with scenar
   // These three swings are uneven, so the three frames differ a little.
   trace =
     record(38, frame => swinging(F64(frame - 1) / 12.0 + 0.02 * (tau * F64(frame) / 36.0).sin()))
-  with_tool(() => {
-    write_file("trace", trace.to_csv(arm_skeleton()))
-    command = "find trace arm -o svg --csv csv --min 36 --frames 3 --min-movement"
+  with_arm(trace, () => {
+    command = "find trace bones -o svg --csv csv --min 36 --frames 3 --min-movement"
     expect run_command("{command} 0.1").exit_code == 0
     moved = 100.0 * saved_movement("csv", arm_skeleton()) / figures.motion_of(trace).figure_size()
     expect run_command("{command} {0.99 * moved}").exit_code == 0
@@ -913,11 +896,10 @@ test "a quickened walk is refused only if it's near a pause, and else plays thro
 }
 
 test "--shot saves three cycles, which retrace a trace that repeats" with scenarios {
-  with_tool(() => {
-    write_file("trace", arm_traces.climbing_arm)
-    options = "--min 10 --max 14 --smooth 0 --runners-up 0"
-    expect run_command("find trace arm -o svg {options} --shot shot") == CommandResult {
-      stdout: """
+  with_arm_csv(arm_traces.climbing_arm, () => {
+    expect_report(
+      "--min 10 --max 14 --smooth 0 --runners-up 0 --shot shot",
+      """
         Loop of 12 frames: 2 to 13
         Shot of 36 frames, traveling x 36.000, y -6.000 in each cycle
 
@@ -927,7 +909,7 @@ test "--shot saves three cycles, which retrace a trace that repeats" with scenar
         No points were filled in
 
         """,
-    }
+    )
 
     expect row_numbers("shot") == List.filled_by(36, at => at + 1)
 
@@ -940,11 +922,10 @@ test "--shot saves three cycles, which retrace a trace that repeats" with scenar
 }
 
 test "a level shot of a retimed loop can end in mid-cycle" with scenarios {
-  with_tool(() => {
-    write_file("trace", arm_traces.retreating_arm)
-    options = "--min 14 --max 18 --runners-up 0 --frames 12 --shot shot --shot-frames 50 --level"
-    expect run_command("find trace arm -o svg {options}") == CommandResult {
-      stdout: """
+  with_arm_csv(arm_traces.retreating_arm, () => {
+    expect_report(
+      "--min 14 --max 18 --runners-up 0 --frames 12 --shot shot --shot-frames 50 --level",
+      """
         Loop of 16 frames: 102 to 117
         Retimed to 12 frames
         Shot of 50 frames, traveling x -40.000, y 0.000 in each cycle
@@ -956,7 +937,7 @@ test "a level shot of a retimed loop can end in mid-cycle" with scenarios {
           hand: 110*
 
         """,
-    }
+    )
 
     expect filled_cells("shot")
       == List<Text>.filled_by(50, at => if at % 12 == 6 { "hand" } else { "" })
@@ -965,10 +946,9 @@ test "a level shot of a retimed loop can end in mid-cycle" with scenarios {
 
 test "the shot's line follows the warning, and a travel of next to nothing has no sign"
     with scenarios {
-  with_tool(() => {
-    trace = record(20, frame => pose.shifted(waving(frame, 12.0), vec2(-1e-5, -1e-5) * F64(frame)))
-    write_file("trace", trace.to_csv(arm_skeleton()))
-    expect run_command("find trace arm -o svg --shot shot --shot-frames 1").stdout.lines()[1]
+  trace = record(20, frame => pose.shifted(waving(frame, 12.0), vec2(-1e-5, -1e-5) * F64(frame)))
+  with_arm(trace, () => {
+    expect run_command("find trace bones -o svg --shot shot --shot-frames 1").stdout.lines()[1]
       == "Shot of 1 frame, traveling x 0.000, y 0.000 in each cycle"
 
     report = run_command("find wave arm -o svg --min 17 --max 18 --frames 20 --shot shot").stdout
@@ -1094,9 +1074,7 @@ test "however far off a slip is, no bone stretches in a retimed shot" (seed: u32
   puppet = puppets.draw(edit rng)
   figure = puppet.skeleton()
   trace = figures.slip(puppet.walk(30, 24.0, edit rng), rng.between(2, 27), edit rng)
-  with_tool(() => {
-    write_file("bones", puppet.bones_csv())
-    write_file("trace", trace.to_csv(figure))
+  with_puppet(puppet, trace, () => {
     expect run_command(
       "find trace bones -o svg --min 24 --max 24 --frames 31 --shot shot"
     ).exit_code == 0
@@ -1109,86 +1087,91 @@ test "however far off a slip is, no bone stretches in a retimed shot" (seed: u32
 }
 
 test "--first and --last name the cut, with both frames in it" with scenarios {
-  expect_report(
-    even_swing(30),
-    "--first 9 --last 20",
-    """
-      Loop of 12 frames: 9 to 20
+  with_arm(even_swing(30), () => {
+    expect_report(
+      "--first 9 --last 20",
+      """
+        Loop of 12 frames: 9 to 20
 
-      Rank   Frames  Length  Mismatch  Pose  Velocity  Movement  Filled
-         1  9 to 20      12      0.0%  0.0%      0.0%     24.3%       0
+        Rank   Frames  Length  Mismatch  Pose  Velocity  Movement  Filled
+           1  9 to 20      12      0.0%  0.0%      0.0%     24.3%       0
 
-      No points were filled in
+        No points were filled in
 
-      """,
-  )
+        """,
+    )
+  })
 }
 
 test "a named cut has its own figures, though others repeat better" with scenarios {
   growing = record(44, frame => swinging(F64(frame - 1) / 12.0, effort: 1.0 + F64(frame) / 100.0))
-  expect_report(
-    growing,
-    "--first 11 --last 22 --csv csv",
-    """
-      Loop of 12 frames: 11 to 22
+  with_arm(growing, () => {
+    expect_report(
+      "--first 11 --last 22 --csv csv",
+      """
+        Loop of 12 frames: 11 to 22
 
-      Rank    Frames  Length  Mismatch  Pose  Velocity  Movement  Filled
-         1  11 to 22      12     16.4%  3.0%      0.8%     26.9%       0
+        Rank    Frames  Length  Mismatch  Pose  Velocity  Movement  Filled
+           1  11 to 22      12     16.4%  3.0%      0.8%     26.9%       0
 
-      No points were filled in
+        No points were filled in
 
-      """,
-  )
+        """,
+    )
+  })
 }
 
 test "a named cut can be longer than the search's default" with scenarios {
-  expect_report(
-    even_swing(62),
-    "--first 2 --last 61",
-    """
-      Loop of 60 frames: 2 to 61
+  with_arm(even_swing(62), () => {
+    expect_report(
+      "--first 2 --last 61",
+      """
+        Loop of 60 frames: 2 to 61
 
-      Rank   Frames  Length  Mismatch  Pose  Velocity  Movement  Filled
-         1  2 to 61      60      0.0%  0.0%      0.0%     24.3%       0
+        Rank   Frames  Length  Mismatch  Pose  Velocity  Movement  Filled
+           1  2 to 61      60      0.0%  0.0%      0.0%     24.3%       0
 
-      No points were filled in
+        No points were filled in
 
-      """,
-  )
+        """,
+    )
+  })
 }
 
 test "a named cut can be shorter than the search's default, and start below 0" with scenarios {
   trace = Recording { ..even_swing(20, period: 8.0), first_frame: -9 }
-  expect_report(
-    trace,
-    "--first -4 --last 3",
-    """
-      Loop of 8 frames: -4 to 3
+  with_arm(trace, () => {
+    expect_report(
+      "--first -4 --last 3",
+      """
+        Loop of 8 frames: -4 to 3
 
-      Rank   Frames  Length  Mismatch  Pose  Velocity  Movement  Filled
-         1  -4 to 3       8      0.0%  0.0%      0.0%     23.2%       0
+        Rank   Frames  Length  Mismatch  Pose  Velocity  Movement  Filled
+           1  -4 to 3       8      0.0%  0.0%      0.0%     23.2%       0
 
-      No points were filled in
+        No points were filled in
 
-      """,
-  )
+        """,
+    )
+  })
 }
 
 test "a named cut that repeats poorly is repaired, with the warning" with scenarios {
-  expect_report(
-    even_swing(34),
-    "--first 9 --last 18",
-    """
-      Loop of 10 frames: 9 to 18
-      This stretch repeats poorly, so the repair changes the motion a lot.
+  with_arm(even_swing(34), () => {
+    expect_report(
+      "--first 9 --last 18",
+      """
+        Loop of 10 frames: 9 to 18
+        This stretch repeats poorly, so the repair changes the motion a lot.
 
-      Rank   Frames  Length  Mismatch   Pose  Velocity  Movement  Filled
-         1  9 to 18      10    268.6%  24.2%     10.4%     18.0%       0
+        Rank   Frames  Length  Mismatch   Pose  Velocity  Movement  Filled
+           1  9 to 18      10    268.6%  24.2%     10.4%     18.0%       0
 
-      No points were filled in
+        No points were filled in
 
-      """,
-  )
+        """,
+    )
+  })
 }
 
 test "a named cut can be retimed and shot, and the lists cover the whole trace" with scenarios {
@@ -1197,22 +1180,23 @@ test "a named cut can be retimed and shot, and the lists cover the whole trace" 
   })
 
   trace = Recording { ..hide_hand(retreating, frame => frame is 3 | 17), first_frame: 101 }
-  expect_report(
-    trace,
-    "--first 110 --last 125 --frames 12 --shot shot",
-    """
-      Loop of 16 frames: 110 to 125
-      Retimed to 12 frames
-      Shot of 36 frames, traveling x -40.000, y -4.000 in each cycle
+  with_arm(trace, () => {
+    expect_report(
+      "--first 110 --last 125 --frames 12 --shot shot",
+      """
+        Loop of 16 frames: 110 to 125
+        Retimed to 12 frames
+        Shot of 36 frames, traveling x -40.000, y -4.000 in each cycle
 
-      Rank      Frames  Length  Mismatch  Pose  Velocity  Movement  Filled
-         1  110 to 125      16      0.0%  0.0%      0.0%     24.5%       1
+        Rank      Frames  Length  Mismatch  Pose  Velocity  Movement  Filled
+           1  110 to 125      16      0.0%  0.0%      0.0%     24.5%       1
 
-      Filled in 2 points, by joint and frame (* is in the loop)
-        hand: 104, 118*
+        Filled in 2 points, by joint and frame (* is in the loop)
+          hand: 104, 118*
 
-      """,
-  )
+        """,
+    )
+  })
 }
 
 test "a mistake in naming a cut exits with 2, and names the option" with scenarios {
@@ -1259,9 +1243,8 @@ test "three frames can be named in a trace of five, however it's numbered" with 
   first_frame = each(Int.min_value(), -2, Int.max_value() - 4)
   trace = Recording { ..record(5, frame => waving(frame + 2, 3.0)), first_frame }
   (first, last) = (first_frame + 1, first_frame + 3)
-  with_tool(() => {
-    write_file("trace", trace.to_csv(arm_skeleton()))
-    expect run_command("find trace arm -o svg --csv csv --first {first} --last {last}").stdout
+  with_arm(trace, () => {
+    expect run_command("find trace bones -o svg --csv csv --first {first} --last {last}").stdout
       .starts_with("Loop of 3 frames: {first} to {last}\n")
     expect row_numbers("csv") == [first, first + 1, last]
   })
@@ -1304,9 +1287,8 @@ test "a named cut is refused if its seam is in a pause" with scenarios {
 test "a named seam near the edge of a rest is let through if smoothing gives it a step"
     with scenarios {
   resting = wave_and_rest(50)
-  with_tool(() => {
-    write_file("trace", resting.to_csv(arm_skeleton()))
-    expect run_command("find trace arm -o svg --csv csv --first 18 --last 33").exit_code == 0
+  with_arm(resting, () => {
+    expect run_command("find trace bones -o svg --csv csv --first 18 --last 33").exit_code == 0
     expect saved_seam_step("csv", arm_skeleton()) > 1.0 / 12.0
   })
 }
@@ -1314,10 +1296,9 @@ test "a named seam near the edge of a rest is let through if smoothing gives it 
 test "a seam in a shaky rest can be named, though the search avoids it" with scenarios {
   var rng = random.new(1)
   resting = shake(record(32, frame => waving(frame.clamp(6, 26), 20.0)), 1.0, edit rng)
-  with_tool(() => {
-    write_file("trace", resting.to_csv(arm_skeleton()))
-    expect run_command("find trace arm -o svg --min 30 --smooth 0") == only_pauses()
-    expect run_command("find trace arm -o svg --csv csv --first 2 --last 31 --smooth 0").exit_code
+  with_arm(resting, () => {
+    expect run_command("find trace bones -o svg --min 30 --smooth 0") == only_pauses()
+    expect run_command("find trace bones -o svg --csv csv --first 2 --last 31 --smooth 0").exit_code
       == 0
     expect saved_seam_step("csv", arm_skeleton()) > 1.0 / 12.0
   })
@@ -1339,11 +1320,10 @@ test "a named cut is refused if its repair would stop at the seam" with scenario
 
 test "whichever frames of a swing are named, the first pose isn't doubled" with scenarios {
   first = each(2..14)
-  with_tool(() => {
-    write_file("trace", even_swing(46).to_csv(arm_skeleton()))
+  with_arm(even_swing(46), () => {
     for length in 3..=32 {
       outcome =
-        run_command("find trace arm -o svg --csv csv --first {first} --last {first + length - 1}")
+        run_command("find trace bones -o svg --csv csv --first {first} --last {first + length - 1}")
       if outcome.exit_code == 0 {
         expect saved_seam_step("csv", arm_skeleton()) > 1.0 / 12.0
       } else {
@@ -1355,9 +1335,8 @@ test "whichever frames of a swing are named, the first pose isn't doubled" with 
 }
 
 test "a slip in mid-cycle doesn't make a named cut's slow seam pass for a stop" with scenarios {
-  with_tool(() => {
-    write_file("trace", misplace(even_swing(30), 17, 1, vec2(200.0, 0.0)).to_csv(arm_skeleton()))
-    expect run_command("find trace arm -o svg --csv csv --first 10 --last 27").exit_code == 0
+  with_arm(misplace(even_swing(30), 17, 1, vec2(200.0, 0.0)), () => {
+    expect run_command("find trace bones -o svg --csv csv --first 10 --last 27").exit_code == 0
     expect saved_seam_step("csv", arm_skeleton()) < 1.0 / 12.0
   })
 }
@@ -1428,9 +1407,7 @@ fn expect_sound_loop_or_reason(seed: Int) {
   cut = Cut { start: rng.between(1, job.trace.frame_count - length - 1), length }
   motion = job.motion()
   lost = List.filled_by(length + 2, at => job.joints_with(:lost, cut.start - 1 + at).size).sum()
-  with_tool(() => {
-    write_file("bones", bones)
-    write_file("trace", job.trace.to_csv(job.figure))
+  with_figure(bones, job.trace.to_csv(job.figure), () => {
     before = files_on_disk()
     outcome = run_command(job.naming(cut))
     expect (outcome == named_in_gap()) == (lost > 0)
@@ -1466,19 +1443,20 @@ fn expect_sound_loop_or_reason(seed: Int) {
 }
 
 test "the best loop's seam isn't where a forearm only lifts toward the camera" with scenarios {
-  expect_report(
-    lifting_arm(),
-    "--min 24 --max 24 --runners-up 0 --smooth 0",
-    """
-      Loop of 24 frames: 10 to 33
+  with_arm(lifting_arm(), () => {
+    expect_report(
+      "--min 24 --max 24 --runners-up 0 --smooth 0",
+      """
+        Loop of 24 frames: 10 to 33
 
-      Rank    Frames  Length  Mismatch  Pose  Velocity  Movement  Filled
-         1  10 to 33      24      0.0%  0.0%      0.0%      9.6%       0
+        Rank    Frames  Length  Mismatch  Pose  Velocity  Movement  Filled
+           1  10 to 33      24      0.0%  0.0%      0.0%      9.6%       0
 
-      No points were filled in
+        No points were filled in
 
-      """,
-  )
+        """,
+    )
+  })
 }
 
 test "a cut that repeats exactly can't be named if its loop freezes at the seam" with scenarios {
@@ -1508,9 +1486,7 @@ test "no cut is listed, at any rank, whose saved loop shows its first pose twice
   trace = shake(draw_swings_and_dips(puppet, half, edit rng), each(0.0, 0.05), edit rng)
   length = rng.between(2 * half - 2, 3 * half)
   options = "--min {length} --max {length + 2} --smooth {rng.below(4)}"
-  with_tool(() => {
-    write_file("bones", puppet.bones_csv())
-    write_file("trace", trace.to_csv(puppet.skeleton()))
+  with_puppet(puppet, trace, () => {
     for pick in 1..=5 {
       outcome = run_command("find trace bones -o svg --csv csv {options} --pick {pick}")
       if pick > 1 and outcome.stderr.contains("the list ends") { break }
@@ -1521,28 +1497,28 @@ test "no cut is listed, at any rank, whose saved loop shows its first pose twice
 
 test "a named cut whose ends are very unlike is repaired, if its loop moves at the seam"
     with scenarios {
-  expect_report(
-    pendulum(36, period: 12.0),
-    "--first 4 --last 32",
-    """
-      Loop of 29 frames: 4 to 32
-      This stretch repeats poorly, so the repair changes the motion a lot.
+  with_arm(pendulum(36, period: 12.0), () => {
+    expect_report(
+      "--first 4 --last 32",
+      """
+        Loop of 29 frames: 4 to 32
+        This stretch repeats poorly, so the repair changes the motion a lot.
 
-      Rank   Frames  Length  Mismatch   Pose  Velocity  Movement  Filled
-         1  4 to 32      29    217.1%  32.4%      2.9%     15.8%       0
+        Rank   Frames  Length  Mismatch   Pose  Velocity  Movement  Filled
+           1  4 to 32      29    217.1%  32.4%      2.9%     15.8%       0
 
-      No points were filled in
+        No points were filled in
 
-      """,
-  )
+        """,
+    )
+  })
 }
 
 test "a stride of a shaky walk can be named" with scenarios {
-  with_tool(() => {
-    write_file("bones", arm_traces.shaky_walker_bones)
-    write_file("trace", arm_traces.shaky_walker)
-    expect run_command("find trace bones -o svg --first 48 --last 73") == CommandResult {
-      stdout: """
+  with_figure(walker_traces.shaky_walker_bones, walker_traces.shaky_walker, () => {
+    expect_report(
+      "--first 48 --last 73",
+      """
         Loop of 26 frames: 48 to 73
 
         Rank    Frames  Length  Mismatch  Pose  Velocity  Movement  Filled
@@ -1551,7 +1527,7 @@ test "a stride of a shaky walk can be named" with scenarios {
         No points were filled in
 
         """,
-    }
+    )
   })
 }
 
@@ -1576,9 +1552,7 @@ test "a named cut is only refused for a doubled pose that its loop would have" (
 
   trace = shake(exact, each(0.0, 1.0), edit rng)
   smoothing = rng.below(3)
-  with_tool(() => {
-    write_file("bones", puppet.bones_csv())
-    write_file("trace", trace.to_csv(figure))
+  with_puppet(puppet, trace, () => {
     for _ in 0..4 {
       cut = Cut { start: rng.between(1, 20), length: rng.between(16, 28) }
       options = "--first {cut.start + 1} --last {cut.end()} --smooth {smoothing}"
@@ -1596,13 +1570,15 @@ test "a cut with a reframe in it can't be named" with scenarios {
 
 test "a reframed horse gets a clean cut, whose shot goes forward" with scenarios {
   (figure, trace) = horse.perform(1)
-  with_tool(() => {
-    write_file("bones", horse.bones_csv())
-    write_file("trace", figures.reframe(trace, 203, vec2(-400.0, 0.0)).to_csv(figure))
-    report = run_command("find trace bones -o svg --min 20 --max 32 --shot shot").stdout
-    expect report.starts_with("Loop of 25 frames: 141 to 165\n")
-    expect reported_travel(report).x > 100.0
-  })
+  with_figure(
+    horse.bones_csv(),
+    figures.reframe(trace, 203, vec2(-400.0, 0.0)).to_csv(figure),
+    () => {
+      report = run_command("find trace bones -o svg --min 20 --max 32 --shot shot").stdout
+      expect report.starts_with("Loop of 25 frames: 141 to 165\n")
+      expect reported_travel(report).x > 100.0
+    },
+  )
 }
 
 // The frames around a reframe are the likeliest to be traced badly, so a limb's tip may be missing
@@ -1624,9 +1600,7 @@ test "wherever the camera is reframed, no cut across it is listed, and naming on
     else => {}
   }
 
-  with_tool(() => {
-    write_file("bones", puppet.bones_csv())
-    write_file("trace", trace.to_csv(figure))
+  with_puppet(puppet, trace, () => {
     first = moved - rng.between(4, 14)
     expect run_command("find trace bones -o svg --first {first} --last {first + 19}")
       == named_with_reframe(moved)
@@ -1676,20 +1650,21 @@ test "a wrong point in the trace's first frame is named, and doesn't bend the se
 }
 
 test "the best cut starts three steps clear of a reframe" with scenarios {
-  expect_report(
-    reframed_swing(),
-    "--min 12 --max 12 --runners-up 0 --shot shot",
-    """
-      Loop of 12 frames: 12 to 23
-      Shot of 36 frames, traveling x 60.000, y 0.000 in each cycle
+  with_arm(reframed_swing(), () => {
+    expect_report(
+      "--min 12 --max 12 --runners-up 0 --shot shot",
+      """
+        Loop of 12 frames: 12 to 23
+        Shot of 36 frames, traveling x 60.000, y 0.000 in each cycle
 
-      Rank    Frames  Length  Mismatch  Pose  Velocity  Movement  Filled
-         1  12 to 23      12      0.0%  0.0%      0.0%     17.2%       0
+        Rank    Frames  Length  Mismatch  Pose  Velocity  Movement  Filled
+           1  12 to 23      12      0.0%  0.0%      0.0%     17.2%       0
 
-      No points were filled in
+        No points were filled in
 
-      """,
-  )
+        """,
+    )
+  })
 }
 
 // The mistake lasts two to four frames, or is at an end of the trace, so it's no slip.
@@ -1717,10 +1692,8 @@ test "whatever goes wrong outside a named cut, its loop is the clean one or the 
     trace.tracks[joint][frame] = spot
   }
 
-  with_tool(() => {
-    write_file("bones", puppet.bones_csv())
+  with_puppet(puppet, trace, () => {
     write_file("clean", clean.to_csv(figure))
-    write_file("trace", trace.to_csv(figure))
     options = "-o svg --first {cut.start + 1} --last {cut.end()}"
     expect run_command("find clean bones {options} --shot expected").exit_code == 0
     outcome = run_command("find trace bones {options} --shot shot")
@@ -1767,60 +1740,69 @@ const exact_twelve = """
   """
 
 test "a reframe three frames before an exact cycle isn't held against it" with scenarios {
-  expect_report(reframed_early(28), "--first 10 --last 21", exact_twelve)
+  with_arm(reframed_early(28), () => expect_report("--first 10 --last 21", exact_twelve))
 }
 
 test "a reframe three frames after an exact cycle isn't held against it" with scenarios {
-  expect_report(
-    figures.reframe(even_swing(34, period: 16.0, speed: 4.0), 28, vec2(-300.0, 0.0)),
-    "--first 10 --last 25 --shot shot",
-    """
-      Loop of 16 frames: 10 to 25
-      Shot of 48 frames, traveling x 64.000, y 0.000 in each cycle
+  with_arm(figures.reframe(even_swing(34, period: 16.0, speed: 4.0), 28, vec2(-300.0, 0.0)), () => {
+    expect_report(
+      "--first 10 --last 25 --shot shot",
+      """
+        Loop of 16 frames: 10 to 25
+        Shot of 48 frames, traveling x 64.000, y 0.000 in each cycle
 
-      Rank    Frames  Length  Mismatch  Pose  Velocity  Movement  Filled
-         1  10 to 25      16      0.0%  0.0%      0.0%     24.6%       0
+        Rank    Frames  Length  Mismatch  Pose  Velocity  Movement  Filled
+           1  10 to 25      16      0.0%  0.0%      0.0%     24.6%       0
 
-      No points were filled in
+        No points were filled in
 
-      """,
-  )
+        """,
+    )
+  })
 }
 
 test "a hand that's lost three frames before an exact cycle isn't held against it" with scenarios {
-  expect_report(
+  with_arm(
     misplace(even_swing(32, period: 16.0, speed: 4.0), 4, 2, Point.zero(), lasting: 2),
-    "--first 10 --last 25",
-    """
-      Loop of 16 frames: 10 to 25
+    () => {
+      expect_report(
+        "--first 10 --last 25",
+        """
+          Loop of 16 frames: 10 to 25
 
-      Rank    Frames  Length  Mismatch  Pose  Velocity  Movement  Filled
-         1  10 to 25      16      0.0%  0.0%      0.0%     24.6%       0
+          Rank    Frames  Length  Mismatch  Pose  Velocity  Movement  Filled
+             1  10 to 25      16      0.0%  0.0%      0.0%     24.6%       0
 
-      No points were filled in
+          No points were filled in
 
-      """,
+          """,
+      )
+    },
   )
 }
 
 test "a hand that's lost three frames after an exact cycle isn't held against it" with scenarios {
-  expect_report(
+  with_arm(
     misplace(even_swing(39, period: 16.0, speed: 4.0), 31, 2, Point.zero(), lasting: 3),
-    "--first 13 --last 28",
-    """
-      Loop of 16 frames: 13 to 28
+    () => {
+      expect_report(
+        "--first 13 --last 28",
+        """
+          Loop of 16 frames: 13 to 28
 
-      Rank    Frames  Length  Mismatch  Pose  Velocity  Movement  Filled
-         1  13 to 28      16      0.0%  0.0%      0.0%     23.2%       0
+          Rank    Frames  Length  Mismatch  Pose  Velocity  Movement  Filled
+             1  13 to 28      16      0.0%  0.0%      0.0%     23.2%       0
 
-      No points were filled in
+          No points were filled in
 
-      """,
+          """,
+      )
+    },
   )
 }
 
 test "the search finds the one exact cycle between two reframes" with scenarios {
-  expect_report(reframed_twice(), "--min 10 --max 12 --runners-up 0", exact_twelve)
+  with_arm(reframed_twice(), () => expect_report("--min 10 --max 12 --runners-up 0", exact_twelve))
 }
 
 test "a cut that's a frame nearer to a reframe is refused" with scenarios {
@@ -1828,20 +1810,21 @@ test "a cut that's a frame nearer to a reframe is refused" with scenarios {
 }
 
 test "a poor repeat that's clear of two reframes still says so" with scenarios {
-  expect_report(
-    reframed_twice(),
-    "--first 11 --last 21",
-    """
-      Loop of 11 frames: 11 to 21
-      This stretch repeats poorly, so the repair changes the motion a lot.
+  with_arm(reframed_twice(), () => {
+    expect_report(
+      "--first 11 --last 21",
+      """
+        Loop of 11 frames: 11 to 21
+        This stretch repeats poorly, so the repair changes the motion a lot.
 
-      Rank    Frames  Length  Mismatch   Pose  Velocity  Movement  Filled
-         1  11 to 21      11    221.7%  13.0%     10.8%     20.4%       0
+        Rank    Frames  Length  Mismatch   Pose  Velocity  Movement  Filled
+           1  11 to 21      11    221.7%  13.0%     10.8%     20.4%       0
 
-      No points were filled in
+        No points were filled in
 
-      """,
-  )
+        """,
+    )
+  })
 }
 
 test "the horse's best cut has the same report, with a mistake three frames from it"
@@ -1852,10 +1835,8 @@ test "the horse's best cut has the same report, with a mistake three frames from
     figures.reframe(clean, 187, vec2(-400.0, 0.0)),
     misplace(clean, 220, nose, Point.zero(), lasting: 2),
   )
-  with_tool(() => {
-    write_file("bones", horse.bones_csv())
+  with_figure(horse.bones_csv(), trace.to_csv(figure), () => {
     write_file("clean", clean.to_csv(figure))
-    write_file("trace", trace.to_csv(figure))
     options = "bones -o svg --first 191 --last 217 --shot shot"
     expected = run_command("find clean {options}")
     expect expected.stdout.contains("191 to 217      27     32.8%  1.6%      0.4%      6.9%")

@@ -1,6 +1,6 @@
 // Drawn figures with drawn options, and a plain model of what becomes of their gaps.
 import random
-import server/scenarios { run_command, write_file }
+import server/scenarios { run_command }
 import /src/figures { shake }
 import /src/gaps
 import /src/motion { Cut, Motion }
@@ -9,7 +9,7 @@ import /src/recording { Recording }
 import /src/repair { Loop }
 import /src/skeleton { Skeleton }
 import ./read_back { number, whole_number }
-import ./tool { with_tool }
+import ./tool { with_figure }
 
 // A drawn figure's trace, and drawn options to run `find` with.
 pub data Job {
@@ -122,9 +122,7 @@ pub fn Job.read_table(self, report: Str) -> List<Listed> {
 // job with that pick, its report and the picked row.
 pub fn with_job(seed: Int, check_run: fn(Job, Text, Listed)) {
   (bones, job) = draw_job(seed)
-  with_tool(() => {
-    write_file("bones", bones)
-    write_file("trace", job.trace.to_csv(job.figure))
+  with_figure(bones, job.trace.to_csv(job.figure), () => {
     listed = job.read_table(run_command(job.command()).stdout)
     place = seed % listed.size
     picking = Job { ..job, pick: place + 1 }
