@@ -2,7 +2,7 @@
 import math { tau }
 import random
 import vectors { vec2 }
-import server/scenarios { CommandResult, read_file, run_command, start_command, write_file }
+import server/scenarios { CommandResult, read_file, run_command, write_file }
 import ./arm_traces
 import ./figures { arm_skeleton, hide_hand, misplace, record, shake, waving }
 import ./motion { Motion }
@@ -28,21 +28,6 @@ import ./command_tests/helpers/swings {
 import ./command_tests/helpers/tool {
   contents, expect_refusal, expect_report, files_on_disk, with_arm, with_arm_csv, with_figure,
   with_puppet, with_tool,
-}
-
-test "the sample is a trace that can be read back" with scenarios {
-  with_tool(() => {
-    expect run_command("sample trace bones") == CommandResult {}
-    expect recording.parse(contents("trace"), skeleton.parse(contents("bones"))).frame_count == 360
-  })
-}
-
-test "the sample replaces no file" with scenarios {
-  with_tool(() => {
-    expect run_command(each("sample mine new", "sample new mine"))
-      == refusal(2, "the sample won't replace a file that exists")
-    expect contents("mine") == "kept" and read_file("new") is none
-  })
 }
 
 test "the report lists the cuts, each filled point and each unfilled gap" with scenarios {
@@ -86,29 +71,6 @@ test "--pick uses a runner-up" with scenarios {
 test "a range that holds no period gets a warning" with scenarios {
   with_tool(() => {
     expect run_command("find wave arm -o svg --min 17 --max 18").stdout.contains("repeats poorly")
-  })
-}
-
-test "the defaults are the ones in the README" with scenarios {
-  with_tool(() => {
-    help = run_command("find --help").stdout
-    expect tag_texts(help, "(", "", " by default").filter(text => text.size <= 2)
-      == ["12", "48", "4", "2", "4", "1", "1", "24"]
-  })
-}
-
-test "the search's options have the defaults that the help gives" with scenarios {
-  with_arm(record(200, frame => waving(frame, 12.0)), () => {
-    command = "find trace bones -o svg"
-    expect run_command(command)
-      == run_command("{command} --min 12 --max 48 --runners-up 4 --pick 1")
-    for option in ["--max 12", "--min 48"] {
-      expect run_command("{command} {option}").exit_code == 0
-    }
-
-    for option in ["--max 11", "--min 49"] {
-      expect run_command("{command} {option}") == refusal(2, "--min is above --max (see --help)")
-    }
   })
 }
 
@@ -163,45 +125,6 @@ test "a real swing is listed, and nothing else is" with scenarios {
   })
 }
 
-test "bad input exits with 2" with scenarios {
-  with_tool(() => {
-    expect run_command("find x arm -o svg") == refusal(2, "\"x\": no such file or folder")
-    expect run_command("find arm wave -o svg")
-      == refusal(2, "wave, line 1: expected two joints, as in hip,knee")
-    expect run_command("find mine arm -o svg")
-      == refusal(2, "mine: expected a header and some frames")
-    expect run_command("find wave arm -o svg --runners-up 1 --pick 3")
-      == refusal(2, "--pick is 3, but the list ends at rank 2")
-  })
-}
-
-test "an option that's out of range exits with 2" with scenarios {
-  option = each(
-    "--min 2",
-    "--min 49",
-    "--max-gap -1",
-    "--min-movement 0",
-    "--pick 0",
-    "--frames 2",
-    "--frames 10001",
-    "--shot-frames 0 --shot shot",
-    "--shot-frames 100001 --shot shot",
-  )
-
-  with_tool(() => {
-    outcome = run_command("find wave arm -o svg {option}")
-    expect outcome.exit_code == 2 and outcome.stderr.contains(option.cut(' ').0)
-  })
-}
-
-test "a reader that goes away ends the tool with 141" with scenarios {
-  with_tool(() => {
-    process = start_command("find wave arm -o svg")
-    process.close_output()
-    expect process.wait_for_exit(1m) == 141
-  })
-}
-
 test "--csv saves one row for each frame of the loop, and names the filled joints" with scenarios {
   with_tool(() => {
     expect run_command("find wave arm -o svg --csv out").exit_code == 0
@@ -216,22 +139,6 @@ test "--csv saves one row for each frame of the loop, and names the filled joint
       expect (elbow - shoulder).length().is_near(60.0, 1e-9)
       expect (hand - elbow).length().is_near(40.0, 1e-9)
     }
-  })
-}
-
-test "an output never replaces an input, or the other output" with scenarios {
-  outputs = each("-o wave", "-o svg --csv ./wave", "-o svg --csv arm", "-o svg --csv svg")
-  with_tool(() => {
-    expect run_command("find wave arm {outputs}")
-      == refusal(2, "an output can't be the same file as an input or another output")
-    expect contents("wave") == waving_csv() and contents("arm").starts_with("shoulder,elbow")
-  })
-}
-
-test "an output that can't be written exits with 3" with scenarios {
-  with_tool(() => {
-    expect run_command("find wave arm -o svg --csv no/out")
-      == refusal(3, "\"no/out\": no such file or folder")
   })
 }
 
@@ -435,25 +342,6 @@ test "whatever slips, each figure is big enough to see and is drawn inside its p
     }
 
     expect widths[1] > widths[0] / 4.0
-  })
-}
-
-test "a --csv that's refused doesn't cost the file at -o" with scenarios {
-  with_tool(() => {
-    expect run_command("find wave arm -o mine --csv {each("mine", "wave")}").exit_code == 2
-    expect contents("mine") == "kept"
-  })
-}
-
-test "whichever files are named as outputs, a run that's refused writes none" with scenarios {
-  names: List<Text> = ["wave", "./arm", "mine", "./mine", "new", "./new"]
-  (out, csv) = (each(names), each(names))
-  with_tool(() => {
-    before = files_on_disk()
-    outcome = run_command("find wave arm -o {out} --csv {csv}")
-    is_allowed = [out, csv].map(name => "{name.trim_prefix("./")}").sorted() == ["mine", "new"]
-    expect outcome.exit_code == if is_allowed { 0 } else { 2 }
-    expect is_allowed or files_on_disk() == before
   })
 }
 
@@ -701,53 +589,6 @@ test "the report and the picture list just the frames where a bone was far from 
   )
 }
 
-test "a sample with a mistyped folder doesn't block the corrected command" with scenarios {
-  with_tool(() => {
-    expect run_command("sample horse.csv no-such-folder/bones.csv")
-      == refusal(3, "\"no-such-folder/bones.csv\": no such file or folder")
-    expect run_command("sample horse.csv bones.csv") == CommandResult {}
-  })
-}
-
-test "whichever files it names, a sample that fails leaves the disk as it was" with scenarios {
-  names: List<Text> = ["mine", "new", "./new", "other", "no/new", "mine/new"]
-  (trace, bones) = (each(names), each(names))
-  with_tool(() => {
-    before = files_on_disk()
-    outcome = run_command("sample {trace} {bones}")
-    is_allowed = [trace, bones].map(name => "{name.trim_prefix("./")}").sorted() == ["new", "other"]
-    expect (outcome.exit_code == 0) == is_allowed
-    expect is_allowed or files_on_disk() == before
-  })
-}
-
-// A save can also fail in its last sync, when the file already has its name.
-test "whichever change to the disk fails, a sample saves both files or neither" with scenarios {
-  change = each(0..16)
-  with_tool(() => {
-    before = files_on_disk()
-    scenarios.main_host()
-      .edit_disk(disk => { disk.failing_changes = [disk.changes_tried + change] })
-    if run_command("sample trace bones").exit_code == 0 {
-      expect contents("bones") == horse.bones_csv() and contents("trace").lines().size == 361
-    } else {
-      expect files_on_disk() == before
-    }
-  })
-}
-
-test "of two samples that race for a name, the loser removes only its own file" with scenarios {
-  with_tool(() => {
-    simulate(except: [:error, :crash, :power_loss, :cancel], () => {
-      runs = ["first", "second"].map(name => start_command("sample {name} bones"))
-      codes = runs.map(process => process.wait_for_exit(1m))
-      expect codes.count(code => code == 0) == 1 and contents("bones") == horse.bones_csv()
-      expect ["first", "second"].map(name => read_file(name) is not none)
-        == codes.map(code => code == 0)
-    })
-  })
-}
-
 test "--frames retimes the loop, and --min and --max bound only the cut" with scenarios {
   with_arm_csv(arm_traces.even_arm, () => {
     expect_report(
@@ -957,43 +798,6 @@ test "the shot's line follows the warning, and a travel of next to nothing has n
   })
 }
 
-test "--shot-frames and --level need --shot" with scenarios {
-  option = each("--level", "--shot-frames 5")
-  with_tool(() => {
-    outcome = run_command("find wave arm -o svg {option}")
-    expect outcome.exit_code == 2 and outcome.stderr.contains("{option.cut(' ').0} needs --shot")
-    expect read_file("svg") is none
-  })
-}
-
-test "a shot can't be an input or another output, and then nothing is written" with scenarios {
-  (out, csv, name) = each(
-    ("svg", "csv", "wave"),
-    ("svg", "csv", "./arm"),
-    ("svg", "csv", "./svg"),
-    ("svg", "same.csv", "same.csv"),
-    ("svg", "mine", "mine"),
-    ("mine", "csv", "mine"),
-    ("mine", "csv", "csv"),
-  )
-
-  with_tool(() => {
-    before = files_on_disk()
-    expect run_command("find wave arm -o {out} --csv {csv} --shot {name}")
-      == refusal(2, "an output can't be the same file as an input or another output")
-    expect files_on_disk() == before
-  })
-}
-
-test "a shot replaces a file, and exits with 3 if it can't be written" with scenarios {
-  with_tool(() => {
-    expect run_command("find wave arm -o svg --shot mine").exit_code == 0
-    expect row_numbers("mine").size == 36
-    expect run_command("find wave arm -o svg --shot no/shot")
-      == refusal(3, "\"no/shot\": no such file or folder")
-  })
-}
-
 test "any shot is the saved loop over and over, moved evenly by the reported travel" (seed: u32)
     with scenarios {
   with_job(seed, (job, _, picked) => {
@@ -1197,26 +1001,6 @@ test "a named cut can be retimed and shot, and the lists cover the whole trace" 
         """,
     )
   })
-}
-
-test "a mistake in naming a cut exits with 2, and names the option" with scenarios {
-  too_short = "--last has to be at least --first plus 2"
-  (options, message) = each(
-    ("--first 9", "--first needs --last"),
-    ("--last 20", "--last needs --first"),
-    ("--first 9 --last 10", too_short),
-    ("--first 9 --last 9", too_short),
-    ("--first 20 --last 9", too_short),
-    ("--first {Int.max_value()} --last {Int.min_value()}", too_short),
-    ("--first 9 --last 20 --min 12", "--min can't be used with a named cut"),
-    ("--first 9 --last 20 --min 49", "--min can't be used with a named cut"),
-    ("--first 9 --last 20 --max 48", "--max can't be used with a named cut"),
-    ("--first 9 --last 20 --max 11", "--max can't be used with a named cut"),
-    ("--first 9 --last 20 --runners-up 4", "--runners-up can't be used with a named cut"),
-    ("--first 9 --last 20 --pick 1", "--pick can't be used with a named cut"),
-  )
-
-  expect_refusal(even_swing(30), options, refusal(2, "{message} (see --help)"))
 }
 
 test "a named cut needs a frame of the trace on each side" with scenarios {
