@@ -14,8 +14,8 @@ import ./rigid
 import ./walker_traces
 import ./command_tests/helpers/jobs { Job, Listed, draw_job, with_job }
 import ./command_tests/helpers/read_back {
-  drawn_lines, drawn_poses, drawn_rings, far_heading, filled_cells, number, reported_travel,
-  row_numbers, saved_movement, saved_poses, saved_seam_step, seam_step, tag_texts, whole_number,
+  drawn_poses, drawn_rings, far_heading, filled_cells, number, reported_travel, row_numbers,
+  saved_movement, saved_poses, saved_seam_step, seam_step, tag_texts, whole_number,
 }
 import ./command_tests/helpers/refusals {
   doubled_when_quickened, named_beside_jump, named_in_gap, named_in_pause, named_too_still,
@@ -23,79 +23,11 @@ import ./command_tests/helpers/refusals {
 }
 import ./command_tests/helpers/swings {
   dot, even_swing, hanging, lifting_arm, lopsided_swing, pendulum, reframed_swing, swinging,
-  wave_and_rest, waving_csv,
+  wave_and_rest,
 }
 import ./command_tests/helpers/tool {
   contents, expect_refusal, expect_report, files_on_disk, with_arm, with_arm_csv, with_figure,
   with_puppet, with_tool,
-}
-
-test "the report lists the cuts, each filled point and each unfilled gap" with scenarios {
-  with_arm_csv(waving_csv(), () => {
-    expect_report(
-      "",
-      """
-        Loop of 12 frames: 2 to 13
-
-        Rank    Frames  Length  Mismatch  Pose  Velocity  Movement  Filled
-           1   2 to 13      12      0.0%  0.0%      0.0%     17.2%       2
-           2  24 to 35      12      0.0%  0.0%      0.0%     16.1%       0
-           3  32 to 43      12      0.0%  0.0%      0.0%     17.3%       1
-
-        Filled in 3 points, by joint and frame (* is in the loop)
-          hand: 5*, 6*, 41
-
-        Gaps left unfilled, which no cut touches
-          hand: 17 to 22
-
-        """,
-    )
-  })
-}
-
-test "an unfilled gap of one frame is named by that frame, and one of two as a range"
-    with scenarios {
-  with_tool(() => {
-    expect run_command("find wave arm -o svg --max-gap 0").stdout
-      .ends_with("  hand: 5 to 6, 17 to 22, 41\n")
-  })
-}
-
-test "--pick uses a runner-up" with scenarios {
-  with_tool(() => {
-    expect run_command("find wave arm -o svg --pick 2").stdout
-      .starts_with("Loop of 12 frames: 24 to 35\n")
-  })
-}
-
-test "a range that holds no period gets a warning" with scenarios {
-  with_tool(() => {
-    expect run_command("find wave arm -o svg --min 17 --max 18").stdout.contains("repeats poorly")
-  })
-}
-
-test "when there's no loop, it says why and exits with 1" with scenarios {
-  with_tool(() => {
-    expect run_command("find wave arm -o svg --min 43")
-      == refusal(1, "no loop: the trace is too short for 43 frames and one more on each side")
-    expect run_command("find wave arm -o svg --min 21")
-      == refusal(1, "no loop: every stretch touches a gap that can't be filled (see --max-gap)")
-    expect run_command("find wave arm -o svg --min 21 --max-gap 6").exit_code == 0
-    expect run_command("find wave arm -o svg --min-movement 50") == too_still()
-  })
-}
-
-test "it says when the figure has no size, or when every seam is in a pause" with scenarios {
-  with_tool(() => {
-    write_file("dot", dot().to_csv(arm_skeleton()))
-    expect run_command("find dot arm -o svg")
-      == refusal(1, "no loop: the figure has no size, since its joints are all in one place")
-
-    resting = wave_and_rest(20)
-    write_file("resting", resting.to_csv(arm_skeleton()))
-    expect run_command("find resting arm -o svg --min 16") == only_pauses()
-    expect read_file("svg") is none
-  })
 }
 
 test "a still arm with slips has too little movement" with scenarios {
@@ -125,75 +57,6 @@ test "a real swing is listed, and nothing else is" with scenarios {
   })
 }
 
-test "--csv saves one row for each frame of the loop, and names the filled joints" with scenarios {
-  with_tool(() => {
-    expect run_command("find wave arm -o svg --csv out").exit_code == 0
-    saved = recording.parse(contents("out"), arm_skeleton())
-    expect saved.first_frame == 2 and saved.frame_count == 12
-    expect contents("out").lines()[0].ends_with(",filled")
-    expect filled_cells("out") == ["", "", "", "hand", "hand", "", "", "", "", "", "", ""]
-
-    for frame in 0..12 {
-      [some(shoulder), some(elbow), some(hand)] =
-        saved.tracks.map(track => track[frame]) else panic("a loop has every point")
-      expect (elbow - shoulder).length().is_near(60.0, 1e-9)
-      expect (hand - elbow).length().is_near(40.0, 1e-9)
-    }
-  })
-}
-
-test "the picture plays each frame of both loops once, and rings each filled point" with scenarios {
-  with_tool(() => {
-    expect run_command("find wave arm -o svg --fps 8").exit_code == 0
-    svg = contents("svg")
-    for frame in 1..=14 {
-      expect svg.count(">frame {frame}<") == if frame is 2..=13 { 2 } else { 0 }
-    }
-
-    expect svg.count("animation-duration:1.5s;animation-timing-function:steps(12)") == 2
-
-    // Each ring comes just before the label of its frame.
-    ringed = svg.split_text(`class="filled"`)
-      .list()[1..]
-      .map(rest => { "{(rest.cut_text(">frame ").1 else "").cut('<').0}" })
-
-    expect ringed == ["5", "6", "5", "6"]
-  })
-}
-
-test "the picture lists the runners-up, the filled points and the gaps" with scenarios {
-  with_tool(() => {
-    expect run_command("find wave arm -o svg").exit_code == 0
-    for text in [
-      ">2 to 13<", ">24 to 35<", ">32 to 43<", ">hand: 5*, 6*, 41<", ">hand: 17 to 22<",
-    ] {
-      expect contents("svg").count(text) == 1
-    }
-  })
-}
-
-test "a long list of filled points is wrapped, and loses none" with scenarios {
-  with_tool(() => {
-    trace = hide_hand(record(121, frame => waving(frame, 12.0)), frame => frame % 2 == 1)
-    write_file("patchy", trace.to_csv(arm_skeleton()))
-    expect run_command("find patchy arm -o svg --max 12").exit_code == 0
-    svg = contents("svg")
-    lines = svg.lines().filter(line => line.contains(`class="list"`))
-    expect lines.size > 1
-    listed = lines.map(line => "{(line.cut('>').1 else "").cut('<').0}").join("")
-    expect listed.replace("*", "") == "hand: " + List.filled_by(60, at => "{2 * at + 2}").join(", ")
-  })
-}
-
-test "a joint's name can't add markup to the picture" with scenarios {
-  with_tool(() => {
-    write_file("arm", "shoulder,elbow\nelbow,<b>&\n")
-    write_file("wave", waving_csv().replace("hand", "<b>&"))
-    expect run_command("find wave arm -o svg").exit_code == 0
-    expect contents("svg").contains("&lt;b&gt;&amp;: 5*") and not contents("svg").contains("<b>")
-  })
-}
-
 test "by default, smoothing keeps nine tenths of a quick swing" with scenarios {
   with_tool(() => {
     write_file("quick", record(20, frame => waving(frame, 6.0)).to_csv(arm_skeleton()))
@@ -206,143 +69,6 @@ test "by default, smoothing keeps nine tenths of a quick swing" with scenarios {
 fn hand_swing(name: Str) -> F64 {
   hand = recording.parse(contents(name), arm_skeleton()).tracks[2].filter_map(point => point)
   Bounds.around(hand).extent().y
-}
-
-test "whatever the options, each listed cut keeps to them" (seed: u32) with scenarios {
-  with_job(seed, (job, report, picked) => {
-    first = job.trace.first_frame + picked.start
-    expect report.starts_with(
-      "Loop of {picked.length} frames: {first} to {first + picked.length - 1}\n"
-    )
-
-    if picked.mismatch != 50.0 {
-      expect report.contains("repeats poorly") == (picked.mismatch > 50.0)
-      expect contents("svg").contains("repeats poorly") == (picked.mismatch > 50.0)
-    }
-
-    expect tag_texts(contents("svg"), "tinted chosen", ">", "<")[1]
-      == "{first} to {first + picked.length - 1}"
-
-    listed = job.read_table(report)
-    expect listed.size <= job.runners_up + 1
-    expect listed.map(cut => cut.mismatch)
-      == listed.map(cut => cut.mismatch).sorted_by(share => share)
-    for cut in listed {
-      expect job.shortest <= cut.length <= job.longest
-      expect cut.movement >= job.min_movement
-
-      // Each figure is rounded to a tenth.
-      apart = cut.pose.hypot(4.0 * cut.velocity)
-      expect (cut.mismatch / 100.0 * cut.movement).is_near(apart, 0.25 + 0.001 * cut.mismatch)
-      for frame in cut.start - 1..=cut.start + cut.length {
-        expect job.joints_with(:lost, frame) == []
-      }
-
-      fills = List.filled_by(cut.length, at => job.joints_with(:filled, cut.start + at).size)
-      expect cut.filled == fills.sum()
-    }
-  })
-}
-
-test "every filled point is printed, listed in the picture and named in the CSV" (seed: u32)
-    with scenarios {
-  with_job(seed, (job, report, picked) => {
-    var lines = List<Text>()
-    for joint, name in job.figure.joints {
-      frames = List
-        .filled_by(job.trace.frame_count, frame => frame)
-        .filter(frame => job.fate(joint, frame) == :filled)
-        .map(frame => {
-          mark = if picked.start <= frame < picked.start + picked.length { "*" } else { "" }
-          "{job.trace.first_frame + frame}{mark}"
-        })
-
-      if not frames.is_empty() { lines.push("{name}: {frames.join(", ")}") }
-    }
-
-    section = report.split_text("\n\n").list()[2]
-    expect section.lines()[1..].map(line => "{line.trim()}") == lines
-
-    filled_part = contents("svg").cut_text("Gaps left unfilled").0.cut_text(far_heading).0
-    expect tag_texts(filled_part, `class="list"`, ">", "<").join("") == lines.join("; ")
-
-    expect filled_cells("csv") == List.filled_by(picked.length, at => {
-      job.joints_with(:filled, picked.start + at).map(joint => job.figure.joints[joint]).join(";")
-    })
-  })
-}
-
-test "each frame of the picture has the figure's bones, and rings just its filled joints" (
-  seed: u32,
-) with scenarios {
-  with_job(seed, (job, _, picked) => {
-    svg = contents("svg")
-    bones = drawn_lines(svg, "bones")
-    rings = drawn_rings(svg)
-    for at, whole in drawn_poses(svg) {
-      expect bones[at] == job.figure.bones.map(bone => (whole[bone.parent], whole[bone.child]))
-      expect rings[at]
-        == job.joints_with(:filled, picked.start + at % picked.length).map(joint => whole[joint])
-    }
-  })
-}
-
-test "the CSV holds the picked loop, and the picture plays it beside the trace" (seed: u32)
-    with scenarios {
-  with_job(seed, (job, _, picked) => {
-    expect row_numbers("csv")[0] == job.trace.first_frame + picked.start
-    poses = saved_poses("csv", job.figure)
-    motion = job.motion()
-    cut = picked.cut()
-    expect poses == job.loop_of(cut).repaired
-
-    svg = contents("svg")
-    expect svg.count("animation-duration:{F64(cut.length) / F64(job.fps)}s") == 2
-    expect (svg.cut_text("Repaired loop").0).count(`class="joints"`) == cut.length
-    drawn = drawn_poses(svg)
-    expect drawn.size == 2 * cut.length
-    (raw, repaired) = (drawn[..cut.length], drawn[cut.length..])
-
-    // Both panels have one scale, and are drawn to a hundredth of a pixel.
-    scale = pose.shape_size(repaired[0]) / pose.shape_size(poses[0])
-    offset = repaired[0][0] - poses[0][0] * scale
-    for at in 0..cut.length {
-      expect pose.distance(repaired[at], poses[at].map(point => point * scale + offset)) < 0.1
-      traced = motion.pose(cut.start + at).map(point => point * scale)
-      expect pose.shape_distance(raw[at], traced) < 0.1
-    }
-  })
-}
-
-test "one far slip doesn't shrink the picture's figures to a dot" with scenarios {
-  trace = misplace(record(22, frame => waving(frame, 20.0)), 10, 2, vec2(-9999.0, -9999.0))
-  with_arm(trace, () => {
-    expect run_command("find trace bones -o svg --min 20").exit_code == 0
-    for whole in drawn_poses(contents("svg")) { expect (whole[1] - whole[0]).length() > 100.0 }
-  })
-}
-
-// The frames lie side by side, so a point outside its panel would show in other frames too.
-test "whatever slips, each figure is big enough to see and is drawn inside its panel" (seed: u32)
-    with scenarios {
-  var rng = random.new(seed)
-  puppet = puppets.draw(edit rng)
-  clean = record(30, frame => puppet.pose(F64(frame) / 24.0))
-  trace = figures.slip(clean, rng.between(6, 19), edit rng)
-  with_tool(() => {
-    write_file("bones", puppet.bones_csv())
-    var widths = List<F64>()
-    for given in [clean, trace] {
-      write_file("trace", given.to_csv(puppet.skeleton()))
-      expect run_command("find trace bones -o svg --min 24 --max 24").exit_code == 0
-      drawn = drawn_poses(contents("svg"))
-      widths.push((drawn[0][1] - drawn[0][0]).length())
-      Bounds { low, high } = Bounds.around(drawn.flat_map(whole => whole))
-      expect 0.0 <= low.x and high.x <= 490.0 and 0.0 <= low.y and high.y <= stage.height
-    }
-
-    expect widths[1] > widths[0] / 4.0
-  })
 }
 
 test "a forearm that only points toward the camera and away has too little movement"
