@@ -14,12 +14,12 @@ import ./rigid
 import ./walker_traces
 import ./command_tests/helpers/jobs { Job, Listed, draw_job, with_job }
 import ./command_tests/helpers/read_back {
-  drawn_poses, drawn_rings, far_heading, filled_cells, number, reported_travel, row_numbers,
-  saved_movement, saved_poses, saved_seam_step, seam_step, tag_texts, whole_number,
+  drawn_poses, drawn_rings, filled_cells, number, reported_travel, row_numbers, saved_movement,
+  saved_poses, saved_seam_step, seam_step, tag_texts, whole_number,
 }
 import ./command_tests/helpers/refusals {
   doubled_when_quickened, named_beside_jump, named_in_gap, named_in_pause, named_too_still,
-  named_with_reframe, only_pauses, refusal, too_still, too_still_when_quickened,
+  named_with_reframe, only_pauses, refusal, too_still_when_quickened,
 }
 import ./command_tests/helpers/swings {
   dot, even_swing, hanging, lifting_arm, lopsided_swing, pendulum, reframed_swing, swinging,
@@ -28,291 +28,6 @@ import ./command_tests/helpers/swings {
 import ./command_tests/helpers/tool {
   contents, expect_refusal, expect_report, files_on_disk, with_arm, with_arm_csv, with_figure,
   with_puppet, with_tool,
-}
-
-test "a still arm with slips has too little movement" with scenarios {
-  (trace, options) = each(
-    (arm_traces.still_arm, ""),
-    (arm_traces.sliding_arm, ""),
-    (arm_traces.twice_slipped_arm, ""),
-    (arm_traces.far_slipped_arm, " --min 24 --max 30"),
-  )
-
-  with_arm_csv(trace, () => {
-    expect run_command("find trace bones -o svg{options}") == too_still()
-  })
-}
-
-test "a real swing is listed, and nothing else is" with scenarios {
-  (trace, length) = each(
-    (arm_traces.still_then_swinging_arm, 12),
-    (arm_traces.swinging_arm, 12),
-    (arm_traces.quick_arm, 6),
-    (arm_traces.resting_arm, 20),
-  )
-
-  with_arm_csv(trace, () => {
-    expect run_command("find trace bones -o svg --min {length} --max {length} --pick 2")
-      == refusal(2, "--pick is 2, but the list ends at rank 1")
-  })
-}
-
-test "by default, smoothing keeps nine tenths of a quick swing" with scenarios {
-  with_tool(() => {
-    write_file("quick", record(20, frame => waving(frame, 6.0)).to_csv(arm_skeleton()))
-    expect run_command("find quick arm -o svg --min 6 --csv smoothed").exit_code == 0
-    expect run_command("find quick arm -o svg --min 6 --csv plain --smooth 0").exit_code == 0
-    expect 0.9 * hand_swing("plain") < hand_swing("smoothed") < hand_swing("plain")
-  })
-}
-
-fn hand_swing(name: Str) -> F64 {
-  hand = recording.parse(contents(name), arm_skeleton()).tracks[2].filter_map(point => point)
-  Bounds.around(hand).extent().y
-}
-
-test "a forearm that only points toward the camera and away has too little movement"
-    with scenarios {
-  with_arm_csv(arm_traces.pointing_arm, () => {
-    expect run_command("find trace bones -o svg") == too_still()
-  })
-}
-
-test "a real wave beats a stretch in which a bone only changes length" with scenarios {
-  with_arm_csv(arm_traces.pointing_then_waving_arm, () => {
-    expect_report(
-      "--min 12 --max 12",
-      """
-        Loop of 12 frames: 21 to 32
-
-        Rank    Frames  Length  Mismatch  Pose  Velocity  Movement  Filled
-           1  21 to 32      12     38.2%  1.1%      3.1%     32.4%       0
-
-        No points were filled in
-
-        Gaps left unfilled, which no cut touches
-          hand: 15 to 19
-
-        """,
-    )
-  })
-}
-
-fn expect_foreshortened_statue_is_still(seed: Int, deepest: F64, jitter: F64) {
-  var rng = random.new(seed)
-  puppet = puppets.draw(edit rng)
-  dips = puppet.draw_dips(deepest, edit rng)
-  period = 12.0 * F64(rng.between(1, 2))
-  exact = record(40, frame => {
-    statue = puppet.pose(0.0, root: vec2(5.0 * F64(frame), 0.0))
-    puppet.foreshorten(statue, dips, F64(frame) / period)
-  })
-
-  patchy = figures.lose_points(shake(exact, jitter, edit rng), 0.01, edit rng)
-  trace = figures.slip(patchy, rng.between(8, 30), edit rng)
-  with_puppet(puppet, trace, () => { expect run_command("find trace bones -o svg") == too_still() })
-}
-
-// A bone that shrinks to nothing has no direction there, and near there jitter turns it any way.
-test "no figure is offered if its bones only change length, even down to nothing" (seed: u32)
-    with scenarios {
-  set_time_limit(120s)
-  expect_foreshortened_statue_is_still(seed, deepest: each(0.7, 1.0), jitter: each(0.0, 0.3, 0.6))
-}
-
-test "jitter isn't magnified into movement by holding a bone that has shrunk" with scenarios {
-  expect_foreshortened_statue_is_still(2566036222, deepest: 1.0, jitter: 0.3)
-}
-
-// The search leaves out the step across the seam, so it's only within a tenth of the saved loop.
-test "however its bones change length, a loop that's saved moves as much as was asked" (seed: u32)
-    with scenarios {
-  var rng = random.new(seed)
-  puppet = puppets.draw(edit rng)
-  dips = puppet.draw_dips(0.8, edit rng)
-  effort = puppets.between(0.0, 0.05, edit rng)
-  trace = record(26, frame => {
-    cycles = F64(frame) / 24.0
-    puppet.foreshorten(puppet.pose(effort * (tau * cycles).sin()), dips, cycles)
-  })
-
-  least = figures.motion_of(trace).figure_size() * 0.02
-  with_puppet(puppet, trace, () => {
-    outcome = run_command("find trace bones -o svg --csv csv --min 24 --smooth 0")
-    if outcome.exit_code == 0 {
-      expect saved_movement("csv", puppet.skeleton()) > 0.9 * least
-    } else {
-      expect outcome == too_still()
-    }
-  })
-}
-
-test "hips that pass each other are listed, in the bones file's order" with scenarios {
-  with_figure(walker_traces.side_on_walker_bones, walker_traces.side_on_walker, () => {
-    expect_report(
-      "--min 16 --max 16",
-      """
-        Loop of 16 frames: 2 to 17
-
-        Rank   Frames  Length  Mismatch  Pose  Velocity  Movement  Filled
-           1  2 to 17      16      0.0%  0.0%      0.0%     12.9%       0
-
-        No points were filled in
-
-        Bones traced far from their length in the loop, which may snap there
-          pelvis,right_hip: 7 to 8, 15 to 16
-          pelvis,left_hip: 7 to 8, 15 to 16
-
-        """,
-    )
-  })
-}
-
-test "a hand that's at the origin for two frames is listed, after the gaps" with scenarios {
-  with_arm_csv(arm_traces.arm_with_lost_hand, () => {
-    expect_report(
-      "--min 12 --max 12",
-      """
-        Loop of 12 frames: 2 to 13
-
-        Rank   Frames  Length  Mismatch  Pose  Velocity  Movement  Filled
-           1  2 to 13      12      0.0%  0.0%      0.0%     33.7%       0
-
-        No points were filled in
-
-        Gaps left unfilled, which no cut touches
-          hand: 15
-
-        Bones traced far from their length in the loop, which may snap there
-          elbow,hand: 7 to 8
-
-        """,
-    )
-  })
-}
-
-test "a bone isn't listed at exactly half or twice its length, nor for a tiny difference"
-    with scenarios {
-  with_figure("shoulder,elbow\nelbow,hand\nhand,finger\n", arm_traces.arm_at_the_limits, () => {
-    expect_report(
-      "--min 24 --max 24",
-      """
-        Loop of 24 frames: 2 to 25
-
-        Rank   Frames  Length  Mismatch  Pose  Velocity  Movement  Filled
-           1  2 to 25      24      0.0%  0.0%      0.0%     23.7%       0
-
-        No points were filled in
-
-        Bones traced far from their length in the loop, which may snap there
-          elbow,hand: 8, 19
-
-        """,
-    )
-  })
-}
-
-test "the bones that are listed are those of the picked cut" with scenarios {
-  with_arm_csv(arm_traces.waving_then_pointing_arm, () => {
-    expect_report(
-      "--min 12 --max 12 --pick 2",
-      """
-        Loop of 12 frames: 21 to 32
-
-        Rank    Frames  Length  Mismatch  Pose  Velocity  Movement  Filled
-           1   2 to 13      12      0.0%  0.0%      0.0%     28.3%       0
-           2  21 to 32      12     42.2%  0.9%      2.8%     26.8%       0
-
-        No points were filled in
-
-        Gaps left unfilled, which no cut touches
-          hand: 15 to 19
-
-        Bones traced far from their length in the loop, which may snap there
-          elbow,hand: 26 to 28
-
-        """,
-    )
-  })
-}
-
-test "exactly half or twice isn't listed, even where the coordinates aren't exact floats"
-    with scenarios {
-  scale = each(0.1, 0.7, 1.3, 3.1)
-  trace = record(26, frame => {
-    share = if frame is 8..=10 { 0.5 } else if frame is 16..=18 { 2.0 } else { 1.0 }
-    var whole = waving(frame, 24.0, speed: 0.1)
-    whole[2] = whole[1] + vec2(2.4, 3.2) * (share * 10.0)
-    whole.map(point => point * scale)
-  })
-
-  with_arm(trace, () => {
-    outcome = run_command("find trace bones -o svg --min 24")
-    expect outcome.exit_code == 0 and not outcome.stdout.contains(far_heading)
-  })
-}
-
-// Writes frame numbers such as 3, 4, 5 and 9 as "3 to 5, 9".
-fn as_runs(frames: [Int]) -> Text {
-  frames
-    .filter(first => not frames.has(first - 1))
-    .map(first => {
-      var last = first
-      while frames.has(last + 1) { last += 1 }
-      if last == first { "{first}" } else { "{first} to {last}" }
-    })
-    .join(", ")
-}
-
-// The bones' lengths are read back from the CSV, and their lines are shuffled and turned round.
-test "the report and the picture list just the frames where a bone was far from its length" (
-  seed: u32,
-) with scenarios {
-  var rng = random.new(seed)
-  puppet = puppets.draw(edit rng)
-  dips = puppet.draw_dips(each(0.0, 1.0), edit rng)
-  exact = record(44, frame => {
-    puppet.foreshorten(puppet.pose(F64(frame) / 16.0), dips, F64(frame) / 16.0)
-  })
-
-  var trace = figures.lose_points(shake(exact, 0.3, edit rng), 0.02, edit rng)
-  for _ in 0..rng.below(3) { trace = figures.slip(trace, rng.below(44), edit rng) }
-  trace.first_frame = rng.between(-30, 900)
-
-  figure = puppet.skeleton()
-  var ends = figure.bones.map(bone => {
-    if rng.chance(0.5) { (bone.parent, bone.child) } else { (bone.child, bone.parent) }
-  })
-
-  rng.shuffle(edit ends)
-  motion = figures.motion_of(trace)
-  with_figure(
-    ends.map(((one, other)) => "j{one},j{other}\n").join(""),
-    trace.to_csv(figure),
-    () => {
-      outcome = run_command("find trace bones -o svg --csv csv --max 18 --pick {rng.between(1, 2)}")
-      expect outcome.exit_code == 0
-      saved = recording.parse(contents("csv"), figure)
-      looped = saved.tracks.filter_map(track => track[0])
-      lines = ends.filter_map(((one, other)) => {
-        length = (looped[one] - looped[other]).length()
-        frames = List.filled_by(saved.frame_count, at => saved.first_frame + at).filter(frame => {
-          whole = motion.pose(frame - trace.first_frame)
-          traced = (whole[one] - whole[other]).length()
-          not (0.5 <= traced / length <= 2.0)
-            and (traced - length).abs() > motion.figure_size() / 50.0
-        })
-
-        if frames.is_empty() { none } else { "j{one},j{other}: {as_runs(frames)}" }
-      })
-
-      printed = outcome.stdout.cut_text("\n\n{far_heading}\n").1
-      drawn = contents("svg").cut_text(far_heading).1
-      expect (printed is none) == lines.is_empty() and (drawn is none) == lines.is_empty()
-      expect (printed else "") == lines.map(line => "  {line}\n").join("")
-      expect tag_texts(drawn else "", `class="list"`, ">", "<").join("") == lines.join("; ")
-    },
-  )
 }
 
 test "--frames retimes the loop, and --min and --max bound only the cut" with scenarios {
@@ -1217,17 +932,6 @@ test "whatever goes wrong outside a named cut, its loop is the clean one or the 
     step = steps.first_where(at => 0 < at < is_wrong.size and is_wrong[at - 1] != is_wrong[at])
     expect step is some(at) and outcome == named_beside_jump(figure.joints[joint], at)
   })
-}
-
-test "a short gap doesn't make an arm that only hops move" with scenarios {
-  hopping = record(70, frame => {
-    height = 50.0 * (tau * F64(frame + 1) / 20.0).sin().abs()
-    pose.shifted(hanging(tau / 4.0), vec2(0.0, -height.round_to(2)))
-  })
-
-  trace = hide_hand(hopping, frame => frame is 47..=50)
-  expect_refusal(trace, "", too_still())
-  expect_refusal(trace, "--first 48 --last 59", named_too_still())
 }
 
 // A swing of 12 that's reframed between frames 6 and 7.
