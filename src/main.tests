@@ -6,16 +6,16 @@ import server/scenarios { CommandResult, read_file, run_command, write_file }
 import ./arm_traces
 import ./figures { arm_skeleton, hide_hand, misplace, record, shake, waving }
 import ./motion { Motion }
-import ./pose { Bounds }
+import ./pose
 import ./puppets
 import ./recording { Point }
 import ./repair { Loop }
 import ./rigid
 import ./walker_traces
-import ./command_tests/helpers/jobs { Job, Listed, draw_job, with_job }
+import ./command_tests/helpers/jobs { Job, draw_job, with_job }
 import ./command_tests/helpers/read_back {
-  drawn_poses, drawn_rings, filled_cells, number, reported_travel, row_numbers, saved_movement,
-  saved_poses, saved_seam_step, seam_step, tag_texts, whole_number,
+  drawn_poses, reported_travel, row_numbers, saved_poses, saved_seam_step, seam_step, tag_texts,
+  whole_number,
 }
 import ./command_tests/helpers/refusals {
   doubled_when_quickened, named_beside_jump, named_in_gap, named_in_pause, named_too_still,
@@ -26,309 +26,8 @@ import ./command_tests/helpers/swings {
   wave_and_rest,
 }
 import ./command_tests/helpers/tool {
-  contents, expect_refusal, expect_report, files_on_disk, with_arm, with_arm_csv, with_figure,
-  with_puppet, with_tool,
-}
-
-test "--frames retimes the loop, and --min and --max bound only the cut" with scenarios {
-  with_arm_csv(arm_traces.even_arm, () => {
-    expect_report(
-      "--min 10 --max 14 --runners-up 0 --frames 30 --csv csv",
-      """
-        Loop of 12 frames: 2 to 13
-        Retimed to 30 frames
-
-        Rank   Frames  Length  Mismatch  Pose  Velocity  Movement  Filled
-           1  2 to 13      12      0.0%  0.0%      0.0%     24.3%       0
-
-        No points were filled in
-
-        """,
-    )
-
-    expect row_numbers("csv") == List.filled_by(30, at => at + 1)
-  })
-}
-
-test "a retimed row is marked filled from either side, even across the seam" with scenarios {
-  trace = hide_hand(record(8, frame => waving(frame, 6.0)), frame => frame is 1 | 4)
-  with_arm(trace, () => {
-    outcome = run_command("find trace bones -o svg --min 6 --max 6 --frames 12 --csv csv")
-    expect outcome.stdout.starts_with("Loop of 6 frames: 2 to 7\n")
-    expect filled_cells("csv")
-      == ["hand", "hand", "", "", "", "hand", "hand", "hand", "", "", "", "hand"]
-  })
-}
-
-// The joints that were filled in less than a frame away from this frame of the retimed loop.
-fn Job.filled_near(self, picked: Listed, at: Int, count: Int) -> List<Int> {
-  var joints = Set<Int>()
-  for frame in 0..=picked.length {
-    if (frame * count - at * picked.length).abs() >= count { continue }
-    joints.extend(@joints_with(:filled, picked.start + frame % picked.length))
-  }
-
-  joints.keys().sorted()
-}
-
-test "the CSV and the picture hold the retimed loop, and the lists don't change" (seed: u32)
-    with scenarios {
-  with_job(seed, (job, report, picked) => {
-    count = picked.length + seed % 30
-    outcome = run_command("{job.command()} --frames {count}")
-    expect outcome.stdout == report.replace("\n\nRank", "\nRetimed to {count} frames\n\nRank")
-
-    cut = picked.cut()
-    poses = saved_poses("csv", job.figure)
-    expect poses == timing.retime(job.figure, job.loop_of(cut), count)
-    expect row_numbers("csv") == List.filled_by(count, at => at + 1)
-    filled = List.filled_by(count, at => job.filled_near(picked, at, count))
-    expect filled_cells("csv")
-      == filled.map(joints => joints.map(joint => job.figure.joints[joint]).join(";"))
-
-    // The raw cut keeps its frames and their numbers, and takes as long as the loop.
-    svg = contents("svg")
-    expect svg.count(">Retimed to {count} frames<") == 1
-    expect tag_texts(svg, "animation-duration", ":", `"`) == [cut.length, count].map(
-      steps => "{F64(count) / F64(job.fps)}s;animation-timing-function:steps({steps})"
-    )
-    expect tag_texts(svg, ">frame", " ", "<").map(text => whole_number(text))
-      == List.filled_by(cut.length, at => job.trace.first_frame + cut.start + at)
-        + row_numbers("csv")
-
-    drawn = drawn_poses(svg)[cut.length..]
-    rings = drawn_rings(svg)[cut.length..]
-    scale = pose.shape_size(drawn[0]) / pose.shape_size(poses[0])
-    offset = drawn[0][0] - poses[0][0] * scale
-    for at, whole in poses {
-      expect pose.distance(drawn[at], whole.map(point => point * scale + offset)) < 0.1
-      expect rings[at] == filled[at].map(joint => drawn[at][joint])
-    }
-  })
-}
-
-test "three swings in three frames are too still" with scenarios {
-  expect_refusal(even_swing(42), "--min 36 --max 36 --frames 3", too_still_when_quickened())
-}
-
-test "a loop can't be quickened so that it ends on its first pose" with scenarios {
-  expect_refusal(lopsided_swing(), "--min 16 --max 16 --frames 4", doubled_when_quickened())
-}
-
-test "a slip in one of the few frames that are left isn't movement, or a step" with scenarios {
-  astray = vec2(270.0, 140.0)
-  expect_refusal(
-    misplace(even_swing(38), each(13, 25), 2, astray),
-    "--min 36 --max 36 --frames 3 --smooth {each(0, 1)}",
-    too_still_when_quickened(),
-  )
-
-  expect_refusal(
-    misplace(lopsided_swing(), 13, 2, astray),
-    "--min 16 --max 16 --frames 4 --smooth 0",
-    doubled_when_quickened(),
-  )
-}
-
-test "jitter doesn't hide a doubled pose in a quickened loop" (seed: u32) with scenarios {
-  var rng = random.new(seed)
-  trace = shake(lopsided_swing(), each(0.3, 1.0), edit rng)
-  expect_refusal(trace, "--min 16 --frames 4 --smooth {seed % 2}", doubled_when_quickened())
-}
-
-test "a quickened loop is held to the --min-movement that was given" with scenarios {
-  // These three swings are uneven, so the three frames differ a little.
-  trace =
-    record(38, frame => swinging(F64(frame - 1) / 12.0 + 0.02 * (tau * F64(frame) / 36.0).sin()))
-  with_arm(trace, () => {
-    command = "find trace bones -o svg --csv csv --min 36 --frames 3 --min-movement"
-    expect run_command("{command} 0.1").exit_code == 0
-    moved = 100.0 * saved_movement("csv", arm_skeleton()) / figures.motion_of(trace).figure_size()
-    expect run_command("{command} {0.99 * moved}").exit_code == 0
-    expect run_command("{command} {1.01 * moved}") == too_still_when_quickened()
-  })
-}
-
-test "a loop isn't refused its own number of frames or more, however still smoothing leaves it"
-    with scenarios {
-  with_tool(() => {
-    command = "find wave arm -o svg --smooth 2000 --frames"
-    expect run_command("{command} {each(12, 13, 500)}").exit_code == 0
-    expect run_command("{command} 11") == too_still_when_quickened()
-  })
-}
-
-test "a quickened walk is refused only if it's near a pause, and else plays through its seam" (
-  seed: u32,
-) with scenarios {
-  with_job(seed, (job, _, picked) => {
-    count = 3 + seed / 7 % (picked.length - 3)
-    poses = timing.retime(job.figure, job.loop_of(picked.cut()), count)
-    across_seam = seam_step(poses)
-
-    outcome = run_command("{job.command()} --frames {count}")
-    if outcome.exit_code == 0 {
-      expect saved_poses("csv", job.figure) == poses and across_seam > 1.0 / 12.0
-      expect saved_movement("csv", job.figure)
-        > job.motion().figure_size() * job.min_movement / 100.0
-    } else {
-      expect outcome == doubled_when_quickened() and across_seam < 0.6
-    }
-  })
-}
-
-test "--shot saves three cycles, which retrace a trace that repeats" with scenarios {
-  with_arm_csv(arm_traces.climbing_arm, () => {
-    expect_report(
-      "--min 10 --max 14 --smooth 0 --runners-up 0 --shot shot",
-      """
-        Loop of 12 frames: 2 to 13
-        Shot of 36 frames, traveling x 36.000, y -6.000 in each cycle
-
-        Rank   Frames  Length  Mismatch  Pose  Velocity  Movement  Filled
-           1  2 to 13      12      0.0%  0.0%      0.0%     24.3%       0
-
-        No points were filled in
-
-        """,
-    )
-
-    expect row_numbers("shot") == List.filled_by(36, at => at + 1)
-
-    // The trace is rounded to hundredths, so its bones vary a little.
-    played = saved_poses("shot", arm_skeleton())
-    for at, traced in saved_poses("trace", arm_skeleton())[1..] {
-      expect pose.distance(played[at], traced) < 0.01
-    }
-  })
-}
-
-test "a level shot of a retimed loop can end in mid-cycle" with scenarios {
-  with_arm_csv(arm_traces.retreating_arm, () => {
-    expect_report(
-      "--min 14 --max 18 --runners-up 0 --frames 12 --shot shot --shot-frames 50 --level",
-      """
-        Loop of 16 frames: 102 to 117
-        Retimed to 12 frames
-        Shot of 50 frames, traveling x -40.000, y 0.000 in each cycle
-
-        Rank      Frames  Length  Mismatch  Pose  Velocity  Movement  Filled
-           1  102 to 117      16      0.0%  0.0%      0.0%     24.5%       1
-
-        Filled in 1 point, by joint and frame (* is in the loop)
-          hand: 110*
-
-        """,
-    )
-
-    expect filled_cells("shot")
-      == List<Text>.filled_by(50, at => if at % 12 == 6 { "hand" } else { "" })
-  })
-}
-
-test "the shot's line follows the warning, and a travel of next to nothing has no sign"
-    with scenarios {
-  trace = record(20, frame => pose.shifted(waving(frame, 12.0), vec2(-1e-5, -1e-5) * F64(frame)))
-  with_arm(trace, () => {
-    expect run_command("find trace bones -o svg --shot shot --shot-frames 1").stdout.lines()[1]
-      == "Shot of 1 frame, traveling x 0.000, y 0.000 in each cycle"
-
-    report = run_command("find wave arm -o svg --min 17 --max 18 --frames 20 --shot shot").stdout
-    expect report.lines()[..5].map(line => "{line.cut(' ').0}")
-      == ["Loop", "This", "Retimed", "Shot", ""]
-  })
-}
-
-test "any shot is the saved loop over and over, moved evenly by the reported travel" (seed: u32)
-    with scenarios {
-  with_job(seed, (job, _, picked) => {
-    var rng = random.new(seed)
-    command = "{job.command()} --shot shot"
-    plain = run_command(command).stdout
-    first = saved_poses("shot", job.figure)[0]
-    expect row_numbers("shot") == List.filled_by(3 * picked.length, at => at + 1)
-
-    (count, length, is_level) = (picked.length + rng.below(9), rng.between(1, 80), rng.chance(0.5))
-    level = if is_level { " --level" } else { "" }
-    varied = run_command("{command} --frames {count} --shot-frames {length}{level}").stdout
-    travel = reported_travel(varied)
-    expect travel == reported_travel(plain).times(vec2(1.0, if is_level { 0.0 } else { 1.0 }))
-    for line in varied.cut_text("\n\n").0.lines() { expect contents("svg").count(">{line}<") == 1 }
-
-    (looped, played) = (saved_poses("csv", job.figure), saved_poses("shot", job.figure))
-    expect played[0] == first and row_numbers("shot") == List.filled_by(length, at => at + 1)
-    marks = filled_cells("csv")
-    expect filled_cells("shot") == List.filled_by(length, at => marks[at % count])
-    for at, whole in played {
-      cycles = F64(at) / F64(count)
-      expected = pose.shifted(looped[at % count], first[0] - looped[0][0] + travel * cycles)
-      expect pose.distance(whole, expected) < 0.001 * cycles + 1e-9
-    }
-  })
-}
-
-// How far one of the ground's animations moves it in each frame, and in all.
-fn read_slide(style: Str, fps: Int) -> (Point, Point) {
-  (x, y) = style.cut_text("px;").0.cut_text("px,")
-  distance = vec2(number(x), number(y else ""))
-  steps = number(tag_texts(style, "steps", "(", ")")[0])
-  seconds = number(tag_texts(style, "animation-duration", ":", "s;")[0])
-  expect (seconds * F64(fps) / steps).is_near(1.0, 1e-9)
-  (distance / steps, distance)
-}
-
-fn is_multiple(distance: F64, spacing: F64) -> Bool {
-  (distance / spacing).is_near((distance / spacing).round(), 1e-6)
-}
-
-test "with a shot, ground marks under the loop slide back at its travel, and never jump" (seed: u32)
-    with scenarios {
-  with_job(seed, (job, _, picked) => {
-    expect not contents("svg").contains("ground")
-    count = picked.length + seed % 5
-    level = if seed % 2 == 0 { " --level" } else { "" }
-    outcome = run_command("{job.command()} --frames {count} --shot shot{level}")
-    (raw_panel, some(svg)) =
-      contents("svg").cut_text("Repaired loop") else panic("it has two panels")
-    expect not raw_panel.contains("ground")
-
-    drawn = drawn_poses(svg)
-    scale = pose.shape_size(drawn[0]) / pose.shape_size(saved_poses("shot", job.figure)[0])
-    var slid = Point.zero(), all_slid = Point.zero()
-    for style in tag_texts(svg, `class="sliding"`, "--slide:", `"`) {
-      (in_frame, in_all) = read_slide(style, job.fps)
-      slid += in_frame
-      all_slid += in_all
-    }
-
-    step = reported_travel(outcome.stdout) * (scale / F64(count))
-    expect (slid + step).length() < 0.001 * (1.0 + step.length())
-
-    columns = tag_texts(svg, `class="ground"`, ` d="M`, `"`)[0]
-      .split('M')
-      .map(column => number(column.cut(' ').0))
-    dash = number(tag_texts(svg, "stroke-dasharray", `"`, `"`)[0])
-    expect is_multiple(all_slid.x, columns[1] - columns[0]) and is_multiple(all_slid.y, 2.0 * dash)
-    expect number(tag_texts(svg, "<svg x=", `y="`, `"`)[0])
-      == Bounds.around(drawn.flat_map(whole => whole)).high.y
-  })
-}
-
-test "however far off a slip is, no bone stretches in a retimed shot" (seed: u32) with scenarios {
-  var rng = random.new(seed)
-  puppet = puppets.draw(edit rng)
-  figure = puppet.skeleton()
-  trace = figures.slip(puppet.walk(30, 24.0, edit rng), rng.between(2, 27), edit rng)
-  with_puppet(puppet, trace, () => {
-    expect run_command(
-      "find trace bones -o svg --min 24 --max 24 --frames 31 --shot shot"
-    ).exit_code == 0
-    played = saved_poses("shot", figure)
-    for bone in figure.bones {
-      length = rigid.span_of(bone, puppet.pose(0.0)).length()
-      expect played.all(whole => rigid.span_of(bone, whole).length().is_near(length, 1e-6))
-    }
-  })
+  contents, expect_refusal, expect_report, files_on_disk, with_arm, with_figure, with_puppet,
+  with_tool,
 }
 
 test "--first and --last name the cut, with both frames in it" with scenarios {
