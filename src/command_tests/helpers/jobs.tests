@@ -7,6 +7,7 @@ import /src/motion { Cut, Motion }
 import /src/puppets
 import /src/recording { Recording }
 import /src/repair { Loop }
+import /src/report
 import /src/skeleton { Skeleton }
 import ./read_back { number, whole_number }
 import ./tool { with_figure }
