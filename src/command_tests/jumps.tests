@@ -12,13 +12,16 @@ import /src/repair
 import /src/report
 import ./helpers/read_back { reported_travel, tag_texts, whole_number }
 import ./helpers/refusals { named_beside_jump, named_with_reframe, refusal }
-import ./helpers/swings { pendulum, reframed_swing }
+import ./helpers/swings { even_swing, pendulum, reframed_swing }
 import ./helpers/tool {
   contents, expect_refusal, expect_report, with_arm, with_figure, with_puppet,
 }
 
 test "a cut with a reframe in it can't be named" with scenarios {
   expect_refusal(reframed_swing(), "--first 2 --last 13", named_with_reframe(8))
+
+  on_the_spot = figures.reframe(even_swing(30), 14, vec2(-400.0, 0.0))
+  expect_refusal(on_the_spot, "--first 9 --last 20", named_with_reframe(14))
 }
 
 test "a reframed horse gets a clean cut, whose shot goes forward" with scenarios {

@@ -10,7 +10,7 @@ import /src/puppets
 import /src/recording
 import ./helpers/read_back { saved_movement }
 import ./helpers/refusals { named_too_still, refusal, too_still }
-import ./helpers/swings { hanging }
+import ./helpers/swings { even_swing, hanging }
 import ./helpers/tool {
   contents, expect_refusal, expect_report, with_arm_csv, with_puppet, with_tool,
 }
@@ -40,6 +40,10 @@ test "a real swing is listed, and nothing else is" with scenarios {
     expect run_command("find trace bones -o svg --min {length} --max {length} --pick 2")
       == refusal(2, "--pick is 2, but the list ends at rank 1")
   })
+}
+
+test "a wide swing has too little movement for a --min-movement that's wider" with scenarios {
+  expect_refusal(even_swing(30), "--min-movement 30", too_still())
 }
 
 test "a forearm that only points toward the camera and away has too little movement"

@@ -223,6 +223,29 @@ test "a named cut is refused if it touches an unfilled gap, and isn't moved off 
   })
 }
 
+test "a gap of five frames in a named cut is filled only if --max-gap allows it" with scenarios {
+  trace = hide_hand(even_swing(30), frame => frame is 12..=16)
+  expect_refusal(trace, "--first 9 --last 20", named_in_gap())
+  with_arm(trace, () => {
+    expect_report(
+      "--first 9 --last 20 --max-gap 5",
+      """
+        Loop of 12 frames: 9 to 20
+
+        Rank   Frames  Length  Mismatch  Pose  Velocity  Movement  Filled
+           1  9 to 20      12      0.0%  0.0%      0.0%     24.1%       5
+
+        Filled in 5 points, by joint and frame (* is in the loop)
+          hand: 13*, 14*, 15*, 16*, 17*
+
+        Bones traced far from their length in the loop, which may snap there
+          elbow,hand: 14 to 15
+
+        """,
+    )
+  })
+}
+
 test "a named cut is refused if it's still, or only slips or changes a bone's length"
     with scenarios {
   text = each(arm_traces.still_arm, arm_traces.sliding_arm, arm_traces.pointing_then_waving_arm)

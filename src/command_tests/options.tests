@@ -1,10 +1,10 @@
 // The options' defaults, and mistakes in the options or the input files.
 import server/scenarios { read_file, run_command }
-import /src/figures { record, waving }
+import /src/figures { arm_skeleton, record, waving }
 import ./helpers/read_back { tag_texts }
 import ./helpers/refusals { refusal }
 import ./helpers/swings { even_swing }
-import ./helpers/tool { expect_refusal, with_arm, with_tool }
+import ./helpers/tool { expect_refusal, with_arm, with_arm_csv, with_figure, with_tool }
 
 test "the defaults are the ones in the README" with scenarios {
   with_tool(() => {
@@ -86,5 +86,21 @@ test "bad input exits with 2" with scenarios {
       == refusal(2, "mine: expected a header and some frames")
     expect run_command("find wave arm -o svg --runners-up 1 --pick 3")
       == refusal(2, "--pick is 3, but the list ends at rank 2")
+  })
+}
+
+test "a trace that skips a frame exits with 2, and names the line" with scenarios {
+  rows = even_swing(30).to_csv(arm_skeleton()).lines().filter(row => not row.starts_with("7,"))
+  with_arm_csv(rows.join("\n"), () => {
+    expect run_command("find trace bones -o svg")
+      == refusal(2, "trace, line 8: frame 8 follows 6, but each frame needs a row, in order")
+  })
+}
+
+test "bones that form a ring exit with 2" with scenarios {
+  bones = "shoulder,elbow\nelbow,hand\nhand,shoulder\n"
+  reason = "hand and shoulder are already connected, and bones can't form a ring"
+  with_figure(bones, even_swing(30).to_csv(arm_skeleton()), () => {
+    expect run_command("find trace bones -o svg") == refusal(2, "bones, line 3: {reason}")
   })
 }

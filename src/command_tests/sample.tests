@@ -5,12 +5,56 @@ import /src/recording
 import /src/runs
 import /src/skeleton
 import ./helpers/refusals { refusal }
-import ./helpers/tool { contents, files_on_disk, with_tool }
+import ./helpers/tool { contents, expect_report, files_on_disk, with_tool }
 
 test "the sample is a trace that can be read back" with scenarios {
   with_tool(() => {
     expect run_command("sample trace bones") == CommandResult {}
     expect recording.parse(contents("trace"), skeleton.parse(contents("bones"))).frame_count == 360
+  })
+}
+
+test "the sample gives README.md's loop, which plays at the --fps that's given" with scenarios {
+  with_tool(() => {
+    expect run_command("sample trace bones") == CommandResult {}
+    expect_report(
+      "--min 20 --max 32 --fps 12",
+      """
+        Loop of 27 frames: 191 to 217
+
+        Rank      Frames  Length  Mismatch  Pose  Velocity  Movement  Filled
+           1  191 to 217      27     32.8%  1.6%      0.4%      6.9%       6
+           2  141 to 165      25     37.4%  1.8%      0.5%      7.7%       4
+           3   86 to 111      26     38.5%  2.0%      0.5%      7.0%       4
+           4  153 to 178      26     44.8%  2.4%      0.6%      7.3%       7
+           5  222 to 246      25     45.8%  3.4%      0.4%      8.0%       1
+
+        Filled in 38 points, by joint and frame (* is in the loop)
+          rump: 254, 290
+          saddle: 143
+          mane: 324
+          head: 46
+          ear: 209*, 333
+          nose: 26
+          tail: 193*, 274
+          tail_tip: 177, 245
+          front_left_ankle: 97, 98, 99, 172, 177, 178, 179, 322
+          front_right_ankle: 7, 57
+          front_right_toe: 115, 355
+          back_left_knee: 23, 79, 83, 114, 347
+          back_left_ankle: 92, 160
+          back_left_toe: 311
+          back_right_knee: 158, 159, 213*, 214*, 215*, 216*
+
+        Gaps left unfilled, which no cut touches
+          tail_tip: 123 to 137
+
+        """,
+    )
+
+    // At 12 frames a second, the 27 frames of each panel take 2.25 seconds.
+    expect contents("svg").count("animation-duration:2.25s;animation-timing-function:steps(27)")
+      == 2
   })
 }
 
