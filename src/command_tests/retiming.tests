@@ -5,17 +5,21 @@ import vectors { vec2 }
 import server/scenarios { run_command }
 import /src/arm_traces
 import /src/figures { arm_skeleton, hide_hand, misplace, record, shake, waving }
+import /src/motion { Cut }
 import /src/pose
+import /src/puppets
 import /src/report
 import /src/timing
-import ./helpers/jobs { Job, Listed, with_job }
+import ./helpers/jobs { Job, Listed, draw_job, with_job }
 import ./helpers/read_back {
   drawn_poses, drawn_rings, filled_cells, row_numbers, saved_movement, saved_poses, seam_step,
   tag_texts, whole_number,
 }
 import ./helpers/refusals { doubled_when_quickened, too_still_when_quickened }
 import ./helpers/swings { even_swing, lopsided_swing, swinging }
-import ./helpers/tool { contents, expect_refusal, expect_report, with_arm, with_arm_csv, with_tool }
+import ./helpers/tool {
+  contents, expect_refusal, expect_report, with_arm, with_arm_csv, with_puppet, with_tool,
+}
 
 test "--frames retimes the loop, and --min and --max bound only the cut" with scenarios {
   with_arm_csv(arm_traces.even_arm, () => {
@@ -145,21 +149,42 @@ test "a loop isn't refused its own number of frames or more, however still smoot
   })
 }
 
+// The command has to save the cut's loop in `count` frames, or else refuse a seam that's slow.
+fn Job.expect_quickened(self, command: Str, cut: Cut, count: Int) {
+  poses = timing.retime(@figure, @loop_of(cut), count)
+  outcome = run_command("{command} --frames {count}")
+  if outcome.exit_code == 0 {
+    expect saved_poses("csv", @figure) == poses and seam_step(poses) > 1.0 / 12.0
+    expect saved_movement("csv", @figure) > @motion().figure_size() * @min_movement / 100.0
+  } else {
+    expect outcome == doubled_when_quickened() and seam_step(poses) < 0.6
+  }
+}
+
 test "a quickened walk is refused only if it's near a pause, and else plays through its seam" (
   seed: u32,
 ) with scenarios {
   with_job(seed, (job, _, picked) => {
-    count = 3 + seed / 7 % (picked.length - 3)
-    poses = timing.retime(job.figure, job.loop_of(picked.cut()), count)
-    across_seam = seam_step(poses)
-
-    outcome = run_command("{job.command()} --frames {count}")
-    if outcome.exit_code == 0 {
-      expect saved_poses("csv", job.figure) == poses and across_seam > 1.0 / 12.0
-      expect saved_movement("csv", job.figure)
-        > job.motion().figure_size() * job.min_movement / 100.0
-    } else {
-      expect outcome == doubled_when_quickened() and across_seam < 0.6
-    }
+    job.expect_quickened(job.command(), picked.cut(), count: 3 + seed / 7 % (picked.length - 3))
   })
+}
+
+// A walk hardly ever comes back to a pose, so it takes a figure like this to be refused. If it
+// turns half a quickened frame before the cut, its last frame repeats its first.
+test "the same goes for a figure that swings out and back through the same poses" (seed: u32)
+    with scenarios {
+  var rng = random.new(seed)
+  puppet = puppets.draw(edit rng)
+  (count, spacing) = (rng.between(4, 8), rng.between(3, 5))
+  cut = Cut { start: 4, length: count * spacing }
+  turn = F64(cut.start) - F64(spacing) * (0.5 + each(0.0, 1.0) * rng.float())
+  swing = record(cut.end() + 4, frame => {
+    puppet.pose(0.25 * (tau * (F64(frame) - turn) / F64(cut.length)).cos())
+  })
+
+  job = Job { ..draw_job(seed).1, figure: puppet.skeleton(), trace: shake(swing, 0.3, edit rng) }
+
+  // So near a turn, the cut may stop at its seam in its own frames, and then can't be named at all.
+  if seam_step(job.loop_of(cut).repaired) <= 1.0 / 12.0 { return }
+  with_puppet(puppet, job.trace, () => job.expect_quickened(job.naming(cut), cut, count))
 }
