@@ -1,5 +1,4 @@
 // Measures a stretch of the motion: how much it moves, and how nearly its end meets its start.
-import ./changes { Changes, Slip }
 import ./gaps { Patched }
 import ./jitter
 import ./pose { Bounds, Pose }
@@ -15,11 +14,7 @@ pub fn Cut.end(self) -> Int { @start + @length }
 pub fn Cut.has(self, frame: Int) -> Bool { @start <= frame < @end() }
 
 // The two ends of a cut are compared over this many frames on each side, to see through jitter.
-const seam_reach = 3
-
-// A turn that the cycle repeats is rough at both of its ends, and hardly ever this many times more
-// at one of them.
-const far_rougher = 4.0
+pub const seam_reach = 3
 
 // Jitter hardly ever moves the figure by this many times its usual amount.
 const jitter_margin = 2.5
@@ -30,8 +25,9 @@ pub type Motion {
   steadied: List<Pose?>,  // The shape halfway between mended poses, with less jitter.
   carried: List<Pose?>,  // The mended poses, if filled points went along with the figure.
   carried_steadied: List<Pose?>,  // Those, steadied in the same way.
-  roughness: List<Pose?>,  // How far each joint is off the curve through its neighbors.
-  steps: List<F64?>,  // How far the mended shape changes on entering each frame.
+  // How far each joint is off the curve through its neighbors.
+  pub readonly roughness: List<Pose?>,
+  steps: List<F64?>,   // How far the mended shape changes on entering each frame.
   jitters: List<F64>,  // How shaky the mended poses are around each frame.
   // The joints that were filled in, in each frame or the one before.
   filled_steps: List<List<Int>>,
@@ -244,12 +240,6 @@ pub fn Motion.seam_doubt(self, cut: Cut, back: Int, ahead: Int) -> F64 {
   jitter_margin * @jitter(cut) * F64(1 + min(back, 1) + min(ahead, 1)).sqrt()
 }
 
-// How the motion around a cut's end differs from the motion around its start, in the trace's units.
-pub data Mismatch {
-  pose: F64,
-  velocity: F64,  // This is per frame, and includes a change in the speed of travel.
-}
-
 // How many frames on each side of both ends can be compared.
 pub fn Motion.reach(self, cut: Cut) -> Int {
   var reach = 1
@@ -260,119 +250,4 @@ pub fn Motion.reach(self, cut: Cut) -> Int {
   }
 
   reach
-}
-
-// Compares how far out of line two frames are. A cycle's own turns are the same in both and cancel,
-// so even a small slip shows. Near a gap or an end of the trace there's no curve to go by, and only
-// the slips that were mended show.
-fn Motion.compare_strays<R: Owned>(self, from: Int, to: Int, how: fn([Point], [Point]) -> R) -> R {
-  if @roughness[from] is some(before) and @roughness[to] is some(after) {
-    return how(before, after)
-  }
-
-  how(
-    pose.difference(tracked(@mended, from), @pose(from)),
-    pose.difference(tracked(@mended, to), @pose(to)),
-  )
-}
-
-fn Motion.has_curves(self, from: Int, to: Int) -> Bool {
-  @roughness[from] is not none and @roughness[to] is not none
-}
-
-// The frame that's most out of line, in steps from the cut's ends, and by how much it stands out
-// from the jitter. It looks two frames past `reach`, so that a slip there isn't blamed on another.
-// A mistake that's clear of the cut bends those curves too, so the frames that are compared have to
-// bear it out. If they don't, the slip is looked for in them alone.
-fn Motion.likeliest_slip(self, cut: Cut, reach: Int, apart: F64) -> Slip? {
-  var likeliest = 0, most = 0.0, least = F64.infinity(), least_off_curve = F64.infinity()
-  for step in -reach - 2..reach + 2 {
-    (from, to) = (cut.start + step, cut.end() + step)
-    if not (@has_pose(from) and @has_pose(to)) { continue }
-    size = @compare_strays(from, to, pose.distance)
-    least = min(least, size)
-    if @has_curves(from, to) { least_off_curve = min(least_off_curve, size) }
-    if size > most {
-      most = size
-      likeliest = step
-    }
-  }
-
-  if most == 0.0 { return none }
-  (from, to) = (cut.start + likeliest, cut.end() + likeliest)
-
-  // With no curve, a sharp turn may be taken for a slip at one end alone. But a slip can't be
-  // hiding much more than the other frames show, which adds up to `apart`.
-  excess = if @has_curves(from, to) { most - least } else { min(most - least, 2.0 * apart) }
-  stray = @compare_strays(from, to, pose.difference).map(offset => offset * (excess / most))
-  slip = Slip { step: likeliest, stray }
-  (standout, mean_apart) = (most - least_off_curve, apart / F64(2 * reach))
-  if changes.is_always_ordinary(standout, mean_apart) or not @may_be_from_outside(cut, likeliest) {
-    return slip
-  }
-
-  compared = @changes_over(cut, mean_apart)
-  if compared.is_ordinary(standout) or compared.bear_out(slip) { return slip }
-  compared.clearest_slip()
-}
-
-// Whether what's out of line at this step may be a mistake that's clear of the cut. The curve has
-// to reach past the frames that are compared, and the cut's own frame mustn't be far the rougher.
-fn Motion.may_be_from_outside(self, cut: Cut, step: Int) -> Bool {
-  if step is -1 | 0 { return false }
-  if not @has_pose(if step < 0 { cut.start - seam_reach - 1 } else { cut.end() + seam_reach }) {
-    return false
-  }
-
-  @compare_strays(cut.start + step, cut.end() + step, (at_start, at_end) => {
-    (outside, inside) = if step < 0 { (at_start, at_end) } else { (at_end, at_start) }
-    pose.size(inside) < far_rougher * pose.size(outside)
-  })
-}
-
-// The changes over the cut, for as much of the `seam_reach` on each side as has poses.
-fn Motion.changes_over(self, cut: Cut, apart: F64) -> Changes {
-  var first = -1, end = 1
-  while first > -seam_reach and @has_pose(cut.start + first - 1) { first -= 1 }
-  while end < seam_reach and @has_pose(cut.end() + end) { end += 1 }
-  offsets = List.filled_by(end - first, at => {
-    pose.difference(@pose(cut.start + first + at), @pose(cut.end() + first + at))
-  })
-
-  Changes(first, offsets, apart)
-}
-
-// How much of a joint's position at this step goes into its velocity across the cut's end or start.
-fn velocity_share(step: Int, reach: Int) -> F64 {
-  (if step < 0 { -1.0 } else { 1.0 }) / F64(reach * reach)
-}
-
-// A slip at the seam mostly spoils it, but can also hide a real difference. So the ends are
-// compared as they were traced, and again without the likeliest slip, and the worse counts.
-pub fn Motion.mismatch(self, cut: Cut) -> Mismatch {
-  reach = @reach(cut)
-  joint_count = @pose(cut.start).size
-  var apart = 0.0, velocities = List.filled(joint_count, Point.zero())
-  for step in -reach..reach {
-    (from, to) = (@pose(cut.start + step), @pose(cut.end() + step))
-    apart += pose.shape_length(joint_count, joint => to[joint] - from[joint])
-    share = velocity_share(step, reach)
-    for joint, edit velocity in velocities { velocity += (to[joint] - from[joint]) * share }
-  }
-
-  var velocity = pose.typical_length(joint_count, joint => velocities[joint])
-  if @likeliest_slip(cut, reach, apart) is some(Slip { step, stray }) and -reach <= step < reach {
-    change = pose.difference(@pose(cut.start + step), @pose(cut.end() + step))
-    as_traced = pose.shape_length(joint_count, joint => change[joint])
-    corrected = pose.shape_length(joint_count, joint => change[joint] - stray[joint])
-    apart += max(corrected - as_traced, 0.0)
-
-    share = velocity_share(step, reach)
-    velocity = max(
-      velocity,
-      pose.typical_length(joint_count, joint => velocities[joint] - stray[joint] * share),
-    )
-  }
-
-  Mismatch { pose: apart / F64(2 * reach), velocity }
 }

@@ -2,6 +2,7 @@
 import csv
 import printf
 import unicode
+import ./mismatch { Mismatch }
 import ./motion { Cut }
 import ./pose { Pose }
 import ./recording
@@ -105,7 +106,7 @@ pub const cut_columns: List<Text> = [
 // The cells under `cut_columns`, for the cut at this position in the ranking.
 pub fn Report.cut_row(self, place: Size) -> List<Text> {
   Candidate { cut, movement, score } = @study.ranked[place]
-  mismatch = @study.motion.mismatch(cut)
+  mismatch = Mismatch.of(@study.motion, cut)
   [
     "{place + 1}",
     @frames(cut.start, cut.end()),

@@ -20,7 +20,7 @@ pub fn Series.drift(self) -> F64 { (@mismatch(-1) + @mismatch(0)) / 2.0 }
 // margin, since "correcting" a difference that was only jitter would put a real kink in the seam.
 fn Series.velocity_mismatch(self) -> F64 {
   var total = 0.0
-  for step in 0..@margin { total += @mismatch(step) - @mismatch(-1 - step) }
+  for offset in 0..@margin { total += @mismatch(offset) - @mismatch(-1 - offset) }
   total / F64(@margin * @margin)
 }
 

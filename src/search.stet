@@ -1,6 +1,7 @@
 // Tries every cut that's allowed, and ranks them by how nearly they repeat.
 import parallel
 import ./jumps { Jump, Steps }
+import ./mismatch { Mismatch }
 import ./motion { Cut, Motion }
 import ./rigid { Rigid }
 import ./skeleton { Skeleton }
@@ -51,7 +52,7 @@ const batch_size = 32
 // The mismatch as a share of the movement, so lower is better. An absolute mismatch would favor
 // stretches that barely move. It's rounded so that equally good cuts tie, despite float noise.
 fn score_of(motion: Motion, cut: Cut, movement: F64) -> F64 {
-  mismatch = motion.mismatch(cut)
+  mismatch = Mismatch.of(motion, cut)
   (mismatch.pose.hypot(velocity_frames * mismatch.velocity) / movement).round_to(6)
 }
 

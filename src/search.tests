@@ -52,7 +52,7 @@ test "a cut's score is its pose and four frames of its velocity, as a share of i
 
   // Less the travel, the three joints are then out by 1, 1 and 2.
   cut = Cut { start: 7, length: 20 }
-  mismatch = motion_of(trace).mismatch(cut)
+  mismatch = Mismatch.of(motion_of(trace), cut)
   expect mismatch.pose.is_near(2.0.sqrt(), 1e-9) and mismatch.velocity.is_near(0.5, 1e-9)
   expect score(trace, cut).is_near(6.0.sqrt() / motion_of(trace).movement(cut), 1e-6)
 }
@@ -221,7 +221,7 @@ fn with_lucky_slip(walk: Recording, cut: Cut, edit rng: random.Rng) -> Recording
 // How the cut's Pose and Velocity differ between two traces, as a share of its Mismatch in the
 // first.
 fn shift_in_figures(clean: Recording, spoiled: Recording, cut: Cut) -> F64 {
-  (before, after) = (motion_of(clean).mismatch(cut), motion_of(spoiled).mismatch(cut))
+  (before, after) = (Mismatch.of(motion_of(clean), cut), Mismatch.of(motion_of(spoiled), cut))
   (after.pose - before.pose).hypot(velocity_frames * (after.velocity - before.velocity))
     / before.pose.hypot(velocity_frames * before.velocity)
 }

@@ -108,7 +108,7 @@ fn trust_in(guesses: [Guess], margin: F64, distance: fn([Point], [Point]) -> F64
 
 fn is_beside_gap(tracks: [List<Sample>], frame: Int) -> Bool {
   tracks.any(track => {
-    [-2, -1, 1, 2].any(step => track.get(frame + step) is some(:filled(_)))
+    [-2, -1, 1, 2].any(offset => track.get(frame + offset) is some(:filled(_)))
   })
 }
 

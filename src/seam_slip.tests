@@ -1,13 +1,16 @@
 import vectors { vec2 }
-import ./recording { Point }
 
-// The changes of two joints, one of which is out by these distances, from three steps back.
-fn out_by(distances: [F64]) -> Changes {
-  Changes(-3, distances.map(distance => [Point.zero(), vec2(distance, 0.0)]), apart: 0.0)
+// The differences of two joints, one of which is out by these distances, from three frames back.
+fn out_by(distances: [F64]) -> EndDifferences {
+  EndDifferences(
+    -3,
+    distances.map(distance => [Point.zero(), vec2(distance, 0.0)]),
+    mean_distance: 0.0,
+  )
 }
 
-fn slip_of(step: Int, distance: F64) -> Slip {
-  Slip { step, stray: [Point.zero(), vec2(distance, 0.0)] }
+fn slip_of(offset: Int, distance: F64) -> Slip {
+  Slip { offset, stray: [Point.zero(), vec2(distance, 0.0)] }
 }
 
 test "a slip is borne out if it's there, and not if its frame is in line" {
@@ -15,12 +18,12 @@ test "a slip is borne out if it's there, and not if its frame is in line" {
   expect not out_by([1.0, 2.0, 3.0, 4.0, 5.0, 6.0]).bear_out(slip_of(each(-4..4), 50.0))
 }
 
-test "a slip is found in full at any step of a steady change" {
+test "a slip is found in full at any offset of a steady change" {
   var distances = [1.0, 2.0, 3.0, 4.0, 5.0, 6.0]
   at = each(0..6)
   distances[at] -= 9.0
-  expect out_by(distances).clearest_slip() is some(Slip { step, stray })
-    and step == at - 3
+  expect out_by(distances).clearest_slip() is some(Slip { offset, stray })
+    and offset == at - 3
     and stray[1].x.is_near(-9.0, 1e-9)
 }
 
