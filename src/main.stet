@@ -3,6 +3,7 @@ import cli
 import file_details
 import io
 import system
+import ./doubling
 import ./horse
 import ./jumps { Jump }
 import ./motion { Cut }
@@ -140,17 +141,17 @@ fn explain(reason: NoLoop, request: Request, figure: Skeleton, trace: Recording)
       place = if jump.joint is none { "in" } else { "just outside" }
       "{describe(jump, figure, trace)}, {place} the cut"
     }
-    :only_pauses if is_named => "the cut would show its first pose twice (see --first and --last)"
+    :doubled if is_named => "the cut would show its first pose twice (see --first and --last)"
     :too_short => "the trace is too short for {request.shortest} frames and one more on each side"
     :too_many_gaps => "every stretch touches a gap that can't be filled (see --max-gap)"
     :no_size => "the figure has no size, since its joints are all in one place"
     :too_still => "every tracked stretch has too little movement (see --min-movement)"
     :only_jumps(jump) =>
       "every stretch that moves has a jump, as where {describe(jump, figure, trace)}"
-    :jumps_and_pauses(jump) =>
+    :jumps_or_doubled(jump) =>
       "every stretch that moves would show its first pose twice, or has a jump, as where "
         + describe(jump, figure, trace)
-    :only_pauses => "every stretch that moves would show its first pose twice (see --min and --max)"
+    :doubled => "every stretch that moves would show its first pose twice (see --min and --max)"
   }
 }
 
@@ -266,7 +267,7 @@ fn make_report(figure: Skeleton, trace: Recording, options: FindOptions) -> Repo
   claim if succeeds {
     every listed in result.study.ranked {
       search.Subject(figure, result.study.motion).earliest_jump(listed.cut) is none
-        and not timing.stalls_at_seam(figure, result.study.motion, listed.cut, options.smooth)
+        and not doubling.is_doubled(figure, result.study.motion, listed.cut, options.smooth)
     }
   }
 

@@ -16,12 +16,9 @@ pub fn Cut.has(self, frame: Int) -> Bool { @start <= frame < @end() }
 // The two ends of a cut are compared over this many frames on each side, to see through jitter.
 pub const seam_reach = 3
 
-// Jitter hardly ever moves the figure by this many times its usual amount.
-const jitter_margin = 2.5
-
 pub type Motion {
   pub readonly poses: List<Pose?>,  // A frame has no pose if any of its joints is lost.
-  mended: List<Pose?>,  // The poses without their slips.
+  pub readonly mended: List<Pose?>,  // The poses without their slips.
   steadied: List<Pose?>,  // The shape halfway between mended poses, with less jitter.
   carried: List<Pose?>,  // The mended poses, if filled points went along with the figure.
   carried_steadied: List<Pose?>,  // Those, steadied in the same way.
@@ -30,7 +27,7 @@ pub type Motion {
   steps: List<F64?>,   // How far the mended shape changes on entering each frame.
   jitters: List<F64>,  // How shaky the mended poses are around each frame.
   // The joints that were filled in, in each frame or the one before.
-  filled_steps: List<List<Int>>,
+  pub readonly filled_steps: List<List<Int>>,
   // The joints that were filled in, or are in a slip, in each frame.
   unsure: List<List<Int>>,
   size: F64,
@@ -113,7 +110,7 @@ fn halfway_to_next(poses: [Pose?], frame: Size) -> Pose? {
   pose.halfway(pose.centered(try poses[frame]), pose.centered(try poses[frame + 1]))
 }
 
-fn tracked(poses: [Pose?], frame: Int) -> [Point] {
+pub fn tracked(poses: [Pose?], frame: Int) -> [Point] {
   poses[frame] else panic("only tracked frames are measured")
 }
 
@@ -199,46 +196,8 @@ pub fn Motion.mean_step(self, cut: Cut) -> F64 {
   total / F64(cut.length)
 }
 
-// How far the joints move from `back` frames before the loop's last frame, across the seam, to
-// `ahead` frames after its first. The repaired seam is the average of the recorded steps into the
-// first frame and out of the last, less its share of the drift. The drift or a filled point can
-// make a pause creep, so this is also measured without those, and the smaller counts.
-fn Motion.move_across(self, poses: [Pose?], cut: Cut, back: Int, ahead: Int) -> F64 {
-  (before, first) = (tracked(poses, cut.start - 1), tracked(poses, cut.start))
-  (last, after) = (tracked(poses, cut.end() - 1), tracked(poses, cut.end()))
-  (from, to) = (tracked(poses, cut.end() - 1 - back), tracked(poses, cut.start + ahead))
-  var moves = List.filled_by(first.size, joint => {
-    seam = (first[joint] - before[joint] + after[joint] - last[joint]) * 0.5
-    (last[joint] - from[joint]) + seam + (to[joint] - first[joint])
-  })
-
-  share = F64(back + 1 + ahead) / F64(cut.length)
-  repaired = pose.shape_length(first.size, joint => {
-    moves[joint] - (last[joint] - before[joint] + after[joint] - first[joint]) * (0.5 * share)
-  })
-
-  // A joint that was filled in at one end takes its step from the other end alone.
-  for (end, direction) in [(cut.start, 0.5), (cut.end(), -0.5)] {
-    for joint in @filled_steps[end] {
-      moves[joint] += ((after[joint] - last[joint]) - (first[joint] - before[joint])) * direction
-    }
-  }
-
-  min(repaired, pose.shape_size(moves))
-}
-
-// A slip can hide a pause at the seam, or make one, so the smaller move counts.
-pub fn Motion.seam_move(self, cut: Cut, back: Int, ahead: Int) -> F64 {
-  min(@move_across(@poses, cut, back, ahead), @move_across(@mended, cut, back, ahead))
-}
-
 // How far jitter puts the figure's shape out, around the cut's ends.
 pub fn Motion.jitter(self, cut: Cut) -> F64 { (@jitters[cut.start] + @jitters[cut.end()]) / 2.0 }
-
-// The most of a `seam_move` that could be jitter. Each further frame that it reads adds some.
-pub fn Motion.seam_doubt(self, cut: Cut, back: Int, ahead: Int) -> F64 {
-  jitter_margin * @jitter(cut) * F64(1 + min(back, 1) + min(ahead, 1)).sqrt()
-}
 
 // How many frames on each side of both ends can be compared.
 pub fn Motion.reach(self, cut: Cut) -> Int {

@@ -33,7 +33,7 @@ pub fn unwound(angle: F64, near: F64) -> F64 { angle + tau * ((near - angle) / t
 fn turns_between(earlier: [Point], later: [Point], length: F64) -> List<F64> {
   turns = List.filled_by(earlier.size, at => angle_of(later[at]) - angle_of(earlier[at]))
   trusts = List.filled_by(earlier.size, at => {
-    rigid.trust_in(min(earlier[at].length(), later[at].length()), length)
+    rigid.trust_in_direction(min(earlier[at].length(), later[at].length()), length)
   })
 
   var total = pointing(0.0, max(1.0 - trusts.sum(), 0.0))

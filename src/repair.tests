@@ -331,7 +331,7 @@ test "a seam isn't put where the only step is drift, which the repair takes away
   })
 
   request = Request { shortest: 16, longest: 16, max_gap: 4, min_movement: 2.0, runners_up: 0 }
-  expect study.find_loops(arm_skeleton(), trace, request) fails :only_pauses
+  expect study.find_loops(arm_skeleton(), trace, request) fails :doubled
 }
 
 test "a turn in the middle of a busy wave doesn't get the seam" {
@@ -371,7 +371,7 @@ test "a slip doesn't get a seam put in a pause" (seed: u32) {
 
   // Each of the three cuts starts and ends in a rest, and frame 17 is at the seam of two of them.
   trace = record(20, frame => waving(max((frame + 1) % 16, 6), 10.0))
-  expect study.find_loops(arm_skeleton(), slip(trace, 17, edit rng), request) fails :only_pauses
+  expect study.find_loops(arm_skeleton(), slip(trace, 17, edit rng), request) fails :doubled
 }
 
 test "a loop with a slip in it shows the point where it was traced" {

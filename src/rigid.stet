@@ -10,7 +10,7 @@ pub fn span_of(bone: Bone, whole: [Point]) -> Point { whole[bone.child] - whole[
 
 // How far to trust the direction of a bone of this `length`, where it's `traced` shorter. Under
 // half its length, as when it points at the camera, jitter can turn it any way at all.
-pub fn trust_in(traced: F64, length: F64) -> F64 {
+pub fn trust_in_direction(traced: F64, length: F64) -> F64 {
   if 2.0 * traced >= length { 1.0 } else { (2.0 * traced / length).powi(2) }
 }
 
@@ -69,7 +69,7 @@ fn BoneTrack.swing(self, cut: Cut, parent: [Point]) -> List<Point> {
 
   // A direction that can't be trusted is taken to be the usual one.
   weights = List.filled_by(directions.size, step => {
-    length * trust_in(min(traced[step], traced[step + 1]), length)
+    length * trust_in_direction(min(traced[step], traced[step + 1]), length)
   })
 
   var total = Point.zero(), total_weight = 0.0

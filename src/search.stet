@@ -1,11 +1,11 @@
 // Tries every cut that's allowed, and ranks them by how nearly they repeat.
 import parallel
+import ./doubling
 import ./jumps { Jump, Steps }
 import ./mismatch { Mismatch }
 import ./motion { Cut, Motion }
 import ./rigid { Rigid }
 import ./skeleton { Skeleton }
-import ./timing
 
 // Two frames would only flicker, which can't be told from jitter.
 pub type Length = Int where 3 <= it, "must be at least 3 frames"
@@ -56,41 +56,10 @@ fn score_of(motion: Motion, cut: Cut, movement: F64) -> F64 {
   (mismatch.pose.hypot(velocity_frames * mismatch.velocity) / movement).round_to(6)
 }
 
-// Whether a run of steps that includes the seam goes at over a twelfth of the usual pace, on top of
-// what jitter could account for. A quick swing looks like jitter, so that's at most half the pace.
-fn is_moving(motion: Motion, cut: Cut, pace: F64, back: Int, ahead: Int) -> Bool {
-  usual = pace * F64(back + 1 + ahead)
-  doubt = min(motion.seam_doubt(cut, back, ahead), usual / 2.0)
-  motion.seam_move(cut, back, ahead) > usual / 12.0 + doubt
-}
-
-// A seam in a pause matches perfectly, but shows the first pose twice.
-fn moves_through_seam(motion: Motion, cut: Cut, movement: F64) -> Bool {
-  (step, mean_step) = (motion.seam_move(cut, 0, 0), motion.mean_step(cut))
-  if step <= mean_step / 12.0 { return false }
-
-  // The pace without jitter. One steady cycle covers about six times its movement, and a cut of
-  // several cycles covers more.
-  doubt = motion.seam_doubt(cut, 0, 0)
-  pace = max(6.0 * movement / F64(cut.length), mean_step - doubt)
-  if step > pace / 12.0 + doubt { return true }
-  if not is_moving(motion, cut, pace, 0, 0) { return false }
-
-  // One step is lost in the jitter, so take enough together to see through it. A run that only
-  // ends at the seam, or only starts there, finds a pause on that side.
-  needed = (motion.seam_doubt(cut, 1, 1) / (pace / 2.0)).ceil()
-  span = needed.to_int_clamped(1, max(cut.length / 4, 1))
-  for back in 0..span {
-    if not is_moving(motion, cut, pace, back, span - 1 - back) { return false }
-  }
-
-  true
-}
-
 // The search keeps away from a seam that only may be in a pause, as in a shaky rest. Whoever names
 // a cut has chosen its seam.
 fn may_have_seam(motion: Motion, limits: Limits, cut: Cut, movement: F64) -> Bool {
-  limits.start is not none or moves_through_seam(motion, cut, movement)
+  limits.start is not none or doubling.trace_moves_at_seam(motion, cut, movement)
 }
 
 // A bone that only changes length moves in the trace, but not once it's `held` as in the loop. A
@@ -110,12 +79,11 @@ pub fn really_moves(subject: Subject, limits: Limits, cut: Cut) -> Bool {
   moves_enough(subject, Limits { ..limits, stillness: limits.stillness + doubt }, cut)
 }
 
-// The checks that take too long to make on every cut. The traced steps don't show every doubled
-// pose, since the repair takes away changes of length, and can stop a limb whose ends disagree.
+// The checks that take too long to make on every cut.
 fn makes_good_loop(subject: Subject, limits: Limits, cut: Cut) -> Bool {
   subject.earliest_jump(cut) is none
     and moves_enough(subject, limits, cut)
-    and not timing.stalls_at_seam(subject.figure, subject.motion, cut, limits.smoothing)
+    and not doubling.is_doubled(subject.figure, subject.motion, cut, limits.smoothing)
 }
 
 pub spec fn fits(motion: Motion, limits: Limits, cut: Cut) -> Bool {
@@ -131,9 +99,9 @@ pub spec fn is_allowed(subject: Subject, limits: Limits, cut: Cut) -> Bool {
     and subject.motion.carried_movement(cut) > limits.stillness
     and subject.held_carried.movement(cut) > limits.stillness
     and (limits.start is not none
-      or moves_through_seam(subject.motion, cut, subject.motion.movement(cut)))
+      or doubling.trace_moves_at_seam(subject.motion, cut, subject.motion.movement(cut)))
     and subject.earliest_jump(cut) is none
-    and not timing.stalls_at_seam(subject.figure, subject.motion, cut, limits.smoothing)
+    and not doubling.is_doubled(subject.figure, subject.motion, cut, limits.smoothing)
 }
 
 pub spec fn true_score(motion: Motion, cut: Cut) -> F64 {

@@ -142,7 +142,7 @@ test "frozen cuts are passed over wherever they fall in a batch, and no others a
   var pool = tracked_cuts(motion, limits)
     .filter(cut => subject.held.movement(cut) > limits.stillness)
     .filter(cut => subject.earliest_jump(cut) is none)
-    .filter(cut => not timing.stalls_at_seam(arm_skeleton(), motion, cut, limits.smoothing))
+    .filter(cut => not doubling.is_doubled(arm_skeleton(), motion, cut, limits.smoothing))
     .filter_map(cut => assess(motion, limits, cut))
   var expected = List<Cut>()
   while pool.min_by(found => found.score) is some(best) {

@@ -89,7 +89,7 @@ fn guess_at(track: [Sample], frame: Int, stencil: Stencil) -> Guess? {
 // How far to trust a frame, from 1 for real motion to 0 for a slip. Even where real motion starts,
 // stops or turns, it's no further from the curve than one of the lines is, and one of the ends. The
 // same goes for a good frame beside a slip. Trust fades out by twice that distance.
-fn trust_in(guesses: [Guess], margin: F64, distance: fn([Point], [Point]) -> F64) -> F64 {
+fn trust_in_frame(guesses: [Guess], margin: F64, distance: fn([Point], [Point]) -> F64) -> F64 {
   given = guesses.map(guess => guess.given)
   between = guesses.map(guess => guess.between)
   var to_lines = 0.0, to_ends = 0.0, magnitude = 0.0
@@ -123,9 +123,9 @@ fn suspect_at(tracks: [List<Sample>], frame: Int, is_carried: Bool) -> Suspect? 
   for stencil in stencils {
     guesses = tracks.filter_map(track => guess_at(track, frame, stencil))
     if guesses.is_empty() { return none }
-    trust = min(trust, trust_in(guesses, stencil.margin, pose.shape_distance))
+    trust = min(trust, trust_in_frame(guesses, stencil.margin, pose.shape_distance))
     if has_gap and not is_carried {
-      trust = min(trust, trust_in(guesses, stencil.margin, pose.distance))
+      trust = min(trust, trust_in_frame(guesses, stencil.margin, pose.distance))
     }
 
     distance = pose.typical_length(guesses.size, at => guesses[at].given - guesses[at].between)

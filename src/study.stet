@@ -1,4 +1,5 @@
 // Goes from a recording to its ranked cuts, and states the promises in terms of what was traced.
+import ./doubling
 import ./gaps { Patched }
 import ./jumps { Jump }
 import ./motion { Cut, Motion }
@@ -6,7 +7,6 @@ import ./recording { Point, Recording }
 import ./rigid { Rigid }
 import ./search { Candidate, Length, Limits, Subject }
 import ./skeleton { Skeleton }
-import ./timing
 
 pub type Percent = F64 where 0.0 < it < F64.infinity(), "must be above 0"
 pub type Count = Int where 0 <= it, "can't be negative"
@@ -29,8 +29,8 @@ pub type NoLoop =
   | no_size
   | too_still
   | only_jumps(Jump)        // With the earliest jump of the first cut that moves.
-  | jumps_and_pauses(Jump)  // Some of the cuts that move have a jump, and the rest a doubled pose.
-  | only_pauses
+  | jumps_or_doubled(Jump)  // Some of the cuts that move have a jump, and the rest a doubled pose.
+  | doubled
 
 // Whether this frame is one of more than `max_gap` in a row in which the joint is missing.
 spec fn is_in_overlong_gap(track: [Point?], frame: Int, max_gap: Int) -> Bool {
@@ -50,17 +50,18 @@ fn why_no_loop(subject: Subject, limits: Limits, shortlist: [Cut]) -> NoLoop {
   if search.tracked_cuts(motion, limits).is_empty() { return :too_many_gaps }
   if motion.figure_size() == 0.0 { return :no_size }
 
-  pauses = shortlist.any(cut => {
+  // If a cut moves and has no jump, it was ruled out for its doubled pose.
+  is_any_doubled = shortlist.any(cut => {
     subject.earliest_jump(cut) is none and search.really_moves(subject, limits, cut)
   })
 
   for cut in shortlist {
     jump = subject.earliest_jump(cut) else continue
     if not search.really_moves(subject, limits, cut) { continue }
-    return if pauses { :jumps_and_pauses(jump) } else { :only_jumps(jump) }
+    return if is_any_doubled { :jumps_or_doubled(jump) } else { :only_jumps(jump) }
   }
 
-  if pauses { :only_pauses } else { :too_still }
+  if is_any_doubled { :doubled } else { :too_still }
 }
 
 pub fn find_loops(figure: Skeleton, trace: Recording, request: Request) -> Study {
@@ -137,7 +138,7 @@ pub fn find_loops(figure: Skeleton, trace: Recording, request: Request) -> Study
         and measured.figure_size() != 0.0
         and search.moves_enough(measured_subject, request.limits(measured.figure_size()), cut)
         and measured_subject.earliest_jump(cut) is none
-        and not timing.stalls_at_seam(figure, measured, cut, request.smoothing) {
+        and not doubling.is_doubled(figure, measured, cut, request.smoothing) {
       succeeds
     }
   }

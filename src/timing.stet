@@ -1,5 +1,6 @@
-// Fits a repaired loop to another number of frames. Like the repair, it moves bones by their angles
-// and the figure as a whole, so it can't stretch a bone.
+// Fits a repaired loop to another number of frames, and says when that's too few. Like the repair,
+// it moves bones by their angles and the figure as a whole, so it can't stretch a bone.
+import ./doubling
 import ./motion { Cut, Motion }
 import ./pose { Pose }
 import ./recording { Point }
@@ -81,34 +82,6 @@ fn movement(cycle: [Pose]) -> F64 {
   shapes.map(shape => pose.distance(shape, mean)).sum() / F64(shapes.size)
 }
 
-// How far the figure's shape changes on entering the frame. The first step is across the seam.
-fn step_into(cycle: [Pose], frame: Int) -> F64 {
-  pose.shape_distance(cycle[(frame - 1).floor_mod(cycle.size)], cycle[frame])
-}
-
-fn mean_step(cycle: [Pose]) -> F64 {
-  List.filled_by(cycle.size, frame => step_into(cycle, frame)).sum() / F64(cycle.size)
-}
-
-// Whether the cut's loop, in its own frames, all but stops at the seam. A slip can make the other
-// steps look long, so it has to do that without its slips too.
-pub fn stalls_at_seam(skeleton: Skeleton, motion: Motion, cut: Cut, smoothing: Int) -> Bool {
-  stalls(repair.make_loop(skeleton, motion, cut, smoothing).repaired)
-    and stalls(repair.loop_without_slips(skeleton, motion, cut, smoothing).repaired)
-}
-
-fn stalls(cycle: [Pose]) -> Bool { step_into(cycle, 0) <= mean_step(cycle) / 12.0 }
-
-// As in the search, the seam's step has to be over a twelfth of the average step, on top of the
-// `doubt` that jitter leaves. But the `original` seam has been told from jitter by the search, or
-// named, so a step that's longer than that one is in no doubt.
-fn moves_through_seam(cycle: [Pose], original: [Pose], doubt: F64) -> Bool {
-  pace = mean_step(cycle)
-  step = step_into(cycle, 0)
-  step > pace / 12.0
-    and (step > pace / 12.0 + min(doubt, pace / 2.0) or step > step_into(original, 0))
-}
-
 // What's wrong with the cut's loop in `count` frames, if anything. It has to move by more than
 // `stillness`, which is in the trace's units.
 pub fn flaw_of(
@@ -130,8 +103,7 @@ pub fn flaw_of(
   (quick, quick_mended) = (retime(skeleton, cycle, count), retime(skeleton, mended, count))
   if not (movement(quick) > stillness and movement(quick_mended) > stillness) { return :too_still }
 
-  doubt = motion.seam_doubt(cut, 0, 0)
-  is_moving = moves_through_seam(quick, cycle.repaired, doubt)
-    and moves_through_seam(quick_mended, mended.repaired, doubt)
+  is_moving = doubling.quickened_moves_at_seam(motion, cut, quick, cycle.repaired)
+    and doubling.quickened_moves_at_seam(motion, cut, quick_mended, mended.repaired)
   if is_moving { none } else { :doubled }
 }

@@ -9,7 +9,7 @@ import /src/puppets
 import /src/recording { Recording }
 import /src/repair
 import ./helpers/read_back { saved_seam_step, seam_step }
-import ./helpers/refusals { named_in_pause, named_too_still, only_pauses }
+import ./helpers/refusals { doubled, named_doubled, named_too_still }
 import ./helpers/swings { even_swing, hanging, lifting_arm, pendulum, wave_and_rest }
 import ./helpers/tool { expect_refusal, expect_report, with_arm, with_puppet, with_tool }
 
@@ -32,7 +32,7 @@ test "the best loop's seam isn't where a forearm only lifts toward the camera" w
 
 test "a poor repeat isn't listed if its repair would stop at the seam" with scenarios {
   trace = record(44, frame => hanging(0.6 * (tau * F64(frame + 22) / 29.0).sin()))
-  expect_refusal(trace, "--min 42 --max 42", only_pauses())
+  expect_refusal(trace, "--min 42 --max 42", doubled())
 }
 
 // A figure that swings once, and then holds its pose while its bones dip toward the camera.
@@ -65,17 +65,17 @@ test "no cut is listed, at any rank, whose saved loop shows its first pose twice
 test "a named cut is refused if its seam is in a pause" with scenarios {
   resting = wave_and_rest(50)
   options = each("--first 18 --last 33 --smooth 0", "--first 19 --last 34")
-  expect_refusal(resting, options, named_in_pause())
+  expect_refusal(resting, options, named_doubled())
 }
 
 // These are half a swing too long, so the arm goes one way at the start and the other at the end.
 test "a named cut is refused if its repair would stop at the seam" with scenarios {
   (first, last) = each((9, 38), (12, 41), (2, 19))
-  expect_refusal(even_swing(44), "--first {first} --last {last}", named_in_pause())
+  expect_refusal(even_swing(44), "--first {first} --last {last}", named_doubled())
 }
 
 test "a cut that repeats exactly can't be named if its loop freezes at the seam" with scenarios {
-  expect_refusal(lifting_arm(), "--first 2 --last 25", named_in_pause())
+  expect_refusal(lifting_arm(), "--first 2 --last 25", named_doubled())
 }
 
 test "whichever frames of a swing are named, the first pose isn't doubled" with scenarios {
@@ -87,7 +87,7 @@ test "whichever frames of a swing are named, the first pose isn't doubled" with 
       if outcome.exit_code == 0 {
         expect saved_seam_step("csv", arm_skeleton()) > 1.0 / 12.0
       } else {
-        expect outcome == named_in_pause() or length <= 4 and outcome == named_too_still()
+        expect outcome == named_doubled() or length <= 4 and outcome == named_too_still()
         expect length % 12 != 0
       }
     }
@@ -107,7 +107,7 @@ test "a seam in a shaky rest can be named, though the search avoids it" with sce
   var rng = random.new(1)
   resting = shake(record(32, frame => waving(frame.clamp(6, 26), 20.0)), 1.0, edit rng)
   with_arm(resting, () => {
-    expect run_command("find trace bones -o svg --min 30 --smooth 0") == only_pauses()
+    expect run_command("find trace bones -o svg --min 30 --smooth 0") == doubled()
     expect run_command("find trace bones -o svg --csv csv --first 2 --last 31 --smooth 0").exit_code
       == 0
     expect saved_seam_step("csv", arm_skeleton()) > 1.0 / 12.0
@@ -168,7 +168,7 @@ test "a named cut is only refused for a doubled pose that its loop would have" (
       outcome = run_command("find trace bones -o svg {options} --min-movement 0.01")
       cycle = repair.make_loop(figure, figures.motion_of(trace), cut, smoothing)
       expect outcome.exit_code == 0
-        or outcome == named_in_pause() and seam_step(cycle.repaired) <= 1.0 / 12.0
+        or outcome == named_doubled() and seam_step(cycle.repaired) <= 1.0 / 12.0
     }
   })
 }

@@ -5,7 +5,7 @@ import /src/repair { Loop }
 import /src/report
 import ./helpers/jobs { with_job }
 import ./helpers/read_back { tag_texts }
-import ./helpers/refusals { only_pauses, refusal, too_still }
+import ./helpers/refusals { doubled, refusal, too_still }
 import ./helpers/swings { dot, wave_and_rest, waving_csv }
 import ./helpers/tool { contents, expect_report, with_arm_csv, with_tool }
 
@@ -100,7 +100,7 @@ test "it says when the figure has no size, or when every seam is in a pause" wit
 
     resting = wave_and_rest(20)
     write_file("resting", resting.to_csv(arm_skeleton()))
-    expect run_command("find resting arm -o svg --min 16") == only_pauses()
+    expect run_command("find resting arm -o svg --min 16") == doubled()
     expect read_file("svg") is none
   })
 }

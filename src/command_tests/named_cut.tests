@@ -13,7 +13,7 @@ import /src/walker_traces
 import ./helpers/jobs { Job, draw_job, with_job }
 import ./helpers/read_back { drawn_poses, row_numbers, saved_poses, saved_seam_step }
 import ./helpers/refusals {
-  doubled_when_quickened, named_beside_jump, named_in_gap, named_in_pause, named_too_still,
+  doubled_when_quickened, named_beside_jump, named_doubled, named_in_gap, named_too_still,
   named_with_reframe, refusal, too_still_when_quickened,
 }
 import ./helpers/swings { dot, even_swing, lifting_arm, lopsided_swing, swinging }
@@ -311,7 +311,7 @@ fn expect_sound_loop_or_reason(seed: Int) {
     expect (outcome == named_in_gap()) == (lost > 0)
     jump = if lost > 0 { none } else { job.jump_beside(motion, cut) }
     if outcome.exit_code != 0 or jump is not none {
-      expect [named_in_gap(), named_too_still(), jump else named_in_pause()].has(outcome)
+      expect [named_in_gap(), named_too_still(), jump else named_doubled()].has(outcome)
       expect files_on_disk() == before
       return
     }

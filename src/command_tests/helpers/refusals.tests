@@ -9,7 +9,7 @@ pub fn too_still() -> CommandResult {
   refusal(1, "no loop: every tracked stretch has too little movement (see --min-movement)")
 }
 
-pub fn only_pauses() -> CommandResult {
+pub fn doubled() -> CommandResult {
   refusal(
     1,
     "no loop: every stretch that moves would show its first pose twice (see --min and --max)",
@@ -35,7 +35,7 @@ pub fn named_beside_jump(joint: Str, first: Int) -> CommandResult {
   refusal(1, "no loop: {joint} jumps between frames {first} and {first + 1}, just outside the cut")
 }
 
-pub fn named_in_pause() -> CommandResult {
+pub fn named_doubled() -> CommandResult {
   refusal(1, "no loop: the cut would show its first pose twice (see --first and --last)")
 }
 
