@@ -4,6 +4,7 @@ import random
 import vectors { vec2 }
 import ./gaps
 import ./motion { Cut, Motion }
+import ./movement { Steadied }
 import ./recording { Point, Recording }
 import ./skeleton { Skeleton }
 
@@ -98,6 +99,9 @@ fn direction(edit rng: random.Rng) -> Point {
 }
 
 pub fn motion_of(trace: Recording) -> Motion { Motion(gaps.fill(trace, 4)) }
+
+// The cut's Movement as it's listed.
+pub fn movement_of(motion: Motion, cut: Cut) -> F64 { Steadied(motion.mended).movement(cut) }
 
 // The recording with the whole figure moved from this frame on, as when the camera is reframed.
 pub fn reframe(trace: Recording, first: Int, offset: Point) -> Recording {

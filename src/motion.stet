@@ -1,4 +1,15 @@
-// Measures a stretch of the motion: how much it moves, and how nearly its end meets its start.
+// Keeps each frame's pose, and what the measures of a cut need to know about each frame.
+//
+// A frame's pose comes in these kinds, each made from those above it:
+// - Traced: each point as it was given, or as its gap was filled. A loop is made from these, and
+//   its Mismatch compares them.
+// - Mended: the traced pose without its slips (slips.stet). These measure and steer a loop, and are
+//   never shown.
+// - Carried: mended too, but with each filled point going along with the traced ones, and not on
+//   its own curve. So a rigid figure stays rigid across a gap, however it hops.
+// - Steadied: the shape halfway between two mended or carried poses, which has less jitter.
+//   Movement is measured on these (movement.stet).
+// - Held: a mended or carried pose with each bone at one length, as in a loop (rigid.stet).
 import ./gaps { Patched }
 import ./jitter
 import ./pose { Bounds, Pose }
@@ -17,12 +28,11 @@ pub fn Cut.has(self, frame: Int) -> Bool { @start <= frame < @end() }
 pub const seam_reach = 3
 
 pub type Motion {
-  pub readonly poses: List<Pose?>,  // A frame has no pose if any of its joints is lost.
-  pub readonly mended: List<Pose?>,  // The poses without their slips.
-  steadied: List<Pose?>,  // The shape halfway between mended poses, with less jitter.
-  carried: List<Pose?>,  // The mended poses, if filled points went along with the figure.
-  carried_steadied: List<Pose?>,  // Those, steadied in the same way.
-  // How far each joint is off the curve through its neighbors.
+  // A frame has no pose of any kind if any of its joints is lost.
+  pub readonly poses: List<Pose?>,  // As traced.
+  pub readonly mended: List<Pose?>,
+  pub readonly carried: List<Pose?>,
+  // How far each traced joint is off the curve through its neighbors.
   pub readonly roughness: List<Pose?>,
   steps: List<F64?>,   // How far the mended shape changes on entering each frame.
   jitters: List<F64>,  // How shaky the mended poses are around each frame.
@@ -63,27 +73,13 @@ pub fn Motion.new(patched: Patched) -> Motion {
 
   poses = List.filled_by(patched.frame_count, frame => pose_at(patched, frame))
   Mended { poses: mended, carried } = slips.mend(patched)
-  steadied = List.filled_by(mended.size, frame => halfway_to_next(mended, frame))
-  carried_steadied = List.filled_by(carried.size, frame => halfway_to_next(carried, frame))
   roughness = List.filled_by(poses.size, frame => jitter.roughness_at(poses, frame))
   steps = List.filled_by(mended.size, frame => jitter.step_into(mended, frame))
   filled_steps = List.filled_by(poses.size, frame => filled_in_step(patched, frame))
   unsure = List.filled_by(poses.size, frame => unsure_joints(patched, mended[frame], frame))
   jitters = jitter.levels(mended)
   size = typical_size(mended)
-  Motion {
-    poses,
-    mended,
-    steadied,
-    carried,
-    carried_steadied,
-    roughness,
-    steps,
-    jitters,
-    filled_steps,
-    unsure,
-    size,
-  }
+  Motion { poses, mended, carried, roughness, steps, jitters, filled_steps, unsure, size }
 }
 
 fn typical_size(poses: [Pose?]) -> F64 {
@@ -105,11 +101,7 @@ fn filled_in_step(patched: Patched, frame: Int) -> List<Int> {
     .filter(joint => patched.is_filled(frame - 1, joint) or patched.is_filled(frame, joint))
 }
 
-fn halfway_to_next(poses: [Pose?], frame: Size) -> Pose? {
-  if frame + 1 == poses.size { return none }
-  pose.halfway(pose.centered(try poses[frame]), pose.centered(try poses[frame + 1]))
-}
-
+// The pose in a frame that's known to have one.
 pub fn tracked(poses: [Pose?], frame: Int) -> [Point] {
   poses[frame] else panic("only tracked frames are measured")
 }
@@ -146,45 +138,6 @@ pub fn Motion.is_tracked(self, cut: Cut) -> Bool {
 
 // The longer side of the box around the figure, in a typical frame. It's 0 if no frame has a pose.
 pub fn Motion.figure_size(self) -> F64 { @size }
-
-// How far the joints are from their average positions, in the trace's units. The repair cancels the
-// drift from the cut's start to its end, which would leave a slowly sagging figure frozen, so this
-// is measured both with and without that drift, and the smaller counts. Slips are left out.
-pub fn Motion.movement(self, cut: Cut) -> F64 { movement_of(@steadied, cut) }
-
-// The same, without what a filled point adds by missing the figure's travel.
-pub fn Motion.carried_movement(self, cut: Cut) -> F64 { movement_of(@carried_steadied, cut) }
-
-fn movement_of(steadied: [Pose?], cut: Cut) -> F64 {
-  frames = steadied[cut.start..cut.end() - 1]
-  count = F64(frames.size)
-  drift = pose.difference(tracked(steadied, cut.start - 1), tracked(steadied, cut.end() - 1))
-
-  var mean = List.filled(drift.size, Point.zero())
-  for frame in 0..frames.size {
-    for joint, point in tracked(frames, frame) { mean[joint] += point * (1.0 / count) }
-  }
-
-  var with_drift = 0.0, without_drift = 0.0
-  for frame in 0..frames.size {
-    shape = tracked(frames, frame)
-    drifted = (F64(frame) - (count - 1.0) / 2.0) / F64(cut.length)
-
-    // This is the search's hottest loop, so it takes both root mean squares in one pass.
-    var squares = Point.zero(), squares_without = Point.zero()
-    for joint, point in shape {
-      offset = point - mean[joint]
-      rest = offset - drift[joint] * drifted
-      squares += offset.times(offset)
-      squares_without += rest.times(rest)
-    }
-
-    with_drift += ((squares.x + squares.y) / F64(shape.size)).sqrt()
-    without_drift += ((squares_without.x + squares_without.y) / F64(shape.size)).sqrt()
-  }
-
-  min(with_drift, without_drift) / count
-}
 
 // How far the joints move in each of the cut's frames, on average, jitter and all.
 pub fn Motion.mean_step(self, cut: Cut) -> F64 {

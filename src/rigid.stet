@@ -2,7 +2,7 @@
 // points toward the camera and away doesn't move at all.
 import sorted/numbers
 import ./motion { Cut, Motion }
-import ./pose
+import ./pose { Pose }
 import ./recording { Point }
 import ./skeleton { Bone, Skeleton }
 
@@ -20,15 +20,13 @@ data BoneTrack {
   parent: Size,
   lengths: List<F64>,
   sure_lengths: List<F64>,  // Infinite where an end isn't sure, so that a sort puts those last.
-  directions: List<Point>,  // Halfway to the next frame's, as in `Motion.movement`.
+  directions: List<Point>,  // Halfway to the next frame's, as a steadied pose is.
 }
 
-fn BoneTrack.new(bone: Bone, motion: Motion, stretch: Cut, is_carried: Bool = false) -> BoneTrack {
+fn BoneTrack.new(bone: Bone, motion: Motion, poses: [Pose?], stretch: Cut) -> BoneTrack {
   // No cut reads a frame that has no pose.
-  spans = List.filled_by(stretch.length, at => {
-    frame = stretch.start + at
-    if not motion.has_pose(frame) { return Point.zero() }
-    span_of(bone, if is_carried { motion.carried_pose(frame) } else { motion.mended_pose(frame) })
+  spans = poses[stretch.start..stretch.end()].map(found => {
+    if found is some(whole) { span_of(bone, whole) } else { Point.zero() }
   })
 
   lengths = spans.map(span => span.length())
@@ -85,19 +83,20 @@ fn BoneTrack.swing(self, cut: Cut, parent: [Point]) -> List<Point> {
 
 // The length that each bone has in the cut's loop.
 pub fn lengths_in(skeleton: Skeleton, motion: Motion, cut: Cut) -> List<F64> {
-  skeleton.bones.map(bone => BoneTrack(bone, motion, cut).length_in(Cut { ..cut, start: 0 }))
+  skeleton.bones.map(bone => BoneTrack(bone, motion, motion.mended, cut)
+    .length_in(Cut { ..cut, start: 0 }))
 }
 
 pub type Rigid { bones: List<BoneTrack> }
 
-// If it `is_carried`, the filled points go along with the figure, as in `Motion.carried_movement`.
-pub fn Rigid.new(skeleton: Skeleton, motion: Motion, is_carried: Bool = false) -> Rigid {
+// Holds the bones of these `poses`, which are the motion's mended or carried ones.
+pub fn Rigid.new(skeleton: Skeleton, motion: Motion, poses: [Pose?]) -> Rigid {
   whole_trace = Cut { start: 0, length: motion.poses.size }
-  Rigid { bones: skeleton.bones.map(bone => BoneTrack(bone, motion, whole_trace, is_carried)) }
+  Rigid { bones: skeleton.bones.map(bone => BoneTrack(bone, motion, poses, whole_trace)) }
 }
 
-// What `Motion.movement` would be if the bones had those lengths in every frame. It goes a joint at
-// a time, since building a pose for each frame of each cut would be too slow.
+// What `Steadied.movement` would be if the bones had those lengths in every frame. It goes a joint
+// at a time, since building a pose for each frame of each cut would be too slow.
 pub fn Rigid.movement(self, cut: Cut) -> F64 {
   zeros = List.filled(cut.length + 1, Point.zero())
   var joints: List<List<Point>> = [zeros]

@@ -1,8 +1,12 @@
 import math { tau }
 import random
 import vectors { vec2 }
-import ./figures { arm, arm_skeleton, motion_of, record }
+import ./figures { arm, arm_skeleton, motion_of, movement_of, record }
 import ./puppets
+
+fn held_movement(figure: Skeleton, motion: Motion, cut: Cut) -> F64 {
+  Rigid(figure, motion, motion.mended).movement(cut)
+}
 
 // No bone goes under half its length, where its turns would count for less.
 test "it's the movement of the same poses, rebuilt with each bone at its median length" (
@@ -34,8 +38,8 @@ test "it's the movement of the same poses, rebuilt with each bone at its median 
     joints
   })
 
-  held = Rigid(figure, motion_of(record(poses.size, frame => poses[frame])))
-  expect held.movement(cut).is_near(motion_of(rebuilt).movement(cut), 1e-9)
+  held = held_movement(figure, motion_of(record(poses.size, frame => poses[frame])), cut)
+  expect held.is_near(movement_of(motion_of(rebuilt), cut), 1e-9)
 }
 
 // An arm whose forearm has this length and angle.
@@ -50,7 +54,7 @@ test "a bone that shrinks to nothing and back doesn't move, whichever way it poi
   trace =
     record(30, frame => reaching(max(40.0 * (tau * F64(frame) / 12.0).cos() + 10.0, 0.0), angle))
   cut = Cut { start: each(1..13), length: 12 }
-  expect Rigid(arm_skeleton(), motion_of(trace)).movement(cut) < 1e-9
+  expect held_movement(arm_skeleton(), motion_of(trace), cut) < 1e-9
 }
 
 test "a bone is held at its length in the cut, and not in the rest of the trace" {
@@ -60,7 +64,7 @@ test "a bone is held at its length in the cut, and not in the rest of the trace"
   }))
 
   cut = Cut { start: 1, length: 12 }
-  expect Rigid(arm_skeleton(), motion).movement(cut).is_near(motion.movement(cut), 1e-9)
+  expect held_movement(arm_skeleton(), motion, cut).is_near(movement_of(motion, cut), 1e-9)
 }
 
 test "a bone's turns count in full down to half its length, and for a quarter at half of that" {
@@ -71,7 +75,7 @@ test "a bone's turns count in full down to half its length, and for a quarter at
       reaching(if 10 <= frame < 22 { traced } else { 40.0 }, angle)
     }))
 
-    Rigid(arm_skeleton(), motion).movement(Cut { start: 2, length: 36 })
+    held_movement(arm_skeleton(), motion, Cut { start: 2, length: 36 })
   })
 
   (whole, half, quarter) = (amounts[0], amounts[1], amounts[2])

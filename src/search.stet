@@ -4,7 +4,7 @@ import ./doubling
 import ./jumps { Jump, Steps }
 import ./mismatch { Mismatch }
 import ./motion { Cut, Motion }
-import ./rigid { Rigid }
+import ./movement { Movement }
 import ./skeleton { Skeleton }
 
 // Two frames would only flicker, which can't be told from jitter.
@@ -24,19 +24,12 @@ pub data Limits {
 fn Limits.can_start_at(self, frame: Int) -> Bool { @start is none or @start == frame }
 
 // The motion that's searched, and what's worked out from it once for all of its cuts.
-pub data Subject {
-  figure: Skeleton,
-  motion: Motion,
-  held: Rigid,
-  held_carried: Rigid,
-  steps: Steps,
-}
+pub data Subject { figure: Skeleton, motion: Motion, movement: Movement, steps: Steps }
 
 pub fn Subject.new(figure: Skeleton, take motion: Motion) -> Subject {
-  held = Rigid(figure, motion)
-  held_carried = Rigid(figure, motion, is_carried: true)
+  movement = Movement(figure, motion)
   steps = Steps(motion, figure.joints.size)
-  Subject { figure, motion, held, held_carried, steps }
+  Subject { figure, motion, movement, steps }
 }
 
 pub fn Subject.earliest_jump(self, cut: Cut) -> Jump? { @steps.earliest_jump(@motion, cut) }
@@ -62,21 +55,16 @@ fn may_have_seam(motion: Motion, limits: Limits, cut: Cut, movement: F64) -> Boo
   limits.start is not none or doubling.trace_moves_at_seam(motion, cut, movement)
 }
 
-// A bone that only changes length moves in the trace, but not once it's `held` as in the loop. A
-// point that's filled in while the figure hops moves too, but not if it's carried along.
 pub fn moves_enough(subject: Subject, limits: Limits, cut: Cut) -> Bool {
-  subject.motion.movement(cut) > limits.stillness
-    and subject.held.movement(cut) > limits.stillness
-    and subject.motion.carried_movement(cut) > limits.stillness
-    and subject.held_carried.movement(cut) > limits.stillness
+  subject.movement.exceeds(cut, limits.stillness)
 }
 
 // A stretch that only passes the minimum by its jitter may have no real step to put a seam in, and
 // then it's too little movement that rules it out.
 pub fn really_moves(subject: Subject, limits: Limits, cut: Cut) -> Bool {
-  has_seam = may_have_seam(subject.motion, limits, cut, subject.motion.movement(cut))
+  has_seam = may_have_seam(subject.motion, limits, cut, subject.movement.listed(cut))
   doubt = if has_seam { 0.0 } else { subject.motion.jitter(cut) }
-  moves_enough(subject, Limits { ..limits, stillness: limits.stillness + doubt }, cut)
+  subject.movement.exceeds(cut, limits.stillness + doubt)
 }
 
 // The checks that take too long to make on every cut.
@@ -94,25 +82,29 @@ pub spec fn fits(motion: Motion, limits: Limits, cut: Cut) -> Bool {
 
 pub spec fn is_allowed(subject: Subject, limits: Limits, cut: Cut) -> Bool {
   fits(subject.motion, limits, cut)
-    and subject.motion.movement(cut) > limits.stillness
-    and subject.held.movement(cut) > limits.stillness
-    and subject.motion.carried_movement(cut) > limits.stillness
-    and subject.held_carried.movement(cut) > limits.stillness
+    and subject.movement.mended.steadied.movement(cut) > limits.stillness
+    and subject.movement.mended.held.movement(cut) > limits.stillness
+    and subject.movement.carried.steadied.movement(cut) > limits.stillness
+    and subject.movement.carried.held.movement(cut) > limits.stillness
     and (limits.start is not none
-      or doubling.trace_moves_at_seam(subject.motion, cut, subject.motion.movement(cut)))
+      or doubling.trace_moves_at_seam(subject.motion, cut, true_movement(subject, cut)))
     and subject.earliest_jump(cut) is none
     and not doubling.is_doubled(subject.figure, subject.motion, cut, limits.smoothing)
 }
 
-pub spec fn true_score(motion: Motion, cut: Cut) -> F64 {
-  score_of(motion, cut, motion.movement(cut))
+spec fn true_movement(subject: Subject, cut: Cut) -> F64 {
+  subject.movement.mended.steadied.movement(cut)
+}
+
+pub spec fn true_score(subject: Subject, cut: Cut) -> F64 {
+  score_of(subject.motion, cut, true_movement(subject, cut))
 }
 
 // Whether the cut is allowed, and the figures that are listed for it are its own.
 pub spec fn is_sound(subject: Subject, limits: Limits, found: Candidate) -> Bool {
   is_allowed(subject, limits, found.cut)
-    and identical(found.movement, subject.motion.movement(found.cut))
-    and identical(found.score, true_score(subject.motion, found.cut))
+    and identical(found.movement, true_movement(subject, found.cut))
+    and identical(found.score, true_score(subject, found.cut))
 }
 
 // Whether no cut is listed above a better one, or shares most of its frames with another.
@@ -177,10 +169,10 @@ pub fn shortlist(subject: Subject, limits: Limits) -> List<Cut> {
 }
 
 // Scores the cut, unless it's ruled out as it was traced.
-fn assess(motion: Motion, limits: Limits, cut: Cut) -> Candidate? {
-  movement = motion.movement(cut)
-  if movement > limits.stillness and may_have_seam(motion, limits, cut, movement) {
-    Candidate { cut, movement, score: score_of(motion, cut, movement) }
+fn assess(subject: Subject, limits: Limits, cut: Cut) -> Candidate? {
+  movement = subject.movement.listed(cut)
+  if movement > limits.stillness and may_have_seam(subject.motion, limits, cut, movement) {
+    Candidate { cut, movement, score: score_of(subject.motion, cut, movement) }
   } else {
     none
   }
@@ -202,12 +194,11 @@ pub fn rank(subject: Subject, limits: Limits, cuts: [Cut], runners_up: Int) -> L
   claim if cuts.is_empty() { result.is_empty() }
   claim every cut in cuts {
     if is_allowed(subject, limits, cut) {
-      result.size > 0
-        and not (true_score(subject.motion, cut) < true_score(subject.motion, result[0].cut))
+      result.size > 0 and not (true_score(subject, cut) < true_score(subject, result[0].cut))
     }
   }
 
-  var pool = cuts.filter_map(cut => assess(subject.motion, limits, cut))
+  var pool = cuts.filter_map(cut => assess(subject, limits, cut))
   pool.sort_by(found => found.score)
 
   var ranked = List<Candidate>()

@@ -1,7 +1,7 @@
 import random
 import vectors { vec2 }
 import ./figures {
-  arm, arm_skeleton, misplace, motion_of, record, shake, slip, spoil_around, waving,
+  arm, arm_skeleton, misplace, motion_of, movement_of, record, shake, slip, spoil_around, waving,
 }
 import ./pose
 import ./puppets
@@ -16,7 +16,7 @@ fn rank_arm(motion: Motion, limits: Limits, runners_up: Int) -> List<Candidate> 
 
 fn score(trace: Recording, cut: Cut) -> F64 {
   motion = motion_of(trace)
-  score_of(motion, cut, motion.movement(cut))
+  score_of(motion, cut, movement_of(motion, cut))
 }
 
 test "it finds the period, and ties go to the shorter and then the earlier cut" {
@@ -54,7 +54,7 @@ test "a cut's score is its pose and four frames of its velocity, as a share of i
   cut = Cut { start: 7, length: 20 }
   mismatch = Mismatch.of(motion_of(trace), cut)
   expect mismatch.pose.is_near(2.0.sqrt(), 1e-9) and mismatch.velocity.is_near(0.5, 1e-9)
-  expect score(trace, cut).is_near(6.0.sqrt() / motion_of(trace).movement(cut), 1e-6)
+  expect score(trace, cut).is_near(6.0.sqrt() / movement_of(motion_of(trace), cut), 1e-6)
 }
 
 test "the runners-up are in order, and aren't near copies of each other" {
@@ -140,10 +140,10 @@ test "frozen cuts are passed over wherever they fall in a batch, and no others a
   subject = Subject(arm_skeleton(), motion)
   limits = Limits { ..usual, longest: 14 }
   var pool = tracked_cuts(motion, limits)
-    .filter(cut => subject.held.movement(cut) > limits.stillness)
+    .filter(cut => subject.movement.mended.held.movement(cut) > limits.stillness)
     .filter(cut => subject.earliest_jump(cut) is none)
     .filter(cut => not doubling.is_doubled(arm_skeleton(), motion, cut, limits.smoothing))
-    .filter_map(cut => assess(motion, limits, cut))
+    .filter_map(cut => assess(subject, limits, cut))
   var expected = List<Cut>()
   while pool.min_by(found => found.score) is some(best) {
     expected.push(best.cut)

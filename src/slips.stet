@@ -112,22 +112,33 @@ fn is_beside_gap(tracks: [List<Sample>], frame: Int) -> Bool {
   })
 }
 
+// Travel can be as sudden as it likes, so a frame is mostly judged by its shape alone.
+fn trust_in_shape(guesses: [Guess], margin: F64) -> F64 {
+  trust_in_frame(guesses, margin, pose.shape_distance)
+}
+
+fn trust_in_shape_and_place(guesses: [Guess], margin: F64) -> F64 {
+  min(trust_in_shape(guesses, margin), trust_in_frame(guesses, margin, pose.distance))
+}
+
 data Suspect { frame: Int, trust: F64, distance: F64 }
 
-// Travel can be as sudden as it likes, except beside a gap, where a jump of the whole figure throws
-// just the points that are filled, unless they're carried along with it.
-fn suspect_at(tracks: [List<Sample>], frame: Int, is_carried: Bool) -> Suspect? {
+fn suspect_at(
+  tracks: [List<Sample>],
+  frame: Int,
+  trust_beside_gap: fn([Guess], F64) -> F64,
+) -> Suspect? {
   has_gap = is_beside_gap(tracks, frame)
   stencils: List<Stencil> = if has_gap { [:across_gaps, :near_side_only] } else { [:usual] }
   var trust = 1.0, distance = 0.0
   for stencil in stencils {
     guesses = tracks.filter_map(track => guess_at(track, frame, stencil))
     if guesses.is_empty() { return none }
-    trust = min(trust, trust_in_frame(guesses, stencil.margin, pose.shape_distance))
-    if has_gap and not is_carried {
-      trust = min(trust, trust_in_frame(guesses, stencil.margin, pose.distance))
-    }
-
+    margin = stencil.margin
+    trust = min(
+      trust,
+      if has_gap { trust_beside_gap(guesses, margin) } else { trust_in_shape(guesses, margin) },
+    )
     distance = pose.typical_length(guesses.size, at => guesses[at].given - guesses[at].between)
   }
 
@@ -139,9 +150,8 @@ data Verdict { tracks: List<List<Sample>>, trusts: List<F64> }
 
 // A slip can throw suspicion on the next frame, or beside a gap on the next two, so there the one
 // that's furthest out of place takes the blame. Returns the frames that aren't trusted at all.
-fn Verdict.blame(edit self, patched: Patched, frames: [Int], is_carried: Bool) -> List<Int> {
+fn Verdict.blame(edit self, patched: Patched, suspects: [Suspect]) -> List<Int> {
   var slips = List<Int>()
-  suspects = frames.filter_map(frame => suspect_at(@tracks, frame, is_carried))
   for Suspect { frame, trust, .. } in suspects.sorted_by(suspect => -suspect.distance) {
     reach = if is_beside_gap(patched.tracks, frame) { 2 } else { 1 }
     around = @trusts[max(frame - reach, 0)..min(frame + reach + 1, @trusts.size)]
@@ -164,14 +174,17 @@ fn Verdict.set_aside(edit self, slips: [Int]) {
 
 // Across a gap, a frame's anchors can be other slips, which then excuse it. So whenever a slip is
 // found, the frames that it anchored across a gap are judged again without it.
-// If the figure `is_carried`, its travel is left out, so that a hop or a shake can't excuse a slip.
-fn judge_frames(patched: Patched, is_carried: Bool) -> Verdict {
-  tracks = if is_carried { travel.on_the_spot(patched) } else { copy patched.tracks }
+fn judge_frames(
+  patched: Patched,
+  take tracks: List<List<Sample>>,
+  trust_beside_gap: fn([Guess], F64) -> F64,
+) -> Verdict {
   var verdict = Verdict { tracks, trusts: List.filled(patched.frame_count, 1.0) }
   var frames = List.filled_by(patched.frame_count, frame => frame)
   while not frames.is_empty() {
+    suspects = frames.filter_map(frame => suspect_at(verdict.tracks, frame, trust_beside_gap))
     var anchored = Set<Int>()
-    for slip in verdict.blame(patched, frames, is_carried) {
+    for slip in verdict.blame(patched, suspects) {
       for track in verdict.tracks {
         anchored.extend(anchors(track, slip, -1) + anchors(track, slip, 1))
       }
@@ -216,13 +229,18 @@ fn Verdict.poses(self, path: [Point]) -> List<Pose?> {
   })
 }
 
+// A filled point follows its own curve here. So beside a gap, a jump of the whole figure throws
+// just the points that are filled, and the figure's place counts as well as its shape.
 fn mended_poses(patched: Patched) -> List<Pose?> {
-  judge_frames(patched, is_carried: false).poses(List.filled(patched.frame_count, Point.zero()))
+  verdict = judge_frames(patched, patched.tracks, trust_beside_gap: trust_in_shape_and_place)
+  verdict.poses(List.filled(patched.frame_count, Point.zero()))
 }
 
-// A slip can mislead the figure's path, so that's found again without the slips.
+// The frames are judged without their travel, so that a hop or a shake can't excuse a slip. A slip
+// can mislead the figure's path, so that's found again without the slips.
 fn carried_poses(patched: Patched) -> List<Pose?> {
-  trusts = judge_frames(patched, is_carried: true).trusts
+  trusts =
+    judge_frames(patched, travel.on_the_spot(patched), trust_beside_gap: trust_in_shape).trusts
   var verdict = Verdict { tracks: patched.tracks, trusts }
   verdict.set_aside(
     List.filled_by(trusts.size, frame => frame).filter(frame => trusts[frame] == 0.0)

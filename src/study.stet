@@ -3,6 +3,7 @@ import ./doubling
 import ./gaps { Patched }
 import ./jumps { Jump }
 import ./motion { Cut, Motion }
+import ./movement { Steadied }
 import ./recording { Point, Recording }
 import ./rigid { Rigid }
 import ./search { Candidate, Length, Limits, Subject }
@@ -77,8 +78,9 @@ pub fn find_loops(figure: Skeleton, trace: Recording, request: Request) -> Study
   // Each cut moves enough as it was traced, and also with each bone held at its length in the loop.
   claim if succeeds {
     every found in result.ranked {
-      result.motion.movement(found.cut) > result.figure_size * request.min_movement / 100.0
-        and Rigid(figure, result.motion).movement(found.cut)
+      Steadied(result.motion.mended).movement(found.cut)
+          > result.figure_size * request.min_movement / 100.0
+        and Rigid(figure, result.motion, result.motion.mended).movement(found.cut)
           > result.figure_size * request.min_movement / 100.0
     }
   }
@@ -86,8 +88,9 @@ pub fn find_loops(figure: Skeleton, trace: Recording, request: Request) -> Study
   // It does both with its filled points carried along with the figure, too.
   claim if succeeds {
     every found in result.ranked {
-      result.motion.carried_movement(found.cut) > result.figure_size * request.min_movement / 100.0
-        and Rigid(figure, result.motion, is_carried: true).movement(found.cut)
+      Steadied(result.motion.carried).movement(found.cut)
+          > result.figure_size * request.min_movement / 100.0
+        and Rigid(figure, result.motion, result.motion.carried).movement(found.cut)
           > result.figure_size * request.min_movement / 100.0
     }
   }
@@ -126,8 +129,8 @@ pub fn find_loops(figure: Skeleton, trace: Recording, request: Request) -> Study
     if measured.figure_size() != 0.0
         and search.is_allowed(measured_subject, request.limits(measured.figure_size()), cut) {
       succeeds
-        and not (search.true_score(measured, cut)
-          < search.true_score(measured, result.ranked[0].cut))
+        and not (search.true_score(measured_subject, cut)
+          < search.true_score(measured_subject, result.ranked[0].cut))
     }
   }
 

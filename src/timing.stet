@@ -2,6 +2,7 @@
 // it moves bones by their angles and the figure as a whole, so it can't stretch a bone.
 import ./doubling
 import ./motion { Cut, Motion }
+import ./movement
 import ./pose { Pose }
 import ./recording { Point }
 import ./repair { Loop, angle_of, unwound }
@@ -75,13 +76,6 @@ pub fn retime(skeleton: Skeleton, cycle: Loop, count: FrameCount) -> List<Pose> 
 // What a loop can lose when it's given fewer frames.
 pub type Flaw = too_still | doubled
 
-// How far the joints are from their average places, leaving out where the figure is.
-fn movement(cycle: [Pose]) -> F64 {
-  shapes = cycle.map(whole => pose.centered(whole))
-  mean = List.filled_by(shapes[0].size, joint => pose.center(shapes.map(shape => shape[joint])))
-  shapes.map(shape => pose.distance(shape, mean)).sum() / F64(shapes.size)
-}
-
 // What's wrong with the cut's loop in `count` frames, if anything. It has to move by more than
 // `stillness`, which is in the trace's units.
 pub fn flaw_of(
@@ -101,7 +95,9 @@ pub fn flaw_of(
   cycle = repair.make_loop(skeleton, motion, cut, smoothing)
   mended = repair.loop_without_slips(skeleton, motion, cut, smoothing)
   (quick, quick_mended) = (retime(skeleton, cycle, count), retime(skeleton, mended, count))
-  if not (movement(quick) > stillness and movement(quick_mended) > stillness) { return :too_still }
+  if not (movement.of_loop(quick) > stillness and movement.of_loop(quick_mended) > stillness) {
+    return :too_still
+  }
 
   is_moving = doubling.quickened_moves_at_seam(motion, cut, quick, cycle.repaired)
     and doubling.quickened_moves_at_seam(motion, cut, quick_mended, mended.repaired)
