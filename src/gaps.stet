@@ -123,6 +123,11 @@ pub fn Patched.is_filled(self, frame: Int, joint: Int) -> Bool {
   0 <= joint < @tracks.size and 0 <= frame < @frame_count and @tracks[joint][frame] is :filled(_)
 }
 
+// Whether the joint was filled in, in this frame or the one before.
+pub fn Patched.is_filled_in_step(self, frame: Int, joint: Int) -> Bool {
+  @is_filled(frame - 1, joint) or @is_filled(frame, joint)
+}
+
 // Whether each frame has all of its joints traced, or none.
 pub fn Patched.has_only_shared_gaps(self) -> Bool {
   for frame in 0..@frame_count {

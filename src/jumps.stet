@@ -1,7 +1,6 @@
-// Finds jumps, which are steps far longer than a cut's others, as when the camera is reframed, or
-// a tracker loses a joint just outside the cut.
+// Finds jumps, which are steps far longer than a cut's others. Two kinds rule out a cut: a reframe,
+// in which the whole figure jumps inside it, and a jump of any joint just outside it.
 import ./motion { Cut, Motion }
-import ./pose { Pose }
 
 // A jump is longer than the other steps by over this share of the figure's size. The little extra
 // keeps float noise from taking a step that's just on the limit past it.
@@ -10,57 +9,18 @@ const jump_share = 0.25 + 1e-9
 // This many frames on each side of a cut steer its seam.
 const steps_outside = 3
 
-// How far each joint moves on entering each frame, slips aside. A step goes by the frame that it
-// enters, and has no length if either of its frames has no pose.
+// How far each joint of the placed poses moves on entering each frame. A step goes by the frame
+// that it enters, and has no length if either of its frames has no pose.
 pub type Steps { lengths: List<List<F64>>, margin: F64 }
 
 pub fn Steps.new(motion: Motion, joint_count: Size) -> Steps {
   var lengths = List.filled(joint_count, List.filled(motion.poses.size, 0.0))
-  var previous: Pose? = none
-  for frame in 0..motion.poses.size {
-    current = pose_for_steps(motion, frame)
-    if previous is some(from) and current is some(to) {
-      for joint, edit track in lengths { track[frame] = (to[joint] - from[joint]).length() }
-    }
-
-    previous = current
+  for frame in 1..motion.poses.size {
+    (some(from), some(to)) = (motion.placed[frame - 1], motion.placed[frame]) else continue
+    for joint, edit track in lengths { track[frame] = (to[joint] - from[joint]).length() }
   }
 
   Steps { lengths, margin: jump_share * motion.figure_size() }
-}
-
-// Mending a slip puts the whole figure on a curve, which would spread a reframe right beside it
-// over two steps. So the figure stays where most of its joints were traced, if that's nearer to one
-// of the frames on either side.
-fn pose_for_steps(motion: Motion, frame: Int) -> Pose? {
-  if not motion.has_pose(frame) { return none }
-  (traced, mended) = (motion.pose(frame), motion.mended_pose(frame))
-  if traced == mended or not is_traced_with_neighbor(motion, frame) { return copy mended }
-  shape = motion.carried_pose(frame)
-  in_place = pose.shifted(shape, pose.median_point(pose.difference(shape, traced)))
-  is_nearer = to_neighbor(motion, frame, in_place) < to_neighbor(motion, frame, mended)
-  if is_nearer { in_place } else { copy mended }
-}
-
-// Whether any joint was traced in this frame and in one beside it, as it takes to show a reframe.
-fn is_traced_with_neighbor(motion: Motion, frame: Int) -> Bool {
-  for joint in 0..motion.pose(frame).size {
-    if [frame, frame + 1].any(step => not motion.is_filled_in_step(step, joint)) { return true }
-  }
-
-  false
-}
-
-// How far the pose is from the nearer of those beside the frame.
-fn to_neighbor(motion: Motion, frame: Int, whole: Pose) -> F64 {
-  var nearest = F64.infinity()
-  for other in [frame - 1, frame + 1] {
-    if motion.has_pose(other) {
-      nearest = min(nearest, pose.distance(whole, motion.mended_pose(other)))
-    }
-  }
-
-  nearest
 }
 
 // The joint moves further in this step than in any other between the cut's own frames, by over the
@@ -76,7 +36,7 @@ spec fn Steps.is_jump(self, cut: Cut, step: Int, joint: Int) -> Bool {
 }
 
 // The step is between two of the cut's frames, some joint is traced in both, and all of those jump.
-spec fn Steps.is_lurch(self, motion: Motion, cut: Cut, step: Int) -> Bool {
+spec fn Steps.is_reframe(self, motion: Motion, cut: Cut, step: Int) -> Bool {
   cut.start < step < cut.start + cut.length
     and (any joint in 0..@lengths.size { not motion.is_filled_in_step(step, joint) })
     and every joint in 0..@lengths.size {
@@ -90,7 +50,7 @@ spec fn is_beside(cut: Cut, step: Int) -> Bool {
 }
 
 spec fn Steps.is_clear(self, motion: Motion, cut: Cut, step: Int) -> Bool {
-  not @is_lurch(motion, cut, step) and every joint in 0..@lengths.size {
+  not @is_reframe(motion, cut, step) and every joint in 0..@lengths.size {
     not (is_beside(cut, step) and @is_jump(cut, step, joint))
   }
 }
@@ -107,8 +67,8 @@ fn Steps.jumps(self, cut: Cut, step: Int, joint: Int) -> Bool {
 }
 
 // A filled point spreads a reframe over its gap, so only the joints that were traced count.
-fn Steps.is_reframe(self, motion: Motion, cut: Cut, step: Int) -> Bool {
-  claim if cut.start < step < cut.start + cut.length { result == @is_lurch(motion, cut, step) }
+fn Steps.reframes(self, motion: Motion, cut: Cut, step: Int) -> Bool {
+  claim if cut.start < step < cut.start + cut.length { result == @is_reframe(motion, cut, step) }
 
   var is_any_traced = false
   for joint in 0..@lengths.size {
@@ -130,7 +90,7 @@ pub fn Steps.earliest_jump(self, motion: Motion, cut: Cut) -> Jump? {
     if joint is some(named) {
       is_beside(cut, step) and @is_jump(cut, step, named)
     } else {
-      @is_lurch(motion, cut, step)
+      @is_reframe(motion, cut, step)
     }
   }
 
@@ -146,7 +106,7 @@ pub fn Steps.earliest_jump(self, motion: Motion, cut: Cut) -> Jump? {
     invariant every earlier in 1..step { @is_clear(motion, cut, earlier) }
 
     if cut.has(step - 1) and cut.has(step) {
-      if @is_reframe(motion, cut, step) { return Jump { step } }
+      if @reframes(motion, cut, step) { return Jump { step } }
     } else {
       for joint in 0..@lengths.size {
         if @jumps(cut, step, joint) { return Jump { step, joint } }

@@ -7,6 +7,8 @@
 //   never shown.
 // - Carried: mended too, but with each filled point going along with the traced ones, and not on
 //   its own curve. So a rigid figure stays rigid across a gap, however it hops.
+// - Placed: mended too, but left where most of its joints were traced, if a reframe is beside it.
+//   Jumps are measured on these (jumps.stet).
 // - Steadied: the shape halfway between two mended or carried poses, which has less jitter.
 //   Movement is measured on these (movement.stet).
 // - Held: a mended or carried pose with each bone at one length, as in a loop (rigid.stet).
@@ -14,7 +16,7 @@ import ./gaps { Patched }
 import ./jitter
 import ./pose { Bounds, Pose }
 import ./recording { Point }
-import ./slips { Mended }
+import ./slips { Mending }
 
 // A stretch of frames to loop. It stops just short of `end()`, the frame that nearly repeats
 // `start`, since playing both would double the first pose.
@@ -32,6 +34,7 @@ pub type Motion {
   pub readonly poses: List<Pose?>,  // As traced.
   pub readonly mended: List<Pose?>,
   pub readonly carried: List<Pose?>,
+  pub readonly placed: List<Pose?>,
   // How far each traced joint is off the curve through its neighbors.
   pub readonly roughness: List<Pose?>,
   steps: List<F64?>,   // How far the mended shape changes on entering each frame.
@@ -72,14 +75,14 @@ pub fn Motion.new(patched: Patched) -> Motion {
   }
 
   poses = List.filled_by(patched.frame_count, frame => pose_at(patched, frame))
-  Mended { poses: mended, carried } = slips.mend(patched)
+  Mending { mended, carried, placed } = slips.mend(patched, poses)
   roughness = List.filled_by(poses.size, frame => jitter.roughness_at(poses, frame))
   steps = List.filled_by(mended.size, frame => jitter.step_into(mended, frame))
   filled_steps = List.filled_by(poses.size, frame => filled_in_step(patched, frame))
   unsure = List.filled_by(poses.size, frame => unsure_joints(patched, mended[frame], frame))
   jitters = jitter.levels(mended)
   size = typical_size(mended)
-  Motion { poses, mended, carried, roughness, steps, jitters, filled_steps, unsure, size }
+  Motion { poses, mended, carried, placed, roughness, steps, jitters, filled_steps, unsure, size }
 }
 
 fn typical_size(poses: [Pose?]) -> F64 {
@@ -98,7 +101,7 @@ fn unsure_joints(patched: Patched, mended: Pose?, frame: Int) -> List<Int> {
 fn filled_in_step(patched: Patched, frame: Int) -> List<Int> {
   List
     .filled_by(patched.tracks.size, joint => joint)
-    .filter(joint => patched.is_filled(frame - 1, joint) or patched.is_filled(frame, joint))
+    .filter(joint => patched.is_filled_in_step(frame, joint))
 }
 
 // The pose in a frame that's known to have one.
@@ -109,8 +112,6 @@ pub fn tracked(poses: [Pose?], frame: Int) -> [Point] {
 pub fn Motion.pose(self, frame: Int) -> [Point] { tracked(@poses, frame) }
 
 pub fn Motion.mended_pose(self, frame: Int) -> [Point] { tracked(@mended, frame) }
-
-pub fn Motion.carried_pose(self, frame: Int) -> [Point] { tracked(@carried, frame) }
 
 // Whether the joint was traced in this frame, and the frame isn't a slip.
 pub fn Motion.is_sure(self, frame: Int, joint: Int) -> Bool { not @unsure[frame].has(joint) }

@@ -248,20 +248,57 @@ fn carried_poses(patched: Patched) -> List<Pose?> {
   verdict.poses(travel.path_of(verdict.tracks, patched.frame_count))
 }
 
-// Each frame's pose, with each slip put back on the curve. It's none if a joint is lost.
-pub data Mended {
-  poses: List<Pose?>,    // A filled point follows its own curve, as it does in the loop.
-  carried: List<Pose?>,  // It goes along with the traced points too, so a rigid figure stays rigid.
-}
-
-pub fn mend(patched: Patched) -> Mended {
-  // Joints that are only ever missing together all miss the same travel, which bends nothing.
-  if patched.has_only_shared_gaps() {
-    poses = mended_poses(patched)
-    return Mended { poses, carried: poses }
+// Whether any joint was traced in this frame and in one beside it, as it takes to show a reframe.
+fn is_traced_with_neighbor(patched: Patched, frame: Int) -> Bool {
+  for joint in 0..patched.tracks.size {
+    if [frame, frame + 1].any(step => not patched.is_filled_in_step(step, joint)) { return true }
   }
 
-  (poses, carried) =
+  false
+}
+
+// How far the pose is from the nearer of those beside the frame.
+fn to_neighbor(poses: [Pose?], frame: Int, whole: Pose) -> F64 {
+  var nearest = F64.infinity()
+  for other in [frame - 1, frame + 1] {
+    if poses.get(other) is some(some(beside)) {
+      nearest = min(nearest, pose.distance(whole, beside))
+    }
+  }
+
+  nearest
+}
+
+// Mending a slip puts the whole figure on a curve, which would spread a reframe right beside it
+// over two steps. So here the figure stays where most of its joints were traced, if that's nearer
+// to one of the frames on either side.
+fn placed_poses(
+  patched: Patched,
+  traced: [Pose?],
+  mended: [Pose?],
+  carried: [Pose?],
+) -> List<Pose?> {
+  List.filled_by(traced.size, frame => {
+    (given, on_curve, shape) = (try traced[frame], try mended[frame], try carried[frame])
+    if given == on_curve or not is_traced_with_neighbor(patched, frame) { return copy on_curve }
+    in_place = pose.shifted(shape, pose.median_point(pose.difference(shape, given)))
+    is_nearer = to_neighbor(mended, frame, in_place) < to_neighbor(mended, frame, on_curve)
+    if is_nearer { in_place } else { copy on_curve }
+  })
+}
+
+// Each frame's pose without its slips, in the three kinds that motion.stet describes.
+pub data Mending { mended: List<Pose?>, carried: List<Pose?>, placed: List<Pose?> }
+
+pub fn mend(patched: Patched, traced: [Pose?]) -> Mending {
+  // Joints that are only ever missing together all miss the same travel, which bends nothing.
+  (mended, carried) = if patched.has_only_shared_gaps() {
+    poses = mended_poses(patched)
+    (copy poses, poses)
+  } else {
     parallel.both_complete(() => mended_poses(patched), () => carried_poses(patched))
-  Mended { poses, carried }
+  }
+
+  placed = placed_poses(patched, traced, mended, carried)
+  Mending { mended, carried, placed }
 }
