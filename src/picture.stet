@@ -6,8 +6,12 @@ import ./stage { FrameRate }
 
 const style: Html = embed "style.html"
 
-// To animate a `transform`, Chromium draws the whole film at once, which takes minutes for the
-// longest retimed loop. It doesn't for `translate`, but fewer viewers know that.
+// To animate a `transform`, Chromium draws the whole film at once, which takes minutes for
+// thousands of frames. It doesn't for `translate`, but fewer viewers know that.
+//
+// A long cut would open as much faster with this style. Only a retimed loop gets it, because it
+// came in with --frames, and the picture of a run without that option had to stay as it was.
+// README.md tells the user to give --frames for a long cut.
 const long_film_style: Html = embed "long_film_style.html"
 const long_film_frames = 1000
 

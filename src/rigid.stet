@@ -4,6 +4,7 @@ import sorted/numbers
 import ./motion { Cut, Motion }
 import ./pose { Pose }
 import ./recording { Point }
+import ./runs { Run }
 import ./skeleton { Bone, Skeleton }
 
 pub fn span_of(bone: Bone, whole: [Point]) -> Point { whole[bone.child] - whole[bone.parent] }
@@ -14,24 +15,24 @@ pub fn trust_in_direction(traced: F64, length: F64) -> F64 {
   if 2.0 * traced >= length { 1.0 } else { (2.0 * traced / length).powi(2) }
 }
 
-// One bone through a stretch of the trace, without its slips. The lists are indexed by frame, from
-// the first of that stretch.
+// One bone through a run of the trace's frames, without its slips.
 data BoneTrack {
   parent: Size,
+  first: Int,  // The frame that the lists begin with.
   lengths: List<F64>,
   sure_lengths: List<F64>,  // Infinite where an end isn't sure, so that a sort puts those last.
   directions: List<Point>,  // Halfway to the next frame's, as a steadied pose is.
 }
 
-fn BoneTrack.new(bone: Bone, motion: Motion, poses: [Pose?], stretch: Cut) -> BoneTrack {
+fn BoneTrack.new(bone: Bone, motion: Motion, poses: [Pose?], frames: Run) -> BoneTrack {
   // No cut reads a frame that has no pose.
-  spans = poses[stretch.start..stretch.end()].map(found => {
+  spans = poses[frames.start..frames.end].map(found => {
     if found is some(whole) { span_of(bone, whole) } else { Point.zero() }
   })
 
   lengths = spans.map(span => span.length())
   sure_lengths = List.filled_by(spans.size, at => {
-    frame = stretch.start + at
+    frame = frames.start + at
     is_sure = motion.is_sure(frame, bone.parent) and motion.is_sure(frame, bone.child)
     if is_sure { lengths[at] } else { F64.infinity() }
   })
@@ -40,8 +41,11 @@ fn BoneTrack.new(bone: Bone, motion: Motion, poses: [Pose?], stretch: Cut) -> Bo
     spans[frame].normalize_or_zero().mix(spans[frame + 1].normalize_or_zero(), 0.5)
   })
 
-  BoneTrack { parent: bone.parent, lengths, sure_lengths, directions }
+  BoneTrack { parent: bone.parent, first: frames.start, lengths, sure_lengths, directions }
 }
+
+// Where the cut's frames start and end in the lists.
+fn BoneTrack.bounds_of(self, cut: Cut) -> (Int, Int) { (cut.start - @first, cut.end() - @first) }
 
 // The search can take millions of these, for which `pose.median` is too slow.
 fn finite_median(values: [F64]) -> F64? {
@@ -54,16 +58,17 @@ fn finite_median(values: [F64]) -> F64? {
 // The bone's median length in the cut. A slip and the points that are filled from it can be most of
 // a cut, so only the frames in which both ends are sure count, if there are any.
 fn BoneTrack.length_in(self, cut: Cut) -> F64 {
-  finite_median(@sure_lengths[cut.start..cut.end()])
-    else pose.median(@lengths[cut.start..cut.end()])
+  (start, end) = @bounds_of(cut)
+  finite_median(@sure_lengths[start..end]) else pose.median(@lengths[start..end])
 }
 
 // How far the bone's child is from its average place, given how far its `parent` is. There's an
 // offset for each of the cut's steps, and the first and last are the steps in and out of it.
 fn BoneTrack.swing(self, cut: Cut, parent: [Point]) -> List<Point> {
   length = @length_in(cut)
-  directions = @directions[cut.start - 1..cut.end()]
-  traced = @lengths[cut.start - 1..cut.end() + 1]
+  (start, end) = @bounds_of(cut)
+  directions = @directions[start - 1..end]
+  traced = @lengths[start - 1..end + 1]
 
   // A direction that can't be trusted is taken to be the usual one.
   weights = List.filled_by(directions.size, step => {
@@ -83,15 +88,15 @@ fn BoneTrack.swing(self, cut: Cut, parent: [Point]) -> List<Point> {
 
 // The length that each bone has in the cut's loop.
 pub fn lengths_in(skeleton: Skeleton, motion: Motion, cut: Cut) -> List<F64> {
-  skeleton.bones.map(bone => BoneTrack(bone, motion, motion.mended, cut)
-    .length_in(Cut { ..cut, start: 0 }))
+  frames = Run { start: cut.start, end: cut.end() }
+  skeleton.bones.map(bone => BoneTrack(bone, motion, motion.mended, frames).length_in(cut))
 }
 
 pub type Rigid { bones: List<BoneTrack> }
 
 // Holds the bones of these `poses`, which are the motion's mended or carried ones.
 pub fn Rigid.new(skeleton: Skeleton, motion: Motion, poses: [Pose?]) -> Rigid {
-  whole_trace = Cut { start: 0, length: motion.poses.size }
+  whole_trace = Run { start: 0, end: poses.size }
   Rigid { bones: skeleton.bones.map(bone => BoneTrack(bone, motion, poses, whole_trace)) }
 }
 

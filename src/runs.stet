@@ -1,4 +1,4 @@
-// Groups frames into runs, as the report writes them.
+// Runs of consecutive frames, such as those that the report writes as "3 to 5".
 
 // The frames from `start` up to, but not including, `end`.
 pub data Run { start: Int, end: Int }
