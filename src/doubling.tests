@@ -6,7 +6,7 @@ import ./puppets
 import ./recording { Point, Recording }
 import ./repair { largest, make_loop, steps }
 import ./search { Candidate }
-import ./study { Request }
+import ./study
 
 // Motions that have the same pose in two frames running.
 type Pausing = drawn_on_twos | turning_between_frames | resting_between_waves
@@ -21,7 +21,7 @@ fn pausing_pose(kind: Pausing, frame: Int) -> Pose {
 
 test "no seam is put in a pause, where the first pose would show twice" {
   kind = each(Pausing.all)
-  request = Request { shortest: 8, longest: 20, max_gap: 4, min_movement: 2.0, runners_up: 99 }
+  request = study.request_of(8, 20, runners_up: 99)
   found = study.find_loops(arm_skeleton(), record(50, frame => pausing_pose(kind, frame)), request)
   expect found.ranked[0].cut.length == 16
   for candidate in found.ranked {
@@ -33,14 +33,7 @@ test "no seam is put in a pause, where the first pose would show twice" {
 // Expects a loop of about one cycle, and that no listed seam is where the figure really was still.
 // `times` says how far through its motion the figure is in each frame.
 fn expect_seams_move(figure: Skeleton, trace: Recording, times: [F64], cycle: Int) {
-  request = Request {
-    shortest: cycle - 2,
-    longest: cycle + 2,
-    max_gap: 4,
-    min_movement: 2.0,
-    runners_up: 9,
-  }
-
+  request = study.request_of(cycle - 2, cycle + 2, runners_up: 9)
   found = study.find_loops(figure, trace, request)
   for Candidate { cut, .. } in found.ranked {
     expect times[cut.start - 1] < times[cut.start] or times[cut.end() - 1] < times[cut.end()]
@@ -99,7 +92,7 @@ test "a seam isn't put where the only step is drift, which the repair takes away
     whole
   })
 
-  request = Request { shortest: 16, longest: 16, max_gap: 4, min_movement: 2.0, runners_up: 0 }
+  request = study.request_of(16, 16, runners_up: 0)
   expect study.find_loops(arm_skeleton(), trace, request) fails :doubled
 }
 
@@ -130,13 +123,13 @@ test "a slow wave isn't taken for a pause, even if each step is smaller than the
     1.0,
     edit rng,
   )
-  request = Request { shortest: 60, longest: 60, max_gap: 4, min_movement: 2.0, runners_up: 0 }
+  request = study.request_of(60, 60, runners_up: 0)
   expect study.find_loops(arm_skeleton(), trace, request) succeeds
 }
 
 test "a slip doesn't get a seam put in a pause" (seed: u32) {
   var rng = random.new(seed)
-  request = Request { shortest: 16, longest: 16, max_gap: 4, min_movement: 2.0, runners_up: 0 }
+  request = study.request_of(16, 16, runners_up: 0)
 
   // Each of the three cuts starts and ends in a rest, and frame 17 is at the seam of two of them.
   trace = record(20, frame => waving(max((frame + 1) % 16, 6), 10.0))

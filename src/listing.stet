@@ -49,7 +49,10 @@ fn Listing.add_span(edit self, report: Report, style: Str, start: Int, end: Int)
 
 fn Listing.add_cuts(edit self, report: Report) {
   frame_count = report.study.patched.frame_count
-  heading = if report.is_named { "The named cut" } else { "The best cut and its runners-up" }
+
+  // A named cut needn't be the best.
+  is_named = report.study.limits.scope.is_named()
+  heading = if is_named { "The named cut" } else { "The best cut and its runners-up" }
   @add_line("heading", heading)
   @add_row("note", cut_columns)
   @parts.push("""

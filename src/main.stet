@@ -11,7 +11,7 @@ import ./picture
 import ./recording { Recording }
 import ./repair
 import ./report { Report }
-import ./search { Length }
+import ./search { Length, Scope }
 import ./shot { Shot, ShotLength }
 import ./skeleton { Skeleton }
 import ./stage { FrameRate }
@@ -131,8 +131,8 @@ fn describe(jump: Jump, figure: Skeleton, trace: Recording) -> Text {
   "{mover} jumps between frames {frame - 1} and {frame}"
 }
 
-fn explain(reason: NoLoop, request: Request, figure: Skeleton, trace: Recording) -> Text {
-  is_named = request.start is not none
+fn explain(reason: NoLoop, scope: Scope, figure: Skeleton, trace: Recording) -> Text {
+  is_named = scope.is_named()
   match reason {
     :too_many_gaps if is_named =>
       "the cut, or a frame beside it, touches a gap that can't be filled (see --max-gap)"
@@ -142,7 +142,7 @@ fn explain(reason: NoLoop, request: Request, figure: Skeleton, trace: Recording)
       "{describe(jump, figure, trace)}, {place} the cut"
     }
     :doubled if is_named => "the cut would show its first pose twice (see --first and --last)"
-    :too_short => "the trace is too short for {request.shortest} frames and one more on each side"
+    :too_short(length) => "the trace is too short for {length} frames and one more on each side"
     :too_many_gaps => "every stretch touches a gap that can't be filled (see --max-gap)"
     :no_size => "the figure has no size, since its joints are all in one place"
     :too_still => "every tracked stretch has too little movement (see --min-movement)"
@@ -163,7 +163,7 @@ table explain_flaw(flaw: Flaw) -> Str {
 fn flaw_in_timing(figure: Skeleton, found: Study, cut: Cut, options: FindOptions) -> Flaw? {
   claim if (options.frames else cut.length) >= cut.length { result is none }
 
-  stillness = found.figure_size * options.min_movement / 100.0
+  stillness = found.limits.stillness
   timing.flaw_of(figure, found.motion, cut, options.smooth, try options.frames, stillness)
 }
 
@@ -172,8 +172,7 @@ fn flaw_in_timing(figure: Skeleton, found: Study, cut: Cut, options: FindOptions
 // caught.
 spec fn asked_by(options: FindOptions, trace: Recording) -> Request? {
   usual = Request {
-    shortest: options.shortest else 12,
-    longest: options.longest else 48,
+    scope: :lengths(options.shortest else 12, options.longest else 48),
     max_gap: options.max_gap,
     min_movement: options.min_movement,
     runners_up: options.runners_up else 4,
@@ -183,7 +182,7 @@ spec fn asked_by(options: FindOptions, trace: Recording) -> Request? {
   (some(first), some(last)) = (options.first, options.last) else return usual
   (start, length) = (first - trace.first_frame, last - first + 1)
   if start < 1 or start + length >= trace.frame_count { return none }
-  Request { ..usual, shortest: length, longest: length, runners_up: 0, start }
+  Request { ..usual, scope: :named(Cut { start, length }), runners_up: 0 }
 }
 
 // Like any cut, a named one needs a frame on each side.
@@ -201,7 +200,6 @@ fn named_cut(trace: Recording, first: Int, last: Int) -> Cut {
   Cut { start: first - low, length: last - first + 1 }
 }
 
-// A named cut is the search's only candidate, so it's measured like any other.
 fn request_for(options: FindOptions, trace: Recording) -> Request {
   claim if asked_by(options, trace) is some(asked) {
     succeeds and identical(result, asked)
@@ -211,22 +209,14 @@ fn request_for(options: FindOptions, trace: Recording) -> Request {
 
   FindOptions { max_gap, min_movement, smooth: smoothing, .. } = options
   if options.first is some(first) and options.last is some(last) {
-    Cut { start, length } = named_cut(trace, first, last)
-    return Request {
-      shortest: length,
-      longest: length,
-      max_gap,
-      min_movement,
-      runners_up: 0,
-      smoothing,
-      start,
-    }
+    scope = Scope.named(named_cut(trace, first, last))
+    return Request { scope, max_gap, min_movement, runners_up: 0, smoothing }
   }
 
-  shortest = options.shortest else default_shortest
-  longest = options.longest else default_longest
+  scope =
+    Scope.lengths(options.shortest else default_shortest, options.longest else default_longest)
   runners_up = options.runners_up else default_runners_up
-  Request { shortest, longest, max_gap, min_movement, runners_up, smoothing }
+  Request { scope, max_gap, min_movement, runners_up, smoothing }
 }
 
 fn make_report(figure: Skeleton, trace: Recording, options: FindOptions) -> Report {
@@ -310,7 +300,7 @@ fn make_report(figure: Skeleton, trace: Recording, options: FindOptions) -> Repo
 
   request = request_for(options, trace)
   found = study.find_loops(figure, trace, request) catch reason {
-    fail Failure.no_loop("no loop: {explain(reason, request, figure, trace)}")
+    fail Failure.no_loop("no loop: {explain(reason, request.scope, figure, trace)}")
   }
 
   chosen = options.chosen()
@@ -331,7 +321,6 @@ fn make_report(figure: Skeleton, trace: Recording, options: FindOptions) -> Repo
     first_frame: trace.first_frame,
     study: found,
     chosen,
-    is_named: options.first is not none,
     cycle,
     retimed,
     shot: options.shot.map(_ => Shot(cycle, shot_frames, options.level)),
@@ -374,7 +363,7 @@ pub proof fn naming_is_like_picking(
   if make_report(figure, trace, picking) returns picked
       and naming.names(picked)
       and asked_by(picking, trace) is some(searched) {
-    prove asked_by(naming, trace) is some(named) and named.is_only(picked.cut())
+    prove asked_by(naming, trace) is some(named) and named.scope == :named(picked.cut())
     if asked_by(naming, trace) is some(named) {
       study.listed_cut_can_be_named(figure, trace, searched, named, picked.chosen)
     }

@@ -7,7 +7,7 @@ import ./horse
 import ./puppets
 import ./recording { Recording }
 import ./search { Candidate }
-import ./study { Request, Study }
+import ./study { Study }
 
 fn arm_loop(trace: Recording, length: Size, smoothing: Int = 0) -> Loop {
   make_loop(arm_skeleton(), motion_of(trace), Cut { start: 1, length }, smoothing)
@@ -100,7 +100,7 @@ test "whatever was traced, each bone keeps its median length" (seed: u16, extra:
 
 test "each of the horse's cuts jumps when raw, and plays through its seam when repaired" {
   (figure, trace) = horse.perform(each(1, 2))
-  request = Request { shortest: 22, longest: 30, max_gap: 4, min_movement: 2.0, runners_up: 2 }
+  request = study.request_of(22, 30, runners_up: 2)
   found = study.find_loops(figure, trace, request)
   for candidate in found.ranked {
     Loop { raw, repaired, .. } = make_loop(figure, found.motion, candidate.cut, smoothing: 3)
@@ -112,7 +112,7 @@ test "each of the horse's cuts jumps when raw, and plays through its seam when r
 
     // It's still the motion that was traced.
     for at in 0..raw.size {
-      expect pose.distance(raw[at], repaired[at]) < 0.02 * found.figure_size
+      expect pose.distance(raw[at], repaired[at]) < 0.02 * found.motion.figure_size()
     }
   }
 }
@@ -121,7 +121,7 @@ test "each of the horse's cuts jumps when raw, and plays through its seam when r
 test "on average, the horse's seams are no rougher than its other frames" {
   set_time_limit(120s)
   smoothing = each(0, 1)
-  request = Request { shortest: 24, longest: 28, max_gap: 4, min_movement: 2.0, runners_up: 2 }
+  request = study.request_of(24, 28, runners_up: 2)
   var at_seams = List<F64>(), elsewhere = List<F64>()
   for seed in 1..=10 {
     (figure, trace) = horse.perform(seed)
@@ -169,14 +169,7 @@ fn study_walk(seed: Int, jitter: F64) -> (Skeleton, Study) {
   stride = rng.between(12, 30)
   walk = puppet.walk(2 * stride + 6, F64(stride) + rng.float(), edit rng)
   trace = lose_points(shake(walk, jitter, edit rng), 0.02, edit rng)
-  request = Request {
-    shortest: stride - 2,
-    longest: stride + 3,
-    max_gap: 4,
-    min_movement: 2.0,
-    runners_up: 3,
-  }
-
+  request = study.request_of(stride - 2, stride + 3, runners_up: 3)
   (puppet.skeleton(), study.find_loops(puppet.skeleton(), trace, request))
 }
 

@@ -23,7 +23,6 @@ pub data Report {
   first_frame: Int,
   study: Study,
   chosen: Size,
-  is_named: Bool,  // Whether the animator named the cut, so that it needn't be the best.
   cycle: Loop,
   retimed: List<Pose>?,
   shot: Shot?,
@@ -97,7 +96,9 @@ pub fn Report.changes(self) -> List<Text> {
 
 fn percent(share: F64) -> Text { "{(100.0 * share).to_fixed(1)}%" }
 
-pub fn Report.share_of_size(self, length: F64) -> Text { percent(length / @study.figure_size) }
+pub fn Report.share_of_size(self, length: F64) -> Text {
+  percent(length / @study.motion.figure_size())
+}
 
 pub const cut_columns: List<Text> = [
   "Rank", "Frames", "Length", "Mismatch", "Pose", "Velocity", "Movement", "Filled",
@@ -168,14 +169,14 @@ pub fn Report.far_runs(self, bone: Size) -> List<Run> {
         and is_far(
           span_of(@skeleton.bones[bone], @study.motion.pose(frame)).length(),
           @cycle.lengths[bone],
-          @study.figure_size,
+          @study.motion.figure_size(),
         ))
   }
 
   cut = @cut()
   marks = List.filled_by(cut.length, at => {
     traced = span_of(@skeleton.bones[bone], @study.motion.pose(cut.start + at)).length()
-    is_far(traced, @cycle.lengths[bone], @study.figure_size)
+    is_far(traced, @cycle.lengths[bone], @study.motion.figure_size())
   })
 
   runs.of_marked(marks, first: cut.start)

@@ -10,18 +10,22 @@ import ./skeleton { Skeleton }
 // Two frames would only flicker, which can't be told from jitter.
 pub type Length = Int where 3 <= it, "must be at least 3 frames"
 
-// A cut has to move by more than `stillness`, which is in the trace's units. If there's a `start`,
-// the cut is a named one, and begins there. Its loop is judged after this many passes of
-// `smoothing`.
-pub data Limits {
-  shortest: Length,
-  longest: Length,
-  stillness: F64,
-  smoothing: Int,
-  start: Int? = none,
+// The cuts to try: all those of some lengths, or just the one that the animator named. That one is
+// measured and judged like any other, except where `is_named` is asked.
+pub type Scope = lengths(shortest: Length, longest: Length) | named(Cut)
+
+pub fn Scope.is_named(self) -> Bool { self is :named(_) }
+
+pub spec fn Scope.has(self, cut: Cut) -> Bool {
+  match self {
+    :lengths(shortest, longest) => shortest <= cut.length <= longest
+    :named(only) => cut == only
+  }
 }
 
-fn Limits.can_start_at(self, frame: Int) -> Bool { @start is none or @start == frame }
+// A cut has to move by more than `stillness`, which is in the trace's units. Its loop is judged
+// after this many passes of `smoothing`.
+pub data Limits { scope: Scope, stillness: F64, smoothing: Int }
 
 // The motion that's searched, and what's worked out from it once for all of its cuts.
 pub data Subject { figure: Skeleton, motion: Motion, movement: Movement, steps: Steps }
@@ -52,7 +56,7 @@ fn score_of(motion: Motion, cut: Cut, movement: F64) -> F64 {
 // The search keeps away from a seam that only may be in a pause, as in a shaky rest. Whoever names
 // a cut has chosen its seam.
 fn may_have_seam(motion: Motion, limits: Limits, cut: Cut, movement: F64) -> Bool {
-  limits.start is not none or doubling.trace_moves_at_seam(motion, cut, movement)
+  limits.scope.is_named() or doubling.trace_moves_at_seam(motion, cut, movement)
 }
 
 pub fn moves_enough(subject: Subject, limits: Limits, cut: Cut) -> Bool {
@@ -75,9 +79,7 @@ fn makes_good_loop(subject: Subject, limits: Limits, cut: Cut) -> Bool {
 }
 
 pub spec fn fits(motion: Motion, limits: Limits, cut: Cut) -> Bool {
-  limits.shortest <= cut.length <= limits.longest
-    and (limits.start else cut.start) == cut.start
-    and motion.is_tracked(cut)
+  limits.scope.has(cut) and motion.is_tracked(cut)
 }
 
 pub spec fn is_allowed(subject: Subject, limits: Limits, cut: Cut) -> Bool {
@@ -86,7 +88,7 @@ pub spec fn is_allowed(subject: Subject, limits: Limits, cut: Cut) -> Bool {
     and subject.movement.mended.held.movement(cut) > limits.stillness
     and subject.movement.carried.steadied.movement(cut) > limits.stillness
     and subject.movement.carried.held.movement(cut) > limits.stillness
-    and (limits.start is not none
+    and (limits.scope is :named(_)
       or doubling.trace_moves_at_seam(subject.motion, cut, true_movement(subject, cut)))
     and subject.earliest_jump(cut) is none
     and not doubling.is_doubled(subject.figure, subject.motion, cut, limits.smoothing)
@@ -117,23 +119,34 @@ pub spec fn is_in_order(ranked: [Candidate]) -> Bool {
   }
 }
 
-// Every cut that's within the limits and is tracked, shortest first and then earliest first.
+// Every cut that's within the limits and is tracked.
 pub fn tracked_cuts(motion: Motion, limits: Limits) -> List<Cut> {
   claim every cut: Cut { result.has(cut) == fits(motion, limits, cut) }
 
+  match limits.scope {
+    :lengths(shortest, longest) => tracked_cuts_between(motion, shortest, longest)
+    :named(only) => if motion.is_tracked(only) { [only] } else { [] }
+  }
+}
+
+// These come shortest first and then earliest first, which is the order that settles ties.
+fn tracked_cuts_between(motion: Motion, shortest: Length, longest: Length) -> List<Cut> {
+  claim every cut: Cut {
+    result.has(cut) == (shortest <= cut.length <= longest and motion.is_tracked(cut))
+  }
+
   var cuts = List<Cut>()
-  for length in limits.shortest..min(limits.longest, motion.poses.size) + 1 {
+  for length in shortest..min(longest, motion.poses.size) + 1 {
     for start in 0..motion.poses.size {
       invariant every cut: Cut {
         cuts.has(cut)
           == (motion.is_tracked(cut)
-            and limits.can_start_at(cut.start)
-            and limits.shortest <= cut.length
+            and shortest <= cut.length
             and (cut.length < length or cut.length == length and cut.start < start))
       }
 
       cut = Cut { start, length }
-      if limits.can_start_at(start) and motion.is_tracked(cut) { cuts.push(cut) }
+      if motion.is_tracked(cut) { cuts.push(cut) }
     }
   }
 

@@ -7,7 +7,7 @@ import ./pose
 import ./puppets
 import ./recording { Point, Recording }
 
-const usual = Limits { shortest: 8, longest: 30, stillness: 2.0, smoothing: 1 }
+const usual = Limits { scope: :lengths(8, 30), stillness: 2.0, smoothing: 1 }
 
 fn rank_arm(motion: Motion, limits: Limits, runners_up: Int) -> List<Candidate> {
   subject = Subject(arm_skeleton(), motion)
@@ -27,7 +27,7 @@ test "it finds the period, and ties go to the shorter and then the earlier cut" 
 
 test "a period between two whole frames gives the nearer one, or else a better multiple" {
   motion = motion_of(record(70, frame => waving(frame, 12.4)))
-  expect rank_arm(motion, Limits { ..usual, longest: 20 }, 0)[0].cut.length == 12
+  expect rank_arm(motion, Limits { ..usual, scope: :lengths(8, 20) }, 0)[0].cut.length == 12
   expect rank_arm(motion, usual, 0)[0].cut.length == 25
 }
 
@@ -138,7 +138,7 @@ test "frozen cuts are passed over wherever they fall in a batch, and no others a
 
   // The plain way measures every cut in full.
   subject = Subject(arm_skeleton(), motion)
-  limits = Limits { ..usual, longest: 14 }
+  limits = Limits { ..usual, scope: :lengths(8, 14) }
   var pool = tracked_cuts(motion, limits)
     .filter(cut => subject.movement.mended.held.movement(cut) > limits.stillness)
     .filter(cut => subject.earliest_jump(cut) is none)

@@ -117,7 +117,7 @@ fn expect_patchy_statue_is_still(seed: Int, missing: Gaps) {
   trace = with_slips(patchy, edit rng)
   expect find_loops(puppet.skeleton(), trace, Request {
     ..usual,
-    shortest: 12,
+    scope: :lengths(12, 16),
     max_gap: 16,
   }) fails :too_still
 }
@@ -159,7 +159,7 @@ fn every_pattern(length: Int) -> List<List<Mark>> {
 test "no pattern of slips and missing points in eight frames makes an arm move" {
   set_time_limit(120s)
   statue = record(16, _ => arm(Point.zero(), 0.2, 1.0))
-  request = Request { ..usual, shortest: 14, max_gap: 8, min_movement: 1e-6 }
+  request = Request { ..usual, scope: :lengths(14, 16), max_gap: 8, min_movement: 1e-6 }
   var moving = List<Text>()
   for marks in every_pattern(8) {
     var trace = copy statue
@@ -229,6 +229,6 @@ test "a misplaced toe doesn't change the horse's loop, whether it's standing or 
   (figure, trace) = horse.perform(1)
   toe = figure.joints.find("front_left_toe") else panic("the horse has toes")
   slipped = misplace(trace, each(20, 160), toe, Point.zero())
-  request = Request { shortest: 12, longest: 48, max_gap: 4, min_movement: 2.0, runners_up: 0 }
+  request = study.request_of(12, 48, runners_up: 0)
   expect cuts_of(slipped, request, figure) == [Cut { start: 190, length: 27 }]
 }

@@ -52,7 +52,7 @@ fn View.of(report: Report) -> View {
   around_loop = Bounds.around(repaired)
   near = report.cycle.raw
     .flat_map(whole => whole)
-    .filter(point => around_loop.distance_to(point) <= report.study.figure_size)
+    .filter(point => around_loop.distance_to(point) <= report.study.motion.figure_size())
   bounds = Bounds.around(repaired + near)
   jolts = repair.jolts(report.cycle.raw) + repair.jolts(report.poses())
   View {

@@ -6,26 +6,25 @@ import ./motion { Cut, Motion }
 import ./movement { Steadied }
 import ./recording { Point, Recording }
 import ./rigid { Rigid }
-import ./search { Candidate, Length, Limits, Subject }
+import ./search { Candidate, Length, Limits, Scope, Subject }
 import ./skeleton { Skeleton }
 
 pub type Percent = F64 where 0.0 < it < F64.infinity(), "must be above 0"
 pub type Count = Int where 0 <= it, "can't be negative"
 
 pub data Request {
-  shortest: Length,
-  longest: Length,
+  scope: Scope,
   max_gap: Count,
   min_movement: Percent,  // Of the figure's size.
   runners_up: Count,
-  smoothing: Count = 1,  // The passes that the loop will get.
-  start: Int? = none,    // The frame that a named cut begins in, counting from 0.
+  smoothing: Count,  // The passes that the loop will get.
 }
 
-pub data Study { patched: Patched, motion: Motion, figure_size: F64, ranked: List<Candidate> }
+// `limits` are those that the ranked cuts were held to.
+pub data Study { patched: Patched, motion: Motion, limits: Limits, ranked: List<Candidate> }
 
 pub type NoLoop =
-  | too_short
+  | too_short(Length)  // For a cut of this length.
   | too_many_gaps
   | no_size
   | too_still
@@ -42,12 +41,15 @@ spec fn is_in_overlong_gap(track: [Point?], frame: Int, max_gap: Int) -> Bool {
 
 pub fn Request.limits(self, figure_size: F64) -> Limits {
   stillness = figure_size * @min_movement / 100.0
-  Limits { shortest: @shortest, longest: @longest, stillness, smoothing: @smoothing, start: @start }
+  Limits { scope: @scope, stillness, smoothing: @smoothing }
 }
 
 fn why_no_loop(subject: Subject, limits: Limits, shortlist: [Cut]) -> NoLoop {
   motion = subject.motion
-  if motion.poses.size - 2 < limits.shortest { return :too_short }
+  if limits.scope is :lengths(shortest, _) and motion.poses.size - 2 < shortest {
+    return :too_short(shortest)
+  }
+
   if search.tracked_cuts(motion, limits).is_empty() { return :too_many_gaps }
   if motion.figure_size() == 0.0 { return :no_size }
 
@@ -66,12 +68,13 @@ fn why_no_loop(subject: Subject, limits: Limits, shortlist: [Cut]) -> NoLoop {
 }
 
 pub fn find_loops(figure: Skeleton, trace: Recording, request: Request) -> Study {
-  claim if succeeds { result.ranked.size > 0 and result.figure_size != 0.0 }
+  claim if succeeds {
+    result.ranked.size > 0 and result.motion.figure_size() != 0.0
+  }
+
   claim if succeeds {
     every found in result.ranked {
-      request.shortest <= found.cut.length <= request.longest
-        and (request.start else found.cut.start) == found.cut.start
-        and found.cut.start + found.cut.length <= trace.frame_count
+      request.scope.has(found.cut) and found.cut.start + found.cut.length <= trace.frame_count
     }
   }
 
@@ -79,9 +82,9 @@ pub fn find_loops(figure: Skeleton, trace: Recording, request: Request) -> Study
   claim if succeeds {
     every found in result.ranked {
       Steadied(result.motion.mended).movement(found.cut)
-          > result.figure_size * request.min_movement / 100.0
+          > result.motion.figure_size() * request.min_movement / 100.0
         and Rigid(figure, result.motion, result.motion.mended).movement(found.cut)
-          > result.figure_size * request.min_movement / 100.0
+          > result.motion.figure_size() * request.min_movement / 100.0
     }
   }
 
@@ -89,9 +92,9 @@ pub fn find_loops(figure: Skeleton, trace: Recording, request: Request) -> Study
   claim if succeeds {
     every found in result.ranked {
       Steadied(result.motion.carried).movement(found.cut)
-          > result.figure_size * request.min_movement / 100.0
+          > result.motion.figure_size() * request.min_movement / 100.0
         and Rigid(figure, result.motion, result.motion.carried).movement(found.cut)
-          > result.figure_size * request.min_movement / 100.0
+          > result.motion.figure_size() * request.min_movement / 100.0
     }
   }
 
@@ -111,12 +114,12 @@ pub fn find_loops(figure: Skeleton, trace: Recording, request: Request) -> Study
   claim if succeeds {
     identical(result.patched, gaps.fill(trace, request.max_gap))
       and identical(result.motion, measured)
-      and identical(result.figure_size, measured.figure_size())
+      and identical(result.limits, request.limits(measured.figure_size()))
   }
 
   claim if succeeds {
     every found in result.ranked {
-      search.is_sound(measured_subject, request.limits(result.figure_size), found)
+      search.is_sound(measured_subject, request.limits(result.motion.figure_size()), found)
     }
   }
 
@@ -136,7 +139,7 @@ pub fn find_loops(figure: Skeleton, trace: Recording, request: Request) -> Study
 
   // A named cut that's tracked and moves enough is only refused for what its loop would show.
   claim every cut: Cut {
-    if request.is_only(cut)
+    if request.scope == :named(cut)
         and measured.is_tracked(cut)
         and measured.figure_size() != 0.0
         and search.moves_enough(measured_subject, request.limits(measured.figure_size()), cut)
@@ -153,11 +156,7 @@ pub fn find_loops(figure: Skeleton, trace: Recording, request: Request) -> Study
   shortlist = if figure_size == 0.0 { List<Cut>() } else { search.shortlist(subject, limits) }
   ranked = search.rank(subject, limits, shortlist, request.runners_up)
   if ranked.is_empty() { fail why_no_loop(subject, limits, shortlist) }
-  Study { patched, motion: take subject.motion, figure_size, ranked }
-}
-
-pub spec fn Request.is_only(self, cut: Cut) -> Bool {
-  @start == cut.start and @shortest == cut.length and @longest == cut.length
+  Study { patched, motion: take subject.motion, limits, ranked }
 }
 
 // Holding the search to a cut that it lists never fails, and gives that cut with the same figures.
@@ -173,22 +172,26 @@ pub proof fn listed_cut_can_be_named(
   claim if find_loops(figure, trace, searched) returns all
       and place < all.ranked.size
       and find_loops(figure, trace, named) fails _ {
-    not named.is_only(all.ranked[place].cut)
+    named.scope != :named(all.ranked[place].cut)
   }
 
   claim if find_loops(figure, trace, searched) returns all
       and place < all.ranked.size
-      and named.is_only(all.ranked[place].cut)
+      and named.scope == :named(all.ranked[place].cut)
       and find_loops(figure, trace, named) returns one {
     identical(one.ranked[0], all.ranked[place])
       and identical(one.motion, all.motion)
-      and identical(one.figure_size, all.figure_size)
+      and identical(one.limits.stillness, all.limits.stillness)
   }
 
   if find_loops(figure, trace, searched) returns all
       and place < all.ranked.size
-      and named.is_only(all.ranked[place].cut) {
+      and named.scope == :named(all.ranked[place].cut) {
     listed = all.ranked[place]
-    prove search.is_sound(Subject(figure, all.motion), searched.limits(all.figure_size), listed)
+    prove search.is_sound(
+      Subject(figure, all.motion),
+      searched.limits(all.motion.figure_size()),
+      listed,
+    )
   }
 }

@@ -6,11 +6,16 @@ import ./puppets
 import ./statues { Gaps, Travel }
 
 pub const usual = Request {
-  shortest: 8,
-  longest: 16,
+  scope: :lengths(8, 16),
   max_gap: 2,
   min_movement: 2.0,
   runners_up: 99,
+  smoothing: 1,
+}
+
+// A search with the command's defaults for the other options.
+pub fn request_of(shortest: Length, longest: Length, runners_up: Count) -> Request {
+  Request { ..usual, scope: :lengths(shortest, longest), max_gap: 4, runners_up }
 }
 
 pub fn cuts_of(
@@ -48,7 +53,8 @@ test "the only cycle is used if its gap is short, and refused if it's one frame 
 }
 
 test "each reason for finding nothing" {
-  expect find_loops(arm_skeleton(), record(9, frame => waving(frame, 8.0)), usual) fails :too_short
+  brief = record(9, frame => waving(frame, 8.0))
+  expect find_loops(arm_skeleton(), brief, usual) fails :too_short(8)
   expect cuts_of(record(10, frame => waving(frame, 8.0))) == [Cut { start: 1, length: 8 }]
   expect find_loops(
     arm_skeleton(),
@@ -65,9 +71,12 @@ test "each reason for finding nothing" {
 test "the largest settings overflow nothing" {
   most = Int.max_value()
   trace = hide_hand(record(20, frame => waving(frame, 9.0)), frame => frame == 15)
-  request = Request { ..usual, longest: most, max_gap: most, runners_up: most }
+  request = Request { ..usual, scope: :lengths(8, most), max_gap: most, runners_up: most }
   expect cuts_of(trace, request)[0].length == 9
-  expect find_loops(arm_skeleton(), trace, Request { ..request, shortest: most }) fails :too_short
+  expect find_loops(arm_skeleton(), trace, Request {
+    ..request,
+    scope: :lengths(most, most),
+  }) fails :too_short(Int.max_value())
 }
 
 test "the units and the origin make no difference" {
@@ -82,7 +91,7 @@ test "the units and the origin make no difference" {
 
 test "the horse's loop is one stride of its trot" {
   (figure, trace) = horse.perform(each(1, 2))
-  best = cuts_of(trace, Request { ..usual, shortest: 20, longest: 32, max_gap: 4 }, figure)[0]
+  best = cuts_of(trace, Request { ..usual, scope: :lengths(20, 32), max_gap: 4 }, figure)[0]
   expect 24 <= best.length <= 28
   expect best.start >= 70 and best.end() <= 250
 }
@@ -104,7 +113,7 @@ test "a statue isn't set moving by the curve that fills a gap of 24 frames" {
   patchy = hide_hand(statue, frame => 30 <= frame < 54)
   expect find_loops(arm_skeleton(), patchy, Request {
     ..usual,
-    longest: 48,
+    scope: :lengths(8, 48),
     max_gap: 24,
   }) fails :too_still
 }
@@ -120,14 +129,12 @@ test "any shaky statue is too still, however long the gaps that are filled" (see
 
   expect find_loops(puppet.skeleton(), trace, Request {
     ..usual,
-    longest: 48,
+    scope: :lengths(8, 48),
     max_gap: 60,
   }) fails :too_still
 }
 
-fn only(cut: Cut) -> Request {
-  Request { ..usual, shortest: cut.length, longest: cut.length, start: cut.start }
-}
+fn only(cut: Cut) -> Request { Request { ..usual, scope: :named(cut) } }
 
 test "a search that's held to one cut gives that cut, though others repeat better" {
   trace = record(40, frame => waving(frame, 12.0))
@@ -199,7 +206,7 @@ test "a walk still loops if it's traced only in every second to fifth frame" (se
     }
   }
 
-  request = Request { ..usual, shortest: 20, longest: 40, max_gap: 4, runners_up: 0 }
+  request = Request { ..usual, scope: :lengths(20, 40), max_gap: 4, runners_up: 0 }
   expect find_loops(puppet.skeleton(), trace, request) succeeds
 }
 
@@ -215,7 +222,7 @@ test "a walk whose joints are traced by turns still loops, if some are traced to
     }
   }
 
-  request = Request { ..usual, shortest: 24, longest: 28, max_gap: 8, runners_up: 0 }
+  request = Request { ..usual, scope: :lengths(24, 28), max_gap: 8, runners_up: 0 }
   best = cuts_of(trace, request, figure)[0]
   expect best.start >= 60 and best.end() <= 310
 }
