@@ -7,8 +7,8 @@
 //   never shown.
 // - Carried: mended too, but with each filled point going along with the traced ones, and not on
 //   its own curve. So a rigid figure stays rigid across a gap, however it hops.
-// - Placed: mended too, but left where most of its joints were traced, if a reframe is beside it.
-//   Jumps are measured on these (jumps.stet).
+// - Placed: mended too, but with the figure left where most of its joints were traced, so that
+//   mending doesn't spread a reframe over two steps. Jumps are measured on these (jumps.stet).
 // - Steadied: the shape halfway between two mended or carried poses, which has less jitter.
 //   Movement is measured on these (movement.stet).
 // - Held: a mended or carried pose with each bone at one length, as in a loop (rigid.stet).

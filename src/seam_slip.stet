@@ -17,8 +17,8 @@ pub data Slip { offset: Int, stray: Pose }
 // apart those pairs' shapes are, added up.
 pub fn find(motion: Motion, cut: Cut, reach: Int, total_distance: F64) -> Slip? {
   ends = Ends { motion, cut }
-  suspect = try ends.suspect(reach, total_distance)
-  slip = try ends.cross_check(suspect, mean_distance: total_distance / F64(2 * reach))
+  outlier = try ends.outlier(reach, total_distance)
+  slip = try ends.cross_check(outlier, mean_distance: total_distance / F64(2 * reach))
   if -reach <= slip.offset < reach { slip } else { none }
 }
 
@@ -53,11 +53,11 @@ fn Ends.compare_strays<R: Owned>(self, offset: Int, how: fn([Point], [Point]) ->
 }
 
 // A slip as the curves show it, and how far it stands out from the jitter around them.
-data Suspect { slip: Slip, standout: F64 }
+data Outlier { slip: Slip, standout: F64 }
 
 // The pair that's most out of line. A slip bends the curves of two frames on each side, so this
 // looks two past `reach`, or one that's there would be blamed on a frame within it.
-fn Ends.suspect(self, reach: Int, total_distance: F64) -> Suspect? {
+fn Ends.outlier(self, reach: Int, total_distance: F64) -> Outlier? {
   var likeliest = 0, most = 0.0, least = F64.infinity(), least_off_curve = F64.infinity()
   for offset in -reach - 2..reach + 2 {
     if not @has_poses(offset) { continue }
@@ -81,14 +81,14 @@ fn Ends.suspect(self, reach: Int, total_distance: F64) -> Suspect? {
   }
 
   stray = @compare_strays(likeliest, pose.difference).map(point => point * (excess / most))
-  Suspect { slip: Slip { offset: likeliest, stray }, standout: most - least_off_curve }
+  Outlier { slip: Slip { offset: likeliest, stray }, standout: most - least_off_curve }
 }
 
-// Keeps the suspect, unless it may be the work of a mistake that's clear of the cut, and the
+// Keeps the outlier, unless it may be the work of a mistake that's clear of the cut, and the
 // differences don't bear it out. Such a mistake can also hide a real slip, so then the differences
 // alone say where one is.
-fn Ends.cross_check(self, take suspect: Suspect, mean_distance: F64) -> Slip? {
-  Suspect { slip, standout } = take suspect
+fn Ends.cross_check(self, take outlier: Outlier, mean_distance: F64) -> Slip? {
+  Outlier { slip, standout } = take outlier
   if is_always_ordinary(standout, mean_distance) or not @may_be_from_outside(slip.offset) {
     return slip
   }
